@@ -1,0 +1,42 @@
+// The kinds of data that the app keeps on a device.
+import icons { Icon }
+import ../../share/register { Kind }
+import ../../src/overview
+import ./kind_forms { NewKindDialog }
+import ./layout { Shell }
+
+view KindsScreen() at "/data" in Shell {
+  live loaded = await Server.overview.get()
+  live kinds = @loaded.register.kinds
+  var is_adding = false
+
+  <title>"Kinds of data"</title>
+  <header>
+    <hgroup>
+      <h1>"Kinds of data"</h1>
+      <p>"What the app keeps on a device, and the formats that each has been stored in."</p>
+    </hgroup>
+    if @loaded.may.edit_register {
+      <button class="primary" on.click={@is_adding = true}>
+        <Icon name={icons.plus}/>"Add a kind of data"
+      </button>
+    }
+  </header>
+  if @kinds.is_empty() {
+    <div class="empty">
+      <Icon name={icons.database}/>
+      <h2>"No kinds of data yet"</h2>
+      <p>"Most note-taking apps start with notes, tags and settings."</p>
+    </div>
+  }
+  <div class="kinds">
+    for kind in @kinds { <KindCard kind={kind}/> }
+  </div>
+  if @is_adding { <NewKindDialog on.close={@is_adding = false}/> }
+}
+
+view KindCard(kind: Kind) {
+  <article class="card stack kind">
+    <hgroup><h2>{kind.name}</h2><p>{kind.description}</p></hgroup>
+  </article>
+}

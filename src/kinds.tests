@@ -1,0 +1,32 @@
+import test_tabs { css }
+import server/scenarios
+import ./account { joined }
+import ./main { play }
+import ./people { invited }
+
+with scenarios
+
+test "a developer lists kinds of data, but not the same one twice" with test_tabs {
+  play(() => {
+    tab = joined("ann").open_tab("/data")
+    expect tab.is_visible("No kinds of data yet")
+    for name in ["Tags", " Notes ", "NOTES"] {
+      tab.click("Add a kind of data")
+      tab.type("Name", name)
+      tab.click("Add")
+    }
+
+    expect tab.is_visible("Notes is already listed.")
+    tab.click("Cancel")
+    expect tab.texts(css(".kind h2")) == ["Tags", "Notes"]
+  })
+}
+
+test "a viewer isn't offered a way to list a kind, and is refused if they try" with test_tabs {
+  play(() => {
+    (vic, _) = invited("vic", :viewer)
+    expect not vic.open_tab("/data").is_visible("Add a kind of data")
+    expect vic.send(Server.kinds.add("Notes", "")) fails e
+      and e.message.starts_with("Viewers can't")
+  })
+}
