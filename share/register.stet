@@ -3,6 +3,7 @@
 // caller has sent.
 import json { Json }
 import unicode
+import ./versions { Version }
 
 // A form shows the message that follows each `where`.
 pub type Name = Text
@@ -11,10 +12,60 @@ pub type Name = Text
 
 pub type Remark = Text where it.char_count() <= 500, "Keep this to 500 characters."
 
-// A kind of data that the app keeps on a device, such as notes or tags.
-pub data Kind { key id: Text, name: Name, description: Remark = "" }
+// One way of storing a kind of data. Releases refer to it by its name, so that never changes.
+pub data Format { key name: Name, description: Remark = "" }
+
+// A kind of data that the app keeps on a device, such as notes or tags. `since` is the first
+// version that keeps it, or none if any release may.
+pub data Kind {
+  key id: Text,
+  name: Name,
+  description: Remark = "",
+  since: Version? = none,
+  formats: List<Format> = [],
+}
 
 pub Kind is Json
+
+// `blank` is when nobody has said, and `nothing` is when they've said that it writes no such data.
+pub type Writes = blank | nothing | format(Name)
+
+// What a release says about one kind of data.
+pub data Declaration { writes: Writes = :blank, reads: List<Name> = [] }
+
+// Only a release that writes none of this data can mean that it reads none of it.
+pub fn Declaration.has_blank_reads(self) -> Bool { @reads.is_empty() and @writes is not :nothing }
+
+pub data Release {
+  key id: Text,
+  version: Version,
+  summary: Remark = "",
+  declarations: Map<Text, Declaration> = Map(),  // by the kind's id
+}
+
+pub Release is Json
+
+pub fn Release.declaration(self, kind: Kind) -> Declaration {
+  claim if @declarations.get(kind.id) is some(declared) { result == declared }
+
+  // What nobody has declared is blank, unless the release is older than the kind.
+  claim if not @declarations.has(kind.id) {
+    result.reads.is_empty()
+      and result.writes == (if @predates(kind) { Writes.nothing } else { Writes.blank })
+  }
+
+  @declarations.get(kind.id) else @undeclared(kind)
+}
+
+// What the release counts as saying about a kind that it doesn't mention.
+pub fn Release.undeclared(self, kind: Kind) -> Declaration {
+  Declaration { writes: if @predates(kind) { :nothing } else { :blank } }
+}
+
+// A beta of 3.0 probably has 3.0's new data already, so only the numbers are compared.
+pub fn Release.predates(self, kind: Kind) -> Bool {
+  kind.since is some(since) and versions.has_lower_numbers(@version, since)
+}
 
 // The kinds are in the order that they were listed.
 pub data Register { kinds: List<Kind> = [] }

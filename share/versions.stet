@@ -13,6 +13,10 @@ pub fn rank(version: Version) -> Rank { parse(version) else panic("every Version
 
 pub fn is_older(version: Version, other: Version) -> Bool { rank(version) < rank(other) }
 
+pub fn has_lower_numbers(version: Version, other: Version) -> Bool {
+  rank(version).numbers < rank(other).numbers
+}
+
 // This is the same for every spelling of a version, such as 2.0 and 2.0.0.
 pub fn key(version: Version) -> Text {
   Rank { numbers, stage, stage_number, .. } = rank(version)
