@@ -67,5 +67,5 @@ pub fn Release.predates(self, kind: Kind) -> Bool {
   kind.since is some(since) and versions.has_lower_numbers(@version, since)
 }
 
-// The kinds are in the order that they were listed.
-pub data Register { kinds: List<Kind> = [] }
+// The kinds are in the order that they were listed, and the newest release is first.
+pub data Register { kinds: List<Kind> = [], releases: List<Release> = [] }

@@ -23,3 +23,6 @@ fieldset[name=code] { display: contents }
 
 /* Kinds of data */
 .kinds { display: grid; grid-template-columns: repeat(auto-fill, minmax(min(20rem, 100%), 1fr)); gap: 1rem }
+
+/* Releases */
+.version { font-weight: 600; font-variant-numeric: tabular-nums; white-space: nowrap }

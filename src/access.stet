@@ -40,3 +40,26 @@ pub fn State.save_kind(edit self, _editor: Editor, id: Str, take kind: Kind) {
 
   @kinds.put(id, kind)
 }
+
+pub fn State.draft(self, _editor: Editor, id: Str) -> Release {
+  @releases.get(id) else fail calls.not_found("That release has been deleted.")
+}
+
+pub fn State.add_draft(edit self, _editor: Editor, id: Str, take draft: Release) {
+  @check_version_is_free(id, draft.version)
+  @releases.insert(id, draft)
+}
+
+pub fn State.save_draft(edit self, _editor: Editor, id: Str, take draft: Release) {
+  @check_version_is_free(id, draft.version)
+  @releases.put(id, draft)
+}
+
+pub fn State.remove_draft(edit self, _editor: Editor, id: Str) { @releases.remove(id) }
+
+fn State.check_version_is_free(self, id: Str, version: Version) {
+  if @releases.find(it => it.version, versions.key(version)) is some((other_id, other))
+      and other_id != id {
+    fail calls.invalid("There's already a release {other.version}.", field: "version")
+  }
+}

@@ -8,7 +8,7 @@ pub State is saved_state.Stored {
   staff_role = Role.manager.rank()  // An export that takes `Staff` is only for managers.
 
   fn rules(before: State, after: State, edit tx: Tx) {
-    State { names, kinds } = after
+    State { names, kinds, releases } = after
 
     only_own_name = names.all_changes(before.names, (member_id, _, _) => member_id == tx.user_id)
     tx.guard_rule(
@@ -17,6 +17,7 @@ pub State is saved_state.Stored {
     )
 
     is_unchanged = kinds.all_changes(before.kinds, (_, _, _) => false)
+      and releases.all_changes(before.releases, (_, _, _) => false)
     kept_read_only =
       tx.keeps_rule("a viewer changes nothing", is_unchanged or tx.role >= Role.developer.rank())
     proved require kept_read_only

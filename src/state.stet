@@ -9,7 +9,8 @@ import server/backend { User }
 import server/members
 import server/saved_state { Tx }
 import server/store
-import ../share/register { Kind, Register }
+import ../share/register { Kind, Register, Release }
+import ../share/versions { Version }
 import ./roles { Role }
 
 pub type UserName = Text
@@ -20,6 +21,7 @@ pub type State {
   // By user id. Show these to others, and not email addresses.
   pub names: store.Table<Text, UserName> = store.Table(),
   kinds: store.Table<Text, Kind, store.InMemory, KindIndexes> = store.Table(),
+  releases: store.Table<Text, Release, store.InMemory, ReleaseIndexes> = store.Table(),
 }
 
 pub State is store.Tables
@@ -28,6 +30,14 @@ pub data KindIndexes { name: store.Index<Text> }
 
 pub KindIndexes is store.Indexes<Text, Kind> {
   fn add_keys(edit self, _id: Text, kind: Kind) { @name.add_unique(unicode.name_key(kind.name)) }
+}
+
+pub data ReleaseIndexes { version: store.Index<Text> }
+
+pub ReleaseIndexes is store.Indexes<Text, Release> {
+  fn add_keys(edit self, _id: Text, release: Release) {
+    @version.add_unique(versions.key(release.version))
+  }
 }
 
 pub const database = saved_state.Database<State>.new()
@@ -42,4 +52,7 @@ pub const store_options: saved_state.Options = saved_state.Options {
   },
 }
 
-fn State.register(self) -> Register { Register { kinds: @kinds.all().values() } }
+fn State.register(self) -> Register {
+  oldest_first = @releases.all().values().sorted_by(release => versions.rank(release.version))
+  Register { kinds: @kinds.all().values(), releases: oldest_first.reversed() }
+}

@@ -27,4 +27,8 @@ test "a viewer changes nothing" {
   settings = Kind { id: "settings", name: "Settings" }
   expect broken_by(:viewer, db => db.kinds.put("settings", settings)) == "a viewer changes nothing"
   expect broken_by(:developer, db => db.kinds.put("settings", settings)) is none
+
+  next = Release { id: "next", version: "9.0" }
+  expect broken_by(:viewer, db => db.releases.put("next", next)) == "a viewer changes nothing"
+  expect broken_by(:developer, db => db.releases.put("next", next)) is none
 }

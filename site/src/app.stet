@@ -7,6 +7,8 @@ import ./account_screen
 import ./home_screen
 import ./kinds_screen
 import ./people_screen
+import ./release_screen
+import ./releases_screen
 import ./reset_screens
 import ./sign_in { SignInForm }
 

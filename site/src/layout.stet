@@ -34,6 +34,9 @@ pub view Shell(children: view()) in Layout {
     <header>
       <a class="brand" href="/"><Icon name={icons.undo_2}/>"Can We Roll Back"</a>
       <nav>
+        <a href="/releases" aria-current={if @section == "releases" { "page" }}>
+          <Icon name={icons.tag}/>"Releases"
+        </a>
         <a href="/data" aria-current={if @section == "data" { "page" }}>
           <Icon name={icons.database}/>"Data"
         </a>

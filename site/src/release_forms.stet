@@ -1,0 +1,54 @@
+// The forms that add a release, and change its version and summary.
+import editing { Draft }
+import router
+import ../../share/register { Release }
+import ../../src/releases { Details }
+import ./forms { Field, FormButtons, FormDialog }
+
+const version_hint = "Releases are put in order by this, so a late hotfix lands in the right place."
+
+pub view NewReleaseDialog(on.close) {
+  <FormDialog title="New release" on.close={on.close()}>
+    <form
+      on.submit={
+        id = await Server.releases.add(form)
+        router.push("/releases/{id}")
+      }
+    >
+      <Field
+        label="Version"
+        hint={version_hint}
+        name="version"
+        placeholder="2.4"
+        required
+        autofocus
+        autocomplete="off"
+      />
+      <label>"Summary" <textarea name="summary" placeholder="What's new in it"></textarea></label>
+      <FormButtons submit="Add" on.close={on.close()}/>
+    </form>
+  </FormDialog>
+}
+
+pub view ReleaseDialog(release: Release, on.close) {
+  var draft = Draft.of(details_of(release))
+
+  <FormDialog title="Release details" on.close={on.close()}>
+    <form
+      edits={edit @draft}
+      key={release.id}
+      on.submit={
+        await Server.releases.update(release.id, form)
+        on.close()
+      }
+    >
+      <Field label="Version" hint={version_hint} value={edit @draft.version} required/>
+      <label>"Summary" <textarea value={edit @draft.summary}></textarea></label>
+      <FormButtons submit="Save" on.close={on.close()}/>
+    </form>
+  </FormDialog>
+}
+
+pub fn details_of(release: Release) -> Details {
+  Details { version: release.version, summary: release.summary }
+}

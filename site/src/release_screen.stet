@@ -1,0 +1,59 @@
+// One release.
+import calls
+import router
+import widgets/dialog
+import ../../share/register { Release }
+import ../../src/overview
+import ../../src/releases { Contents }
+import ./layout { Shell }
+import ./release_forms { ReleaseDialog, details_of }
+
+view ReleaseScreen(id: Text) at "/releases/{id}" in Shell {
+  live loaded = await Server.overview.get()
+
+  if @loaded.register.releases.first_where(it => it.id == id) is some(release) {
+    <title>"Release {release.version}"</title>
+    <header>
+      <hgroup>
+        <h1>"Release {release.version}"</h1>
+        <p>{release.summary}</p>
+      </hgroup>
+      if @loaded.may.edit_register { <DraftButtons release={release}/> }
+    </header>
+  } else {
+    <div class="empty">
+      <h1>"There's no such release"</h1>
+      <p>"It may have been deleted."</p>
+      <a href="/releases">"See all releases"</a>
+    </div>
+  }
+}
+
+view DraftButtons(release: Release) {
+  live decision =
+    calls.deciding_on(Contents { details: details_of(release), declarations: release.declarations })
+  var is_editing = false
+
+  action delete() {
+    skip if running
+
+    detail = "Its declarations will be lost."
+    if await dialog.confirm(
+      "Delete {release.version}?",
+      detail: detail,
+      accept: "Delete",
+      is_destructive: true,
+    ) {
+      await Server.releases.delete(release.id, @decision.seen)
+      router.push("/releases")
+    }
+  }
+
+  <div class="row">
+    <button class="ghost" on.click={@is_editing = true}>"Edit details"</button>
+    <button class="ghost" on.click={delete()}>"Delete draft"</button>
+  </div>
+  if @is_editing {
+    <ReleaseDialog release={release} on.close={@is_editing = false}/>
+  }
+}

@@ -1,0 +1,55 @@
+// Every release, with the newest first.
+import fields
+import icons { Icon }
+import extra/data_table
+import ../../share/register { Register }
+import ../../src/overview
+import ./layout { Shell }
+import ./release_forms { NewReleaseDialog }
+
+data Row { id: Text, version: Text, summary: Text }
+
+Row is fields.Fields
+
+view ReleasesScreen() at "/releases" in Shell {
+  live loaded = await Server.overview.get()
+  var is_adding = false
+
+  <title>"Releases"</title>
+  <header>
+    <hgroup>
+      <h1>"Releases"</h1>
+      <p>"Each starts as a draft, and is frozen once it's approved."</p>
+    </hgroup>
+    if @loaded.may.edit_register {
+      <button class="primary" on.click={@is_adding = true}>
+        <Icon name={icons.plus}/>"Add a release"
+      </button>
+    }
+  </header>
+  <ReleaseTable register={@loaded.register}/>
+  if @is_adding { <NewReleaseDialog on.close={@is_adding = false}/> }
+}
+
+view ReleaseTable(register: Register) {
+  live rows = register.releases.map(release => Row {
+    id: release.id,
+    version: release.version,
+    summary: release.summary,
+  })
+
+  live columns = [
+    data_table.column("version", "Version", sortable: false),
+    data_table.column("summary", "Summary", sortable: false, cell_class: "wrap"),
+  ]
+  live table = data_table.table(@rows, row => row.id, @columns)
+
+  <data_table.DataTable table={@table} label="Releases" empty="No releases yet.">
+    view cell(row, field) {
+      match field {
+        "version" => <a class="row-link version" href="/releases/{row.id}">{row.version}</a>
+        else => "{@table.cell_text(row, field)}"
+      }
+    }
+  </data_table.DataTable>
+}
