@@ -10,6 +10,10 @@ pub type Name = Text
   where not unicode.trim(it).is_empty() and it.char_count() <= 40,
     "Enter a name of up to 40 characters."
 
+pub fn trimmed(name: Name) -> Name {
+  Name.of(unicode.trim(name)) else panic("a name isn't all spaces")
+}
+
 pub type Remark = Text where it.char_count() <= 500, "Keep this to 500 characters."
 
 // One way of storing a kind of data. Releases refer to it by its name, so that never changes.

@@ -23,6 +23,8 @@ fieldset[name=code] { display: contents }
 
 /* Kinds of data */
 .kinds { display: grid; grid-template-columns: repeat(auto-fill, minmax(min(20rem, 100%), 1fr)); gap: 1rem }
+.kind { align-content: space-between; justify-content: stretch; color: inherit; text-decoration: none }
+.kind:hover { border-color: var(--primary) }
 
 /* Releases */
 .version { font-weight: 600; font-variant-numeric: tabular-nums; white-space: nowrap }

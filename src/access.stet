@@ -32,14 +32,32 @@ pub fn editor(tx: Tx) -> Editor {
   Editor { id: tx.user_id }
 }
 
+// ## Kinds of data
+
+pub fn State.kind(self, _editor: Editor, id: Str) -> Kind {
+  @kinds.get(id) else fail calls.not_found("That kind of data has been removed.")
+}
+
+pub fn State.add_kind(edit self, _editor: Editor, id: Str, take kind: Kind) {
+  @check_name_is_free(id, kind.name)
+  @kinds.insert(id, kind)
+}
+
 pub fn State.save_kind(edit self, _editor: Editor, id: Str, take kind: Kind) {
-  if @kinds.find(it => it.name, unicode.name_key(kind.name)) is some((other_id, other))
+  @check_name_is_free(id, kind.name)
+  @kinds.put(id, kind)
+}
+
+pub fn State.remove_kind(edit self, _editor: Editor, id: Str) { @kinds.remove(id) }
+
+fn State.check_name_is_free(self, id: Str, name: Str) {
+  if @kinds.find(it => it.name, unicode.name_key(name)) is some((other_id, other))
       and other_id != id {
     fail calls.invalid("{other.name} is already listed.", field: "name")
   }
-
-  @kinds.put(id, kind)
 }
+
+// ## Drafts
 
 pub fn State.draft(self, _editor: Editor, id: Str) -> Release {
   @releases.get(id) else fail calls.not_found("That release has been deleted.")

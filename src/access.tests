@@ -1,9 +1,12 @@
+import calls { Edit }
 import server/access_test { Customer }
-import server/scenarios { anonymous }
+import server/scenarios { TestClient, anonymous }
 import server/two_worlds
+import ../share/versions { Version }
 import ./account { joined, signed_in }
 import ./main { play }
 import ./people { invited }
+import ./releases
 import ./kinds
 
 // This finds each export by itself. The team shares one register, so what it checks is that each
@@ -35,7 +38,7 @@ test "a stranger can't tell what's in the register" with scenarios {
     _ = worlds.secretly(
       owner: manager,
       outsiders: [anonymous()],
-      () => manager.post_call(Server.kinds.add("Sketches", "")),
+      () => manager.post_call(Server.kinds.add("Sketches", "", none)),
     )
   })
 }
@@ -56,6 +59,7 @@ fn set_up_users(name: Str) -> Customer {
   expect signed_out.post("/_calls/sign_out", "").status() == 204
   (viewer, _) = invited("viewer-{name}", :viewer)
   (leaver, leaver_id) = invited("left-{name}", :deputy)
+  edit_register(developer, name)
   Customer {
     people: [developer],
     staff: [copy manager],
@@ -63,4 +67,12 @@ fn set_up_users(name: Str) -> Customer {
     refused: [(signed_out, not_for_strangers), (viewer, not_for_viewers)],
     leavers: [(leaver, manager.new_call(Server.people.set_disabled(leaver_id, true)))],
   }
+}
+
+// Shows the test some calls that work, where it couldn't find them by itself.
+fn edit_register(developer: TestClient, name: Str) {
+  version = Version.of("{name.size}.0") else panic("it's a version")
+  details = releases.Details { version, summary: "" }
+  release_id = developer.send(Server.releases.add(version, ""))
+  _ = developer.send(Server.releases.update(release_id, Edit.of(details, details)))
 }

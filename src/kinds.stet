@@ -1,16 +1,42 @@
 // Listing the kinds of data that the app keeps.
-import unicode
+import calls { Edit, Seen }
 import server/backend { Tx }
-import ../share/register { Kind, Name, Remark }
+import ../share/register { Format, Kind, Name, Remark, trimmed }
+import ../share/versions { Version }
 import ./state { State }
 
-export mutation add(edit db: State, edit tx: Tx, name: Name, description: Remark) -> Text {
+pub data Details { name: Name, description: Remark }
+
+// All that would be lost if a kind were removed.
+pub data Contents { details: Details, formats: List<Format> }
+
+fn details_of(kind: Kind) -> Details { Details { name: kind.name, description: kind.description } }
+
+export mutation add(
+  edit db: State,
+  edit tx: Tx,
+  name: Name,
+  description: Remark,
+  since: Version?,
+) -> Text {
   editor = state.editor(tx)
   id = tx.new_id()
-  db.save_kind(editor, id, Kind { id, name: trimmed(name), description })
+  db.add_kind(editor, id, Kind { id, name: trimmed(name), description, since })
   id
 }
 
-fn trimmed(name: Name) -> Name {
-  Name.of(unicode.trim(name)) else panic("a name isn't all spaces")
+export mutation update(edit db: State, edit tx: Tx, id: Text, change: Edit<Details>) -> Details {
+  editor = state.editor(tx)
+  kind = db.kind(editor, id)
+  details = change.over(details_of(kind))
+  edited = Kind { ..kind, name: trimmed(details.name), description: details.description }
+  db.save_kind(editor, id, edited)
+  details_of(edited)
+}
+
+export mutation remove(edit db: State, edit tx: Tx, id: Text, seen: Seen<Contents>) {
+  editor = state.editor(tx)
+  kind = db.kind(editor, id)
+  seen.check_unchanged(Contents { details: details_of(kind), formats: kind.formats })
+  db.remove_kind(editor, id)
 }

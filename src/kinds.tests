@@ -11,6 +11,7 @@ test "a developer lists kinds of data, but not the same one twice" with test_tab
     tab = joined("ann").open_tab("/data")
     expect tab.is_visible("No kinds of data yet")
     for name in ["Tags", " Notes ", "NOTES"] {
+      tab.click("Data")
       tab.click("Add a kind of data")
       tab.type("Name", name)
       tab.click("Add")
@@ -26,7 +27,25 @@ test "a viewer isn't offered a way to list a kind, and is refused if they try" w
   play(() => {
     (vic, _) = invited("vic", :viewer)
     expect not vic.open_tab("/data").is_visible("Add a kind of data")
-    expect vic.send(Server.kinds.add("Notes", "")) fails e
+    expect vic.send(Server.kinds.add("Notes", "", none)) fails e
       and e.message.starts_with("Viewers can't")
+  })
+}
+
+test "a developer lists a new feature's data, corrects it, and removes it" with test_tabs {
+  play(() => {
+    tab = joined("ann").open_tab("/data")
+    tab.click("Add a kind of data")
+    tab.type("Name", "Skteches")
+    tab.type("First kept by version", "3.0")
+    tab.click("Add")
+    tab.click("Edit details")
+    tab.type("Name", "Sketches")
+    tab.click("Save")
+    expect tab.texts(css("h1")) == ["Sketches"] and tab.is_visible("Since 3.0")
+
+    tab.click("Remove this kind")
+    tab.click("Remove")
+    expect tab.is_visible("No kinds of data yet")
   })
 }

@@ -21,5 +21,16 @@ pub State is saved_state.Stored {
     kept_read_only =
       tx.keeps_rule("a viewer changes nothing", is_unchanged or tx.role >= Role.developer.rank())
     proved require kept_read_only
+
+    // Changing it would change what frozen releases count as saying.
+    since_is_fixed = kinds.all_changes(
+      before.kinds,
+      (_, old_kind, new_kind) => match (old_kind, new_kind) {
+        (some(was), some(now)) => was.since == now.since
+        else => true
+      },
+    )
+    kept_since = tx.keeps_rule("the version that first keeps a kind never changes", since_is_fixed)
+    proved require kept_since
   }
 }

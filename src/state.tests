@@ -32,3 +32,9 @@ test "a viewer changes nothing" {
   expect broken_by(:viewer, db => db.releases.put("next", next)) == "a viewer changes nothing"
   expect broken_by(:developer, db => db.releases.put("next", next)) is none
 }
+
+test "the version that first keeps a kind never changes" {
+  expect broken_by(:manager, db => {
+    _ = db.kinds.update("notes", kind => { kind.since = "5.0" })
+  }) == "the version that first keeps a kind never changes"
+}

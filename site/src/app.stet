@@ -5,6 +5,7 @@ import site
 import ./layout { Layout }
 import ./account_screen
 import ./home_screen
+import ./kind_screen
 import ./kinds_screen
 import ./people_screen
 import ./release_screen

@@ -1,13 +1,16 @@
 // The forms for kinds of data.
-import ../../src/kinds
+import editing { Draft }
+import router
+import ../../share/register { Kind }
+import ../../src/kinds { Details }
 import ./forms { Field, FormButtons, FormDialog }
 
 pub view NewKindDialog(on.close) {
   <FormDialog title="New kind of data" on.close={on.close()}>
     <form
       on.submit={
-        _ = await Server.kinds.add(form)
-        on.close()
+        id = await Server.kinds.add(form)
+        router.push("/data/{id}")
       }
     >
       <Field label="Name" name="name" placeholder="Notes" required autofocus autocomplete="off"/>
@@ -15,7 +18,37 @@ pub view NewKindDialog(on.close) {
         "Description"
         <textarea name="description" placeholder="What it is, and where it's kept"></textarea>
       </label>
+      <Field
+        label="First kept by version"
+        hint="For a new feature's data. Older releases count as not keeping it. Leave this empty and every release starts with a blank, which approved ones can never fill in. It can't be changed later."
+        name="since"
+        placeholder="Optional, such as 3.0"
+        autocomplete="off"
+      />
       <FormButtons submit="Add" on.close={on.close()}/>
     </form>
   </FormDialog>
+}
+
+pub view KindDialog(kind: Kind, on.close) {
+  var draft = Draft.of(details_of(kind))
+
+  <FormDialog title="Details of {kind.name}" on.close={on.close()}>
+    <form
+      edits={edit @draft}
+      key={kind.id}
+      on.submit={
+        await Server.kinds.update(kind.id, form)
+        on.close()
+      }
+    >
+      <Field label="Name" value={edit @draft.name} required/>
+      <label>"Description" <textarea value={edit @draft.description}></textarea></label>
+      <FormButtons submit="Save" on.close={on.close()}/>
+    </form>
+  </FormDialog>
+}
+
+pub fn details_of(kind: Kind) -> Details {
+  Details { name: kind.name, description: kind.description }
 }

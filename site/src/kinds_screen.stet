@@ -3,6 +3,7 @@ import icons { Icon }
 import ../../share/register { Kind }
 import ../../src/overview
 import ./kind_forms { NewKindDialog }
+import ./kind_screen { SinceBadge }
 import ./layout { Shell }
 
 view KindsScreen() at "/data" in Shell {
@@ -36,7 +37,10 @@ view KindsScreen() at "/data" in Shell {
 }
 
 view KindCard(kind: Kind) {
-  <article class="card stack kind">
-    <hgroup><h2>{kind.name}</h2><p>{kind.description}</p></hgroup>
-  </article>
+  <a class="card stack kind" href="/data/{kind.id}" aria-label={kind.name}>
+    <hgroup>
+      <div class="row"><h2>{kind.name}</h2><SinceBadge kind={kind}/></div>
+      <p>{kind.description}</p>
+    </hgroup>
+  </a>
 }

@@ -1,0 +1,60 @@
+// One kind of data.
+import calls
+import router
+import widgets/dialog
+import ../../share/register { Kind }
+import ../../src/kinds { Contents }
+import ../../src/overview
+import ./kind_forms { KindDialog, details_of }
+import ./layout { Shell }
+
+view KindScreen(id: Text) at "/data/{id}" in Shell {
+  live loaded = await Server.overview.get()
+
+  if @loaded.register.kinds.first_where(it => it.id == id) is some(kind) {
+    <title>{kind.name}</title>
+    <header>
+      <hgroup>
+        <div class="row"><h1>{kind.name}</h1><SinceBadge kind={kind}/></div>
+        <p>{kind.description}</p>
+      </hgroup>
+      if @loaded.may.edit_register { <KindButtons kind={kind}/> }
+    </header>
+  } else {
+    <div class="empty">
+      <h1>"There's no such kind of data"</h1>
+      <p>"It may have been removed."</p>
+      <a href="/data">"See all kinds of data"</a>
+    </div>
+  }
+}
+
+pub view SinceBadge(kind: Kind) {
+  if kind.since is some(since) { <span class="badge">"Since {since}"</span> }
+}
+
+view KindButtons(kind: Kind) {
+  live decision = calls.deciding_on(Contents { details: details_of(kind), formats: kind.formats })
+  var is_editing = false
+
+  action remove() {
+    skip if running
+
+    detail = "Its formats go too, and moves will no longer be checked for it."
+    if await dialog.confirm(
+      "Remove {kind.name}?",
+      detail: detail,
+      accept: "Remove",
+      is_destructive: true,
+    ) {
+      await Server.kinds.remove(kind.id, @decision.seen)
+      router.push("/data")
+    }
+  }
+
+  <div class="row">
+    <button class="ghost" on.click={@is_editing = true}>"Edit details"</button>
+    <button class="ghost" on.click={remove()}>"Remove this kind"</button>
+  </div>
+  if @is_editing { <KindDialog kind={kind} on.close={@is_editing = false}/> }
+}
