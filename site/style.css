@@ -18,10 +18,15 @@ fieldset[name=code] { display: contents }
 /* The frame and forms */
 .account-link { display: flex; align-items: center; gap: .5rem; color: inherit; line-height: 1.2; text-decoration: none }
 .account-link small { display: block; text-transform: capitalize }
-.form-dialog { width: 34rem }
+.form-dialog { width: 34rem; white-space: normal; text-align: start }
 .field { display: grid; gap: .35rem; align-content: start }
+.inline-form { display: flex; flex-flow: row wrap; align-items: start; gap: 1rem }
+.inline-form > .field { flex: 1 1 14rem }
+/* The margin is a label's height, so that a field's message doesn't move the button. */
+.inline-form > button { margin-top: 1.65rem }
 
 /* Kinds of data */
+.formats { display: inline-flex; flex-wrap: wrap; gap: .3rem }
 .kinds { display: grid; grid-template-columns: repeat(auto-fill, minmax(min(20rem, 100%), 1fr)); gap: 1rem }
 .kind { align-content: space-between; justify-content: stretch; color: inherit; text-decoration: none }
 .kind:hover { border-color: var(--primary) }

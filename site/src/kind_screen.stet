@@ -1,10 +1,11 @@
-// One kind of data.
+// One kind of data, and its formats.
 import calls
 import router
 import widgets/dialog
 import ../../share/register { Kind }
 import ../../src/kinds { Contents }
 import ../../src/overview
+import ./format_table { FormatTable, NewFormatForm }
 import ./kind_forms { KindDialog, details_of }
 import ./layout { Shell }
 
@@ -20,6 +21,8 @@ view KindScreen(id: Text) at "/data/{id}" in Shell {
       </hgroup>
       if @loaded.may.edit_register { <KindButtons kind={kind}/> }
     </header>
+    <FormatTable kind={kind} may_edit={@loaded.may.edit_register}/>
+    if @loaded.may.edit_register { <NewFormatForm kind_id={kind.id}/> }
   } else {
     <div class="empty">
       <h1>"There's no such kind of data"</h1>

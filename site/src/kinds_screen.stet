@@ -2,6 +2,7 @@
 import icons { Icon }
 import ../../share/register { Kind }
 import ../../src/overview
+import ./format_names { FormatNames }
 import ./kind_forms { NewKindDialog }
 import ./kind_screen { SinceBadge }
 import ./layout { Shell }
@@ -42,5 +43,10 @@ view KindCard(kind: Kind) {
       <div class="row"><h2>{kind.name}</h2><SinceBadge kind={kind}/></div>
       <p>{kind.description}</p>
     </hgroup>
+    if kind.formats.is_empty() {
+      <small>"No formats yet"</small>
+    } else {
+      <FormatNames names={kind.formats.map(format => format.name)}/>
+    }
   </a>
 }

@@ -1,0 +1,47 @@
+// Listing the formats that a kind of data can be stored in. Declarations choose from these, so that
+// a typing mistake can't make two formats of one.
+import calls { Edit }
+import unicode
+import server/backend { Tx }
+import ../share/register { Format, Kind, Name, Remark, trimmed }
+import ./state { State }
+
+export mutation add(edit db: State, edit tx: Tx, kind_id: Text, name: Name, description: Remark) {
+  editor = state.editor(tx)
+  var kind = db.kind(editor, kind_id)
+  if kind.formats.first_where(it => unicode.name_key(it.name) == unicode.name_key(name))
+      is some(other) {
+    fail calls.invalid("{other.name} is already listed.", field: "name")
+  }
+
+  kind.formats.push(Format { name: trimmed(name), description })
+  db.save_kind(editor, kind_id, kind)
+}
+
+export mutation describe(
+  edit db: State,
+  edit tx: Tx,
+  kind_id: Text,
+  name: Name,
+  change: Edit<Remark>,
+) -> Remark {
+  editor = state.editor(tx)
+  var kind = db.kind(editor, kind_id)
+  position = position_of(kind, name)
+  description = change.over(kind.formats[position].description)
+  kind.formats[position].description = description
+  db.save_kind(editor, kind_id, kind)
+  description
+}
+
+export mutation remove(edit db: State, edit tx: Tx, kind_id: Text, name: Name) {
+  editor = state.editor(tx)
+  var kind = db.kind(editor, kind_id)
+  _ = kind.formats.remove(position_of(kind, name))
+  db.save_kind(editor, kind_id, kind)
+}
+
+fn position_of(kind: Kind, name: Str) -> Int {
+  kind.formats.find_where(it => it.name == name)
+    else fail calls.not_found("{name} has been removed.")
+}
