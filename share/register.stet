@@ -31,6 +31,15 @@ pub data Kind {
 
 pub Kind is Json
 
+pub fn Kind.format_names(self) -> List<Name> { @formats.map(format => format.name) }
+
+// Returns a format that the declaration names and this kind doesn't have, if there is one.
+pub fn Kind.unlisted_format(self, declaration: Declaration) -> Name? {
+  listed = @format_names()
+  if declaration.writes is :format(name) and not listed.has(name) { return name }
+  declaration.reads.first_where(name => not listed.has(name))
+}
+
 // `blank` is when nobody has said, and `nothing` is when they've said that it writes no such data.
 pub type Writes = blank | nothing | format(Name)
 

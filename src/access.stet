@@ -45,10 +45,25 @@ pub fn State.add_kind(edit self, _editor: Editor, id: Str, take kind: Kind) {
 
 pub fn State.save_kind(edit self, _editor: Editor, id: Str, take kind: Kind) {
   @check_name_is_free(id, kind.name)
+  for release in @releases.all().values() {
+    if release.declarations.get(id) is some(declared)
+        and kind.unlisted_format(declared) is some(name) {
+      fail calls.invalid("Release {release.version} names {name}, so it has to stay listed.")
+    }
+  }
+
   @kinds.put(id, kind)
 }
 
-pub fn State.remove_kind(edit self, _editor: Editor, id: Str) { @kinds.remove(id) }
+pub fn State.remove_kind(edit self, _editor: Editor, id: Str) {
+  if @releases.all().values().first_where(it => it.declarations.has(id)) is some(release) {
+    fail calls.invalid(
+      "Release {release.version} has a declaration for this data, so it has to stay listed."
+    )
+  }
+
+  @kinds.remove(id)
+}
 
 fn State.check_name_is_free(self, id: Str, name: Str) {
   if @kinds.find(it => it.name, unicode.name_key(name)) is some((other_id, other))
@@ -59,7 +74,9 @@ fn State.check_name_is_free(self, id: Str, name: Str) {
 
 // ## Drafts
 
-pub fn State.draft(self, _editor: Editor, id: Str) -> Release {
+pub fn State.draft(self, editor: Editor, id: Str) -> Release { @release(editor, id) }
+
+pub fn State.release(self, _editor: Editor, id: Str) -> Release {
   @releases.get(id) else fail calls.not_found("That release has been deleted.")
 }
 

@@ -73,6 +73,6 @@ fn set_up_users(name: Str) -> Customer {
 fn edit_register(developer: TestClient, name: Str) {
   version = Version.of("{name.size}.0") else panic("it's a version")
   details = releases.Details { version, summary: "" }
-  release_id = developer.send(Server.releases.add(version, ""))
+  release_id = developer.send(Server.releases.add(version, "", none))
   _ = developer.send(Server.releases.update(release_id, Edit.of(details, details)))
 }

@@ -14,10 +14,22 @@ fn details_of(release: Release) -> Details {
   Details { version: release.version, summary: release.summary }
 }
 
-export mutation add(edit db: State, edit tx: Tx, version: Version, summary: Remark) -> Text {
+// The draft starts with the declarations of the release whose id is `copy_of`, or else blank.
+export mutation add(
+  edit db: State,
+  edit tx: Tx,
+  version: Version,
+  summary: Remark,
+  copy_of: Text?,
+) -> Text {
   editor = state.editor(tx)
   id = tx.new_id()
-  db.add_draft(editor, id, Release { id, version, summary })
+  var draft = Release { id, version, summary }
+  if copy_of is some(other_id) {
+    draft.declarations = db.release(editor, other_id).declarations
+  }
+
+  db.add_draft(editor, id, draft)
   id
 }
 

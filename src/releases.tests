@@ -26,7 +26,7 @@ test "releases are listed by version, whichever was added first" with test_tabs 
 test "a version that's malformed or taken is explained" with test_tabs {
   play(() => {
     ann = joined("ann")
-    _ = ann.send(Server.releases.add("2.0", ""))
+    _ = ann.send(Server.releases.add("2.0", "", none))
     tab = ann.open_tab("/releases")
     tab.click("Add a release")
     tab.type("Version", "next")
@@ -41,7 +41,7 @@ test "a version that's malformed or taken is explained" with test_tabs {
 test "a developer renumbers a draft, and then deletes it" with test_tabs {
   play(() => {
     ann = joined("ann")
-    address = "/releases/{ann.send(Server.releases.add("2.0", ""))}"
+    address = "/releases/{ann.send(Server.releases.add("2.0", "", none))}"
     tab = ann.open_tab(address)
     tab.click("Edit details")
     tab.type("Version", "2.1")
@@ -60,7 +60,7 @@ test "a developer renumbers a draft, and then deletes it" with test_tabs {
 test "a page that's behind can't overwrite or delete someone else's work" {
   play(() => {
     (ann, bo) = (joined("ann"), joined("bo"))
-    id = ann.send(Server.releases.add("2.0", ""))
+    id = ann.send(Server.releases.add("2.0", "", none))
     seen = Details { version: "2.0", summary: "" }
     _ = ann.send(Server.releases.update(id, Edit.of(seen, Details { ..seen, summary: "Sync" })))
 
@@ -75,7 +75,8 @@ test "of three people who add the same version at once, one succeeds" {
   play(() => {
     team = ["ann", "bo", "cy"].map(name => joined(name))
     simulate(only: [], () => {
-      replies = tasks.map_index(team.size, i => team[i].post_call(Server.releases.add("2.0", "")))
+      replies =
+        tasks.map_index(team.size, i => team[i].post_call(Server.releases.add("2.0", "", none)))
       expect replies.count(reply => reply.status() == 200) == 1
     })
   })

@@ -33,4 +33,29 @@ pub State is saved_state.Stored {
     kept_since = tx.keeps_rule("the version that first keeps a kind never changes", since_is_fixed)
     proved require kept_since
   }
+
+  // This is checked after every change, and also on the rows that a new build starts with.
+  fn invariants(before: State, after: State, edit checks: saved_state.Checks) {
+    State { kinds, releases, .. } = after
+
+    names_listed = releases.all_new_values(
+      before.releases,
+      release => release.declarations,
+      declarations => declarations.all((kind_id, declared) => after.lists(kind_id, declared)),
+    )
+    checks.guard_rule("a release only names formats that are listed", names_listed)
+
+    stay_listed = kinds.all_changes(before.kinds, (kind_id, _, _) => {
+      releases.all().values().all(release => {
+        declared = release.declarations.get(kind_id) else return true
+        after.lists(kind_id, declared)
+      })
+    })
+
+    checks.guard_rule("a format that a release names stays listed", stay_listed)
+  }
+}
+
+fn State.lists(self, kind_id: Str, declared: Declaration) -> Bool {
+  @kinds.get(kind_id) is some(kind) and kind.unlisted_format(declared) is none
 }

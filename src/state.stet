@@ -9,7 +9,7 @@ import server/backend { User }
 import server/members
 import server/saved_state { Tx }
 import server/store
-import ../share/register { Kind, Register, Release }
+import ../share/register { Declaration, Kind, Register, Release }
 import ../share/versions { Version }
 import ./roles { Role }
 

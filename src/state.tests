@@ -1,10 +1,26 @@
 // These tests break each rule in rules.stet on purpose. The mutations never do, so nothing else
 // would notice if a rule were weakened or removed.
+import ../share/register { Format, Name }
 
+// Notes have two formats. Releases 1.0 and 1.1 write and read the first, and 2.0 the second.
 fn sample_state() -> State {
   var sample = State {}
-  sample.kinds.insert("notes", Kind { id: "notes", name: "Notes" })
+  sample.kinds.insert("notes", Kind {
+    id: "notes",
+    name: "Notes",
+    formats: [Format { name: "v1" }, Format { name: "v2" }],
+  })
+
+  sample.releases.insert("1.0", using("1.0", "v1"))
+  sample.releases.insert("1.1", using("1.1", "v1"))
+  sample.releases.insert("2.0", using("2.0", "v2"))
   sample
+}
+
+fn using(version: Version, format: Name) -> Release {
+  var release = Release { id: version, version }
+  release.declarations["notes"] = Declaration { writes: :format(format), reads: [format] }
+  release
 }
 
 // Returns the rule that Ann would break by making this edit in this role, if there is one.
@@ -37,4 +53,16 @@ test "the version that first keeps a kind never changes" {
   expect broken_by(:manager, db => {
     _ = db.kinds.update("notes", kind => { kind.since = "5.0" })
   }) == "the version that first keeps a kind never changes"
+}
+
+test "a release only names formats that are listed" {
+  expect broken_by(:developer, db => db.releases.put("2.0", using("2.0", "v1"))) is none
+  expect broken_by(:developer, db => db.releases.put("2.0", using("2.0", "v3")))
+    == "a release only names formats that are listed"
+}
+
+test "a format that a release names stays listed" {
+  expect broken_by(:developer, db => {
+    _ = db.kinds.update("notes", kind => kind.formats.truncate(1))
+  }) == "a format that a release names stays listed"
 }

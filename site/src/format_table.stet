@@ -30,6 +30,7 @@ pub view FormatTable(kind: Kind, may_edit: Bool) {
       }
     }
   </data_table.Table>
+  if @table.page_count > 1 { <data_table.Footer table={@table}/> }
 }
 
 view FormatButtons(kind_id: Text, format: Row) {

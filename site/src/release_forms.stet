@@ -7,7 +7,7 @@ import ./forms { Field, FormButtons, FormDialog }
 
 const version_hint = "Releases are put in order by this, so a late hotfix lands in the right place."
 
-pub view NewReleaseDialog(on.close) {
+pub view NewReleaseDialog(others: List<Release>, on.close) {
   <FormDialog title="New release" on.close={on.close()}>
     <form
       on.submit={
@@ -25,6 +25,15 @@ pub view NewReleaseDialog(on.close) {
         autocomplete="off"
       />
       <label>"Summary" <textarea name="summary" placeholder="What's new in it"></textarea></label>
+      <label>
+        "Declarations"
+        <select name="copy_of">
+          <option value="">"Start blank"</option>
+          for other in others {
+            <option value={other.id}>"Copy from {other.version}"</option>
+          }
+        </select>
+      </label>
       <FormButtons submit="Add" on.close={on.close()}/>
     </form>
   </FormDialog>

@@ -5,6 +5,7 @@ import widgets/dialog
 import ../../share/register { Release }
 import ../../src/overview
 import ../../src/releases { Contents }
+import ./declaration_table { DeclarationTable }
 import ./layout { Shell }
 import ./release_forms { ReleaseDialog, details_of }
 
@@ -20,6 +21,14 @@ view ReleaseScreen(id: Text) at "/releases/{id}" in Shell {
       </hgroup>
       if @loaded.may.edit_register { <DraftButtons release={release}/> }
     </header>
+    <section>
+      <h2>"What it writes and reads"</h2>
+      <DeclarationTable
+        kinds={@loaded.register.kinds}
+        release={release}
+        may_edit={@loaded.may.edit_register}
+      />
+    </section>
   } else {
     <div class="empty">
       <h1>"There's no such release"</h1>

@@ -28,7 +28,9 @@ view ReleasesScreen() at "/releases" in Shell {
     }
   </header>
   <ReleaseTable register={@loaded.register}/>
-  if @is_adding { <NewReleaseDialog on.close={@is_adding = false}/> }
+  if @is_adding {
+    <NewReleaseDialog others={@loaded.register.releases} on.close={@is_adding = false}/>
+  }
 }
 
 view ReleaseTable(register: Register) {

@@ -1,0 +1,71 @@
+// What one release writes and reads, for each kind of data.
+import fields
+import extra/data_table
+import ../../share/register { Declaration, Kind, Release, Writes }
+import ./declaration_form { DeclarationDialog }
+import ./format_names { FormatNames }
+
+data Row { kind_id: Text, name: Text }
+
+Row is fields.Fields
+
+pub view DeclarationTable(kinds: List<Kind>, release: Release, may_edit: Bool) {
+  live rows = kinds.map(kind => Row { kind_id: kind.id, name: kind.name })
+  live columns = [
+    data_table.column("name", "Data", sortable: false),
+    data_table.column("writes", "Writes", has_data: false),
+    data_table.column("reads", "Reads", cell_class: "wrap", has_data: false),
+    data_table.actions_column("Actions", width: 80),
+  ]
+  live table = data_table.table(@rows, row => row.kind_id, @columns)
+
+  <data_table.Table
+    table={@table}
+    label="Declarations"
+    class="declarations"
+    empty="No kinds of data are listed yet."
+  >
+    view cell(row, field) {
+      kind = kinds.first_where(it => it.id == row.kind_id) else return
+      match field {
+        "name" => <a href="/data/{kind.id}">{kind.name}</a>
+        "writes" => <WritesCell writes={release.declaration(kind).writes}/>
+        "reads" => <ReadsCell declaration={release.declaration(kind)}/>
+        else => if may_edit { <EditButton release={release} kind={kind}/> }
+      }
+    }
+  </data_table.Table>
+  if @table.page_count > 1 {
+    <data_table.Footer table={@table} label="Pages of declarations"/>
+  }
+}
+
+view WritesCell(writes: Writes) {
+  match writes {
+    :blank => <span class="badge warning">"Blank"</span>
+    :nothing => <span class="muted">"Nothing"</span>
+    :format(name) => <code>{name}</code>
+  }
+}
+
+view ReadsCell(declaration: Declaration) {
+  if declaration.has_blank_reads() {
+    <span class="badge warning">"Blank"</span>
+  } else if declaration.reads.is_empty() {
+    <span class="muted">"Nothing"</span>
+  } else {
+    <FormatNames names={declaration.reads}/>
+    if declaration.writes is :format(name) and not declaration.reads.has(name) {
+      " " <span class="badge danger">"Not what it writes"</span>
+    }
+  }
+}
+
+view EditButton(release: Release, kind: Kind) {
+  var is_editing = false
+
+  <button class="small" aria-label="Edit {kind.name}" on.click={@is_editing = true}>"Edit"</button>
+  if @is_editing {
+    <DeclarationDialog release={release} kind={kind} on.close={@is_editing = false}/>
+  }
+}

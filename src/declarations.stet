@@ -1,0 +1,41 @@
+// Recording what a draft writes and reads.
+import calls { Edit }
+import server/backend { Tx }
+import ../share/register { Declaration, Kind }
+import ./state { State }
+
+// Each kind is saved by itself, so that two people can fill in one release at the same time.
+export mutation set(
+  edit db: State,
+  edit tx: Tx,
+  release_id: Text,
+  kind_id: Text,
+  change: Edit<Declaration>,
+) -> Declaration {
+  editor = state.editor(tx)
+  var draft = db.draft(editor, release_id)
+  kind = db.kind(editor, kind_id)
+  declaration = checked(kind, change.over(draft.declaration(kind)))
+
+  // A draft that says nothing about a kind has no entry for it, and doesn't stop its removal.
+  if declaration == draft.undeclared(kind) {
+    _ = draft.declarations.swap_remove(kind_id)
+  } else {
+    draft.declarations[kind_id] = declaration
+  }
+
+  db.save_draft(editor, release_id, draft)
+  declaration
+}
+
+// Refuses a format that isn't listed, and gives each one that's read once, in the kind's order.
+fn checked(kind: Kind, declaration: Declaration) -> Declaration {
+  if kind.unlisted_format(declaration) is some(name) {
+    fail calls.invalid("{name} isn't a format of {kind.name}. It may have just been removed.")
+  }
+
+  Declaration {
+    ..declaration,
+    reads: kind.format_names().filter(name => declaration.reads.has(name)),
+  }
+}

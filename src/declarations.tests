@@ -1,0 +1,131 @@
+import test_tabs { BrowserTab, css }
+import server/scenarios { wait }
+import ./account { joined }
+import ./formats
+import ./main { play }
+import ./people { invited }
+import ./sample { add_drafts, declare, declaring, kind_of, open_release }
+import ./releases
+import ./kinds
+
+with scenarios
+
+// Returns what the table says that the release writes and reads.
+fn shown(tab: BrowserTab, kind: Str) -> Text {
+  cells = tab.texts(css(".declarations td"))
+  at = cells.find(kind) else panic("no such row")
+  "{cells[at + 1]}: {cells[at + 2]}"
+}
+
+// Opens a kind's form, chooses what it writes, and ticks or unticks some of the formats it reads.
+fn fill_in(tab: BrowserTab, kind: Str, writes: Str, toggled: [Str]) {
+  tab.click("Edit {kind}")
+  tab.type("It writes", writes)
+  for format in toggled { tab.click("Reads {format}") }
+}
+
+test "a new release is blank until a developer fills it in" with test_tabs {
+  play(() => {
+    ann = joined("ann")
+    add_drafts(ann)
+    tab = ann.open_tab("/releases/{ann.send(Server.releases.add("1.3", "", none))}")
+    expect shown(tab, "Notes") == "Blank: Blank" and shown(tab, "Sketches") == "Nothing: Nothing"
+
+    fill_in(tab, "Notes", "markdown", ["markdown", "text"])
+    tab.click("Save")
+
+    fill_in(tab, "Tags", "(Nothing)", [])
+    tab.click("Save")
+    fill_in(tab, "Settings", "json", ["ini"])
+    tab.click("Save")
+    expect shown(tab, "Notes") == "markdown: text markdown"
+    expect shown(tab, "Tags") == "Nothing: Nothing"
+    expect shown(tab, "Settings") == "json: ini Not what it writes"
+
+    fill_in(tab, "Notes", "(Blank: not known yet)", ["text"])
+    tab.click("Save")
+    expect shown(tab, "Notes") == "Blank: markdown"
+  })
+}
+
+test "a release can start as a copy of another, and then goes its own way" with test_tabs {
+  play(() => {
+    ann = joined("ann")
+    add_drafts(ann)
+    tab = ann.open_tab("/releases")
+    tab.click("Add a release")
+    tab.type("Version", "1.1.1")
+    tab.type("Declarations", "Copy from 1.1")
+    tab.click("Add")
+    declare(ann, "1.1", "Notes", "blocks", ["blocks"])
+    tab.reload()
+    expect shown(tab, "Notes") == "text: text markdown"
+  })
+}
+
+test "two developers can edit different kinds at once, but not overwrite the same one"
+    with test_tabs {
+  play(() => {
+    (ann, bo) = (joined("ann"), joined("bo"))
+    add_drafts(ann)
+    behind = declaring(bo, "3.0", "Settings", Declaration { writes: :nothing })
+    tab = open_release(ann, "3.0")
+    fill_in(tab, "Settings", "json", ["json"])
+    declare(bo, "3.0", "Tags", "flat", ["flat"])
+    tab.click("Save")
+    expect shown(tab, "Settings") == "json: json" and shown(tab, "Tags") == "flat: flat"
+    expect bo.send(behind) fails e and e.code == "changed_elsewhere"
+  })
+}
+
+test "a form can still be saved if a format that's ticked in it is removed" with test_tabs {
+  play(() => {
+    (ann, bo) = (joined("ann"), joined("bo"))
+    add_drafts(ann)
+    tab = open_release(ann, "3.0")
+    fill_in(tab, "Sketches", "(Nothing)", ["strokes"])
+    bo.send(Server.formats.remove(kind_of(bo, "Sketches").id, "strokes"))
+    wait(15s)
+    tab.click("Save")
+    expect shown(tab, "Sketches") == "Nothing: svg"
+  })
+}
+
+test "a release can't name another kind's format" {
+  play(() => {
+    ann = joined("ann")
+    add_drafts(ann)
+    wrong = each(Declaration { writes: :format("ini") }, Declaration { reads: ["text", "ini"] })
+    expect ann.send(declaring(ann, "3.0", "Notes", wrong)) fails e
+      and e.message.starts_with("ini isn't a format of Notes.")
+  })
+}
+
+test "a format or a kind that a release names can't be removed" {
+  play(() => {
+    ann = joined("ann")
+    add_drafts(ann)
+    tags = kind_of(ann, "Tags")
+    expect ann.send(Server.formats.remove(tags.id, "nested")) fails e
+      and e.message == "Release 2.0 names nested, so it has to stay listed."
+
+    contents = kinds.Contents {
+      details: kinds.Details { name: tags.name, description: tags.description },
+      formats: tags.formats,
+    }
+
+    expect ann.send(Server.kinds.remove(tags.id, calls.Seen.of(contents))) fails e
+      and e.message == "Release 1.0 has a declaration for this data, so it has to stay listed."
+  })
+}
+
+test "a viewer sees a release, but isn't offered a way to change it" with test_tabs {
+  play(() => {
+    add_drafts(joined("ann"))
+    (vic, _) = invited("vic", :viewer)
+    tab = open_release(vic, "2.1")
+    expect shown(tab, "Tags") == "nested: flat nested"
+    expect not ["Edit Tags", "Edit details", "Delete draft"].any(button => tab.is_visible(button))
+    expect vic.send(declaring(vic, "2.1", "Tags", Declaration {})) fails e and e.kind is :forbidden
+  })
+}

@@ -1,0 +1,96 @@
+// A register for the scenes to share. Each cell has what's written, and then what's read.
+//
+//          Notes                      Tags                  Settings          Sketches, since 2.0
+//     1.0  text: text                 flat: flat            ini: ini
+//     1.1  text: text markdown        flat: flat            ini: ini json
+//     1.2  markdown: text markdown    flat: flat            json: ini json
+//     2.0  markdown: text markdown    flat: flat nested     json: ini json    svg: svg
+//     2.1  markdown: markdown blocks  nested: flat nested   json: ini json    svg: svg
+//     3.0  blocks: markdown blocks    nested: flat nested   (blank)           svg: svg
+import calls { Edit, ExportCall }
+import test_tabs
+import server/scenarios { TestClient }
+import ../share/register { Declaration, Kind, Name, Register, Release, Remark }
+import ../share/versions { Version }
+import ./declarations
+import ./formats
+import ./kinds
+import ./overview
+import ./releases
+
+pub fn add_drafts(developer: TestClient) {
+  list_kinds(developer)
+  add_release(developer, "1.0", "First public release")
+  declare(developer, "1.0", "Notes", "text", ["text"])
+  declare(developer, "1.0", "Tags", "flat", ["flat"])
+  declare(developer, "1.0", "Settings", "ini", ["ini"])
+
+  add_release(developer, "1.1", "Learns to read Markdown, ahead of the new editor")
+  declare(developer, "1.1", "Notes", "text", ["text", "markdown"])
+  declare(developer, "1.1", "Settings", "ini", ["ini", "json"])
+
+  add_release(developer, "1.2", "The Markdown editor")
+  declare(developer, "1.2", "Notes", "markdown", ["text", "markdown"])
+  declare(developer, "1.2", "Settings", "json", ["ini", "json"])
+
+  add_release(developer, "2.0", "Draw in a note")
+  declare(developer, "2.0", "Tags", "flat", ["flat", "nested"])
+  declare(developer, "2.0", "Sketches", "svg", ["svg"])
+
+  add_release(developer, "2.1", "Nested tags, and the end of plain text")
+  declare(developer, "2.1", "Notes", "markdown", ["markdown", "blocks"])
+  declare(developer, "2.1", "Tags", "nested", ["flat", "nested"])
+
+  add_release(developer, "3.0", "The block editor")
+  declare(developer, "3.0", "Notes", "blocks", ["markdown", "blocks"])
+  _ = developer.send(declaring(developer, "3.0", "Settings", Declaration {}))
+}
+
+fn list_kinds(developer: TestClient) {
+  add_kind(developer, "Notes", "One file for each note", none, ["text", "markdown", "blocks"])
+  add_kind(developer, "Tags", "The index of tags, in tags.db", none, ["flat", "nested"])
+  add_kind(developer, "Settings", "Preferences for this device", none, ["ini", "json"])
+  add_kind(developer, "Sketches", "Drawings in notes", "2.0", ["svg", "strokes"])
+}
+
+fn add_kind(developer: TestClient, name: Name, about: Remark, since: Version?, names: [Name]) {
+  id = developer.send(Server.kinds.add(name, about, since))
+  for format in names { developer.send(Server.formats.add(id, format, "")) }
+}
+
+// The new release starts as a copy of the newest one.
+pub fn add_release(developer: TestClient, version: Version, summary: Remark = "") {
+  newest = register_of(developer).releases.first().map(release => copy release.id)
+  _ = developer.send(Server.releases.add(version, summary, newest))
+}
+
+pub fn declare(developer: TestClient, version: Str, kind: Str, writes: Name, reads: List<Name>) {
+  _ = developer.send(declaring(developer, version, kind, Declaration {
+    writes: :format(writes),
+    reads,
+  }))
+}
+
+pub fn declaring(
+  member: TestClient,
+  version: Str,
+  name: Str,
+  declaration: Declaration,
+) -> ExportCall<Declaration> {
+  (release, kind) = (release_of(member, version), kind_of(member, name))
+  Server.declarations.set(release.id, kind.id, Edit.of(release.declaration(kind), declaration))
+}
+
+pub fn register_of(member: TestClient) -> Register { member.send(Server.overview.get()).register }
+
+pub fn release_of(member: TestClient, version: Str) -> Release {
+  register_of(member).releases.first_where(it => it.version == version) else panic("not listed")
+}
+
+pub fn kind_of(member: TestClient, name: Str) -> Kind {
+  register_of(member).kinds.first_where(it => it.name == name) else panic("not listed")
+}
+
+pub fn open_release(member: TestClient, version: Str) -> test_tabs.BrowserTab {
+  member.open_tab("/releases/{release_of(member, version).id}")
+}
