@@ -82,3 +82,7 @@ pub fn Release.predates(self, kind: Kind) -> Bool {
 
 // The kinds are in the order that they were listed, and the newest release is first.
 pub data Register { kinds: List<Kind> = [], releases: List<Release> = [] }
+
+pub fn Register.with_version(self, version: Str) -> Release? {
+  @releases.first_where(release => release.version == version)
+}

@@ -20,7 +20,7 @@ fieldset[name=code] { display: contents }
 .account-link small { display: block; text-transform: capitalize }
 .form-dialog { width: 34rem; white-space: normal; text-align: start }
 .field { display: grid; gap: .35rem; align-content: start }
-.inline-form { display: flex; flex-flow: row wrap; align-items: start; gap: 1rem }
+.inline-form { display: flex; flex-flow: row wrap; align-items: start; gap: 1rem; max-width: none }
 .inline-form > .field { flex: 1 1 14rem }
 /* The margin is a label's height, so that a field's message doesn't move the button. */
 .inline-form > button { margin-top: 1.65rem }
@@ -33,3 +33,45 @@ fieldset[name=code] { display: contents }
 
 /* Releases */
 .version { font-weight: 600; font-variant-numeric: tabular-nums; white-space: nowrap }
+
+/* The grid. A verdict has an icon as well as a color, and a blank has stripes. */
+.moves { display: grid; grid-template-columns: minmax(0, 1fr) 20rem; align-items: start; gap: 1.5rem }
+.moves > * { min-width: 0 }
+@media (width < 60rem) { .moves { grid-template-columns: minmax(0, 1fr) } }
+
+.move-grid :is(th, td):not(:first-child) { padding: 2px; text-align: center }
+.move-grid th:not(:first-child) { color: var(--foreground); font-weight: 600 }
+.move-grid td { border: 0 }
+.move-safe { --verdict: var(--success) }
+.move-unreadable { --verdict: var(--destructive) }
+.move-blank { --verdict: #e8a000 }
+.move {
+  display: flex; flex: none; flex-direction: column; align-items: center; justify-content: center; gap: 1px;
+  width: 1.5rem; height: 1.5rem; border-radius: 6px;
+  background-color: color-mix(in srgb, var(--verdict) 17%, transparent);
+  color: color-mix(in srgb, var(--verdict) 75%, var(--foreground));
+}
+.move.upgrade { background-color: color-mix(in srgb, var(--verdict) 6%, transparent) }
+.move-safe:not(.upgrade) { background-color: var(--verdict); color: var(--background) }
+.move-blank {
+  color: var(--warning);
+  background-image: repeating-linear-gradient(
+    135deg, transparent 0 5px, color-mix(in srgb, var(--verdict) 12%, transparent) 5px 10px
+  );
+}
+.move-grid :is(.move, .no-move) { width: 100%; min-width: 5rem; height: 3.25rem }
+.move-grid .move { padding: 0 .3rem; contain: inline-size; font-size: .75rem }
+.move-grid .move:hover { box-shadow: inset 0 0 0 1px var(--foreground) }
+.move-grid .move[aria-pressed=true] { box-shadow: inset 0 0 0 2px var(--foreground), inset 0 0 0 3px var(--background) }
+.no-move { display: block; background: radial-gradient(circle, var(--border) 3px, transparent 4px) }
+.culprits { display: flex; gap: .25em; max-width: 100% }
+.culprits > span { overflow: hidden; text-overflow: ellipsis; white-space: nowrap }
+
+.legend { display: flex; flex-wrap: wrap; gap: .5rem 1.25rem; color: var(--muted-foreground); font-size: .85rem }
+.legend, .findings { margin: 0; padding: 0; list-style: none }
+.legend li { display: flex; align-items: center; gap: .5rem; margin: 0 }
+.move-panel { position: sticky; top: 5rem }
+.move-ends { display: grid; grid-template-columns: 1fr auto 1fr; align-items: end; gap: .4rem }
+.findings { display: grid; gap: .75rem }
+.findings li { display: flex; gap: .65rem; margin: 0 }
+.findings p { margin: 0; font-size: .85rem }

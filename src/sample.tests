@@ -84,7 +84,7 @@ pub fn declaring(
 pub fn register_of(member: TestClient) -> Register { member.send(Server.overview.get()).register }
 
 pub fn release_of(member: TestClient, version: Str) -> Release {
-  register_of(member).releases.first_where(it => it.version == version) else panic("not listed")
+  register_of(member).with_version(version) else panic("not listed")
 }
 
 pub fn kind_of(member: TestClient, name: Str) -> Kind {

@@ -34,6 +34,9 @@ pub view Shell(children: view()) in Layout {
     <header>
       <a class="brand" href="/"><Icon name={icons.undo_2}/>"Can We Roll Back"</a>
       <nav>
+        <a href="/" aria-current={if @section == "" { "page" }}>
+          <Icon name={icons.layout_grid}/>"Grid"
+        </a>
         <a href="/releases" aria-current={if @section == "releases" { "page" }}>
           <Icon name={icons.tag}/>"Releases"
         </a>

@@ -1,0 +1,92 @@
+// The answers here were worked out by hand, from the table at the top of sample.tests.
+import test_tabs { css }
+import server/scenarios { anonymous, becomes_true }
+import ../share/versions { Version }
+import ./account { joined }
+import ./main { play }
+import ./people { invited }
+import ./sample { add_drafts, add_release, declare }
+
+with scenarios
+
+test "the grid says which moves are safe, and which data the others would lose" with test_tabs {
+  play(() => {
+    add_drafts(joined("ann"))
+    tab = invited("vic", :viewer).0.open_tab("/")
+    expect tab.texts(css("th")) == ["From ↓ To →", "3.0", "2.1", "2.0", "1.2", "1.1", "1.0"]
+    expect tab.texts(css("td")).chunks(7).map(row => row.join("|").replace("Same release", "="))
+      == [
+        "3.0|=|Settings|Notes|Notes +2|Notes +2|Notes +2",
+        "2.1|Settings|=||Tags +1|Tags +1|Notes +3",
+        "2.0|Settings||=|Sketches|Sketches|Notes +2",
+        "1.2|Settings|||=||Notes +1",
+        "1.1|Notes|Notes|||=|",
+        "1.0|Notes|Notes||||=",
+      ]
+    expect tab.count(css("td .move-safe")) == 11 and tab.count(css("td .move-safe.upgrade")) == 8
+    expect tab.count(css("td .move-blank")) == 4 and tab.count(css("td .move-unreadable")) == 15
+  })
+}
+
+test "choosing a move explains it, and puts it in the address" with test_tabs {
+  play(() => {
+    ann = joined("ann")
+    add_drafts(ann)
+    tab = ann.open_tab("/")
+    tab.click("3.0 to 2.0: Can't read Notes. Blank for Settings")
+    tab.reload()
+    expect tab.is_visible("This rollback makes data unreadable.")
+    expect tab.texts(css(".findings li")) == [
+      "Notes 3.0 writes blocks, which 2.0 can't read.",
+      "Tags 3.0 writes nested, which 2.0 reads.",
+      "Settings 3.0 doesn't say what it writes.",
+      "Sketches 3.0 writes svg, which 2.0 reads.",
+    ]
+
+    tab.click("Swap")
+    expect tab.is_visible("A blank makes this upgrade unsafe.")
+    expect tab.is_visible("3.0 doesn't say what it reads.")
+    tab.type("To", "2.0")
+    expect tab.is_visible("Choose two different releases.")
+    tab.type("From", "1.2")
+    expect tab.is_visible("This upgrade is safe.") and tab.is_visible("1.2 writes none.")
+
+    tab.visit("/?from=9.9&to=1.0")
+    expect tab.is_visible("There's no release 9.9, so another move is shown.")
+  })
+}
+
+test "an open grid follows what a developer declares" with test_tabs {
+  play(() => {
+    (ann, tab) = (joined("ann"), joined("bo").open_tab("/"))
+    expect tab.is_visible("There's no grid to draw yet")
+    add_drafts(ann)
+    expect becomes_true(15s, () => tab.is_visible("A blank makes this rollback unsafe."))
+    declare(ann, "3.0", "Settings", "json", ["json"])
+    expect becomes_true(15s, () => tab.is_visible("This rollback is safe."))
+  })
+}
+
+test "a long register's grid has the newest releases, and can be widened" with test_tabs {
+  play(() => {
+    ann = joined("ann")
+    add_drafts(ann)
+    for minor in 1..=21 {
+      add_release(ann, Version.of("3.{minor}") else panic("it's a version"))
+    }
+
+    tab = ann.open_tab("/?newest=-1")
+    expect tab.texts(css("td .version")).join(" ") == "3.21 3.20 3.19 3.18 3.17 3.16 3.15 3.14"
+    tab.type("Releases in the grid", "Newest 32 releases")
+    expect tab.count(css("td .move")) == 27 * 26
+  })
+}
+
+test "a visitor is only offered a sign-in" with test_tabs {
+  play(() => {
+    add_drafts(joined("ann"))
+    expect anonymous().send(Server.overview.get()) fails e and e.kind is :signed_out
+    tab = anonymous().open_tab("/")
+    expect tab.is_visible("Sign in") and not tab.is_visible("Create an account")
+  })
+}
