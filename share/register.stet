@@ -49,14 +49,29 @@ pub data Declaration { writes: Writes = :blank, reads: List<Name> = [] }
 // Only a release that writes none of this data can mean that it reads none of it.
 pub fn Declaration.has_blank_reads(self) -> Bool { @reads.is_empty() and @writes is not :nothing }
 
+// A record of how things stood when a release was approved. `way_back` was the newest release that
+// it could be rolled back to, and `kind_ids` are the kinds of data that were listed.
+pub data Approval {
+  approver_id: Text,
+  approver_name: Text,
+  at: Moment,
+  way_back: Version?,
+  note: Remark,
+  kind_ids: List<Text>,
+}
+
+// A release is a draft until it has an approval.
 pub data Release {
   key id: Text,
   version: Version,
   summary: Remark = "",
   declarations: Map<Text, Declaration> = Map(),  // by the kind's id
+  approval: Approval? = none,
 }
 
 pub Release is Json
+
+pub fn Release.is_approved(self) -> Bool { @approval is not none }
 
 pub fn Release.declaration(self, kind: Kind) -> Declaration {
   claim if @declarations.get(kind.id) is some(declared) { result == declared }
@@ -85,4 +100,13 @@ pub data Register { kinds: List<Kind> = [], releases: List<Release> = [] }
 
 pub fn Register.with_version(self, version: Str) -> Release? {
   @releases.first_where(release => release.version == version)
+}
+
+// Whether the kind was listed when any release was approved.
+pub fn Register.is_kind_frozen(self, kind_id: Str) -> Bool {
+  claim result == (any release in @releases {
+    release.approval is some(approval) and any id in approval.kind_ids { id == kind_id }
+  })
+
+  @releases.any(release => release.approval is some(approval) and approval.kind_ids.has(kind_id))
 }

@@ -3,11 +3,18 @@
 part of state
 
 // The page is sent this, so that it offers only what the server would allow.
-pub data Permissions { edit_register: Bool, manage_people: Bool }
+pub data Permissions {
+  edit_register: Bool,
+  approve_with_way_back: Bool,
+  approve_with_no_way_back: Bool,
+  manage_people: Bool,
+}
 
 pub fn permissions(rank: Int) -> Permissions {
   Permissions {
     edit_register: rank >= Role.developer.rank(),
+    approve_with_way_back: rank >= Role.deputy.rank(),
+    approve_with_no_way_back: rank >= Role.manager.rank(),
     manage_people: rank >= Role.manager.rank(),
   }
 }
@@ -45,6 +52,7 @@ pub fn State.add_kind(edit self, _editor: Editor, id: Str, take kind: Kind) {
 
 pub fn State.save_kind(edit self, _editor: Editor, id: Str, take kind: Kind) {
   @check_name_is_free(id, kind.name)
+  if @kinds.get(id)?.name != kind.name { @check_kind_is_not_frozen(id) }
   for release in @releases.all().values() {
     if release.declarations.get(id) is some(declared)
         and kind.unlisted_format(declared) is some(name) {
@@ -56,6 +64,7 @@ pub fn State.save_kind(edit self, _editor: Editor, id: Str, take kind: Kind) {
 }
 
 pub fn State.remove_kind(edit self, _editor: Editor, id: Str) {
+  @check_kind_is_not_frozen(id)
   if @releases.all().values().first_where(it => it.declarations.has(id)) is some(release) {
     fail calls.invalid(
       "Release {release.version} has a declaration for this data, so it has to stay listed."
@@ -63,6 +72,14 @@ pub fn State.remove_kind(edit self, _editor: Editor, id: Str) {
   }
 
   @kinds.remove(id)
+}
+
+fn State.check_kind_is_not_frozen(self, id: Str) {
+  if @kinds.get(id) is some(kind) and @register().is_kind_frozen(id) {
+    fail calls.invalid(
+      "{kind.name} is part of an approved release, so it can't be renamed or removed."
+    )
+  }
 }
 
 fn State.check_name_is_free(self, id: Str, name: Str) {
@@ -74,7 +91,14 @@ fn State.check_name_is_free(self, id: Str, name: Str) {
 
 // ## Drafts
 
-pub fn State.draft(self, editor: Editor, id: Str) -> Release { @release(editor, id) }
+pub fn State.draft(self, editor: Editor, id: Str) -> Release {
+  release = @release(editor, id)
+  if release.is_approved() {
+    fail calls.invalid("Release {release.version} has been approved, so it's frozen.")
+  }
+
+  release
+}
 
 pub fn State.release(self, _editor: Editor, id: Str) -> Release {
   @releases.get(id) else fail calls.not_found("That release has been deleted.")

@@ -8,13 +8,11 @@ import ./state { database, State }
 
 pub type UserName = state.UserName
 
-pub fn name_of(db: State, user_id: Str) -> Text { db.names.get(user_id) else "" }
-
 pub data Profile { name: Text, role: Role, may: state.Permissions }
 
 export query me(user: User, db: State) -> Profile {
   Profile {
-    name: name_of(db, user.id),
+    name: db.name_of(user.id),
     role: roles.with_rank(user.role),
     may: state.permissions(user.role),
   }

@@ -3,6 +3,7 @@ import server/backend
 import server/http
 import ./account
 import ./account_mail
+import ./approvals
 import ./declarations
 import ./formats
 import ./kinds
@@ -22,6 +23,7 @@ pub fn config() -> http.Config {
 // A file's add_routes serves its queries and mutations.
 pub fn add(edit router: backend.Router) {
   account.add_routes(edit router)
+  approvals.add_routes(edit router)
   declarations.add_routes(edit router)
   formats.add_routes(edit router)
   kinds.add_routes(edit router)

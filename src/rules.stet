@@ -32,6 +32,46 @@ pub State is saved_state.Stored {
     )
     kept_since = tx.keeps_rule("the version that first keeps a kind never changes", since_is_fixed)
     proved require kept_since
+
+    only_drafts_change = releases.all_old_rows(before.releases, release => release.approval is none)
+    kept_frozen =
+      tx.keeps_rule("an approved release is never changed or deleted", only_drafts_change)
+    proved require kept_frozen
+
+    frozen_kinds_stay = kinds.all_changes(before.kinds, (id, old_kind, new_kind) => {
+      old_kind is none
+        or old_kind?.name == new_kind?.name
+        or not before.register().is_kind_frozen(id)
+    })
+
+    kept_kinds =
+      tx.keeps_rule("an approved release's kinds are never renamed or removed", frozen_kinds_stay)
+    proved require kept_kinds
+
+    by_right_role = releases.all_new_values(
+      before.releases,
+      release => release.approval,
+      approval => match approval {
+        none => true
+        some(given) if given.way_back is none =>
+          tx.role >= Role.manager.rank() and not given.note.is_blank()
+        some(_) => tx.role >= Role.deputy.rank()
+      },
+    )
+    kept_roles = tx.keeps_rule(
+      "approving takes a deputy, or with no way back a manager and a reason",
+      by_right_role,
+    )
+    proved require kept_roles
+
+    approvals_are_true = releases.all_changes(before.releases, (_, old_release, new_release) => {
+      approval = new_release?.approval else return true
+      draft = old_release else return false
+      new_release == Release { ..draft, approval } and is_true_record(approval, before, draft, tx)
+    })
+
+    kept_true = tx.keeps_rule("an approval is a true record of the draft", approvals_are_true)
+    proved require kept_true
   }
 
   // This is checked after every change, and also on the rows that a new build starts with.
@@ -54,6 +94,14 @@ pub State is saved_state.Stored {
 
     checks.guard_rule("a format that a release names stays listed", stay_listed)
   }
+}
+
+fn is_true_record(approval: Approval, before: State, draft: Release, tx: Tx) -> Bool {
+  approval.approver_id == tx.user_id
+    and approval.approver_name == before.name_of(tx.user_id)
+    and approval.at == tx.now
+    and approval.way_back == review.way_back(before.register(), draft)
+    and approval.kind_ids == before.kinds.all().keys()
 }
 
 fn State.lists(self, kind_id: Str, declared: Declaration) -> Bool {

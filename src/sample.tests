@@ -7,16 +7,29 @@
 //     2.0  markdown: text markdown    flat: flat nested     json: ini json    svg: svg
 //     2.1  markdown: markdown blocks  nested: flat nested   json: ini json    svg: svg
 //     3.0  blocks: markdown blocks    nested: flat nested   (blank)           svg: svg
-import calls { Edit, ExportCall }
+import calls { Edit, ExportCall, Seen }
 import test_tabs
 import server/scenarios { TestClient }
 import ../share/register { Declaration, Kind, Name, Register, Release, Remark }
+import ../share/review { Review }
 import ../share/versions { Version }
+import ./account { signed_in }
+import ./approvals
 import ./declarations
 import ./formats
 import ./kinds
 import ./overview
 import ./releases
+
+// Returns the manager, who has added the sample and approved all but 2.1 and 3.0.
+pub fn shipped_up_to_2_0() -> TestClient {
+  manager = signed_in("manager")
+  add_drafts(manager)
+  manager.send(approving(manager, "1.0", note: "There's nothing earlier to go back to."))
+  for version in ["1.1", "1.2"] { manager.send(approving(manager, version, note: "")) }
+  manager.send(approving(manager, "2.0", note: "Sketches are new, and are backed up as pictures."))
+  manager
+}
 
 pub fn add_drafts(developer: TestClient) {
   list_kinds(developer)
@@ -79,6 +92,17 @@ pub fn declaring(
 ) -> ExportCall<Declaration> {
   (release, kind) = (release_of(member, version), kind_of(member, name))
   Server.declarations.set(release.id, kind.id, Edit.of(release.declaration(kind), declaration))
+}
+
+pub fn approve(approver: TestClient, version: Str) { approver.send(approving(approver, version)) }
+
+pub fn approving(
+  member: TestClient,
+  version: Str,
+  note: Remark = "It's worth it.",
+) -> ExportCall<()> {
+  release = release_of(member, version)
+  Server.approvals.approve(release.id, Seen.of(Review.of(register_of(member), release)), note)
 }
 
 pub fn register_of(member: TestClient) -> Register { member.send(Server.overview.get()).register }

@@ -1,15 +1,17 @@
 // What the server saves. rules.stet has the rules that every change has to follow, and access.stet
 // says who may see and do what.
 part access
+part approving
 part rules
 
-import calls
+import calls { Seen }
 import unicode
 import server/backend { User }
 import server/members
 import server/saved_state { Tx }
 import server/store
-import ../share/register { Declaration, Kind, Register, Release }
+import ../share/register { Approval, Declaration, Kind, Register, Release, Remark }
+import ../share/review { Review }
 import ../share/versions { Version }
 import ./roles { Role }
 
@@ -51,6 +53,8 @@ pub const store_options: saved_state.Options = saved_state.Options {
     top_role: Role.manager.rank(),
   },
 }
+
+pub fn State.name_of(self, user_id: Str) -> Text { @names.get(user_id) else "" }
 
 fn State.register(self) -> Register {
   oldest_first = @releases.all().values().sorted_by(release => versions.rank(release.version))

@@ -2,9 +2,11 @@
 // would notice if a rule were weakened or removed.
 import ../share/register { Format, Name }
 
-// Notes have two formats. Releases 1.0 and 1.1 write and read the first, and 2.0 the second.
+// Notes have two formats. Releases 1.0 and 1.1 write and read the first, and 2.0 the second. Only
+// 1.0 has been approved.
 fn sample_state() -> State {
   var sample = State {}
+  sample.names.insert("ann", "Ann")
   sample.kinds.insert("notes", Kind {
     id: "notes",
     name: "Notes",
@@ -14,7 +16,23 @@ fn sample_state() -> State {
   sample.releases.insert("1.0", using("1.0", "v1"))
   sample.releases.insert("1.1", using("1.1", "v1"))
   sample.releases.insert("2.0", using("2.0", "v2"))
+  force_approval(edit sample, "1.0", by_ann(none))
   sample
+}
+
+fn by_ann(way_back: Version?) -> Approval {
+  Approval {
+    approver_id: "ann",
+    approver_name: "Ann",
+    at: Moment.epoch(),
+    way_back,
+    note: "It's worth it.",
+    kind_ids: ["notes"],
+  }
+}
+
+fn force_approval(edit db: State, id: Str, approval: Approval) {
+  _ = db.releases.update(id, release => { release.approval = approval })
 }
 
 fn using(version: Version, format: Name) -> Release {
@@ -34,7 +52,7 @@ fn broken_by(role: Role, make_edit: fn(edit State)) -> Text? {
 
 test "only a manager can set someone else's name" {
   rule = "only a manager can set someone else's name"
-  expect broken_by(:viewer, db => db.names.put("ann", "Ann")) is none
+  expect broken_by(:viewer, db => db.names.put("ann", "Annie")) is none
   expect broken_by(:deputy, db => db.names.put("bo", "Bo")) == rule
   expect broken_by(:manager, db => db.names.put("bo", "Bo")) is none
 }
@@ -65,4 +83,46 @@ test "a format that a release names stays listed" {
   expect broken_by(:developer, db => {
     _ = db.kinds.update("notes", kind => kind.formats.truncate(1))
   }) == "a format that a release names stays listed"
+}
+
+test "an approved release is never changed or deleted" {
+  rule = "an approved release is never changed or deleted"
+  expect broken_by(:manager, db => db.releases.remove("1.1")) is none
+  expect broken_by(:manager, db => db.releases.remove("1.0")) == rule
+  expect broken_by(:manager, db => db.releases.put("1.0", using("1.0", "v1"))) == rule
+  edited = Release { ..using("1.0", "v2"), approval: by_ann(none) }
+  expect broken_by(:manager, db => db.releases.put("1.0", edited)) == rule
+}
+
+test "an approved release's kinds are never renamed or removed" {
+  rule = "an approved release's kinds are never renamed or removed"
+  expect broken_by(:manager, db => db.kinds.remove("notes")) == rule
+  expect broken_by(:manager, db => {
+    _ = db.kinds.update("notes", kind => { kind.name = "Tags" })
+  }) == rule
+}
+
+test "approving takes a deputy, or with no way back a manager and a reason" {
+  rule = "approving takes a deputy, or with no way back a manager and a reason"
+  expect broken_by(:deputy, db => force_approval(edit db, "1.1", by_ann("1.0"))) is none
+  expect broken_by(:developer, db => force_approval(edit db, "1.1", by_ann("1.0"))) == rule
+  expect broken_by(:manager, db => force_approval(edit db, "2.0", by_ann(none))) is none
+  expect broken_by(:deputy, db => force_approval(edit db, "2.0", by_ann(none))) == rule
+  unexplained = Approval { ..by_ann(none), note: "" }
+  expect broken_by(:manager, db => force_approval(edit db, "2.0", unexplained)) == rule
+}
+
+test "an approval is a true record of the draft" {
+  rule = "an approval is a true record of the draft"
+  false_record = each(
+    by_ann("1.0"),
+    Approval { ..by_ann(none), approver_id: "bo" },
+    Approval { ..by_ann(none), approver_name: "Bo" },
+    Approval { ..by_ann(none), at: Moment.epoch() + 1h },
+    Approval { ..by_ann(none), kind_ids: [] },
+  )
+  expect broken_by(:manager, db => force_approval(edit db, "2.0", false_record)) == rule
+
+  swapped = Release { ..using("1.1", "v2"), approval: by_ann("1.0") }
+  expect broken_by(:deputy, db => db.releases.put("1.1", swapped)) == rule
 }

@@ -1,0 +1,52 @@
+// Whether a release has a way back, and what else its approval depends on.
+import ./register { Declaration, Name, Register, Release, Remark }
+import ./safety
+import ./versions { Version }
+
+// Returns the first release in the register, and so the newest, that this one can be rolled back
+// to.
+pub fn way_back(register: Register, release: Release) -> Version? {
+  claim (result is none)
+    == (every other in register.releases { not is_way_back(register, release, other) })
+  claim if result is some(version) {
+    any other in register.releases {
+      other.version == version and is_way_back(register, release, other)
+    }
+  }
+
+  register.releases.first_where(other => is_way_back(register, release, other))?.version
+}
+
+// A draft is no way back, since it can still change and may never ship.
+pub fn is_way_back(register: Register, release: Release, other: Release) -> Bool {
+  claim result
+    == (other.approval is not none
+      and versions.is_older(other.version, release.version)
+      and safety.verdict(register.kinds, release, other) is :safe)
+
+  if not other.is_approved() or not versions.is_older(other.version, release.version) {
+    return false
+  }
+
+  safety.verdict(register.kinds, release, other) is :safe
+}
+
+// What an approver was shown. The approval is refused if any of it has changed since. Approved
+// releases never change, so counting them is enough to tell whether they're the same ones.
+pub data Review {
+  version: Version,
+  summary: Remark,
+  declarations: List<(Name, Declaration)>,
+  approved_count: Int,
+  way_back: Version?,
+}
+
+pub fn Review.of(register: Register, release: Release) -> Review {
+  Review {
+    version: release.version,
+    summary: release.summary,
+    declarations: register.kinds.map(kind => (copy kind.name, release.declaration(kind))),
+    approved_count: register.releases.count(other => other.is_approved()),
+    way_back: way_back(register, release),
+  }
+}

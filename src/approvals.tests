@@ -1,0 +1,178 @@
+import calls { Edit }
+import tasks
+import server/scenarios { TestClient }
+import ../share/register { Declaration }
+import ../share/review
+import ./account { joined, signed_in }
+import ./kinds
+import ./main { play }
+import ./people { invited }
+import ./releases
+import ./sample {
+  add_drafts, add_release, approve, approving, declare, declaring, kind_of, register_of, release_of,
+  shipped_up_to_2_0,
+}
+
+with scenarios
+
+fn ways_back(member: TestClient) -> List<Text> {
+  current = register_of(member)
+  current.releases.map(
+    it => "{it.version}: {review.way_back(current, it).map(to => Text(to)) else "none"}"
+  )
+}
+
+test "the way back is the newest approved older release that's safe" {
+  play(() => {
+    manager = signed_in("manager")
+    add_drafts(manager)
+    expect ways_back(manager).all(line => line.ends_with("none"))
+
+    for version in ["1.0", "1.1", "1.2", "2.0"] { approve(manager, version) }
+    _ = manager.send(Server.releases.add("1.3", "", release_of(manager, "1.2").id))
+    expect ways_back(manager)
+      == ["3.0: none", "2.1: 2.0", "2.0: none", "1.3: 1.2", "1.2: 1.1", "1.1: 1.0", "1.0: none"]
+  })
+}
+
+test "a deputy can approve a release only if it has a way back" {
+  play(() => {
+    _ = shipped_up_to_2_0()
+    (dee, dee_id) = invited("dee", :deputy)
+    expect dee.send(approving(dee, "3.0")) fails e
+      and e.message == "3.0 has no way back, so only a manager can approve it."
+
+    dee.send(approving(dee, "2.1", note: ""))
+    approval = release_of(dee, "2.1").approval else panic("it was approved")
+    expect approval.approver_id == dee_id and approval.way_back == "2.0"
+  })
+}
+
+test "a deputy can't make up a way back" {
+  play(() => {
+    _ = shipped_up_to_2_0()
+    (dee, _) = invited("dee", :deputy)
+    release = release_of(dee, "3.0")
+    forged = Review { ..Review.of(register_of(dee), release), way_back: "2.0" }
+    expect dee.send(Server.approvals.approve(release.id, Seen.of(forged), "")) fails e
+      and e.code == "changed_elsewhere"
+  })
+}
+
+test "a developer or a viewer can't approve anything" {
+  play(() => {
+    _ = shipped_up_to_2_0()
+    (ann, _) = invited("ann", each(:developer, :viewer))
+    expect ann.send(approving(ann, "2.1")) fails e
+      and e.message == "Only a manager or a deputy can approve a release."
+  })
+}
+
+test "a manager needs a reason if there's no way back, and at least one kind of data" {
+  play(() => {
+    manager = signed_in("manager")
+    add_release(manager, "1.0")
+    expect manager.send(approving(manager, "1.0")) fails e
+      and e.message.starts_with("List the app's")
+    _ = manager.send(Server.kinds.add("Notes", "", none))
+    expect manager.send(approving(manager, "1.0", note: " ")) fails e
+      and e.message.starts_with("Say why")
+    approve(manager, "1.0")
+  })
+}
+
+test "not even a manager can change, delete or reapprove an approved release" {
+  play(() => {
+    manager = shipped_up_to_2_0()
+    release = release_of(manager, "2.0")
+    details = releases.Details { version: "2.0", summary: release.summary }
+    contents = releases.Contents { details, declarations: release.declarations }
+    renumbering = Edit.of(details, releases.Details { ..details, version: "2.5" })
+    frozen = "Release 2.0 has been approved, so it's frozen."
+
+    expect manager.send(declaring(manager, "2.0", "Notes", Declaration {})) fails e
+      and e.message == frozen
+    expect manager.send(Server.releases.update(release.id, renumbering)) fails e
+      and e.message == frozen
+    expect manager.send(Server.releases.delete(release.id, Seen.of(contents))) fails e
+      and e.message == frozen
+    expect manager.send(approving(manager, "2.0")) fails e and e.message == frozen
+  })
+}
+
+test "an approval is refused if anything that it depends on has changed since it was seen" {
+  play(() => {
+    manager = shipped_up_to_2_0()
+    behind = approving(manager, "3.0")
+    match each(0..3) {
+      0 => declare(manager, "3.0", "Tags", "flat", ["flat"])
+      1 => _ = manager.send(Server.kinds.add("Trash", "", none))
+      else => approve(manager, "2.1")
+    }
+
+    expect manager.send(behind) fails e and e.message.starts_with("The register has changed")
+    approve(manager, "3.0")
+  })
+}
+
+test "an overlooked kind takes away every way back, until it's removed" {
+  play(() => {
+    manager = shipped_up_to_2_0()
+    before = ways_back(manager)
+    id = manager.send(Server.kinds.add("Trash", "", none))
+    expect ways_back(manager).all(line => line.ends_with("none"))
+    manager.send(Server.kinds.remove(id, Seen.of(trash)))
+    _ = manager.send(Server.kinds.add("Trash", "", "3.0"))
+    expect ways_back(manager) == before
+  })
+}
+
+const trash = kinds.Contents {
+  details: kinds.Details { name: "Trash", description: "" },
+  formats: [],
+}
+
+test "a blank that was approved can't be hidden by removing or renaming its kind" {
+  play(() => {
+    manager = shipped_up_to_2_0()
+    id = manager.send(Server.kinds.add("Trash", "", none))
+    approve(manager, "2.1")
+    fixed = "Trash is part of an approved release, so it can't be renamed or removed."
+    renaming = Edit.of(trash.details, kinds.Details { name: "Bin", description: "" })
+    expect manager.send(Server.kinds.remove(id, Seen.of(trash))) fails e and e.message == fixed
+    expect manager.send(Server.kinds.update(id, renaming)) fails e and e.message == fixed
+
+    describing = Edit.of(trash.details, kinds.Details { name: "Trash", description: "Old notes" })
+    _ = manager.send(Server.kinds.update(id, describing))
+    expect kind_of(manager, "Trash").description == "Old notes"
+  })
+}
+
+test "when an approval races with an edit that removes the way back, just one of them is saved" {
+  play(() => {
+    (_, (dee, _), ann) = (shipped_up_to_2_0(), invited("dee", :deputy), joined("ann"))
+    approval = approving(dee, "2.1")
+    change = declaring(ann, "2.1", "Notes", Declaration { writes: :format("blocks") })
+    simulate(only: [], () => {
+      replies = tasks.map_index(2, i => if i == 0 {
+        dee.post_call(approval)
+      } else {
+        ann.post_call(change)
+      })
+
+      expect replies.count(reply => reply.status() == 200) == 1
+      expect release_of(ann, "2.1").is_approved() == ways_back(ann).has("2.1: 2.0")
+    })
+  })
+}
+
+test "an approval is saved once, even if the server crashes or its disk fails" {
+  play(() => {
+    manager = shipped_up_to_2_0()
+    (same_call, approval) =
+      (manager.with_header("idempotency-key", "k1"), approving(manager, "2.1"))
+    _ = simulate(() => same_call.post_call(approval))
+    same_call.send(approval)
+    expect release_of(manager, "2.1").is_approved()
+  })
+}
