@@ -33,6 +33,21 @@ fieldset[name=code] { display: contents }
 
 /* Releases */
 .version { font-weight: 600; font-variant-numeric: tabular-nums; white-space: nowrap }
+.standing { --verdict: var(--success); display: grid; gap: 1rem; background: color-mix(in srgb, var(--verdict) 4%, var(--card)) }
+.standing.one-way { --verdict: var(--destructive) }
+.standing-head { display: flex; flex-wrap: wrap; align-items: center; gap: 1rem }
+.standing-head > hgroup { flex: 1 1 14rem }
+.standing-icon {
+  display: grid; place-items: center; width: 2.75rem; height: 2.75rem; border-radius: 50%;
+  background: var(--verdict); color: var(--background); font-size: 1.25rem;
+}
+.standing > :is(.approval, .cautions) { padding-top: 1rem; border-top: 1px solid var(--border) }
+.approval, .cautions { display: grid; gap: .5rem }
+.approval blockquote { overflow-wrap: anywhere; white-space: pre-line }
+.cautions { margin: 0; padding: 0; list-style: none }
+.cautions:not(:has(li)) { display: none }
+.cautions li { display: flex; gap: .5rem; margin: 0 }
+.cautions svg { flex: none; margin-top: .15em; color: var(--warning) }
 
 /* The grid. A verdict has an icon as well as a color, and a blank has stripes. */
 .moves { display: grid; grid-template-columns: minmax(0, 1fr) 20rem; align-items: start; gap: 1.5rem }

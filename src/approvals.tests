@@ -1,6 +1,7 @@
 import calls { Edit }
 import tasks
-import server/scenarios { TestClient }
+import test_tabs { css }
+import server/scenarios { TestClient, becomes_true, wait }
 import ../share/register { Declaration }
 import ../share/review
 import ./account { joined, signed_in }
@@ -9,8 +10,8 @@ import ./main { play }
 import ./people { invited }
 import ./releases
 import ./sample {
-  add_drafts, add_release, approve, approving, declare, declaring, kind_of, register_of, release_of,
-  shipped_up_to_2_0,
+  add_drafts, add_release, approve, approving, declare, declaring, kind_of, open_release,
+  register_of, release_of, shipped_up_to_2_0,
 }
 
 with scenarios
@@ -174,5 +175,86 @@ test "an approval is saved once, even if the server crashes or its disk fails" {
     _ = simulate(() => same_call.post_call(approval))
     same_call.send(approval)
     expect release_of(manager, "2.1").is_approved()
+  })
+}
+
+// ## Through the page
+
+test "a deputy approves a release with a way back, and a developer's page freezes" with test_tabs {
+  play(() => {
+    _ = shipped_up_to_2_0()
+    (dee, ann) =
+      (open_release(invited("dee", :deputy).0, "2.1"), open_release(joined("ann"), "2.1"))
+    expect ann.is_visible("A manager or a deputy can approve it.")
+      and not ann.is_visible("Review and approve")
+    expect dee.is_visible("There's a way back, to 2.0") and dee.count(css(".cautions li")) == 0
+    dee.click("Review and approve")
+    dee.set_network(each(:ok, :lost_reply(1)))
+    dee.click("Approve and freeze")
+    expect becomes_true(45s, () => dee.is_visible("2.1 is approved and frozen."))
+    expect becomes_true(15s, () => ann.is_visible("dee approved it with a way back to 2.0."))
+    expect not ["Edit Tags", "Edit details", "Delete draft"].any(button => ann.is_visible(button))
+  })
+}
+
+test "only a manager is offered a release with no way back, and is asked why" with test_tabs {
+  play(() => {
+    manager = open_release(shipped_up_to_2_0(), "3.0")
+    dee = open_release(invited("dee", :deputy).0, "3.0")
+    expect dee.is_visible("Only a manager can approve it.")
+      and not dee.is_visible("Review and approve")
+    expect manager.is_visible("Going back to 2.0: Can't read Notes. Blank for Settings.")
+    expect manager.texts(css(".cautions li")) == [
+      "Upgrading from 2.0 is unsafe: Blank for Settings.",
+      "Approval would freeze a blank for Settings.",
+    ]
+
+    manager.click("Review and approve")
+    manager.click("Approve and freeze")
+    expect manager.is_visible("Say why it should ship with no way back.")
+    manager.type("Why should it ship anyway?", "Notes are backed up first.")
+    manager.click("Approve and freeze")
+    expect manager.is_visible("Release manager approved it with no way back.")
+    expect manager.texts(css("blockquote")) == ["Notes are backed up first."]
+  })
+}
+
+test "a manager is stopped once if the way back goes while their dialog is open" with test_tabs {
+  play(() => {
+    (tab, ann) = (open_release(shipped_up_to_2_0(), "2.1"), joined("ann"))
+    tab.click("Review and approve")
+    tab.type("Note (optional)", "Looks fine.")
+    declare(ann, "2.1", "Notes", "blocks", ["markdown", "blocks"])
+    wait(15s)
+    tab.click("Approve and freeze")
+    expect tab.has_text(css("body"), "changed since") and not release_of(ann, "2.1").is_approved()
+    expect tab.is_visible("A device that runs 2.1 can't safely be rolled back.")
+    tab.click("Approve and freeze")
+    expect tab.is_visible("Release manager approved it with no way back.")
+  })
+}
+
+test "an approver is warned of a way back that skips a release, and of unreadable own data"
+    with test_tabs {
+  play(() => {
+    manager = shipped_up_to_2_0()
+    approve(manager, "2.1")
+    declare(manager, "3.0", "Settings", "json", ["json"])
+    declare(manager, "3.0", "Notes", "text", ["markdown"])
+    expect open_release(manager, "3.0").texts(css(".cautions li")) == [
+      "The way back skips 2.1, which isn't safe to return to.",
+      "It writes Notes as text, which it can't read itself.",
+    ]
+  })
+}
+
+test "a release that has lost its way back says so, and keeps its record" with test_tabs {
+  play(() => {
+    manager = shipped_up_to_2_0()
+    _ = manager.send(Server.kinds.add("Trash", "", none))
+    tab = open_release(manager, "1.2")
+    expect tab.is_visible("There's no way back")
+      and tab.is_visible("Going back to 1.1: Blank for Trash.")
+    expect tab.is_visible("Release manager approved it with a way back to 1.1.")
   })
 }

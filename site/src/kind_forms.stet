@@ -30,7 +30,7 @@ pub view NewKindDialog(on.close) {
   </FormDialog>
 }
 
-pub view KindDialog(kind: Kind, on.close) {
+pub view KindDialog(kind: Kind, is_frozen: Bool, on.close) {
   var draft = Draft.of(details_of(kind))
 
   <FormDialog title="Details of {kind.name}" on.close={on.close()}>
@@ -42,7 +42,15 @@ pub view KindDialog(kind: Kind, on.close) {
         on.close()
       }
     >
-      <Field label="Name" value={edit @draft.name} required/>
+      <Field
+        label="Name"
+        value={edit @draft.name}
+        required
+        readonly={is_frozen}
+        hint={
+          if is_frozen { "It's part of an approved release, so its name is fixed." } else { "" }
+        }
+      />
       <label>"Description" <textarea value={edit @draft.description}></textarea></label>
       <FormButtons submit="Save" on.close={on.close()}/>
     </form>

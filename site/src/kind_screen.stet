@@ -19,7 +19,9 @@ view KindScreen(id: Text) at "/data/{id}" in Shell {
         <div class="row"><h1>{kind.name}</h1><SinceBadge kind={kind}/></div>
         <p>{kind.description}</p>
       </hgroup>
-      if @loaded.may.edit_register { <KindButtons kind={kind}/> }
+      if @loaded.may.edit_register {
+        <KindButtons kind={kind} is_frozen={@loaded.register.is_kind_frozen(id)}/>
+      }
     </header>
     <FormatTable kind={kind} may_edit={@loaded.may.edit_register}/>
     if @loaded.may.edit_register { <NewFormatForm kind_id={kind.id}/> }
@@ -36,7 +38,7 @@ pub view SinceBadge(kind: Kind) {
   if kind.since is some(since) { <span class="badge">"Since {since}"</span> }
 }
 
-view KindButtons(kind: Kind) {
+view KindButtons(kind: Kind, is_frozen: Bool) {
   live decision = calls.deciding_on(Contents { details: details_of(kind), formats: kind.formats })
   var is_editing = false
 
@@ -57,7 +59,11 @@ view KindButtons(kind: Kind) {
 
   <div class="row">
     <button class="ghost" on.click={@is_editing = true}>"Edit details"</button>
-    <button class="ghost" on.click={remove()}>"Remove this kind"</button>
+    if not is_frozen {
+      <button class="ghost" on.click={remove()}>"Remove this kind"</button>
+    }
   </div>
-  if @is_editing { <KindDialog kind={kind} on.close={@is_editing = false}/> }
+  if @is_editing {
+    <KindDialog kind={kind} is_frozen={is_frozen} on.close={@is_editing = false}/>
+  }
 }

@@ -1,10 +1,12 @@
-// One release.
+// One release: its way back, its approval and its declarations.
 import calls
 import router
 import widgets/dialog
 import ../../share/register { Release }
 import ../../src/overview
 import ../../src/releases { Contents }
+import ./approval_panel { ApprovalPanel }
+import ./badges { StatusBadge }
 import ./declaration_table { DeclarationTable }
 import ./layout { Shell }
 import ./release_forms { ReleaseDialog, details_of }
@@ -13,21 +15,21 @@ view ReleaseScreen(id: Text) at "/releases/{id}" in Shell {
   live loaded = await Server.overview.get()
 
   if @loaded.register.releases.first_where(it => it.id == id) is some(release) {
+    may_edit = @loaded.may.edit_register and not release.is_approved()
     <title>"Release {release.version}"</title>
     <header>
       <hgroup>
-        <h1>"Release {release.version}"</h1>
+        <div class="row">
+          <h1>"Release {release.version}"</h1><StatusBadge is_approved={release.is_approved()}/>
+        </div>
         <p>{release.summary}</p>
       </hgroup>
-      if @loaded.may.edit_register { <DraftButtons release={release}/> }
+      if may_edit { <DraftButtons release={release}/> }
     </header>
+    <ApprovalPanel register={@loaded.register} release={release} may={@loaded.may}/>
     <section>
       <h2>"What it writes and reads"</h2>
-      <DeclarationTable
-        kinds={@loaded.register.kinds}
-        release={release}
-        may_edit={@loaded.may.edit_register}
-      />
+      <DeclarationTable kinds={@loaded.register.kinds} release={release} may_edit={may_edit}/>
     </section>
   } else {
     <div class="empty">

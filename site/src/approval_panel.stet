@@ -1,0 +1,134 @@
+// Whether a release has a way back, and its approval or the button that gives it.
+import calls
+import icons { Icon }
+import locale
+import widgets/toasts
+import ../../share/register { Approval, Register, Release, Remark }
+import ../../share/review { Review }
+import ../../share/versions { Version }
+import ../../src/approvals
+import ../../src/overview { Permissions }
+import ./cautions { cautions_for, previous_approved }
+import ./forms { FormButtons, FormDialog }
+import ./verdicts
+
+pub view ApprovalPanel(register: Register, release: Release, may: Permissions) {
+  live shown = Review.of(register, release)
+  live decision = calls.deciding_on(@shown)
+  live may_approve = if @shown.way_back is none {
+    may.approve_with_no_way_back
+  } else {
+    may.approve_with_way_back
+  }
+
+  var is_approving = false
+
+  fn approve(note: Remark) {
+    await Server.approvals.approve(release.id, @decision.seen, note)
+    @is_approving = false
+    toasts.show("{release.version} is approved and frozen.", kind: :success)
+  }
+
+  <div class="card standing" class.one-way={@shown.way_back is none}>
+    <div class="standing-head">
+      <Standing register={register} release={release} way_back={@shown.way_back}/>
+      if not release.is_approved() {
+        if @may_approve {
+          <button class="primary" on.click={@is_approving = true}>"Review and approve"</button>
+        } else if @shown.way_back is none {
+          <small>"Only a manager can approve it."</small>
+        } else {
+          <small>"A manager or a deputy can approve it."</small>
+        }
+      }
+    </div>
+    if release.approval is some(approval) {
+      <ApprovalRecord approval={approval}/>
+    } else {
+      <Cautions register={register} release={release}/>
+    }
+  </div>
+  if @is_approving and not release.is_approved() {
+    <ApprovalDialog
+      register={register}
+      release={release}
+      way_back={@shown.way_back}
+      on.approve={await approve(value)}
+      on.close={@is_approving = false}
+    />
+  }
+}
+
+view Standing(register: Register, release: Release, way_back: Version?) {
+  <span class="standing-icon">
+    if way_back is none { <Icon name={icons.ban}/> } else { <Icon name={icons.undo_2}/> }
+  </span>
+  <hgroup>
+    if way_back is some(version) {
+      <h2>"There's a way back, to {version}"</h2>
+      <p>"{version} reads every format that {release.version} writes."</p>
+    } else {
+      <h2>"There's no way back"</h2>
+      if previous_approved(register, release) is some(previous) {
+        <p>
+          "Going back to {previous.version}: {verdicts.summary(register.kinds, release, previous)}."
+        </p>
+      } else {
+        <p>"No older release has been approved."</p>
+      }
+    }
+  </hgroup>
+}
+
+view Cautions(register: Register, release: Release) {
+  <ul class="cautions">
+    for i, caution in cautions_for(register, release) key i {
+      <li><Icon name={icons.triangle_alert}/>{caution}</li>
+    }
+  </ul>
+}
+
+view ApprovalRecord(approval: Approval) {
+  live terms = if approval.way_back is some(version) {
+    "a way back to {version}"
+  } else {
+    "no way back"
+  }
+
+  <div class="approval">
+    <p>
+      <span>"{approval.approver_name} approved it with {@terms}."</span> " "
+      <small>{locale.date_time(approval.at)}</small>
+    </p>
+    if not approval.note.is_blank() { <blockquote>{approval.note}</blockquote> }
+  </div>
+}
+
+view ApprovalDialog(
+  register: Register,
+  release: Release,
+  way_back: Version?,
+  on.approve: Remark,
+  on.close,
+) {
+  fn submit(note: Remark) { await on.approve(note) }
+
+  <FormDialog title="Approve {release.version}?" on.close={on.close()}>
+    if way_back is some(version) {
+      <p class="alert success">"Devices can be rolled back to {version}."</p>
+    } else {
+      <p class="alert danger">
+        "A device that runs {release.version} can't safely be rolled back."
+      </p>
+    }
+    <Cautions register={register} release={release}/>
+    <form on.submit={await submit(form)}>
+      <label>
+        if way_back is none { "Why should it ship anyway?" } else { "Note (optional)" }
+        <textarea name="note" autofocus></textarea>
+      </label>
+      <p class="muted">"Approval freezes what it writes and reads, and can't be undone."</p>
+      <FormButtons submit="Approve and freeze" on.close={on.close()}/>
+    </form>
+  </FormDialog>
+}

@@ -1,0 +1,51 @@
+// What an approver should know about a draft, besides whether it has a way back. None of it stops
+// an approval.
+import ../../share/register { Register, Release }
+import ../../share/review
+import ../../share/safety
+import ../../share/versions
+import ./verdicts
+
+// The release that most devices will have been running before this one.
+pub fn previous_approved(register: Register, release: Release) -> Release? {
+  register.releases.first_where(
+    it => it.is_approved() and versions.is_older(it.version, release.version)
+  )
+}
+
+pub fn cautions_for(register: Register, release: Release) -> List<Text> {
+  about_previous(register, release) + about_declarations(register, release)
+}
+
+fn about_previous(register: Register, release: Release) -> List<Text> {
+  previous = previous_approved(register, release) else return []
+  var found = List<Text>()
+  if review.way_back(register, release) is some(version) and version != previous.version {
+    found.push("The way back skips {previous.version}, which isn't safe to return to.")
+  }
+
+  if safety.verdict(register.kinds, previous, release) is not :safe {
+    problem = verdicts.summary(register.kinds, previous, release)
+    found.push("Upgrading from {previous.version} is unsafe: {problem}.")
+  }
+
+  found
+}
+
+fn about_declarations(register: Register, release: Release) -> List<Text> {
+  var found = List<Text>(), blanks = List<Text>()
+  for kind in register.kinds {
+    declared = release.declaration(kind)
+    if declared.writes is :blank or declared.has_blank_reads() {
+      blanks.push(kind.name)
+    } else if safety.outcome(declared, declared) is :unreadable(format) {
+      found.push("It writes {kind.name} as {format}, which it can't read itself.")
+    }
+  }
+
+  if not blanks.is_empty() {
+    found.push("Approval would freeze a blank for {blanks.join(", ")}.")
+  }
+
+  found
+}
