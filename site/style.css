@@ -18,6 +18,8 @@ fieldset[name=code] { display: contents }
 /* The frame and forms */
 .account-link { display: flex; align-items: center; gap: .5rem; color: inherit; line-height: 1.2; text-decoration: none }
 .account-link small { display: block; text-transform: capitalize }
+a.card { color: inherit; text-decoration: none }
+a.card:hover { border-color: var(--primary) }
 .form-dialog { width: 34rem; white-space: normal; text-align: start }
 .field { display: grid; gap: .35rem; align-content: start }
 .inline-form { display: flex; flex-flow: row wrap; align-items: start; gap: 1rem; max-width: none }
@@ -28,11 +30,16 @@ fieldset[name=code] { display: contents }
 /* Kinds of data */
 .formats { display: inline-flex; flex-wrap: wrap; gap: .3rem }
 .kinds { display: grid; grid-template-columns: repeat(auto-fill, minmax(min(20rem, 100%), 1fr)); gap: 1rem }
-.kind { align-content: space-between; justify-content: stretch; color: inherit; text-decoration: none }
-.kind:hover { border-color: var(--primary) }
 
 /* Releases */
 .version { font-weight: 600; font-variant-numeric: tabular-nums; white-space: nowrap }
+.current { display: grid; grid-template-columns: repeat(auto-fit, minmax(15rem, 1fr)); gap: .5rem 1rem }
+.current .card { display: grid; grid-template-columns: minmax(0, 1fr); align-content: start; gap: .15rem; padding: .75rem 1rem }
+.current .version { font-size: 1.4rem }
+.current p { overflow: hidden; text-overflow: ellipsis; white-space: nowrap }
+.current .more { grid-column: 1 / -1; justify-self: end }
+.move-link { display: inline-flex; align-items: center; gap: .5rem; color: inherit; text-decoration: none; vertical-align: middle }
+.move-link:hover { text-decoration: underline }
 .standing { --verdict: var(--success); display: grid; gap: 1rem; background: color-mix(in srgb, var(--verdict) 4%, var(--card)) }
 .standing.one-way { --verdict: var(--destructive) }
 .standing-head { display: flex; flex-wrap: wrap; align-items: center; gap: 1rem }
@@ -56,7 +63,8 @@ fieldset[name=code] { display: contents }
 
 .move-grid :is(th, td):not(:first-child) { padding: 2px; text-align: center }
 .move-grid th:not(:first-child) { color: var(--foreground); font-weight: 600 }
-.move-grid td { border: 0 }
+.move-grid td { padding-block: 2px; border: 0 }
+.move-grid td small { display: block; font-size: .72rem }
 .move-safe { --verdict: var(--success) }
 .move-unreadable { --verdict: var(--destructive) }
 .move-blank { --verdict: #e8a000 }

@@ -5,23 +5,23 @@ import ../share/versions { Version }
 import ./account { joined }
 import ./main { play }
 import ./people { invited }
-import ./sample { add_drafts, add_release, declare }
+import ./sample { add_drafts, add_release, declare, open_release, shipped_up_to_2_0 }
 
 with scenarios
 
 test "the grid says which moves are safe, and which data the others would lose" with test_tabs {
   play(() => {
-    add_drafts(joined("ann"))
+    _ = shipped_up_to_2_0()
     tab = invited("vic", :viewer).0.open_tab("/")
     expect tab.texts(css("th")) == ["From ↓ To →", "3.0", "2.1", "2.0", "1.2", "1.1", "1.0"]
     expect tab.texts(css("td")).chunks(7).map(row => row.join("|").replace("Same release", "="))
       == [
-        "3.0|=|Settings|Notes|Notes +2|Notes +2|Notes +2",
-        "2.1|Settings|=||Tags +1|Tags +1|Notes +3",
-        "2.0|Settings||=|Sketches|Sketches|Notes +2",
-        "1.2|Settings|||=||Notes +1",
-        "1.1|Notes|Notes|||=|",
-        "1.0|Notes|Notes||||=",
+        "3.0 Draft|=|Settings|Notes|Notes +2|Notes +2|Notes +2",
+        "2.1 Draft|Settings|=||Tags +1|Tags +1|Notes +3",
+        "2.0 Approved|Settings||=|Sketches|Sketches|Notes +2",
+        "1.2 Approved|Settings|||=||Notes +1",
+        "1.1 Approved|Notes|Notes|||=|",
+        "1.0 Approved|Notes|Notes||||=",
       ]
     expect tab.count(css("td .move-safe")) == 11 and tab.count(css("td .move-safe.upgrade")) == 8
     expect tab.count(css("td .move-blank")) == 4 and tab.count(css("td .move-unreadable")) == 15
@@ -64,6 +64,7 @@ test "an open grid follows what a developer declares" with test_tabs {
     expect becomes_true(15s, () => tab.is_visible("A blank makes this rollback unsafe."))
     declare(ann, "3.0", "Settings", "json", ["json"])
     expect becomes_true(15s, () => tab.is_visible("This rollback is safe."))
+    expect tab.is_visible("2.1 is still a draft, so it doesn't count as a way back.")
   })
 }
 
@@ -77,6 +78,7 @@ test "a long register's grid has the newest releases, and can be widened" with t
 
     tab = ann.open_tab("/?newest=-1")
     expect tab.texts(css("td .version")).join(" ") == "3.21 3.20 3.19 3.18 3.17 3.16 3.15 3.14"
+    expect tab.is_visible("and 24 more drafts")
     tab.type("Releases in the grid", "Newest 32 releases")
     expect tab.count(css("td .move")) == 27 * 26
   })
@@ -88,5 +90,40 @@ test "a visitor is only offered a sign-in" with test_tabs {
     expect anonymous().send(Server.overview.get()) fails e and e.kind is :signed_out
     tab = anonymous().open_tab("/")
     expect tab.is_visible("Sign in") and not tab.is_visible("Create an account")
+  })
+}
+
+test "the first screen and the list of releases both show each way back" with test_tabs {
+  play(() => {
+    tab = shipped_up_to_2_0().open_tab("/")
+    expect tab.texts(css(".current small"))
+      == ["Newest approved", "Awaiting approval", "Awaiting approval"]
+    expect tab.texts(css(".current .row"))
+      == ["2.0 No way back", "2.1 Back to 2.0", "3.0 No way back"]
+
+    tab.click("Releases")
+    expect tab.texts(css("td")).chunks(5).map(row => "{row[0]}|{row[2..].join("|")}") == [
+      "3.0|Draft|No way back|",
+      "2.1|Draft|Back to 2.0|",
+      "2.0|Approved|No way back|Release manager",
+      "1.2|Approved|Back to 1.1|Release manager",
+      "1.1|Approved|Back to 1.0|Release manager",
+      "1.0|Approved|No way back|Release manager",
+    ]
+  })
+}
+
+test "a release's page has the moves to and from each older release" with test_tabs {
+  play(() => {
+    tab = open_release(shipped_up_to_2_0(), "2.1")
+    expect tab.texts(css(".older td")).chunks(4).map(row => row.join("|")) == [
+      "2.0|Approved|Safe|Safe",
+      "1.2|Approved|Can't read Tags, Sketches|Safe",
+      "1.1|Approved|Can't read Tags, Sketches|Can't read Notes",
+      "1.0|Approved|Can't read Notes, Tags, Settings, Sketches|Can't read Notes",
+    ]
+
+    tab.click("Can't read Notes, Tags, Settings, Sketches")
+    expect tab.value("From") == "2.1" and tab.value("To") == "1.0"
   })
 }

@@ -2,6 +2,7 @@
 import icons { Icon }
 import ../../share/register { Register }
 import ../../src/overview
+import ./current_releases { CurrentReleases }
 import ./layout { Shell }
 import ./move_grid { Legend, Move, MoveGrid }
 import ./move_panel { MovePanel }
@@ -38,6 +39,7 @@ view HomeScreen(edit from: Text = "", edit to: Text = "", edit newest: Int = 8) 
   if not @register.kinds.is_empty()
       and @start is some(start)
       and @destination is some(destination) {
+    <CurrentReleases register={@register}/>
     <div class="moves">
       <div class="stack">
         <MoveGrid

@@ -44,7 +44,10 @@ pub view MoveGrid(kinds: List<Kind>, releases: List<Release>, chosen: Move, on.c
           />
         }
       } else {
-        <a class="version" href="/releases/{start.id}">{start.version}</a>
+        <a class="version" href="/releases/{start.id}">{start.version}</a> " "
+        <small>
+          if start.is_approved() { "Approved" } else { "Draft" }
+        </small>
       }
     }
   </data_table.Table>

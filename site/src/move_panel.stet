@@ -79,4 +79,7 @@ view Findings(register: Register, start: Release, destination: Release) {
       </li>
     }
   </ul>
+  if @direction == "rollback" and @verdict is :safe and not destination.is_approved() {
+    <small>"{destination.version} is still a draft, so it doesn't count as a way back."</small>
+  }
 }

@@ -9,6 +9,7 @@ import ./approval_panel { ApprovalPanel }
 import ./badges { StatusBadge }
 import ./declaration_table { DeclarationTable }
 import ./layout { Shell }
+import ./older_releases { OlderReleases }
 import ./release_forms { ReleaseDialog, details_of }
 
 view ReleaseScreen(id: Text) at "/releases/{id}" in Shell {
@@ -31,6 +32,12 @@ view ReleaseScreen(id: Text) at "/releases/{id}" in Shell {
       <h2>"What it writes and reads"</h2>
       <DeclarationTable kinds={@loaded.register.kinds} release={release} may_edit={may_edit}/>
     </section>
+    if not @loaded.register.kinds.is_empty() {
+      <section>
+        <h2>"Older releases"</h2>
+        <OlderReleases register={@loaded.register} release={release}/>
+      </section>
+    }
   } else {
     <div class="empty">
       <h1>"There's no such release"</h1>

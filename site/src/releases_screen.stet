@@ -3,11 +3,13 @@ import fields
 import icons { Icon }
 import extra/data_table
 import ../../share/register { Register }
+import ../../share/review
 import ../../src/overview
+import ./badges { StatusBadge, WayBackBadge }
 import ./layout { Shell }
 import ./release_forms { NewReleaseDialog }
 
-data Row { id: Text, version: Text, summary: Text }
+data Row { id: Text, version: Text, summary: Text, status: Text, approver: Text }
 
 Row is fields.Fields
 
@@ -38,18 +40,26 @@ view ReleaseTable(register: Register) {
     id: release.id,
     version: release.version,
     summary: release.summary,
+    status: if release.is_approved() { "Approved" } else { "Draft" },
+    approver: release.approval?.approver_name else "",
   })
 
   live columns = [
     data_table.column("version", "Version", sortable: false),
     data_table.column("summary", "Summary", sortable: false, cell_class: "wrap"),
+    data_table.column("status", "Status", filter: true, cell_class: "card-top"),
+    data_table.column("way_back", "Way back", has_data: false),
+    data_table.column("approver", "Approved by"),
   ]
   live table = data_table.table(@rows, row => row.id, @columns)
 
   <data_table.DataTable table={@table} label="Releases" empty="No releases yet.">
     view cell(row, field) {
+      release = register.with_version(row.version) else return
       match field {
         "version" => <a class="row-link version" href="/releases/{row.id}">{row.version}</a>
+        "status" => <StatusBadge is_approved={release.is_approved()}/>
+        "way_back" => <WayBackBadge way_back={review.way_back(register, release)}/>
         else => "{@table.cell_text(row, field)}"
       }
     }
