@@ -3,6 +3,8 @@ import server/scenarios
 import ./account { joined }
 import ./kinds
 import ./main { play }
+import ./people { invited }
+import ./sample { kind_of, shipped_up_to_2_0 }
 
 with scenarios
 
@@ -26,5 +28,26 @@ test "a developer lists, describes and removes formats, but can't list one twice
     tab.click("Remove")
     tab.click("Data")
     expect tab.texts(css(".kind code")) == ["text", "blocks"]
+  })
+}
+
+test "each format shows which releases write and read it, and then can't be removed"
+    with test_tabs {
+  play(() => {
+    manager = shipped_up_to_2_0()
+    tab = manager.open_tab("/data/{kind_of(manager, "Notes").id}")
+    expect tab.texts(css("td")).chunks(5).map(row => "{row[0]}|{row[2]}|{row[3]}")
+      == ["text|1.0 – 1.1|1.0 – 2.0", "markdown|1.2 – 2.1|1.1 – 3.0", "blocks|3.0|2.1 – 3.0"]
+    expect not tab.is_visible("Remove text") and not tab.is_visible("Remove this kind")
+  })
+}
+
+test "a viewer isn't offered a way to change formats, and is refused if they try" with test_tabs {
+  play(() => {
+    id = kind_of(shipped_up_to_2_0(), "Sketches").id
+    (vic, _) = invited("vic", :viewer)
+    expect vic.open_tab("/data/{id}").count(css("main button")) == 0
+    expect vic.send(Server.formats.add(id, "png", "")) fails e and e.kind is :forbidden
+    expect vic.send(Server.formats.remove(id, "strokes")) fails e and e.kind is :forbidden
   })
 }

@@ -4,19 +4,28 @@ import fields
 import icons { Icon }
 import extra/data_table
 import widgets/dialog
-import ../../share/register { Kind, Name, Remark }
+import ../../share/register { Kind, Name, Release, Remark }
 import ../../src/formats
 import ./forms { Field, FormButtons, FormDialog }
+import ./version_ranges { version_ranges }
 
-data Row { name: Name, description: Remark }
+data Row { name: Name, description: Remark, writers: Text, readers: Text }
 
 Row is fields.Fields
 
-pub view FormatTable(kind: Kind, may_edit: Bool) {
-  live rows = kind.formats.map(format => Row { name: format.name, description: format.description })
+pub view FormatTable(kind: Kind, releases: List<Release>, may_edit: Bool) {
+  live rows = kind.formats.map(format => Row {
+    name: format.name,
+    description: format.description,
+    writers: version_ranges(releases, it => it.declaration(kind).writes == :format(format.name)),
+    readers: version_ranges(releases, it => it.declaration(kind).reads.has(format.name)),
+  })
+
   live columns = [
     data_table.column("name", "Format", sortable: false),
     data_table.column("description", "Description", sortable: false, cell_class: "wrap"),
+    data_table.column("writers", "Written by", sortable: false, cell_class: "wrap"),
+    data_table.column("readers", "Read by", sortable: false, cell_class: "wrap"),
     data_table.actions_column("Actions", width: 96),
   ]
   live table = data_table.table(@rows, row => Text(row.name), @columns)
@@ -52,14 +61,16 @@ view FormatButtons(kind_id: Text, format: Row) {
   >
     <Icon name={icons.pencil}/>
   </button>
-  <button
-    class="ghost icon small"
-    aria-label="Remove {format.name}"
-    data-tip="Remove this format"
-    on.click={remove()}
-  >
-    <Icon name={icons.trash_2}/>
-  </button>
+  if format.writers.is_empty() and format.readers.is_empty() {
+    <button
+      class="ghost icon small"
+      aria-label="Remove {format.name}"
+      data-tip="Remove this format"
+      on.click={remove()}
+    >
+      <Icon name={icons.trash_2}/>
+    </button>
+  }
   if @is_editing {
     <FormatDialog kind_id={kind_id} format={format} on.close={@is_editing = false}/>
   }

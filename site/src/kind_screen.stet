@@ -23,7 +23,11 @@ view KindScreen(id: Text) at "/data/{id}" in Shell {
         <KindButtons kind={kind} is_frozen={@loaded.register.is_kind_frozen(id)}/>
       }
     </header>
-    <FormatTable kind={kind} may_edit={@loaded.may.edit_register}/>
+    <FormatTable
+      kind={kind}
+      releases={@loaded.register.releases}
+      may_edit={@loaded.may.edit_register}
+    />
     if @loaded.may.edit_register { <NewFormatForm kind_id={kind.id}/> }
   } else {
     <div class="empty">
