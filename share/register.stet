@@ -60,6 +60,10 @@ pub data Approval {
   kind_ids: List<Text>,
 }
 
+pub fn Approval.terms(self) -> Text {
+  if @way_back is some(version) { "a way back to {version}" } else { "no way back" }
+}
+
 // A release is a draft until it has an approval.
 pub data Release {
   key id: Text,

@@ -98,3 +98,7 @@ a.card:hover { border-color: var(--primary) }
 .findings { display: grid; gap: .75rem }
 .findings li { display: flex; gap: .65rem; margin: 0 }
 .findings p { margin: 0; font-size: .85rem }
+
+/* The history */
+.history p { flex: 1 1 0; min-width: 0 }
+.history time { flex: none; font-size: .85rem }

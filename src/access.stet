@@ -24,6 +24,15 @@ pub fn permissions(rank: Int) -> Permissions {
 
 pub fn State.register_for(self, _user: User) -> Register { @register() }
 
+pub fn State.history_for(
+  self,
+  _user: User,
+) -> read store.Table<(Text, Text), Event, store.InMemory, EventIndexes> {
+  from self
+
+  @history
+}
+
 // ## Editing
 
 // A caller who may edit the register. Only `editor` makes one, so a mutation can't skip the check.
@@ -37,6 +46,12 @@ pub fn editor(tx: Tx) -> Editor {
   }
 
   Editor { id: tx.user_id }
+}
+
+// Every change to a kind or a release has to call this with its id.
+pub fn State.record(edit self, editor: Editor, edit tx: Tx, subject_id: Str, text: Str) {
+  event = Event { author_id: editor.id, author_name: @name_of(editor.id), at: tx.now, text }
+  @history.insert((subject_id, tx.new_id()), event)
 }
 
 // ## Kinds of data

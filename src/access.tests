@@ -46,7 +46,7 @@ test "a stranger can't tell what's in the register" with scenarios {
 // These list what may be used after `except`, so that a route that's added later is tested too.
 const not_for_viewers = """
   /_calls/* except /_calls/account/* /_calls/reset/* /_calls/sign_out /_calls/session
-  /_calls/overview/get
+  /_calls/overview/get /_calls/history/list /_calls/history/latest
   """
 
 const not_for_strangers = """

@@ -6,5 +6,5 @@ import ../share/review { Review }
 import ./state { State }
 
 export mutation approve(edit db: State, edit tx: Tx, id: Text, seen: Seen<Review>, note: Remark) {
-  db.approve(tx, id, seen, note)
+  db.approve(edit tx, id, seen, note)
 }

@@ -2,12 +2,13 @@
 part of state
 
 // `seen` comes from the browser, so it's only compared. The saved rows decide the way back.
-pub fn State.approve(edit self, tx: Tx, id: Str, seen: Seen<Review>, note: Remark) {
+pub fn State.approve(edit self, edit tx: Tx, id: Str, seen: Seen<Review>, note: Remark) {
   if not permissions(tx.role).approve_with_way_back {
     fail calls.forbidden("Only a manager or a deputy can approve a release.")
   }
 
-  draft = @draft(editor(tx), id)
+  approver = editor(tx)
+  draft = @draft(approver, id)
   current = Review.of(@register(), draft)
   seen.check_unchanged(
     current,
@@ -25,6 +26,7 @@ pub fn State.approve(edit self, tx: Tx, id: Str, seen: Seen<Review>, note: Remar
   }
 
   @releases.put(id, Release { ..draft, approval })
+  @record(approver, edit tx, id, "approved {draft.version} with {approval.terms()}")
 }
 
 // The rules would all hold if every approval were refused, so this claims just when one passes.

@@ -16,6 +16,7 @@ export mutation set(
   var draft = db.draft(editor, release_id)
   kind = db.kind(editor, kind_id)
   declaration = checked(kind, change.over(draft.declaration(kind)))
+  if declaration == draft.declaration(kind) { return declaration }
 
   // A draft that says nothing about a kind has no entry for it, and doesn't stop its removal.
   if declaration == draft.undeclared(kind) {
@@ -25,6 +26,12 @@ export mutation set(
   }
 
   db.save_draft(editor, release_id, draft)
+  db.record(
+    editor,
+    edit tx,
+    release_id,
+    "set {kind.name} in {draft.version} to {in_words(declaration)}",
+  )
   declaration
 }
 
@@ -38,4 +45,17 @@ fn checked(kind: Kind, declaration: Declaration) -> Declaration {
     ..declaration,
     reads: kind.format_names().filter(name => declaration.reads.has(name)),
   }
+}
+
+fn in_words(declaration: Declaration) -> Text {
+  writes: Str = match declaration.writes {
+    :blank => "(blank)"
+    :nothing => "nothing"
+    :format(name) => name
+  }
+
+  if declaration.has_blank_reads() { return "write {writes} and read (blank)" }
+  if declaration.reads.is_empty() { return "write {writes} and read nothing" }
+
+  "write {writes} and read {declaration.reads.map(name => Text(name)).join(", ")}"
 }

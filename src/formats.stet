@@ -16,6 +16,7 @@ export mutation add(edit db: State, edit tx: Tx, kind_id: Text, name: Name, desc
 
   kind.formats.push(Format { name: trimmed(name), description })
   db.save_kind(editor, kind_id, kind)
+  db.record(editor, edit tx, kind_id, "added the format {trimmed(name)} to {kind.name}")
 }
 
 export mutation describe(
@@ -29,8 +30,11 @@ export mutation describe(
   var kind = db.kind(editor, kind_id)
   position = position_of(kind, name)
   description = change.over(kind.formats[position].description)
+  if description == kind.formats[position].description { return description }
+
   kind.formats[position].description = description
   db.save_kind(editor, kind_id, kind)
+  db.record(editor, edit tx, kind_id, "described the format {name} of {kind.name}")
   description
 }
 
@@ -39,6 +43,7 @@ export mutation remove(edit db: State, edit tx: Tx, kind_id: Text, name: Name) {
   var kind = db.kind(editor, kind_id)
   _ = kind.formats.remove(position_of(kind, name))
   db.save_kind(editor, kind_id, kind)
+  db.record(editor, edit tx, kind_id, "removed the format {name} from {kind.name}")
 }
 
 fn position_of(kind: Kind, name: Str) -> Int {

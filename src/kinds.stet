@@ -22,6 +22,8 @@ export mutation add(
   editor = state.editor(tx)
   id = tx.new_id()
   db.add_kind(editor, id, Kind { id, name: trimmed(name), description, since })
+  first_kept = if since is some(version) { ", first kept by {version}" } else { "" }
+  db.record(editor, edit tx, id, "listed {trimmed(name)} as a kind of data{first_kept}")
   id
 }
 
@@ -30,7 +32,16 @@ export mutation update(edit db: State, edit tx: Tx, id: Text, change: Edit<Detai
   kind = db.kind(editor, id)
   details = change.over(details_of(kind))
   edited = Kind { ..kind, name: trimmed(details.name), description: details.description }
+  if edited == kind { return details_of(kind) }
+
   db.save_kind(editor, id, edited)
+  text = if edited.name == kind.name {
+    "changed the description of {kind.name}"
+  } else {
+    "renamed {kind.name} to {edited.name}"
+  }
+
+  db.record(editor, edit tx, id, text)
   details_of(edited)
 }
 
@@ -39,4 +50,5 @@ export mutation remove(edit db: State, edit tx: Tx, id: Text, seen: Seen<Content
   kind = db.kind(editor, id)
   seen.check_unchanged(Contents { details: details_of(kind), formats: kind.formats })
   db.remove_kind(editor, id)
+  db.record(editor, edit tx, id, "removed {kind.name} from the kinds of data")
 }

@@ -24,12 +24,15 @@ export mutation add(
 ) -> Text {
   editor = state.editor(tx)
   id = tx.new_id()
-  var draft = Release { id, version, summary }
+  var draft = Release { id, version, summary }, text = "added release {version}"
   if copy_of is some(other_id) {
-    draft.declarations = db.release(editor, other_id).declarations
+    original = db.release(editor, other_id)
+    draft.declarations = original.declarations
+    text += ", as a copy of {original.version}"
   }
 
   db.add_draft(editor, id, draft)
+  db.record(editor, edit tx, id, text)
   id
 }
 
@@ -37,7 +40,16 @@ export mutation update(edit db: State, edit tx: Tx, id: Text, change: Edit<Detai
   editor = state.editor(tx)
   draft = db.draft(editor, id)
   details = change.over(details_of(draft))
+  if details == details_of(draft) { return details }
+
   db.save_draft(editor, id, Release { ..draft, version: details.version, summary: details.summary })
+  text = if details.version == draft.version {
+    "changed the summary of {draft.version}"
+  } else {
+    "renumbered {draft.version} as {details.version}"
+  }
+
+  db.record(editor, edit tx, id, text)
   details
 }
 
@@ -46,4 +58,5 @@ export mutation delete(edit db: State, edit tx: Tx, id: Text, seen: Seen<Content
   draft = db.draft(editor, id)
   seen.check_unchanged(Contents { details: details_of(draft), declarations: draft.declarations })
   db.remove_draft(editor, id)
+  db.record(editor, edit tx, id, "deleted the draft {draft.version}")
 }

@@ -6,6 +6,7 @@ import ./account_mail
 import ./approvals
 import ./declarations
 import ./formats
+import ./history
 import ./kinds
 import ./overview
 import ./people
@@ -26,6 +27,7 @@ pub fn add(edit router: backend.Router) {
   approvals.add_routes(edit router)
   declarations.add_routes(edit router)
   formats.add_routes(edit router)
+  history.add_routes(edit router)
   kinds.add_routes(edit router)
   overview.add_routes(edit router)
   people.add_routes(edit router)

@@ -8,7 +8,7 @@ pub State is saved_state.Stored {
   staff_role = Role.manager.rank()  // An export that takes `Staff` is only for managers.
 
   fn rules(before: State, after: State, edit tx: Tx) {
-    State { names, kinds, releases } = after
+    State { names, kinds, releases, history } = after
 
     only_own_name = names.all_changes(before.names, (member_id, _, _) => member_id == tx.user_id)
     tx.guard_rule(
@@ -18,6 +18,7 @@ pub State is saved_state.Stored {
 
     is_unchanged = kinds.all_changes(before.kinds, (_, _, _) => false)
       and releases.all_changes(before.releases, (_, _, _) => false)
+      and history.all_changes(before.history, (_, _, _) => false)
     kept_read_only =
       tx.keeps_rule("a viewer changes nothing", is_unchanged or tx.role >= Role.developer.rank())
     proved require kept_read_only
@@ -72,6 +73,29 @@ pub State is saved_state.Stored {
 
     kept_true = tx.keeps_rule("an approval is a true record of the draft", approvals_are_true)
     proved require kept_true
+
+    is_recorded = kinds.all_changes(
+      before.kinds,
+      (id, _, _) => history.count_under(id) > before.history.count_under(id),
+    )
+      and releases.all_changes(
+        before.releases,
+        (id, _, _) => history.count_under(id) > before.history.count_under(id),
+      )
+      and history.all_new_values(
+        before.history,
+        event => (event.author_id, event.author_name),
+        author => author == (tx.user_id, before.name_of(tx.user_id)),
+      )
+    kept_recorded =
+      tx.keeps_rule("every change is in the history, under its author's name", is_recorded)
+    proved require kept_recorded
+
+    kept_history = tx.keeps_rule(
+      "the history is never rewritten",
+      history.all_old_rows(before.history, _ => false),
+    )
+    proved require kept_history
   }
 
   // This is checked after every change, and also on the rows that a new build starts with.

@@ -18,12 +18,17 @@ import ./roles { Role }
 pub type UserName = Text
   where not it.is_blank() and it.char_count() <= 100, "Enter a name of up to 100 characters."
 
+// One change to the register. `text` follows the author's name, as in "deleted the draft 3.0".
+pub data Event { author_id: Text, author_name: Text, at: Moment, text: Text }
+
 // The register's tables are private to this module, so other code has to go through access.stet.
 pub type State {
   // By user id. Show these to others, and not email addresses.
   pub names: store.Table<Text, UserName> = store.Table(),
   kinds: store.Table<Text, Kind, store.InMemory, KindIndexes> = store.Table(),
   releases: store.Table<Text, Release, store.InMemory, ReleaseIndexes> = store.Table(),
+  // By the id of the kind or the release that changed, and then the event's own.
+  history: store.Table<(Text, Text), Event, store.InMemory, EventIndexes> = store.Table(),
 }
 
 pub State is store.Tables
@@ -40,6 +45,13 @@ pub ReleaseIndexes is store.Indexes<Text, Release> {
   fn add_keys(edit self, _id: Text, release: Release) {
     @version.add_unique(versions.key(release.version))
   }
+}
+
+pub data EventIndexes { order: store.Index<Text> }
+
+pub EventIndexes is store.Indexes<(Text, Text), Event> {
+  // Later ids sort after earlier ones.
+  fn add_keys(edit self, key: (Text, Text), _event: Event) { @order.add(key.1) }
 }
 
 pub const database = saved_state.Database<State>.new()

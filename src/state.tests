@@ -7,6 +7,7 @@ import ../share/register { Format, Name }
 fn sample_state() -> State {
   var sample = State {}
   sample.names.insert("ann", "Ann")
+  sample.history.insert(("notes", "first"), event_by("bo", "Bo"))
   sample.kinds.insert("notes", Kind {
     id: "notes",
     name: "Notes",
@@ -18,6 +19,10 @@ fn sample_state() -> State {
   sample.releases.insert("2.0", using("2.0", "v2"))
   force_approval(edit sample, "1.0", by_ann(none))
   sample
+}
+
+fn event_by(author_id: Str, author_name: Str) -> Event {
+  Event { author_id, author_name, at: Moment.epoch(), text: "changed something" }
 }
 
 fn by_ann(way_back: Version?) -> Approval {
@@ -41,11 +46,18 @@ fn using(version: Version, format: Name) -> Release {
   release
 }
 
-// Returns the rule that Ann would break by making this edit in this role, if there is one.
-fn broken_by(role: Role, make_edit: fn(edit State)) -> Text? {
+// Returns the rule that Ann would break by making this edit in this role, if there is one. Unless
+// `is_recorded` is false, each row that she changes gets its line in the history.
+fn broken_by(role: Role, is_recorded: Bool = true, make_edit: fn(edit State)) -> Text? {
   before = sample_state()
   var after = copy before, tx = saved_state.fake_tx("ann", Moment.epoch(), role.rank())
   make_edit(edit after)
+  for id in ["notes", "settings", "1.0", "1.1", "2.0", "next"] {
+    is_changed = after.kinds.get(id) != before.kinds.get(id)
+      or after.releases.get(id) != before.releases.get(id)
+    if is_changed and is_recorded { after.history.insert((id, "new"), event_by("ann", "Ann")) }
+  }
+
   saved_state.run_rules(before, after, edit tx)
   tx.broken_rule.map(rule => "{rule.text()}")
 }
@@ -125,4 +137,20 @@ test "an approval is a true record of the draft" {
 
   swapped = Release { ..using("1.1", "v2"), approval: by_ann("1.0") }
   expect broken_by(:deputy, db => db.releases.put("1.1", swapped)) == rule
+}
+
+test "every change is in the history, under its author's name" {
+  rule = "every change is in the history, under its author's name"
+  settings = Kind { id: "settings", name: "Settings" }
+  expect broken_by(:manager, is_recorded: false, db => db.kinds.put("settings", settings)) == rule
+  expect broken_by(:manager, is_recorded: false, db => db.releases.remove("2.0")) == rule
+  forged = each(event_by("bo", "Ann"), event_by("ann", "Bo"))
+  expect broken_by(:manager, db => db.history.put(("notes", "new"), forged)) == rule
+}
+
+test "the history is never rewritten" {
+  rule = "the history is never rewritten"
+  expect broken_by(:manager, db => db.history.remove(("notes", "first"))) == rule
+  expect broken_by(:manager, db => db.history.put(("notes", "first"), event_by("ann", "Ann")))
+    == rule
 }

@@ -89,15 +89,9 @@ view Cautions(register: Register, release: Release) {
 }
 
 view ApprovalRecord(approval: Approval) {
-  live terms = if approval.way_back is some(version) {
-    "a way back to {version}"
-  } else {
-    "no way back"
-  }
-
   <div class="approval">
     <p>
-      <span>"{approval.approver_name} approved it with {@terms}."</span> " "
+      <span>"{approval.approver_name} approved it with {approval.terms()}."</span> " "
       <small>{locale.date_time(approval.at)}</small>
     </p>
     if not approval.note.is_blank() { <blockquote>{approval.note}</blockquote> }

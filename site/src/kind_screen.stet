@@ -6,6 +6,7 @@ import ../../share/register { Kind }
 import ../../src/kinds { Contents }
 import ../../src/overview
 import ./format_table { FormatTable, NewFormatForm }
+import ./history_screen { LatestChanges }
 import ./kind_forms { KindDialog, details_of }
 import ./layout { Shell }
 
@@ -29,6 +30,7 @@ view KindScreen(id: Text) at "/data/{id}" in Shell {
       may_edit={@loaded.may.edit_register}
     />
     if @loaded.may.edit_register { <NewFormatForm kind_id={kind.id}/> }
+    <LatestChanges subject_id={id}/>
   } else {
     <div class="empty">
       <h1>"There's no such kind of data"</h1>

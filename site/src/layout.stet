@@ -43,6 +43,9 @@ pub view Shell(children: view()) in Layout {
         <a href="/data" aria-current={if @section == "data" { "page" }}>
           <Icon name={icons.database}/>"Data"
         </a>
+        <a href="/history" aria-current={if @section == "history" { "page" }}>
+          <Icon name={icons.history}/>"History"
+        </a>
         if @me.may.manage_people {
           <a href="/people" aria-current={if @section == "people" { "page" }}>
             <Icon name={icons.users}/>"People"

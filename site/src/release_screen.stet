@@ -8,6 +8,7 @@ import ../../src/releases { Contents }
 import ./approval_panel { ApprovalPanel }
 import ./badges { StatusBadge }
 import ./declaration_table { DeclarationTable }
+import ./history_screen { LatestChanges }
 import ./layout { Shell }
 import ./older_releases { OlderReleases }
 import ./release_forms { ReleaseDialog, details_of }
@@ -38,6 +39,7 @@ view ReleaseScreen(id: Text) at "/releases/{id}" in Shell {
         <OlderReleases register={@loaded.register} release={release}/>
       </section>
     }
+    <LatestChanges subject_id={id}/>
   } else {
     <div class="empty">
       <h1>"There's no such release"</h1>

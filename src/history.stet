@@ -1,0 +1,32 @@
+// Who changed what in the register, with the newest change first.
+import server/backend { User }
+import ./state { Event, State }
+
+pub data Entry { key id: Text, author: Text, at: Moment, text: Text }
+
+// `next` is what to pass as `before` for the following page, if there is one.
+pub data Page { entries: List<Entry>, next: Text? }
+
+const page_size = 25
+
+export query list(user: User, db: State, before: Text?) -> Page {
+  page = db.history_for(user)
+    .all_by(it => it.order)
+    .reversed()
+    .page(before else "", page_size, (key, event) => entry(key.1, event))
+  Page { entries: page.items, next: page.next }
+}
+
+// The latest changes to one release or one kind of data.
+export query latest(user: User, db: State, subject_id: Text) -> List<Entry> {
+  db.history_for(user)
+    .all()
+    .under(subject_id)
+    .reversed()
+    .limit(10)
+    .map(row => entry(row.key().1, row.value()))
+}
+
+fn entry(id: Str, event: Event) -> Entry {
+  Entry { id, author: event.author_name, at: event.at, text: event.text }
+}

@@ -1,0 +1,46 @@
+import test_tabs { css }
+import server/scenarios
+import ./account { joined }
+import ./main { play }
+import ./sample { declare, open_release, shipped_up_to_2_0 }
+
+with scenarios
+
+test "a release's page says who changed it, and leaves out a save that changed nothing"
+    with test_tabs {
+  play(() => {
+    (_, ann) = (shipped_up_to_2_0(), joined("ann"))
+    declare(ann, "3.0", "Settings", "json", ["json", "ini", "json"])
+    declare(ann, "3.0", "Settings", "json", ["ini", "json"])
+    tab = open_release(ann, "3.0")
+    tab.click("Edit details")
+    tab.type("Version", "3.1")
+    tab.click("Save")
+    expect tab.texts(css(".history p")) == [
+      "ann renumbered 3.0 as 3.1",
+      "ann set Settings in 3.0 to write json and read ini, json",
+      "Release manager set Settings in 3.0 to write (blank) and read (blank)",
+      "Release manager set Notes in 3.0 to write blocks and read markdown, blocks",
+      "Release manager added release 3.0, as a copy of 2.1",
+    ]
+  })
+}
+
+test "the history has every change, in pages, even for a draft that was deleted" with test_tabs {
+  play(() => {
+    tab = open_release(shipped_up_to_2_0(), "3.0")
+    for step in ["Delete draft", "Delete", "History"] { tab.click(step) }
+    newest = tab.texts(css(".history p"))
+    expect newest[..3] == [
+      "Release manager deleted the draft 3.0",
+      "Release manager approved 2.0 with no way back",
+      "Release manager approved 1.2 with a way back to 1.1",
+    ]
+
+    // Before that there were 4 kinds, 9 formats, 6 releases, 13 declarations and 4 approvals.
+    tab.click("Older changes")
+    oldest = tab.texts(css(".history p"))
+    expect newest.size + oldest.size == 37
+    expect oldest.last() == "Release manager listed Notes as a kind of data"
+  })
+}
