@@ -1,4 +1,4 @@
-import test_tabs { open_tab }
+import test_tabs { css }
 import server/scenarios { TestClient, anonymous, checkpoint }
 import ./account { mailed_code, signed_in }
 import ./main { play }
@@ -25,13 +25,15 @@ test "a manager invites another, demotes them, and disables them" with scenarios
     office.click("People")
     office.type("Their name", "ann")
     office.type("Their email", "ann@example.com")
-    office.type("Their role", "manager")
+    office.type("Their role", "Manager")
     office.click("Invite")
     anonymous().send(Server.reset.set_password(mailed_code("ann", since), "a-password"))
 
     ann = signed_in("ann")
+    office.reload()
     expect ann.send(Server.people.list()).size == 2
-    office.click("Make ann@example.com developer")
+    office.click("Role of ann@example.com")
+    office.click(css("[role=option]", text: "Developer"))
     expect ann.send(Server.people.list()) fails e and e.kind is :forbidden
     office.click("Disable ann@example.com")
     expect ann.send(Server.people.list()) fails e and e.kind is :signed_out

@@ -1,74 +1,115 @@
-// The managers' list of accounts. For anyone else the query is refused, and they get the error
-// page.
+// The managers' list of accounts. For anyone else the query is refused, and they get the error page.
+import fields
+import extra/data_table
+import widgets/menus
+import widgets/toasts
 import ../../src/people { Person }
 import ../../src/roles { Role }
 import ./forms { Field }
 import ./layout { Shell }
 
+table title(role: Role) -> Str {
+  :viewer    => "Viewer"
+  :developer => "Developer"
+  :deputy    => "Deputy"
+  :manager   => "Manager"
+}
+
+table duties(role: Role) -> Str {
+  :viewer    => "Sees the register and its history."
+  :developer => "Also lists data and formats, and fills in drafts."
+  :deputy    => "Also approves releases that have a way back."
+  :manager   => "Approves any release. Invites, demotes and disables anyone else, even a manager."
+}
+
 view PeopleScreen() at "/people" in Shell {
   live everyone = await Server.people.list()
 
   <title>"People"</title>
-  <h1>"People"</h1>
-  <ul class="list">
-    for person in @everyone { <PersonRow person={person}/> }
-  </ul>
-  <h2>"Invite someone"</h2>
+  <hgroup><h1>"People"</h1><p>"Only those who are invited here can sign in."</p></hgroup>
+  <PeopleTable everyone={@everyone}/>
+  <div class="columns">
+    <section><h2>"Invite someone"</h2><InvitationForm/></section>
+    <section>
+      <h2>"Roles"</h2>
+      <ul class="list">
+        for role in Role.all key role { <li><div>{title(role)}<small>{duties(role)}</small></div></li> }
+      </ul>
+    </section>
+  </div>
+}
+
+data Row { id: Text, name: Text, email: Text }
+
+Row is fields.Fields
+
+view PeopleTable(everyone: List<Person>) {
+  live rows = everyone.map(person => Row { id: person.id, name: person.name, email: person.email })
+  live columns = [
+    data_table.column("name", "Name"),
+    data_table.column("email", "Email"),
+    data_table.column("role", "Role", has_data: false),
+    data_table.actions_column("Actions", width: 120),
+  ]
+  live table = data_table.table(@rows, row => row.id, @columns, default_sort: "name")
+
+  <data_table.Table table={@table} label="People">
+    view cell(row, field) {
+      person = everyone.first_where(it => it.id == row.id) else return
+      match field {
+        "name" => <PersonName person={person}/>
+        "email" => "{person.email}"
+        "role" => if person.may_change { <RoleMenu person={person}/> } else { "{title(person.role)}" }
+        else => if person.may_change { <AccessButton person={person}/> }
+      }
+    }
+  </data_table.Table>
+  if @table.page_count > 1 { <data_table.Footer table={@table}/> }
+}
+
+view PersonName(person: Person) {
+  <span class="row">
+    <span>{person.name}</span>
+    if person.is_invited { <span class="badge">"Invited"</span> }
+    if person.is_disabled { <span class="badge warning">"Disabled"</span> }
+  </span>
+}
+
+view RoleMenu(person: Person) {
+  <menus.Select aria-label="Role of {person.email}">
+    view label() { "{title(person.role)}" }
+    for role in Role.all key role {
+      <menus.Option selected={role == person.role} on.click={Server.people.set_role(person.id, role)}>{title(role)}</menus.Option>
+    }
+  </menus.Select>
+}
+
+view AccessButton(person: Person) {
+  live verb = if person.is_disabled { "Enable" } else { "Disable" }
+
+  if person.is_invited {
+    <button class="small" aria-label="Withdraw {person.email}" on.click={await Server.people.withdraw(person.id)}>"Withdraw"</button>
+  } else {
+    <button class="small" aria-label="{@verb} {person.email}" on.click={await Server.people.set_disabled(person.id, not person.is_disabled)}>{@verb}</button>
+  }
+}
+
+view InvitationForm() {
   <form
-    class="card"
     on.submit={
       await Server.people.invite(form)
       form.reset()
+      toasts.show("The invitation is on its way.", kind: :success)
     }
   >
     <Field label="Their name" name="name" required autocomplete="off"/>
     <Field label="Their email" name="email" type="email" required autocomplete="off"/>
     <label>
       "Their role"
-      <select name="role">
-        for role in Role.all key role {
-          <option value={role}>{role.name}</option>
-        }
+      <select name="role" value="developer">
+        for role in Role.all key role { <option value={role}>{title(role)}</option> }
       </select>
     </label>
-    <p class="muted">"A manager can demote or disable any other manager, including you."</p>
     <button class="primary">"Invite"</button>
   </form>
-}
-
-view PersonRow(person: Person) {
-  <li tabindex="-1">
-    <div>
-      "{person.name} ({person.email})"
-      <small>
-        {person.role.name}
-        if person.is_invited { ", invited" }
-      </small>
-    </div>
-    if person.may_change {
-      for role in Role.all.filter(it => it != person.role) key role {
-        <button
-          aria-label="Make {person.email} {role.name}"
-          on.click={await Server.people.set_role(person.id, role)}
-        >
-          "Make {role.name}"
-        </button>
-      }
-      verb = if person.is_disabled { "Enable" } else { "Disable" }
-      <button
-        aria-label="{verb} {person.email}"
-        on.click={await Server.people.set_disabled(person.id, not person.is_disabled)}
-      >
-        {verb}
-      </button>
-      if person.is_invited {
-        <button
-          aria-label="Delete {person.email}"
-          on.click={await Server.people.withdraw(person.id)}
-        >
-          "Delete"
-        </button>
-      }
-    }
-  </li>
 }
