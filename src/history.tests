@@ -2,7 +2,7 @@ import test_tabs { css }
 import server/scenarios
 import ./account { joined }
 import ./main { play }
-import ./sample { declare, open_release, shipped_up_to_2_0 }
+import ./sample { approve, declare, open_release, shipped_up_to_2_0 }
 
 with scenarios
 
@@ -42,5 +42,17 @@ test "the history has every change, in pages, even for a draft that was deleted"
     oldest = tab.texts(css(".history p"))
     expect newest.size + oldest.size == 37
     expect oldest.last() == "Release manager listed Notes as a kind of data"
+  })
+}
+
+test "a new name is used from then on, and doesn't rewrite what came before" with test_tabs {
+  play(() => {
+    manager = shipped_up_to_2_0()
+    tab = manager.open_tab("/account")
+    tab.type("Your name", "Mara")
+    tab.click("Change name")
+    approve(manager, "2.1")
+    tab.click("History")
+    expect tab.texts(css(".history strong"))[..2] == ["Mara", "Release manager"]
   })
 }

@@ -1,13 +1,32 @@
 // A user's own account.
+import widgets/toasts
 import ../../src/account
 import ./forms { Field }
 import ./layout { Shell }
 
 view AccountScreen() at "/account" in Shell {
+  live me = await Server.account.me()
   var is_changed = false
 
   <title>"Your account"</title>
   <h1>"Your account"</h1>
+  <form
+    class="card"
+    on.submit={
+      await Server.account.rename(form)
+      toasts.show("Your name has been changed.", kind: :success)
+    }
+  >
+    <Field
+      label="Your name"
+      hint="Your approvals and changes are recorded under this from now on."
+      name="name"
+      value={@me.name}
+      required
+      autocomplete="name"
+    />
+    <button>"Change name"</button>
+  </form>
   <form
     class="card"
     on.submit={

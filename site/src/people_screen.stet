@@ -1,4 +1,5 @@
-// The managers' list of accounts. For anyone else the query is refused, and they get the error page.
+// The managers' list of accounts. For anyone else the query is refused, and they get the error
+// page.
 import fields
 import extra/data_table
 import widgets/menus
@@ -33,7 +34,9 @@ view PeopleScreen() at "/people" in Shell {
     <section>
       <h2>"Roles"</h2>
       <ul class="list">
-        for role in Role.all key role { <li><div>{title(role)}<small>{duties(role)}</small></div></li> }
+        for role in Role.all key role {
+          <li><div>{title(role)}<small>{duties(role)}</small></div></li>
+        }
       </ul>
     </section>
   </div>
@@ -59,7 +62,11 @@ view PeopleTable(everyone: List<Person>) {
       match field {
         "name" => <PersonName person={person}/>
         "email" => "{person.email}"
-        "role" => if person.may_change { <RoleMenu person={person}/> } else { "{title(person.role)}" }
+        "role" => if person.may_change {
+          <RoleMenu person={person}/>
+        } else {
+          "{title(person.role)}"
+        }
         else => if person.may_change { <AccessButton person={person}/> }
       }
     }
@@ -79,7 +86,12 @@ view RoleMenu(person: Person) {
   <menus.Select aria-label="Role of {person.email}">
     view label() { "{title(person.role)}" }
     for role in Role.all key role {
-      <menus.Option selected={role == person.role} on.click={Server.people.set_role(person.id, role)}>{title(role)}</menus.Option>
+      <menus.Option
+        selected={role == person.role}
+        on.click={Server.people.set_role(person.id, role)}
+      >
+        {title(role)}
+      </menus.Option>
     }
   </menus.Select>
 }
@@ -88,9 +100,21 @@ view AccessButton(person: Person) {
   live verb = if person.is_disabled { "Enable" } else { "Disable" }
 
   if person.is_invited {
-    <button class="small" aria-label="Withdraw {person.email}" on.click={await Server.people.withdraw(person.id)}>"Withdraw"</button>
+    <button
+      class="small"
+      aria-label="Withdraw {person.email}"
+      on.click={await Server.people.withdraw(person.id)}
+    >
+      "Withdraw"
+    </button>
   } else {
-    <button class="small" aria-label="{@verb} {person.email}" on.click={await Server.people.set_disabled(person.id, not person.is_disabled)}>{@verb}</button>
+    <button
+      class="small"
+      aria-label="{@verb} {person.email}"
+      on.click={await Server.people.set_disabled(person.id, not person.is_disabled)}
+    >
+      {@verb}
+    </button>
   }
 }
 
