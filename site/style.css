@@ -4,6 +4,7 @@
 @palette { color: #4650c8; gray: cool }
 
 h1, h2, p { overflow-wrap: anywhere }
+small { color: var(--muted-foreground) }
 
 /* Signing in */
 .sign-in { width: 100%; max-width: 24rem; margin: 8vh auto 0 }
@@ -25,7 +26,7 @@ a.card:hover { border-color: var(--primary) }
 .inline-form { display: flex; flex-flow: row wrap; align-items: start; gap: 1rem; max-width: none }
 .inline-form > .field { flex: 1 1 14rem }
 /* The margin is a label's height, so that a field's message doesn't move the button. */
-.inline-form > button { margin-top: 1.65rem }
+.inline-form > button { margin-top: 1.6rem }
 
 /* Kinds of data */
 .formats { display: inline-flex; flex-wrap: wrap; gap: .3rem }
@@ -38,6 +39,11 @@ a.card:hover { border-color: var(--primary) }
 .current .version { font-size: 1.4rem }
 .current p { overflow: hidden; text-overflow: ellipsis; white-space: nowrap }
 .current .more { grid-column: 1 / -1; justify-self: end }
+@media (width < 40rem) {
+  .current { display: flex; align-items: center; gap: .5rem; overflow-x: auto }
+  .current > * { flex: none }
+  .current p { display: none }
+}
 .move-link { display: inline-flex; align-items: center; gap: .5rem; color: inherit; text-decoration: none; vertical-align: middle }
 .move-link:hover { text-decoration: underline }
 .standing { --verdict: var(--success); display: grid; gap: 1rem; background: color-mix(in srgb, var(--verdict) 4%, var(--card)) }
@@ -50,7 +56,7 @@ a.card:hover { border-color: var(--primary) }
 }
 .standing > :is(.approval, .cautions) { padding-top: 1rem; border-top: 1px solid var(--border) }
 .approval, .cautions { display: grid; gap: .5rem }
-.approval blockquote { overflow-wrap: anywhere; white-space: pre-line }
+.approval blockquote { margin: 0; padding-inline-start: .75rem; border-inline-start: 3px solid var(--border); overflow-wrap: anywhere; white-space: pre-line }
 .cautions { margin: 0; padding: 0; list-style: none }
 .cautions:not(:has(li)) { display: none }
 .cautions li { display: flex; gap: .5rem; margin: 0 }
@@ -63,6 +69,7 @@ a.card:hover { border-color: var(--primary) }
 
 .move-grid :is(th, td):not(:first-child) { padding: 2px; text-align: center }
 .move-grid th:not(:first-child) { color: var(--foreground); font-weight: 600 }
+.move-grid th:first-child { width: 6rem }
 .move-grid td { padding-block: 2px; border: 0 }
 .move-grid td small { display: block; font-size: .72rem }
 .move-safe { --verdict: var(--success) }
@@ -82,7 +89,7 @@ a.card:hover { border-color: var(--primary) }
     135deg, transparent 0 5px, color-mix(in srgb, var(--verdict) 12%, transparent) 5px 10px
   );
 }
-.move-grid :is(.move, .no-move) { width: 100%; min-width: 5rem; height: 3.25rem }
+.move-grid :is(.move, .no-move) { width: 100%; min-width: 4.9rem; height: 3.25rem }
 .move-grid .move { padding: 0 .3rem; contain: inline-size; font-size: .75rem }
 .move-grid .move:hover { box-shadow: inset 0 0 0 1px var(--foreground) }
 .move-grid .move[aria-pressed=true] { box-shadow: inset 0 0 0 2px var(--foreground), inset 0 0 0 3px var(--background) }
@@ -100,5 +107,9 @@ a.card:hover { border-color: var(--primary) }
 .findings p { margin: 0; font-size: .85rem }
 
 /* The history */
+.history li { align-items: center }
 .history p { flex: 1 1 0; min-width: 0 }
 .history time { flex: none; font-size: .85rem }
+
+/* People */
+.role-menu { width: 8rem }

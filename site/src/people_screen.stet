@@ -83,7 +83,7 @@ view PersonName(person: Person) {
 }
 
 view RoleMenu(person: Person) {
-  <menus.Select aria-label="Role of {person.email}">
+  <menus.Select class="role-menu" aria-label="Role of {person.email}">
     view label() { "{title(person.role)}" }
     for role in Role.all key role {
       <menus.Option
