@@ -8,7 +8,8 @@ pub State is saved_state.Stored {
   staff_role = Role.manager.rank()  // An export that takes `Staff` is only for managers.
 
   fn rules(before: State, after: State, edit tx: Tx) {
-    State { names, kinds, releases, history } = after
+    // A new table won't compile until it's listed here, so that it isn't left without a rule.
+    State { names, kinds: _, releases: _, history: _ } = after
 
     only_own_name = names.all_changes(before.names, (member_id, _, _) => member_id == tx.user_id)
     tx.guard_rule(
@@ -16,84 +17,51 @@ pub State is saved_state.Stored {
       only_own_name or tx.role >= Role.manager.rank(),
     )
 
-    is_unchanged = kinds.all_changes(before.kinds, (_, _, _) => false)
-      and releases.all_changes(before.releases, (_, _, _) => false)
-      and history.all_changes(before.history, (_, _, _) => false)
-    kept_read_only =
-      tx.keeps_rule("a viewer changes nothing", is_unchanged or tx.role >= Role.developer.rank())
+    kept_read_only = tx.keeps_rule(
+      "a viewer changes nothing",
+      tx.role >= Role.developer.rank() or is_register_unchanged(before, after),
+    )
     proved require kept_read_only
 
-    // Changing it would change what frozen releases count as saying.
-    since_is_fixed = kinds.all_changes(
-      before.kinds,
-      (_, old_kind, new_kind) => match (old_kind, new_kind) {
-        (some(was), some(now)) => was.since == now.since
-        else => true
-      },
+    kept_since = tx.keeps_rule(
+      "the version that first keeps a kind never changes",
+      first_versions_stay(before, after),
     )
-    kept_since = tx.keeps_rule("the version that first keeps a kind never changes", since_is_fixed)
     proved require kept_since
 
-    only_drafts_change = releases.all_old_rows(before.releases, release => release.approval is none)
-    kept_frozen =
-      tx.keeps_rule("an approved release is never changed or deleted", only_drafts_change)
+    kept_frozen = tx.keeps_rule(
+      "an approved release is never changed or deleted",
+      after.releases.all_old_rows(before.releases, release => release.approval is none),
+    )
     proved require kept_frozen
 
-    frozen_kinds_stay = kinds.all_changes(before.kinds, (id, old_kind, new_kind) => {
-      old_kind is none
-        or old_kind?.name == new_kind?.name
-        or not before.register().is_kind_frozen(id)
-    })
-
-    kept_kinds =
-      tx.keeps_rule("an approved release's kinds are never renamed or removed", frozen_kinds_stay)
+    kept_kinds = tx.keeps_rule(
+      "an approved release's kinds are never renamed or removed",
+      frozen_kinds_stay(before, after),
+    )
     proved require kept_kinds
 
-    by_right_role = releases.all_new_values(
-      before.releases,
-      release => release.approval,
-      approval => match approval {
-        none => true
-        some(given) if given.way_back is none =>
-          tx.role >= Role.manager.rank() and not given.note.is_blank()
-        some(_) => tx.role >= Role.deputy.rank()
-      },
-    )
     kept_roles = tx.keeps_rule(
       "approving takes a deputy, or with no way back a manager and a reason",
-      by_right_role,
+      approvals_fit_rank(before, after, tx.role),
     )
     proved require kept_roles
 
-    approvals_are_true = releases.all_changes(before.releases, (_, old_release, new_release) => {
-      approval = new_release?.approval else return true
-      draft = old_release else return false
-      new_release == Release { ..draft, approval } and is_true_record(approval, before, draft, tx)
-    })
-
-    kept_true = tx.keeps_rule("an approval is a true record of the draft", approvals_are_true)
+    kept_true = tx.keeps_rule(
+      "an approval is a true record of the draft",
+      approvals_are_true(before, after, tx),
+    )
     proved require kept_true
 
-    is_recorded = kinds.all_changes(
-      before.kinds,
-      (id, _, _) => history.count_under(id) > before.history.count_under(id),
+    kept_recorded = tx.keeps_rule(
+      "every change is in the history, under its author's name",
+      changes_are_recorded(before, after) and events_are_signed(before, after, tx),
     )
-      and releases.all_changes(
-        before.releases,
-        (id, _, _) => history.count_under(id) > before.history.count_under(id),
-      )
-      and history.all_new_values(
-        before.history,
-        event => (event.author_id, event.author_name),
-        author => author == (tx.user_id, before.name_of(tx.user_id)),
-      )
-    kept_recorded =
-      tx.keeps_rule("every change is in the history, under its author's name", is_recorded)
     proved require kept_recorded
 
     kept_history = tx.keeps_rule(
       "the history is never rewritten",
-      history.all_old_rows(before.history, _ => false),
+      after.history.all_old_rows(before.history, _ => false),
     )
     proved require kept_history
   }
@@ -120,6 +88,56 @@ pub State is saved_state.Stored {
   }
 }
 
+fn is_register_unchanged(before: State, after: State) -> Bool {
+  after.kinds.all_changes(before.kinds, (_, _, _) => false)
+    and after.releases.all_changes(before.releases, (_, _, _) => false)
+    and after.history.all_changes(before.history, (_, _, _) => false)
+}
+
+// ## Kinds of data
+
+// Changing one would change what frozen releases count as saying.
+fn first_versions_stay(before: State, after: State) -> Bool {
+  after.kinds.all_changes(before.kinds, (_, old_kind, new_kind) => {
+    (some(was), some(now)) = (old_kind, new_kind) else return true
+    was.since == now.since
+  })
+}
+
+fn frozen_kinds_stay(before: State, after: State) -> Bool {
+  after.kinds.all_changes(before.kinds, (id, old_kind, new_kind) => {
+    old_kind is none or old_kind?.name == new_kind?.name or not before.register().is_kind_frozen(id)
+  })
+}
+
+fn State.lists(self, kind_id: Str, declared: Declaration) -> Bool {
+  @kinds.get(kind_id) is some(kind) and kind.unlisted_format(declared) is none
+}
+
+// ## Approvals
+
+// This trusts the way back that an approval records, which `approvals_are_true` checks.
+fn approvals_fit_rank(before: State, after: State, rank: Int) -> Bool {
+  after.releases.all_new_values(
+    before.releases,
+    release => release.approval,
+    approval => match approval {
+      none => true
+      some(given) if given.way_back is none =>
+        rank >= Role.manager.rank() and not given.note.is_blank()
+      some(_) => rank >= Role.deputy.rank()
+    },
+  )
+}
+
+fn approvals_are_true(before: State, after: State, tx: Tx) -> Bool {
+  after.releases.all_changes(before.releases, (_, old_release, new_release) => {
+    approval = new_release?.approval else return true
+    draft = old_release else return false
+    new_release == Release { ..draft, approval } and is_true_record(approval, before, draft, tx)
+  })
+}
+
 fn is_true_record(approval: Approval, before: State, draft: Release, tx: Tx) -> Bool {
   approval.approver_id == tx.user_id
     and approval.approver_name == before.name_of(tx.user_id)
@@ -128,6 +146,21 @@ fn is_true_record(approval: Approval, before: State, draft: Release, tx: Tx) -> 
     and approval.kind_ids == before.kinds.all().keys()
 }
 
-fn State.lists(self, kind_id: Str, declared: Declaration) -> Bool {
-  @kinds.get(kind_id) is some(kind) and kind.unlisted_format(declared) is none
+// ## The history
+
+fn changes_are_recorded(before: State, after: State) -> Bool {
+  after.kinds.all_changes(before.kinds, (id, _, _) => has_new_event(before, after, id))
+    and after.releases.all_changes(before.releases, (id, _, _) => has_new_event(before, after, id))
+}
+
+fn has_new_event(before: State, after: State, subject_id: Text) -> Bool {
+  after.history.count_under(subject_id) > before.history.count_under(subject_id)
+}
+
+fn events_are_signed(before: State, after: State, tx: Tx) -> Bool {
+  after.history.all_new_values(
+    before.history,
+    event => (event.author_id, event.author_name),
+    author => author == (tx.user_id, before.name_of(tx.user_id)),
+  )
 }
