@@ -1,4 +1,5 @@
 // A user's own account.
+import editing { Draft }
 import widgets/toasts
 import ../../src/account
 import ./forms { Field }
@@ -6,12 +7,20 @@ import ./layout { Shell }
 
 view AccountScreen() at "/account" in Shell {
   live me = await Server.account.me()
-  var is_changed = false
 
   <title>"Your account"</title>
   <h1>"Your account"</h1>
+  <NameForm name={@me.name}/>
+  <PasswordForm/>
+}
+
+view NameForm(name: account.UserName) {
+  var draft = Draft.of(name)
+
   <form
     class="card"
+    edits={edit @draft}
+    key={1}
     on.submit={
       await Server.account.rename(form)
       toasts.show("Your name has been changed.", kind: :success)
@@ -20,13 +29,17 @@ view AccountScreen() at "/account" in Shell {
     <Field
       label="Your name"
       hint="Your approvals and changes are recorded under this from now on."
-      name="name"
-      value={@me.name}
+      value={edit @draft}
       required
       autocomplete="name"
     />
     <button>"Change name"</button>
   </form>
+}
+
+view PasswordForm() {
+  var is_changed = false
+
   <form
     class="card"
     on.submit={
