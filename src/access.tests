@@ -2,12 +2,15 @@ import calls { Edit }
 import server/access_test { Customer }
 import server/scenarios { TestClient, anonymous }
 import server/two_worlds
+import ../share/register { Name }
 import ../share/versions { Version }
 import ./account { joined, signed_in }
 import ./main { play }
 import ./people { invited }
 import ./releases
+import ./sample
 import ./kinds
+import ./formats
 
 // This finds each export by itself. The team shares one register, so what it checks is that each
 // role is refused what isn't theirs, and that those who have left or signed out get nothing.
@@ -75,4 +78,7 @@ fn edit_register(developer: TestClient, name: Str) {
   details = releases.Details { version, summary: "" }
   release_id = developer.send(Server.releases.add(version, "", none))
   _ = developer.send(Server.releases.update(release_id, Edit.of(details, details)))
+  kind = Name.of(name) else panic("it's short enough")
+  developer.send(Server.formats.add(developer.send(Server.kinds.add(kind, "", none)), "v1", ""))
+  sample.declare(developer, version, kind, "v1", ["v1"])
 }

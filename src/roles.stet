@@ -9,6 +9,9 @@ pub table Role.rank(self) -> Int {
   :manager   => 6
 }
 
+// The rules compare ranks, so two roles that shared one would have each other's rights.
+claim Role.viewer.rank() < Role.developer.rank() < Role.deputy.rank() < Role.manager.rank()
+
 pub fn with_rank(rank: Int) -> Role {
   Role.all.filter(role => role.rank() <= rank).max_by(role => role.rank()) else :viewer
 }

@@ -69,6 +69,10 @@ pub const store_options: saved_state.Options = saved_state.Options {
 pub fn State.name_of(self, user_id: Str) -> Text { @names.get(user_id) else "" }
 
 fn State.register(self) -> Register {
+  // The rules and the mutations both call this, so only these claims would notice a missing row.
+  claim result.kinds == @kinds.all().values()
+  claim is_permutation(result.releases, @releases.all().values())
+
   oldest_first = @releases.all().values().sorted_by(release => versions.rank(release.version))
   Register { kinds: @kinds.all().values(), releases: oldest_first.reversed() }
 }
