@@ -1,0 +1,90 @@
+#!/usr/bin/env python3
+"""Fills the built server with six years of weekly releases, kills it, and reads them back."""
+import contextlib
+import http.cookiejar
+import json
+import os
+import subprocess
+import time
+import urllib.request
+import uuid
+
+KINDS, FORMATS, RELEASES = 15, 10, 300
+URL = os.environ["URL"].rstrip("/")
+MANAGER = {"email": "manager@example.com", "password": uuid.uuid4().hex}
+browser = urllib.request.build_opener(urllib.request.HTTPCookieProcessor(http.cookiejar.CookieJar()))
+
+
+def call(export, **arguments):
+    headers = {"content-type": "application/json", "origin": URL, "idempotency-key": uuid.uuid4().hex}
+    request = urllib.request.Request(f"{URL}/_calls/{export}", json.dumps(arguments).encode(), headers)
+    try:
+        return json.load(browser.open(request, timeout=30))
+    except urllib.error.HTTPError as refusal:
+        raise SystemExit(f"{export} got {refusal.code}: {refusal.read()}")
+
+
+@contextlib.contextmanager
+def running_server():
+    settings = {"ADMIN_EMAIL": MANAGER["email"], "ADMIN_PASSWORD": MANAGER["password"], "DATA": "data"}
+    with open("server.log", "a") as log:
+        server = subprocess.Popen([os.environ["PROGRAM"]], env=os.environ | settings, stdout=log, stderr=log)
+    try:
+        wait_until_serving()
+        yield
+    finally:
+        server.kill()
+        server.wait()
+
+
+def wait_until_serving():
+    for _ in range(300):
+        with contextlib.suppress(OSError):
+            return browser.open(f"{URL}/healthz", timeout=5).close()
+        time.sleep(0.1)
+    raise SystemExit("the server didn't start:\n" + open("server.log").read())
+
+
+def add_kind(number):
+    kind_id = call("kinds/add", name=f"Kind {number}", description="")
+    for format_number in range(FORMATS):
+        call("formats/add", kind_id=kind_id, name=f"v{format_number}", description="")
+    return kind_id
+
+
+def add_releases(kind_ids):
+    """Every thirtieth release takes up new formats, which leaves it no way back."""
+    release_id, declared, ways_back = None, {"writes": "blank", "reads": []}, []
+    for number in range(RELEASES):
+        version, way_back = f"1.{number}", f"1.{number - 1}"
+        release_id = call("releases/add", version=version, summary="", copy_of=release_id)
+        era, place = divmod(number, RELEASES // FORMATS)
+        if place == 0:
+            newer = {"writes": {"format": f"v{era}"}, "reads": [f"v{n}" for n in range(era + 1)]}
+            change = {"was": declared, "now": newer}
+            for kind_id in kind_ids:
+                call("declarations/set", release_id=release_id, kind_id=kind_id, change=change)
+            declared, way_back = newer, None
+
+        # The server refuses this unless it finds the same way back.
+        review = {
+            "version": version,
+            "summary": "",
+            "declarations": [[f"Kind {n}", declared] for n in range(KINDS)],
+            "approved_count": number,
+            "way_back": way_back,
+        }
+        call("approvals/approve", id=release_id, seen=review, note="It's worth it.")
+        ways_back.append(way_back)
+    return ways_back
+
+
+with running_server():
+    call("account/sign_in", **MANAGER)
+    expected = add_releases([add_kind(number) for number in range(KINDS)])
+
+with running_server():
+    started = time.monotonic()
+    releases = call("overview/get")["register"]["releases"]
+    print(f"read {len(releases)} releases in {time.monotonic() - started:.2f} s")
+    assert [release["approval"].get("way_back") for release in reversed(releases)] == expected
