@@ -258,3 +258,17 @@ test "a release that has lost its way back says so, and keeps its record" with t
     expect tab.is_visible("Release manager approved it with a way back to 1.1.")
   })
 }
+
+test "an approver is warned of a blank in what a release reads, even if it has a way back"
+    with test_tabs {
+  play(() => {
+    manager = shipped_up_to_2_0()
+    declare(manager, "2.1", "Tags", "nested", [])
+    tab = open_release(manager, "2.1")
+    expect tab.is_visible("There's a way back, to 2.0")
+    expect tab.texts(css(".cautions li")) == [
+      "Upgrading from 2.0 is unsafe: Blank for Tags.",
+      "Approval would freeze a blank for Tags.",
+    ]
+  })
+}

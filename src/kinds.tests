@@ -49,3 +49,17 @@ test "a developer lists a new feature's data, corrects it, and removes it" with 
     expect tab.is_visible("No kinds of data yet")
   })
 }
+
+test "a page that's behind can't overwrite or remove a kind that someone else has changed" {
+  play(() => {
+    (ann, bo) = (joined("ann"), joined("bo"))
+    id = ann.send(Server.kinds.add("Notes", "", none))
+    seen = Details { name: "Notes", description: "" }
+    _ = ann.send(Server.kinds.update(id, Edit.of(seen, Details { ..seen, description: "Files" })))
+
+    renaming = Server.kinds.update(id, Edit.of(seen, Details { ..seen, name: "Pages" }))
+    removing = Server.kinds.remove(id, Seen.of(Contents { details: seen, formats: [] }))
+    expect bo.send(renaming) fails e and e.code == "changed_elsewhere"
+    expect bo.send(removing) fails e and e.code == "changed_elsewhere"
+  })
+}
