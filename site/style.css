@@ -18,7 +18,10 @@ fieldset[name=code] { display: contents }
 
 /* The frame and forms */
 .account-link { display: flex; align-items: center; gap: .5rem; color: inherit; line-height: 1.2; text-decoration: none }
-.account-link small { display: block; text-transform: capitalize }
+.account-name { max-width: 10rem; overflow: hidden; text-overflow: ellipsis; white-space: nowrap }
+.account-name small { display: block; text-transform: capitalize }
+@media (width < 64rem) { .account-name { display: none } }
+.brand { flex: none; white-space: nowrap }
 a.card { color: inherit; text-decoration: none }
 a.card:hover { border-color: var(--primary) }
 .form-dialog { width: 34rem; white-space: normal; text-align: start }

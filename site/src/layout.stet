@@ -55,7 +55,7 @@ pub view Shell(children: view()) in Layout {
       <div class="row">
         <a class="account-link" href="/account" aria-label="Your account">
           <Avatar name={@me.name}/>
-          <span class="wide-only">{@me.name} <small>{@me.role.name}</small></span>
+          <span class="account-name">{@me.name} <small>{@me.role.name}</small></span>
         </a>
         <button class="ghost small" on.click={Server.sign_out("/")}>"Sign out"</button>
       </div>
