@@ -13,7 +13,7 @@
 3. **What do frozen releases say about a kind of data that's listed later?** They're blank for it,
    so every move from or to them turns unsafe. That's right for data that was overlooked, but not
    for a new feature's. So whoever lists a kind may say which version first keeps it. Older releases
-   then count as neither writing nor reading it.
+   then count as neither writing nor reading it. A prerelease of that version doesn't count as older.
 
 ## Rules that must always hold
 
@@ -46,3 +46,25 @@
 - No two releases have the same version, and no two kinds of data have the same name.
 - Every change to the register is in the history, under the name of whoever made it. The history is
   never rewritten.
+
+## Other rules that a user would notice
+
+- A version is numbers with dots, and perhaps a stage such as `-beta.2`. So 1.10 is newer than 1.9,
+  2.0 is the same as 2.0.0, and a prerelease is older than its release. Stages go alphabetically.
+- A release writes one format for each kind, or says that it writes nothing, which isn't a blank.
+- If no format is ticked as read, that's a blank, unless the release writes nothing of that kind.
+- Writing a format doesn't count as reading it.
+- A move is judged only by what its start writes, and not by what earlier releases left on a device.
+- A move that has both unreadable data and a blank is drawn as unreadable.
+- The grid shows the newest 8, 16 or 32 releases. The panel beside it can show any move.
+- The way back that's shown is the newest one as things stand today. An approval keeps its own.
+- Releases can be approved in any order, and by the person who filled them in, but not until a kind
+  of data is listed.
+- An approver is warned of blanks, of a release that can't read what it writes, of an unsafe upgrade
+  from the approved release before it, and of a way back that skips that one. None of those stops
+  an approval.
+- A kind can't be removed while any release has a declaration for it.
+- A format can't be renamed. Names of kinds, and of one kind's formats, have to differ by more than
+  their case.
+- People can change their own names. Approvals and the history keep the name that was used then.
+- A manager can demote or disable anyone else, including another manager.
