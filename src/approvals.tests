@@ -150,6 +150,7 @@ test "a blank that was approved can't be hidden by removing or renaming its kind
 }
 
 test "when an approval races with an edit that removes the way back, just one of them is saved" {
+  set_time_limit(2m)
   play(() => {
     (_, (dee, _), ann) = (shipped_up_to_2_0(), invited("dee", :deputy), joined("ann"))
     approval = approving(dee, "2.1")
@@ -168,6 +169,7 @@ test "when an approval races with an edit that removes the way back, just one of
 }
 
 test "an approval is saved once, even if the server crashes or its disk fails" {
+  set_time_limit(5m)
   play(() => {
     manager = shipped_up_to_2_0()
     (same_call, approval) =

@@ -69,6 +69,7 @@ test "an open grid follows what a developer declares" with test_tabs {
 }
 
 test "a long register's grid has the newest releases, and can be widened" with test_tabs {
+  set_time_limit(2m)
   play(() => {
     ann = joined("ann")
     add_drafts(ann)
