@@ -42,6 +42,14 @@ test "one blank kind makes a move unsafe, and unreadable data outweighs it" {
   expect verdict(kinds, writing_notes("2.0", "v2"), first) == :unreadable
 }
 
+test "each kind is named under its own verdict" {
+  kinds = [Kind { id: "tags", name: "Tags" }, notes, Kind { id: "ink", name: "Ink", since: "3.0" }]
+  (start, destination) = (writing_notes("2.0", "v2"), writing_notes("1.0", "v1"))
+  expect kinds_with(:unreadable, kinds, start, destination) == ["Notes"]
+  expect kinds_with(:blank, kinds, start, destination) == ["Tags"]
+  expect kinds_with(:safe, kinds, start, destination) == ["Ink"]
+}
+
 test "a new feature's data only concerns the releases since it came" {
   kinds = [notes, Kind { id: "sketches", name: "Sketches", since: "2.0" }]
   first = writing_notes("1.0", "v1")

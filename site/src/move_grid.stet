@@ -55,7 +55,7 @@ pub view MoveGrid(kinds: List<Kind>, releases: List<Release>, chosen: Move, on.c
 
 view MoveCell(kinds: List<Kind>, start: Release, destination: Release, ...button) {
   live verdict = safety.verdict(kinds, start, destination)
-  live names = verdicts.kinds_with(@verdict, kinds, start, destination)
+  live names = safety.kinds_with(@verdict, kinds, start, destination)
   live label =
     "{start.version} to {destination.version}: {verdicts.summary(kinds, start, destination)}"
 

@@ -69,7 +69,7 @@ view Findings(register: Register, start: Release, destination: Release) {
   <ul class="findings">
     for kind in register.kinds {
       outcome = safety.outcome_for(kind, start, destination)
-      own_verdict = verdicts.verdict_of(outcome)
+      own_verdict = outcome.verdict()
       <li>
         <span class="move move-{own_verdict.name}"><VerdictIcon verdict={own_verdict}/></span>
         <div>

@@ -17,32 +17,12 @@ pub view VerdictIcon(verdict: Verdict) {
   }
 }
 
-// The names of the kinds of data whose outcome in this move has the given verdict.
-pub fn kinds_with(
-  verdict: Verdict,
-  kinds: [Kind],
-  start: Release,
-  destination: Release,
-) -> List<Text> {
-  kinds
-    .filter(kind => verdict_of(safety.outcome_for(kind, start, destination)) == verdict)
-    .map(kind => Text(kind.name))
-}
-
-pub fn verdict_of(outcome: Outcome) -> Verdict {
-  match outcome {
-    :readable(_) | :nothing_written => :safe
-    :unreadable(_) => :unreadable
-    :blank_writes | :blank_reads => :blank
-  }
-}
-
 // Gives "Safe", or what's wrong, as in "Can't read Notes, Tags. Blank for Settings".
 pub fn summary(kinds: [Kind], start: Release, destination: Release) -> Text {
   if safety.verdict(kinds, start, destination) is :safe { return "Safe" }
 
-  unreadable = kinds_with(:unreadable, kinds, start, destination)
-  blank = kinds_with(:blank, kinds, start, destination)
+  unreadable = safety.kinds_with(:unreadable, kinds, start, destination)
+  blank = safety.kinds_with(:blank, kinds, start, destination)
   var parts = List<Text>()
   if not unreadable.is_empty() { parts.push("Can't read {unreadable.join(", ")}") }
   if not blank.is_empty() { parts.push("Blank for {blank.join(", ")}") }
