@@ -86,6 +86,11 @@ pub fn Release.declaration(self, kind: Kind) -> Declaration {
       and result.writes == (if @predates(kind) { Writes.nothing } else { Writes.blank })
   }
 
+  // Silence never passes for "writes nothing" in a release that may keep this data.
+  claim if not @declarations.has(kind.id) and result.writes is not :blank {
+    kind.since is some(since) and versions.is_older(@version, since)
+  }
+
   @declarations.get(kind.id) else @undeclared(kind)
 }
 
@@ -96,6 +101,8 @@ pub fn Release.undeclared(self, kind: Kind) -> Declaration {
 
 // A beta of 3.0 probably has 3.0's new data already, so only the numbers are compared.
 pub fn Release.predates(self, kind: Kind) -> Bool {
+  claim result == (kind.since is some(since) and versions.is_numbered_lower(@version, since))
+
   kind.since is some(since) and versions.has_lower_numbers(@version, since)
 }
 

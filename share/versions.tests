@@ -18,6 +18,10 @@ test "two spellings of one version are the same" {
   expect not is_older("2", "2.0") and not is_older("2.0", "2")
 }
 
+test "versions whose digits run together are still different" {
+  expect key("1.11") != key("11.1") and key("1.0.1") != key("1.1")
+}
+
 test "other text isn't a version" {
   text = each(
     "",
@@ -41,4 +45,5 @@ test "versions compare as their numbers do" (a: (u8, u8, u8), b: (u8, u8, u8)) {
   version = Version.of("{a.0}.{a.1}.{a.2}") else panic("it's a version")
   other = Version.of("{b.0}.{b.1}.{b.2}") else panic("it's a version")
   expect is_older(version, other) == (a < b)
+  expect (key(version) == key(other)) == (a == b)
 }
