@@ -1,5 +1,5 @@
 // Whether a release has a way back, and what else its approval depends on.
-import ./register { Declaration, Name, Register, Release, Remark }
+import ./register { Declaration, Kind, Name, Register, Release, Remark, is_newest_first }
 import ./safety
 import ./versions { Version }
 
@@ -12,6 +12,10 @@ pub fn way_back(register: Register, release: Release) -> Version? {
     any other in register.releases {
       other.version == version and is_way_back(register, release, other)
     }
+  }
+
+  claim if is_newest_first(register.releases) {
+    is_newest_way_back(result, release, register.kinds, register.releases)
   }
 
   register.releases.first_where(other => is_way_back(register, release, other))?.version
@@ -29,6 +33,29 @@ pub fn is_way_back(register: Register, release: Release, other: Release) -> Bool
   }
 
   safety.verdict(register.kinds, release, other) is :safe
+}
+
+// Whether `found` is the newest of the releases that `start` can be rolled back to, whatever order
+// they're listed in, or is none because there are none.
+pub spec fn is_newest_way_back(
+  found: Version?,
+  start: Release,
+  kinds: [Kind],
+  releases: [Release],
+) -> Bool {
+  version = found else return every other in releases { not can_roll_back(kinds, start, other) }
+  (any other in releases {
+    other.version == version and can_roll_back(kinds, start, other)
+  })
+    and every other in releases {
+      if versions.is_older(version, other.version) { not can_roll_back(kinds, start, other) }
+    }
+}
+
+spec fn can_roll_back(kinds: [Kind], start: Release, destination: Release) -> Bool {
+  destination.approval is not none
+    and versions.is_older(destination.version, start.version)
+    and safety.is_safe_move(kinds, start, destination)
 }
 
 // What an approver was shown. The approval is refused if any of it has changed since. Approved

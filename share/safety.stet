@@ -46,10 +46,7 @@ pub fn outcome_for(kind: Kind, start: Release, destination: Release) -> Outcome 
 pub type Verdict = safe | unreadable | blank
 
 pub fn verdict(kinds: [Kind], start: Release, destination: Release) -> Verdict {
-  claim (result is :safe) == (every kind in kinds {
-    carries_over(start.declaration(kind), destination.declaration(kind))
-  })
-
+  claim (result is :safe) == is_safe_move(kinds, start, destination)
   claim (result is :unreadable) == (any kind in kinds {
     is_lost(start.declaration(kind), destination.declaration(kind))
   })
@@ -87,7 +84,13 @@ pub fn kinds_with(
     .map(kind => Text(kind.name))
 }
 
-// ## The spec's rules, for one kind of data
+// ## The spec's rules
+
+pub spec fn is_safe_move(kinds: [Kind], start: Release, destination: Release) -> Bool {
+  every kind in kinds {
+    carries_over(start.declaration(kind), destination.declaration(kind))
+  }
+}
 
 spec fn has_verdict(wanted: Verdict, start: Declaration, destination: Declaration) -> Bool {
   match wanted {

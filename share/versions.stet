@@ -9,7 +9,12 @@ pub type Rank { numbers: List<Int>, is_final: Bool, stage: Text, stage_number: I
 
 pub Rank is Ordered
 
-pub fn rank(version: Version) -> Rank { parse(version) else panic("every Version can be parsed") }
+pub fn rank(version: Version) -> Rank {
+  claim never panics
+  claim terminates
+
+  parse(version) else panic("every Version can be parsed")
+}
 
 pub fn is_older(version: Version, other: Version) -> Bool {
   claim result
@@ -103,6 +108,8 @@ fn parse_prerelease(text: Str) -> (Text, Int)? {
 
 // The first number that differs decides, and a missing one counts as 0.
 pub spec fn is_numbered_lower(version: [u8], other: [u8]) -> Bool {
+  opaque
+
   are_lower(numbers_in(version), numbers_in(other))
 }
 
@@ -122,6 +129,8 @@ spec fn dotted_numbers(dotted: [u8]) -> [Int] {
 
 // A prerelease comes before its release. Stages go alphabetically, and then by their numbers.
 spec fn is_earlier_stage(version: [u8], other: [u8]) -> Bool {
+  opaque
+
   own = version.cut('-').1 else return false
   others = other.cut('-').1 else return true
   stage_in(own).less(stage_in(others))

@@ -139,6 +139,16 @@ fn approvals_are_true(before: State, after: State, tx: Tx) -> Bool {
 }
 
 fn is_true_record(approval: Approval, before: State, draft: Release, tx: Tx) -> Bool {
+  // This goes by the saved rows, and not by the search that the rule shares with the mutation.
+  claim if result {
+    review.is_newest_way_back(
+      approval.way_back,
+      draft,
+      before.kinds.all().values(),
+      before.releases.all().values(),
+    )
+  }
+
   approval.approver_id == tx.user_id
     and approval.approver_name == before.name_of(tx.user_id)
     and approval.at == tx.now

@@ -10,7 +10,9 @@ import server/backend { User }
 import server/members
 import server/saved_state { Tx }
 import server/store
-import ../share/register { Approval, Declaration, Kind, Register, Release, Remark }
+import ../share/register {
+  Approval, Declaration, Kind, Register, Release, Remark, is_newest_first, newest_first,
+}
 import ../share/review { Review }
 import ../share/versions { Version }
 import ./roles { Role }
@@ -69,10 +71,15 @@ pub const store_options: saved_state.Options = saved_state.Options {
 pub fn State.name_of(self, user_id: Str) -> Text { @names.get(user_id) else "" }
 
 fn State.register(self) -> Register {
-  // The rules and the mutations both call this, so only these claims would notice a missing row.
-  claim result.kinds == @kinds.all().values()
-  claim is_permutation(result.releases, @releases.all().values())
+  // The rules and the mutations both call this, so only this claim would notice a slip in it.
+  claim @is_shown_by(result)
 
-  oldest_first = @releases.all().values().sorted_by(release => versions.rank(release.version))
-  Register { kinds: @kinds.all().values(), releases: oldest_first.reversed() }
+  Register { kinds: @kinds.all().values(), releases: newest_first(@releases.all().values()) }
+}
+
+// Whether the register has all of the saved rows and no others, in the right order.
+pub spec fn State.is_shown_by(self, shown: Register) -> Bool {
+  shown.kinds == @kinds.all().values()
+    and is_permutation(shown.releases, @releases.all().values())
+    and is_newest_first(shown.releases)
 }
