@@ -41,6 +41,12 @@ pub State is saved_state.Stored {
     )
     proved require kept_kinds
 
+    kept_meaning = tx.keeps_rule(
+      "an edit to a kind never changes what an approved release says",
+      frozen_declarations_stay(before, after),
+    )
+    proved require kept_meaning
+
     kept_roles = tx.keeps_rule(
       "approving takes a deputy, or with no way back a manager and a reason",
       approvals_fit_rank(before, after, tx.role),
@@ -70,6 +76,12 @@ pub State is saved_state.Stored {
   fn invariants(before: State, after: State, edit checks: saved_state.Checks) {
     State { kinds, releases, .. } = after
 
+    kept_ids = checks.keeps_rule(
+      "a row's id is the key that it's saved under",
+      ids_follow_keys(before, after),
+    )
+    proved require kept_ids
+
     names_listed = releases.all_new_values(
       before.releases,
       release => release.declarations,
@@ -94,6 +106,19 @@ fn is_register_unchanged(before: State, after: State) -> Bool {
     and after.history.all_changes(before.history, (_, _, _) => false)
 }
 
+// A new row's id is its key, and an edit leaves that alone. This matters because a declaration is
+// saved under its kind's key, but is looked up by the id in that kind's row.
+fn ids_follow_keys(before: State, after: State) -> Bool {
+  after.kinds.all_changes(
+    before.kinds,
+    (key, was, now) => now is none or now?.id == (was?.id else key),
+  )
+    and after.releases.all_changes(
+      before.releases,
+      (key, was, now) => now is none or now?.id == (was?.id else key),
+    )
+}
+
 // ## Kinds of data
 
 // Changing one would change what frozen releases count as saying.
@@ -107,6 +132,16 @@ fn first_versions_stay(before: State, after: State) -> Bool {
 fn frozen_kinds_stay(before: State, after: State) -> Bool {
   after.kinds.all_changes(before.kinds, (id, old_kind, new_kind) => {
     old_kind is none or old_kind?.name == new_kind?.name or not before.register().is_kind_frozen(id)
+  })
+}
+
+// This asks the releases, so it covers any field of a kind that their answers come to depend on.
+fn frozen_declarations_stay(before: State, after: State) -> Bool {
+  after.kinds.all_changes(before.kinds, (_, old_kind, new_kind) => {
+    (some(was), some(now)) = (old_kind, new_kind) else return true
+    before.releases.all().values().all(release => {
+      release.approval is none or release.declaration(was) == release.declaration(now)
+    })
   })
 }
 

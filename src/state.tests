@@ -114,6 +114,27 @@ test "an approved release's kinds are never renamed or removed" {
   }) == rule
 }
 
+test "an edit to a kind never changes what an approved release says" {
+  expect broken_by(:manager, db => {
+    _ = db.kinds.update("notes", kind => { kind.description = "One file each" })
+  }) is none
+
+  expect broken_by(:manager, db => {
+    _ = db.kinds.update("notes", kind => { kind.id = "tags" })
+  }) == "an edit to a kind never changes what an approved release says"
+}
+
+test "a row's id is the key that it's saved under" {
+  rule = "a row's id is the key that it's saved under"
+  expect broken_by(:manager, db => db.kinds.put("settings", Kind { id: "notes", name: "Settings" }))
+    == rule
+  expect broken_by(:manager, db => db.releases.put("next", Release { id: "1.0", version: "9.0" }))
+    == rule
+  expect broken_by(:manager, db => {
+    _ = db.releases.update("2.0", release => { release.id = "1.1" })
+  }) == rule
+}
+
 test "approving takes a deputy, or with no way back a manager and a reason" {
   rule = "approving takes a deputy, or with no way back a manager and a reason"
   expect broken_by(:deputy, db => force_approval(edit db, "1.1", by_ann("1.0"))) is none
