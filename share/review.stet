@@ -69,6 +69,12 @@ pub data Review {
 }
 
 pub fn Review.of(register: Register, release: Release) -> Review {
+  claim result.describes(release, register.kinds)
+  claim result.approved_count == register.releases.count(other => other.approval is not none)
+  claim if is_newest_first(register.releases) {
+    is_newest_way_back(result.way_back, release, register.kinds, register.releases)
+  }
+
   Review {
     version: release.version,
     summary: release.summary,
@@ -76,4 +82,14 @@ pub fn Review.of(register: Register, release: Release) -> Review {
     approved_count: register.releases.count(other => other.is_approved()),
     way_back: way_back(register, release),
   }
+}
+
+// Whether it has the release's version and summary, and all that it says about each kind of data.
+pub spec fn Review.describes(self, release: Release, kinds: [Kind]) -> Bool {
+  @version == release.version
+    and @summary == release.summary
+    and @declarations.size == kinds.size
+    and every i, kind in kinds {
+      @declarations[i].0 == kind.name and @declarations[i].1 == release.declaration(kind)
+    }
 }

@@ -119,12 +119,17 @@ pub fn State.release(self, _editor: Editor, id: Str) -> Release {
   @releases.get(id) else fail calls.not_found("That release has been deleted.")
 }
 
+// Neither of these can save an approval, so no mutation can go around `approve` and its review.
 pub fn State.add_draft(edit self, _editor: Editor, id: Str, take draft: Release) {
+  proved require draft.approval is none
+
   @check_version_is_free(id, draft.version)
   @releases.insert(id, draft)
 }
 
 pub fn State.save_draft(edit self, _editor: Editor, id: Str, take draft: Release) {
+  proved require draft.approval is none
+
   @check_version_is_free(id, draft.version)
   @releases.put(id, draft)
 }

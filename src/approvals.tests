@@ -105,15 +105,27 @@ test "an approval is refused if anything that it depends on has changed since it
   play(() => {
     manager = shipped_up_to_2_0()
     behind = approving(manager, "3.0")
-    match each(0..3) {
+    match each(0..6) {
       0 => declare(manager, "3.0", "Tags", "flat", ["flat"])
       1 => _ = manager.send(Server.kinds.add("Trash", "", none))
+      2 => declare(manager, "3.0", "Tags", "nested", ["nested"])  // It only reads less.
+      3 => edit_details(manager, "3.0", releases.Details { version: "3.0", summary: "Blocks" })
+      4 => edit_details(manager, "3.0", releases.Details {
+        version: "3.1",
+        summary: "The block editor",
+      })
       else => approve(manager, "2.1")
     }
 
     expect manager.send(behind) fails e and e.message.starts_with("The register has changed")
-    approve(manager, "3.0")
+    approve(manager, register_of(manager).releases[0].version)
   })
+}
+
+fn edit_details(developer: TestClient, version: Str, details: releases.Details) {
+  release = release_of(developer, version)
+  seen = releases.Details { version: release.version, summary: release.summary }
+  _ = developer.send(Server.releases.update(release.id, Edit.of(seen, details)))
 }
 
 test "an overlooked kind takes away every way back, until it's removed" {

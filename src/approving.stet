@@ -3,6 +3,24 @@ part of state
 
 // `seen` comes from the browser, so it's only compared. The saved rows decide the way back.
 pub fn State.approve(edit self, edit tx: Tx, id: Str, seen: Seen<Review>, note: Remark) {
+  // Nobody approves a release whose declarations or way back aren't the ones that they saw.
+  claim if succeeds { (old self).is_as_reviewed(id, seen.value) }
+
+  // It freezes just the release that they reviewed, and records the way back that they saw.
+  claim if succeeds {
+    @releases.differs_only_at(old @releases, id)
+      and @releases.row(id)?.approval is some(given)
+      and given.way_back == seen.value.way_back
+      and given.note == note
+  }
+
+  // The rules would all hold if every approval were refused, so this claims just when one passes.
+  claim succeeds
+    == (old @releases.row(id) is some(release)
+      and release.approval is none
+      and seen.value == Review.of((old self).register(), release)
+      and may_approve(old tx.role, seen.value, note))
+
   if not permissions(tx.role).approve_with_way_back {
     fail calls.forbidden("Only a manager or a deputy can approve a release.")
   }
@@ -29,7 +47,22 @@ pub fn State.approve(edit self, edit tx: Tx, id: Str, seen: Seen<Review>, note: 
   @record(approver, edit tx, id, "approved {draft.version} with {approval.terms()}")
 }
 
-// The rules would all hold if every approval were refused, so this claims just when one passes.
+pub spec fn State.is_as_reviewed(self, id: Str, seen: Review) -> Bool {
+  draft = @releases.row(id) else return false
+  kinds = @kinds.all().values()
+  seen.describes(draft, kinds)
+    and review.is_newest_way_back(seen.way_back, draft, kinds, @releases.all().values())
+}
+
+spec fn may_approve(rank: Int, seen: Review, note: Str) -> Bool {
+  seen.declarations.size > 0
+    and if seen.way_back is none {
+      rank >= Role.manager.rank() and not note.is_blank()
+    } else {
+      rank >= Role.deputy.rank()
+    }
+}
+
 fn check_approval(rank: Int, current: Review, note: Str) {
   claim succeeds
     == (current.declarations.size > 0
