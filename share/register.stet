@@ -35,9 +35,20 @@ pub fn Kind.format_names(self) -> List<Name> { @formats.map(format => format.nam
 
 // Returns a format that the declaration names and this kind doesn't have, if there is one.
 pub fn Kind.unlisted_format(self, declaration: Declaration) -> Name? {
+  claim (result is none) == @lists_all_of(declaration)
+
   listed = @format_names()
   if declaration.writes is :format(name) and not listed.has(name) { return name }
   declaration.reads.first_where(name => not listed.has(name))
+}
+
+pub spec fn Kind.lists_all_of(self, declaration: Declaration) -> Bool {
+  (if declaration.writes is :format(name) { @lists(name) } else { true })
+    and every name in declaration.reads { @lists(name) }
+}
+
+spec fn Kind.lists(self, name: Name) -> Bool {
+  any format in @formats { format.name == name }
 }
 
 // `blank` is when nobody has said, and `nothing` is when they've said that it writes no such data.

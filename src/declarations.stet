@@ -1,7 +1,7 @@
 // Recording what a draft writes and reads.
 import calls { Edit }
 import server/backend { Tx }
-import ../share/register { Declaration, Kind }
+import ../share/register { Declaration, Kind, Name }
 import ./state { State }
 
 // Each kind is saved by itself, so that two people can fill in one release at the same time.
@@ -37,6 +37,12 @@ export mutation set(
 
 // Refuses a format that isn't listed, and gives each one that's read once, in the kind's order.
 fn checked(kind: Kind, declaration: Declaration) -> Declaration {
+  claim succeeds == kind.lists_all_of(declaration)
+  claim if succeeds {
+    result.writes == declaration.writes
+      and every name: Name { result.reads.has(name) == declaration.reads.has(name) }
+  }
+
   if kind.unlisted_format(declaration) is some(name) {
     fail calls.invalid("{name} isn't a format of {kind.name}. It may have just been removed.")
   }

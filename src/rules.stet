@@ -12,10 +12,11 @@ pub State is saved_state.Stored {
     State { names, kinds: _, releases: _, history: _ } = after
 
     only_own_name = names.all_changes(before.names, (member_id, _, _) => member_id == tx.user_id)
-    tx.guard_rule(
+    kept_names = tx.keeps_rule(
       "only a manager can set someone else's name",
       only_own_name or tx.role >= Role.manager.rank(),
     )
+    proved require kept_names
 
     kept_read_only = tx.keeps_rule(
       "a viewer changes nothing",
@@ -70,6 +71,11 @@ pub State is saved_state.Stored {
       after.history.all_old_rows(before.history, _ => false),
     )
     proved require kept_history
+
+    // The guards in `invariants` check this too, which covers rows that another build saved.
+    if not tx.skips_proof {
+      proved require if before.names_only_listed_formats() { after.names_only_listed_formats() }
+    }
   }
 
   // This is checked after every change, and also on the rows that a new build starts with.
@@ -148,6 +154,18 @@ fn frozen_declarations_stay(before: State, after: State) -> Bool {
 fn State.lists(self, kind_id: Str, declared: Declaration) -> Bool {
   @kinds.get(kind_id) is some(kind) and kind.unlisted_format(declared) is none
 }
+
+spec fn State.names_only_listed_formats(self) -> Bool {
+  every id: Text {
+    if @releases.row(id) is some(release) {
+      every kind_id, declared in release.declarations {
+        @kinds.row(kind_id) is some(kind) and kind.lists_all_of(declared)
+      }
+    }
+  }
+}
+
+pub proof fn new_state_names_only_listed_formats() { claim State {}.names_only_listed_formats() }
 
 // ## Approvals
 
