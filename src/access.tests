@@ -1,22 +1,53 @@
 import calls { Edit }
+import test_tabs
 import server/access_test { Customer }
-import server/scenarios { TestClient, anonymous }
+import server/scenarios { TestClient, anonymous, becomes_true, checkpoint, wait }
 import server/two_worlds
-import ../share/register { Name }
+import ../share/register { Declaration, Name, Writes }
 import ../share/versions { Version }
-import ./account { joined, signed_in }
+import ./account { joined, mailed_code, signed_in }
 import ./main { play }
 import ./people { invited }
 import ./releases
+import ./reset
 import ./sample
 import ./kinds
 import ./formats
+import ./history
 
 // This finds each export by itself. The team shares one register, so what it checks is that each
 // role is refused what isn't theirs, and that those who have left or signed out get nothing.
 test "each route refuses those who may not use it" with scenarios {
   set_time_limit(5m)
   access_test.run(play, set_up_users, [:shared("/*")])
+}
+
+// access_test's own `leavers` may still use whatever is shared, which here is everything.
+test "someone who is disabled loses their ids, their open page and their password"
+    with scenarios, test_tabs {
+  play(() => {
+    manager = sample.shipped_up_to_2_0()
+    (dee, dee_id) = invited("dee", :deputy)
+    tab = dee.open_tab("/data")
+    _ = manager.send(Server.kinds.add("Reminders", "", "4.0"))
+    approval = sample.approving(dee, "2.1")
+    reading = Server.history.latest(sample.release_of(dee, "2.1").id)
+    expect dee.send(reading).size > 0 and becomes_true(15s, () => tab.is_visible("Reminders"))
+
+    manager.send(Server.people.set_disabled(dee_id, true))
+    expect dee.send(reading) fails e and e.kind is :signed_out
+    expect dee.send(approval) fails e and e.kind is :signed_out
+    expect anonymous().send(Server.account.sign_in("dee@example.com", "a-password")) fails e
+      and e.kind is :forbidden
+
+    since = checkpoint()
+    manager.send(approval)
+    _ = manager.send(Server.kinds.add("Voice memos", "", "4.0"))
+    wait(90s)
+    received = tab.received_text()
+    expect received.contains("Reminders") and not received.contains("Voice memos")
+    expect since.outgoing_calls("MAIL").is_empty()
+  })
 }
 
 // This plays a scene twice, changing only a secret, and fails if any route then sends an outsider
@@ -31,18 +62,24 @@ test "only a manager can tell what someone's email address is" with scenarios {
       () => manager.post_call(Server.people.invite("Ann", "ann@example.com", :developer)),
       () => manager.post_call(Server.people.invite("Ann", "amy@example.com", :developer)),
     )
+    sample.approve(manager, edit_register(bo, "bo"))
+    sample.add_release(bo, "9.0")
+    sample.approve(bo, "9.0")
   })
 }
 
 test "a stranger can't tell what's in the register" with scenarios {
   set_time_limit(5m)
   two_worlds.run(play, worlds => {
-    manager = signed_in("manager")
-    _ = worlds.secretly(
-      owner: manager,
-      outsiders: [anonymous()],
-      () => manager.post_call(Server.kinds.add("Sketches", "", none)),
-    )
+    (manager, stranger, since) = (signed_in("manager"), anonymous(), checkpoint())
+    manager.send(Server.people.invite("Ann", "ann@example.com", :viewer))
+    code = mailed_code("ann", since)
+    _ = worlds.secretly(owner: manager, outsiders: [stranger], () => {
+      manager.post_call(sample.approving(manager, edit_register(manager, "Sketches")))
+    })
+
+    // Not even using an invitation shows anything, until they sign in.
+    stranger.send(Server.reset.set_password(code, "a-password"))
   })
 }
 
@@ -61,24 +98,36 @@ fn set_up_users(name: Str) -> Customer {
   (developer, signed_out, manager) = (joined(name), joined("old-{name}"), signed_in("manager"))
   expect signed_out.post("/_calls/sign_out", "").status() == 204
   (viewer, _) = invited("viewer-{name}", :viewer)
-  (leaver, leaver_id) = invited("left-{name}", :deputy)
-  edit_register(developer, name)
+  (disabled, disabled_id) = invited("left-{name}", :deputy)
+  manager.send(Server.people.set_disabled(disabled_id, true))
+  _ = edit_register(developer, name)
   Customer {
     people: [developer],
     staff: [copy manager],
     staff_only: ["/_calls/people/*"],
-    refused: [(signed_out, not_for_strangers), (viewer, not_for_viewers)],
-    leavers: [(leaver, manager.new_call(Server.people.set_disabled(leaver_id, true)))],
+    refused: [
+      (signed_out, not_for_strangers),
+      (disabled, not_for_strangers),
+      (viewer, not_for_viewers),
+    ],
   }
 }
 
-// Shows the test some calls that work, where it couldn't find them by itself.
-fn edit_register(developer: TestClient, name: Str) {
+// Shows the test some calls that work, where it couldn't find them by itself. Returns the version
+// of the draft that it adds.
+fn edit_register(developer: TestClient, name: Str) -> Version {
   version = Version.of("{name.size}.0") else panic("it's a version")
   details = releases.Details { version, summary: "" }
   release_id = developer.send(Server.releases.add(version, "", none))
   _ = developer.send(Server.releases.update(release_id, Edit.of(details, details)))
   kind = Name.of(name) else panic("it's short enough")
-  developer.send(Server.formats.add(developer.send(Server.kinds.add(kind, "", none)), "v1", ""))
-  sample.declare(developer, version, kind, "v1", ["v1"])
+  kind_id = developer.send(Server.kinds.add(kind, "", none))
+  developer.send(Server.formats.add(kind_id, "v1", ""))
+  developer.send(Server.formats.add(kind_id, "v2", ""))
+  for writes in [Writes.format("v1"), :nothing, :blank, :format("v1")] {
+    declaration = Declaration { writes, reads: ["v1", "v2"] }
+    _ = developer.send(sample.declaring(developer, version, kind, declaration))
+  }
+
+  version
 }
