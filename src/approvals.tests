@@ -1,4 +1,5 @@
 import calls { Edit }
+import sim
 import tasks
 import test_tabs { css }
 import server/scenarios { TestClient, becomes_true, wait }
@@ -161,8 +162,10 @@ test "a blank that was approved can't be hidden by removing or renaming its kind
   })
 }
 
-test "when an approval races with an edit that removes the way back, just one of them is saved" {
-  set_time_limit(2m)
+test "when an approval races with an edit that removes the way back, just one of them is saved" (
+  _seed: sim.Seed,
+) {
+  set_time_limit(5m)
   play(() => {
     (_, (dee, _), ann) = (shipped_up_to_2_0(), invited("dee", :deputy), joined("ann"))
     approval = approving(dee, "2.1")

@@ -1,3 +1,4 @@
+import sim
 import tasks
 import test_tabs { css }
 import server/scenarios { kill, start, wait }
@@ -71,13 +72,17 @@ test "a page that's behind can't overwrite or delete someone else's work" {
   })
 }
 
-test "of three people who add the same version at once, one succeeds" {
+// A scene is too long for `simulate` to try many orders by itself, but each seed gets another.
+test "of three people who add the same version at once, one succeeds" (_seed: sim.Seed) {
+  set_time_limit(5m)
   play(() => {
     team = ["ann", "bo", "cy"].map(name => joined(name))
     simulate(only: [], () => {
       replies =
         tasks.map_index(team.size, i => team[i].post_call(Server.releases.add("2.0", "", none)))
       expect replies.count(reply => reply.status() == 200) == 1
+      expect replies.count(reply => reply.contains("There's already a release 2.0.")) == 2
+      expect team[0].send(Server.overview.get()).register.releases.size == 1
     })
   })
 }
