@@ -1,0 +1,125 @@
+// A plain version of the register, written from SPEC.md and NOTES.md. It calls none of the
+// program's code, so that a slip there can't be in both. agreement.tests compares the two.
+import ./roles { Role }
+
+// The oldest is first. Sketches are first kept by 2.0, which includes its beta.
+pub table Number | text: Str | keeps_sketches: Bool {
+  v1_9 | "1.9" | false
+  v1_10 | "1.10" | false
+  v1_10_1 | "1.10.1" | false
+  v2_beta | "2.0-beta" | true
+  v2 | "2.0" | true
+}
+
+pub type Data = notes | tags | sketches
+pub type Written = blank | nothing | text | json
+pub data Says { writes: Written, reads_text: Bool = false, reads_json: Bool = false }
+
+pub data Signed { way_back: Number? }
+pub data Entry { id: Int, number: Number, says: Map<Data, Says> = Map(), signed: Signed? = none }
+
+pub data Model { kinds: List<Data> = [], entries: List<Entry> = [], next_id: Int = 0 }
+
+pub type Action =
+  | list(Data)
+  | add(Number, copy_of: Number?)
+  | declare(Number, Data, Says)
+  | renumber(Number, to: Number)
+  | delete(Number)
+  | approve(Number, has_reason: Bool)
+
+pub fn Model.entry(self, number: Number) -> Entry? { @entries.first_where(it => it.number == number) }
+
+pub fn Entry.about(self, kind: Data) -> Says {
+  is_too_old = kind is :sketches and not @number.keeps_sketches
+  @says.get(kind) else Says { writes: if is_too_old { :nothing } else { :blank } }
+}
+
+pub fn Model.verdict(self, start: Entry, destination: Entry) -> Text {
+  var verdict = "safe"
+  for kind in @kinds {
+    (writes, reader) = (start.about(kind).writes, destination.about(kind))
+    if writes is :blank or not (reader.reads_text or reader.reads_json or reader.writes is :nothing) {
+      verdict = "blank"
+    } else if (writes is :text and not reader.reads_text) or (writes is :json and not reader.reads_json) {
+      return "unreadable"
+    }
+  }
+
+  verdict
+}
+
+pub fn Model.way_back(self, start: Entry) -> Number? {
+  for number in reverse Number.all[..Int(start.number)] {
+    older = @entry(number) else continue
+    if older.signed is not none and @verdict(start, older) == "safe" { return number }
+  }
+
+  none
+}
+
+// Returns whether the action is accepted. `seen` is what was on the caller's screen.
+pub fn Model.apply(edit self, role: Role, action: Action, seen: Model) -> Bool {
+  if role is :viewer { return false }
+
+  match action {
+    :list(kind) => {
+      if @kinds.has(kind) { return false }
+      @kinds.push(kind)
+    }
+    :add(number, copy_of) => {
+      if @entry(number) is not none { return false }
+      var added = Entry { id: @next_id, number }
+      if copy_of is some(original) {
+        at = @position(original, seen) else return false
+        added.says = @entries[at].says
+      }
+
+      @entries.push(added)
+      @next_id += 1
+    }
+    :declare(number, kind, says) => {
+      (at, shown) = @draft(number, seen) else return false
+      if not seen.kinds.has(kind) { return false }
+      if @entries[at].about(kind) != shown.about(kind) { return false }
+      if says == shown.about(kind) { return true }
+      _ = @entries[at].says.swap_remove(kind)
+      if says != @entries[at].about(kind) { @entries[at].says[kind] = says }
+    }
+    :renumber(number, to) => {
+      (at, _) = @draft(number, seen) else return false
+      if @entries[at].number != number or (to != number and @entry(to) is not none) { return false }
+      @entries[at].number = to
+    }
+    :delete(number) => {
+      (at, shown) = @draft(number, seen) else return false
+      if @entries[at] != shown { return false }
+      _ = @entries.remove(at)
+    }
+    :approve(number, has_reason) => {
+      (at, shown) = @draft(number, seen) else return false
+      way_back = @way_back(@entries[at])
+      is_allowed = if way_back is none { role is :manager and has_reason } else { role is :deputy | :manager }
+      if not is_allowed or @kinds.is_empty() or @review(@entries[at]) != seen.review(shown) { return false }
+      @entries[at].signed = Signed { way_back }
+    }
+  }
+
+  true
+}
+
+// Finds the release that had this number on the screen, even if it has been renumbered since.
+fn Model.position(self, number: Number, seen: Model) -> Int? {
+  @entries.find_where(it => it.id == seen.entry(number)?.id)
+}
+
+// The same for a draft, along with how it was shown.
+fn Model.draft(self, number: Number, seen: Model) -> (Int, Entry)? {
+  at = try @position(number, seen)
+  if @entries[at].signed is not none { return none }
+  (at, try seen.entry(number))
+}
+
+fn Model.review(self, entry: Entry) -> (Number, List<Says>, Number?, Int) {
+  (entry.number, @kinds.map(kind => entry.about(kind)), @way_back(entry), @entries.count(it => it.signed is not none))
+}
