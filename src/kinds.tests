@@ -23,6 +23,22 @@ test "a developer lists kinds of data, but not the same one twice" with test_tab
   })
 }
 
+test "a kind can't be renamed to another's name, but can change its own name's case" {
+  play(() => {
+    ann = joined("ann")
+    _ = ann.send(Server.kinds.add("Études", "", none))
+    id = ann.send(Server.kinds.add("Tags", "", none))
+    seen = Details { name: "Tags", description: "" }
+    expect ann.send(Server.kinds.update(id, Edit.of(seen, Details {
+      ..seen,
+      name: " études",
+    }))) fails e and e.message == "Études is already listed."
+
+    expect ann.send(Server.kinds.update(id, Edit.of(seen, Details { ..seen, name: "TAGS" }))).name
+      == "TAGS"
+  })
+}
+
 test "a viewer isn't offered a way to list a kind, and is refused if they try" with test_tabs {
   play(() => {
     (vic, _) = invited("vic", :viewer)

@@ -3,12 +3,12 @@
 import ./roles { Role }
 
 // The oldest is first. Sketches are first kept by 2.0, which includes its beta.
-pub table Number | text: Str | keeps_sketches: Bool {
-  v1_9 | "1.9" | false
-  v1_10 | "1.10" | false
-  v1_10_1 | "1.10.1" | false
-  v2_beta | "2.0-beta" | true
-  v2 | "2.0" | true
+pub table Number | text: Str  | keeps_sketches: Bool {
+  v1_9           | "1.9"      | false
+  v1_10          | "1.10"     | false
+  v1_10_1        | "1.10.1"   | false
+  v2_beta        | "2.0-beta" | true
+  v2             | "2.0"      | true
 }
 
 pub type Data = notes | tags | sketches
@@ -28,7 +28,9 @@ pub type Action =
   | delete(Number)
   | approve(Number, has_reason: Bool)
 
-pub fn Model.entry(self, number: Number) -> Entry? { @entries.first_where(it => it.number == number) }
+pub fn Model.entry(self, number: Number) -> Entry? {
+  @entries.first_where(it => it.number == number)
+}
 
 pub fn Entry.about(self, kind: Data) -> Says {
   is_too_old = kind is :sketches and not @number.keeps_sketches
@@ -39,9 +41,11 @@ pub fn Model.verdict(self, start: Entry, destination: Entry) -> Text {
   var verdict = "safe"
   for kind in @kinds {
     (writes, reader) = (start.about(kind).writes, destination.about(kind))
-    if writes is :blank or not (reader.reads_text or reader.reads_json or reader.writes is :nothing) {
+    if writes is :blank
+        or not (reader.reads_text or reader.reads_json or reader.writes is :nothing) {
       verdict = "blank"
-    } else if (writes is :text and not reader.reads_text) or (writes is :json and not reader.reads_json) {
+    } else if (writes is :text and not reader.reads_text)
+        or (writes is :json and not reader.reads_json) {
       return "unreadable"
     }
   }
@@ -99,8 +103,16 @@ pub fn Model.apply(edit self, role: Role, action: Action, seen: Model) -> Bool {
     :approve(number, has_reason) => {
       (at, shown) = @draft(number, seen) else return false
       way_back = @way_back(@entries[at])
-      is_allowed = if way_back is none { role is :manager and has_reason } else { role is :deputy | :manager }
-      if not is_allowed or @kinds.is_empty() or @review(@entries[at]) != seen.review(shown) { return false }
+      is_allowed = if way_back is none {
+        role is :manager and has_reason
+      } else {
+        role is :deputy | :manager
+      }
+
+      if not is_allowed or @kinds.is_empty() or @review(@entries[at]) != seen.review(shown) {
+        return false
+      }
+
       @entries[at].signed = Signed { way_back }
     }
   }
@@ -121,5 +133,10 @@ fn Model.draft(self, number: Number, seen: Model) -> (Int, Entry)? {
 }
 
 fn Model.review(self, entry: Entry) -> (Number, List<Says>, Number?, Int) {
-  (entry.number, @kinds.map(kind => entry.about(kind)), @way_back(entry), @entries.count(it => it.signed is not none))
+  (
+    entry.number,
+    @kinds.map(kind => entry.about(kind)),
+    @way_back(entry),
+    @entries.count(it => it.signed is not none),
+  )
 }

@@ -59,3 +59,18 @@ test "a manager can disable another, even the first, but not themselves" with sc
     expect ann.send(Server.people.set_disabled(ann_id, true)) fails e and e.kind is :forbidden
   })
 }
+
+test "an invitation that's withdrawn lets nobody in" with scenarios {
+  play(() => {
+    (manager, since) = (signed_in("manager"), checkpoint())
+    manager.send(Server.people.invite("ann", "ann@example.com", :manager))
+    code = mailed_code("ann", since)
+    manager.send(Server.people.withdraw(id_of(manager, "ann")))
+
+    expect anonymous().send(Server.reset.set_password(code, "a-password")) fails e
+      and e.kind is :invalid
+    expect anonymous().send(Server.account.sign_in("ann@example.com", "a-password")) fails e
+      and e.message == "Those details don't match an account."
+    expect manager.send(Server.people.list()).size == 1
+  })
+}

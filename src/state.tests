@@ -158,6 +158,9 @@ test "an approval is a true record of the draft" {
 
   swapped = Release { ..using("1.1", "v2"), approval: by_ann("1.0") }
   expect broken_by(:deputy, db => db.releases.put("1.1", swapped)) == rule
+
+  never_a_draft = Release { ..using("9.0", "v1"), id: "next", approval: by_ann("1.0") }
+  expect broken_by(:manager, db => db.releases.put("next", never_a_draft)) == rule
 }
 
 test "every change is in the history, under its author's name" {
