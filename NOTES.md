@@ -34,9 +34,9 @@
 ### Approvals
 
 - Only a manager can approve a release with no way back, and they have to say why.
-- An approval says truly who gave it, when, and what the way back was.
+- An approval says truly who gave it, when, and what the newest way back was.
 - Nobody approves a release whose declarations or way back have changed since they saw it.
-- An approved release is never changed or deleted.
+- An approved release is never changed or deleted, and no edit to a kind changes what it says.
 - A kind of data that was listed when a release was approved is never renamed or removed.
 - The version that first keeps a kind of data never changes.
 
@@ -60,6 +60,9 @@
 - The way back that's shown is the newest one as things stand today. An approval keeps its own.
 - Releases can be approved in any order, and by the person who filled them in, but not until a kind
   of data is listed.
+- An approval is also refused if, since the approver saw the release, its version or summary has
+  changed, a kind has been added, renamed or removed, or another release has been approved. A change
+  that has been undone again doesn't count, even in its declarations.
 - An approver is warned of blanks, of a release that can't read what it writes, of an unsafe upgrade
   from the approved release before it, and of a way back that skips that one. None of those stops
   an approval.

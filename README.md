@@ -15,29 +15,51 @@ Start reading at share/safety.stet, which judges a move, and share/review.stet, 
 
 ## What's proved
 
-- A move is called safe exactly when, for every kind of data, the destination reads what the start writes, and neither of those is blank.
-- A release has a way back exactly when a move to some older, approved release is safe.
+These are proved of the code in share/, which the page and the server both use:
 
-These are proved for every mutation:
+- A move is called safe exactly when, for every kind of data, the destination reads what the start writes, and neither of those is blank.
+- It's called unreadable exactly when the destination says what it reads of some kind, and that leaves out what the start writes. Any other unsafe move is called blank.
+- The kinds of data that are named as unreadable, or as blank, are exactly those that are, and an unsafe move always has one.
+- What a release hasn't declared is blank, unless its numbers are lower than those of the version that first keeps the kind. Only then does it count as writing nothing.
+- Versions go by the numbers in their text, with a missing one as 0. Then a prerelease is older than its release, and stages go alphabetically and then by number.
+- A release has a way back exactly when a move to some older, approved release is safe. It's the newest of those, given a register that's newest first, and the query that the page draws from returns the whole register in that order.
+
+These are proved of the call that approves a release. The functions that save a draft can't be given an approval.
+
+- It's refused unless the review that's sent with it has the draft's present version and summary, what it now says about every kind of data, and its present way back.
+- It's accepted if the release is a draft, the review is up to date, some kind of data is listed, and the caller has the role and any reason that it takes. It records the way back that they saw and their note, and changes no other release.
+
+These are proved for every mutation, and none may skip its proof:
 
 - Only a manager can approve a release with no way back, and only with a reason. Approving any other takes a deputy or a manager.
-- An approval records who gave it, when, and the way back as it then was.
-- An approved release is never changed or deleted. The kinds of data that were listed at its approval are never renamed or removed, and no kind's first version ever changes.
-- A viewer changes nothing in the register.
+- An approval records who gave it, when, and the newest way back among the releases that were saved then.
+- An approved release is never changed or deleted, and no edit to a kind of data changes what it says. The kinds that were listed at its approval are never renamed or removed, and no kind's first version ever changes.
+- A kind or a release is saved under its own id, and that never changes.
+- A release only names formats that are listed, and those stay listed.
+- A viewer changes nothing in the register, and only a manager can set someone else's name.
 - Every change to a kind or a release adds a line to the history under its author's name, and no line is ever edited or removed.
+
+### Where the proofs stop
+
+- They end at what a function returns. That the page draws those answers, and sends the review that it showed, is only tested.
+- They take the caller's id and role from sign-in, and trust Stet's store and libraries. They say nothing about a call that panics or a disk that fails.
+- The store's rules can't see a review, so new code in src/state.stet or its parts could save an approval without one. All the other rules would still apply to it.
+- They cover this build's changes, and not rows that another build saved. Of these rules, a start checks only the ones on ids and on listed formats.
 
 ## What's checked on every change
 
-A release only names formats that are listed, no version or kind is listed twice, and only a manager can set someone else's name. A change that broke one of these wouldn't be saved.
+No version or kind is listed twice, and a change that broke that wouldn't be saved. The rules for every mutation are checked on each change too, as well as being proved.
 
 ## What's only tested
 
-- Which of two versions is older. The proofs rely on that, both for a way back and for whether a release is too old to keep a kind of data.
-- That the way back that's shown is the newest one.
-- That a permitted change is saved as it was asked for, and what the history says about it.
-- That an approval, an edit or the deletion of a draft or a kind is refused from a screen that's out of date.
-- Signing in, that strangers see nothing, and that only managers see email addresses.
-- All that the page shows, and what happens in races, lost replies, crashes and a register of 300 releases.
+- Which texts count as versions, and which versions or names of kinds count as already listed.
+- That a permitted change, other than an approval, is saved as it was asked for, and what the history says about any change.
+- That an edit or the deletion of a draft or a kind is refused from a screen that's out of date.
+- Signing in, that strangers and people who have been disabled see nothing, and that only managers see email addresses.
+- All that the page shows, including an approver's warnings.
+- What happens in races, lost replies, crashes and a register of 300 releases. A race is tried in a sample of its orders.
+
+src/agreement.tests also compares the server with a plain version of the rules, on generated steps by each role, from screens that are behind, and three at a time.
 
 Nothing here can tell whether a release really writes and reads what its developers declared.
 
