@@ -120,17 +120,18 @@ pub fn Release.predates(self, kind: Kind) -> Bool {
 // The kinds are in the order that they were listed, and the newest release is first.
 pub data Register { kinds: List<Kind> = [], releases: List<Release> = [] }
 
-pub fn newest_first(releases: [Release]) -> List<Release> {
-  claim is_permutation(result, releases) and is_newest_first(result)
+pub fn newest_first(take releases: List<Release>) -> List<Release> {
+  claim is_permutation(result, old releases) and is_newest_first(result)
 
   prove is_strict_weak_order(
     releases,
     (a, b) => versions.rank(a.version) < versions.rank(b.version),
   )
-  oldest_first = releases.sorted_by(release => versions.rank(release.version))
-  prove oldest_first.sorted((a, b) => versions.rank(a.version) < versions.rank(b.version))
-  prove oldest_first.sorted((a, b) => versions.is_older(a.version, b.version))
-  oldest_first.reversed()
+  releases.sort_by(release => versions.rank(release.version))
+  prove releases.sorted((a, b) => versions.rank(a.version) < versions.rank(b.version))
+  prove releases.sorted((a, b) => versions.is_older(a.version, b.version))
+  releases.reverse()
+  releases
 }
 
 pub spec fn is_newest_first(releases: [Release]) -> Bool {
