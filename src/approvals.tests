@@ -146,6 +146,23 @@ const trash = kinds.Contents {
   formats: [],
 }
 
+test "an approval is refused if a kind has been listed again with another first version"
+    with test_tabs {
+  play(() => {
+    (manager, ann) = (shipped_up_to_2_0(), joined("ann"))
+    id = ann.send(Server.kinds.add("Trash", "", "3.0"))
+    (behind, tab) = (approving(manager, "2.1"), open_release(manager, "2.1"))
+    tab.click("Review and approve")
+    ann.send(Server.kinds.remove(id, Seen.of(trash)))
+    _ = ann.send(Server.kinds.add("Trash", "", "30"))
+
+    expect manager.send(behind) fails e and e.message.starts_with("The register has changed")
+    wait(15s)
+    tab.click("Approve and freeze")
+    expect tab.has_text(css("body"), "changed since") and not release_of(ann, "2.1").is_approved()
+  })
+}
+
 test "a blank that was approved can't be hidden by removing or renaming its kind" {
   play(() => {
     manager = shipped_up_to_2_0()
