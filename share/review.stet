@@ -93,3 +93,21 @@ pub spec fn Review.describes(self, release: Release, kinds: [Kind]) -> Bool {
       @declarations[i].0 == kind.name and @declarations[i].1 == release.declaration(kind)
     }
 }
+
+// An approval freezes the kinds of data too, and every other release is then judged by them. So a
+// review that fits both the kinds that were shown and those that are saved leaves no release
+// counting as saying anything different.
+pub proof fn a_review_covers_the_kinds(
+  seen: Review,
+  draft: Release,
+  shown: [Kind],
+  saved: [Kind],
+  other: Release,
+) {
+  claim if seen.describes(draft, shown) and seen.describes(draft, saved) {
+    shown.size == saved.size
+      and every i, kind in shown {
+        kind.name == saved[i].name and other.undeclared(kind) == other.undeclared(saved[i])
+      }
+  }
+}
