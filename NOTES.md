@@ -62,7 +62,8 @@
   of data is listed.
 - An approval is also refused if, since the approver saw the release, its version or summary has
   changed, a kind has been added, renamed or removed, or another release has been approved. A change
-  that has been undone again doesn't count, even in its declarations.
+  that has been undone again doesn't count, even in its declarations. Listing a kind again only
+  undoes its removal if it has the same first version.
 - An approver is warned of blanks, of a release that can't read what it writes, of an unsafe upgrade
   from the approved release before it, and of a way back that skips that one. None of those stops
   an approval.

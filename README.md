@@ -26,7 +26,7 @@ These are proved of the code in share/, which the page and the server both use:
 
 These are proved of the call that approves a release. The functions that save a draft can't be given an approval.
 
-- It's refused unless the review that's sent with it has the draft's present version and summary, what it now says about every kind of data, and its present way back.
+- It's refused unless the review that's sent with it has the draft's present version and summary, every kind of data with its first version, what the draft now says about each, and its present way back.
 - It's accepted if the release is a draft, the review is up to date, some kind of data is listed, and the caller has the role and any reason that it takes. It records the way back that they saw and their note, and changes no other release.
 
 These are proved for every mutation, and none may skip its proof:

@@ -63,10 +63,13 @@ spec fn can_roll_back(kinds: [Kind], start: Release, destination: Release) -> Bo
 pub data Review {
   version: Version,
   summary: Remark,
-  declarations: List<(Name, Declaration)>,
+  declarations: List<ReviewedKind>,
   approved_count: Int,
   way_back: Version?,
 }
+
+// A kind of data as the approval would freeze it, and what the release says about it.
+pub data ReviewedKind { name: Name, since: Version?, declaration: Declaration }
 
 pub fn Review.of(register: Register, release: Release) -> Review {
   claim result.describes(release, register.kinds)
@@ -78,19 +81,21 @@ pub fn Review.of(register: Register, release: Release) -> Review {
   Review {
     version: release.version,
     summary: release.summary,
-    declarations: register.kinds.map(kind => (copy kind.name, release.declaration(kind))),
+    declarations: register.kinds.map(kind => ReviewedKind { name: kind.name, since: kind.since, declaration: release.declaration(kind) }),
     approved_count: register.releases.count(other => other.is_approved()),
     way_back: way_back(register, release),
   }
 }
 
-// Whether it has the release's version and summary, and all that it says about each kind of data.
+// Whether it has the release's version and summary, each kind of data, and what it says about each.
 pub spec fn Review.describes(self, release: Release, kinds: [Kind]) -> Bool {
   @version == release.version
     and @summary == release.summary
     and @declarations.size == kinds.size
     and every i, kind in kinds {
-      @declarations[i].0 == kind.name and @declarations[i].1 == release.declaration(kind)
+      @declarations[i].name == kind.name
+        and @declarations[i].since == kind.since
+        and @declarations[i].declaration == release.declaration(kind)
     }
 }
 

@@ -70,7 +70,7 @@ def add_releases(kind_ids):
         review = {
             "version": version,
             "summary": "",
-            "declarations": [[f"Kind {n}", declared] for n in range(KINDS)],
+            "declarations": [{"name": f"Kind {n}", "declaration": declared} for n in range(KINDS)],
             "approved_count": number,
             "way_back": way_back,
         }
