@@ -69,6 +69,6 @@
   an approval.
 - A kind can't be removed while any release has a declaration for it.
 - A format can't be renamed. Names of kinds, and of one kind's formats, have to differ by more than
-  their case.
+  their case, the width of their spaces, or invisible characters.
 - People can change their own names. Approvals and the history keep the name that was used then.
 - A manager can demote or disable anyone else, including another manager.

@@ -66,8 +66,11 @@ pub fn State.add_kind(edit self, _editor: Editor, id: Str, take kind: Kind) {
 }
 
 pub fn State.save_kind(edit self, _editor: Editor, id: Str, take kind: Kind) {
-  @check_name_is_free(id, kind.name)
-  if @kinds.get(id)?.name != kind.name { @check_kind_is_not_frozen(id) }
+  if @kinds.get(id)?.name != kind.name {
+    @check_name_is_free(id, kind.name)
+    @check_kind_is_not_frozen(id)
+  }
+
   for release in @releases.all().values() {
     if release.declarations.get(id) is some(declared)
         and kind.unlisted_format(declared) is some(name) {
@@ -98,10 +101,8 @@ fn State.check_kind_is_not_frozen(self, id: Str) {
 }
 
 fn State.check_name_is_free(self, id: Str, name: Str) {
-  if @kinds.find(it => it.name, unicode.name_key(name)) is some((other_id, other))
-      and other_id != id {
-    fail calls.invalid("{other.name} is already listed.", field: "name")
-  }
+  others = @kinds.all().values().filter(kind => kind.id != id)
+  check_is_distinct(name, others.map(kind => Text(kind.name)))
 }
 
 // ## Drafts

@@ -1,19 +1,15 @@
 // Listing the formats that a kind of data can be stored in. Declarations choose from these, so that
 // a typing mistake can't make two formats of one.
 import calls { Edit }
-import unicode
 import server/backend { Tx }
 import ../share/register { Format, Kind, Name, Remark, trimmed }
+import ./names
 import ./state { State }
 
 export mutation add(edit db: State, edit tx: Tx, kind_id: Text, name: Name, description: Remark) {
   editor = state.editor(tx)
   var kind = db.kind(editor, kind_id)
-  if kind.formats.first_where(it => unicode.name_key(it.name) == unicode.name_key(name))
-      is some(other) {
-    fail calls.invalid("{other.name} is already listed.", field: "name")
-  }
-
+  names.check_is_distinct(name, kind.formats.map(format => Text(format.name)))
   kind.formats.push(Format { name: trimmed(name), description })
   db.save_kind(editor, kind_id, kind)
   db.record(editor, edit tx, kind_id, "added the format {trimmed(name)} to {kind.name}")

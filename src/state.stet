@@ -15,6 +15,7 @@ import ../share/register {
 }
 import ../share/review { Review }
 import ../share/versions { Version }
+import ./names { check_is_distinct }
 import ./roles { Role }
 
 pub type UserName = Text
