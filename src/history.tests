@@ -1,7 +1,9 @@
+import calls { Edit }
 import test_tabs { css }
 import server/scenarios
 import ./account { joined }
 import ./main { play }
+import ./people { invited }
 import ./sample { approve, declare, open_release, shipped_up_to_2_0 }
 
 with scenarios
@@ -54,5 +56,24 @@ test "a new name is used from then on, and doesn't rewrite what came before" wit
     approve(manager, "2.1")
     tab.click("History")
     expect tab.texts(css(".history strong"))[..2] == ["Mara", "Release manager"]
+  })
+}
+
+test "a deputy can't pass off an approval as the manager's" with test_tabs {
+  play(() => {
+    (manager, (dee, _)) = (shipped_up_to_2_0(), invited("dee", :deputy))
+    expect dee.send(Server.account.rename(Edit.of("dee", "Release manager"))) fails e
+      and e.message == "Release manager is already listed."
+
+    // Some names are free and still mislead, so each record also says what she's called now.
+    _ = dee.send(Server.account.rename(Edit.of("dee", "The manager")))
+    approve(dee, "2.1")
+    _ = dee.send(Server.account.rename(Edit.of("The manager", "dee")))
+    tab = open_release(manager, "2.1")
+    expect tab.is_visible("The manager (now dee) approved it with a way back to 2.0.")
+    expect tab.texts(css(".history p"))[0]
+      == "The manager (now dee) approved 2.1 with a way back to 2.0"
+    tab.click("Releases")
+    expect tab.is_visible("The manager (now dee)")
   })
 }

@@ -1,5 +1,5 @@
 import test_tabs { css }
-import server/scenarios { TestClient, anonymous, checkpoint }
+import server/scenarios { TestClient, anonymous, checkpoint, kill, start }
 import ./account { mailed_code, signed_in }
 import ./main { play }
 import ./people
@@ -72,5 +72,14 @@ test "an invitation that's withdrawn lets nobody in" with scenarios {
     expect anonymous().send(Server.account.sign_in("ann@example.com", "a-password")) fails e
       and e.message == "Those details don't match an account."
     expect manager.send(Server.people.list()).size == 1
+  })
+}
+
+test "a manager whom the settings add later gets a name of their own" with scenarios {
+  play(() => {
+    kill()
+    start(["ADMIN_EMAIL=second@example.com"])
+    expect signed_in("second").send(Server.people.list()).map(person => copy person.name)
+      == ["Release manager", "Release manager 2"]
   })
 }
