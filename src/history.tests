@@ -1,10 +1,12 @@
 import calls { Edit }
+import sim { Sim }
 import test_tabs { css }
 import server/scenarios
-import ./account { joined }
+import ../share/versions { Version }
+import ./account { UserName, joined }
 import ./main { play }
 import ./people { invited }
-import ./sample { approve, declare, open_release, shipped_up_to_2_0 }
+import ./sample { add_release, approve, declare, open_release, shipped_up_to_2_0 }
 
 with scenarios
 
@@ -75,5 +77,36 @@ test "a deputy can't pass off an approval as the manager's" with test_tabs {
       == "The manager (now dee) approved 2.1 with a way back to 2.0"
     tab.click("Releases")
     expect tab.is_visible("The manager (now dee)")
+  })
+}
+
+const passed_around: List<UserName> = ["ann", "bo", "cy", "Ann", "Mara", "Release manager"]
+
+test "however names are passed around, each line leads to the one person who made it" (
+  _seed: sim.Seed,
+) with test_tabs {
+  set_time_limit(5m)
+  play(() => {
+    team = ["ann", "bo", "cy"].map(name => joined(name))
+    var called: List<UserName> = ["ann", "bo", "cy"], authors = List<(Int, UserName)>()
+    for step in 0..12 {
+      (who, wanted) = (Sim.below(team.size), sim.one_of(passed_around))
+      others = called.filter(name => name != called[who]) + ["Release manager"]
+      is_free = not others.any(name => name.equals_no_case_ascii(wanted))
+      reply = team[who].post_call(Server.account.rename(Edit.of(called[who], wanted)))
+      expect reply.status() == (if is_free { 200 } else { 400 })
+      if is_free { called[who] = wanted }
+
+      add_release(team[who], Version.of("1.{step}") else panic("it's a version"))
+      authors.push((who, copy called[who]))
+    }
+
+    shown = team[0].open_tab("/history").texts(css(".history p")).reversed()
+    expect shown.map(line => Text(line.cut_text(" added release").0))
+      == authors.map(((who, then)) => if then == called[who] {
+        "{then}"
+      } else {
+        "{then} (now {called[who]})"
+      })
   })
 }

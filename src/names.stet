@@ -5,15 +5,12 @@ import unicode
 // Refuses a name that can't be seen, or that a reader would take for one of the others.
 pub fn check_is_distinct(name: Str, others: [Text]) {
   if look_of(name).is_empty() { fail calls.invalid("Enter a name.", field: "name") }
-  if look_alike(name, others) is some(other) {
+  if others.first_where(other => look_alike(name, other)) is some(other) {
     fail calls.invalid("{other} is already listed.", field: "name")
   }
 }
 
-fn look_alike(name: Str, others: [Text]) -> Text? {
-  look = look_of(name)
-  others.first_where(other => look_of(other) == look)
-}
+pub fn look_alike(name: Str, other: Str) -> Bool { look_of(name) == look_of(other) }
 
 // This leaves out case, invisible characters, and how wide each space is.
 fn look_of(name: Str) -> Text {

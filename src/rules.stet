@@ -18,6 +18,14 @@ pub State is saved_state.Stored {
     )
     proved require kept_names
 
+    // A name is all that the page shows of who made a change.
+    are_distinct = names.all_new_values(
+      before.names,
+      name => name,
+      name => names.all().values().count(other => look_alike(name, other)) == 1,
+    )
+    tx.guard_rule("nobody takes a name that looks like someone else's", are_distinct)
+
     kept_read_only = tx.keeps_rule(
       "a viewer changes nothing",
       tx.role >= Role.developer.rank() or is_register_unchanged(before, after),

@@ -15,7 +15,7 @@ import ../share/register {
 }
 import ../share/review { Review }
 import ../share/versions { Version }
-import ./names { check_is_distinct }
+import ./names { check_is_distinct, look_alike }
 import ./roles { Role }
 
 pub type UserName = Text

@@ -69,6 +69,12 @@ test "only a manager can set someone else's name" {
   expect broken_by(:manager, db => db.names.put("bo", "Bo")) is none
 }
 
+test "nobody takes a name that looks like someone else's" {
+  expect broken_by(:viewer, db => db.names.put("ann", "ANN")) is none
+  expect broken_by(:manager, db => db.names.put("bo", "ANN "))
+    == "nobody takes a name that looks like someone else's"
+}
+
 test "a viewer changes nothing" {
   settings = Kind { id: "settings", name: "Settings" }
   expect broken_by(:viewer, db => db.kinds.put("settings", settings)) == "a viewer changes nothing"
