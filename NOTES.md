@@ -70,5 +70,8 @@
 - A kind can't be removed while any release has a declaration for it.
 - A format can't be renamed. Names of kinds, and of one kind's formats, have to differ by more than
   their case, the width of their spaces, or invisible characters.
-- People can change their own names. Approvals and the history keep the name that was used then.
+- People can change their own names. Approvals and the history keep the name that was used then,
+  and show the present one beside it if that's different.
+- Nobody can take, or be invited under, a name that someone else has, even someone who is disabled.
+  People's names have to differ as those of kinds do.
 - A manager can demote or disable anyone else, including another manager.

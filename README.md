@@ -48,11 +48,11 @@ These are proved for every mutation, and none may skip its proof:
 
 ## What's checked on every change
 
-No version or kind is listed twice, and a change that broke that wouldn't be saved. The rules for every mutation are checked on each change too, as well as being proved.
+No version or kind is listed twice, nobody takes someone else's name, and a change that broke one of those wouldn't be saved. The rules for every mutation are checked on each change too, as well as being proved.
 
 ## What's only tested
 
-- Which texts count as versions, and which versions or names of kinds count as already listed.
+- Which texts count as versions, and which versions or names count as already listed.
 - That a permitted change, other than an approval, is saved as it was asked for, and what the history says about any change.
 - That an edit or the deletion of a draft or a kind is refused from a screen that's out of date.
 - Signing in, that strangers and people who have been disabled see nothing, and that only managers see email addresses.

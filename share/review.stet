@@ -81,7 +81,11 @@ pub fn Review.of(register: Register, release: Release) -> Review {
   Review {
     version: release.version,
     summary: release.summary,
-    declarations: register.kinds.map(kind => ReviewedKind { name: kind.name, since: kind.since, declaration: release.declaration(kind) }),
+    declarations: register.kinds.map(kind => ReviewedKind {
+      name: kind.name,
+      since: kind.since,
+      declaration: release.declaration(kind),
+    }),
     approved_count: register.releases.count(other => other.is_approved()),
     way_back: way_back(register, release),
   }
@@ -110,9 +114,8 @@ pub proof fn a_review_covers_the_kinds(
   other: Release,
 ) {
   claim if seen.describes(draft, shown) and seen.describes(draft, saved) {
-    shown.size == saved.size
-      and every i, kind in shown {
-        kind.name == saved[i].name and other.undeclared(kind) == other.undeclared(saved[i])
-      }
+    shown.size == saved.size and every i, kind in shown {
+      kind.name == saved[i].name and other.undeclared(kind) == other.undeclared(saved[i])
+    }
   }
 }

@@ -1,5 +1,6 @@
 // Joining, signing in, and a user's own account.
 import calls { Edit }
+import error
 import server/backend { Password, Session, User }
 import ../share/joining { anyone_may_join }
 import ./account_mail
@@ -21,7 +22,7 @@ export query me(user: User, db: State) -> Profile {
 // Approvals and the history keep the name that they were made under.
 export mutation rename(user: User, edit db: State, change: Edit<UserName>) -> UserName {
   name = change.over(db.names.get(user.id) else panic("every account is given a name"))
-  db.names.put(user.id, name)
+  db.set_name(user.id, name)
   name
 }
 
@@ -41,7 +42,7 @@ export mutation join(
   if not anyone_may_join { fail calls.forbidden("You need an invitation to join.") }
   account_mail.check_can_send()
   backend.sign_up_with_code(edit session, email, password, code, database, (draft, user) => {
-    draft.state.names.insert(user.id, name)
+    draft.state.set_name(user.id, name) catch _ { fail error.bad_request("Choose another name.") }
   })
 }
 

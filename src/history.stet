@@ -2,7 +2,8 @@
 import server/backend { User }
 import ./state { Event, State }
 
-pub data Entry { key id: Text, author: Text, at: Moment, text: Text }
+// `author` is their name at the time, and `author_now` is their present one.
+pub data Entry { key id: Text, author: Text, author_now: Text, at: Moment, text: Text }
 
 // `next` is what to pass as `before` for the following page, if there is one.
 pub data Page { entries: List<Entry>, next: Text? }
@@ -13,7 +14,7 @@ export query list(user: User, db: State, before: Text?) -> Page {
   page = db.history_for(user)
     .all_by(it => it.order)
     .reversed()
-    .page(before else "", page_size, (key, event) => entry(key.1, event))
+    .page(before else "", page_size, (key, event) => entry(db, key.1, event))
   Page { entries: page.items, next: page.next }
 }
 
@@ -24,9 +25,15 @@ export query latest(user: User, db: State, subject_id: Text) -> List<Entry> {
     .under(subject_id)
     .reversed()
     .limit(10)
-    .map(row => entry(row.key().1, row.value()))
+    .map(row => entry(db, row.key().1, row.value()))
 }
 
-fn entry(id: Str, event: Event) -> Entry {
-  Entry { id, author: event.author_name, at: event.at, text: event.text }
+fn entry(db: State, id: Str, event: Event) -> Entry {
+  Entry {
+    id,
+    author: event.author_name,
+    author_now: db.name_of(event.author_id),
+    at: event.at,
+    text: event.text,
+  }
 }

@@ -4,11 +4,16 @@ import ../share/register { Register }
 import ./state { State }
 
 pub type Permissions = state.Permissions
-pub data Overview { register: Register, may: Permissions }
+
+// `approvers` has the present name of everyone who has approved a release, by their id.
+pub data Overview { register: Register, approvers: Map<Text, Text>, may: Permissions }
 
 export query get(user: User, db: State) -> Overview {
   // The page finds each way back for itself, and needs the order to find the newest.
   claim succeeds and db.is_shown_by(result.register)
 
-  Overview { register: db.register_for(user), may: state.permissions(user.role) }
+  register = db.register_for(user)
+  approver_ids = register.releases.filter_map(release => release.approval?.approver_id)
+  approvers = Map.of(approver_ids, id => (copy id, db.name_of(id)))
+  Overview { register, approvers, may: state.permissions(user.role) }
 }

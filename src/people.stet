@@ -8,6 +8,7 @@ import server/members
 import server/password_reset
 import ./account { UserName }
 import ./account_mail
+import ./names { look_alike }
 import ./roles
 import ./roles { Role }
 import ./state { database, State }
@@ -20,8 +21,21 @@ pub fn add_first_manager() {
     "ADMIN_PASSWORD",
     database,
     Role.manager.rank(),
-    (draft, manager) => { draft.state.names.insert(manager.id, "Release manager") },
+    (draft, manager) => {
+      draft.state.names.insert(manager.id, unused_title(draft.state))
+    },
   )
+}
+
+fn unused_title(db: State) -> UserName {
+  taken = db.names.all().values()
+  var title = "Release manager", number = 1
+  while taken.any(name => look_alike(name, title)) {
+    number += 1
+    title = "Release manager {number}"
+  }
+
+  UserName.of(title) else panic("it's short enough")
 }
 
 pub data Person {
@@ -60,7 +74,7 @@ Invitation is backend.Change {
   fn save(self, staff: Staff, edit db: State, edit tx: Tx) {
     member = password_reset.invite(edit tx, @email, members.as_staff(staff), database)
     members.set_role(edit tx, member.id, @role.rank(), members.as_staff(staff), database)
-    db.names.put(member.id, @name)
+    db.set_name(member.id, @name)
   }
 }
 

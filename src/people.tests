@@ -83,3 +83,19 @@ test "a manager whom the settings add later gets a name of their own" with scena
       == ["Release manager", "Release manager 2"]
   })
 }
+
+test "a name that's taken is explained, to a manager who invites and to someone who renames"
+    with scenarios, test_tabs {
+  play(() => {
+    tab = invited("ann", :manager).0.open_tab("/people")
+    tab.type("Their name", "release  Manager")
+    tab.type("Their email", "bo@example.com")
+    tab.click("Invite")
+    expect tab.is_visible("Release manager is already listed.") and tab.count(css("tbody tr")) == 2
+
+    tab.visit("/account")
+    tab.type("Your name", "Release manager")
+    tab.click("Change name")
+    expect tab.has_text(css("main"), "Release manager is already listed.")
+  })
+}

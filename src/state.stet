@@ -71,6 +71,14 @@ pub const store_options: saved_state.Options = saved_state.Options {
 
 pub fn State.name_of(self, user_id: Str) -> Text { @names.get(user_id) else "" }
 
+pub fn State.set_name(edit self, user_id: Str, name: UserName) {
+  if @names.get(user_id) == name { return }
+
+  others = @names.all().keys().filter(id => id != user_id)
+  check_is_distinct(name, others.map(id => @name_of(id)))
+  @names.put(user_id, name)
+}
+
 fn State.register(self) -> Register {
   // The rules and the mutations both call this, so only this claim would notice a slip in it.
   claim @is_shown_by(result)

@@ -10,9 +10,15 @@ import ../../src/approvals
 import ../../src/overview { Permissions }
 import ./cautions { cautions_for, previous_approved }
 import ./forms { FormButtons, FormDialog }
+import ./signatures { approver_of }
 import ./verdicts
 
-pub view ApprovalPanel(register: Register, release: Release, may: Permissions) {
+pub view ApprovalPanel(
+  register: Register,
+  release: Release,
+  approvers: Map<Text, Text>,
+  may: Permissions,
+) {
   live shown = Review.of(register, release)
   live decision = calls.deciding_on(@shown)
   live may_approve = if @shown.way_back is none {
@@ -43,7 +49,7 @@ pub view ApprovalPanel(register: Register, release: Release, may: Permissions) {
       }
     </div>
     if release.approval is some(approval) {
-      <ApprovalRecord approval={approval}/>
+      <ApprovalRecord approval={approval} approver={approver_of(approval, approvers)}/>
     } else {
       <Cautions register={register} release={release}/>
     }
@@ -88,10 +94,10 @@ view Cautions(register: Register, release: Release) {
   </ul>
 }
 
-view ApprovalRecord(approval: Approval) {
+view ApprovalRecord(approval: Approval, approver: Text) {
   <div class="approval">
     <p>
-      <span>"{approval.approver_name} approved it with {approval.terms()}."</span> " "
+      <span>"{approver} approved it with {approval.terms()}."</span> " "
       <small>{locale.date_time(approval.at)}</small>
     </p>
     if not approval.note.is_blank() { <blockquote>{approval.note}</blockquote> }

@@ -3,6 +3,7 @@ import avatar { Avatar }
 import widgets/relative_time { RelativeTime }
 import ../../src/history { Entry }
 import ./layout { Shell }
+import ./signatures { name_change }
 
 view HistoryScreen(before: Text? = none) at "/history" in Shell {
   live page = await Server.history.list(before)
@@ -36,7 +37,10 @@ view Entries(entries: List<Entry>) {
     for entry in entries {
       <li>
         <Avatar name={entry.author}/>
-        <p><strong>{entry.author}</strong> " {entry.text}"</p>
+        <p>
+          <strong>{entry.author}</strong>
+          "{name_change(entry.author, entry.author_now)} {entry.text}"
+        </p>
         <RelativeTime class="muted" at={entry.at} is_past={true}/>
       </li>
     }

@@ -28,7 +28,12 @@ view ReleaseScreen(id: Text) at "/releases/{id}" in Shell {
       </hgroup>
       if may_edit { <DraftButtons release={release}/> }
     </header>
-    <ApprovalPanel register={@loaded.register} release={release} may={@loaded.may}/>
+    <ApprovalPanel
+      register={@loaded.register}
+      release={release}
+      approvers={@loaded.approvers}
+      may={@loaded.may}
+    />
     <section>
       <h2>"What it writes and reads"</h2>
       <DeclarationTable kinds={@loaded.register.kinds} release={release} may_edit={may_edit}/>

@@ -8,6 +8,7 @@ import ../../src/overview
 import ./badges { StatusBadge, WayBackBadge }
 import ./layout { Shell }
 import ./release_forms { NewReleaseDialog }
+import ./signatures { approver_of }
 
 data Row { id: Text, version: Text, summary: Text, status: Text, approver: Text }
 
@@ -29,19 +30,19 @@ view ReleasesScreen() at "/releases" in Shell {
       </button>
     }
   </header>
-  <ReleaseTable register={@loaded.register}/>
+  <ReleaseTable register={@loaded.register} approvers={@loaded.approvers}/>
   if @is_adding {
     <NewReleaseDialog others={@loaded.register.releases} on.close={@is_adding = false}/>
   }
 }
 
-view ReleaseTable(register: Register) {
+view ReleaseTable(register: Register, approvers: Map<Text, Text>) {
   live rows = register.releases.map(release => Row {
     id: release.id,
     version: release.version,
     summary: release.summary,
     status: if release.is_approved() { "Approved" } else { "Draft" },
-    approver: release.approval?.approver_name else "",
+    approver: release.approval.map(approval => approver_of(approval, approvers)) else "",
   })
 
   live columns = [
