@@ -30,6 +30,18 @@ test "a release's page says who changed it, and leaves out a save that changed n
   })
 }
 
+test "a summary that's changed along with the version is in the history" with test_tabs {
+  play(() => {
+    tab = open_release(shipped_up_to_2_0(), "3.0")
+    tab.click("Edit details")
+    tab.type("Version", "3.1")
+    tab.type("Summary", "Only a small fix")
+    tab.click("Save")
+    expect tab.texts(css(".history p"))[0]
+      == "Release manager renumbered 3.0 as 3.1, and changed its summary"
+  })
+}
+
 test "the history has every change, in pages, even for a draft that was deleted" with test_tabs {
   play(() => {
     tab = open_release(shipped_up_to_2_0(), "3.0")
