@@ -1,11 +1,14 @@
 import calls { Edit }
 import sim { Sim }
 import test_tabs { css }
-import server/scenarios
+import server/scenarios { TestClient }
+import ../share/register { Remark }
 import ../share/versions { Version }
 import ./account { UserName, joined }
+import ./kinds
 import ./main { play }
 import ./people { invited }
+import ./releases
 import ./sample { add_release, approve, declare, open_release, shipped_up_to_2_0 }
 
 with scenarios
@@ -40,6 +43,45 @@ test "a summary that's changed along with the version is in the history" with te
     expect tab.texts(css(".history p"))[0]
       == "Release manager renumbered 3.0 as 3.1, and changed its summary"
   })
+}
+
+test "the history tells of just the parts that an edit changed, in any combination" {
+  play(() => {
+    (ann, is_renamed, is_described) = (joined("ann"), each(false, true), each(false, true))
+    remark: Remark = if is_described { "New words" } else { "" }
+
+    release_id = ann.send(Server.releases.add("1.0", "", none))
+    _ = ann.send(
+      Server.releases.update(
+        release_id,
+        Edit.of(
+          releases.Details { version: "1.0", summary: "" },
+          releases.Details { version: if is_renamed { "7.7" } else { "1.0" }, summary: remark },
+        ),
+      )
+    )
+    of_release = whole_story(ann, release_id)
+    expect (of_release.contains("7.7"), of_release.contains("summary"))
+      == (is_renamed, is_described)
+
+    kind_id = ann.send(Server.kinds.add("Notes", "", none))
+    _ = ann.send(
+      Server.kinds.update(
+        kind_id,
+        Edit.of(
+          kinds.Details { name: "Notes", description: "" },
+          kinds.Details { name: if is_renamed { "Pages" } else { "Notes" }, description: remark },
+        ),
+      )
+    )
+    of_kind = whole_story(ann, kind_id)
+    expect (of_kind.contains("Pages"), of_kind.contains("description"))
+      == (is_renamed, is_described)
+  })
+}
+
+fn whole_story(member: TestClient, subject_id: Str) -> Text {
+  member.send(Server.history.latest(subject_id)).map(entry => copy entry.text).join(". ")
 }
 
 test "the history has every change, in pages, even for a draft that was deleted" with test_tabs {
