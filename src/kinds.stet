@@ -37,8 +37,10 @@ export mutation update(edit db: State, edit tx: Tx, id: Text, change: Edit<Detai
   db.save_kind(editor, id, edited)
   text = if edited.name == kind.name {
     "changed the description of {kind.name}"
-  } else {
+  } else if edited.description == kind.description {
     "renamed {kind.name} to {edited.name}"
+  } else {
+    "renamed {kind.name} to {edited.name}, and changed its description"
   }
 
   db.record(editor, edit tx, id, text)

@@ -45,8 +45,10 @@ export mutation update(edit db: State, edit tx: Tx, id: Text, change: Edit<Detai
   db.save_draft(editor, id, Release { ..draft, version: details.version, summary: details.summary })
   text = if details.version == draft.version {
     "changed the summary of {draft.version}"
-  } else {
+  } else if details.summary == draft.summary {
     "renumbered {draft.version} as {details.version}"
+  } else {
+    "renumbered {draft.version} as {details.version}, and changed its summary"
   }
 
   db.record(editor, edit tx, id, text)
