@@ -1,5 +1,5 @@
 import test_tabs { css }
-import server/scenarios
+import server/scenarios { wait }
 import ./account { joined }
 import ./kinds
 import ./main { play }
@@ -28,6 +28,23 @@ test "a developer lists, describes and removes formats, but can't list one twice
     tab.click("Remove")
     tab.click("Data")
     expect tab.texts(css(".kind code")) == ["text", "blocks"]
+  })
+}
+
+test "removing a format is stopped once if someone has just described it" with test_tabs {
+  play(() => {
+    (manager, ann) = (shipped_up_to_2_0(), joined("ann"))
+    id = kind_of(ann, "Sketches").id
+    tab = manager.open_tab("/data/{id}")
+    tab.click("Remove strokes")
+    _ = ann.send(Server.formats.describe(id, "strokes", Edit.of("", "Keep this for 3.1.")))
+    wait(15s)
+    tab.click("Remove")
+    expect kind_of(ann, "Sketches").format_names() == ["svg", "strokes"]
+
+    tab.click("Remove strokes")
+    tab.click("Remove")
+    expect kind_of(ann, "Sketches").format_names() == ["svg"]
   })
 }
 
