@@ -54,7 +54,7 @@ No version or kind is listed twice, nobody takes someone else's name, and a chan
 
 - Which texts count as versions, and which versions or names count as already listed.
 - That a permitted change, other than an approval, is saved as it was asked for, and what the history says about any change.
-- That an edit or the deletion of a draft or a kind is refused from a screen that's out of date.
+- That an edit or the deletion of a draft, a kind or a format is refused from a screen that's out of date.
 - Signing in, that strangers and people who have been disabled see nothing, and that only managers see email addresses.
 - All that the page shows, including an approver's warnings.
 - What happens in races, lost replies, crashes and a register of 300 releases. A race is tried in a sample of its orders.

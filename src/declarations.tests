@@ -1,5 +1,6 @@
 import test_tabs { BrowserTab, css }
 import server/scenarios { wait }
+import ../share/register { Format }
 import ./account { joined }
 import ./formats
 import ./main { play }
@@ -84,7 +85,10 @@ test "a form can still be saved if a format that's ticked in it is removed" with
     add_drafts(ann)
     tab = open_release(ann, "3.0")
     fill_in(tab, "Sketches", "(Nothing)", ["strokes"])
-    bo.send(Server.formats.remove(kind_of(bo, "Sketches").id, "strokes"))
+    bo.send(Server.formats.remove(kind_of(bo, "Sketches").id, calls.Seen.of(Format {
+      name: "strokes",
+    })))
+
     wait(15s)
     tab.click("Save")
     expect shown(tab, "Sketches") == "Nothing: svg"
@@ -106,8 +110,9 @@ test "a format or a kind that a release names can't be removed" {
     ann = joined("ann")
     add_drafts(ann)
     tags = kind_of(ann, "Tags")
-    expect ann.send(Server.formats.remove(tags.id, "nested")) fails e
-      and e.message == "Release 2.0 names nested, so it has to stay listed."
+    expect ann.send(Server.formats.remove(tags.id, calls.Seen.of(Format {
+      name: "nested",
+    }))) fails e and e.message == "Release 2.0 names nested, so it has to stay listed."
 
     contents = kinds.Contents {
       details: kinds.Details { name: tags.name, description: tags.description },

@@ -1,6 +1,6 @@
 // Listing the formats that a kind of data can be stored in. Declarations choose from these, so that
 // a typing mistake can't make two formats of one.
-import calls { Edit }
+import calls { Edit, Seen }
 import server/backend { Tx }
 import ../share/register { Format, Kind, Name, Remark, trimmed }
 import ./names
@@ -34,12 +34,13 @@ export mutation describe(
   description
 }
 
-export mutation remove(edit db: State, edit tx: Tx, kind_id: Text, name: Name) {
+export mutation remove(edit db: State, edit tx: Tx, kind_id: Text, seen: Seen<Format>) {
   editor = state.editor(tx)
   var kind = db.kind(editor, kind_id)
-  _ = kind.formats.remove(position_of(kind, name))
+  format = kind.formats.remove(position_of(kind, seen.value.name))
+  seen.check_unchanged(format)
   db.save_kind(editor, kind_id, kind)
-  db.record(editor, edit tx, kind_id, "removed the format {name} from {kind.name}")
+  db.record(editor, edit tx, kind_id, "removed the format {format.name} from {kind.name}")
 }
 
 fn position_of(kind: Kind, name: Str) -> Int {

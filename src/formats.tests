@@ -65,6 +65,7 @@ test "a viewer isn't offered a way to change formats, and is refused if they try
     (vic, _) = invited("vic", :viewer)
     expect vic.open_tab("/data/{id}").count(css("main button")) == 0
     expect vic.send(Server.formats.add(id, "png", "")) fails e and e.kind is :forbidden
-    expect vic.send(Server.formats.remove(id, "strokes")) fails e and e.kind is :forbidden
+    expect vic.send(Server.formats.remove(id, Seen.of(Format { name: "strokes" }))) fails e
+      and e.kind is :forbidden
   })
 }

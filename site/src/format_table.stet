@@ -1,10 +1,11 @@
 // The formats of one kind of data, and the forms that change them.
+import calls
 import editing { Draft }
 import fields
 import icons { Icon }
 import extra/data_table
 import widgets/dialog
-import ../../share/register { Kind, Name, Release, Remark }
+import ../../share/register { Format, Kind, Name, Release, Remark }
 import ../../src/formats
 import ./forms { Field, FormButtons, FormDialog }
 import ./version_ranges { version_ranges }
@@ -43,13 +44,14 @@ pub view FormatTable(kind: Kind, releases: List<Release>, may_edit: Bool) {
 }
 
 view FormatButtons(kind_id: Text, format: Row) {
+  live decision = calls.deciding_on(Format { name: format.name, description: format.description })
   var is_editing = false
 
   action remove() {
     skip if running
 
     if await dialog.confirm("Remove {format.name}?", accept: "Remove", is_destructive: true) {
-      await Server.formats.remove(kind_id, format.name)
+      await Server.formats.remove(kind_id, @decision.seen)
     }
   }
 
