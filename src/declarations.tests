@@ -124,6 +124,24 @@ test "a format or a kind that a release names can't be removed" {
   })
 }
 
+test "saving a copied declaration as what silence would say frees its kind" with test_tabs {
+  play(() => {
+    ann = joined("ann")
+    kind_id = ann.send(Server.kinds.add("Trash", "", "3.0"))
+    original = ann.send(Server.releases.add("3.0", "", none))
+    _ = ann.send(declaring(ann, "3.0", "Trash", Declaration { writes: :nothing }))
+    tab = ann.open_tab("/releases/{ann.send(Server.releases.add("2.9", "", original))}")
+    _ = ann.send(declaring(ann, "3.0", "Trash", Declaration {}))
+
+    tab.click("Edit Trash")
+    tab.click("Save")
+    tab.visit("/data/{kind_id}")
+    tab.click("Remove this kind")
+    tab.click("Remove")
+    expect tab.is_visible("No kinds of data yet")
+  })
+}
+
 test "a viewer sees a release, but isn't offered a way to change it" with test_tabs {
   play(() => {
     add_drafts(joined("ann"))
