@@ -137,6 +137,13 @@ pub fn State.save_draft(edit self, _editor: Editor, id: Str, take draft: Release
 
 pub fn State.remove_draft(edit self, _editor: Editor, id: Str) { @releases.remove(id) }
 
+// A declaration stops its kind's removal, so one that says no more than silence is only in the way.
+pub spec fn State.has_no_idle_declaration(self, release_id: Str, kind_id: Str) -> Bool {
+  @releases.row(release_id) is some(release)
+    and @kinds.row(kind_id) is some(kind)
+    and release.declarations.get(kind_id) != release.undeclared(kind)
+}
+
 fn State.check_version_is_free(self, id: Str, version: Version) {
   if @releases.find(it => it.version, versions.key(version)) is some((other_id, other))
       and other_id != id {

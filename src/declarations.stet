@@ -12,6 +12,8 @@ export mutation set(
   kind_id: Text,
   change: Edit<Declaration>,
 ) -> Declaration {
+  claim if succeeds { db.has_no_idle_declaration(release_id, kind_id) }
+
   editor = state.editor(tx)
   var draft = db.draft(editor, release_id)
   kind = db.kind(editor, kind_id)
