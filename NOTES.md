@@ -67,7 +67,8 @@
 - An approver is warned of blanks, of a release that can't read what it writes, of an unsafe upgrade
   from the approved release before it, and of a way back that skips that one. None of those stops
   an approval.
-- A kind can't be removed while any release has a declaration for it.
+- A kind can't be removed while any release has a declaration for it. To clear a draft's, save it as
+  blank, or as writing nothing if the draft is older than the kind.
 - A format can't be renamed. Names of kinds, and of one kind's formats, have to differ by more than
   their case, the width of their spaces, or invisible characters.
 - People can change their own names. Approvals and the history keep the name that was used then,

@@ -18,12 +18,12 @@ export mutation set(
   var draft = db.draft(editor, release_id)
   kind = db.kind(editor, kind_id)
   declaration = checked(kind, change.over(draft.declaration(kind)))
-  if declaration == draft.declaration(kind) { return declaration }
 
   // A draft that says nothing about a kind has no entry for it, and doesn't stop its removal.
   if declaration == draft.undeclared(kind) {
-    _ = draft.declarations.swap_remove(kind_id)
+    if draft.declarations.swap_remove(kind_id) is none { return declaration }
   } else {
+    if draft.declarations.get(kind_id) == declaration { return declaration }
     draft.declarations[kind_id] = declaration
   }
 

@@ -86,7 +86,6 @@ pub fn Model.apply(edit self, role: Role, action: Action, seen: Model) -> Bool {
       (at, shown) = @draft(number, seen) else return false
       if not seen.kinds.has(kind) { return false }
       if @entries[at].about(kind) != shown.about(kind) { return false }
-      if says == shown.about(kind) { return true }
       _ = @entries[at].says.swap_remove(kind)
       if says != @entries[at].about(kind) { @entries[at].says[kind] = says }
     }
