@@ -95,6 +95,22 @@ test "a form can still be saved if a format that's ticked in it is removed" with
   })
 }
 
+test "going to add a missing format keeps what has been chosen so far" with test_tabs {
+  play(() => {
+    ann = joined("ann")
+    add_drafts(ann)
+    tab = open_release(ann, "3.0")
+    fill_in(tab, "Settings", "json", ["ini", "json"])
+    tab.click("Add a format")
+    ann.send(Server.formats.add(kind_of(ann, "Settings").id, "toml", ""))
+    wait(15s)
+    expect tab.is_visible("Reads toml")
+    tab.click("Reads toml")
+    tab.click("Save")
+    expect shown(tab, "Settings") == "json: ini json toml"
+  })
+}
+
 test "a release can't name another kind's format" {
   play(() => {
     ann = joined("ann")
