@@ -111,6 +111,29 @@ test "going to add a missing format keeps what has been chosen so far" with test
   })
 }
 
+test "no link in a dialog's form takes the tab away from it" with test_tabs {
+  play(() => {
+    manager = sample.shipped_up_to_2_0()
+    (release, kind) =
+      ("/releases/{sample.release_of(manager, "3.0").id}", "/data/{kind_of(manager, "Notes").id}")
+    dialogs: List<(Text, Text)> = [
+      ("/releases", "Add a release"),
+      ("/data", "Add a kind of data"),
+      (copy release, "Edit details"),
+      (copy release, "Edit Notes"),
+      (release, "Review and approve"),
+      (copy kind, "Edit details"),
+      (kind, "Describe text"),
+    ]
+    for (address, button) in dialogs {
+      tab = manager.open_tab(address)
+      tab.click(button)
+      expect tab.count(css("dialog form")) == 1
+      expect tab.texts(css("dialog a:not([target=_blank])")) == []
+    }
+  })
+}
+
 test "a release can't name another kind's format" {
   play(() => {
     ann = joined("ann")
