@@ -9,7 +9,7 @@ A register of storage formats, which tells a note-taking app's team which older 
 
 Open http://127.0.0.1:8080 and sign in with those, which makes you the manager. Invite your team under People. With `SMTP=log`, each invitation's link is printed and not mailed. Then list your kinds of data under Data, and add releases.
 
-To work on it, use `stet run --watch` and `stet test`, which need Node 22.15 or later. A change has to pass `stet prove --thorough` and `stet test --thorough --scripts`.
+To work on it, use `stet run --watch` and `stet test`, which need Node 22.15 or later. A few tests need Chromium too. A change has to pass `stet prove --thorough` and `stet test --thorough --scripts`.
 
 Start reading at share/safety.stet, which judges a move, and share/review.stet, which finds a way back. The server is in src/, where rules.stet has what every change must follow, and access.stet and approving.stet say who may do what. The page is in site/.
 

@@ -39,7 +39,10 @@ pub view DeclarationDialog(release: Release, kind: Kind, on.close) {
             <span><code>{format.name}</code> " " <small>{format.description}</small></span>
           </label>
         }
-        <small>"Is one missing? " <a href="/data/{kind.id}">"Add a format"</a></small>
+        // Leaving would lose what has been chosen. The new format comes into this form by itself.
+        <small>
+          "Is one missing? " <a href="/data/{kind.id}" target="_blank">"Add a format"</a> " in a new tab."
+        </small>
       </fieldset>
       <FormButtons submit="Save" on.close={on.close()}/>
     </form>
