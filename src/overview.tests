@@ -56,6 +56,15 @@ test "choosing a move explains it, and puts it in the address" with test_tabs {
   })
 }
 
+test "an address can spell a version in another way" with test_tabs {
+  play(() => {
+    ann = joined("ann")
+    add_drafts(ann)
+    tab = ann.open_tab("/?from=2.0.0&to=1.2")
+    expect tab.value("From") == "2.0" and tab.count(css(".alert.warning")) == 0
+  })
+}
+
 test "an open grid follows what a developer declares" with test_tabs {
   play(() => {
     (ann, tab) = (joined("ann"), joined("bo").open_tab("/"))
