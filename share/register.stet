@@ -139,6 +139,14 @@ pub spec fn is_newest_first(releases: [Release]) -> Bool {
 }
 
 pub fn Register.with_version(self, version: Str) -> Release? {
+  claim if Version.of(version) is some(wanted) {
+    if result is some(found) {
+      versions.key(found.version) == versions.key(wanted)
+    } else {
+      every release in @releases { versions.key(release.version) != versions.key(wanted) }
+    }
+  }
+
   @releases.first_where(release => release.version == version)
 }
 

@@ -41,7 +41,9 @@ pub view DeclarationDialog(release: Release, kind: Kind, on.close) {
         }
         // Leaving would lose what has been chosen. The new format comes into this form by itself.
         <small>
-          "Is one missing? " <a href="/data/{kind.id}" target="_blank">"Add a format"</a> " in a new tab."
+          "Is one missing? "
+          <a href="/data/{kind.id}" target="_blank">"Add a format"</a>
+          " in a new tab."
         </small>
       </fieldset>
       <FormButtons submit="Save" on.close={on.close()}/>
