@@ -147,7 +147,11 @@ pub fn Register.with_version(self, version: Str) -> Release? {
     }
   }
 
-  @releases.first_where(release => release.version == version)
+  // Tables call this for each cell, and the same spelling can be found with no parsing.
+  if @releases.first_where(release => release.version == version) is some(exact) { return exact }
+
+  key = versions.key(try Version.of(version))
+  @releases.first_where(release => versions.key(release.version) == key)
 }
 
 // Whether the kind was listed when any release was approved.
