@@ -3,6 +3,7 @@ import test_tabs { css }
 import server/scenarios { anonymous, becomes_true }
 import ../share/versions { Version }
 import ./account { joined }
+import ./kinds
 import ./main { play }
 import ./people { invited }
 import ./sample { add_drafts, add_release, declare, open_release, shipped_up_to_2_0 }
@@ -135,5 +136,18 @@ test "a release's page has the moves to and from each older release" with test_t
 
     tab.click("Can't read Notes, Tags, Settings, Sketches")
     expect tab.value("From") == "2.1" and tab.value("To") == "1.0"
+  })
+}
+
+test "a long name or version stays inside the move's panel and its card" with test_tabs {
+  play(() => {
+    ann = joined("ann")
+    add_drafts(ann)
+    add_release(ann, "0.9-nightly.202701081152179999")
+    _ = ann.send(Server.kinds.add("AttachmentThumbnailCacheManifestDatabase", "", none))
+    tab = ann.open_tab("/")
+    tab.resize(1280, 800)
+    expect not tab.overflows_horizontally(css(".move-panel"))
+    expect not tab.overflows_horizontally(css(".current .card:first-child"))
   })
 }
