@@ -1,12 +1,14 @@
 // The answers here were worked out by hand, from the table at the top of sample.tests.
 import test_tabs { css }
 import server/scenarios { anonymous, becomes_true }
+import ../share/register { Name }
 import ../share/versions { Version }
 import ./account { joined }
+import ./formats
 import ./kinds
 import ./main { play }
 import ./people { invited }
-import ./sample { add_drafts, add_release, declare, open_release, shipped_up_to_2_0 }
+import ./sample { add_drafts, add_release, declare, open_release, release_of, shipped_up_to_2_0 }
 
 with scenarios
 
@@ -149,5 +151,31 @@ test "a long name or version stays inside the move's panel and its card" with te
     tab.resize(1280, 800)
     expect not tab.overflows_horizontally(css(".move-panel"))
     expect not tab.overflows_horizontally(css(".current .card:first-child"))
+  })
+}
+
+test "the longest names and versions make no screen wider than its window" with test_tabs {
+  set_time_limit(5m)
+  play(() => {
+    manager = shipped_up_to_2_0()
+    name = Name.of("W".repeat(40)) else panic("it's as long as a name may be")
+    version: Version = "3.1-wwwwwwwwwwwwwwwwwwwwwwwwww"
+    kind_id = manager.send(Server.kinds.add(name, "", none))
+    manager.send(Server.formats.add(kind_id, name, ""))
+    add_release(manager, version)
+    declare(manager, version, name, name, [copy name])
+
+    release = "/releases/{release_of(manager, version).id}"
+    tab = manager.open_tab("/")
+    var too_wide = List<Text>()
+    for width in [390, 1280] {
+      tab.resize(width, 800)
+      for address in ["/", "/releases", release, "/data", "/data/{kind_id}", "/history"] {
+        tab.visit(address)
+        if tab.overflows_horizontally(css("html")) { too_wide.push("{tab.title()} at {width}") }
+      }
+    }
+
+    expect too_wide == []
   })
 }
