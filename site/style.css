@@ -3,7 +3,7 @@
 /* Green, red and amber are kept for verdicts, so the app's own color is none of those. */
 @palette { color: #4650c8; gray: cool }
 
-h1, h2, p { overflow-wrap: anywhere }
+h1, h2, p, .findings, .cautions, .move-link { overflow-wrap: anywhere }
 small { color: var(--muted-foreground) }
 
 /* Signing in */
@@ -39,7 +39,7 @@ a.card:hover { border-color: var(--primary) }
 .version { font-weight: 600; font-variant-numeric: tabular-nums; white-space: nowrap }
 .current { display: grid; grid-template-columns: repeat(auto-fit, minmax(15rem, 1fr)); gap: .5rem 1rem }
 .current .card { display: grid; grid-template-columns: minmax(0, 1fr); align-content: start; gap: .15rem; padding: .75rem 1rem }
-.current .version { font-size: 1.4rem }
+.current .version { font-size: 1.4rem; white-space: normal; overflow-wrap: anywhere }
 .current p { overflow: hidden; text-overflow: ellipsis; white-space: nowrap }
 .current .more { grid-column: 1 / -1; justify-self: end }
 @media (width < 40rem) {
