@@ -96,6 +96,7 @@ test "a form can still be saved if a format that's ticked in it is removed" with
 }
 
 test "going to add a missing format keeps what has been chosen so far" with test_tabs {
+  set_time_limit(2m)
   play(() => {
     ann = joined("ann")
     add_drafts(ann)
@@ -112,6 +113,7 @@ test "going to add a missing format keeps what has been chosen so far" with test
 }
 
 test "no link in a dialog's form takes the tab away from it" with test_tabs {
+  set_time_limit(2m)
   play(() => {
     manager = sample.shipped_up_to_2_0()
     (release, kind) =

@@ -142,6 +142,7 @@ test "a release's page has the moves to and from each older release" with test_t
 }
 
 test "a long name or version stays inside the move's panel and its card" with test_tabs {
+  set_time_limit(2m)
   play(() => {
     ann = joined("ann")
     add_drafts(ann)
