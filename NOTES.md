@@ -14,6 +14,25 @@
    so every move from or to them turns unsafe. That's right for data that was overlooked, but not
    for a new feature's. So whoever lists a kind may say which version first keeps it. Older releases
    then count as neither writing nor reading it. A prerelease of that version doesn't count as older.
+4. **Should a kind's first version need a manager's word, and be correctable?** Here any developer
+   gives it, approvers get no warning, and the next approval makes the kind permanent. With 30 typed
+   for 3.0, a release from 3.0 on that leaves the kind out counts as writing nothing, so its moves
+   look safe where the spec's blank would be unsafe. A kind that's listed by mistake with no first
+   version makes every move between approved releases unsafe for good. A manager could instead
+   confirm each new kind, or be allowed to correct or retire one.
+5. **May a deputy approve what they've edited themselves?** Here they may. So one who is refused for
+   want of a way back can get one, by changing what the draft says it writes, or by removing a kind
+   that's blank and listing it again with a late first version. The history shows those steps.
+   Requiring a second person would stop it.
+6. **Is a prerelease a way back?** Here it is. Once a manager has approved 4.0-beta with no way
+   back, a deputy can approve 4.0 with a way back to that beta and no warning, though a device that
+   came from 3.0 can't return. Counting only final releases would send 4.0 to the manager too.
+7. **Should an approver be warned about newer releases?** Here they're only warned about older ones.
+   So a late hotfix, 2.0.1, can write data that the approved 2.1 can't read, and only the grid says
+   so. Also, any suffix makes a prerelease, so 2.0-hotfix1 is older than 2.0.
+8. **Should people choose their own names?** Here they do. A name that differs only by a letter from
+   another alphabet can pass for a colleague's for as long as it's kept, though managers see the
+   email address beside it. Only managers could instead set names.
 
 ## Rules that must always hold
 
@@ -44,6 +63,7 @@
 
 - A release only names formats that are listed, and a format that a release names stays listed.
 - No two releases have the same version, and no two kinds of data have the same name.
+- Nobody takes a name that someone else has, so a name on a record leads to one person.
 - Every change to the register is in the history, under the name of whoever made it. The history is
   never rewritten.
 
@@ -73,6 +93,6 @@
   their case, the width of their spaces, or invisible characters.
 - People can change their own names. Approvals and the history keep the name that was used then,
   and show the present one beside it if that's different.
-- Nobody can take, or be invited under, a name that someone else has, even someone who is disabled.
-  People's names have to differ as those of kinds do.
+- People's names have to differ as those of kinds do. Someone who is disabled or only invited still
+  holds theirs. A manager whom the settings add is "Release manager", with a number if that's taken.
 - A manager can demote or disable anyone else, including another manager.

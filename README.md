@@ -22,7 +22,7 @@ These are proved of the code in share/, which the page and the server both use:
 - The kinds of data that are named as unreadable, or as blank, are exactly those that are, and an unsafe move always has one.
 - What a release hasn't declared is blank, unless its numbers are lower than those of the version that first keeps the kind. Only then does it count as writing nothing.
 - Versions go by the numbers in their text, with a missing one as 0. Then a prerelease is older than its release, and stages go alphabetically and then by number.
-- A release has a way back exactly when a move to some older, approved release is safe. It's the newest of those, given a register that's newest first, and the query that the page draws from returns the whole register in that order.
+- A release has a way back exactly when a move to some older, approved release is safe. It's the newest of those. That relies on the server's sending the whole register, newest first, which is proved too.
 
 These are proved of the call that approves a release. The functions that save a draft can't be given an approval.
 
@@ -32,8 +32,8 @@ These are proved of the call that approves a release. The functions that save a 
 These are proved for every mutation, and none may skip its proof:
 
 - Only a manager can approve a release with no way back, and only with a reason. Approving any other takes a deputy or a manager.
-- An approval records who gave it, when, and the newest way back among the releases that were saved then.
-- An approved release is never changed or deleted, and no edit to a kind of data changes what it says. The kinds that were listed at its approval are never renamed or removed, and no kind's first version ever changes.
+- An approval records the account that gave it and its name at the time, when that was, and the newest way back among the releases that were saved then.
+- An approved release is never changed or deleted, and no edit to a kind of data changes what it says. Listing a new kind can still take away its way back. The kinds that were listed at its approval are never renamed or removed, and no kind's first version ever changes.
 - A kind or a release is saved under its own id, and that never changes.
 - A release only names formats that are listed, and those stay listed.
 - A viewer changes nothing in the register, and only a manager can set someone else's name.
@@ -42,6 +42,7 @@ These are proved for every mutation, and none may skip its proof:
 ### Where the proofs stop
 
 - They end at what a function returns. That the page draws those answers, and sends the review that it showed, is only tested.
+- They take the declarations, the list of kinds and each kind's first version as true. Any developer or deputy can write those, and so give a draft a way back. NOTES.md asks the owner about that.
 - They take the caller's id and role from sign-in, and trust Stet's store and libraries. They say nothing about a call that panics or a disk that fails.
 - The store's rules can't see a review, so new code in src/state.stet or its parts could save an approval without one. All the other rules would still apply to it.
 - They cover this build's changes, and not rows that another build saved. Of these rules, a start checks only the ones on ids and on listed formats.
@@ -56,7 +57,7 @@ No version or kind is listed twice, nobody takes someone else's name, and a chan
 - That a permitted change, other than an approval, is saved as it was asked for, and what the history says about any change.
 - That an edit or the deletion of a draft, a kind or a format is refused from a screen that's out of date.
 - Signing in, that strangers and people who have been disabled see nothing, and that only managers see email addresses.
-- All that the page shows, including an approver's warnings.
+- All that the page shows, including an approver's warnings, and the present name of an author who has changed theirs.
 - What happens in races, lost replies, crashes and a register of 300 releases. A race is tried in a sample of its orders.
 
 src/agreement.tests also compares the server with a plain version of the rules, on generated steps by each role, from screens that are behind, and three at a time.
