@@ -1,9 +1,10 @@
 // Names that nobody could tell apart on a screen.
 import calls { Edit }
 import sim { Sim }
+import tasks
 import server/scenarios
 import ../share/register { Name }
-import ./account { joined }
+import ./account { UserName, joined }
 import ./formats
 import ./kinds
 import ./main { play }
@@ -76,5 +77,21 @@ test "no way of listing or renaming takes a name that looks like another" (_seed
     ] {
       expect reply.contains("Enter a name.")
     }
+  })
+}
+
+test "of three people who take the same name at once, one gets it" (_seed: sim.Seed) {
+  set_time_limit(5m)
+  play(() => {
+    names: List<UserName> = ["ann", "bo", "cy"]
+    team = names.map(name => joined(name))
+    simulate(only: [], () => {
+      replies = tasks.map_index(
+        team.size,
+        i => team[i].post_call(Server.account.rename(Edit.of(names[i], "Mara"))),
+      )
+      expect replies.count(reply => reply.status() == 200) == 1
+      expect replies.count(reply => reply.contains("Mara is already listed.")) == 2
+    })
   })
 }
