@@ -30,9 +30,9 @@
 7. **Should an approver be warned about newer releases?** Here they're only warned about older ones.
    So a late hotfix, 2.0.1, can write data that the approved 2.1 can't read, and only the grid says
    so. Also, any suffix makes a prerelease, so 2.0-hotfix1 is older than 2.0.
-8. **Should people choose their own names?** Here they do. A name that differs only by a letter from
-   another alphabet can pass for a colleague's for as long as it's kept, though managers see the
-   email address beside it. Only managers could instead set names.
+8. **Should people choose their own names?** Here they do. A near miss, such as one with a letter
+   from another alphabet, can pass for a colleague's name for as long as it's kept, though People
+   shows managers whose it is. The alternative is that only managers set names.
 
 ## Rules that must always hold
 
@@ -44,6 +44,7 @@
 - A **deputy** also approves releases that have a way back.
 - A **manager** also approves releases with no way back, invites people, and gives out roles. Only
   managers see email addresses.
+- Nobody takes a name that someone else has.
 
 ### Moves
 
@@ -63,7 +64,6 @@
 
 - A release only names formats that are listed, and a format that a release names stays listed.
 - No two releases have the same version, and no two kinds of data have the same name.
-- Nobody takes a name that someone else has, so a name on a record leads to one person.
 - Every change to the register is in the history, under the name of whoever made it. The history is
   never rewritten.
 
