@@ -1,0 +1,58 @@
+// A kind of data is new until a release is approved while it's listed.
+import test_tabs { css }
+import server/scenarios
+import ./account { joined }
+import ./kinds
+import ./main { play }
+import ./people { invited }
+import ./releases
+import ./sample { approving, open_release, release_of, shipped_up_to_2_0 }
+
+with scenarios
+
+test "a new kind needs a manager, who is shown its first version" with test_tabs {
+  play(() => {
+    (manager, ann, (dee, _)) = (shipped_up_to_2_0(), joined("ann"), invited("dee", :deputy))
+    _ = ann.send(Server.kinds.add("Reminders", "", "30"))
+    expect dee.send(approving(dee, "2.1")) fails e
+      and e.message == "Reminders is new, so it needs a manager."
+
+    deputy_tab = open_release(dee, "2.1")
+    expect deputy_tab.is_visible("There's a way back, to 2.0")
+    expect deputy_tab.is_visible("Reminders is new, so it needs a manager.")
+      and not deputy_tab.is_visible("Review and approve")
+
+    warnings: List<Text> = [
+      "Reminders is new, and is first kept by 30. Approval makes that permanent.",
+      "2.1 is silent on Reminders, so it counts as not keeping it.",
+    ]
+    tab = open_release(manager, "2.1")
+    expect tab.texts(css(".cautions li")) == warnings
+    tab.click("Review and approve")
+    expect tab.texts(css("dialog .cautions li")) == warnings
+    tab.click("Approve and freeze")
+    expect tab.is_visible("Release manager approved it with a way back to 2.0.")
+
+    _ = ann.send(Server.releases.add("2.2", "", release_of(ann, "2.1").id))
+    next = open_release(dee, "2.2")
+    expect next.texts(css(".cautions li")) == []
+    next.click("Review and approve")
+    next.click("Approve and freeze")
+    expect next.is_visible("dee approved it with a way back to 2.1.")
+  })
+}
+
+test "a manager is warned that approved releases would stay blank for a new kind" with test_tabs {
+  play(() => {
+    tab = open_release(shipped_up_to_2_0(), "2.1")
+    _ = joined("ann").send(Server.kinds.add("Test", "", none))
+    tab.reload()
+    tab.click("Review and approve")
+    expect tab.texts(css("dialog .cautions li")) == [
+      "Test is new, and has no first version. Approval makes that permanent.",
+      "Approved releases would stay blank for Test.",
+      "Upgrading from 2.0 is unsafe: Blank for Test.",
+      "Approval would freeze a blank for Test.",
+    ]
+  })
+}
