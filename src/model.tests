@@ -18,7 +18,12 @@ pub data Says { writes: Written, reads_text: Bool = false, reads_json: Bool = fa
 pub data Signed { way_back: Number? }
 pub data Entry { id: Int, number: Number, says: Map<Data, Says> = Map(), signed: Signed? = none }
 
-pub data Model { kinds: List<Data> = [], entries: List<Entry> = [], next_id: Int = 0 }
+pub data Model {
+  kinds: List<Data> = [],
+  permanent: List<Data> = [],
+  entries: List<Entry> = [],
+  next_id: Int = 0,
+}
 
 pub type Action =
   | list(Data)
@@ -104,6 +109,8 @@ pub fn Model.apply(edit self, role: Role, action: Action, seen: Model) -> Bool {
       way_back = @way_back(@entries[at])
       is_allowed = if way_back is none {
         role is :manager and has_reason
+      } else if @kinds != @permanent {
+        role is :manager
       } else {
         role is :deputy | :manager
       }
@@ -113,6 +120,7 @@ pub fn Model.apply(edit self, role: Role, action: Action, seen: Model) -> Bool {
       }
 
       @entries[at].signed = Signed { way_back }
+      @permanent = @kinds
     }
   }
 

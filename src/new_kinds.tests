@@ -1,12 +1,14 @@
 // A kind of data is new until a release is approved while it's listed.
 import test_tabs { css }
 import server/scenarios
+import ../share/versions { Version }
 import ./account { joined }
+import ./formats
 import ./kinds
 import ./main { play }
 import ./people { invited }
 import ./releases
-import ./sample { approving, open_release, release_of, shipped_up_to_2_0 }
+import ./sample { approving, declare, open_release, release_of, shipped_up_to_2_0 }
 
 with scenarios
 
@@ -54,5 +56,46 @@ test "a manager is warned that approved releases would stay blank for a new kind
       "Upgrading from 2.0 is unsafe: Blank for Test.",
       "Approval would freeze a blank for Test.",
     ]
+  })
+}
+
+// The approved releases go up to 2.0, and the draft is 2.1.
+table Start   | since: Version? | leaves_blanks: Bool | is_after_draft: Bool {
+  unstated    | none            | true                | false
+  in_the_past | "1.1"           | true                | false
+  at_approved | "2.0"           | true                | false
+  in_between  | "2.0.1"         | false               | false
+  at_draft    | "2.1"           | false               | false
+  after_draft | "2.2"           | false               | true
+}
+
+test "each new kind is named, with just the warnings that its first version calls for"
+    with test_tabs {
+  set_time_limit(5m)
+  play(() => {
+    (manager, start, is_declared) =
+      (shipped_up_to_2_0(), Start.all[each(0..Start.all.size)], each(false, true))
+    _ = manager.send(Server.kinds.add("Alarms", "", "9.0"))
+    id = manager.send(Server.kinds.add("Trash", "", start.since))
+    if is_declared {
+      manager.send(Server.formats.add(id, "bin", ""))
+      declare(manager, "2.1", "Trash", "bin", ["bin"])
+    }
+
+    shown = open_release(manager, "2.1").texts(css(".cautions li"))
+    first = if start.since is some(since) {
+      "is first kept by {since}"
+    } else {
+      "has no first version"
+    }
+
+    expect shown.filter(line => line.contains("is new")) == [
+      "Alarms is new, and is first kept by 9.0. Approval makes that permanent.",
+      "Trash is new, and {first}. Approval makes that permanent.",
+    ]
+
+    expect shown.has("2.1 is silent on Trash, so it counts as not keeping it.")
+      == (start.is_after_draft and not is_declared)
+    expect shown.has("Approved releases would stay blank for Trash.") == start.leaves_blanks
   })
 }

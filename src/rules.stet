@@ -68,6 +68,12 @@ pub State is saved_state.Stored {
     )
     proved require kept_true
 
+    kept_new_kinds = tx.keeps_rule(
+      "only a manager's approval makes a kind permanent",
+      tx.role >= Role.manager.rank() or freezes_no_new_kind(before, after),
+    )
+    proved require kept_new_kinds
+
     kept_recorded = tx.keeps_rule(
       "every change is in the history, under its author's name",
       changes_are_recorded(before, after) and events_are_signed(before, after, tx),
@@ -215,6 +221,18 @@ fn is_true_record(approval: Approval, before: State, draft: Release, tx: Tx) -> 
     and approval.at == tx.now
     and approval.way_back == review.way_back(before.register(), draft)
     and approval.kind_ids == before.kinds.all().keys()
+}
+
+fn freezes_no_new_kind(before: State, after: State) -> Bool {
+  after.releases.all_new_values(
+    before.releases,
+    release => release.approval,
+    approval => {
+      given = approval else return true
+      register = before.register()
+      given.kind_ids.all(id => register.is_kind_frozen(id))
+    },
+  )
 }
 
 // ## The history

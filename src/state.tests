@@ -48,8 +48,12 @@ fn using(version: Version, format: Name) -> Release {
 
 // Returns the rule that Ann would break by making this edit in this role, if there is one. Unless
 // `is_recorded` is false, each row that she changes gets its line in the history.
-fn broken_by(role: Role, is_recorded: Bool = true, make_edit: fn(edit State)) -> Text? {
-  before = sample_state()
+fn broken_by(
+  role: Role,
+  before: State = sample_state(),
+  is_recorded: Bool = true,
+  make_edit: fn(edit State),
+) -> Text? {
   var after = copy before, tx = saved_state.fake_tx("ann", Moment.epoch(), role.rank())
   make_edit(edit after)
   for id in ["notes", "settings", "1.0", "1.1", "2.0", "next"] {
@@ -167,6 +171,15 @@ test "an approval is a true record of the draft" {
 
   never_a_draft = Release { ..using("9.0", "v1"), id: "next", approval: by_ann("1.0") }
   expect broken_by(:manager, db => db.releases.put("next", never_a_draft)) == rule
+}
+
+test "only a manager's approval makes a kind permanent" {
+  var listed = sample_state()
+  listed.kinds.insert("settings", Kind { id: "settings", name: "Settings", since: "30" })
+  approval = Approval { ..by_ann("1.0"), kind_ids: ["notes", "settings"] }
+  expect broken_by(:manager, before: listed, db => force_approval(edit db, "1.1", approval)) is none
+  expect broken_by(:deputy, before: listed, db => force_approval(edit db, "1.1", approval))
+    == "only a manager's approval makes a kind permanent"
 }
 
 test "every change is in the history, under its author's name" {
