@@ -14,12 +14,6 @@
    so every move from or to them turns unsafe. That's right for data that was overlooked, but not
    for a new feature's. So whoever lists a kind may say which version first keeps it. Older releases
    then count as neither writing nor reading it. A prerelease of that version doesn't count as older.
-4. **Should a kind's first version need a manager's word, and be correctable?** Here any developer
-   gives it, approvers get no warning, and the next approval makes the kind permanent. With 30 typed
-   for 3.0, a release from 3.0 on that leaves the kind out counts as writing nothing, so its moves
-   look safe where the spec's blank would be unsafe. A kind that's listed by mistake with no first
-   version makes every move between approved releases unsafe for good. A manager could instead
-   confirm each new kind, or be allowed to correct or retire one.
 5. **May a deputy approve what they've edited themselves?** Here they may. So one who is refused for
    want of a way back can get one, by changing what the draft says it writes, or by removing a kind
    that's blank and listing it again with a late first version. The history shows those steps.
@@ -54,6 +48,8 @@
 ### Approvals
 
 - Only a manager can approve a release with no way back, and they have to say why.
+- Only a manager's approval makes a kind of data permanent. A kind is **new** until a release is
+  approved while it's listed, and while any is new, only a manager can approve.
 - An approval says truly who gave it, when, and what the newest way back was.
 - Nobody approves a release whose declarations or way back have changed since they saw it.
 - An approved release is never changed or deleted, and no edit to a kind changes what it says.
@@ -87,6 +83,9 @@
 - An approver is warned of blanks, of a release that can't read what it writes, of an unsafe upgrade
   from the approved release before it, and of a way back that skips that one. None of those stops
   an approval.
+- A draft's page and its approval dialog name each new kind and its first version, and say that
+  approval makes it permanent. They warn if the draft's silence counts as not keeping it, and if
+  approved releases would stay blank for it. A new kind alone doesn't call for a reason.
 - A kind can't be removed while any release has a declaration for it. To clear a draft's, save it as
   blank, or as writing nothing if the draft is older than the kind.
 - A format can't be renamed. Names of kinds, and of one kind's formats, have to differ by more than

@@ -162,3 +162,10 @@ pub fn Register.is_kind_frozen(self, kind_id: Str) -> Bool {
 
   @releases.any(release => release.approval is some(approval) and approval.kind_ids.has(kind_id))
 }
+
+// The kinds that no approval has frozen yet, and that the next one would.
+pub fn Register.new_kinds(self) -> List<Kind> {
+  claim result.is_empty() == (every kind in @kinds { @is_kind_frozen(kind.id) })
+
+  @kinds.filter(kind => not @is_kind_frozen(kind.id))
+}

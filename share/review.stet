@@ -58,6 +58,16 @@ spec fn can_roll_back(kinds: [Kind], start: Release, destination: Release) -> Bo
     and safety.is_safe_move(kinds, start, destination)
 }
 
+// Why a deputy can't approve anything while these kinds are new.
+pub fn needs_a_manager(new_kinds: [Kind]) -> Text {
+  names = new_kinds.map(kind => Text(kind.name)).join(", ")
+  if new_kinds.size == 1 {
+    "{names} is new, so it needs a manager."
+  } else {
+    "{names} are new, so they need a manager."
+  }
+}
+
 // What an approver was shown. The approval is refused if any of it has changed since. Approved
 // releases never change, so counting them is enough to tell whether they're the same ones.
 pub data Review {

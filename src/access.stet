@@ -7,6 +7,7 @@ pub data Permissions {
   edit_register: Bool,
   approve_with_way_back: Bool,
   approve_with_no_way_back: Bool,
+  approve_with_new_kinds: Bool,
   manage_people: Bool,
 }
 
@@ -15,6 +16,7 @@ pub fn permissions(rank: Int) -> Permissions {
     edit_register: rank >= Role.developer.rank(),
     approve_with_way_back: rank >= Role.deputy.rank(),
     approve_with_no_way_back: rank >= Role.manager.rank(),
+    approve_with_new_kinds: rank >= Role.manager.rank(),
     manage_people: rank >= Role.manager.rank(),
   }
 }

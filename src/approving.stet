@@ -19,7 +19,8 @@ pub fn State.approve(edit self, edit tx: Tx, id: Str, seen: Seen<Review>, note: 
     == (old @releases.row(id) is some(release)
       and release.approval is none
       and seen.value == Review.of((old self).register(), release)
-      and may_approve(old tx.role, seen.value, note))
+      and may_approve(old tx.role, seen.value, note)
+      and (old tx.role >= Role.manager.rank() or (old self).register().new_kinds().is_empty()))
 
   if not permissions(tx.role).approve_with_way_back {
     fail calls.forbidden("Only a manager or a deputy can approve a release.")
@@ -27,12 +28,18 @@ pub fn State.approve(edit self, edit tx: Tx, id: Str, seen: Seen<Review>, note: 
 
   approver = editor(tx)
   draft = @draft(approver, id)
-  current = Review.of(@register(), draft)
+  register = @register()
+  current = Review.of(register, draft)
   seen.check_unchanged(
     current,
     message: "The register has changed since you reviewed this release. Look again before you approve it.",
   )
   check_approval(tx.role, current, note)
+
+  new_kinds = register.new_kinds()
+  if not new_kinds.is_empty() and not permissions(tx.role).approve_with_new_kinds {
+    fail calls.forbidden(review.needs_a_manager(new_kinds))
+  }
 
   approval = Approval {
     approver_id: tx.user_id,

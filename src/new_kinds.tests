@@ -1,6 +1,6 @@
 // A kind of data is new until a release is approved while it's listed.
 import test_tabs { css }
-import server/scenarios
+import server/scenarios { wait }
 import ../share/versions { Version }
 import ./account { joined }
 import ./formats
@@ -56,6 +56,19 @@ test "a manager is warned that approved releases would stay blank for a new kind
       "Upgrading from 2.0 is unsafe: Blank for Test.",
       "Approval would freeze a blank for Test.",
     ]
+  })
+}
+
+test "a deputy's open dialog offers no approval while kinds are new" with test_tabs {
+  play(() => {
+    (manager, (dee, _)) = (shipped_up_to_2_0(), invited("dee", :deputy))
+    tab = open_release(dee, "2.1")
+    tab.click("Review and approve")
+    _ = manager.send(Server.kinds.add("Alarms", "", "4.0"))
+    _ = manager.send(Server.kinds.add("Trash", "", "4.0"))
+    wait(15s)
+    expect tab.has_text(css("dialog"), "Alarms, Trash are new, so they need a manager.")
+    expect tab.texts(css("dialog button")) == ["Close"]
   })
 }
 

@@ -230,7 +230,9 @@ fn freezes_no_new_kind(before: State, after: State) -> Bool {
     approval => {
       given = approval else return true
       register = before.register()
-      given.kind_ids.all(id => register.is_kind_frozen(id))
+      after.kinds.all()
+        .values()
+        .all(kind => register.is_kind_frozen(kind.id) or not given.kind_ids.has(kind.id))
     },
   )
 }

@@ -21,11 +21,7 @@ pub view ApprovalPanel(
 ) {
   live shown = Review.of(register, release)
   live decision = calls.deciding_on(@shown)
-  live may_approve = if @shown.way_back is none {
-    may.approve_with_no_way_back
-  } else {
-    may.approve_with_way_back
-  }
+  live refusals = refusals_for(register, @shown.way_back, may)
 
   var is_approving = false
 
@@ -39,12 +35,12 @@ pub view ApprovalPanel(
     <div class="standing-head">
       <Standing register={register} release={release} way_back={@shown.way_back}/>
       if not release.is_approved() {
-        if @may_approve {
+        if @refusals.is_empty() {
           <button class="primary" on.click={@is_approving = true}>"Review and approve"</button>
-        } else if @shown.way_back is none {
-          <small>"Only a manager can approve it."</small>
         } else {
-          <small>"A manager or a deputy can approve it."</small>
+          <div class="refusals">
+            for refusal in @refusals { <small>{refusal}</small> }
+          </div>
         }
       }
     </div>
@@ -59,10 +55,30 @@ pub view ApprovalPanel(
       register={register}
       release={release}
       way_back={@shown.way_back}
+      refusals={@refusals}
       on.approve={await approve(value)}
       on.close={@is_approving = false}
     />
   }
+}
+
+// Each reason why the server would refuse this person's approval.
+fn refusals_for(register: Register, way_back: Version?, may: Permissions) -> List<Text> {
+  var found = List<Text>()
+  if way_back is none and not may.approve_with_no_way_back {
+    found.push("Only a manager can approve it.")
+  }
+
+  new_kinds = register.new_kinds()
+  if not new_kinds.is_empty() and not may.approve_with_new_kinds {
+    found.push(review.needs_a_manager(new_kinds))
+  }
+
+  if found.is_empty() and not may.approve_with_way_back {
+    found.push("A manager or a deputy can approve it.")
+  }
+
+  found
 }
 
 view Standing(register: Register, release: Release, way_back: Version?) {
@@ -108,6 +124,7 @@ view ApprovalDialog(
   register: Register,
   release: Release,
   way_back: Version?,
+  refusals: List<Text>,
   on.approve: Remark,
   on.close,
 ) {
@@ -128,7 +145,13 @@ view ApprovalDialog(
         <textarea name="note" autofocus></textarea>
       </label>
       <p class="muted">"Approval freezes what it writes and reads, and can't be undone."</p>
-      <FormButtons submit="Approve and freeze" on.close={on.close()}/>
+      if refusals.is_empty() {
+        <FormButtons submit="Approve and freeze" on.close={on.close()}/>
+      } else {
+        // The register has changed since the dialog was opened.
+        <p class="alert warning" role="alert">{refusals.join(" ")}</p>
+        <footer><button type="button" on.click={on.close()}>"Close"</button></footer>
+      }
     </form>
   </FormDialog>
 }

@@ -14,7 +14,32 @@ pub fn previous_approved(register: Register, release: Release) -> Release? {
 }
 
 pub fn cautions_for(register: Register, release: Release) -> List<Text> {
-  about_previous(register, release) + about_declarations(register, release)
+  about_new_kinds(register, release)
+    + about_previous(register, release)
+    + about_declarations(register, release)
+}
+
+fn about_new_kinds(register: Register, release: Release) -> List<Text> {
+  var found = List<Text>()
+  for kind in register.new_kinds() {
+    first = if kind.since is some(since) {
+      "is first kept by {since}"
+    } else {
+      "has no first version"
+    }
+
+    found.push("{kind.name} is new, and {first}. Approval makes that permanent.")
+
+    if not release.declarations.has(kind.id) and release.predates(kind) {
+      found.push("{release.version} is silent on {kind.name}, so it counts as not keeping it.")
+    }
+
+    if register.releases.any(it => it.is_approved() and it.declaration(kind).writes is :blank) {
+      found.push("Approved releases would stay blank for {kind.name}.")
+    }
+  }
+
+  found
 }
 
 fn about_previous(register: Register, release: Release) -> List<Text> {
