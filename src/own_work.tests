@@ -1,0 +1,105 @@
+// A deputy can't make their own way back, by changing a draft or by removing a kind of data.
+import calls { Edit, ExportCall, Seen }
+import test_tabs
+import server/scenarios { TestClient }
+import ../share/register { Remark }
+import ./account { joined }
+import ./formats
+import ./kinds
+import ./main { play }
+import ./people { invited }
+import ./releases
+import ./sample {
+  approve, approving, declare, kind_of, open_release, register_of, release_of, shipped_up_to_2_0,
+}
+
+with scenarios
+
+fn is_refused_own_draft(deputy: TestClient, version: Str) -> Bool {
+  reply = deputy.post_call(approving(deputy, version))
+  reply.status() == 403
+    and reply.contains("You added or changed {version}, so someone else has to approve it.")
+}
+
+fn summarize(member: TestClient, version: Str, summary: Remark) {
+  release = release_of(member, version)
+  seen = releases.Details { version: release.version, summary: release.summary }
+  _ = member.send(Server.releases.update(release.id, Edit.of(seen, releases.Details {
+    ..seen,
+    summary,
+  })))
+}
+
+fn removing(member: TestClient, name: Str) -> ExportCall<()> {
+  kind = kind_of(member, name)
+  details = kinds.Details { name: kind.name, description: kind.description }
+  Server.kinds.remove(kind.id, Seen.of(kinds.Contents { details, formats: kind.formats }))
+}
+
+test "a deputy can't give a draft a way back and then approve it, though a manager can" {
+  play(() => {
+    (manager, (dee, _)) = (shipped_up_to_2_0(), invited("dee", :deputy))
+    declare(manager, "3.0", "Settings", "json", ["json"])
+    declare(dee, "3.0", "Notes", "markdown", ["markdown", "blocks"])
+    expect is_refused_own_draft(dee, "3.0")
+    manager.send(approving(manager, "3.0", note: ""))
+  })
+}
+
+test "a change counts even if it was undone, or made under another name or role" with test_tabs {
+  play(() => {
+    manager = shipped_up_to_2_0()
+    ((dee, _), (eve, _), (bo, bo_id)) =
+      (invited("dee", :deputy), invited("eve", :deputy), invited("bo"))
+    summary = release_of(dee, "2.1").summary
+    summarize(dee, "2.1", "Something else")
+    summarize(dee, "2.1", summary)
+    _ = dee.send(Server.account.rename(Edit.of("dee", "Deirdre")))
+    expect is_refused_own_draft(dee, "2.1")
+    tab = open_release(dee, "2.1")
+    expect tab.is_visible("You added or changed 2.1, so someone else has to approve it.")
+      and not tab.is_visible("Review and approve")
+    approve(eve, "2.1")
+
+    _ = bo.send(Server.releases.add("2.2", "", release_of(bo, "2.1").id))
+    manager.send(Server.people.set_role(bo_id, :deputy))
+    expect is_refused_own_draft(bo, "2.2")
+    approve(dee, "2.2")
+  })
+}
+
+test "only a manager or whoever listed a kind can remove it" with test_tabs {
+  play(() => {
+    (manager, ann, (dee, _)) = (shipped_up_to_2_0(), joined("ann"), invited("dee", :deputy))
+    id = ann.send(Server.kinds.add("Test", "", none))
+    for other in [joined("bo"), copy dee] {
+      refusal = "Only a manager or whoever listed Test can remove it."
+      expect other.send(removing(other, "Test")) fails e and e.message == refusal
+      tab = other.open_tab("/data/{id}")
+      expect tab.is_visible(refusal) and not tab.is_visible("Remove this kind")
+    }
+
+    tab = (if each(true, false) { ann } else { manager }).open_tab("/data/{id}")
+    tab.click("Remove this kind")
+    tab.click("Remove")
+    expect register_of(dee).kinds.size == 4
+    approve(dee, "2.1")
+    expect release_of(dee, "2.1").approval?.way_back == "2.0"
+  })
+}
+
+test "a kind that has to stay listed has no button to remove it, and says why" with test_tabs {
+  play(() => {
+    manager = shipped_up_to_2_0()
+    id = manager.send(Server.kinds.add("Trash", "", none))
+    manager.send(Server.formats.add(id, "bin", ""))
+    declare(manager, "3.0", "Trash", "bin", ["bin"])
+    (name, refusal) = each(
+      ("Trash", "Release 3.0 has a declaration for this data, so it has to stay listed."),
+      ("Notes", "Notes is part of an approved release, so it can't be renamed or removed."),
+    )
+    expect manager.send(removing(manager, name)) fails e and e.message == refusal
+    tab = manager.open_tab("/data/{kind_of(manager, name).id}")
+    expect tab.is_visible(refusal) and not tab.is_visible("Remove this kind")
+  })
+}
