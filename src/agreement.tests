@@ -69,6 +69,10 @@ const rivals = [
     role: :developer,
     action: :declare(:v2, :notes, Says { writes: :json, reads_json: true }),
   },
+  Step {
+    role: :deputy,
+    action: :declare(:v2, :notes, Says { writes: :text, reads_text: true, reads_json: true }),
+  },
   Step { role: :developer, action: :list(:tags) },
   Step { role: :developer, action: :renumber(:v2, :v2_beta) },
   Step { role: :developer, action: :delete(:v2) },
@@ -86,13 +90,14 @@ fn any_step() -> Step {
     reads_json: Sim.below(2) > 0,
   }
 
-  action: Action = match Sim.below(16) {
-    0 => :list(kind)
+  action: Action = match Sim.below(20) {
+    0 | 13 => :list(kind)
     1 => :add(number, none)
     2..=4 => :add(number, other)
     5..=10 => :declare(number, kind, says)
     11 => :renumber(number, other)
     12 => :delete(number)
+    14 | 15 => :remove(kind)
     else => :approve(number, Sim.below(2) > 0)
   }
 
@@ -149,13 +154,20 @@ fn send(member: TestClient, action: Action, shown: Register) -> Reply {
 
       reply
     }
+    :remove(data) => {
+      kind = kind_in(shown, data)
+      details = kinds.Details { name: kind.name, description: "" }
+      member.post_call(Server.kinds.remove(kind.id, Seen.of(kinds.Contents {
+        details,
+        formats: kind.formats,
+      })))
+    }
     :add(number, copy_of) => member.post_call(
       Server.releases.add(version_of(number), "", copy_of.map(it => copy release_in(shown, it).id))
     )
     :declare(number, data, says) => {
       release = release_in(shown, number)
-      kind = shown.kinds.first_where(it => it.name == data.name)
-        else Kind { id: "missing", name: "?" }
+      kind = kind_in(shown, data)
       member.post_call(
         Server.declarations.set(
           release.id,
@@ -191,6 +203,10 @@ fn send(member: TestClient, action: Action, shown: Register) -> Reply {
 
 fn release_in(shown: Register, number: Number) -> Release {
   shown.with_version(number.text) else Release { id: "missing", version: version_of(number) }
+}
+
+fn kind_in(shown: Register, data: Data) -> Kind {
+  shown.kinds.first_where(it => it.name == data.name) else Kind { id: "missing", name: "?" }
 }
 
 fn version_of(number: Number) -> Version { Version.of(number.text) else panic("it's a version") }

@@ -21,12 +21,15 @@ pub data Entry { id: Int, number: Number, says: Map<Data, Says> = Map(), signed:
 pub data Model {
   kinds: List<Data> = [],
   permanent: List<Data> = [],
+  listed_by: Map<Data, Role> = Map(),  // There's one person in each role.
   entries: List<Entry> = [],
+  changed_by_deputy: Set<Int> = Set(),
   next_id: Int = 0,
 }
 
 pub type Action =
   | list(Data)
+  | remove(Data)
   | add(Number, copy_of: Number?)
   | declare(Number, Data, Says)
   | renumber(Number, to: Number)
@@ -71,10 +74,18 @@ pub fn Model.way_back(self, start: Entry) -> Number? {
 pub fn Model.apply(edit self, role: Role, action: Action, seen: Model) -> Bool {
   if role is :viewer { return false }
 
+  earlier = copy @entries
   match action {
     :list(kind) => {
       if @kinds.has(kind) { return false }
       @kinds.push(kind)
+      @listed_by[kind] = role
+    }
+    :remove(kind) => {
+      if not seen.kinds.has(kind) or not @kinds.has(kind) or @permanent.has(kind) { return false }
+      if @entries.any(it => it.says.has(kind)) { return false }
+      if role is not :manager and @listed_by.get(kind) != role { return false }
+      @kinds.retain(it => it != kind)
     }
     :add(number, copy_of) => {
       if @entry(number) is not none { return false }
@@ -89,7 +100,7 @@ pub fn Model.apply(edit self, role: Role, action: Action, seen: Model) -> Bool {
     }
     :declare(number, kind, says) => {
       (at, shown) = @draft(number, seen) else return false
-      if not seen.kinds.has(kind) { return false }
+      if not seen.kinds.has(kind) or not @kinds.has(kind) { return false }
       if @entries[at].about(kind) != shown.about(kind) { return false }
       _ = @entries[at].says.swap_remove(kind)
       if says != @entries[at].about(kind) { @entries[at].says[kind] = says }
@@ -109,7 +120,7 @@ pub fn Model.apply(edit self, role: Role, action: Action, seen: Model) -> Bool {
       way_back = @way_back(@entries[at])
       is_allowed = if way_back is none {
         role is :manager and has_reason
-      } else if @kinds != @permanent {
+      } else if @kinds != @permanent or @changed_by_deputy.has(shown.id) {
         role is :manager
       } else {
         role is :deputy | :manager
@@ -122,6 +133,10 @@ pub fn Model.apply(edit self, role: Role, action: Action, seen: Model) -> Bool {
       @entries[at].signed = Signed { way_back }
       @permanent = @kinds
     }
+  }
+
+  for entry in @entries {
+    if role is :deputy and not earlier.has(entry) { @changed_by_deputy.add(entry.id) }
   }
 
   true
@@ -139,10 +154,10 @@ fn Model.draft(self, number: Number, seen: Model) -> (Int, Entry)? {
   (at, try seen.entry(number))
 }
 
-fn Model.review(self, entry: Entry) -> (Number, List<Says>, Number?, Int) {
+fn Model.review(self, entry: Entry) -> (Number, List<(Data, Says)>, Number?, Int) {
   (
     entry.number,
-    @kinds.map(kind => entry.about(kind)),
+    @kinds.map(kind => (kind, entry.about(kind))),
     @way_back(entry),
     @entries.count(it => it.signed is not none),
   )

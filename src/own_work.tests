@@ -1,7 +1,7 @@
 // A deputy can't make their own way back, by changing a draft or by removing a kind of data.
 import calls { Edit, ExportCall, Seen }
 import test_tabs
-import server/scenarios { TestClient }
+import server/scenarios { TestClient, kill, start }
 import ../share/register { Remark }
 import ./account { joined }
 import ./formats
@@ -9,6 +9,7 @@ import ./kinds
 import ./main { play }
 import ./people { invited }
 import ./releases
+import ./roles { Role }
 import ./sample {
   approve, approving, declare, kind_of, open_release, register_of, release_of, shipped_up_to_2_0,
 }
@@ -65,6 +66,46 @@ test "a change counts even if it was undone, or made under another name or role"
     manager.send(Server.people.set_role(bo_id, :deputy))
     expect is_refused_own_draft(bo, "2.2")
     approve(dee, "2.2")
+  })
+}
+
+type Work = add | renumber | summarize | declare | save_unchanged | change_the_original
+
+test "each way of changing a draft counts, in any role, however long ago" {
+  set_time_limit(5m)
+  play(() => {
+    (manager, work) = (shipped_up_to_2_0(), Work.all[each(0..Work.all.size)])
+    (dee, dee_id) = invited("dee", each(Role.developer, :deputy, :manager))
+    if work is :change_the_original { summarize(dee, "2.1", "Copied later") }
+    adder = if work is :add { copy dee } else { copy manager }
+    id = adder.send(Server.releases.add("2.2", "", release_of(adder, "2.1").id))
+    match work {
+      :renumber => {
+        seen = releases.Details { version: "2.2", summary: "" }
+        _ = dee.send(Server.releases.update(id, Edit.of(seen, releases.Details {
+          ..seen,
+          version: "2.2.0",
+        })))
+      }
+      :summarize => summarize(dee, "2.2", "Mine")
+      :declare => declare(dee, "2.2", "Tags", "flat", ["flat", "nested"])
+      :save_unchanged => declare(dee, "2.2", "Tags", "nested", ["nested", "flat"])
+      :add | :change_the_original => {}
+    }
+
+    // That's more than the release's page shows of its history.
+    for i in 0..12 {
+      summarize(manager, "2.2", if i % 2 == 0 { "Even" } else { "Odd" })
+    }
+
+    manager.send(Server.people.set_role(dee_id, :deputy))
+    kill()
+    start([])
+    if work is :save_unchanged | :change_the_original {
+      approve(dee, "2.2")
+    } else {
+      expect is_refused_own_draft(dee, release_of(dee, "2.2").version)
+    }
   })
 }
 

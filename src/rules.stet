@@ -50,6 +50,12 @@ pub State is saved_state.Stored {
     )
     proved require kept_kinds
 
+    kept_listed = tx.keeps_rule(
+      "only a manager or whoever listed a kind removes it",
+      tx.role >= Role.manager.rank() or removes_only_own_kinds(before, after, tx.user_id),
+    )
+    proved require kept_listed
+
     kept_meaning = tx.keeps_rule(
       "an edit to a kind never changes what an approved release says",
       frozen_declarations_stay(before, after),
@@ -73,6 +79,12 @@ pub State is saved_state.Stored {
       tx.role >= Role.manager.rank() or freezes_no_new_kind(before, after),
     )
     proved require kept_new_kinds
+
+    kept_apart = tx.keeps_rule(
+      "no deputy approves a release that they added or changed",
+      tx.role >= Role.manager.rank() or approves_no_own_work(before, after, tx.user_id),
+    )
+    proved require kept_apart
 
     kept_recorded = tx.keeps_rule(
       "every change is in the history, under its author's name",
@@ -155,6 +167,13 @@ fn frozen_kinds_stay(before: State, after: State) -> Bool {
   })
 }
 
+fn removes_only_own_kinds(before: State, after: State, user_id: Str) -> Bool {
+  after.kinds.all_changes(
+    before.kinds,
+    (id, _, now) => now is not none or before.has_listed(user_id, id),
+  )
+}
+
 // This asks the releases, so it covers any field of a kind that their answers come to depend on.
 fn frozen_declarations_stay(before: State, after: State) -> Bool {
   after.kinds.all_changes(before.kinds, (_, old_kind, new_kind) => {
@@ -234,6 +253,13 @@ fn freezes_no_new_kind(before: State, after: State) -> Bool {
         .values()
         .all(kind => register.is_kind_frozen(kind.id) or not given.kind_ids.has(kind.id))
     },
+  )
+}
+
+fn approves_no_own_work(before: State, after: State, user_id: Str) -> Bool {
+  after.releases.all_changes(
+    before.releases,
+    (id, _, now) => now?.approval is none or not before.has_worked_on(user_id, id),
   )
 }
 

@@ -79,6 +79,28 @@ pub fn State.set_name(edit self, user_id: Str, name: UserName) {
   @names.put(user_id, name)
 }
 
+// Whether this account has ever added or changed the release. Each change is in the history, which
+// is never rewritten, so this also knows of one that was undone or made in another role.
+fn State.has_worked_on(self, user_id: Str, release_id: Text) -> Bool {
+  claim result == (any key: (Text, Text) {
+    key.0 == release_id and @history.row(key)?.author_id == user_id
+  })
+
+  @history.all().under(release_id).keys().any(key => @history.get(key)?.author_id == user_id)
+}
+
+// A kind's history begins with its listing.
+fn State.has_listed(self, user_id: Str, kind_id: Text) -> Bool {
+  claim result == (any key: (Text, Text) {
+    key.0 == kind_id and @history.row(key)?.author_id == user_id and every other: (Text, Text) {
+      if other.0 == kind_id and other < key { @history.row(other) is none }
+    }
+  })
+
+  first = @history.all().under(kind_id).keys().first() else return false
+  @history.get(first)?.author_id == user_id
+}
+
 fn State.register(self) -> Register {
   // The rules and the mutations both call this, so only this claim would notice a slip in it.
   claim @is_shown_by(result)

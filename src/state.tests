@@ -182,6 +182,32 @@ test "only a manager's approval makes a kind permanent" {
     == "only a manager's approval makes a kind permanent"
 }
 
+test "no deputy approves a release that they added or changed" {
+  var changed = sample_state()
+  changed.history.insert(("1.1", "a"), event_by("bo", "Bo"))
+  changed.history.insert(("2.0", "b"), event_by("ann", "Ann"))
+  expect broken_by(:deputy, before: changed, db => force_approval(edit db, "1.1", by_ann("1.0")))
+    is none
+
+  changed.history.insert(("1.1", "c"), event_by("ann", "Annie"))
+  changed.history.insert(("1.1", "d"), event_by("bo", "Bo"))
+  expect broken_by(:manager, before: changed, db => force_approval(edit db, "1.1", by_ann("1.0")))
+    is none
+  expect broken_by(:deputy, before: changed, db => force_approval(edit db, "1.1", by_ann("1.0")))
+    == "no deputy approves a release that they added or changed"
+}
+
+test "only a manager or whoever listed a kind removes it" {
+  (lister, editor) = each(("ann", "bo"), ("bo", "ann"))
+  var listed = sample_state()
+  listed.kinds.insert("settings", Kind { id: "settings", name: "Settings" })
+  listed.history.insert(("settings", "a"), event_by(lister, "Someone"))
+  listed.history.insert(("settings", "b"), event_by(editor, "Someone"))
+  expect broken_by(:manager, before: listed, db => db.kinds.remove("settings")) is none
+  expect broken_by(:deputy, before: listed, db => db.kinds.remove("settings"))
+    == (if lister == "ann" { none } else { "only a manager or whoever listed a kind removes it" })
+}
+
 test "every change is in the history, under its author's name" {
   rule = "every change is in the history, under its author's name"
   settings = Kind { id: "settings", name: "Settings" }
