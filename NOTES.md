@@ -14,10 +14,6 @@
    so every move from or to them turns unsafe. That's right for data that was overlooked, but not
    for a new feature's. So whoever lists a kind may say which version first keeps it. Older releases
    then count as neither writing nor reading it. A prerelease of that version doesn't count as older.
-5. **May a deputy approve what they've edited themselves?** Here they may. So one who is refused for
-   want of a way back can get one, by changing what the draft says it writes, or by removing a kind
-   that's blank and listing it again with a late first version. The history shows those steps.
-   Requiring a second person would stop it.
 6. **Is a prerelease a way back?** Here it is. Once a manager has approved 4.0-beta with no way
    back, a deputy can approve 4.0 with a way back to that beta and no warning, though a device that
    came from 3.0 can't return. Counting only final releases would send 4.0 to the manager too.
@@ -50,11 +46,14 @@
 - Only a manager can approve a release with no way back, and they have to say why.
 - Only a manager's approval makes a kind of data permanent. A kind is **new** until a release is
   approved while it's listed, and while any is new, only a manager can approve.
+- No deputy approves a release that their account added or changed, even if the change was undone
+  or made in another role. A manager may.
 - An approval says truly who gave it, when, and what the newest way back was.
 - Nobody approves a release whose declarations or way back have changed since they saw it.
 - An approved release is never changed or deleted, and no edit to a kind changes what it says.
 - A kind of data that was listed when a release was approved is never renamed or removed.
 - The version that first keeps a kind of data never changes.
+- Only a manager, or whoever listed a kind of data, removes it.
 
 ### The register
 
@@ -74,8 +73,11 @@
 - A move that has both unreadable data and a blank is drawn as unreadable.
 - The grid shows the newest 8, 16 or 32 releases. The panel beside it can show any move.
 - The way back that's shown is the newest one as things stand today. An approval keeps its own.
-- Releases can be approved in any order, and by the person who filled them in, but not until a kind
-  of data is listed.
+- Releases can be approved in any order, but not until a kind of data is listed.
+- A save that changes nothing isn't a change to a draft. Nor is an edit to a kind or a format, or to
+  the release that the draft was copied from.
+- If someone's role or own work stops them approving a draft, or they can't remove a kind, the page
+  says why in place of the button.
 - An approval is also refused if, since the approver saw the release, its version or summary has
   changed, a kind has been added, renamed or removed, or another release has been approved. A change
   that has been undone again doesn't count, even in its declarations. Listing a kind again only

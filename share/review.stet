@@ -68,6 +68,11 @@ pub fn needs_a_manager(new_kinds: [Kind]) -> Text {
   }
 }
 
+// Why a deputy can't approve a draft that they've worked on.
+pub fn needs_someone_else(draft: Release) -> Text {
+  "You added or changed {draft.version}, so someone else has to approve it."
+}
+
 // What an approver was shown. The approval is refused if any of it has changed since. Approved
 // releases never change, so counting them is enough to tell whether they're the same ones.
 pub data Review {

@@ -8,6 +8,8 @@ pub data Permissions {
   approve_with_way_back: Bool,
   approve_with_no_way_back: Bool,
   approve_with_new_kinds: Bool,
+  approve_own_work: Bool,
+  remove_any_kind: Bool,
   manage_people: Bool,
 }
 
@@ -17,6 +19,8 @@ pub fn permissions(rank: Int) -> Permissions {
     approve_with_way_back: rank >= Role.deputy.rank(),
     approve_with_no_way_back: rank >= Role.manager.rank(),
     approve_with_new_kinds: rank >= Role.manager.rank(),
+    approve_own_work: rank >= Role.manager.rank(),
+    remove_any_kind: rank >= Role.manager.rank(),
     manage_people: rank >= Role.manager.rank(),
   }
 }
@@ -35,19 +39,31 @@ pub fn State.history_for(
   @history
 }
 
+// The ids of the drafts that someone has added or changed, and of the kinds that they listed.
+pub data OwnWork { draft_ids: List<Text>, kind_ids: List<Text> }
+
+pub fn State.own_work(self, user: User, register: Register) -> OwnWork {
+  draft_ids = register.releases.filter_map(it => if it.is_approved() { none } else { copy it.id })
+  OwnWork {
+    draft_ids: draft_ids.filter(id => @has_worked_on(user.id, id)),
+    kind_ids: @kinds.all().keys().filter(id => @has_listed(user.id, id)),
+  }
+}
+
 // ## Editing
 
 // A caller who may edit the register. Only `editor` makes one, so a mutation can't skip the check.
-pub check Editor { id: Text }
+pub check Editor { id: Text, may: Permissions }
 
 pub fn editor(tx: Tx) -> Editor {
-  if not permissions(tx.role).edit_register {
+  may = permissions(tx.role)
+  if not may.edit_register {
     fail calls.forbidden(
       "Viewers can't change the register. Ask a manager to make you a developer."
     )
   }
 
-  Editor { id: tx.user_id }
+  Editor { id: tx.user_id, may }
 }
 
 // Every change to a kind or a release has to call this with its id.
@@ -83,12 +99,16 @@ pub fn State.save_kind(edit self, _editor: Editor, id: Str, take kind: Kind) {
   @kinds.put(id, kind)
 }
 
-pub fn State.remove_kind(edit self, _editor: Editor, id: Str) {
+pub fn State.remove_kind(edit self, editor: Editor, id: Str) {
   @check_kind_is_not_frozen(id)
   if @releases.all().values().first_where(it => it.declarations.has(id)) is some(release) {
     fail calls.invalid(
       "Release {release.version} has a declaration for this data, so it has to stay listed."
     )
+  }
+
+  if not editor.may.remove_any_kind and not @has_listed(editor.id, id) {
+    fail calls.forbidden("Only a manager or whoever listed {@kind(editor, id).name} can remove it.")
   }
 
   @kinds.remove(id)

@@ -63,7 +63,7 @@ test "only a manager can tell what someone's email address is" with scenarios {
       () => manager.post_call(Server.people.invite("Ann", "amy@example.com", :developer)),
     )
     sample.approve(manager, edit_register(bo, "bo"))
-    sample.add_release(bo, "9.0")
+    sample.add_release(manager, "9.0")
     sample.approve(bo, "9.0")
   })
 }

@@ -20,7 +20,9 @@ pub fn State.approve(edit self, edit tx: Tx, id: Str, seen: Seen<Review>, note: 
       and release.approval is none
       and seen.value == Review.of((old self).register(), release)
       and may_approve(old tx.role, seen.value, note)
-      and (old tx.role >= Role.manager.rank() or (old self).register().new_kinds().is_empty()))
+      and (old tx.role >= Role.manager.rank()
+        or ((old self).register().new_kinds().is_empty()
+          and not (old self).has_worked_on(old tx.user_id, id))))
 
   if not permissions(tx.role).approve_with_way_back {
     fail calls.forbidden("Only a manager or a deputy can approve a release.")
@@ -37,8 +39,12 @@ pub fn State.approve(edit self, edit tx: Tx, id: Str, seen: Seen<Review>, note: 
   check_approval(tx.role, current, note)
 
   new_kinds = register.new_kinds()
-  if not new_kinds.is_empty() and not permissions(tx.role).approve_with_new_kinds {
+  if not new_kinds.is_empty() and not approver.may.approve_with_new_kinds {
     fail calls.forbidden(review.needs_a_manager(new_kinds))
+  }
+
+  if not approver.may.approve_own_work and @has_worked_on(tx.user_id, id) {
+    fail calls.forbidden(review.needs_someone_else(draft))
   }
 
   approval = Approval {

@@ -18,10 +18,11 @@ pub view ApprovalPanel(
   release: Release,
   approvers: Map<Text, Text>,
   may: Permissions,
+  is_own_work: Bool,
 ) {
   live shown = Review.of(register, release)
   live decision = calls.deciding_on(@shown)
-  live refusals = refusals_for(register, @shown.way_back, may)
+  live refusals = refusals_for(register, release, @shown.way_back, may, is_own_work)
 
   var is_approving = false
 
@@ -63,7 +64,13 @@ pub view ApprovalPanel(
 }
 
 // Each reason why the server would refuse this person's approval.
-fn refusals_for(register: Register, way_back: Version?, may: Permissions) -> List<Text> {
+fn refusals_for(
+  register: Register,
+  release: Release,
+  way_back: Version?,
+  may: Permissions,
+  is_own_work: Bool,
+) -> List<Text> {
   var found = List<Text>()
   if way_back is none and not may.approve_with_no_way_back {
     found.push("Only a manager can approve it.")
@@ -72,6 +79,10 @@ fn refusals_for(register: Register, way_back: Version?, may: Permissions) -> Lis
   new_kinds = register.new_kinds()
   if not new_kinds.is_empty() and not may.approve_with_new_kinds {
     found.push(review.needs_a_manager(new_kinds))
+  }
+
+  if is_own_work and may.approve_with_way_back and not may.approve_own_work {
+    found.push(review.needs_someone_else(release))
   }
 
   if found.is_empty() and not may.approve_with_way_back {

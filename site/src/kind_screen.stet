@@ -4,7 +4,7 @@ import router
 import widgets/dialog
 import ../../share/register { Kind }
 import ../../src/kinds { Contents }
-import ../../src/overview
+import ../../src/overview { Overview }
 import ./format_table { FormatTable, NewFormatForm }
 import ./history_screen { LatestChanges }
 import ./kind_forms { KindDialog, details_of }
@@ -21,7 +21,11 @@ view KindScreen(id: Text) at "/data/{id}" in Shell {
         <p>{kind.description}</p>
       </hgroup>
       if @loaded.may.edit_register {
-        <KindButtons kind={kind} is_frozen={@loaded.register.is_kind_frozen(id)}/>
+        <KindButtons
+          kind={kind}
+          is_frozen={@loaded.register.is_kind_frozen(id)}
+          refusal={removal_refusal(@loaded, kind)}
+        />
       }
     </header>
     <FormatTable
@@ -44,7 +48,21 @@ pub view SinceBadge(kind: Kind) {
   if kind.since is some(since) { <span class="badge">"Since {since}"</span> }
 }
 
-view KindButtons(kind: Kind, is_frozen: Bool) {
+// Why the server wouldn't let this person remove the kind.
+fn removal_refusal(loaded: Overview, kind: Kind) -> Text? {
+  if loaded.register.is_kind_frozen(kind.id) {
+    return "{kind.name} is part of an approved release, so it can't be renamed or removed."
+  }
+
+  if loaded.register.releases.last_where(it => it.declarations.has(kind.id)) is some(release) {
+    return "Release {release.version} has a declaration for this data, so it has to stay listed."
+  }
+
+  if loaded.may.remove_any_kind or loaded.own.kind_ids.has(kind.id) { return none }
+  "Only a manager or whoever listed {kind.name} can remove it."
+}
+
+view KindButtons(kind: Kind, is_frozen: Bool, refusal: Text?) {
   live decision = calls.deciding_on(Contents { details: details_of(kind), formats: kind.formats })
   var is_editing = false
 
@@ -65,7 +83,9 @@ view KindButtons(kind: Kind, is_frozen: Bool) {
 
   <div class="row">
     <button class="ghost" on.click={@is_editing = true}>"Edit details"</button>
-    if not is_frozen {
+    if refusal is some(reason) {
+      <div class="refusals"><small>{reason}</small></div>
+    } else {
       <button class="ghost" on.click={remove()}>"Remove this kind"</button>
     }
   </div>

@@ -19,7 +19,7 @@ table title(role: Role) -> Str {
 table duties(role: Role) -> Str {
   :viewer    => "Sees the register and its history."
   :developer => "Also lists data and formats, and fills in drafts."
-  :deputy    => "Also approves releases that have a way back, unless a kind of data is new."
+  :deputy    => "Also approves others' releases that have a way back, unless a kind of data is new."
   :manager   => "Approves any release. Invites, demotes and disables anyone else, even a manager."
 }
 

@@ -33,6 +33,7 @@ view ReleaseScreen(id: Text) at "/releases/{id}" in Shell {
       release={release}
       approvers={@loaded.approvers}
       may={@loaded.may}
+      is_own_work={@loaded.own.draft_ids.has(id)}
     />
     <section>
       <h2>"What it writes and reads"</h2>
