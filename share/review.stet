@@ -18,6 +18,9 @@ pub fn way_back(register: Register, release: Release) -> Version? {
     is_newest_way_back(result, release, register.kinds, register.releases)
   }
 
+  // Nobody is told that devices can go back to a beta that most of them never ran.
+  claim if result is some(version) and versions.is_final(release.version) { versions.is_final(version) }
+
   register.releases.first_where(other => is_way_back(register, release, other))?.version
 }
 

@@ -36,6 +36,13 @@ pub fn has_lower_numbers(version: Version, other: Version) -> Bool {
   rank(version).numbers < rank(other).numbers
 }
 
+// Any suffix makes a prerelease.
+pub fn is_final(version: Version) -> Bool {
+  claim result == (version.cut('-').1 is none)
+
+  rank(version).is_final
+}
+
 // This is the same for every spelling of a version, such as 2.0 and 2.0.0.
 pub fn key(version: Version) -> Text {
   Rank { numbers, stage, stage_number, .. } = rank(version)

@@ -2,13 +2,14 @@
 // program's code, so that a slip there can't be in both. agreement.tests compares the two.
 import ./roles { Role }
 
-// The oldest is first. Sketches are first kept by 2.0, which includes its beta.
-pub table Number | text: Str  | keeps_sketches: Bool {
-  v1_9           | "1.9"      | false
-  v1_10          | "1.10"     | false
-  v1_10_1        | "1.10.1"   | false
-  v2_beta        | "2.0-beta" | true
-  v2             | "2.0"      | true
+// The oldest is first. Sketches are first kept by 2.0, which includes its prereleases.
+pub table Number | text: Str | keeps_sketches: Bool | is_final: Bool {
+  v1_9 | "1.9" | false | true
+  v1_10 | "1.10" | false | true
+  v1_10_1 | "1.10.1" | false | true
+  v2_beta | "2.0-beta" | true | false
+  v2_rc | "2.0-rc" | true | false
+  v2 | "2.0" | true | true
 }
 
 pub type Data = notes | tags | sketches
@@ -64,6 +65,7 @@ pub fn Model.verdict(self, start: Entry, destination: Entry) -> Text {
 pub fn Model.way_back(self, start: Entry) -> Number? {
   for number in reverse Number.all[..Int(start.number)] {
     older = @entry(number) else continue
+    if start.number.is_final and not number.is_final { continue }
     if older.signed is not none and @verdict(start, older) == "safe" { return number }
   }
 

@@ -68,6 +68,12 @@ pub State is saved_state.Stored {
     )
     proved require kept_roles
 
+    kept_final = tx.keeps_rule(
+      "a final release is never approved on a way back to a prerelease",
+      finals_go_back_to_finals(before, after),
+    )
+    proved require kept_final
+
     kept_true = tx.keeps_rule(
       "an approval is a true record of the draft",
       approvals_are_true(before, after, tx),
@@ -240,6 +246,14 @@ fn is_true_record(approval: Approval, before: State, draft: Release, tx: Tx) -> 
     and approval.at == tx.now
     and approval.way_back == review.way_back(before.register(), draft)
     and approval.kind_ids == before.kinds.all().keys()
+}
+
+fn finals_go_back_to_finals(before: State, after: State) -> Bool {
+  after.releases.all_changes(before.releases, (_, _, now) => {
+    release = now else return true
+    way_back = release.approval?.way_back else return true
+    versions.is_final(way_back) or not versions.is_final(release.version)
+  })
 }
 
 fn freezes_no_new_kind(before: State, after: State) -> Bool {
