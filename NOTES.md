@@ -14,9 +14,6 @@
    so every move from or to them turns unsafe. That's right for data that was overlooked, but not
    for a new feature's. So whoever lists a kind may say which version first keeps it. Older releases
    then count as neither writing nor reading it. A prerelease of that version doesn't count as older.
-6. **Is a prerelease a way back?** Here it is. Once a manager has approved 4.0-beta with no way
-   back, a deputy can approve 4.0 with a way back to that beta and no warning, though a device that
-   came from 3.0 can't return. Counting only final releases would send 4.0 to the manager too.
 7. **Should an approver be warned about newer releases?** Here they're only warned about older ones.
    So a late hotfix, 2.0.1, can write data that the approved 2.1 can't read, and only the grid says
    so. Also, any suffix makes a prerelease, so 2.0-hotfix1 is older than 2.0.
@@ -48,6 +45,7 @@
   approved while it's listed, and while any is new, only a manager can approve.
 - No deputy approves a release that their account added or changed, even if the change was undone
   or made in another role. A manager may.
+- A final release is never approved on a way back to a prerelease.
 - An approval says truly who gave it, when, and what the newest way back was.
 - Nobody approves a release whose declarations or way back have changed since they saw it.
 - An approved release is never changed or deleted, and no edit to a kind changes what it says.
@@ -72,6 +70,9 @@
 - A move is judged only by what its start writes, and not by what earlier releases left on a device.
 - A move that has both unreadable data and a blank is drawn as unreadable.
 - The grid shows the newest 8, 16 or 32 releases. The panel beside it can show any move.
+- A final release's way back is always a final release, and so is "the approved release before it"
+  in its explanation and warnings. A prerelease can go back to either. The grid's verdicts take no
+  account of this.
 - The way back that's shown is the newest one as things stand today. An approval keeps its own.
 - Releases can be approved in any order, but not until a kind of data is listed.
 - A save that changes nothing isn't a change to a draft. Nor is an edit to a kind or a format, or to

@@ -19,23 +19,29 @@ pub fn way_back(register: Register, release: Release) -> Version? {
   }
 
   // Nobody is told that devices can go back to a beta that most of them never ran.
-  claim if result is some(version) and versions.is_final(release.version) { versions.is_final(version) }
+  claim if result is some(version) and versions.is_final(release.version) {
+    versions.is_final(version)
+  }
 
   register.releases.first_where(other => is_way_back(register, release, other))?.version
 }
 
-// A draft is no way back, since it can still change and may never ship.
 pub fn is_way_back(register: Register, release: Release, other: Release) -> Bool {
   claim result
     == (other.approval is not none
       and versions.is_older(other.version, release.version)
+      and (versions.is_final(other.version) or not versions.is_final(release.version))
       and safety.verdict(register.kinds, release, other) is :safe)
 
-  if not other.is_approved() or not versions.is_older(other.version, release.version) {
-    return false
-  }
+  is_predecessor(other, of: release) and safety.verdict(register.kinds, release, other) is :safe
+}
 
-  safety.verdict(register.kinds, release, other) is :safe
+// Whether `other` would be a way back if the move were safe. A draft can still change and may never
+// ship, and most devices that get a final release never ran a prerelease.
+pub fn is_predecessor(other: Release, of: Release) -> Bool {
+  other.is_approved()
+    and versions.is_older(other.version, of.version)
+    and (versions.is_final(other.version) or not versions.is_final(of.version))
 }
 
 // Whether `found` is the newest of the releases that `start` can be rolled back to, whatever order
@@ -58,6 +64,11 @@ pub spec fn is_newest_way_back(
 spec fn can_roll_back(kinds: [Kind], start: Release, destination: Release) -> Bool {
   destination.approval is not none
     and versions.is_older(destination.version, start.version)
+    and (if versions.is_final(start.version) {
+      versions.is_final(destination.version)
+    } else {
+      true
+    })
     and safety.is_safe_move(kinds, start, destination)
 }
 

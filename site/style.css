@@ -3,7 +3,7 @@
 /* Green, red and amber are kept for verdicts, so the app's own color is none of those. */
 @palette { color: #4650c8; gray: cool }
 
-h1, h2, p, .findings, .cautions, .move-link { overflow-wrap: anywhere }
+h1, h2, p, .findings, .cautions, .move-link, .move-panel > small { overflow-wrap: anywhere }
 small { color: var(--muted-foreground) }
 
 /* Signing in */

@@ -3,13 +3,13 @@
 import ./roles { Role }
 
 // The oldest is first. Sketches are first kept by 2.0, which includes its prereleases.
-pub table Number | text: Str | keeps_sketches: Bool | is_final: Bool {
-  v1_9 | "1.9" | false | true
-  v1_10 | "1.10" | false | true
-  v1_10_1 | "1.10.1" | false | true
-  v2_beta | "2.0-beta" | true | false
-  v2_rc | "2.0-rc" | true | false
-  v2 | "2.0" | true | true
+pub table Number | text: Str  | keeps_sketches: Bool | is_final: Bool {
+  v1_9           | "1.9"      | false                | true
+  v1_10          | "1.10"     | false                | true
+  v1_10_1        | "1.10.1"   | false                | true
+  v2_beta        | "2.0-beta" | true                 | false
+  v2_rc          | "2.0-rc"   | true                 | false
+  v2             | "2.0"      | true                 | true
 }
 
 pub type Data = notes | tags | sketches

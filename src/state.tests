@@ -157,11 +157,23 @@ test "approving takes a deputy, or with no way back a manager and a reason" {
 
 test "a final release is never approved on a way back to a prerelease" {
   var with_beta = sample_state()
-  with_beta.releases.insert("beta", Release { ..using("1.1-beta", "v1"), id: "beta", approval: by_ann("1.0") })
+  with_beta.releases.insert("beta", Release {
+    ..using("1.1-beta", "v1"),
+    id: "beta",
+    approval: by_ann("1.0"),
+  })
+
   with_beta.releases.insert("next", Release { ..using("1.1-rc", "v1"), id: "next" })
-  expect broken_by(:manager, before: with_beta, db => force_approval(edit db, "next", by_ann("1.1-beta"))) is none
-  expect broken_by(:manager, before: with_beta, db => force_approval(edit db, "1.1", by_ann("1.1-beta")))
-    == "a final release is never approved on a way back to a prerelease"
+  expect broken_by(
+    :manager,
+    before: with_beta,
+    db => force_approval(edit db, "next", by_ann("1.1-beta")),
+  ) is none
+  expect broken_by(
+    :manager,
+    before: with_beta,
+    db => force_approval(edit db, "1.1", by_ann("1.1-beta")),
+  ) == "a final release is never approved on a way back to a prerelease"
 }
 
 test "an approval is a true record of the draft" {

@@ -106,6 +106,10 @@ view Standing(register: Register, release: Release, way_back: Version?) {
         <p>
           "Going back to {previous.version}: {verdicts.summary(register.kinds, release, previous)}."
         </p>
+      } else if register.releases.any(
+        it => it.is_approved() and versions.is_older(it.version, release.version)
+      ) {
+        <p>"No older final release has been approved."</p>
       } else {
         <p>"No older release has been approved."</p>
       }

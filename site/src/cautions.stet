@@ -3,14 +3,11 @@
 import ../../share/register { Register, Release }
 import ../../share/review
 import ../../share/safety
-import ../../share/versions
 import ./verdicts
 
 // The release that most devices will have been running before this one.
 pub fn previous_approved(register: Register, release: Release) -> Release? {
-  register.releases.first_where(
-    it => it.is_approved() and versions.is_older(it.version, release.version)
-  )
+  register.releases.first_where(it => review.is_predecessor(it, of: release))
 }
 
 pub fn cautions_for(register: Register, release: Release) -> List<Text> {

@@ -1,6 +1,7 @@
 // One move, explained for each kind of data.
 import icons { Icon }
 import ../../share/register { Register, Release }
+import ../../share/review
 import ../../share/safety
 import ../../share/versions
 import ./move_grid { Move }
@@ -79,7 +80,13 @@ view Findings(register: Register, start: Release, destination: Release) {
       </li>
     }
   </ul>
-  if @direction == "rollback" and @verdict is :safe and not destination.is_approved() {
-    <small>"{destination.version} is still a draft, so it doesn't count as a way back."</small>
+  if @direction == "rollback" and @verdict is :safe {
+    if not destination.is_approved() {
+      <small>"{destination.version} is still a draft, so it doesn't count as a way back."</small>
+    } else if not review.is_predecessor(destination, of: start) {
+      <small>
+        "{destination.version} is a prerelease, so it doesn't count as a way back from {start.version}."
+      </small>
+    }
   }
 }
