@@ -306,3 +306,21 @@ test "an approver is warned of a blank in what a release reads, even if it has a
     ]
   })
 }
+
+test "an approver is warned that a late hotfix can't upgrade, and can still approve it"
+    with test_tabs {
+  play(() => {
+    (manager, ann, (dee, _)) = (shipped_up_to_2_0(), joined("ann"), invited("dee", :deputy))
+    approve(manager, "2.1")
+    _ = ann.send(Server.releases.add("2.0.1", "", release_of(ann, "2.0").id))
+    declare(ann, "2.0.1", "Notes", "text", ["text", "markdown"])
+
+    (tab, warning) = (open_release(dee, "2.0.1"), "Upgrading to 2.1 is unsafe: Can't read Notes.")
+    expect tab.is_visible("There's a way back, to 2.0")
+    expect tab.texts(css(".cautions li")) == [warning]
+    tab.click("Review and approve")
+    expect tab.texts(css("dialog .cautions li")) == [warning] and not tab.screen().contains("3.0")
+    tab.click("Approve and freeze")
+    expect tab.is_visible("dee approved it with a way back to 2.0.")
+  })
+}
