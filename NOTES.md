@@ -14,9 +14,6 @@
    so every move from or to them turns unsafe. That's right for data that was overlooked, but not
    for a new feature's. So whoever lists a kind may say which version first keeps it. Older releases
    then count as neither writing nor reading it. A prerelease of that version doesn't count as older.
-7. **Should an approver be warned about newer releases?** Here they're only warned about older ones.
-   So a late hotfix, 2.0.1, can write data that the approved 2.1 can't read, and only the grid says
-   so. Also, any suffix makes a prerelease, so 2.0-hotfix1 is older than 2.0.
 8. **Should people choose their own names?** Here they do. A near miss, such as one with a letter
    from another alphabet, can pass for a colleague's name for as long as it's kept, though People
    shows managers whose it is. The alternative is that only managers set names.
@@ -84,8 +81,9 @@
   that has been undone again doesn't count, even in its declarations. Listing a kind again only
   undoes its removal if it has the same first version.
 - An approver is warned of blanks, of a release that can't read what it writes, of an unsafe upgrade
-  from the approved release before it, and of a way back that skips that one. None of those stops
-  an approval.
+  from the approved release before it, and of a way back that skips that one. They're also warned
+  if an upgrade to any newer approved release is unsafe, and told the oldest such release and the
+  data at fault. No warning stops an approval.
 - A draft's page and its approval dialog name each new kind and its first version, and say that
   approval makes it permanent. They warn if the draft's silence counts as not keeping it, and if
   approved releases would stay blank for it. A new kind alone doesn't call for a reason.

@@ -3,6 +3,7 @@
 import ../../share/register { Register, Release }
 import ../../share/review
 import ../../share/safety
+import ../../share/versions
 import ./verdicts
 
 // The release that most devices will have been running before this one.
@@ -13,6 +14,7 @@ pub fn previous_approved(register: Register, release: Release) -> Release? {
 pub fn cautions_for(register: Register, release: Release) -> List<Text> {
   about_new_kinds(register, release)
     + about_previous(register, release)
+    + about_newer(register, release)
     + about_declarations(register, release)
 }
 
@@ -52,6 +54,17 @@ fn about_previous(register: Register, release: Release) -> List<Text> {
   }
 
   found
+}
+
+// A late hotfix's devices still have to upgrade. The register has its oldest release last.
+fn about_newer(register: Register, release: Release) -> List<Text> {
+  newer = register.releases.last_where(it => {
+    it.is_approved()
+      and versions.is_older(release.version, it.version)
+      and safety.verdict(register.kinds, release, it) is not :safe
+  }) else return []
+
+  ["Upgrading to {newer.version} is unsafe: {verdicts.summary(register.kinds, release, newer)}."]
 }
 
 fn about_declarations(register: Register, release: Release) -> List<Text> {
