@@ -1,8 +1,10 @@
 // What someone is told if a release is approved while they have one of its forms open.
-import test_tabs { css }
+import test_tabs { BrowserTab, css }
 import server/scenarios { wait }
+import ../share/register { Release }
 import ./account { joined }
 import ./main { play }
+import ./people { invited }
 import ./sample { approve, kind_of, open_release, release_of, shipped_up_to_2_0 }
 
 with scenarios
@@ -24,5 +26,61 @@ test "a developer is told that their correction wasn't saved, until they dismiss
     wait(5s)
     expect not tab.is_visible(message)
     expect release_of(ann, "2.1").declaration(kind_of(ann, "Notes")).reads == ["markdown", "blocks"]
+  })
+}
+
+table Form    | button: Str          | submit: Str {
+  declaration | "Edit Notes"         | "Save"
+  details     | "Edit details"       | "Save"
+  approval    | "Review and approve" | "Approve and freeze"
+}
+
+fn Form.fill_in(self, tab: BrowserTab) {
+  match self {
+    :declaration => tab.click("Reads text")
+    :details => tab.type("Summary", "Corrected")
+    :approval => tab.type("Note (optional)", "Corrected")
+  }
+}
+
+fn Form.got_into(self, release: Release) -> Bool {
+  match self {
+    :declaration => release.declarations.any((_, declared) => declared.reads.has("text"))
+    :details => release.summary == "Corrected"
+    :approval => release.approval?.note == "Corrected"
+  }
+}
+
+// When the form is sent, compared with the manager's approval.
+type Timing = not_sent | after_it | overtaken | before_it | before_it_with_no_reply
+
+test "whenever an approval comes, each form says that it wasn't saved just if it wasn't"
+    with test_tabs {
+  set_time_limit(5m)
+  play(() => {
+    (manager, (dee, _)) = (shipped_up_to_2_0(), invited("dee", :deputy))
+    (form, timing) = (Form.all[each(0..Form.all.size)], Timing.all[each(0..Timing.all.size)])
+    tab = open_release(dee, "2.1")
+    tab.click(form.button)
+    form.fill_in(tab)
+    match timing {
+      :not_sent | :before_it => {}
+      :after_it => tab.set_network(:offline)
+      :overtaken => tab.set_network(:late_request(5s))
+      :before_it_with_no_reply => tab.set_network(:lost_reply(3))
+    }
+
+    if timing is not :not_sent | :after_it { tab.click(form.submit) }
+    if not release_of(manager, "2.1").is_approved() { approve(manager, "2.1") }
+    if timing is :after_it {
+      tab.click(form.submit)
+      tab.set_network(:ok)
+    }
+
+    wait(2m)
+    is_saved = form.got_into(release_of(manager, "2.1"))
+    expect is_saved == (timing is :before_it | :before_it_with_no_reply)
+    expect tab.count(css("dialog")) == 0 and tab.is_visible("Approved")
+    expect tab.screen().split_text("wasn't saved").list().size - 1 == (if is_saved { 0 } else { 1 })
   })
 }
