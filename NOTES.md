@@ -87,6 +87,10 @@
 - A draft's page and its approval dialog name each new kind and its first version, and say that
   approval makes it permanent. They warn if the draft's silence counts as not keeping it, and if
   approved releases would stay blank for it. A new kind alone doesn't call for a reason.
+- If a release is approved while someone has its declaration or details form open, the form closes.
+  A message stays until they dismiss it, and says that the release was approved and that their
+  change wasn't saved, or else that they had no unsaved change. Someone whose approval dialog was
+  open is told in the same way that someone else approved it first.
 - A kind can't be removed while any release has a declaration for it. To clear a draft's, save it as
   blank, or as writing nothing if the draft is older than the kind.
 - A format can't be renamed. Names of kinds, and of one kind's formats, have to differ by more than

@@ -84,3 +84,18 @@ test "whenever an approval comes, each form says that it wasn't saved just if it
     expect tab.screen().split_text("wasn't saved").list().size - 1 == (if is_saved { 0 } else { 1 })
   })
 }
+
+test "a form that holds just what was approved doesn't say that anything was lost" with test_tabs {
+  play(() => {
+    (manager, ann) = (shipped_up_to_2_0(), joined("ann"))
+    (notes, details) = (open_release(ann, "2.1"), open_release(ann, "2.1"))
+    notes.click("Edit Notes")
+    for _ in 0..2 { notes.click("Reads markdown") }
+    details.click("Edit details")
+
+    approve(manager, "2.1")
+    wait(1m)
+    expect notes.is_visible("2.1 was approved. You had no unsaved change to Notes.")
+    expect details.is_visible("2.1 was approved. You had no unsaved change to its details.")
+  })
+}

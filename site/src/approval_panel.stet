@@ -7,22 +7,17 @@ import ../../share/register { Approval, Register, Release, Remark }
 import ../../share/review { Review }
 import ../../share/versions { Version }
 import ../../src/approvals
-import ../../src/overview { Permissions }
+import ../../src/overview { Overview }
 import ./cautions { cautions_for, previous_approved }
 import ./forms { FormButtons, FormDialog }
 import ./signatures { approver_of }
 import ./verdicts
 
-pub view ApprovalPanel(
-  register: Register,
-  release: Release,
-  approvers: Map<Text, Text>,
-  may: Permissions,
-  is_own_work: Bool,
-) {
-  live shown = Review.of(register, release)
+pub view ApprovalPanel(loaded: Overview, release: Release) {
+  live register = loaded.register
+  live shown = Review.of(@register, release)
   live decision = calls.deciding_on(@shown)
-  live refusals = refusals_for(register, release, @shown.way_back, may, is_own_work)
+  live refusals = refusals_for(loaded, release, @shown.way_back)
 
   var is_approving = false
 
@@ -32,9 +27,23 @@ pub view ApprovalPanel(
     toasts.show("{release.version} is approved and frozen.", kind: :success)
   }
 
+  task tell_of_other_approval {
+    run while @is_approving
+      and release.approval is some(given)
+      and given.approver_id != loaded.user_id
+    restart on release.id
+
+    toasts.show(
+      "Someone else approved {release.version} first, so your approval wasn't saved.",
+      kind: :warning,
+      duration: 0s,
+    )
+    @is_approving = false
+  }
+
   <div class="card standing" class.one-way={@shown.way_back is none}>
     <div class="standing-head">
-      <Standing register={register} release={release} way_back={@shown.way_back}/>
+      <Standing register={@register} release={release} way_back={@shown.way_back}/>
       if not release.is_approved() {
         if @refusals.is_empty() {
           <button class="primary" on.click={@is_approving = true}>"Review and approve"</button>
@@ -46,14 +55,14 @@ pub view ApprovalPanel(
       }
     </div>
     if release.approval is some(approval) {
-      <ApprovalRecord approval={approval} approver={approver_of(approval, approvers)}/>
+      <ApprovalRecord approval={approval} approver={approver_of(approval, loaded.approvers)}/>
     } else {
-      <Cautions register={register} release={release}/>
+      <Cautions register={@register} release={release}/>
     }
   </div>
   if @is_approving and not release.is_approved() {
     <ApprovalDialog
-      register={register}
+      register={@register}
       release={release}
       way_back={@shown.way_back}
       refusals={@refusals}
@@ -64,23 +73,19 @@ pub view ApprovalPanel(
 }
 
 // Each reason why the server would refuse this person's approval.
-fn refusals_for(
-  register: Register,
-  release: Release,
-  way_back: Version?,
-  may: Permissions,
-  is_own_work: Bool,
-) -> List<Text> {
+fn refusals_for(loaded: Overview, release: Release, way_back: Version?) -> List<Text> {
+  may = loaded.may
   var found = List<Text>()
   if way_back is none and not may.approve_with_no_way_back {
     found.push("Only a manager can approve it.")
   }
 
-  new_kinds = register.new_kinds()
+  new_kinds = loaded.register.new_kinds()
   if not new_kinds.is_empty() and not may.approve_with_new_kinds {
     found.push(review.needs_a_manager(new_kinds))
   }
 
+  is_own_work = loaded.own.draft_ids.has(release.id)
   if is_own_work and may.approve_with_way_back and not may.approve_own_work {
     found.push(review.needs_someone_else(release))
   }

@@ -2,7 +2,7 @@
 import editing { Draft }
 import ../../share/register { Kind, Release, Writes }
 import ../../src/declarations
-import ./forms { FormButtons, FormDialog }
+import ./forms { FormButtons, FormDialog, tell_of_approval }
 
 pub view DeclarationDialog(release: Release, kind: Kind, on.close) {
   var draft = Draft.of(release.declaration(kind))
@@ -14,6 +14,18 @@ pub view DeclarationDialog(release: Release, kind: Kind, on.close) {
     ticked = @draft.reads.value() else return
     still_listed = ticked.filter(name => kind.format_names().has(name))
     if still_listed != ticked { @draft.reads.set(still_listed) }
+  }
+
+  task close_if_approved {
+    run while release.is_approved()
+    restart on release.id
+
+    frozen = release.declaration(kind)
+    is_saved = @draft.value() is some(entered)
+      and entered.writes == frozen.writes
+      and Set.of(entered.reads) == Set.of(frozen.reads)
+    tell_of_approval(release, kind.name, is_saved)
+    on.close()
   }
 
   <FormDialog title="{kind.name} in {release.version}" on.close={on.close()}>

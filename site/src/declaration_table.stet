@@ -64,7 +64,12 @@ view ReadsCell(declaration: Declaration) {
 view EditButton(release: Release, kind: Kind) {
   var is_editing = false
 
-  <button class="small" aria-label="Edit {kind.name}" on.click={@is_editing = true}>"Edit"</button>
+  // An open form outlasts the button, so that it can say what became of the change.
+  if not release.is_approved() {
+    <button class="small" aria-label="Edit {kind.name}" on.click={@is_editing = true}>
+      "Edit"
+    </button>
+  }
   if @is_editing {
     <DeclarationDialog release={release} kind={kind} on.close={@is_editing = false}/>
   }

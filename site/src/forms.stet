@@ -1,5 +1,7 @@
 // The pieces that the forms share.
 import widgets/dialog
+import widgets/toasts
+import ../../share/register { Release }
 
 // An input and its label. If what's typed is refused, Stet puts the reason after the label, inside
 // the div.
@@ -24,4 +26,21 @@ pub view FormButtons(submit: Str, on.close) {
     <button type="button" on.click={on.close()}>"Cancel"</button>
     <button class="primary">{submit}</button>
   </footer>
+}
+
+// For a form that its release's approval closes. A save's reply may still be on its way then, so
+// `is_saved` has to come from comparing the form with what was frozen.
+pub fn tell_of_approval(release: Release, subject: Str, is_saved: Bool) {
+  if is_saved {
+    toasts.show(
+      "{release.version} was approved. You had no unsaved change to {subject}.",
+      duration: 0s,
+    )
+  } else {
+    toasts.show(
+      "{release.version} was approved, so your change to {subject} wasn't saved.",
+      kind: :warning,
+      duration: 0s,
+    )
+  }
 }

@@ -3,7 +3,7 @@ import editing { Draft }
 import router
 import ../../share/register { Release }
 import ../../src/releases { Details }
-import ./forms { Field, FormButtons, FormDialog }
+import ./forms { Field, FormButtons, FormDialog, tell_of_approval }
 
 const version_hint = "Releases are put in order by this, so a late hotfix lands in the right place."
 
@@ -41,6 +41,14 @@ pub view NewReleaseDialog(others: List<Release>, on.close) {
 
 pub view ReleaseDialog(release: Release, on.close) {
   var draft = Draft.of(details_of(release))
+
+  task close_if_approved {
+    run while release.is_approved()
+    restart on release.id
+
+    tell_of_approval(release, "its details", @draft.value() == details_of(release))
+    on.close()
+  }
 
   <FormDialog title="Release details" on.close={on.close()}>
     <form

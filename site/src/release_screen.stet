@@ -17,7 +17,7 @@ view ReleaseScreen(id: Text) at "/releases/{id}" in Shell {
   live loaded = await Server.overview.get()
 
   if @loaded.register.releases.first_where(it => it.id == id) is some(release) {
-    may_edit = @loaded.may.edit_register and not release.is_approved()
+    may_edit = @loaded.may.edit_register
     <title>"Release {release.version}"</title>
     <header>
       <hgroup>
@@ -28,13 +28,7 @@ view ReleaseScreen(id: Text) at "/releases/{id}" in Shell {
       </hgroup>
       if may_edit { <DraftButtons release={release}/> }
     </header>
-    <ApprovalPanel
-      register={@loaded.register}
-      release={release}
-      approvers={@loaded.approvers}
-      may={@loaded.may}
-      is_own_work={@loaded.own.draft_ids.has(id)}
-    />
+    <ApprovalPanel loaded={@loaded} release={release}/>
     <section>
       <h2>"What it writes and reads"</h2>
       <DeclarationTable kinds={@loaded.register.kinds} release={release} may_edit={may_edit}/>
@@ -56,9 +50,23 @@ view ReleaseScreen(id: Text) at "/releases/{id}" in Shell {
 }
 
 view DraftButtons(release: Release) {
+  var is_editing = false
+
+  // An open form outlasts the buttons, so that it can say what became of the change.
+  if not release.is_approved() {
+    <div class="row">
+      <button class="ghost" on.click={@is_editing = true}>"Edit details"</button>
+      <DeleteButton release={release}/>
+    </div>
+  }
+  if @is_editing {
+    <ReleaseDialog release={release} on.close={@is_editing = false}/>
+  }
+}
+
+view DeleteButton(release: Release) {
   live decision =
     calls.deciding_on(Contents { details: details_of(release), declarations: release.declarations })
-  var is_editing = false
 
   action delete() {
     skip if running
@@ -75,11 +83,5 @@ view DraftButtons(release: Release) {
     }
   }
 
-  <div class="row">
-    <button class="ghost" on.click={@is_editing = true}>"Edit details"</button>
-    <button class="ghost" on.click={delete()}>"Delete draft"</button>
-  </div>
-  if @is_editing {
-    <ReleaseDialog release={release} on.close={@is_editing = false}/>
-  }
+  <button class="ghost" on.click={delete()}>"Delete draft"</button>
 }
