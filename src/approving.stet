@@ -67,6 +67,16 @@ pub spec fn State.is_as_reviewed(self, id: Str, seen: Review) -> Bool {
     and review.is_newest_way_back(seen.way_back, draft, kinds, @releases.all().values())
 }
 
+pub spec fn State.has_same_approvals(self, other: State) -> Bool {
+  every id: Text {
+    @releases.row(id)?.approval == other.releases.row(id)?.approval
+  }
+}
+
+pub spec fn State.differs_only_in_release(self, other: State, id: Str) -> Bool {
+  @releases.differs_only_at(other.releases, id)
+}
+
 spec fn may_approve(rank: Int, seen: Review, note: Str) -> Bool {
   seen.declarations.size > 0
     and if seen.way_back is none {

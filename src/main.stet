@@ -11,9 +11,22 @@ import server/config
 import server/earlier_pages
 import server/http
 import server/saved_state
+import ./approvals
 import ./people
 import ./routes
 import ./state { database }
+
+// Nobody approves a release that has changed since they saw it. Every change to the store passes
+// through `rules`, so one that saves an approval has to be the work of `approvals.approve`, and the
+// review that it was given has to fit the draft.
+claim before state.State.rules(was, now, _) {
+  now.has_same_approvals(was) or any approvals.approve(id: id, seen: seen) returned _ {
+    was.is_as_reviewed(id, seen.value) and now.differs_only_in_release(was, id)
+  }
+}
+
+// That review is always the caller's, since nothing but its own route calls it.
+claim never uses approvals.approve except [routes.add_approval_route]
 
 fn main() {
   system.private_file_modes()  // so that this machine's other users can't read what it saves

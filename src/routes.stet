@@ -24,7 +24,7 @@ pub fn config() -> http.Config {
 // A file's add_routes serves its queries and mutations.
 pub fn add(edit router: backend.Router) {
   account.add_routes(edit router)
-  approvals.add_routes(edit router)
+  add_approval_route(edit router)
   declarations.add_routes(edit router)
   formats.add_routes(edit router)
   history.add_routes(edit router)
@@ -36,6 +36,13 @@ pub fn add(edit router: backend.Router) {
   backend.add_sign_out(edit router, database)
   router.background(() => account_mail.send_codes(database))
   router.background(() => account_mail.send_links(database))
+}
+
+fn add_approval_route(edit router: backend.Router) {
+  // A second export in that file could hand `approve` a review of its own making.
+  claim http.Router.adds.calls.size <= 1
+
+  approvals.add_routes(edit router)
 }
 
 // Says who sent each request.
