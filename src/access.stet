@@ -39,13 +39,19 @@ pub fn State.history_for(
   @history
 }
 
-// The ids of the drafts that someone has added or changed, and of the kinds that they listed.
-pub data OwnWork { draft_ids: List<Text>, kind_ids: List<Text> }
+// The drafts that someone has added or changed, the releases that they approved, and the kinds that
+// they listed.
+pub data OwnWork { draft_ids: List<Text>, approved_ids: List<Text>, kind_ids: List<Text> }
 
 pub fn State.own_work(self, user: User, register: Register) -> OwnWork {
   draft_ids = register.releases.filter_map(it => if it.is_approved() { none } else { copy it.id })
   OwnWork {
     draft_ids: draft_ids.filter(id => @has_worked_on(user.id, id)),
+    approved_ids: register.releases.filter_map(it => if it.approval?.approver_id == user.id {
+      copy it.id
+    } else {
+      none
+    }),
     kind_ids: @kinds.all().keys().filter(id => @has_listed(user.id, id)),
   }
 }

@@ -29,8 +29,8 @@ pub view ApprovalPanel(loaded: Overview, release: Release) {
 
   task tell_of_other_approval {
     run while @is_approving
-      and release.approval is some(given)
-      and given.approver_id != loaded.user_id
+      and release.is_approved()
+      and not loaded.own.approved_ids.has(release.id)
     restart on release.id
 
     toasts.show(
