@@ -176,6 +176,13 @@ test "a final release is never approved on a way back to a prerelease" {
   ) == "a final release is never approved on a way back to a prerelease"
 }
 
+test "an approval that was saved under earlier rules stands in the way of no other change" {
+  var saved = sample_state()
+  force_approval(edit saved, "1.1", by_ann("1.1-beta"))
+  saved.history.insert(("1.1", "a"), event_by("ann", "Ann"))
+  expect broken_by(:deputy, before: saved, db => db.releases.put("2.0", using("2.0", "v1"))) is none
+}
+
 test "an approval is a true record of the draft" {
   rule = "an approval is a true record of the draft"
   false_record = each(
