@@ -53,7 +53,7 @@ a.card:hover { border-color: var(--primary) }
 .standing.one-way { --verdict: var(--destructive) }
 .standing-head { display: flex; flex-wrap: wrap; align-items: center; gap: 1rem }
 .standing-head > hgroup { flex: 1 1 14rem }
-.refusals { display: grid; gap: .25rem; max-width: 22rem; overflow-wrap: anywhere }
+.refusals { display: grid; gap: .25rem; max-width: 28rem; overflow-wrap: anywhere }
 .standing-icon {
   display: grid; place-items: center; width: 2.75rem; height: 2.75rem; border-radius: 50%;
   background: var(--verdict); color: var(--background); font-size: 1.25rem;

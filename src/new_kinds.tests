@@ -25,7 +25,7 @@ test "a new kind needs a manager, who is shown its first version" with test_tabs
       and not deputy_tab.is_visible("Review and approve")
 
     warnings: List<Text> = [
-      "Reminders is new, and is first kept by 30. Approval makes that permanent.",
+      "Reminders is new, and is first kept by 30. Approval makes it permanent.",
       "2.1 is silent on Reminders, so it counts as not keeping it.",
     ]
     tab = open_release(manager, "2.1")
@@ -51,7 +51,7 @@ test "a manager is warned that approved releases would stay blank for a new kind
     tab.reload()
     tab.click("Review and approve")
     expect tab.texts(css("dialog .cautions li")) == [
-      "Test is new, and has no first version. Approval makes that permanent.",
+      "Test is new, and has no first version. Approval makes it permanent.",
       "Approved releases would stay blank for Test.",
       "Upgrading from 2.0 is unsafe: Blank for Test.",
       "Approval would freeze a blank for Test.",
@@ -103,8 +103,8 @@ test "each new kind is named, with just the warnings that its first version call
     }
 
     expect shown.filter(line => line.contains("is new")) == [
-      "Alarms is new, and is first kept by 9.0. Approval makes that permanent.",
-      "Trash is new, and {first}. Approval makes that permanent.",
+      "Alarms is new, and is first kept by 9.0. Approval makes it permanent.",
+      "Trash is new, and {first}. Approval makes it permanent.",
     ]
 
     expect shown.has("2.1 is silent on Trash, so it counts as not keeping it.")

@@ -27,7 +27,7 @@ fn about_new_kinds(register: Register, release: Release) -> List<Text> {
       "has no first version"
     }
 
-    found.push("{kind.name} is new, and {first}. Approval makes that permanent.")
+    found.push("{kind.name} is new, and {first}. Approval makes it permanent.")
 
     if not release.declarations.has(kind.id) and release.predates(kind) {
       found.push("{release.version} is silent on {kind.name}, so it counts as not keeping it.")
