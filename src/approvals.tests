@@ -123,6 +123,16 @@ test "an approval is refused if anything that it depends on has changed since it
   })
 }
 
+test "a manager can't approve from what they loaded once the draft reads more" {
+  play(() => {
+    (manager, ann) = (shipped_up_to_2_0(), joined("ann"))
+    loaded = approving(manager, "2.1")
+    declare(ann, "2.1", "Notes", "markdown", ["text", "markdown", "blocks"])
+    expect manager.send(loaded) fails e and e.code == "changed_elsewhere"
+    expect not release_of(ann, "2.1").is_approved()
+  })
+}
+
 fn edit_details(developer: TestClient, version: Str, details: releases.Details) {
   release = release_of(developer, version)
   seen = releases.Details { version: release.version, summary: release.summary }
