@@ -2,21 +2,7 @@
 
 ## Open questions about the spec
 
-1. **Who approves a release that does have a way back?** The spec says that the manager approves
-   each release, and also that *only* the manager can approve one with no way back, which hints that
-   someone else may approve the rest. Here developers can't approve anything. A manager may name
-   deputies, who can approve a release only if it has a way back. With no deputies, the manager
-   approves each release.
-2. **What is a way back?** Here it's a safe move to any older release that has been approved, and
-   not only to the one just before. A draft doesn't count, since it can still change and may never
-   ship. So the first release has no way back.
-3. **What do frozen releases say about a kind of data that's listed later?** They're blank for it,
-   so every move from or to them turns unsafe. That's right for data that was overlooked, but not
-   for a new feature's. So whoever lists a kind may say which version first keeps it. Older releases
-   then count as neither writing nor reading it. A prerelease of that version doesn't count as older.
-8. **Should people choose their own names?** Here they do. A near miss, such as one with a letter
-   from another alphabet, can pass for a colleague's name for as long as it's kept, though People
-   shows managers whose it is. The alternative is that only managers set names.
+None.
 
 ## Rules that must always hold
 
@@ -25,7 +11,7 @@
 - Only people whom a manager has invited can sign in, and nobody else sees any of the register.
 - A **viewer** sees the whole register and its history, and changes none of it.
 - A **developer** also lists kinds of data and their formats, and adds, edits and deletes drafts.
-- A **deputy** also approves releases that have a way back.
+- A **deputy** also approves releases that have a way back, within the limits below.
 - A **manager** also approves releases with no way back, invites people, and gives out roles. Only
   managers see email addresses.
 - Nobody takes a name that someone else has.
@@ -37,6 +23,8 @@
 
 ### Approvals
 
+- A way back is a safe move to an older release that has been approved, and may skip others. A draft
+  doesn't count, so the first release has none.
 - Only a manager can approve a release with no way back, and they have to say why.
 - Only a manager's approval makes a kind of data permanent. A kind is **new** until a release is
   approved while it's listed, and while any is new, only a manager can approve.
@@ -44,7 +32,8 @@
   or made in another role. A manager may.
 - A final release is never approved on a way back to a prerelease.
 - An approval says truly who gave it, when, and what the newest way back was.
-- Nobody approves a release whose declarations or way back have changed since they saw it.
+- Nobody approves a release whose declarations or way back have changed since they saw it. No call
+  saves an approval without its caller's own review.
 - An approved release is never changed or deleted, and no edit to a kind changes what it says.
 - A kind of data that was listed when a release was approved is never renamed or removed.
 - The version that first keeps a kind of data never changes.
@@ -61,6 +50,8 @@
 
 - A version is numbers with dots, and perhaps a stage such as `-beta.2`. So 1.10 is newer than 1.9,
   2.0 is the same as 2.0.0, and a prerelease is older than its release. Stages go alphabetically.
+- A release is blank for a kind that's listed later, unless that kind has a first version. Older
+  releases then count as neither writing nor reading it. A prerelease of that version isn't older.
 - A release writes one format for each kind, or says that it writes nothing, which isn't a blank.
 - If no format is ticked as read, that's a blank, unless the release writes nothing of that kind.
 - Writing a format doesn't count as reading it.
@@ -70,12 +61,13 @@
 - A final release's way back is always a final release, and so is "the approved release before it"
   in its explanation and warnings. A prerelease can go back to either. The grid's verdicts take no
   account of this.
-- The way back that's shown is the newest one as things stand today. An approval keeps its own.
+- The way back that's shown is the newest one as things stand today. An approval keeps its own,
+  even one to a prerelease that wouldn't count today.
 - Releases can be approved in any order, but not until a kind of data is listed.
 - A save that changes nothing isn't a change to a draft. Nor is an edit to a kind or a format, or to
   the release that the draft was copied from.
-- If someone's role or own work stops them approving a draft, or they can't remove a kind, the page
-  says why in place of the button.
+- If someone can't approve a draft for want of a manager or of a second person, or a developer can't
+  remove a kind, the page says why in place of the button.
 - An approval is also refused if, since the approver saw the release, its version or summary has
   changed, a kind has been added, renamed or removed, or another release has been approved. A change
   that has been undone again doesn't count, even in its declarations. Listing a kind again only

@@ -1,6 +1,6 @@
 # Can We Roll Back
 
-A register of storage formats, which tells a note-taking app's team which older releases could still open what a newer one wrote. Developers list the kinds of data that the app keeps, and record what each release writes and reads. A grid shows which moves between releases are safe, and which data the others would make unreadable. A release manager approves each release knowing whether it has a way back, and that freezes it. [NOTES.md](NOTES.md) has the roles, the rules and the open questions.
+A register of storage formats, which tells a note-taking app's team which older releases could still open what a newer one wrote. Developers list the kinds of data that the app keeps, and record what each release writes and reads. A grid shows which moves between releases are safe, and which data the others would make unreadable. A release manager approves each release knowing whether it has a way back, and that freezes it. [NOTES.md](NOTES.md) has the roles and the rules.
 
 ## Starting it
 
@@ -8,6 +8,10 @@ A register of storage formats, which tells a note-taking app's team which older 
     SMTP=log ADMIN_EMAIL=you@example.com ADMIN_PASSWORD=… tmp/main
 
 Open http://127.0.0.1:8080 and sign in with those, which makes you the manager. Invite your team under People. With `SMTP=log`, each invitation's link is printed and not mailed. Then list your kinds of data under Data, and add releases.
+
+Number a hotfix 2.0.1, and not 2.0-hotfix1. Any suffix makes a prerelease, which is older than 2.0 and is never a final release's way back.
+
+People choose their own names. One that differs from a colleague's only by case, spacing or invisible characters is refused, but a near miss can pass, such as one with a letter from another alphabet. People shows managers whose each name is.
 
 To work on it, use `stet run --watch` and `stet test`, which need Node 22.15 or later. A few tests need Chromium too. A change has to pass `stet prove --thorough` and `stet test --thorough --scripts`.
 
@@ -22,16 +26,20 @@ These are proved of the code in share/, which the page and the server both use:
 - The kinds of data that are named as unreadable, or as blank, are exactly those that are, and an unsafe move always has one.
 - What a release hasn't declared is blank, unless its numbers are lower than those of the version that first keeps the kind. Only then does it count as writing nothing.
 - Versions go by the numbers in their text, with a missing one as 0. Then a prerelease is older than its release, and stages go alphabetically and then by number.
-- A release has a way back exactly when a move to some older, approved release is safe. It's the newest of those. That relies on the server's sending the whole register, newest first, which is proved too.
+- A release has a way back exactly when a move to some older, approved release is safe, and for a final release that has to be a final one too. It's the newest of those. That relies on the server's sending the whole register, newest first, which is proved too.
 
-These are proved of the call that approves a release. The functions that save a draft can't be given an approval.
+These are proved of the call that approves a release. It's also proved that no other call or job saves an approval, and that this one is only given the review that its caller sent.
 
 - It's refused unless the review that's sent with it has the draft's present version and summary, every kind of data with its first version, what the draft now says about each, and its present way back.
-- It's accepted if the release is a draft, the review is up to date, some kind of data is listed, and the caller has the role and any reason that it takes. It records the way back that they saw and their note, and changes no other release.
+- It's accepted if the release is a draft, the review is up to date, some kind of data is listed, and the caller has the role and any reason that it takes. For a deputy, that's only if no kind is new and they haven't added or changed the draft. It records the way back that they saw and their note, and changes no other release.
 
 These are proved for every mutation, and none may skip its proof:
 
 - Only a manager can approve a release with no way back, and only with a reason. Approving any other takes a deputy or a manager.
+- Only a manager's approval makes a kind of data permanent.
+- No deputy approves a release that their account added or changed, going by the history.
+- A final release is never approved on a way back to a prerelease.
+- A kind is removed only by a manager, or by the author of the first line in its history.
 - An approval records the account that gave it and its name at the time, when that was, and the newest way back among the releases that were saved then.
 - An approved release is never changed or deleted, and no edit to a kind of data changes what it says. Listing a new kind can still take away its way back. The kinds that were listed at its approval are never renamed or removed, and no kind's first version ever changes.
 - A kind or a release is saved under its own id, and that never changes.
@@ -42,9 +50,8 @@ These are proved for every mutation, and none may skip its proof:
 ### Where the proofs stop
 
 - They end at what a function returns. That the page draws those answers, and sends the review that it showed, is only tested.
-- They take the declarations, the list of kinds and each kind's first version as true. Any developer or deputy can write those, and so give a draft a way back. NOTES.md asks the owner about that.
+- They take the declarations, the list of kinds and each kind's first version as true. Any developer or deputy can write those. A deputy can approve a colleague's copy of a draft that they wrote, and two deputies can approve each other's drafts.
 - They take the caller's id and role from sign-in, and trust Stet's store and libraries. They say nothing about a call that panics or a disk that fails.
-- The store's rules can't see a review, so new code in src/state.stet or its parts could save an approval without one. All the other rules would still apply to it.
 - They cover this build's changes, and not rows that another build saved. Of these rules, a start checks only the ones on ids and on listed formats.
 
 ## What's checked on every change
@@ -54,10 +61,10 @@ No version or kind is listed twice, nobody takes someone else's name, and a chan
 ## What's only tested
 
 - Which texts count as versions, and which versions or names count as already listed.
-- That a permitted change, other than an approval, is saved as it was asked for, and what the history says about any change.
+- That a permitted change, other than an approval, is saved as it was asked for, and what the history says about any change, including that a kind's first line is its listing.
 - That an edit or the deletion of a draft, a kind or a format is refused from a screen that's out of date.
 - Signing in, that strangers and people who have been disabled see nothing, and that only managers see email addresses.
-- All that the page shows, including an approver's warnings, and the present name of an author who has changed theirs.
+- All that the page shows, including an approver's warnings, which buttons it offers, what it says when an approval closes an open form, and the present name of an author who has changed theirs.
 - What happens in races, lost replies, crashes and a register of 300 releases. A race is tried in a sample of its orders.
 
 src/agreement.tests also compares the server with a plain version of the rules, on generated steps by each role, from screens that are behind, and three at a time.
