@@ -32,6 +32,7 @@ test "a new kind needs a manager, who is shown its first version" with test_tabs
     expect tab.texts(css(".cautions li")) == warnings
     tab.click("Review and approve")
     expect tab.texts(css("dialog .cautions li")) == warnings
+    expect tab.is_focused(css("dialog .alert.success"))
     tab.click("Approve and freeze")
     expect tab.is_visible("Release manager approved it with a way back to 2.0.")
 
@@ -39,6 +40,7 @@ test "a new kind needs a manager, who is shown its first version" with test_tabs
     next = open_release(dee, "2.2")
     expect next.texts(css(".cautions li")) == []
     next.click("Review and approve")
+    expect next.is_focused("Note (optional)")
     next.click("Approve and freeze")
     expect next.is_visible("dee approved it with a way back to 2.1.")
   })

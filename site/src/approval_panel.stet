@@ -148,21 +148,28 @@ view ApprovalDialog(
   on.approve: Remark,
   on.close,
 ) {
+  // New kinds can make the warnings long, and focusing the note would scroll past them.
+  live starts_at_top = not register.new_kinds().is_empty()
+
   fn submit(note: Remark) { await on.approve(note) }
 
   <FormDialog title="Approve {release.version}?" on.close={on.close()}>
-    if way_back is some(version) {
-      <p class="alert success">"Devices can be rolled back to {version}."</p>
-    } else {
-      <p class="alert danger">
+    <p
+      class="alert {if way_back is none { "danger" } else { "success" }}"
+      tabindex="-1"
+      autofocus={@starts_at_top}
+    >
+      if way_back is some(version) {
+        "Devices can be rolled back to {version}."
+      } else {
         "A device that runs {release.version} can't safely be rolled back."
-      </p>
-    }
+      }
+    </p>
     <Cautions register={register} release={release}/>
     <form on.submit={await submit(form)}>
       <label>
         if way_back is none { "Why should it ship anyway?" } else { "Note (optional)" }
-        <textarea name="note" autofocus></textarea>
+        <textarea name="note" autofocus={not @starts_at_top}></textarea>
       </label>
       <p class="muted">"Approval freezes what it writes and reads, and can't be undone."</p>
       if refusals.is_empty() {
