@@ -10,10 +10,11 @@ None.
 
 - Only people whom a manager has invited can sign in, and nobody else sees any of the register.
 - A **viewer** sees the whole register and its history, and changes none of it.
-- A **developer** also lists kinds of data and their formats, and adds, edits and deletes drafts.
+- A **developer** also lists kinds of data and their formats, adds, edits and deletes drafts, and
+  proposes corrections.
 - A **deputy** also approves releases that have a way back, within the limits below.
-- A **manager** also approves releases with no way back, invites people, and gives out roles. Only
-  managers see email addresses.
+- A **manager** also approves releases with no way back, accepts and rejects corrections, withdraws
+  and reinstates releases, invites people, and gives out roles. Only managers see email addresses.
 - Nobody takes a name that someone else has.
 
 ### Moves
@@ -23,8 +24,10 @@ None.
 
 ### Approvals
 
-- A way back is a safe move to an older release that has been approved, and may skip others. A draft
-  doesn't count, so the first release has none.
+- A way back is a safe move to an older release that has been approved and isn't withdrawn, and may
+  skip others. A draft doesn't count, so the first release has none.
+- No release is approved on a way back that's withdrawn, or that an accepted correction makes unsafe.
+- While an open correction covers a draft's way back, only a manager can approve that draft.
 - Only a manager can approve a release with no way back, and they have to say why.
 - Only a manager's approval makes a kind of data permanent. A kind is **new** until a release is
   approved while it's listed, and while any is new, only a manager can approve.
@@ -34,14 +37,34 @@ None.
 - An approval says truly who gave it, when, and what the newest way back was.
 - Nobody approves a release whose declarations or way back have changed since they saw it. No call
   saves an approval without its caller's own review.
+- An approval is refused if a correction has been accepted, or a release withdrawn or reinstated,
+  since the approver saw the draft, even if that was undone.
 - An approved release is never changed or deleted, and no edit to a kind changes what it says.
+  Corrections and withdrawals sit beside what its approval froze and recorded.
 - A kind of data that was listed when a release was approved is never renamed or removed.
 - The version that first keeps a kind of data never changes.
 - Only a manager, or whoever listed a kind of data, removes it.
 
+### Corrections and withdrawals
+
+- Only a manager's decision, on effects that they saw, corrects, withdraws or reinstates a release.
+  The effects are each way back that would change, drafts' included, and what each release that a
+  correction covers counts as saying now.
+- No correction, withdrawal or reinstatement is ever erased, and each says truly who and when.
+- A correction covers just the releases in its range that were approved when it was proposed,
+  withdrawn or not. It never changes a draft.
+- A correction is open until a manager accepts it whole, a manager rejects it, or its author takes it
+  back. It's never edited or reopened, and changes no verdict unless it's accepted.
+- For each release and kind, the correction that was accepted last is what counts, in every verdict,
+  way back, warning, table and new copy.
+- Only an approved release is withdrawn, and only a withdrawn one is reinstated.
+- A proposal, a rejection, a withdrawal and a reinstatement each have a reason, which isn't blank and
+  has up to 500 characters.
+
 ### The register
 
-- A release only names formats that are listed, and a format that a release names stays listed.
+- A release only names formats that are listed, and a format that a release names stays listed. So
+  does a kind or a format that an open or accepted correction names.
 - No two releases have the same version, and no two kinds of data have the same name.
 - Every change to the register is in the history, under the name of whoever made it. The history is
   never rewritten.
@@ -69,13 +92,13 @@ None.
 - If someone can't approve a draft for want of a manager or of a second person, or a developer can't
   remove a kind, the page says why in place of the button.
 - An approval is also refused if, since the approver saw the release, its version or summary has
-  changed, a kind has been added, renamed or removed, or another release has been approved. A change
-  that has been undone again doesn't count, even in its declarations. Listing a kind again only
-  undoes its removal if it has the same first version.
+  changed, a kind has been added, renamed or removed, or another release has been approved. Such a
+  change doesn't count once it's undone, and nor does one to its declarations. Listing a kind again
+  only undoes its removal if it has the same first version.
 - An approver is warned of blanks, of a release that can't read what it writes, of an unsafe upgrade
   from the approved release before it, and of a way back that skips that one. They're also warned
-  if an upgrade to any newer approved release is unsafe, and told the oldest such release and the
-  data at fault. No warning stops an approval.
+  if an upgrade to any newer approved release that isn't withdrawn is unsafe, and told the oldest
+  such release and the data at fault. No warning stops an approval.
 - A draft's page and its approval dialog name each new kind and its first version, and say that
   approval makes it permanent. They warn if the draft's silence counts as not keeping it, and if
   approved releases would stay blank for it. A new kind alone doesn't call for a reason.
@@ -83,6 +106,26 @@ None.
   A message stays until they dismiss it, and says that the release was approved and that their
   change wasn't saved, or else that they had no unsaved change. Someone whose approval dialog was
   open is told in the same way that someone else approved it first.
+- A withdrawn release keeps its version, its verdicts and its own way back, but is never "Newest
+  approved". It's passed over as "the approved release before" another, whose page says so. An
+  approver is warned of an unsafe upgrade from each release that was passed over.
+- Both ends of a correction's range are approved releases, and it includes the prereleases between
+  them. It may say whatever a draft may, including a blank.
+- A proposal is refused if each release that it covers already counts as saying that. One that has
+  come to change nothing since can still be accepted. Several may be open for the same data, and a
+  manager may accept their own.
+- A correction doesn't make a kind permanent, so a new one can still be renamed. Someone who has
+  become a viewer can't take theirs back.
+- A draft's page and its approval dialog name each open correction that covers its way back. That
+  doesn't call for a reason, and a new proposal doesn't put a manager's review out of date.
+- A decision is also refused if, since the manager saw it, the correction's kind has been renamed, or
+  that same release has been withdrawn or reinstated. No other change stops it, if its effects are
+  the same.
+- A release is marked as corrected once an accepted correction covers it. A move's answer "rests on a
+  correction" if what was frozen would give another finding for some kind of data.
+- A release that was approved with a way back and now has none is flagged, whatever the cause, and
+  even if it's withdrawn. The grid's page leads to all of those, and to all open corrections.
+- Where the panel is below the grid, as on a phone, choosing a move scrolls to its explanation.
 - A kind can't be removed while any release has a declaration for it. To clear a draft's, save it as
   blank, or as writing nothing if the draft is older than the kind.
 - A format can't be renamed. Names of kinds, and of one kind's formats, have to differ by more than
