@@ -16,6 +16,17 @@ pub fn trimmed(name: Name) -> Name {
 
 pub type Remark = Text where it.char_count() <= 500, "Keep this to 500 characters."
 
+pub type Reason = Text
+  where has_visible_text(it) and it.char_count() <= 500, "Give a reason of up to 500 characters."
+
+fn has_visible_text(text: Str) -> Bool {
+  for letter in text.chars {
+    if not letter.is_space() and not unicode.is_default_ignorable(letter) { return true }
+  }
+
+  false
+}
+
 // One way of storing a kind of data. Releases refer to it by its name, so that never changes.
 pub data Format { key name: Name, description: Remark = "" }
 
@@ -117,8 +128,33 @@ pub fn Release.predates(self, kind: Kind) -> Bool {
   kind.since is some(since) and versions.has_lower_numbers(@version, since)
 }
 
+// Who did something, their name at the time, and when.
+pub data Signature { author_id: Text, author_name: Text, at: Moment }
+
+pub table WithdrawalAction | past: Str {
+  withdraw                 | "withdrew"
+  reinstate                | "reinstated"
+}
+
+pub data WithdrawalStep { action: WithdrawalAction, reason: Reason, signature: Signature }
+
+pub WithdrawalStep is Json
+
+// Each release's withdrawals and reinstatements, by its id, with the oldest first.
+pub type Withdrawals = Map<Text, List<WithdrawalStep>>
+
 // The kinds are in the order that they were listed, and the newest release is first.
-pub data Register { kinds: List<Kind> = [], releases: List<Release> = [] }
+// `decision_count` is how many times a manager has changed what counts about approved releases.
+pub data Register {
+  kinds: List<Kind> = [],
+  releases: List<Release> = [],
+  withdrawals: Withdrawals = Map(),
+  decision_count: Int = 0,
+}
+
+pub fn Register.is_withdrawn(self, release: Release) -> Bool {
+  @withdrawals.get(release.id) is some(steps) and steps.last()?.action == :withdraw
+}
 
 pub fn newest_first(take releases: List<Release>) -> List<Release> {
   claim is_permutation(result, old releases) and is_newest_first(result)

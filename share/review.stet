@@ -1,5 +1,7 @@
 // Whether a release has a way back, and what else its approval depends on.
-import ./register { Declaration, Kind, Name, Register, Release, Remark, is_newest_first }
+import ./register {
+  Declaration, Kind, Name, Register, Release, Remark, Withdrawals, is_newest_first,
+}
 import ./safety
 import ./versions { Version }
 
@@ -15,7 +17,7 @@ pub fn way_back(register: Register, release: Release) -> Version? {
   }
 
   claim if is_newest_first(register.releases) {
-    is_newest_way_back(result, release, register.kinds, register.releases)
+    is_newest_way_back(result, release, register.kinds, register.releases, register.withdrawals)
   }
 
   // Nobody is told that devices can go back to a beta that most of them never ran.
@@ -26,18 +28,36 @@ pub fn way_back(register: Register, release: Release) -> Version? {
   register.releases.first_where(other => is_way_back(register, release, other))?.version
 }
 
+// Returns every release's way back, in the register's order.
+pub fn ways_back(register: Register) -> List<Version?> {
+  claim result.size == register.releases.size
+  claim if is_newest_first(register.releases) {
+    every i, release in register.releases { result[i] == way_back(register, release) }
+  }
+
+  // Starting at the next older release saves comparing each version with all the newer ones.
+  releases = register.releases
+  List.filled_by(releases.size, i => {
+    releases[i + 1..].first_where(other => is_way_back(register, releases[i], other))?.version
+  })
+}
+
 pub fn is_way_back(register: Register, release: Release, other: Release) -> Bool {
   claim result
     == (other.approval is not none
+      and not register.is_withdrawn(other)
       and versions.is_older(other.version, release.version)
       and (versions.is_final(other.version) or not versions.is_final(release.version))
       and safety.verdict(register.kinds, release, other) is :safe)
 
-  is_predecessor(other, of: release) and safety.verdict(register.kinds, release, other) is :safe
+  is_predecessor(other, of: release)
+    and not register.is_withdrawn(other)
+    and safety.verdict(register.kinds, release, other) is :safe
 }
 
-// Whether `other` would be a way back if the move were safe. A draft can still change and may never
-// ship, and most devices that get a final release never ran a prerelease.
+// Whether `other` would be a way back if the move were safe and it weren't withdrawn. A draft can
+// still change and may never ship, and most devices that get a final release never ran a
+// prerelease.
 pub fn is_predecessor(other: Release, of: Release) -> Bool {
   other.is_approved()
     and versions.is_older(other.version, of.version)
@@ -51,18 +71,30 @@ pub spec fn is_newest_way_back(
   start: Release,
   kinds: [Kind],
   releases: [Release],
+  withdrawals: Withdrawals,
 ) -> Bool {
-  version = found else return every other in releases { not can_roll_back(kinds, start, other) }
+  version = found
+    else return every other in releases { not can_roll_back(kinds, withdrawals, start, other) }
   (any other in releases {
-    other.version == version and can_roll_back(kinds, start, other)
+    other.version == version and can_roll_back(kinds, withdrawals, start, other)
   })
     and every other in releases {
-      if versions.is_older(version, other.version) { not can_roll_back(kinds, start, other) }
+      if versions.is_older(version, other.version) {
+        not can_roll_back(kinds, withdrawals, start, other)
+      }
     }
 }
 
-spec fn can_roll_back(kinds: [Kind], start: Release, destination: Release) -> Bool {
+spec fn can_roll_back(
+  kinds: [Kind],
+  withdrawals: Withdrawals,
+  start: Release,
+  destination: Release,
+) -> Bool {
   destination.approval is not none
+    and not (withdrawals.get(destination.id) is some(steps)
+      and steps.size > 0
+      and steps[steps.size - 1].action is :withdraw)
     and versions.is_older(destination.version, start.version)
     and (if versions.is_final(start.version) {
       versions.is_final(destination.version)
@@ -88,12 +120,14 @@ pub fn needs_someone_else(draft: Release) -> Text {
 }
 
 // What an approver was shown. The approval is refused if any of it has changed since. Approved
-// releases never change, so counting them is enough to tell whether they're the same ones.
+// releases only change by a manager's decision, and neither count ever falls, so the two are enough
+// to tell whether they're the same.
 pub data Review {
   version: Version,
   summary: Remark,
   declarations: List<ReviewedKind>,
   approved_count: Int,
+  decision_count: Int,
   way_back: Version?,
 }
 
@@ -103,8 +137,11 @@ pub data ReviewedKind { name: Name, since: Version?, declaration: Declaration }
 pub fn Review.of(register: Register, release: Release) -> Review {
   claim result.describes(release, register.kinds)
   claim result.approved_count == register.releases.count(other => other.approval is not none)
+  claim result.decision_count == register.decision_count
   claim if is_newest_first(register.releases) {
-    is_newest_way_back(result.way_back, release, register.kinds, register.releases)
+    is_newest_way_back(
+      result.way_back, release, register.kinds, register.releases, register.withdrawals,
+    )
   }
 
   Review {
@@ -116,6 +153,7 @@ pub fn Review.of(register: Register, release: Release) -> Review {
       declaration: release.declaration(kind),
     }),
     approved_count: register.releases.count(other => other.is_approved()),
+    decision_count: register.decision_count,
     way_back: way_back(register, release),
   }
 }

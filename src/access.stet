@@ -10,6 +10,7 @@ pub data Permissions {
   approve_with_new_kinds: Bool,
   approve_own_work: Bool,
   remove_any_kind: Bool,
+  decide: Bool,
   manage_people: Bool,
 }
 
@@ -21,6 +22,7 @@ pub fn permissions(rank: Int) -> Permissions {
     approve_with_new_kinds: rank >= Role.manager.rank(),
     approve_own_work: rank >= Role.manager.rank(),
     remove_any_kind: rank >= Role.manager.rank(),
+    decide: rank >= Role.manager.rank(),
     manage_people: rank >= Role.manager.rank(),
   }
 }

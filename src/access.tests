@@ -65,6 +65,8 @@ test "only a manager can tell what someone's email address is" with scenarios {
     sample.approve(manager, edit_register(bo, "bo"))
     sample.add_release(manager, "9.0")
     sample.approve(bo, "9.0")
+    _ = bo.post_call(sample.deciding(bo, :withdraw, "9.0"))
+    sample.withdraw(manager, "9.0")
   })
 }
 
@@ -104,7 +106,7 @@ fn set_up_users(name: Str) -> Customer {
   Customer {
     people: [developer],
     staff: [copy manager],
-    staff_only: ["/_calls/people/*"],
+    staff_only: ["/_calls/people/*", "/_calls/withdrawals/*"],
     refused: [
       (signed_out, not_for_strangers),
       (disabled, not_for_strangers),

@@ -64,7 +64,14 @@ pub spec fn State.is_as_reviewed(self, id: Str, seen: Review) -> Bool {
   draft = @releases.row(id) else return false
   kinds = @kinds.all().values()
   seen.describes(draft, kinds)
-    and review.is_newest_way_back(seen.way_back, draft, kinds, @releases.all().values())
+    and seen.decision_count == @decision_count
+    and review.is_newest_way_back(
+      seen.way_back,
+      draft,
+      kinds,
+      @releases.all().values(),
+      @withdrawals.all().to_map(),
+    )
 }
 
 pub spec fn State.has_same_approvals(self, other: State) -> Bool {

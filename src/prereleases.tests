@@ -1,18 +1,14 @@
 // A final release's way back is always a final release.
 import test_tabs { css }
 import server/scenarios { TestClient }
-import ../share/versions { Version }
 import ./account { joined }
 import ./main { play }
 import ./people { invited }
-import ./releases
-import ./sample { approve, approving, declare, open_release, release_of, shipped_up_to_2_0 }
+import ./sample {
+  add_copy, approve, approving, declare, open_release, release_of, shipped_up_to_2_0,
+}
 
 with scenarios
-
-fn add_copy(developer: TestClient, version: Version, of: Str) {
-  _ = developer.send(Server.releases.add(version, "", release_of(developer, of).id))
-}
 
 test "a beta is a way back from the next beta, but not from its release" with test_tabs {
   play(() => {

@@ -9,7 +9,7 @@ pub State is saved_state.Stored {
 
   fn rules(before: State, after: State, edit tx: Tx) {
     // A new table won't compile until it's listed here, so that it isn't left without a rule.
-    State { names, kinds: _, releases: _, history: _ } = after
+    State { names, kinds: _, releases: _, withdrawals: _, decision_count: _, history: _ } = after
 
     only_own_name = names.all_changes(before.names, (member_id, _, _) => member_id == tx.user_id)
     kept_names = tx.keeps_rule(
@@ -92,6 +92,31 @@ pub State is saved_state.Stored {
     )
     proved require kept_apart
 
+    kept_decisions = tx.keeps_rule(
+      "only a manager corrects, withdraws or reinstates a release",
+      tx.role >= Role.manager.rank() or not has_decision(before, after),
+    )
+    proved require kept_decisions
+
+    kept_count = tx.keeps_rule(
+      "each decision puts every earlier review out of date",
+      after.decision_count
+        == before.decision_count + (if has_decision(before, after) { 1 } else { 0 }),
+    )
+    proved require kept_count
+
+    kept_steps = tx.keeps_rule(
+      "a withdrawal or a reinstatement is never erased or edited",
+      withdrawal_steps_stay(before, after),
+    )
+    proved require kept_steps
+
+    kept_true_steps = tx.keeps_rule(
+      "an approved release is withdrawn and reinstated by turns, and each step is signed",
+      withdrawal_steps_are_true(before, after, tx),
+    )
+    proved require kept_true_steps
+
     kept_recorded = tx.keeps_rule(
       "every change is in the history, under its author's name",
       changes_are_recorded(before, after) and events_are_signed(before, after, tx),
@@ -141,6 +166,7 @@ pub State is saved_state.Stored {
 fn is_register_unchanged(before: State, after: State) -> Bool {
   after.kinds.all_changes(before.kinds, (_, _, _) => false)
     and after.releases.all_changes(before.releases, (_, _, _) => false)
+    and after.withdrawals.all_changes(before.withdrawals, (_, _, _) => false)
     and after.history.all_changes(before.history, (_, _, _) => false)
 }
 
@@ -226,7 +252,9 @@ fn approvals_are_true(before: State, after: State, tx: Tx) -> Bool {
   after.releases.all_changes(before.releases, (_, old_release, new_release) => {
     approval = new_release?.approval else return true
     draft = old_release else return false
-    new_release == Release { ..draft, approval } and is_true_record(approval, before, draft, tx)
+    new_release == Release { ..draft, approval }
+      and after.decision_count == before.decision_count
+      and is_true_record(approval, before, draft, tx)
   })
 }
 
@@ -238,6 +266,7 @@ fn is_true_record(approval: Approval, before: State, draft: Release, tx: Tx) -> 
       draft,
       before.kinds.all().values(),
       before.releases.all().values(),
+      before.withdrawals.all().to_map(),
     )
   }
 
@@ -277,11 +306,39 @@ fn approves_no_own_work(before: State, after: State, user_id: Str) -> Bool {
   )
 }
 
+// ## Corrections and withdrawals
+
+fn has_decision(before: State, after: State) -> Bool {
+  not after.withdrawals.all_changes(before.withdrawals, (_, _, _) => false)
+}
+
+fn withdrawal_steps_stay(before: State, after: State) -> Bool {
+  after.withdrawals.all_changes(before.withdrawals, (_, old_steps, new_steps) => {
+    was = old_steps else return true
+    new_steps is some(now) and now.size >= was.size and now[..was.size] == was
+  })
+}
+
+fn withdrawal_steps_are_true(before: State, after: State, tx: Tx) -> Bool {
+  after.withdrawals.all_changes(before.withdrawals, (id, was, now) => {
+    steps = now else return false
+    step = steps.last() else return false
+    steps.size == (was?.size else 0) + 1
+      and step.action != (was?.last()?.action else :reinstate)
+      and step.signature == before.signature(tx)
+      and before.releases.get(id)?.approval is not none
+  })
+}
+
 // ## The history
 
 fn changes_are_recorded(before: State, after: State) -> Bool {
   after.kinds.all_changes(before.kinds, (id, _, _) => has_new_event(before, after, id))
     and after.releases.all_changes(before.releases, (id, _, _) => has_new_event(before, after, id))
+    and after.withdrawals.all_changes(
+      before.withdrawals,
+      (id, _, _) => has_new_event(before, after, id),
+    )
 }
 
 fn has_new_event(before: State, after: State, subject_id: Text) -> Bool {

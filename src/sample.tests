@@ -10,7 +10,10 @@
 import calls { Edit, ExportCall, Seen }
 import test_tabs
 import server/scenarios { TestClient }
-import ../share/register { Declaration, Kind, Name, Register, Release, Remark }
+import ../share/effects { WayBackChange, WithdrawalEffects }
+import ../share/register {
+  Declaration, Kind, Name, Reason, Register, Release, Remark, WithdrawalAction,
+}
 import ../share/review { Review }
 import ../share/versions { Version }
 import ./account { signed_in }
@@ -20,6 +23,7 @@ import ./formats
 import ./kinds
 import ./overview
 import ./releases
+import ./withdrawals
 
 // Returns the manager, who has added the sample and approved all but 2.1 and 3.0.
 pub fn shipped_up_to_2_0() -> TestClient {
@@ -77,6 +81,10 @@ pub fn add_release(developer: TestClient, version: Version, summary: Remark = ""
   _ = developer.send(Server.releases.add(version, summary, newest))
 }
 
+pub fn add_copy(developer: TestClient, version: Version, of: Str) {
+  _ = developer.send(Server.releases.add(version, "", release_of(developer, of).id))
+}
+
 pub fn declare(developer: TestClient, version: Str, kind: Str, writes: Name, reads: List<Name>) {
   _ = developer.send(declaring(developer, version, kind, Declaration {
     writes: :format(writes),
@@ -103,6 +111,29 @@ pub fn approving(
 ) -> ExportCall<()> {
   release = release_of(member, version)
   Server.approvals.approve(release.id, Seen.of(Review.of(register_of(member), release)), note)
+}
+
+pub fn withdraw(manager: TestClient, version: Str) {
+  manager.send(deciding(manager, :withdraw, version))
+}
+
+pub fn reinstate(manager: TestClient, version: Str) {
+  manager.send(deciding(manager, :reinstate, version, reason: "It's mended."))
+}
+
+pub fn deciding(
+  member: TestClient,
+  action: WithdrawalAction,
+  version: Str,
+  reason: Reason = "It crashes.",
+) -> ExportCall<()> {
+  release = release_of(member, version)
+  effects = WithdrawalEffects.foreseen(register_of(member), release, action)
+  Server.withdrawals.decide(release.id, action, Seen.of(effects), reason)
+}
+
+pub fn way_back_of(member: TestClient, version: Str) -> Version? {
+  review.way_back(register_of(member), release_of(member, version))
 }
 
 pub fn register_of(member: TestClient) -> Register { member.send(Server.overview.get()).register }

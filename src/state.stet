@@ -2,6 +2,7 @@
 // says who may see and do what.
 part access
 part approving
+part deciding
 part rules
 
 import calls { Seen }
@@ -11,8 +12,10 @@ import server/members
 import server/saved_state { Tx }
 import server/store
 import ../share/register {
-  Approval, Declaration, Kind, Register, Release, Remark, is_newest_first, newest_first,
+  Approval, Declaration, Kind, Reason, Register, Release, Remark, Signature, WithdrawalAction,
+  WithdrawalStep, is_newest_first, newest_first,
 }
+import ../share/effects { WithdrawalEffects }
 import ../share/review { Review }
 import ../share/versions { Version }
 import ./names { check_is_distinct, look_alike }
@@ -30,6 +33,9 @@ pub type State {
   pub names: store.Table<Text, UserName> = store.Table(),
   kinds: store.Table<Text, Kind, store.InMemory, KindIndexes> = store.Table(),
   releases: store.Table<Text, Release, store.InMemory, ReleaseIndexes> = store.Table(),
+  // By the release's id, with the oldest step first.
+  withdrawals: store.Table<Text, List<WithdrawalStep>> = store.Table(),
+  decision_count: Int = 0,
   // By the id of the kind or the release that changed, and then the event's own.
   history: store.Table<(Text, Text), Event, store.InMemory, EventIndexes> = store.Table(),
 }
@@ -79,6 +85,10 @@ pub fn State.set_name(edit self, user_id: Str, name: UserName) {
   @names.put(user_id, name)
 }
 
+fn State.signature(self, tx: Tx) -> Signature {
+  Signature { author_id: tx.user_id, author_name: @name_of(tx.user_id), at: tx.now }
+}
+
 // Whether this account has ever added or changed the release. Each change is in the history, which
 // is never rewritten, so this also knows of one that was undone or made in another role.
 fn State.has_worked_on(self, user_id: Str, release_id: Text) -> Bool {
@@ -105,7 +115,12 @@ fn State.register(self) -> Register {
   // The rules and the mutations both call this, so only this claim would notice a slip in it.
   claim @is_shown_by(result)
 
-  Register { kinds: @kinds.all().values(), releases: newest_first(@releases.all().values()) }
+  Register {
+    kinds: @kinds.all().values(),
+    releases: newest_first(@releases.all().values()),
+    withdrawals: @withdrawals.all().to_map(),
+    decision_count: @decision_count,
+  }
 }
 
 // Whether the register has all of the saved rows and no others, in the right order.
@@ -113,4 +128,6 @@ pub spec fn State.is_shown_by(self, shown: Register) -> Bool {
   shown.kinds == @kinds.all().values()
     and is_permutation(shown.releases, @releases.all().values())
     and is_newest_first(shown.releases)
+    and shown.withdrawals == @withdrawals.all().to_map()
+    and shown.decision_count == @decision_count
 }

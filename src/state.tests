@@ -59,6 +59,7 @@ fn broken_by(
   for id in ["notes", "settings", "1.0", "1.1", "2.0", "next"] {
     is_changed = after.kinds.get(id) != before.kinds.get(id)
       or after.releases.get(id) != before.releases.get(id)
+      or after.withdrawals.get(id) != before.withdrawals.get(id)
     if is_changed and is_recorded { after.history.insert((id, "new"), event_by("ann", "Ann")) }
   }
 
@@ -236,11 +237,81 @@ test "only a manager or whoever listed a kind removes it" {
     == (if lister == "ann" { none } else { "only a manager or whoever listed a kind removes it" })
 }
 
+const by_ann_now = Signature { author_id: "ann", author_name: "Ann", at: Moment.epoch() }
+
+const withdrawal = WithdrawalStep {
+  action: :withdraw,
+  reason: "It crashes.",
+  signature: by_ann_now,
+}
+
+const reinstatement = WithdrawalStep { ..withdrawal, action: :reinstate }
+
+fn force_steps(edit db: State, id: Str, steps: List<WithdrawalStep>) {
+  db.withdrawals.put(id, steps)
+  db.decision_count += 1
+}
+
+test "only a manager withdraws a release" {
+  expect broken_by(:manager, db => force_steps(edit db, "1.0", [withdrawal])) is none
+  expect broken_by(:deputy, db => force_steps(edit db, "1.0", [withdrawal]))
+    == "only a manager corrects, withdraws or reinstates a release"
+}
+
+test "each decision puts every earlier review out of date" {
+  rule = "each decision puts every earlier review out of date"
+  expect broken_by(:manager, db => db.withdrawals.put("1.0", [withdrawal])) == rule
+  expect broken_by(:manager, db => { db.decision_count -= 1 }) == rule
+}
+
+test "a withdrawal or a reinstatement is never erased or edited" {
+  rule = "a withdrawal or a reinstatement is never erased or edited"
+  var withdrawn = sample_state()
+  force_steps(edit withdrawn, "1.0", [withdrawal])
+  edited = WithdrawalStep { ..withdrawal, reason: "No harm done." }
+  expect broken_by(:manager, before: withdrawn, db => force_steps(edit db, "1.0", [
+    withdrawal,
+    reinstatement,
+  ])) is none
+  expect broken_by(:manager, before: withdrawn, db => force_steps(edit db, "1.0", [
+    edited,
+    reinstatement,
+  ])) == rule
+  expect broken_by(:manager, before: withdrawn, db => force_steps(edit db, "1.0", [])) == rule
+  expect broken_by(:manager, before: withdrawn, db => {
+    db.withdrawals.remove("1.0")
+    db.decision_count += 1
+  }) == rule
+}
+
+test "an approved release is withdrawn and reinstated by turns, and each step is signed" {
+  rule = "an approved release is withdrawn and reinstated by turns, and each step is signed"
+  forged = WithdrawalStep { ..withdrawal, signature: Signature { ..by_ann_now, author_id: "bo" } }
+  expect broken_by(:manager, db => force_steps(edit db, "1.1", [withdrawal])) == rule
+  expect broken_by(:manager, db => force_steps(edit db, "1.0", [reinstatement])) == rule
+  expect broken_by(:manager, db => force_steps(edit db, "1.0", [forged])) == rule
+  expect broken_by(:manager, db => force_steps(edit db, "1.0", [forged, withdrawal])) == rule
+}
+
+test "no release is approved on a way back that's withdrawn" {
+  rule = "an approval is a true record of the draft"
+  var withdrawn = sample_state()
+  force_steps(edit withdrawn, "1.0", [withdrawal])
+  expect broken_by(:manager, before: withdrawn, db => force_approval(edit db, "1.1", by_ann("1.0")))
+    == rule
+  expect broken_by(:manager, db => {
+    force_steps(edit db, "1.0", [withdrawal])
+    force_approval(edit db, "1.1", by_ann("1.0"))
+  }) == rule
+}
+
 test "every change is in the history, under its author's name" {
   rule = "every change is in the history, under its author's name"
   settings = Kind { id: "settings", name: "Settings" }
   expect broken_by(:manager, is_recorded: false, db => db.kinds.put("settings", settings)) == rule
   expect broken_by(:manager, is_recorded: false, db => db.releases.remove("2.0")) == rule
+  expect broken_by(:manager, is_recorded: false, db => force_steps(edit db, "1.0", [withdrawal]))
+    == rule
   forged = each(event_by("bo", "Ann"), event_by("ann", "Bo"))
   expect broken_by(:manager, db => db.history.put(("notes", "new"), forged)) == rule
 }

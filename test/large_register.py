@@ -72,6 +72,7 @@ def add_releases(kind_ids):
             "summary": "",
             "declarations": [{"name": f"Kind {n}", "declaration": declared} for n in range(KINDS)],
             "approved_count": number,
+            "decision_count": 0,
             "way_back": way_back,
         }
         call("approvals/approve", id=release_id, seen=review, note="It's worth it.")

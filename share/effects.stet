@@ -1,0 +1,80 @@
+// What a manager is shown before a decision about approved releases. The page works that out ahead,
+// and the server compares it with what the decision really does.
+import ./register {
+  Register, Release, Signature, WithdrawalAction, WithdrawalStep, is_newest_first,
+}
+import ./review
+import ./versions { Version }
+
+pub data WayBackChange { key version: Version, was: Version?, now: Version? }
+
+// Each release whose way back differs between two registers that have the same releases.
+pub fn way_back_changes(before: Register, after: Register) -> List<WayBackChange> {
+  require have_same_releases(before, after)
+  claim if is_newest_first(before.releases) and is_newest_first(after.releases) {
+    are_all_changes(result, before, after)
+  }
+
+  (was, now) = (review.ways_back(before), review.ways_back(after))
+  List
+    .filled_by(was.size, i => WayBackChange {
+      version: before.releases[i].version,
+      was: was[i],
+      now: now[i],
+    })
+    .filter(change => change.was != change.now)
+}
+
+fn have_same_releases(before: Register, after: Register) -> Bool {
+  before.releases.map(it => copy it.version) == after.releases.map(it => copy it.version)
+}
+
+// Whether `shown` has every release whose way back differs, with the old and the new, and no other.
+pub spec fn are_all_changes(shown: [WayBackChange], before: Register, after: Register) -> Bool {
+  before.releases.size == after.releases.size
+    and (every i, release in before.releases {
+      after.releases[i].version == release.version
+        and (change_at(i, before, after).was == change_at(i, before, after).now
+          or shown.has(change_at(i, before, after)))
+    })
+    and every change in shown {
+      change.was != change.now
+        and any i in 0..before.releases.size { change == change_at(i, before, after) }
+    }
+}
+
+spec fn change_at(i: Int, before: Register, after: Register) -> WayBackChange {
+  WayBackChange {
+    version: before.releases[i].version,
+    was: review.way_back(before, before.releases[i]),
+    now: review.way_back(after, after.releases[i]),
+  }
+}
+
+// `earlier_steps` counts the release's withdrawals and reinstatements, so that a decision that
+// comes late can't undo a newer one.
+pub data WithdrawalEffects { changes: List<WayBackChange>, earlier_steps: Int }
+
+pub fn WithdrawalEffects.foreseen(
+  register: Register,
+  release: Release,
+  action: WithdrawalAction,
+) -> WithdrawalEffects {
+  // Who takes the step, when and why make no difference to a way back.
+  nobody = Signature { author_id: "", author_name: "", at: Moment.epoch() }
+  var after = copy register
+  after.withdrawals.get_or_insert(release.id, [])
+    .push(WithdrawalStep { action, reason: "Foreseen", signature: nobody })
+  WithdrawalEffects.between(register, after, release.id)
+}
+
+pub fn WithdrawalEffects.between(
+  before: Register,
+  after: Register,
+  release_id: Str,
+) -> WithdrawalEffects {
+  WithdrawalEffects {
+    changes: way_back_changes(before, after),
+    earlier_steps: before.withdrawals.get(release_id)?.size else 0,
+  }
+}
