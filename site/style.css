@@ -53,6 +53,7 @@ a.card:hover { border-color: var(--primary) }
 .standing.one-way { --verdict: var(--destructive) }
 .standing-head { display: flex; flex-wrap: wrap; align-items: center; gap: 1rem }
 .standing-head > hgroup { flex: 1 1 14rem }
+.standing-head p { margin: 0 }
 .refusals { display: grid; gap: .25rem; max-width: 28rem; overflow-wrap: anywhere }
 .standing-icon {
   display: grid; place-items: center; width: 2.75rem; height: 2.75rem; border-radius: 50%;
@@ -75,7 +76,8 @@ a.card:hover { border-color: var(--primary) }
 .move-grid th:not(:first-child) { color: var(--foreground); font-weight: 600 }
 .move-grid th:first-child { width: 6rem }
 .move-grid td { padding-block: 2px; border: 0 }
-.move-grid td small { display: block; font-size: .72rem }
+.move-grid small { display: block; font-size: .72rem; font-weight: 400 }
+.move-grid .withdrawn { color: var(--destructive); font-weight: 600 }
 .move-safe { --verdict: var(--success) }
 .move-unreadable { --verdict: var(--destructive) }
 .move-blank { --verdict: #e8a000 }

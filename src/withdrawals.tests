@@ -1,12 +1,14 @@
-import server/scenarios { TestClient }
+import test_tabs { css }
+import server/scenarios { TestClient, wait }
 import ../share/effects { WayBackChange }
+import ./account { joined }
 import ./history
 import ./kinds
 import ./main { play }
 import ./people { invited }
 import ./releases
 import ./sample {
-  add_copy, approve, approving, declare, deciding, register_of, reinstate, release_of,
+  add_copy, approve, approving, declare, deciding, open_release, register_of, reinstate, release_of,
   shipped_up_to_2_0, way_back_of, withdraw,
 }
 
@@ -111,5 +113,96 @@ test "a withdrawal is saved once, even if the server crashes or its disk fails" 
     _ = simulate(() => same_call.post_call(withdrawal))
     same_call.send(withdrawal)
     expect register_of(manager).decision_count == 1 and way_back_of(manager, "2.1") is none
+  })
+}
+
+// ## What the page says of a withdrawn release
+
+test "a withdrawn release is marked, and keeps its verdicts and its own way back" with test_tabs {
+  play(() => {
+    manager = shipped_up_to_2_0()
+    approve(manager, "2.1")
+    withdraw(manager, "2.1")
+    tab = manager.open_tab("/?from=3.0&to=2.1")
+    expect tab.texts(css(".current .card"))[0] == "Newest approved 2.0 No way back Draw in a note"
+    expect tab.texts(css("th"))[1..4] == ["3.0", "2.1 Withdrawn", "2.0"]
+    expect tab.texts(css("td:first-child"))[..3] == ["3.0 Draft", "2.1 Withdrawn", "2.0 Approved"]
+    expect tab.is_visible("2.1 to 2.0: Safe") and tab.is_visible("2.0 to 2.1: Safe")
+
+    declare(manager, "3.0", "Settings", "json", ["json"])
+    tab.reload()
+    expect tab.is_visible("This rollback is safe.")
+    expect tab.is_visible("2.1 was withdrawn, so it doesn't count as a way back.")
+    tab.click("Releases")
+    expect tab.texts(css("td")).chunks(5).map(row => "{row[0]}|{row[2]}|{row[3]}")[..3]
+      == ["3.0|Draft|No way back", "2.1|Withdrawn|Back to 2.0", "2.0|Approved|No way back"]
+  })
+}
+
+test "a draft's way back passes over a withdrawn release, and doesn't call it unsafe"
+    with test_tabs {
+  play(() => {
+    (manager, ann, (dee, _)) = (shipped_up_to_2_0(), joined("ann"), invited("dee", :deputy))
+    approve(manager, "2.1")
+    add_copy(ann, "2.2", of: "2.1")
+    (loaded, tab) = (approving(dee, "2.2"), open_release(dee, "2.2"))
+    expect tab.is_visible("There's a way back, to 2.1")
+    tab.click("Review and approve")
+
+    withdraw(manager, "2.1")
+    expect dee.send(loaded) fails e and e.code == "changed_elsewhere"
+    wait(15s)
+    tab.click("Approve and freeze")
+    expect tab.has_text(css("body"), "changed since") and not release_of(ann, "2.2").is_approved()
+    expect tab.is_visible("There's a way back, to 2.0")
+    expect tab.is_visible("2.1 was withdrawn, so it's passed over.")
+      and tab.texts(css(".cautions li")) == []
+    tab.click("Approve and freeze")
+    expect tab.is_visible("dee approved it with a way back to 2.0.")
+  })
+}
+
+test "an approver is warned of an upgrade from a withdrawn release, but not of one to it"
+    with test_tabs {
+  play(() => {
+    (manager, ann) = (shipped_up_to_2_0(), joined("ann"))
+    approve(manager, "2.1")
+    withdraw(manager, "2.1")
+    add_copy(ann, "2.2", of: "2.0")
+    declare(ann, "2.2", "Tags", "flat", ["flat"])
+    tab = open_release(manager, "2.2")
+    expect tab.is_visible("There's a way back, to 2.0")
+    expect tab.texts(css(".cautions li")) == ["Upgrading from 2.1 is unsafe: Can't read Tags."]
+
+    add_copy(ann, "2.0.1", of: "2.0")
+    declare(ann, "2.0.1", "Notes", "text", ["text", "markdown"])
+    expect open_release(manager, "2.0.1").texts(css(".cautions li")) == []
+    reinstate(manager, "2.1")
+    expect open_release(manager, "2.0.1").texts(css(".cautions li"))
+      == ["Upgrading to 2.1 is unsafe: Can't read Notes."]
+  })
+}
+
+test "each release that's passed over is named and warned of, even if none is left" with test_tabs {
+  play(() => {
+    manager = shipped_up_to_2_0()
+    for version in ["2.0", "1.2", "1.0"] { withdraw(manager, version) }
+    tab = open_release(manager, "2.1")
+    expect tab.texts(css(".standing hgroup p")) == [
+      "Going back to 1.1: Can't read Tags, Sketches.",
+      "2.0, 1.2 were withdrawn, so they're passed over.",
+    ]
+    expect tab.texts(css(".cautions li")) == ["Upgrading from 1.1 is unsafe: Can't read Notes."]
+
+    withdraw(manager, "1.1")
+    tab.reload()
+    expect tab.texts(css(".standing hgroup p")) == [
+      "No older release is left to go back to.",
+      "2.0, 1.2, 1.1, 1.0 were withdrawn, so they're passed over.",
+    ]
+    expect tab.texts(css(".cautions li")) == [
+      "Upgrading from 1.1 is unsafe: Can't read Notes.",
+      "Upgrading from 1.0 is unsafe: Can't read Notes.",
+    ]
   })
 }

@@ -8,7 +8,7 @@ import ../../share/review { Review }
 import ../../share/versions { Version }
 import ../../src/approvals
 import ../../src/overview { Overview }
-import ./cautions { cautions_for, previous_approved }
+import ./cautions { cautions_for, passed_over, previous_approved }
 import ./forms { FormButtons, FormDialog }
 import ./signatures { approver_of }
 import ./verdicts
@@ -98,6 +98,8 @@ fn refusals_for(loaded: Overview, release: Release, way_back: Version?) -> List<
 }
 
 view Standing(register: Register, release: Release, way_back: Version?) {
+  live withdrawn = passed_over(register, release).map(it => Text(it.version))
+
   <span class="standing-icon">
     if way_back is none { <Icon name={icons.ban}/> } else { <Icon name={icons.undo_2}/> }
   </span>
@@ -111,6 +113,8 @@ view Standing(register: Register, release: Release, way_back: Version?) {
         <p>
           "Going back to {previous.version}: {verdicts.summary(register.kinds, release, previous)}."
         </p>
+      } else if not @withdrawn.is_empty() {
+        <p>"No older release is left to go back to."</p>
       } else if register.releases.any(
         it => it.is_approved() and versions.is_older(it.version, release.version)
       ) {
@@ -118,6 +122,11 @@ view Standing(register: Register, release: Release, way_back: Version?) {
       } else {
         <p>"No older release has been approved."</p>
       }
+    }
+    if @withdrawn is [version] {
+      <p>"{version} was withdrawn, so it's passed over."</p>
+    } else if not @withdrawn.is_empty() {
+      <p>"{@withdrawn.join(", ")} were withdrawn, so they're passed over."</p>
     }
   </hgroup>
 }

@@ -1,9 +1,17 @@
 // Small labels for a release.
 import icons { Icon }
+import ../../share/register { Register, Release }
 import ../../share/versions { Version }
 
-pub view StatusBadge(is_approved: Bool) {
-  if is_approved {
+pub fn status_of(register: Register, release: Release) -> Text {
+  if register.is_withdrawn(release) { return "Withdrawn" }
+  if release.is_approved() { "Approved" } else { "Draft" }
+}
+
+pub view StatusBadge(register: Register, release: Release) {
+  if register.is_withdrawn(release) {
+    <span class="badge danger"><Icon name={icons.circle_off}/>"Withdrawn"</span>
+  } else if release.is_approved() {
     <span class="badge primary"><Icon name={icons.lock}/>"Approved"</span>
   } else {
     <span class="badge">"Draft"</span>

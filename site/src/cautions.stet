@@ -8,12 +8,27 @@ import ./verdicts
 
 // The release that most devices will have been running before this one.
 pub fn previous_approved(register: Register, release: Release) -> Release? {
-  register.releases.first_where(it => review.is_predecessor(it, of: release))
+  register.releases.first_where(
+    it => review.is_predecessor(it, of: release) and not register.is_withdrawn(it)
+  )
+}
+
+// The withdrawn releases that come between `previous_approved` and this one, with the newest first.
+pub fn passed_over(register: Register, release: Release) -> List<Release> {
+  var found = List<Release>()
+  for other in register.releases {
+    if not review.is_predecessor(other, of: release) { continue }
+    if not register.is_withdrawn(other) { break }
+    found.push(other)
+  }
+
+  found
 }
 
 pub fn cautions_for(register: Register, release: Release) -> List<Text> {
   about_new_kinds(register, release)
-    + about_previous(register, release)
+    + about_skipping(register, release)
+    + about_older(register, release)
     + about_newer(register, release)
     + about_declarations(register, release)
 }
@@ -41,25 +56,30 @@ fn about_new_kinds(register: Register, release: Release) -> List<Text> {
   found
 }
 
-fn about_previous(register: Register, release: Release) -> List<Text> {
+fn about_skipping(register: Register, release: Release) -> List<Text> {
   previous = previous_approved(register, release) else return []
-  var found = List<Text>()
-  if review.way_back(register, release) is some(version) and version != previous.version {
-    found.push("The way back skips {previous.version}, which isn't safe to return to.")
-  }
+  version = review.way_back(register, release) else return []
+  if version == previous.version { return [] }
 
-  if safety.verdict(register.kinds, previous, release) is not :safe {
-    problem = verdicts.summary(register.kinds, previous, release)
-    found.push("Upgrading from {previous.version} is unsafe: {problem}.")
-  }
+  ["The way back skips {previous.version}, which isn't safe to return to."]
+}
 
-  found
+// Devices still run a release that was withdrawn.
+fn about_older(register: Register, release: Release) -> List<Text> {
+  var starts = passed_over(register, release)
+  if previous_approved(register, release) is some(previous) { starts.push(previous) }
+  starts
+    .filter(start => safety.verdict(register.kinds, start, release) is not :safe)
+    .map(
+      start => "Upgrading from {start.version} is unsafe: {verdicts.summary(register.kinds, start, release)}."
+    )
 }
 
 // A late hotfix's devices still have to upgrade. The register has its oldest release last.
 fn about_newer(register: Register, release: Release) -> List<Text> {
   newer = register.releases.last_where(it => {
     it.is_approved()
+      and not register.is_withdrawn(it)
       and versions.is_older(release.version, it.version)
       and safety.verdict(register.kinds, release, it) is not :safe
   }) else return []

@@ -9,7 +9,8 @@ pub view CurrentReleases(register: Register) {
   live drafts = register.releases.filter(release => not release.is_approved()).reversed()
 
   <div class="current">
-    if register.releases.first_where(release => release.is_approved()) is some(newest) {
+    if register.releases.first_where(it => it.is_approved() and not register.is_withdrawn(it))
+        is some(newest) {
       <ReleaseCard register={register} release={newest} caption="Newest approved"/>
     }
     for i, draft in @drafts if i < max_drafts {

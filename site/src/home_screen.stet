@@ -43,7 +43,7 @@ view HomeScreen(edit from: Text = "", edit to: Text = "", edit newest: Int = 8) 
     <div class="moves">
       <div class="stack">
         <MoveGrid
-          kinds={@register.kinds}
+          register={@register}
           releases={@register.releases[..@size.clamp(0, @register.releases.size)]}
           chosen={Move { from: start.version, to: destination.version }}
           on.choose={choose(value)}

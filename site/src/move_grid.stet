@@ -2,9 +2,10 @@
 // it may move to.
 import fields
 import extra/data_table
-import ../../share/register { Kind, Release }
+import ../../share/register { Kind, Register, Release }
 import ../../share/safety
 import ../../share/versions
+import ./badges { status_of }
 import ./verdicts { VerdictIcon }
 
 // A move, by its releases' versions.
@@ -14,7 +15,7 @@ data Row { version: Text }
 
 Row is fields.Fields
 
-pub view MoveGrid(kinds: List<Kind>, releases: List<Release>, chosen: Move, on.choose: Move) {
+pub view MoveGrid(register: Register, releases: List<Release>, chosen: Move, on.choose: Move) {
   live rows = releases.map(release => Row { version: release.version })
   live columns = [data_table.column("version", "From ↓ To →", sortable: false)]
     + releases.map(release => data_table.column(release.id, release.version, has_data: false))
@@ -28,6 +29,15 @@ pub view MoveGrid(kinds: List<Kind>, releases: List<Release>, chosen: Move, on.c
     class="move-grid pin-first"
     cards={false}
   >
+    view header(index, column) {
+      if releases.first_where(it => it.id == column.field) is some(destination) {
+        <th scope="col">
+          {destination.version} <Marks register={register} release={destination}/>
+        </th>
+      } else {
+        <data_table.Header table={@table} index={index} column={column}/>
+      }
+    }
     view cell(row, field) {
       start = releases.first_where(it => it.version == row.version) else return
       if releases.first_where(it => it.id == field) is some(destination) {
@@ -36,7 +46,7 @@ pub view MoveGrid(kinds: List<Kind>, releases: List<Release>, chosen: Move, on.c
           <span class="no-move"><span class="sr-only">"Same release"</span></span>
         } else {
           <MoveCell
-            kinds={kinds}
+            kinds={register.kinds}
             start={start}
             destination={destination}
             aria-pressed={move == chosen}
@@ -44,13 +54,17 @@ pub view MoveGrid(kinds: List<Kind>, releases: List<Release>, chosen: Move, on.c
           />
         }
       } else {
-        <a class="version" href="/releases/{start.id}">{start.version}</a> " "
-        <small>
-          if start.is_approved() { "Approved" } else { "Draft" }
-        </small>
+        <a class="version" href="/releases/{start.id}">{start.version}</a>
+        if not register.is_withdrawn(start) { " " <small>{status_of(register, start)}</small> }
+        <Marks register={register} release={start}/>
       }
     }
   </data_table.Table>
+}
+
+// What has been learned about a release since its approval.
+view Marks(register: Register, release: Release) {
+  if register.is_withdrawn(release) { " " <small class="withdrawn">"Withdrawn"</small> }
 }
 
 view MoveCell(kinds: List<Kind>, start: Release, destination: Release, ...button) {

@@ -83,6 +83,8 @@ view Findings(register: Register, start: Release, destination: Release) {
   if @direction == "rollback" and @verdict is :safe {
     if not destination.is_approved() {
       <small>"{destination.version} is still a draft, so it doesn't count as a way back."</small>
+    } else if register.is_withdrawn(destination) {
+      <small>"{destination.version} was withdrawn, so it doesn't count as a way back."</small>
     } else if not review.is_predecessor(destination, of: start) {
       <small>
         "{destination.version} is a prerelease, so it doesn't count as a way back from {start.version}."

@@ -35,7 +35,7 @@ pub view OlderReleases(register: Register, release: Release) {
       older = register.with_version(row.version) else return
       match field {
         "version" => <a class="version" href="/releases/{older.id}">{older.version}</a>
-        "status" => <StatusBadge is_approved={older.is_approved()}/>
+        "status" => <StatusBadge register={register} release={older}/>
         "back" => <MoveLink kinds={register.kinds} start={release} destination={older}/>
         else => <MoveLink kinds={register.kinds} start={older} destination={release}/>
       }

@@ -22,7 +22,8 @@ view ReleaseScreen(id: Text) at "/releases/{id}" in Shell {
     <header>
       <hgroup>
         <div class="row">
-          <h1>"Release {release.version}"</h1><StatusBadge is_approved={release.is_approved()}/>
+          <h1>"Release {release.version}"</h1>
+          <StatusBadge register={@loaded.register} release={release}/>
         </div>
         <p>{release.summary}</p>
       </hgroup>

@@ -5,7 +5,7 @@ import extra/data_table
 import ../../share/register { Register }
 import ../../share/review
 import ../../src/overview
-import ./badges { StatusBadge, WayBackBadge }
+import ./badges { StatusBadge, WayBackBadge, status_of }
 import ./layout { Shell }
 import ./release_forms { NewReleaseDialog }
 import ./signatures { approver_of }
@@ -41,7 +41,7 @@ view ReleaseTable(register: Register, approvers: Map<Text, Text>) {
     id: release.id,
     version: release.version,
     summary: release.summary,
-    status: if release.is_approved() { "Approved" } else { "Draft" },
+    status: status_of(register, release),
     approver: release.approval.map(approval => approver_of(approval, approvers)) else "",
   })
 
@@ -59,7 +59,7 @@ view ReleaseTable(register: Register, approvers: Map<Text, Text>) {
       release = register.with_version(row.version) else return
       match field {
         "version" => <a class="row-link version" href="/releases/{row.id}">{row.version}</a>
-        "status" => <StatusBadge is_approved={release.is_approved()}/>
+        "status" => <StatusBadge register={register} release={release}/>
         "way_back" => <WayBackBadge way_back={review.way_back(register, release)}/>
         else => "{@table.cell_text(row, field)}"
       }
