@@ -60,12 +60,16 @@ a.card:hover { border-color: var(--primary) }
   background: var(--verdict); color: var(--background); font-size: 1.25rem;
 }
 .standing > :is(.approval, .cautions) { padding-top: 1rem; border-top: 1px solid var(--border) }
-.approval, .cautions { display: grid; gap: .5rem }
-.approval blockquote { margin: 0; padding-inline-start: .75rem; border-inline-start: 3px solid var(--border); overflow-wrap: anywhere; white-space: pre-line }
+.approval, .step, .cautions { display: grid; gap: .5rem }
+:is(.approval, .step) blockquote { margin: 0; padding-inline-start: .75rem; border-inline-start: 3px solid var(--border); overflow-wrap: anywhere; white-space: pre-line }
 .cautions { margin: 0; padding: 0; list-style: none }
 .cautions:not(:has(li)) { display: none }
 .cautions li { display: flex; gap: .5rem; margin: 0 }
 .cautions svg { flex: none; margin-top: .15em; color: var(--warning) }
+
+/* Corrections and withdrawals */
+.effects { max-height: 18rem }
+.form-dialog h3 { margin: 0; font-size: 1rem; outline: none }
 
 /* The grid. A verdict has an icon as well as a color, and a blank has stripes. */
 .moves { display: grid; grid-template-columns: minmax(0, 1fr) 20rem; align-items: start; gap: 1.5rem }

@@ -6,16 +6,21 @@ import ./state { State }
 pub type OwnWork = state.OwnWork
 pub type Permissions = state.Permissions
 
-// `approvers` has the present name of everyone who has approved a release, by their id.
-pub data Overview { register: Register, approvers: Map<Text, Text>, may: Permissions, own: OwnWork }
+// `names` has the present name of everyone whom the register names, by their id.
+pub data Overview { register: Register, names: Map<Text, Text>, may: Permissions, own: OwnWork }
 
 export query get(user: User, db: State) -> Overview {
   // The page finds each way back for itself, and needs the order to find the newest.
   claim succeeds and db.is_shown_by(result.register)
 
   register = db.register_for(user)
-  approver_ids = register.releases.filter_map(release => release.approval?.approver_id)
-  approvers = Map.of(approver_ids, id => (copy id, db.name_of(id)))
+  names = Map.of(author_ids(register), id => (copy id, db.name_of(id)))
   own = db.own_work(user, register)
-  Overview { register, approvers, may: state.permissions(user.role), own }
+  Overview { register, names, may: state.permissions(user.role), own }
+}
+
+fn author_ids(register: Register) -> List<Text> {
+  var ids = register.releases.filter_map(release => release.approval?.approver_id)
+  for _, steps in register.withdrawals { ids += steps.map(step => copy step.signature.author_id) }
+  ids
 }

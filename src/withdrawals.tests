@@ -1,5 +1,5 @@
 import test_tabs { css }
-import server/scenarios { TestClient, wait }
+import server/scenarios { TestClient, kill, start, wait }
 import ../share/effects { WayBackChange }
 import ./account { joined }
 import ./history
@@ -204,5 +204,91 @@ test "each release that's passed over is named and warned of, even if none is le
       "Upgrading from 1.1 is unsafe: Can't read Notes.",
       "Upgrading from 1.0 is unsafe: Can't read Notes.",
     ]
+  })
+}
+
+// ## Deciding through the page
+
+test "a manager sees what a withdrawal changes, and both reasons outlast a restart" with test_tabs {
+  play(() => {
+    (manager, (dee, _)) = (shipped_up_to_2_0(), invited("dee", :deputy))
+    approve(dee, "2.1")
+    tab = open_release(manager, "2.0")
+    tab.click("Withdraw")
+    expect tab.texts(css(".changes tbody tr")) == ["2.1 Back to 2.0 No way back"]
+    tab.type("Reason", "It loses sketches.")
+    tab.set_network(each(:ok, :lost_reply(1)))
+    tab.click("Withdraw 2.0")
+    wait(45s)
+    expect tab.count(css("dialog")) == 0 and tab.is_visible("Withdrawn")
+
+    tab.click("Reinstate")
+    expect tab.texts(css(".changes tbody tr")) == ["2.1 No way back Back to 2.0"]
+    tab.type("Reason", "That was a bad disk.")
+    tab.click("Reinstate 2.0")
+    kill()
+    start([])
+    record = open_release(dee, "2.0")
+    expect record.texts(css(".withdrawals p span"))
+      == ["Release manager withdrew it.", "Release manager reinstated it."]
+    expect record.texts(css(".withdrawals blockquote"))
+      == ["It loses sketches.", "That was a bad disk."]
+    expect record.texts(css(".withdrawals small")).all(time => time.starts_with("Mar 1, 2027"))
+  })
+}
+
+test "a reason can't be blank, invisible or longer than an approval's note" with test_tabs {
+  play(() => {
+    tab = open_release(shipped_up_to_2_0(), "1.2")
+    tab.click("Withdraw")
+    expect tab.is_visible("No way back would change")
+    for reason in [Text("   "), "\u{a0}\u{200b}", "é".repeat(501)] {
+      tab.type("Reason", reason)
+      tab.click("Withdraw 1.2")
+      expect tab.is_visible("Give a reason of up to 500 characters.")
+    }
+
+    tab.type("Reason", "é".repeat(500))
+    tab.click("Withdraw 1.2")
+    expect tab.is_visible("1.2 is withdrawn.")
+  })
+}
+
+test "only a manager is offered a withdrawal, and only of an approved release" with test_tabs {
+  play(() => {
+    manager = shipped_up_to_2_0()
+    withdraw(manager, "1.0")
+    (other, _) = invited("ann", each(:viewer, :developer, :deputy))
+    expect not open_release(manager, "2.1").is_visible("Withdraw")
+    expect not open_release(other, "2.0").is_visible("Withdraw")
+    expect not open_release(other, "1.0").is_visible("Reinstate")
+  })
+}
+
+test "a manager is stopped once if a withdrawal's effects change while their dialog is open"
+    with test_tabs {
+  play(() => {
+    (tab, ann) = (open_release(shipped_up_to_2_0(), "2.0"), joined("ann"))
+    tab.click("Withdraw")
+    tab.type("Reason", "It crashes.")
+    add_copy(ann, "2.0.1", of: "2.0")
+    wait(15s)
+    tab.click("Withdraw 2.0")
+    expect tab.has_text(css("body"), "changed since") and way_back_of(ann, "2.1") == "2.0"
+    expect tab.texts(css(".changes td:first-child")) == ["2.1", "2.0.1"]
+    tab.click("Withdraw 2.0")
+    expect way_back_of(ann, "2.1") is none
+  })
+}
+
+test "another manager's withdrawal doesn't turn an open dialog into a reinstatement"
+    with test_tabs {
+  play(() => {
+    (tab, (max, _)) = (open_release(shipped_up_to_2_0(), "2.0"), invited("max", :manager))
+    tab.click("Withdraw")
+    withdraw(max, "2.0")
+    wait(15s)
+    expect tab.is_visible("2.0 has already been withdrawn.")
+      and tab.texts(css("dialog button")) == ["Close"]
   })
 }

@@ -9,7 +9,7 @@ import ../../share/versions { Version }
 import ../../src/approvals
 import ../../src/overview { Overview }
 import ./cautions { cautions_for, passed_over, previous_approved }
-import ./forms { FormButtons, FormDialog }
+import ./forms { FormButtons, FormDialog, FormRefusal }
 import ./signatures { approver_of }
 import ./verdicts
 
@@ -55,7 +55,7 @@ pub view ApprovalPanel(loaded: Overview, release: Release) {
       }
     </div>
     if release.approval is some(approval) {
-      <ApprovalRecord approval={approval} approver={approver_of(approval, loaded.approvers)}/>
+      <ApprovalRecord approval={approval} approver={approver_of(approval, loaded.names)}/>
     } else {
       <Cautions register={@register} release={release}/>
     }
@@ -184,9 +184,7 @@ view ApprovalDialog(
       if refusals.is_empty() {
         <FormButtons submit="Approve and freeze" on.close={on.close()}/>
       } else {
-        // The register has changed since the dialog was opened.
-        <p class="alert warning" role="alert">{refusals.join(" ")}</p>
-        <footer><button type="button" on.click={on.close()}>"Close"</button></footer>
+        <FormRefusal text={refusals.join(" ")} on.close={on.close()}/>
       }
     </form>
   </FormDialog>

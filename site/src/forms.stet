@@ -28,6 +28,12 @@ pub view FormButtons(submit: Str, on.close) {
   </footer>
 }
 
+// Takes the place of a form's buttons once the register has changed so that it would be refused.
+pub view FormRefusal(text: Str, on.close) {
+  <p class="alert warning" role="alert">{text}</p>
+  <footer><button type="button" on.click={on.close()}>"Close"</button></footer>
+}
+
 // For a form that its release's approval closes. A save's reply may still be on its way then, so
 // `is_saved` has to come from comparing the form with what was frozen.
 pub fn tell_of_approval(release: Release, subject: Str, is_saved: Bool) {

@@ -12,6 +12,7 @@ import ./history_screen { LatestChanges }
 import ./layout { Shell }
 import ./older_releases { OlderReleases }
 import ./release_forms { ReleaseDialog, details_of }
+import ./withdrawing { WithdrawalButton, WithdrawalRecord }
 
 view ReleaseScreen(id: Text) at "/releases/{id}" in Shell {
   live loaded = await Server.overview.get()
@@ -28,8 +29,12 @@ view ReleaseScreen(id: Text) at "/releases/{id}" in Shell {
         <p>{release.summary}</p>
       </hgroup>
       if may_edit { <DraftButtons release={release}/> }
+      if release.is_approved() and @loaded.may.decide {
+        <div class="row"><WithdrawalButton register={@loaded.register} release={release}/></div>
+      }
     </header>
     <ApprovalPanel loaded={@loaded} release={release}/>
+    <WithdrawalRecord loaded={@loaded} release={release}/>
     <section>
       <h2>"What it writes and reads"</h2>
       <DeclarationTable kinds={@loaded.register.kinds} release={release} may_edit={may_edit}/>

@@ -30,19 +30,19 @@ view ReleasesScreen() at "/releases" in Shell {
       </button>
     }
   </header>
-  <ReleaseTable register={@loaded.register} approvers={@loaded.approvers}/>
+  <ReleaseTable register={@loaded.register} names={@loaded.names}/>
   if @is_adding {
     <NewReleaseDialog others={@loaded.register.releases} on.close={@is_adding = false}/>
   }
 }
 
-view ReleaseTable(register: Register, approvers: Map<Text, Text>) {
+view ReleaseTable(register: Register, names: Map<Text, Text>) {
   live rows = register.releases.map(release => Row {
     id: release.id,
     version: release.version,
     summary: release.summary,
     status: status_of(register, release),
-    approver: release.approval.map(approval => approver_of(approval, approvers)) else "",
+    approver: release.approval.map(approval => approver_of(approval, names)) else "",
   })
 
   live columns = [
