@@ -3,6 +3,7 @@
 // caller has sent.
 import json { Json }
 import unicode
+import ./correction { Correction }
 import ./versions { Version }
 
 // A form shows the message that follows each `where`.
@@ -70,6 +71,20 @@ pub data Declaration { writes: Writes = :blank, reads: List<Name> = [] }
 
 // Only a release that writes none of this data can mean that it reads none of it.
 pub fn Declaration.has_blank_reads(self) -> Bool { @reads.is_empty() and @writes is not :nothing }
+
+// Gives a phrase such as "write flat and read flat, nested".
+pub fn Declaration.in_words(self) -> Text {
+  written: Str = match @writes {
+    :blank => "(blank)"
+    :nothing => "nothing"
+    :format(name) => name
+  }
+
+  if @has_blank_reads() { return "write {written} and read (blank)" }
+  if @reads.is_empty() { return "write {written} and read nothing" }
+
+  "write {written} and read {@reads.map(name => Text(name)).join(", ")}"
+}
 
 // A record of how things stood when a release was approved. `way_back` was the newest release that
 // it could be rolled back to, and `kind_ids` are the kinds of data that were listed.
@@ -143,11 +158,13 @@ pub WithdrawalStep is Json
 // Each release's withdrawals and reinstatements, by its id, with the oldest first.
 pub type Withdrawals = Map<Text, List<WithdrawalStep>>
 
-// The kinds are in the order that they were listed, and the newest release is first.
-// `decision_count` is how many times a manager has changed what counts about approved releases.
+// The kinds and the corrections are in the order that they were added, and the newest release is
+// first. `decision_count` is how many times a manager has changed what counts about approved
+// releases.
 pub data Register {
   kinds: List<Kind> = [],
   releases: List<Release> = [],
+  corrections: List<Correction> = [],
   withdrawals: Withdrawals = Map(),
   decision_count: Int = 0,
 }

@@ -74,7 +74,7 @@ pub fn editor(tx: Tx) -> Editor {
   Editor { id: tx.user_id, may }
 }
 
-// Every change to a kind or a release has to call this with its id.
+// Every change to a kind, a release or a correction has to call this with its id.
 pub fn State.record(edit self, editor: Editor, edit tx: Tx, subject_id: Str, text: Str) {
   event = Event { author_id: editor.id, author_name: @name_of(editor.id), at: tx.now, text }
   @history.insert((subject_id, tx.new_id()), event)
@@ -104,11 +104,23 @@ pub fn State.save_kind(edit self, _editor: Editor, id: Str, take kind: Kind) {
     }
   }
 
+  for proposed in @corrections.all().values() {
+    if proposed.kind_id == id
+        and proposed.is_standing()
+        and kind.unlisted_format(proposed.declaration) is some(name) {
+      fail calls.invalid("A correction names {name}, so it has to stay listed.")
+    }
+  }
+
   @kinds.put(id, kind)
 }
 
 pub fn State.remove_kind(edit self, editor: Editor, id: Str) {
   @check_kind_is_not_frozen(id)
+  if @corrections.all().values().any(it => it.kind_id == id and it.is_standing()) {
+    fail calls.invalid("A correction names this data, so it has to stay listed.")
+  }
+
   if @releases.all().values().first_where(it => it.declarations.has(id)) is some(release) {
     fail calls.invalid(
       "Release {release.version} has a declaration for this data, so it has to stay listed."

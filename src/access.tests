@@ -6,6 +6,7 @@ import server/two_worlds
 import ../share/register { Declaration, Name, Writes }
 import ../share/versions { Version }
 import ./account { joined, mailed_code, signed_in }
+import ./corrections
 import ./main { play }
 import ./people { invited }
 import ./releases
@@ -67,6 +68,10 @@ test "only a manager can tell what someone's email address is" with scenarios {
     sample.approve(bo, "9.0")
     _ = bo.post_call(sample.deciding(bo, :withdraw, "9.0"))
     sample.withdraw(manager, "9.0")
+    rejected = sample.propose(bo, "9.0", "bo", "v2", ["v2"])
+    _ = bo.post_call(Server.corrections.reject(rejected, "No."))
+    manager.send(Server.corrections.reject(rejected, "No."))
+    bo.send(Server.corrections.take_back(sample.propose(bo, "9.0", "bo", "v2", ["v2"])))
   })
 }
 
@@ -106,7 +111,7 @@ fn set_up_users(name: Str) -> Customer {
   Customer {
     people: [developer],
     staff: [copy manager],
-    staff_only: ["/_calls/people/*", "/_calls/withdrawals/*"],
+    staff_only: ["/_calls/people/*", "/_calls/withdrawals/*", "/_calls/corrections/reject"],
     refused: [
       (signed_out, not_for_strangers),
       (disabled, not_for_strangers),

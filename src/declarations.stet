@@ -32,13 +32,13 @@ export mutation set(
     editor,
     edit tx,
     release_id,
-    "set {kind.name} in {draft.version} to {in_words(declaration)}",
+    "set {kind.name} in {draft.version} to {declaration.in_words()}",
   )
   declaration
 }
 
 // Refuses a format that isn't listed, and gives each one that's read once, in the kind's order.
-fn checked(kind: Kind, declaration: Declaration) -> Declaration {
+pub fn checked(kind: Kind, declaration: Declaration) -> Declaration {
   claim succeeds == kind.lists_all_of(declaration)
   claim if succeeds {
     result.writes == declaration.writes
@@ -53,17 +53,4 @@ fn checked(kind: Kind, declaration: Declaration) -> Declaration {
     ..declaration,
     reads: kind.format_names().filter(name => declaration.reads.has(name)),
   }
-}
-
-fn in_words(declaration: Declaration) -> Text {
-  writes: Str = match declaration.writes {
-    :blank => "(blank)"
-    :nothing => "nothing"
-    :format(name) => name
-  }
-
-  if declaration.has_blank_reads() { return "write {writes} and read (blank)" }
-  if declaration.reads.is_empty() { return "write {writes} and read nothing" }
-
-  "write {writes} and read {declaration.reads.map(name => Text(name)).join(", ")}"
 }

@@ -4,6 +4,7 @@ import server/http
 import ./account
 import ./account_mail
 import ./approvals
+import ./corrections
 import ./declarations
 import ./formats
 import ./history
@@ -26,6 +27,7 @@ pub fn config() -> http.Config {
 pub fn add(edit router: backend.Router) {
   account.add_routes(edit router)
   add_approval_route(edit router)
+  corrections.add_routes(edit router)
   declarations.add_routes(edit router)
   formats.add_routes(edit router)
   history.add_routes(edit router)

@@ -9,7 +9,15 @@ pub State is saved_state.Stored {
 
   fn rules(before: State, after: State, edit tx: Tx) {
     // A new table won't compile until it's listed here, so that it isn't left without a rule.
-    State { names, kinds: _, releases: _, withdrawals: _, decision_count: _, history: _ } = after
+    State {
+      names,
+      kinds: _,
+      releases: _,
+      corrections: _,
+      withdrawals: _,
+      decision_count: _,
+      history: _,
+    } = after
 
     only_own_name = names.all_changes(before.names, (member_id, _, _) => member_id == tx.user_id)
     kept_names = tx.keeps_rule(
@@ -105,6 +113,24 @@ pub State is saved_state.Stored {
     )
     proved require kept_count
 
+    kept_corrections = tx.keeps_rule(
+      "a correction is never erased, edited or reopened",
+      corrections_stay(before, after),
+    )
+    proved require kept_corrections
+
+    kept_proposals = tx.keeps_rule(
+      "a correction starts open and signed, and covers the approved releases in its range",
+      proposals_are_true(before, after, tx),
+    )
+    proved require kept_proposals
+
+    kept_closings = tx.keeps_rule(
+      "a manager closes a correction, or its author takes it back, and that's signed",
+      closings_are_allowed(before, after, tx),
+    )
+    proved require kept_closings
+
     kept_steps = tx.keeps_rule(
       "a withdrawal or a reinstatement is never erased or edited",
       withdrawal_steps_stay(before, after),
@@ -132,12 +158,15 @@ pub State is saved_state.Stored {
     // The guards in `invariants` check this too, which covers rows that another build saved.
     if not tx.skips_proof {
       proved require if before.names_only_listed_formats() { after.names_only_listed_formats() }
+      proved require if before.corrects_only_listed_formats() {
+        after.corrects_only_listed_formats()
+      }
     }
   }
 
   // This is checked after every change, and also on the rows that a new build starts with.
   fn invariants(before: State, after: State, edit checks: saved_state.Checks) {
-    State { kinds, releases, .. } = after
+    State { kinds, releases, corrections, .. } = after
 
     kept_ids = checks.keeps_rule(
       "a row's id is the key that it's saved under",
@@ -160,12 +189,23 @@ pub State is saved_state.Stored {
     })
 
     checks.guard_rule("a format that a release names stays listed", stay_listed)
+
+    corrects_listed = corrections.all_changes(before.corrections, (_, _, now) => {
+      proposed = now else return true
+      after.lists_for(proposed)
+    })
+      and kinds.all_changes(
+        before.kinds,
+        (_, _, _) => corrections.all().values().all(it => after.lists_for(it)),
+      )
+    checks.guard_rule("what an open or accepted correction names is listed", corrects_listed)
   }
 }
 
 fn is_register_unchanged(before: State, after: State) -> Bool {
   after.kinds.all_changes(before.kinds, (_, _, _) => false)
     and after.releases.all_changes(before.releases, (_, _, _) => false)
+    and after.corrections.all_changes(before.corrections, (_, _, _) => false)
     and after.withdrawals.all_changes(before.withdrawals, (_, _, _) => false)
     and after.history.all_changes(before.history, (_, _, _) => false)
 }
@@ -179,6 +219,10 @@ fn ids_follow_keys(before: State, after: State) -> Bool {
   )
     and after.releases.all_changes(
       before.releases,
+      (key, was, now) => now is none or now?.id == (was?.id else key),
+    )
+    and after.corrections.all_changes(
+      before.corrections,
       (key, was, now) => now is none or now?.id == (was?.id else key),
     )
 }
@@ -230,7 +274,22 @@ spec fn State.names_only_listed_formats(self) -> Bool {
   }
 }
 
-pub proof fn new_state_names_only_listed_formats() { claim State {}.names_only_listed_formats() }
+fn State.lists_for(self, proposed: Correction) -> Bool {
+  not proposed.is_standing() or @lists(proposed.kind_id, proposed.declaration)
+}
+
+spec fn State.corrects_only_listed_formats(self) -> Bool {
+  every id: Text {
+    if @corrections.row(id) is some(proposed)
+        and proposed.status is not :rejected(_) | :taken_back(_) {
+      @kinds.row(proposed.kind_id) is some(kind) and kind.lists_all_of(proposed.declaration)
+    }
+  }
+}
+
+pub proof fn new_state_names_only_listed_formats() {
+  claim State {}.names_only_listed_formats() and State {}.corrects_only_listed_formats()
+}
 
 // ## Approvals
 
@@ -312,6 +371,37 @@ fn has_decision(before: State, after: State) -> Bool {
   not after.withdrawals.all_changes(before.withdrawals, (_, _, _) => false)
 }
 
+fn corrections_stay(before: State, after: State) -> Bool {
+  after.corrections.all_changes(before.corrections, (_, old_correction, new_correction) => {
+    was = old_correction else return true
+    now = new_correction else return false
+    was.status is :open and now == Correction { ..was, status: now.status }
+  })
+}
+
+fn proposals_are_true(before: State, after: State, tx: Tx) -> Bool {
+  after.corrections.all_changes(before.corrections, (_, was, now) => {
+    (none, some(proposed)) = (was, now) else return true
+    covered = approved_between(before.register().releases, proposed.first, proposed.last)
+    proposed.status is :open
+      and proposed.signature == before.signature(tx)
+      and proposed.release_ids == Set.of(covered.map(release => copy release.id))
+  })
+}
+
+fn closings_are_allowed(before: State, after: State, tx: Tx) -> Bool {
+  after.corrections.all_changes(before.corrections, (_, _, now) => {
+    closed = now else return true
+    match closed.status {
+      :open => true
+      :rejected(rejection) =>
+        tx.role >= Role.manager.rank() and rejection.signature == before.signature(tx)
+      :taken_back(signature) =>
+        closed.signature.author_id == tx.user_id and signature == before.signature(tx)
+    }
+  })
+}
+
 fn withdrawal_steps_stay(before: State, after: State) -> Bool {
   after.withdrawals.all_changes(before.withdrawals, (_, old_steps, new_steps) => {
     was = old_steps else return true
@@ -335,6 +425,10 @@ fn withdrawal_steps_are_true(before: State, after: State, tx: Tx) -> Bool {
 fn changes_are_recorded(before: State, after: State) -> Bool {
   after.kinds.all_changes(before.kinds, (id, _, _) => has_new_event(before, after, id))
     and after.releases.all_changes(before.releases, (id, _, _) => has_new_event(before, after, id))
+    and after.corrections.all_changes(
+      before.corrections,
+      (id, _, _) => has_new_event(before, after, id),
+    )
     and after.withdrawals.all_changes(
       before.withdrawals,
       (id, _, _) => has_new_event(before, after, id),

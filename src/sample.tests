@@ -18,8 +18,10 @@ import ../share/review { Review }
 import ../share/versions { Version }
 import ./account { signed_in }
 import ./approvals
+import ./corrections
 import ./declarations
 import ./formats
+import ./history
 import ./kinds
 import ./overview
 import ./releases
@@ -113,6 +115,29 @@ pub fn approving(
   Server.approvals.approve(release.id, Seen.of(Review.of(register_of(member), release)), note)
 }
 
+// Returns the correction's id.
+pub fn propose(member: TestClient, range: Str, kind: Str, writes: Name, reads: List<Name>) -> Text {
+  member.send(proposing(member, range, kind, writes, reads))
+}
+
+// `range` is one version, or two as in "1.0 to 2.0".
+pub fn proposing(
+  member: TestClient,
+  range: Str,
+  kind: Str,
+  writes: Name,
+  reads: List<Name>,
+) -> ExportCall<Text> {
+  (first, last) = range.cut_text(" to ")
+  Server.corrections.propose(
+    release_of(member, first).id,
+    release_of(member, last else first).id,
+    kind_of(member, kind).id,
+    Declaration { writes: :format(writes), reads },
+    "We tried it.",
+  )
+}
+
 pub fn withdraw(manager: TestClient, version: Str) {
   manager.send(deciding(manager, :withdraw, version))
 }
@@ -134,6 +159,10 @@ pub fn deciding(
 
 pub fn way_back_of(member: TestClient, version: Str) -> Version? {
   review.way_back(register_of(member), release_of(member, version))
+}
+
+pub fn newest_lines(member: TestClient) -> List<Text> {
+  member.send(Server.history.list(none)).entries.map(entry => "{entry.author} {entry.text}")
 }
 
 pub fn register_of(member: TestClient) -> Register { member.send(Server.overview.get()).register }

@@ -2,6 +2,7 @@
 // says who may see and do what.
 part access
 part approving
+part correcting
 part deciding
 part rules
 
@@ -15,6 +16,7 @@ import ../share/register {
   Approval, Declaration, Kind, Reason, Register, Release, Remark, Signature, WithdrawalAction,
   WithdrawalStep, is_newest_first, newest_first,
 }
+import ../share/correction { Correction, Rejection, approved_between }
 import ../share/effects { WithdrawalEffects }
 import ../share/review { Review }
 import ../share/versions { Version }
@@ -33,10 +35,11 @@ pub type State {
   pub names: store.Table<Text, UserName> = store.Table(),
   kinds: store.Table<Text, Kind, store.InMemory, KindIndexes> = store.Table(),
   releases: store.Table<Text, Release, store.InMemory, ReleaseIndexes> = store.Table(),
+  corrections: store.Table<Text, Correction> = store.Table(),
   // By the release's id, with the oldest step first.
   withdrawals: store.Table<Text, List<WithdrawalStep>> = store.Table(),
   decision_count: Int = 0,
-  // By the id of the kind or the release that changed, and then the event's own.
+  // By the id of the kind, the release or the correction that changed, and then the event's own.
   history: store.Table<(Text, Text), Event, store.InMemory, EventIndexes> = store.Table(),
 }
 
@@ -118,6 +121,7 @@ fn State.register(self) -> Register {
   Register {
     kinds: @kinds.all().values(),
     releases: newest_first(@releases.all().values()),
+    corrections: @corrections.all().values(),
     withdrawals: @withdrawals.all().to_map(),
     decision_count: @decision_count,
   }
@@ -128,6 +132,7 @@ pub spec fn State.is_shown_by(self, shown: Register) -> Bool {
   shown.kinds == @kinds.all().values()
     and is_permutation(shown.releases, @releases.all().values())
     and is_newest_first(shown.releases)
+    and shown.corrections == @corrections.all().values()
     and shown.withdrawals == @withdrawals.all().to_map()
     and shown.decision_count == @decision_count
 }

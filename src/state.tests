@@ -56,9 +56,10 @@ fn broken_by(
 ) -> Text? {
   var after = copy before, tx = saved_state.fake_tx("ann", Moment.epoch(), role.rank())
   make_edit(edit after)
-  for id in ["notes", "settings", "1.0", "1.1", "2.0", "next"] {
+  for id in ["notes", "settings", "1.0", "1.1", "2.0", "next", "fix"] {
     is_changed = after.kinds.get(id) != before.kinds.get(id)
       or after.releases.get(id) != before.releases.get(id)
+      or after.corrections.get(id) != before.corrections.get(id)
       or after.withdrawals.get(id) != before.withdrawals.get(id)
     if is_changed and is_recorded { after.history.insert((id, "new"), event_by("ann", "Ann")) }
   }
@@ -305,12 +306,95 @@ test "no release is approved on a way back that's withdrawn" {
   }) == rule
 }
 
+// Ann proposes that 1.0 really uses the second format.
+fn proposal() -> Correction {
+  Correction {
+    id: "fix",
+    first: "1.0",
+    last: "1.1",
+    release_ids: Set.of(["1.0"]),
+    kind_id: "notes",
+    kind_name: "Notes",
+    declaration: Declaration { writes: :format("v2"), reads: ["v2"] },
+    reason: "We tried it.",
+    signature: by_ann_now,
+  }
+}
+
+fn state_with(saved: Correction) -> State {
+  var sample = sample_state()
+  sample.corrections.insert("fix", saved)
+  sample
+}
+
+fn force_status(edit db: State, status: correction.Status) {
+  _ = db.corrections.update("fix", fix => { fix.status = status })
+}
+
+const by_bo_now = Signature { ..by_ann_now, author_id: "bo" }
+
+const rejection = Rejection { reason: "No.", signature: by_ann_now }
+
+test "a correction starts open and signed, and covers the approved releases in its range" {
+  expect broken_by(:developer, db => db.corrections.put("fix", proposal())) is none
+  expect broken_by(:viewer, db => db.corrections.put("fix", proposal()))
+    == "a viewer changes nothing"
+  untrue = each(
+    Correction { ..proposal(), signature: by_bo_now },
+    Correction { ..proposal(), status: :rejected(rejection) },
+    Correction { ..proposal(), release_ids: Set.of(["1.0", "1.1"]) },
+    Correction { ..proposal(), release_ids: Set() },
+  )
+  expect broken_by(:manager, db => db.corrections.put("fix", untrue))
+    == "a correction starts open and signed, and covers the approved releases in its range"
+}
+
+test "a correction is never erased, edited or reopened" {
+  rule = "a correction is never erased, edited or reopened"
+  (open, rejected) =
+    (state_with(proposal()), state_with(Correction { ..proposal(), status: :rejected(rejection) }))
+  edited = Correction { ..proposal(), reason: "Someone said so." }
+  expect broken_by(:manager, before: open, db => db.corrections.remove("fix")) == rule
+  expect broken_by(:manager, before: open, db => db.corrections.put("fix", edited)) == rule
+  expect broken_by(:manager, before: rejected, db => force_status(edit db, :open)) == rule
+}
+
+test "a manager closes a correction, or its author takes it back, and that's signed" {
+  rule = "a manager closes a correction, or its author takes it back, and that's signed"
+  (own, bos) =
+    (state_with(proposal()), state_with(Correction { ..proposal(), signature: by_bo_now }))
+  forged = Rejection { ..rejection, signature: by_bo_now }
+  expect broken_by(:manager, before: bos, db => force_status(edit db, :rejected(rejection))) is none
+  expect broken_by(:deputy, before: bos, db => force_status(edit db, :rejected(rejection))) == rule
+  expect broken_by(:manager, before: bos, db => force_status(edit db, :rejected(forged))) == rule
+  expect broken_by(:developer, before: own, db => force_status(edit db, :taken_back(by_ann_now)))
+    is none
+  expect broken_by(:manager, before: bos, db => force_status(edit db, :taken_back(by_ann_now)))
+    == rule
+  expect broken_by(:manager, before: own, db => force_status(edit db, :taken_back(by_bo_now)))
+    == rule
+}
+
+test "what an open or accepted correction names is listed" {
+  rule = "what an open or accepted correction names is listed"
+  unlisted = Correction { ..proposal(), declaration: Declaration { reads: ["v3"] } }
+  expect broken_by(:manager, db => db.corrections.put("fix", unlisted)) == rule
+
+  var proposed = state_with(proposal())
+  proposed.releases.remove("2.0")
+  expect broken_by(:manager, before: proposed, db => {
+    _ = db.kinds.update("notes", kind => kind.formats.truncate(1))
+  }) == rule
+}
+
 test "every change is in the history, under its author's name" {
   rule = "every change is in the history, under its author's name"
   settings = Kind { id: "settings", name: "Settings" }
   expect broken_by(:manager, is_recorded: false, db => db.kinds.put("settings", settings)) == rule
   expect broken_by(:manager, is_recorded: false, db => db.releases.remove("2.0")) == rule
   expect broken_by(:manager, is_recorded: false, db => force_steps(edit db, "1.0", [withdrawal]))
+    == rule
+  expect broken_by(:manager, is_recorded: false, db => db.corrections.put("fix", proposal()))
     == rule
   forged = each(event_by("bo", "Ann"), event_by("ann", "Bo"))
   expect broken_by(:manager, db => db.history.put(("notes", "new"), forged)) == rule

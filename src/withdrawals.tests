@@ -2,21 +2,16 @@ import test_tabs { css }
 import server/scenarios { TestClient, kill, start, wait }
 import ../share/effects { WayBackChange }
 import ./account { joined }
-import ./history
 import ./kinds
 import ./main { play }
 import ./people { invited }
 import ./releases
 import ./sample {
-  add_copy, approve, approving, declare, deciding, open_release, register_of, reinstate, release_of,
-  shipped_up_to_2_0, way_back_of, withdraw,
+  add_copy, approve, approving, declare, deciding, newest_lines, open_release, register_of,
+  reinstate, release_of, shipped_up_to_2_0, way_back_of, withdraw,
 }
 
 with scenarios
-
-fn newest_lines(member: TestClient) -> List<Text> {
-  member.send(Server.history.list(none)).entries.map(entry => "{entry.author} {entry.text}")
-}
 
 test "a withdrawn release is no way back until it's reinstated, and keeps its version" {
   play(() => {

@@ -1,0 +1,141 @@
+import calls { Seen }
+import server/scenarios { TestClient }
+import ../share/register { Format, Name }
+import ./account { joined }
+import ./formats
+import ./kinds
+import ./main { play }
+import ./people { invited }
+import ./sample {
+  add_copy, approve, kind_of, newest_lines, propose, proposing, register_of, release_of,
+  shipped_up_to_2_0, withdraw,
+}
+
+with scenarios
+
+test "a refused proposal adds nothing to the history" {
+  play(() => {
+    (_, ann, (vic, _)) = (shipped_up_to_2_0(), joined("ann"), invited("vic", :viewer))
+    earlier = (register_of(ann), newest_lines(ann))
+    expect vic.send(proposing(vic, "2.0", "Tags", "flat", ["flat"])) fails e
+      and e.kind is :forbidden
+    for range in ["2.1", "1.0 to 2.1"] {
+      expect ann.send(proposing(ann, range, "Tags", "flat", ["flat"])) fails e
+        and e.message == "2.1 is still a draft, so edit it instead."
+    }
+
+    expect ann.send(proposing(ann, "2.0 to 1.0", "Tags", "flat", ["flat"])) fails e
+      and e.message == "1.0 is older than 2.0. Start with the older one."
+    expect ann.send(proposing(ann, "2.0", "Tags", "flat", ["tree"])) fails e
+      and e.message.starts_with("tree isn't a format of Tags.")
+    unchanged = "That's what already counts, so it would change nothing."
+    expect ann.send(proposing(ann, "1.0", "Tags", "flat", ["flat"])) fails e
+      and e.message == unchanged
+    expect ann.send(proposing(ann, "2.0", "Tags", "flat", ["nested", "flat", "flat"])) fails e
+      and e.message == unchanged
+    expect proposal_status(ann, reason: "   ") == 400
+    expect (register_of(ann), newest_lines(ann)) == earlier
+    expect proposal_status(ann, reason: "Why not.") == 200
+  })
+}
+
+// A blank reason doesn't fit the export's type, so this writes the call out.
+fn proposal_status(member: TestClient, reason: Str) -> Int {
+  (id, kind_id) = (release_of(member, "2.0").id, kind_of(member, "Tags").id)
+  body = """
+    \{"first_id": "{id}", "last_id": "{id}", "kind_id": "{kind_id}", "reason": "{reason}",
+    "declaration": \{"writes": "nothing", "reads": []}}
+    """
+  member.with_header("idempotency-key", "k{reason.size}")
+    .post("/_calls/corrections/propose", body)
+    .status()
+}
+
+test "a correction covers the approved releases in its range, withdrawn or not, and no later one" {
+  play(() => {
+    (manager, ann) = (shipped_up_to_2_0(), joined("ann"))
+    add_copy(ann, "1.1.1", of: "1.1")
+    add_copy(ann, "2.0-beta", of: "2.0")
+    approve(manager, "2.0-beta")
+    withdraw(manager, "1.2")
+    releases = register_of(ann).releases
+    _ = propose(ann, "1.1 to 2.0", "Tags", "flat", ["flat"])
+    expect register_of(ann).releases == releases
+
+    approve(manager, "1.1.1")
+    now = register_of(ann)
+    expect now.releases.filter(it => now.corrections[0].covers(it)).map(it => Text(it.version))
+      == ["2.0", "2.0-beta", "1.2", "1.1"]
+  })
+}
+
+test "only a manager rejects a correction, only its author takes it back, and either is final" {
+  play(() => {
+    (manager, ann, (dee, _)) = (shipped_up_to_2_0(), joined("ann"), invited("dee", :deputy))
+    (first, second) = (
+      propose(ann, "2.0", "Tags", "flat", ["flat"]),
+      propose(ann, "1.0 to 2.0", "Tags", "flat", ["flat"]),
+    )
+    for other in [joined("bo"), copy manager] {
+      expect other.send(Server.corrections.take_back(first)) fails e
+        and e.message == "Only whoever proposed a correction can take it back."
+    }
+
+    expect dee.send(Server.corrections.reject(first, "No.")) fails e and e.kind is :forbidden
+    manager.send(Server.corrections.reject(first, "It does read them."))
+    ann.send(Server.corrections.take_back(second))
+    expect ann.send(Server.corrections.take_back(first)) fails e
+      and e.message == "That correction has already been rejected."
+    expect manager.send(Server.corrections.reject(second, "No.")) fails e
+      and e.message == "That correction has already been taken back."
+
+    expect newest_lines(ann)[..4] == [
+      "ann took back the correction of Tags in 1.0 to 2.0, to write flat and read flat",
+      "Release manager rejected the correction of Tags in 2.0, to write flat and read flat: It does read them.",
+      "ann proposed a correction of Tags in 1.0 to 2.0, to write flat and read flat: We tried it.",
+      "ann proposed a correction of Tags in 2.0, to write flat and read flat: We tried it.",
+    ]
+  })
+}
+
+pub fn list_attachments(developer: TestClient) {
+  id = developer.send(Server.kinds.add("Attachments", "", none))
+  developer.send(Server.formats.add(id, "files", ""))
+}
+
+pub fn remove_files(member: TestClient) {
+  member.send(Server.formats.remove(kind_of(member, "Attachments").id, Seen.of(Format {
+    name: "files",
+  })))
+}
+
+pub fn remove_attachments(member: TestClient) {
+  kind = kind_of(member, "Attachments")
+  details = kinds.Details { name: kind.name, description: "" }
+  member.send(Server.kinds.remove(kind.id, Seen.of(kinds.Contents {
+    details,
+    formats: kind.formats,
+  })))
+}
+
+test "an open correction keeps its kind and formats listed, until it comes to nothing" {
+  play(() => {
+    (manager, ann) = (shipped_up_to_2_0(), joined("ann"))
+    list_attachments(ann)
+    id = propose(ann, "2.0", "Attachments", "files", [])
+    expect remove_files(manager) fails e
+      and e.message == "A correction names files, so it has to stay listed."
+    expect remove_attachments(manager) fails e
+      and e.message == "A correction names this data, so it has to stay listed."
+
+    if each(true, false) {
+      ann.send(Server.corrections.take_back(id))
+    } else {
+      manager.send(Server.corrections.reject(id, "No."))
+    }
+
+    remove_files(ann)
+    remove_attachments(ann)
+    expect register_of(ann).corrections[0].subject(register_of(ann).kinds) == "Attachments in 2.0"
+  })
+}
