@@ -4,13 +4,18 @@ import json { Json }
 import ./register { Declaration, Kind, Name, Reason, Release, Signature }
 import ./versions { Version }
 
-pub type Status = open | rejected(Rejection) | taken_back(Signature)
+pub type Status = open | accepted(Acceptance) | rejected(Rejection) | taken_back(Signature)
 
 pub table Status.in_words(self) -> Str {
   :open          => "open"
+  :accepted(_)   => "accepted"
   :rejected(_)   => "rejected"
   :taken_back(_) => "taken back"
 }
+
+// `number` is the register's count of decisions, with this one. Unlike a time, it can't tie or go
+// back.
+pub data Acceptance { number: Int, signature: Signature }
 
 pub data Rejection { reason: Reason, signature: Signature }
 
@@ -35,8 +40,14 @@ pub fn Correction.covers(self, release: Release) -> Bool {
   release.is_approved() and @release_ids.has(release.id)
 }
 
+// Returns its acceptance's number, if it has been accepted and covers the release.
+pub fn Correction.number_for(self, release: Release) -> Int? {
+  :accepted(acceptance) = @status else return none
+  if @covers(release) { acceptance.number } else { none }
+}
+
 // Whether it keeps its kind and its formats listed.
-pub fn Correction.is_standing(self) -> Bool { @status is :open }
+pub fn Correction.is_standing(self) -> Bool { @status is :open | :accepted(_) }
 
 // Gives "Tags in 2.0" or "Tags in 1.0 to 2.0", with the kind's present name if it's still listed.
 pub fn Correction.subject(self, kinds: [Kind]) -> Text {
@@ -46,6 +57,55 @@ pub fn Correction.subject(self, kinds: [Kind]) -> Text {
 
 pub fn Correction.already_closed(self) -> Text {
   "That correction has already been {@status.in_words()}."
+}
+
+// Returns a saved release as it counts now.
+pub fn corrected(saved: Release, corrections: [Correction]) -> Release {
+  claim result == Release { ..saved, declarations: result.declarations }
+  claim if saved.approval is none { result == saved }
+  claim every kind_id: Text {
+    is_what_counts(result.declarations.get(kind_id), saved, kind_id, corrections)
+  }
+
+  var release = copy saved, latest = Map<Text, Int>()
+  for correction in corrections {
+    number = correction.number_for(saved) else continue
+    if latest.get(correction.kind_id) is some(other) and other > number { continue }
+    latest[correction.kind_id] = number
+    release.declarations[correction.kind_id] = correction.declaration
+  }
+
+  release
+}
+
+// Whether `said` is from the correction that was accepted last for this release and kind, or is
+// what was frozen because there's none.
+pub spec fn is_what_counts(
+  said: Declaration?,
+  saved: Release,
+  kind_id: Str,
+  corrections: [Correction],
+) -> Bool {
+  if every it in corrections { not corrects(it, saved, kind_id) } {
+    return said == saved.declarations.get(kind_id)
+  }
+
+  any last in corrections {
+    corrects(last, saved, kind_id) and said == last.declaration and every other in corrections {
+      if corrects(other, saved, kind_id) { number_of(other) <= number_of(last) }
+    }
+  }
+}
+
+spec fn corrects(correction: Correction, saved: Release, kind_id: Str) -> Bool {
+  correction.status is :accepted(_)
+    and correction.kind_id == kind_id
+    and saved.approval is not none
+    and correction.release_ids.has(saved.id)
+}
+
+spec fn number_of(correction: Correction) -> Int {
+  if correction.status is :accepted(acceptance) { acceptance.number } else { 0 }
 }
 
 // The releases that a proposal from `first` to `last` would cover.

@@ -1,7 +1,9 @@
 // What a manager is shown before a decision about approved releases. The page works that out ahead,
 // and the server compares it with what the decision really does.
+import ./correction { Correction }
 import ./register {
-  Register, Release, Signature, WithdrawalAction, WithdrawalStep, is_newest_first,
+  Declaration, Kind, Name, Register, Release, Signature, WithdrawalAction, WithdrawalStep,
+  is_newest_first,
 }
 import ./review
 import ./versions { Version }
@@ -76,5 +78,45 @@ pub fn WithdrawalEffects.between(
   WithdrawalEffects {
     changes: way_back_changes(before, after),
     earlier_steps: before.withdrawals.get(release_id)?.size else 0,
+  }
+}
+
+// What a release that a correction covers counts as saying, before that's accepted.
+pub data CoveredRelease { key version: Version, declaration: Declaration }
+
+pub data AcceptanceEffects {
+  kind_name: Name,
+  covered: List<CoveredRelease>,
+  changes: List<WayBackChange>,
+}
+
+pub fn AcceptanceEffects.foreseen(
+  register: Register,
+  proposed: Correction,
+  kind: Kind,
+) -> AcceptanceEffects {
+  var after = copy register
+  for edit release in after.releases {
+    if proposed.covers(release) { release.declarations[kind.id] = proposed.declaration }
+  }
+
+  AcceptanceEffects.between(register, after, proposed, kind)
+}
+
+pub fn AcceptanceEffects.between(
+  before: Register,
+  after: Register,
+  proposed: Correction,
+  kind: Kind,
+) -> AcceptanceEffects {
+  AcceptanceEffects {
+    kind_name: kind.name,
+    covered: before.releases
+      .filter(release => proposed.covers(release))
+      .map(release => CoveredRelease {
+        version: release.version,
+        declaration: release.declaration(kind),
+      }),
+    changes: way_back_changes(before, after),
   }
 }

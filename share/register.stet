@@ -1,5 +1,5 @@
 // What the register holds. The whole team sees all of it, so the server saves these rows and sends
-// them to the page as they are. Nothing private belongs in them, and no mutation saves one that a
+// them to the page whole. Nothing private belongs in them, and no mutation saves one that a
 // caller has sent.
 import json { Json }
 import unicode
@@ -158,9 +158,10 @@ pub WithdrawalStep is Json
 // Each release's withdrawals and reinstatements, by its id, with the oldest first.
 pub type Withdrawals = Map<Text, List<WithdrawalStep>>
 
-// The kinds and the corrections are in the order that they were added, and the newest release is
-// first. `decision_count` is how many times a manager has changed what counts about approved
-// releases.
+// Each release here has its accepted corrections applied, unlike its saved row, so all that's
+// worked out from a Register goes by what counts now. The kinds and the corrections are in the
+// order that they were added, and the newest release is first. `decision_count` is how many times a
+// manager has changed what counts about approved releases.
 pub data Register {
   kinds: List<Kind> = [],
   releases: List<Release> = [],

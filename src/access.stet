@@ -149,8 +149,8 @@ fn State.check_name_is_free(self, id: Str, name: Str) {
 
 // ## Drafts
 
-pub fn State.draft(self, editor: Editor, id: Str) -> Release {
-  release = @release(editor, id)
+pub fn State.draft(self, _editor: Editor, id: Str) -> Release {
+  release = @saved_release(id)
   if release.is_approved() {
     fail calls.invalid("Release {release.version} has been approved, so it's frozen.")
   }
@@ -158,7 +158,12 @@ pub fn State.draft(self, editor: Editor, id: Str) -> Release {
   release
 }
 
+// Returns the release as it counts now.
 pub fn State.release(self, _editor: Editor, id: Str) -> Release {
+  corrected(@saved_release(id), @corrections.all().values())
+}
+
+fn State.saved_release(self, id: Str) -> Release {
   @releases.get(id) else fail calls.not_found("That release has been deleted.")
 }
 

@@ -72,6 +72,9 @@ test "only a manager can tell what someone's email address is" with scenarios {
     _ = bo.post_call(Server.corrections.reject(rejected, "No."))
     manager.send(Server.corrections.reject(rejected, "No."))
     bo.send(Server.corrections.take_back(sample.propose(bo, "9.0", "bo", "v2", ["v2"])))
+    accepted = sample.propose(bo, "9.0", "bo", "v2", ["v2"])
+    _ = bo.post_call(sample.accepting(bo, accepted))
+    sample.accept(manager, accepted)
   })
 }
 
@@ -111,7 +114,10 @@ fn set_up_users(name: Str) -> Customer {
   Customer {
     people: [developer],
     staff: [copy manager],
-    staff_only: ["/_calls/people/*", "/_calls/withdrawals/*", "/_calls/corrections/reject"],
+    staff_only: [
+      "/_calls/people/*", "/_calls/withdrawals/*", "/_calls/corrections/reject",
+      "/_calls/acceptances/*",
+    ],
     refused: [
       (signed_out, not_for_strangers),
       (disabled, not_for_strangers),

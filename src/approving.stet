@@ -69,7 +69,7 @@ pub spec fn State.is_as_reviewed(self, id: Str, seen: Review) -> Bool {
       seen.way_back,
       draft,
       kinds,
-      @releases.all().values(),
+      @counted_releases(),
       @withdrawals.all().to_map(),
     )
 }

@@ -8,6 +8,25 @@ part of state
 const effects_changed =
   "What this would do has changed since you saw it. Look again before you decide."
 
+pub fn State.accept(edit self, edit tx: Tx, id: Str, seen: Seen<AcceptanceEffects>) {
+  if not permissions(tx.role).decide {
+    fail calls.forbidden("Only a manager can accept a correction.")
+  }
+
+  manager = editor(tx)
+  proposed = @open_correction(id)
+  kind = @kind(manager, proposed.kind_id)
+  before = @register()
+  @decision_count += 1
+  acceptance = Acceptance { number: @decision_count, signature: @signature(tx) }
+  @corrections.put(id, Correction { ..proposed, status: :accepted(acceptance) })
+  @record(manager, edit tx, id, "accepted the {@describe(proposed)}")
+  seen.check_unchanged(
+    AcceptanceEffects.between(before, @register(), proposed, kind),
+    message: effects_changed,
+  )
+}
+
 pub fn State.withdraw_or_reinstate(
   edit self,
   edit tx: Tx,
@@ -21,7 +40,7 @@ pub fn State.withdraw_or_reinstate(
   }
 
   manager = editor(tx)
-  release = @release(manager, release_id)
+  release = @saved_release(release_id)
   if not release.is_approved() {
     fail calls.invalid("{release.version} is a draft, so it can't be withdrawn or reinstated.")
   }

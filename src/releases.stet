@@ -14,7 +14,7 @@ fn details_of(release: Release) -> Details {
   Details { version: release.version, summary: release.summary }
 }
 
-// The draft starts with the declarations of the release whose id is `copy_of`, or else blank.
+// The draft starts with what the release whose id is `copy_of` counts as saying, or else blank.
 export mutation add(
   edit db: State,
   edit tx: Tx,

@@ -324,7 +324,7 @@ fn is_true_record(approval: Approval, before: State, draft: Release, tx: Tx) -> 
       approval.way_back,
       draft,
       before.kinds.all().values(),
-      before.releases.all().values(),
+      before.counted_releases(),
       before.withdrawals.all().to_map(),
     )
   }
@@ -369,6 +369,10 @@ fn approves_no_own_work(before: State, after: State, user_id: Str) -> Bool {
 
 fn has_decision(before: State, after: State) -> Bool {
   not after.withdrawals.all_changes(before.withdrawals, (_, _, _) => false)
+    or not after.corrections.all_changes(
+      before.corrections,
+      (_, _, now) => now?.status is not some(:accepted(_)),
+    )
 }
 
 fn corrections_stay(before: State, after: State) -> Bool {
@@ -394,6 +398,10 @@ fn closings_are_allowed(before: State, after: State, tx: Tx) -> Bool {
     closed = now else return true
     match closed.status {
       :open => true
+      // A decision raises the count, so the correction that was accepted last has the highest
+      // number.
+      :accepted(acceptance) => acceptance
+        == Acceptance { number: after.decision_count, signature: before.signature(tx) }
       :rejected(rejection) =>
         tx.role >= Role.manager.rank() and rejection.signature == before.signature(tx)
       :taken_back(signature) =>

@@ -10,12 +10,13 @@
 import calls { Edit, ExportCall, Seen }
 import test_tabs
 import server/scenarios { TestClient }
-import ../share/effects { WayBackChange, WithdrawalEffects }
+import ../share/effects { AcceptanceEffects, WayBackChange, WithdrawalEffects }
 import ../share/register {
   Declaration, Kind, Name, Reason, Register, Release, Remark, WithdrawalAction,
 }
 import ../share/review { Review }
 import ../share/versions { Version }
+import ./acceptances
 import ./account { signed_in }
 import ./approvals
 import ./corrections
@@ -136,6 +137,19 @@ pub fn proposing(
     Declaration { writes: :format(writes), reads },
     "We tried it.",
   )
+}
+
+pub fn accept(manager: TestClient, id: Str) { manager.send(accepting(manager, id)) }
+
+pub fn accepting(member: TestClient, id: Str) -> ExportCall<()> {
+  Server.acceptances.accept(id, Seen.of(effects_of(member, id)))
+}
+
+pub fn effects_of(member: TestClient, correction_id: Str) -> AcceptanceEffects {
+  shown = register_of(member)
+  proposed = shown.corrections.first_where(it => it.id == correction_id) else panic("not proposed")
+  kind = shown.kinds.first_where(it => it.id == proposed.kind_id) else panic("not listed")
+  AcceptanceEffects.foreseen(shown, proposed, kind)
 }
 
 pub fn withdraw(manager: TestClient, version: Str) {

@@ -16,8 +16,8 @@ import ../share/register {
   Approval, Declaration, Kind, Reason, Register, Release, Remark, Signature, WithdrawalAction,
   WithdrawalStep, is_newest_first, newest_first,
 }
-import ../share/correction { Correction, Rejection, approved_between }
-import ../share/effects { WithdrawalEffects }
+import ../share/correction { Acceptance, Correction, Rejection, approved_between, corrected }
+import ../share/effects { AcceptanceEffects, WithdrawalEffects }
 import ../share/review { Review }
 import ../share/versions { Version }
 import ./names { check_is_distinct, look_alike }
@@ -120,17 +120,23 @@ fn State.register(self) -> Register {
 
   Register {
     kinds: @kinds.all().values(),
-    releases: newest_first(@releases.all().values()),
+    releases: newest_first(@counted_releases()),
     corrections: @corrections.all().values(),
     withdrawals: @withdrawals.all().to_map(),
     decision_count: @decision_count,
   }
 }
 
-// Whether the register has all of the saved rows and no others, in the right order.
+fn State.counted_releases(self) -> List<Release> {
+  corrections = @corrections.all().values()
+  @releases.all().values().map(saved => corrected(saved, corrections))
+}
+
+// Whether the register has all of the saved rows and no others, as they count now and in the right
+// order.
 pub spec fn State.is_shown_by(self, shown: Register) -> Bool {
   shown.kinds == @kinds.all().values()
-    and is_permutation(shown.releases, @releases.all().values())
+    and is_permutation(shown.releases, @counted_releases())
     and is_newest_first(shown.releases)
     and shown.corrections == @corrections.all().values()
     and shown.withdrawals == @withdrawals.all().to_map()

@@ -375,6 +375,35 @@ test "a manager closes a correction, or its author takes it back, and that's sig
     == rule
 }
 
+fn force_acceptance(edit db: State, number: Int = 1, signature: Signature = by_ann_now) {
+  force_status(edit db, :accepted(Acceptance { number, signature }))
+  db.decision_count += 1
+}
+
+test "only a manager accepts a correction, and that's counted, numbered and signed" {
+  open = state_with(proposal())
+  expect broken_by(:manager, before: open, db => force_acceptance(edit db)) is none
+  expect broken_by(:deputy, before: open, db => force_acceptance(edit db))
+    == "only a manager corrects, withdraws or reinstates a release"
+  uncounted = Acceptance { number: 0, signature: by_ann_now }
+  expect broken_by(:manager, before: open, db => force_status(edit db, :accepted(uncounted)))
+    == "each decision puts every earlier review out of date"
+
+  rule = "a manager closes a correction, or its author takes it back, and that's signed"
+  expect broken_by(:manager, before: open, db => force_acceptance(edit db, number: 0)) == rule
+  expect broken_by(:manager, before: open, db => force_acceptance(edit db, signature: by_bo_now))
+    == rule
+}
+
+test "no release is approved on a way back that a correction makes unsafe" {
+  var accepted = state_with(proposal())
+  force_acceptance(edit accepted)
+  expect broken_by(:manager, before: accepted, db => force_approval(edit db, "2.0", by_ann("1.0")))
+    is none
+  expect broken_by(:manager, before: accepted, db => force_approval(edit db, "1.1", by_ann("1.0")))
+    == "an approval is a true record of the draft"
+}
+
 test "what an open or accepted correction names is listed" {
   rule = "what an open or accepted correction names is listed"
   unlisted = Correction { ..proposal(), declaration: Declaration { reads: ["v3"] } }

@@ -1,0 +1,140 @@
+import calls { Edit }
+import server/scenarios { TestClient, kill, start }
+import ../share/effects { WayBackChange }
+import ../share/register { Declaration, Name }
+import ./account { joined }
+import ./corrections { list_attachments, remove_attachments, remove_files }
+import ./kinds
+import ./main { play }
+import ./people { invited }
+import ./sample {
+  accept, accepting, add_copy, approve, approving, declare, effects_of, kind_of, newest_lines,
+  propose, proposing, register_of, release_of, shipped_up_to_2_0, way_back_of,
+}
+
+with scenarios
+
+fn reads(member: TestClient, version: Str, kind: Str) -> List<Name> {
+  release_of(member, version).declaration(kind_of(member, kind)).reads
+}
+
+test "an accepted correction counts in ways back and new copies, and changes no draft or approval" {
+  play(() => {
+    (manager, ann, (dee, _)) = (shipped_up_to_2_0(), joined("ann"), invited("dee", :deputy))
+    add_copy(ann, "1.9", of: "2.0")
+    (draft, approval) = (release_of(ann, "1.9"), release_of(ann, "2.0").approval)
+    id = propose(ann, "1.2 to 2.0", "Tags", "flat", ["flat"])
+    expect way_back_of(ann, "2.1") == "2.0"
+    expect dee.send(accepting(dee, id)) fails e
+      and e.message == "Only a manager can accept a correction."
+    expect effects_of(manager, id).changes
+      == [WayBackChange { version: "2.1", was: "2.0", now: none }]
+
+    accept(manager, id)
+    expect newest_lines(ann)[0]
+      == "Release manager accepted the correction of Tags in 1.2 to 2.0, to write flat and read flat"
+    expect release_of(ann, "1.9") == draft and release_of(ann, "2.0").approval == approval
+    expect manager.send(approving(manager, "2.1", note: "")) fails e
+      and e.message.starts_with("Say why")
+    add_copy(ann, "2.0.1", of: "2.0")
+    expect reads(ann, "2.0.1", "Tags") == ["flat"]
+    expect ann.send(proposing(ann, "2.0", "Tags", "flat", ["flat"])) fails e
+      and e.message.ends_with("change nothing.")
+  })
+}
+
+test "the correction that was accepted last counts, whichever was proposed first" {
+  play(() => {
+    (manager, ann) = (shipped_up_to_2_0(), joined("ann"))
+    said: List<List<Name>> = [["text"], ["text", "markdown", "blocks"]]
+    ids = said.map(formats => propose(ann, "1.1", "Notes", "text", formats))
+    (first, last) = each((0, 1), (1, 0))
+    accept(manager, ids[first])
+    accept(manager, ids[last])
+    kill()
+    start([])
+    expect reads(ann, "1.1", "Notes") == said[last]
+
+    // What was frozen can be made to count again.
+    accept(manager, propose(manager, "1.1", "Notes", "text", ["text", "markdown"]))
+    expect reads(ann, "1.1", "Notes") == ["text", "markdown"]
+  })
+}
+
+test "an acceptance is refused if a way back or what a covered release says has changed since" {
+  play(() => {
+    (manager, ann) = (shipped_up_to_2_0(), joined("ann"))
+    id = propose(ann, "1.0 to 2.0", "Tags", "flat", ["flat"])
+    behind = accepting(manager, id)
+    match each(0..3) {
+      0 => add_copy(ann, "2.2", of: "2.1")
+      1 => declare(ann, "2.1", "Tags", "flat", ["flat"])
+      // No way back changes.
+      else => accept(manager, propose(ann, "1.0", "Tags", "flat", ["flat", "nested"]))
+    }
+
+    earlier = (register_of(ann), newest_lines(ann))
+    expect manager.send(behind) fails e and e.code == "changed_elsewhere"
+    expect (register_of(ann), newest_lines(ann)) == earlier
+    accept(manager, id)
+  })
+}
+
+test "a correction that's closed can't be accepted, and an accepted one can't be closed again" {
+  play(() => {
+    (manager, ann) = (shipped_up_to_2_0(), joined("ann"))
+    ids = ["1.0", "1.1", "1.2"].map(version => propose(ann, version, "Tags", "flat", [
+      "flat", "nested",
+    ]))
+    manager.send(Server.corrections.reject(ids[0], "No."))
+    ann.send(Server.corrections.take_back(ids[1]))
+    accept(manager, ids[2])
+    for i, outcome in ["rejected", "taken back", "accepted"] {
+      closed = "That correction has already been {outcome}."
+      expect manager.send(accepting(manager, ids[i])) fails e and e.message == closed
+      expect manager.send(Server.corrections.reject(ids[i], "No.")) fails e and e.message == closed
+      expect ann.send(Server.corrections.take_back(ids[i])) fails e and e.message == closed
+    }
+  })
+}
+
+test "an approval is refused after any acceptance, even one that was undone" {
+  play(() => {
+    (manager, (dee, _)) = (shipped_up_to_2_0(), invited("dee", :deputy))
+    loaded = approving(dee, "2.1")
+    accept(manager, propose(manager, "1.0", "Tags", "flat", ["flat", "nested"]))
+    expect dee.send(loaded) fails e and e.code == "changed_elsewhere"
+    accept(manager, propose(manager, "1.0", "Tags", "flat", ["flat"]))
+    expect dee.send(loaded) fails e and e.code == "changed_elsewhere"
+    approve(dee, "2.1")
+  })
+}
+
+test "an accepted correction keeps a new kind listed, and leaves it new" {
+  play(() => {
+    (manager, ann, (dee, _)) = (shipped_up_to_2_0(), joined("ann"), invited("dee", :deputy))
+    list_attachments(ann)
+    accept(manager, propose(ann, "1.0 to 2.0", "Attachments", "files", ["files"]))
+    expect remove_files(manager) fails e and e.message.starts_with("A correction names files")
+    expect remove_attachments(manager) fails e and e.message.starts_with("A correction names this")
+
+    declare(ann, "2.1", "Attachments", "files", ["files"])
+    expect way_back_of(ann, "2.1") == "2.0"
+    expect dee.send(approving(dee, "2.1")) fails e
+      and e.message == "Attachments is new, so it needs a manager."
+  })
+}
+
+test "a correction isn't accepted under a name that the manager didn't see" {
+  play(() => {
+    (manager, ann) = (shipped_up_to_2_0(), joined("ann"))
+    list_attachments(ann)
+    behind = accepting(manager, propose(ann, "2.0", "Attachments", "files", ["files"]))
+    renaming = Edit.of(
+      kinds.Details { name: "Attachments", description: "" },
+      kinds.Details { name: "Backups", description: "" },
+    )
+    _ = ann.send(Server.kinds.update(kind_of(ann, "Attachments").id, renaming))
+    expect manager.send(behind) fails e and e.code == "changed_elsewhere"
+  })
+}
