@@ -8,6 +8,7 @@ pub data Permissions {
   approve_with_way_back: Bool,
   approve_with_no_way_back: Bool,
   approve_with_new_kinds: Bool,
+  approve_with_doubts: Bool,
   approve_own_work: Bool,
   remove_any_kind: Bool,
   decide: Bool,
@@ -20,6 +21,7 @@ pub fn permissions(rank: Int) -> Permissions {
     approve_with_way_back: rank >= Role.deputy.rank(),
     approve_with_no_way_back: rank >= Role.manager.rank(),
     approve_with_new_kinds: rank >= Role.manager.rank(),
+    approve_with_doubts: rank >= Role.manager.rank(),
     approve_own_work: rank >= Role.manager.rank(),
     remove_any_kind: rank >= Role.manager.rank(),
     decide: rank >= Role.manager.rank(),

@@ -22,6 +22,7 @@ pub fn State.approve(edit self, edit tx: Tx, id: Str, seen: Seen<Review>, note: 
       and may_approve(old tx.role, seen.value, note)
       and (old tx.role >= Role.manager.rank()
         or ((old self).register().new_kinds().is_empty()
+          and review.doubts_about((old self).register(), seen.value.way_back).is_empty()
           and not (old self).has_worked_on(old tx.user_id, id))))
 
   if not permissions(tx.role).approve_with_way_back {
@@ -41,6 +42,11 @@ pub fn State.approve(edit self, edit tx: Tx, id: Str, seen: Seen<Review>, note: 
   new_kinds = register.new_kinds()
   if not new_kinds.is_empty() and not approver.may.approve_with_new_kinds {
     fail calls.forbidden(review.needs_a_manager(new_kinds))
+  }
+
+  if not approver.may.approve_with_doubts
+      and not review.doubts_about(register, current.way_back).is_empty() {
+    fail calls.forbidden(review.way_back_in_doubt)
   }
 
   if not approver.may.approve_own_work and @has_worked_on(tx.user_id, id) {

@@ -1,5 +1,6 @@
 import calls { Seen }
-import server/scenarios { TestClient }
+import test_tabs { css }
+import server/scenarios { TestClient, wait }
 import ../share/register { Format, Name }
 import ./account { joined }
 import ./formats
@@ -7,8 +8,8 @@ import ./kinds
 import ./main { play }
 import ./people { invited }
 import ./sample {
-  add_copy, approve, kind_of, newest_lines, propose, proposing, register_of, release_of,
-  shipped_up_to_2_0, withdraw,
+  add_copy, approve, kind_of, approving, newest_lines, open_release, propose, proposing,
+  register_of, release_of, shipped_up_to_2_0, withdraw,
 }
 
 with scenarios
@@ -137,5 +138,44 @@ test "an open correction keeps its kind and formats listed, until it comes to no
     remove_files(ann)
     remove_attachments(ann)
     expect register_of(ann).corrections[0].subject(register_of(ann).kinds) == "Attachments in 2.0"
+  })
+}
+
+test "only a manager can approve while an open correction covers the way back" with test_tabs {
+  play(() => {
+    (manager, ann, (dee, _)) = (shipped_up_to_2_0(), joined("ann"), invited("dee", :deputy))
+    (loaded, tab) = (approving(dee, "2.1"), open_release(dee, "2.1"))
+    tab.click("Review and approve")
+    _ = propose(ann, "2.0", "Tags", "flat", ["flat"])
+
+    refusal = "An open correction covers the way back, so only a manager can approve it."
+    expect dee.send(loaded) fails e and e.message == refusal
+    wait(15s)
+    expect tab.texts(css("dialog [role=alert]")) == [refusal]
+      and not tab.is_visible("Approve and freeze")
+    tab.click("Close")
+    expect tab.texts(css(".refusals")) == [refusal] and not tab.is_visible("Review and approve")
+    tab.click("Grid")
+    expect tab.is_visible("2.1 to 2.0: Safe")
+
+    office = open_release(manager, "2.1")
+    office.click("Review and approve")
+    expect office.texts(css("dialog .cautions li")) == [
+      "The way back to 2.0 is in doubt, so approval takes a manager. An open correction would set Tags in 2.0 to write flat and read flat.",
+    ]
+    office.click("Approve and freeze")
+    expect office.is_visible("Release manager approved it with a way back to 2.0.")
+  })
+}
+
+test "a deputy isn't held up by a correction that's closed, or that covers other releases" {
+  play(() => {
+    (manager, ann, (dee, _)) = (shipped_up_to_2_0(), joined("ann"), invited("dee", :deputy))
+    loaded = approving(dee, "2.1")
+    _ = propose(ann, "1.0 to 1.2", "Tags", "flat", ["flat", "nested"])
+    manager.send(Server.corrections.reject(propose(ann, "2.0", "Tags", "flat", ["flat"]), "No."))
+    ann.send(Server.corrections.take_back(propose(ann, "2.0", "Tags", "flat", ["flat"])))
+    dee.send(loaded)
+    expect release_of(dee, "2.1").approval?.way_back == "2.0"
   })
 }

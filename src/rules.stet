@@ -94,6 +94,12 @@ pub State is saved_state.Stored {
     )
     proved require kept_new_kinds
 
+    kept_doubts = tx.keeps_rule(
+      "only a manager approves on a way back that an open correction covers",
+      tx.role >= Role.manager.rank() or trusts_no_doubted_way_back(before, after),
+    )
+    proved require kept_doubts
+
     kept_apart = tx.keeps_rule(
       "no deputy approves a release that they added or changed",
       tx.role >= Role.manager.rank() or approves_no_own_work(before, after, tx.user_id),
@@ -354,6 +360,17 @@ fn freezes_no_new_kind(before: State, after: State) -> Bool {
       after.kinds.all()
         .values()
         .all(kind => register.is_kind_frozen(kind.id) or not given.kind_ids.has(kind.id))
+    },
+  )
+}
+
+fn trusts_no_doubted_way_back(before: State, after: State) -> Bool {
+  after.releases.all_new_values(
+    before.releases,
+    release => release.approval,
+    approval => {
+      given = approval else return true
+      review.doubts_about(before.register(), given.way_back).is_empty()
     },
   )
 }

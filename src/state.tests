@@ -404,6 +404,14 @@ test "no release is approved on a way back that a correction makes unsafe" {
     == "an approval is a true record of the draft"
 }
 
+test "only a manager approves on a way back that an open correction covers" {
+  open = state_with(proposal())
+  expect broken_by(:manager, before: open, db => force_approval(edit db, "1.1", by_ann("1.0")))
+    is none
+  expect broken_by(:deputy, before: open, db => force_approval(edit db, "1.1", by_ann("1.0")))
+    == "only a manager approves on a way back that an open correction covers"
+}
+
 test "what an open or accepted correction names is listed" {
   rule = "what an open or accepted correction names is listed"
   unlisted = Correction { ..proposal(), declaration: Declaration { reads: ["v3"] } }

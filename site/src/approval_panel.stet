@@ -85,6 +85,10 @@ fn refusals_for(loaded: Overview, release: Release, way_back: Version?) -> List<
     found.push(review.needs_a_manager(new_kinds))
   }
 
+  if not may.approve_with_doubts and not review.doubts_about(loaded.register, way_back).is_empty() {
+    found.push(review.way_back_in_doubt)
+  }
+
   is_own_work = loaded.own.draft_ids.has(release.id)
   if is_own_work and may.approve_with_way_back and not may.approve_own_work {
     found.push(review.needs_someone_else(release))

@@ -27,6 +27,7 @@ pub fn passed_over(register: Register, release: Release) -> List<Release> {
 
 pub fn cautions_for(register: Register, release: Release) -> List<Text> {
   about_new_kinds(register, release)
+    + about_doubts(register, release)
     + about_skipping(register, release)
     + about_older(register, release)
     + about_newer(register, release)
@@ -54,6 +55,13 @@ fn about_new_kinds(register: Register, release: Release) -> List<Text> {
   }
 
   found
+}
+
+fn about_doubts(register: Register, release: Release) -> List<Text> {
+  way_back = review.way_back(register, release) else return []
+  review.doubts_about(register, way_back).map(proposed => {
+    "The way back to {way_back} is in doubt, so approval takes a manager. An open correction would set {proposed.subject(register.kinds)} to {proposed.declaration.in_words()}."
+  })
 }
 
 fn about_skipping(register: Register, release: Release) -> List<Text> {
