@@ -109,17 +109,22 @@ spec fn can_roll_back(
 pub fn doubts_about(register: Register, way_back: Version?) -> List<Correction> {
   claim result.is_empty() == (every proposed in register.corrections {
     every release in register.releases {
-      not (proposed.status is :open and release.approval is not none and way_back == release.version and proposed.release_ids.has(release.id))
+      not (proposed.status is :open
+        and release.approval is not none
+        and way_back == release.version
+        and proposed.release_ids.has(release.id))
     }
   })
 
   register.corrections.filter(proposed => {
-    proposed.status is :open and register.releases.any(it => way_back == it.version and proposed.covers(it))
+    proposed.status is :open
+      and register.releases.any(it => way_back == it.version and proposed.covers(it))
   })
 }
 
 // Why a deputy can't approve a draft while there are such doubts.
-pub const way_back_in_doubt = "An open correction covers the way back, so only a manager can approve it."
+pub const way_back_in_doubt =
+  "An open correction covers the way back, so only a manager can approve it."
 
 // Why a deputy can't approve anything while these kinds are new.
 pub fn needs_a_manager(new_kinds: [Kind]) -> Text {

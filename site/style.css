@@ -68,6 +68,13 @@ a.card:hover { border-color: var(--primary) }
 .cautions svg { flex: none; margin-top: .15em; color: var(--warning) }
 
 /* Corrections and withdrawals */
+.correction h3 { margin: 0; font-size: 1rem; overflow-wrap: anywhere }
+.correction > .row { max-width: 100% }
+.says { display: flex; flex-wrap: wrap; gap: .5rem 2rem; margin: 0; overflow-wrap: anywhere }
+.says dt { color: var(--muted-foreground); font-size: .8rem; font-weight: 400 }
+.says dd { margin: 0 }
+.range { display: grid; grid-template-columns: repeat(2, minmax(0, 1fr)); gap: .35rem 1rem }
+.range > small { grid-column: 1 / -1 }
 .effects { max-height: 18rem }
 .form-dialog h3 { margin: 0; font-size: 1rem; outline: none }
 

@@ -43,9 +43,14 @@ pub fn State.history_for(
   @history
 }
 
-// The drafts that someone has added or changed, the releases that they approved, and the kinds that
-// they listed.
-pub data OwnWork { draft_ids: List<Text>, approved_ids: List<Text>, kind_ids: List<Text> }
+// The drafts that someone has added or changed, the releases that they approved, the kinds that
+// they listed, and the corrections that they proposed.
+pub data OwnWork {
+  draft_ids: List<Text>,
+  approved_ids: List<Text>,
+  kind_ids: List<Text>,
+  correction_ids: List<Text>,
+}
 
 pub fn State.own_work(self, user: User, register: Register) -> OwnWork {
   draft_ids = register.releases.filter_map(it => if it.is_approved() { none } else { copy it.id })
@@ -57,6 +62,11 @@ pub fn State.own_work(self, user: User, register: Register) -> OwnWork {
       none
     }),
     kind_ids: @kinds.all().keys().filter(id => @has_listed(user.id, id)),
+    correction_ids: register.corrections.filter_map(it => if it.signature.author_id == user.id {
+      copy it.id
+    } else {
+      none
+    }),
   }
 }
 

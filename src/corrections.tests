@@ -179,3 +179,90 @@ test "a deputy isn't held up by a correction that's closed, or that covers other
     expect release_of(dee, "2.1").approval?.way_back == "2.0"
   })
 }
+
+// ## Through the page
+
+test "a developer proposes a correction, which shows on each release that it covers"
+    with test_tabs {
+  play(() => {
+    (_, ann) = (shipped_up_to_2_0(), joined("ann"))
+    tab = open_release(ann, "2.0")
+    tab.click("Correct Tags")
+    expect tab.texts(css("[name=first_id] option")) == ["2.0", "1.2", "1.1", "1.0"]
+    tab.type("Reason", "   ")
+    tab.click("Propose")
+    expect tab.is_visible("Give a reason of up to 500 characters.")
+    tab.type("Reason", "It shows no tags.")
+    tab.click("Propose")
+    expect tab.is_visible("That's what already counts, so it would change nothing.")
+
+    tab.click("Reads nested")
+    tab.type("From release", "1.2")
+    tab.set_network(each(:ok, :lost_reply(1)))
+    tab.click("Propose")
+    wait(45s)
+    expect tab.count(css("dialog")) == 0
+    for page in [copy tab, open_release(ann, "1.2")] {
+      expect page.texts(css(".correction :is(h3, .badge, .says, p span, blockquote)")) == [
+        "Tags in 1.2 to 2.0",
+        "Open",
+        "Writes flat Reads flat Covers 2 releases",
+        "ann proposed it.",
+        "It shows no tags.",
+      ]
+    }
+
+    expect open_release(ann, "1.1").count(css(".correction")) == 0
+  })
+}
+
+test "a rejected correction stays on the page, and so does one that was taken back" with test_tabs {
+  play(() => {
+    (manager, ann, (dee, _)) = (shipped_up_to_2_0(), joined("ann"), invited("dee", :deputy))
+    _ = propose(ann, "2.0", "Tags", "flat", ["flat"])
+    office = open_release(manager, "2.0")
+    office.click("Reject")
+    office.type("Reason", "It does read them.")
+    office.click("Reject it")
+
+    _ = propose(ann, "2.0", "Notes", "text", ["text"])
+    tab = open_release(ann, "2.0")
+    for step in ["Take back", "Take it back"] { tab.click(step) }
+    approve(dee, "2.1")
+    expect release_of(dee, "2.1").approval?.way_back == "2.0"
+    expect open_release(dee, "2.0")
+        .texts(css(".correction :is(h3, .badge, p span, blockquote, button)"))
+      == [
+        "Notes in 2.0",
+        "Taken back",
+        "ann proposed it.",
+        "We tried it.",
+        "ann took it back.",
+        "Tags in 2.0",
+        "Rejected",
+        "ann proposed it.",
+        "We tried it.",
+        "Release manager rejected it.",
+        "It does read them.",
+      ]
+  })
+}
+
+test "nobody is offered a button for a correction that they can't use" with test_tabs {
+  play(() => {
+    (manager, (ann, ann_id)) = (shipped_up_to_2_0(), invited("ann"))
+    _ = propose(ann, "2.0", "Tags", "flat", ["flat"])
+    expect offered_to(manager) == ["Correct Tags", "Reject"]
+    expect offered_to(ann) == ["Correct Tags", "Take back"]
+    expect offered_to(invited("dee", :deputy).0) == ["Correct Tags"]
+    expect not open_release(manager, "2.1").is_visible("Correct Tags")
+    manager.send(Server.people.set_role(ann_id, :viewer))
+    expect offered_to(ann) == []
+  })
+}
+
+fn offered_to(member: TestClient) -> List<Text> {
+  tab = open_release(member, "2.0")
+  buttons: List<Text> = ["Correct Tags", "Reject", "Take back"]
+  buttons.filter(label => tab.is_visible(label))
+}

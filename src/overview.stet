@@ -22,5 +22,14 @@ export query get(user: User, db: State) -> Overview {
 fn author_ids(register: Register) -> List<Text> {
   var ids = register.releases.filter_map(release => release.approval?.approver_id)
   for _, steps in register.withdrawals { ids += steps.map(step => copy step.signature.author_id) }
+  for proposed in register.corrections {
+    ids.push(proposed.signature.author_id)
+    match proposed.status {
+      :accepted(acceptance) => ids.push(acceptance.signature.author_id)
+      :rejected(rejection) => ids.push(rejection.signature.author_id)
+      :open | :taken_back(_) => {}
+    }
+  }
+
   ids
 }

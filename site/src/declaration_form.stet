@@ -1,20 +1,11 @@
 // The form in which a developer says what a draft writes and reads, for one kind of data.
 import editing { Draft }
-import ../../share/register { Kind, Release, Writes }
+import ../../share/register { Declaration, Kind, Release, Writes }
 import ../../src/declarations
 import ./forms { FormButtons, FormDialog, tell_of_approval }
 
 pub view DeclarationDialog(release: Release, kind: Kind, on.close) {
   var draft = Draft.of(release.declaration(kind))
-
-  // If someone removes a format that's ticked here, its box goes, so it couldn't be unticked.
-  task forget_removed_formats {
-    restart on kind.formats
-
-    ticked = @draft.reads.value() else return
-    still_listed = ticked.filter(name => kind.format_names().has(name))
-    if still_listed != ticked { @draft.reads.set(still_listed) }
-  }
 
   task close_if_approved {
     run while release.is_approved()
@@ -37,30 +28,43 @@ pub view DeclarationDialog(release: Release, kind: Kind, on.close) {
         on.close()
       }
     >
-      <WritesField kind={kind} writes={edit @draft.writes}/>
-      <fieldset class="reads">
-        <legend>"It can read"</legend>
-        for format in kind.formats {
-          <label>
-            <input
-              type="checkbox"
-              aria-label="Reads {format.name}"
-              value={format.name}
-              checked={edit @draft.reads}
-            />
-            <span><code>{format.name}</code> " " <small>{format.description}</small></span>
-          </label>
-        }
-        // Leaving would lose what has been chosen. The new format comes into this form by itself.
-        <small>
-          "Is one missing? "
-          <a href="/data/{kind.id}" target="_blank">"Add a format"</a>
-          " in a new tab."
-        </small>
-      </fieldset>
+      <DeclarationFields kind={kind} draft={edit @draft}/>
       <FormButtons submit="Save" on.close={on.close()}/>
     </form>
   </FormDialog>
+}
+
+pub view DeclarationFields(kind: Kind, edit draft: Draft<Declaration>) {
+  // If someone removes a format that's ticked here, its box goes, so it couldn't be unticked.
+  task forget_removed_formats {
+    restart on kind.formats
+
+    ticked = @draft.reads.value() else return
+    still_listed = ticked.filter(name => kind.format_names().has(name))
+    if still_listed != ticked { @draft.reads.set(still_listed) }
+  }
+
+  <WritesField kind={kind} writes={edit @draft.writes}/>
+  <fieldset class="reads">
+    <legend>"It can read"</legend>
+    for format in kind.formats {
+      <label>
+        <input
+          type="checkbox"
+          aria-label="Reads {format.name}"
+          value={format.name}
+          checked={edit @draft.reads}
+        />
+        <span><code>{format.name}</code> " " <small>{format.description}</small></span>
+      </label>
+    }
+    // Leaving would lose what has been chosen. The new format comes into this form by itself.
+    <small>
+      "Is one missing? "
+      <a href="/data/{kind.id}" target="_blank">"Add a format"</a>
+      " in a new tab."
+    </small>
+  </fieldset>
 }
 
 view WritesField(kind: Kind, edit writes: Draft<Writes>) {

@@ -1,21 +1,22 @@
 // What one release writes and reads, for each kind of data.
 import fields
 import extra/data_table
-import ../../share/register { Declaration, Kind, Release, Writes }
+import ../../share/register { Declaration, Kind, Register, Release, Writes }
 import ./declaration_form { DeclarationDialog }
 import ./format_names { FormatNames }
+import ./proposal_form { ProposalDialog }
 
 data Row { kind_id: Text, name: Text }
 
 Row is fields.Fields
 
-pub view DeclarationTable(kinds: List<Kind>, release: Release, may_edit: Bool) {
-  live rows = kinds.map(kind => Row { kind_id: kind.id, name: kind.name })
+pub view DeclarationTable(register: Register, release: Release, may_edit: Bool) {
+  live rows = register.kinds.map(kind => Row { kind_id: kind.id, name: kind.name })
   live columns = [
     data_table.column("name", "Data", sortable: false),
     data_table.column("writes", "Writes", has_data: false),
     data_table.column("reads", "Reads", cell_class: "wrap", has_data: false),
-    data_table.actions_column("Actions", width: 80),
+    data_table.actions_column("Actions", width: 96),
   ]
   live table = data_table.table(@rows, row => row.kind_id, @columns)
 
@@ -26,12 +27,17 @@ pub view DeclarationTable(kinds: List<Kind>, release: Release, may_edit: Bool) {
     empty="No kinds of data are listed yet."
   >
     view cell(row, field) {
-      kind = kinds.first_where(it => it.id == row.kind_id) else return
+      kind = register.kinds.first_where(it => it.id == row.kind_id) else return
       match field {
         "name" => <a href="/data/{kind.id}">{kind.name}</a>
         "writes" => <WritesCell writes={release.declaration(kind).writes}/>
         "reads" => <ReadsCell declaration={release.declaration(kind)}/>
-        else => if may_edit { <EditButton release={release} kind={kind}/> }
+        else => if may_edit {
+          <EditButton release={release} kind={kind}/>
+          if release.is_approved() {
+            <CorrectButton register={register} release={release} kind={kind}/>
+          }
+        }
       }
     }
   </data_table.Table>
@@ -40,7 +46,7 @@ pub view DeclarationTable(kinds: List<Kind>, release: Release, may_edit: Bool) {
   }
 }
 
-view WritesCell(writes: Writes) {
+pub view WritesCell(writes: Writes) {
   match writes {
     :blank => <span class="badge warning">"Blank"</span>
     :nothing => <span class="muted">"Nothing"</span>
@@ -48,7 +54,7 @@ view WritesCell(writes: Writes) {
   }
 }
 
-view ReadsCell(declaration: Declaration) {
+pub view ReadsCell(declaration: Declaration) {
   if declaration.has_blank_reads() {
     <span class="badge warning">"Blank"</span>
   } else if declaration.reads.is_empty() {
@@ -72,5 +78,21 @@ view EditButton(release: Release, kind: Kind) {
   }
   if @is_editing {
     <DeclarationDialog release={release} kind={kind} on.close={@is_editing = false}/>
+  }
+}
+
+view CorrectButton(register: Register, release: Release, kind: Kind) {
+  var is_proposing = false
+
+  <button class="small" aria-label="Correct {kind.name}" on.click={@is_proposing = true}>
+    "Correct"
+  </button>
+  if @is_proposing {
+    <ProposalDialog
+      register={register}
+      release={release}
+      kind={kind}
+      on.close={@is_proposing = false}
+    />
   }
 }

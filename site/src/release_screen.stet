@@ -7,6 +7,7 @@ import ../../src/overview
 import ../../src/releases { Contents }
 import ./approval_panel { ApprovalPanel }
 import ./badges { StatusBadge }
+import ./correction_list { CorrectionList }
 import ./declaration_table { DeclarationTable }
 import ./history_screen { LatestChanges }
 import ./layout { Shell }
@@ -37,8 +38,15 @@ view ReleaseScreen(id: Text) at "/releases/{id}" in Shell {
     <WithdrawalRecord loaded={@loaded} release={release}/>
     <section>
       <h2>"What it writes and reads"</h2>
-      <DeclarationTable kinds={@loaded.register.kinds} release={release} may_edit={may_edit}/>
+      <DeclarationTable register={@loaded.register} release={release} may_edit={may_edit}/>
     </section>
+    corrections = @loaded.register.corrections.filter(it => it.covers(release))
+    if not corrections.is_empty() {
+      <section>
+        <h2>"Corrections"</h2>
+        <CorrectionList loaded={@loaded} shown={corrections.reversed()} release={release}/>
+      </section>
+    }
     if not @loaded.register.kinds.is_empty() {
       <section>
         <h2>"Older releases"</h2>
