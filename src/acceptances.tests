@@ -1,5 +1,6 @@
 import calls { Edit }
-import server/scenarios { TestClient, kill, start }
+import test_tabs { css, in_row }
+import server/scenarios { TestClient, kill, start, wait }
 import ../share/effects { WayBackChange }
 import ../share/register { Declaration, Name }
 import ./account { joined }
@@ -9,7 +10,7 @@ import ./main { play }
 import ./people { invited }
 import ./sample {
   accept, accepting, add_copy, approve, approving, declare, effects_of, kind_of, newest_lines,
-  propose, proposing, register_of, release_of, shipped_up_to_2_0, way_back_of,
+  open_release, propose, proposing, register_of, release_of, shipped_up_to_2_0, way_back_of,
 }
 
 with scenarios
@@ -136,5 +137,88 @@ test "a correction isn't accepted under a name that the manager didn't see" {
     )
     _ = ann.send(Server.kinds.update(kind_of(ann, "Attachments").id, renaming))
     expect manager.send(behind) fails e and e.code == "changed_elsewhere"
+  })
+}
+
+// ## Through the page
+
+test "a manager sees the one way back that a correction takes away, and accepts it" with test_tabs {
+  play(() => {
+    (manager, ann) = (shipped_up_to_2_0(), joined("ann"))
+    _ = propose(ann, "2.0", "Tags", "flat", ["flat"])
+    tab = open_release(manager, "2.0")
+    tab.click("Review and accept")
+    expect tab.texts(css(".changes tbody tr")) == ["2.1 Back to 2.0 No way back"]
+    expect tab.texts(css(".covered tbody tr")) == ["2.0 flat flat nested"]
+    tab.set_network(each(:ok, :lost_reply(1)))
+    tab.click("Accept it")
+    wait(45s)
+    expect tab.count(css("dialog")) == 0 and tab.is_visible("Release manager accepted it.")
+
+    tab.click("Grid")
+    expect tab.is_visible("2.1 to 2.0: Can't read Tags")
+    draft = open_release(manager, "2.1")
+    draft.click("Review and approve")
+    draft.click("Approve and freeze")
+    expect draft.is_visible("Say why it should ship with no way back.")
+  })
+}
+
+test "a manager has to look again if another has accepted a rival correction" with test_tabs {
+  play(() => {
+    (manager, ann, bo, (max, _)) =
+      (shipped_up_to_2_0(), joined("ann"), joined("bo"), invited("max", :manager))
+    anns = propose(ann, "1.1", "Notes", "text", ["text"])
+    bos = propose(bo, "1.1", "Notes", "text", ["text", "markdown", "blocks"])
+    (loaded, tab) = (accepting(manager, bos), open_release(manager, "1.1"))
+    tab.click(in_row("bo proposed it.", "Review and accept"))
+    expect tab.is_visible("No way back would change")
+
+    accept(max, anns)
+    expect way_back_of(ann, "1.2") is none
+    expect manager.send(loaded) fails e and e.code == "changed_elsewhere"
+    wait(15s)
+    tab.click("Accept it")
+    expect tab.has_text(css("body"), "changed since") and way_back_of(ann, "1.2") is none
+    expect tab.texts(css(".changes tbody tr")) == ["1.2 No way back Back to 1.1"]
+    expect tab.texts(css(".covered tbody tr")) == ["1.1 text text"]
+
+    tab.click("Accept it")
+    expect tab.texts(css(".correction :is(.badge, p span)")) == [
+      "Counts now",
+      "bo proposed it.",
+      "Release manager accepted it.",
+      "Superseded",
+      "ann proposed it.",
+      "max accepted it.",
+    ]
+  })
+}
+
+test "an open dialog says so if its correction is taken back" with test_tabs {
+  play(() => {
+    (manager, ann) = (shipped_up_to_2_0(), joined("ann"))
+    id = propose(ann, "2.0", "Tags", "flat", ["flat"])
+    tab = open_release(manager, "2.0")
+    tab.click(each("Review and accept", "Reject"))
+    ann.send(Server.corrections.take_back(id))
+    wait(15s)
+    expect tab.is_visible("That correction has already been taken back.")
+    expect tab.texts(css("dialog button")) == ["Close"]
+  })
+}
+
+test "a deputy has to look again after a correction that leaves the way back alone" with test_tabs {
+  play(() => {
+    (manager, (dee, _)) = (shipped_up_to_2_0(), invited("dee", :deputy))
+    (loaded, tab) = (approving(dee, "2.1"), open_release(dee, "2.1"))
+    accept(manager, propose(manager, "2.0", "Notes", "text", ["text", "markdown"]))
+    expect dee.send(loaded) fails e and e.code == "changed_elsewhere"
+
+    tab.reload()
+    expect tab.is_visible("There's a way back, to 2.0")
+    expect tab.texts(css(".cautions li")) == ["Upgrading from 2.0 is unsafe: Can't read Notes."]
+    for step in ["Review and approve", "Approve and freeze"] { tab.click(step) }
+    expect tab.is_visible("dee approved it with a way back to 2.0.")
   })
 }

@@ -252,7 +252,7 @@ test "nobody is offered a button for a correction that they can't use" with test
   play(() => {
     (manager, (ann, ann_id)) = (shipped_up_to_2_0(), invited("ann"))
     _ = propose(ann, "2.0", "Tags", "flat", ["flat"])
-    expect offered_to(manager) == ["Correct Tags", "Reject"]
+    expect offered_to(manager) == ["Correct Tags", "Review and accept", "Reject"]
     expect offered_to(ann) == ["Correct Tags", "Take back"]
     expect offered_to(invited("dee", :deputy).0) == ["Correct Tags"]
     expect not open_release(manager, "2.1").is_visible("Correct Tags")
@@ -263,6 +263,6 @@ test "nobody is offered a button for a correction that they can't use" with test
 
 fn offered_to(member: TestClient) -> List<Text> {
   tab = open_release(member, "2.0")
-  buttons: List<Text> = ["Correct Tags", "Reject", "Take back"]
+  buttons: List<Text> = ["Correct Tags", "Review and accept", "Reject", "Take back"]
   buttons.filter(label => tab.is_visible(label))
 }

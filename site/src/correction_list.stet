@@ -4,6 +4,7 @@ import ../../share/correction { Correction, Status }
 import ../../share/register { Reason, Register, Release }
 import ../../src/corrections
 import ../../src/overview { Overview }
+import ./acceptance_dialog { AcceptanceDialog }
 import ./declaration_table { ReadsCell, WritesCell }
 import ./forms { FormButtons, FormDialog, FormRefusal }
 import ./signatures { SignedStep }
@@ -11,6 +12,7 @@ import ./signatures { SignedStep }
 // On a release's page, pass that release, and each accepted one says whether it counts there.
 pub view CorrectionList(loaded: Overview, shown: List<Correction>, release: Release? = none) {
   // A dialog is kept here, since a correction's card may go as soon as someone else closes it.
+  var accepting_id: Text? = none
   var rejecting_id: Text? = none
 
   for proposed in shown {
@@ -23,7 +25,8 @@ pub view CorrectionList(loaded: Overview, shown: List<Correction>, release: Rele
       match proposed.status {
         :open => <div class="row">
           if loaded.may.decide {
-            <button on.click={@rejecting_id = proposed.id}>"Reject"</button>
+            <button on.click={@accepting_id = proposed.id}>"Review and accept"</button>
+            <button class="ghost" on.click={@rejecting_id = proposed.id}>"Reject"</button>
           }
           if loaded.may.edit_register and loaded.own.correction_ids.has(proposed.id) {
             <TakeBackButton id={proposed.id}/>
@@ -48,6 +51,9 @@ pub view CorrectionList(loaded: Overview, shown: List<Correction>, release: Rele
         />
       }
     </article>
+  }
+  if loaded.register.corrections.first_where(it => it.id == @accepting_id) is some(proposed) {
+    <AcceptanceDialog loaded={loaded} proposed={proposed} on.close={@accepting_id = none}/>
   }
   if loaded.register.corrections.first_where(it => it.id == @rejecting_id) is some(proposed) {
     <RejectionDialog
