@@ -1,7 +1,7 @@
 // What some approved releases really write and read of one kind of data. It sits beside what their
 // approvals froze.
 import json { Json }
-import ./register { Declaration, Kind, Name, Reason, Release, Signature }
+import ./register { Declaration, FrozenDeclarations, Kind, Name, Reason, Release, Signature }
 import ./versions { Version }
 
 pub type Status = open | accepted(Acceptance) | rejected(Rejection) | taken_back(Signature)
@@ -76,6 +76,26 @@ pub fn corrected(saved: Release, corrections: [Correction]) -> Release {
   }
 
   release
+}
+
+// What `corrected` replaces in these saved releases.
+pub fn frozen_declarations(
+  saved: [Release],
+  corrections: [Correction],
+  kinds: [Kind],
+) -> FrozenDeclarations {
+  var frozen: FrozenDeclarations = Map()
+  for correction in corrections {
+    if correction.status is not :accepted(_) { continue }
+    kind = kinds.first_where(it => it.id == correction.kind_id) else continue
+    for release in saved {
+      if correction.covers(release) {
+        frozen.get_or_insert(release.id, Map())[kind.id] = release.declaration(kind)
+      }
+    }
+  }
+
+  frozen
 }
 
 // Whether `said` is from the correction that was accepted last for this release and kind, or is

@@ -72,6 +72,10 @@ pub data Declaration { writes: Writes = :blank, reads: List<Name> = [] }
 // Only a release that writes none of this data can mean that it reads none of it.
 pub fn Declaration.has_blank_reads(self) -> Bool { @reads.is_empty() and @writes is not :nothing }
 
+pub fn Declaration.names(self, format: Name) -> Bool {
+  @writes == :format(format) or @reads.has(format)
+}
+
 // Gives a phrase such as "write flat and read flat, nested".
 pub fn Declaration.in_words(self) -> Text {
   written: Str = match @writes {
@@ -158,6 +162,10 @@ pub WithdrawalStep is Json
 // Each release's withdrawals and reinstatements, by its id, with the oldest first.
 pub type Withdrawals = Map<Text, List<WithdrawalStep>>
 
+// What approvals froze, wherever a correction counts instead. It's by the release's id, and then
+// the kind's.
+pub type FrozenDeclarations = Map<Text, Map<Text, Declaration>>
+
 // Each release here has its accepted corrections applied, unlike its saved row, so all that's
 // worked out from a Register goes by what counts now. The kinds and the corrections are in the
 // order that they were added, and the newest release is first. `decision_count` is how many times a
@@ -166,8 +174,15 @@ pub data Register {
   kinds: List<Kind> = [],
   releases: List<Release> = [],
   corrections: List<Correction> = [],
+  frozen: FrozenDeclarations = Map(),
   withdrawals: Withdrawals = Map(),
   decision_count: Int = 0,
+}
+
+pub fn Register.is_corrected(self, release: Release) -> Bool { @frozen.has(release.id) }
+
+pub fn Register.frozen_declaration(self, release: Release, kind: Kind) -> Declaration {
+  @frozen.get(release.id)?.get(kind.id) else release.declaration(kind)
 }
 
 pub fn Register.is_withdrawn(self, release: Release) -> Bool {

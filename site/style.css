@@ -75,6 +75,8 @@ a.card:hover { border-color: var(--primary) }
 .says dd { margin: 0 }
 .range { display: grid; grid-template-columns: repeat(2, minmax(0, 1fr)); gap: .35rem 1rem }
 .range > small { grid-column: 1 / -1 }
+.corrected { color: var(--primary) }
+.frozen { display: block; margin-top: .3rem }
 .effects { max-height: 18rem }
 .form-dialog h3 { margin: 0; font-size: 1rem; outline: none }
 
@@ -88,6 +90,7 @@ a.card:hover { border-color: var(--primary) }
 .move-grid th:first-child { width: 6rem }
 .move-grid td { padding-block: 2px; border: 0 }
 .move-grid small { display: block; font-size: .72rem; font-weight: 400 }
+.move-grid .corrected { font-weight: 600 }
 .move-grid .withdrawn { color: var(--destructive); font-weight: 600 }
 .move-safe { --verdict: var(--success) }
 .move-unreadable { --verdict: var(--destructive) }

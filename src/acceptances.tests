@@ -192,6 +192,8 @@ test "a manager has to look again if another has accepted a rival correction" wi
       "ann proposed it.",
       "max accepted it.",
     ]
+    expect tab.texts(css(".declarations td"))[..3]
+      == ["Notes", "text", "text markdown blocks Frozen as text markdown"]
   })
 }
 
@@ -220,5 +222,84 @@ test "a deputy has to look again after a correction that leaves the way back alo
     expect tab.texts(css(".cautions li")) == ["Upgrading from 2.0 is unsafe: Can't read Notes."]
     for step in ["Review and approve", "Approve and freeze"] { tab.click(step) }
     expect tab.is_visible("dee approved it with a way back to 2.0.")
+  })
+}
+
+// ## What the page says of a corrected release
+
+test "a corrected release is marked, and shows what was frozen where that differs" with test_tabs {
+  play(() => {
+    (manager, ann) = (shipped_up_to_2_0(), joined("ann"))
+    accept(manager, propose(ann, "2.0", "Tags", "flat", ["flat"]))
+    accept(manager, propose(ann, "2.0", "Notes", "text", ["text", "markdown"]))
+    _ = propose(ann, "1.2", "Tags", "nested", ["nested"])
+    tab = open_release(ann, "2.0")
+    expect tab.texts(css(".declarations td")).chunks(4).map(row => row[..3].join("|")) == [
+      "Notes|text Frozen as markdown|text markdown",
+      "Tags|flat|flat Frozen as flat nested",
+      "Settings|json|ini json",
+      "Sketches|svg|svg",
+    ]
+    expect tab.texts(css(".history p")).map(line => Text(line.cut_text(" correction").0))[..5] == [
+      "Release manager accepted the",
+      "ann proposed a",
+      "Release manager accepted the",
+      "ann proposed a",
+      "Release manager approved 2.0 with no way back",
+    ]
+
+    tab.click("Grid")
+    expect tab.texts(css("th"))[2..5] == ["2.1", "2.0 Corrected", "1.2"]
+    expect tab.texts(css("td:first-child"))[2..4] == ["2.0 Approved Corrected", "1.2 Approved"]
+    tab.click("Releases")
+    expect tab.texts(css("td")).chunks(5).map(row => copy row[2])[2..4]
+      == ["Approved Corrected", "Approved"]
+  })
+}
+
+test "the panel says when a move's answer rests on a correction" with test_tabs {
+  play(() => {
+    manager = shipped_up_to_2_0()
+    id = propose(manager, "2.0", "Tags", "flat", ["flat"])
+    (tab, note) = (manager.open_tab("/?from=2.1&to=2.0"), "This answer rests on a correction.")
+    expect tab.is_visible("This rollback is safe.") and not tab.is_visible(note)
+
+    accept(manager, id)
+    tab.reload()
+    expect tab.is_visible("This rollback makes data unreadable.") and tab.is_visible(note)
+    expect tab.texts(css(".findings li"))[..2] == [
+      "Notes 2.1 writes markdown, which 2.0 reads.",
+      "Tags 2.1 writes nested, which 2.0 can't read. Corrected. As frozen, 2.1 writes nested, which 2.0 reads.",
+    ]
+
+    tab.click("Swap")
+    expect tab.is_visible("This upgrade is safe.") and not tab.is_visible(note)
+    accept(manager, propose(manager, "2.0", "Notes", "text", ["text", "markdown"]))
+    tab.reload()
+    expect tab.is_visible("This upgrade makes data unreadable.") and tab.is_visible(note)
+  })
+}
+
+test "a kind's page goes by what counts, and offers to remove nothing that has to stay"
+    with test_tabs {
+  play(() => {
+    manager = shipped_up_to_2_0()
+    accept(manager, propose(manager, "1.0 to 1.2", "Settings", "json", ["json"]))
+    accept(manager, propose(manager, "2.0", "Settings", "json", ["json"]))
+    declare(manager, "2.1", "Settings", "json", ["json"])
+    tab = manager.open_tab("/data/{kind_of(manager, "Settings").id}")
+    expect tab.texts(css("td")).chunks(5).map(row => row[..4].join("|"))
+      == ["ini|||", "json||1.0 – 2.1|1.0 – 2.1"]
+    expect not tab.is_visible("Remove ini")
+
+    list_attachments(manager)
+    id = propose(manager, "2.0", "Attachments", "files", ["files"])
+    tab.visit("/data/{kind_of(manager, "Attachments").id}")
+    expect tab.texts(css(".refusals"))
+      == ["A correction names this data, so it has to stay listed."]
+    expect not tab.is_visible("Remove files")
+    manager.send(Server.corrections.take_back(id))
+    tab.reload()
+    expect tab.is_visible("Remove files") and tab.is_visible("Remove this kind")
   })
 }

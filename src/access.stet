@@ -43,6 +43,17 @@ pub fn State.history_for(
   @history
 }
 
+// The ids of the corrections that cover this release, or are about this kind of data.
+pub fn State.corrections_about(self, _user: User, subject_id: Str) -> List<Text> {
+  @corrections.all()
+    .values()
+    .filter_map(it => if it.kind_id == subject_id or it.release_ids.has(subject_id) {
+      copy it.id
+    } else {
+      none
+    })
+}
+
 // The drafts that someone has added or changed, the releases that they approved, the kinds that
 // they listed, and the corrections that they proposed.
 pub data OwnWork {

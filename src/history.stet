@@ -9,6 +9,7 @@ pub data Entry { key id: Text, author: Text, author_now: Text, at: Moment, text:
 pub data Page { entries: List<Entry>, next: Text? }
 
 const page_size = 25
+const latest_count = 10
 
 export query list(user: User, db: State, before: Text?) -> Page {
   page = db.history_for(user)
@@ -18,14 +19,22 @@ export query list(user: User, db: State, before: Text?) -> Page {
   Page { entries: page.items, next: page.next }
 }
 
-// The latest changes to one release or one kind of data.
+// The latest changes to one release or one kind of data, and to its corrections.
 export query latest(user: User, db: State, subject_id: Text) -> List<Entry> {
-  db.history_for(user)
-    .all()
-    .under(subject_id)
-    .reversed()
-    .limit(10)
-    .map(row => entry(db, row.key().1, row.value()))
+  var entries = List<Entry>()
+  for id in [copy subject_id] + db.corrections_about(user, subject_id) {
+    entries += db.history_for(user)
+      .all()
+      .under(id)
+      .reversed()
+      .limit(latest_count)
+      .map(row => entry(db, row.key().1, row.value()))
+  }
+
+  entries.sort_by(it => copy it.id)
+  entries.reverse()
+  entries.truncate(latest_count)
+  entries
 }
 
 fn entry(db: State, id: Str, event: Event) -> Entry {

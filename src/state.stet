@@ -16,7 +16,9 @@ import ../share/register {
   Approval, Declaration, Kind, Reason, Register, Release, Remark, Signature, WithdrawalAction,
   WithdrawalStep, is_newest_first, newest_first,
 }
-import ../share/correction { Acceptance, Correction, Rejection, approved_between, corrected }
+import ../share/correction {
+  Acceptance, Correction, Rejection, approved_between, corrected, frozen_declarations,
+}
 import ../share/effects { AcceptanceEffects, WithdrawalEffects }
 import ../share/review { Review }
 import ../share/versions { Version }
@@ -118,18 +120,20 @@ fn State.register(self) -> Register {
   // The rules and the mutations both call this, so only this claim would notice a slip in it.
   claim @is_shown_by(result)
 
+  (kinds, saved, corrections) =
+    (@kinds.all().values(), @releases.all().values(), @corrections.all().values())
   Register {
-    kinds: @kinds.all().values(),
-    releases: newest_first(@counted_releases()),
-    corrections: @corrections.all().values(),
+    frozen: frozen_declarations(saved, corrections, kinds),
+    kinds,
+    releases: newest_first(saved.map(release => corrected(release, corrections))),
+    corrections,
     withdrawals: @withdrawals.all().to_map(),
     decision_count: @decision_count,
   }
 }
 
-fn State.counted_releases(self) -> List<Release> {
-  corrections = @corrections.all().values()
-  @releases.all().values().map(saved => corrected(saved, corrections))
+spec fn State.counted_releases(self) -> [Release] {
+  @releases.all().values().map(saved => corrected(saved, @corrections.all().values()))
 }
 
 // Whether the register has all of the saved rows and no others, as they count now and in the right

@@ -18,8 +18,14 @@ pub view AcceptanceDialog(loaded: Overview, proposed: Correction, on.close) {
 
   <FormDialog title="Accept the correction of {proposed.subject(@kinds)}?" on.close={on.close()}>
     <Proposal proposed={proposed} names={loaded.names}/>
-    if proposed.status is :open and @kinds.first_where(it => it.id == proposed.kind_id) is some(kind) {
-      <AcceptanceForm register={loaded.register} proposed={proposed} kind={kind} on.close={on.close()}/>
+    if proposed.status is :open
+        and @kinds.first_where(it => it.id == proposed.kind_id) is some(kind) {
+      <AcceptanceForm
+        register={loaded.register}
+        proposed={proposed}
+        kind={kind}
+        on.close={on.close()}
+      />
     } else {
       <FormRefusal text={proposed.already_closed()} on.close={on.close()}/>
     }
@@ -40,7 +46,9 @@ view AcceptanceForm(register: Register, proposed: Correction, kind: Kind, on.clo
   <h3>"What counts now for {@shown.kind_name}"</h3>
   <CoveredReleases covered={@shown.covered}/>
   <form on.submit={await submit()}>
-    <p class="muted">"What was frozen stays on record. Only another correction can undo this one."</p>
+    <p class="muted">
+      "What was frozen stays on record. Only another correction can undo this one."
+    </p>
     <FormButtons submit="Accept it" on.close={on.close()}/>
   </form>
 }
@@ -58,7 +66,12 @@ view CoveredReleases(covered: List<CoveredRelease>) {
   ]
   live table = data_table.table(@rows, row => row.version, @columns, is_paged: false)
 
-  <data_table.Table table={@table} label="Releases that it covers" class="effects covered" cards={false}>
+  <data_table.Table
+    table={@table}
+    label="Releases that it covers"
+    class="effects covered"
+    cards={false}
+  >
     view cell(row, field) {
       release = covered.get(row.position) else return
       match field {

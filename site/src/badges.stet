@@ -16,6 +16,9 @@ pub view StatusBadge(register: Register, release: Release) {
   } else {
     <span class="badge">"Draft"</span>
   }
+  if register.is_corrected(release) {
+    " " <span class="badge hue-4"><Icon name={icons.pencil_line}/>"Corrected"</span>
+  }
 }
 
 pub view WayBackBadge(way_back: Version?) {

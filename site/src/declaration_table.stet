@@ -28,10 +28,21 @@ pub view DeclarationTable(register: Register, release: Release, may_edit: Bool) 
   >
     view cell(row, field) {
       kind = register.kinds.first_where(it => it.id == row.kind_id) else return
+      (counts, frozen) = (release.declaration(kind), register.frozen_declaration(release, kind))
       match field {
         "name" => <a href="/data/{kind.id}">{kind.name}</a>
-        "writes" => <WritesCell writes={release.declaration(kind).writes}/>
-        "reads" => <ReadsCell declaration={release.declaration(kind)}/>
+        "writes" => <div>
+          <WritesCell writes={counts.writes}/>
+          if frozen.writes != counts.writes {
+            " " <small class="frozen">"Frozen as " <WritesCell writes={frozen.writes}/></small>
+          }
+        </div>
+        "reads" => <div>
+          <ReadsCell declaration={counts}/>
+          if frozen.reads != counts.reads or frozen.has_blank_reads() != counts.has_blank_reads() {
+            " " <small class="frozen">"Frozen as " <ReadsCell declaration={frozen}/></small>
+          }
+        </div>
         else => if may_edit {
           <EditButton release={release} kind={kind}/>
           if release.is_approved() {

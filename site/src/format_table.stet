@@ -5,21 +5,23 @@ import fields
 import icons { Icon }
 import extra/data_table
 import widgets/dialog
-import ../../share/register { Format, Kind, Name, Release, Remark }
+import ../../share/register { Format, Kind, Name, Register, Remark }
 import ../../src/formats
 import ./forms { Field, FormButtons, FormDialog }
 import ./version_ranges { version_ranges }
 
-data Row { name: Name, description: Remark, writers: Text, readers: Text }
+data Row { name: Name, description: Remark, writers: Text, readers: Text, is_named: Bool }
 
 Row is fields.Fields
 
-pub view FormatTable(kind: Kind, releases: List<Release>, may_edit: Bool) {
+pub view FormatTable(kind: Kind, register: Register, may_edit: Bool) {
+  live releases = register.releases
   live rows = kind.formats.map(format => Row {
     name: format.name,
     description: format.description,
-    writers: version_ranges(releases, it => it.declaration(kind).writes == :format(format.name)),
-    readers: version_ranges(releases, it => it.declaration(kind).reads.has(format.name)),
+    writers: version_ranges(@releases, it => it.declaration(kind).writes == :format(format.name)),
+    readers: version_ranges(@releases, it => it.declaration(kind).reads.has(format.name)),
+    is_named: is_named(register, kind, format.name),
   })
 
   live columns = [
@@ -43,6 +45,15 @@ pub view FormatTable(kind: Kind, releases: List<Release>, may_edit: Bool) {
   if @table.page_count > 1 { <data_table.Footer table={@table}/> }
 }
 
+// Whether it has to stay listed. What was frozen, and a correction that's open or superseded, can
+// name a format that no release counts as using.
+fn is_named(register: Register, kind: Kind, name: Name) -> Bool {
+  register.releases.any(it => register.frozen_declaration(it, kind).names(name))
+    or register.corrections.any(
+      it => it.kind_id == kind.id and it.is_standing() and it.declaration.names(name)
+    )
+}
+
 view FormatButtons(kind_id: Text, format: Row) {
   live decision = calls.deciding_on(Format { name: format.name, description: format.description })
   var is_editing = false
@@ -63,7 +74,7 @@ view FormatButtons(kind_id: Text, format: Row) {
   >
     <Icon name={icons.pencil}/>
   </button>
-  if format.writers.is_empty() and format.readers.is_empty() {
+  if not format.is_named {
     <button
       class="ghost icon small"
       aria-label="Remove {format.name}"

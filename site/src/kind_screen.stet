@@ -28,11 +28,7 @@ view KindScreen(id: Text) at "/data/{id}" in Shell {
         />
       }
     </header>
-    <FormatTable
-      kind={kind}
-      releases={@loaded.register.releases}
-      may_edit={@loaded.may.edit_register}
-    />
+    <FormatTable kind={kind} register={@loaded.register} may_edit={@loaded.may.edit_register}/>
     if @loaded.may.edit_register { <NewFormatForm kind_id={kind.id}/> }
     <LatestChanges subject_id={id}/>
   } else {
@@ -52,6 +48,10 @@ pub view SinceBadge(kind: Kind) {
 fn removal_refusal(loaded: Overview, kind: Kind) -> Text? {
   if loaded.register.is_kind_frozen(kind.id) {
     return "{kind.name} is part of an approved release, so it can't be renamed or removed."
+  }
+
+  if loaded.register.corrections.any(it => it.kind_id == kind.id and it.is_standing()) {
+    return "A correction names this data, so it has to stay listed."
   }
 
   if loaded.register.releases.last_where(it => it.declarations.has(kind.id)) is some(release) {

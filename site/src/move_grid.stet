@@ -65,6 +65,7 @@ pub view MoveGrid(register: Register, releases: List<Release>, chosen: Move, on.
 // What has been learned about a release since its approval.
 view Marks(register: Register, release: Release) {
   if register.is_withdrawn(release) { " " <small class="withdrawn">"Withdrawn"</small> }
+  if register.is_corrected(release) { " " <small class="corrected">"Corrected"</small> }
 }
 
 view MoveCell(kinds: List<Kind>, start: Release, destination: Release, ...button) {

@@ -1,8 +1,8 @@
 // One move, explained for each kind of data.
 import icons { Icon }
-import ../../share/register { Register, Release }
+import ../../share/register { Kind, Register, Release }
 import ../../share/review
-import ../../share/safety
+import ../../share/safety { Outcome }
 import ../../share/versions
 import ./move_grid { Move }
 import ./verdicts { VerdictIcon }
@@ -67,6 +67,11 @@ view Findings(register: Register, start: Release, destination: Release) {
       :blank => "A blank makes this {@direction} unsafe."
     }
   </p>
+  if register.kinds.any(
+    kind => uncorrected_outcome(register, kind, start, destination) is not none
+  ) {
+    <small>"This answer rests on a correction."</small>
+  }
   <ul class="findings">
     for kind in register.kinds {
       outcome = safety.outcome_for(kind, start, destination)
@@ -76,6 +81,11 @@ view Findings(register: Register, start: Release, destination: Release) {
         <div>
           <strong>{kind.name}</strong>
           <p class="muted">{verdicts.explanation(outcome, start.version, destination.version)}</p>
+          if uncorrected_outcome(register, kind, start, destination) is some(frozen) {
+            <p class="corrected">
+              "Corrected. As frozen, {verdicts.explanation(frozen, start.version, destination.version)}"
+            </p>
+          }
         </div>
       </li>
     }
@@ -91,4 +101,19 @@ view Findings(register: Register, start: Release, destination: Release) {
       </small>
     }
   }
+}
+
+// What the frozen declarations would give for this kind, if a correction has made it something
+// else.
+fn uncorrected_outcome(
+  register: Register,
+  kind: Kind,
+  start: Release,
+  destination: Release,
+) -> Outcome? {
+  frozen = safety.outcome(
+    register.frozen_declaration(start, kind),
+    register.frozen_declaration(destination, kind),
+  )
+  if frozen == safety.outcome_for(kind, start, destination) { none } else { frozen }
 }
