@@ -43,6 +43,11 @@ pub fn ways_back(register: Register) -> List<Version?> {
   })
 }
 
+// Whether the release was approved with a way back, and `way_back`, its present one, is none.
+pub fn has_lost_way_back(release: Release, way_back: Version?) -> Bool {
+  release.approval?.way_back is not none and way_back is none
+}
+
 pub fn is_way_back(register: Register, release: Release, other: Release) -> Bool {
   claim result
     == (other.approval is not none

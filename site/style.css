@@ -75,6 +75,8 @@ a.card:hover { border-color: var(--primary) }
 .says dd { margin: 0 }
 .range { display: grid; grid-template-columns: repeat(2, minmax(0, 1fr)); gap: .35rem 1rem }
 .range > small { grid-column: 1 / -1 }
+.attention { display: flex; flex-wrap: wrap; gap: .5rem 1rem }
+.attention > a { flex: 1 1 15rem; margin: 0; color: inherit }
 .corrected { color: var(--primary) }
 .frozen { display: block; margin-top: .3rem }
 .effects { max-height: 18rem }

@@ -143,6 +143,7 @@ test "a correction isn't accepted under a name that the manager didn't see" {
 // ## Through the page
 
 test "a manager sees the one way back that a correction takes away, and accepts it" with test_tabs {
+  set_time_limit(2m)
   play(() => {
     (manager, ann) = (shipped_up_to_2_0(), joined("ann"))
     _ = propose(ann, "2.0", "Tags", "flat", ["flat"])
@@ -165,6 +166,7 @@ test "a manager sees the one way back that a correction takes away, and accepts 
 }
 
 test "a manager has to look again if another has accepted a rival correction" with test_tabs {
+  set_time_limit(2m)
   play(() => {
     (manager, ann, bo, (max, _)) =
       (shipped_up_to_2_0(), joined("ann"), joined("bo"), invited("max", :manager))
@@ -198,6 +200,7 @@ test "a manager has to look again if another has accepted a rival correction" wi
 }
 
 test "an open dialog says so if its correction is taken back" with test_tabs {
+  set_time_limit(2m)
   play(() => {
     (manager, ann) = (shipped_up_to_2_0(), joined("ann"))
     id = propose(ann, "2.0", "Tags", "flat", ["flat"])

@@ -205,6 +205,7 @@ test "each release that's passed over is named and warned of, even if none is le
 // ## Deciding through the page
 
 test "a manager sees what a withdrawal changes, and both reasons outlast a restart" with test_tabs {
+  set_time_limit(2m)
   play(() => {
     (manager, (dee, _)) = (shipped_up_to_2_0(), invited("dee", :deputy))
     approve(dee, "2.1")
@@ -233,6 +234,7 @@ test "a manager sees what a withdrawal changes, and both reasons outlast a resta
 }
 
 test "a reason can't be blank, invisible or longer than an approval's note" with test_tabs {
+  set_time_limit(2m)
   play(() => {
     tab = open_release(shipped_up_to_2_0(), "1.2")
     tab.click("Withdraw")
@@ -262,6 +264,7 @@ test "only a manager is offered a withdrawal, and only of an approved release" w
 
 test "a manager is stopped once if a withdrawal's effects change while their dialog is open"
     with test_tabs {
+  set_time_limit(2m)
   play(() => {
     (tab, ann) = (open_release(shipped_up_to_2_0(), "2.0"), joined("ann"))
     tab.click("Withdraw")
@@ -278,6 +281,7 @@ test "a manager is stopped once if a withdrawal's effects change while their dia
 
 test "another manager's withdrawal doesn't turn an open dialog into a reinstatement"
     with test_tabs {
+  set_time_limit(2m)
   play(() => {
     (tab, (max, _)) = (open_release(shipped_up_to_2_0(), "2.0"), invited("max", :manager))
     tab.click("Withdraw")

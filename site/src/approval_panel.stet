@@ -10,6 +10,7 @@ import ../../src/approvals
 import ../../src/overview { Overview }
 import ./cautions { cautions_for, passed_over, previous_approved }
 import ./forms { FormButtons, FormDialog, FormRefusal }
+import ./lost_ways_back { cause_of_loss }
 import ./signatures { approver_of }
 import ./verdicts
 
@@ -41,6 +42,11 @@ pub view ApprovalPanel(loaded: Overview, release: Release) {
     @is_approving = false
   }
 
+  if review.has_lost_way_back(release, @shown.way_back) {
+    <p class="alert danger flag">
+      "{release.version} has lost the way back that it was approved with. {cause_of_loss(@register, release)}"
+    </p>
+  }
   <div class="card standing" class.one-way={@shown.way_back is none}>
     <div class="standing-head">
       <Standing register={@register} release={release} way_back={@shown.way_back}/>

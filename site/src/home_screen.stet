@@ -2,6 +2,7 @@
 import icons { Icon }
 import ../../share/register { Register }
 import ../../src/overview
+import ./attention_screen { AttentionLinks }
 import ./current_releases { CurrentReleases }
 import ./layout { Shell }
 import ./move_grid { Legend, Move, MoveGrid }
@@ -36,6 +37,7 @@ view HomeScreen(edit from: Text = "", edit to: Text = "", edit newest: Int = 8) 
       is some(missing) {
     <p class="alert warning">"There's no release {missing}, so another move is shown."</p>
   }
+  <AttentionLinks register={@register}/>
   if not @register.kinds.is_empty()
       and @start is some(start)
       and @destination is some(destination) {
