@@ -141,6 +141,42 @@ test "a release's page has the moves to and from each older release" with test_t
   })
 }
 
+fn is_in_view(tab: test_tabs.BrowserTab, target: Str) -> Bool {
+  box = tab.bounding_box(target)
+  bars = tab.bounding_boxes(css(".shell > header, .shell > header nav"))
+  box.y >= 0.0 and box.y + box.height <= 660.0 and not bars.any(bar => bar.overlaps(box))
+}
+
+test "on a phone, choosing a move brings its explanation into view" with test_tabs {
+  set_time_limit(2m)
+  play(() => {
+    tab = shipped_up_to_2_0().open_tab("/")
+    tab.resize(390, 660)
+    expect not is_in_view(tab, css(".findings"))
+    for _ in 0..2 {
+      tab.click("2.1 to 2.0: Safe")
+      expect is_in_view(tab, css(".move-panel"))
+    }
+
+    for step in ["Releases", "2.1", "Can't read Notes, Tags, Settings, Sketches"] {
+      tab.click(step)
+    }
+
+    expect is_in_view(tab, css(".move-panel"))
+  })
+}
+
+test "on a wide screen, choosing a move leaves the page where it is" with test_tabs {
+  set_time_limit(2m)
+  play(() => {
+    tab = shipped_up_to_2_0().open_tab("/")
+    tab.resize(1280, 660)
+    heading = tab.bounding_box(css("h1"))
+    tab.click("2.1 to 2.0: Safe")
+    expect tab.bounding_box(css("h1")) == heading
+  })
+}
+
 test "a long name or version stays inside the move's panel and its card" with test_tabs {
   set_time_limit(2m)
   play(() => {

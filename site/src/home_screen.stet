@@ -1,5 +1,6 @@
 // The first screen, which has the grid. The chosen move is in the address, so it can be shared.
 import icons { Icon }
+import page { Window }
 import ../../share/register { Register }
 import ../../src/overview
 import ./attention_screen { AttentionLinks }
@@ -19,6 +20,11 @@ view HomeScreen(edit from: Text = "", edit to: Text = "", edit newest: Int = 8) 
   live size = if grid_sizes.has(@newest) { @newest } else { grid_sizes[0] }
 
   fn choose(move: Move) { (@from, @to) = (move.from, move.to) }
+
+  // A link to a move, as from a release's page, has chosen it too.
+  task reveal_linked_move {
+    if not @from.is_empty() { reveal_explanation() }
+  }
 
   <header>
     <hgroup>
@@ -48,7 +54,10 @@ view HomeScreen(edit from: Text = "", edit to: Text = "", edit newest: Int = 8) 
           register={@register}
           releases={@register.releases[..@size.clamp(0, @register.releases.size)]}
           chosen={Move { from: start.version, to: destination.version }}
-          on.choose={choose(value)}
+          on.choose={
+            choose(value)
+            reveal_explanation()
+          }
         />
         <Legend/>
       </div>
@@ -62,6 +71,11 @@ view HomeScreen(edit from: Text = "", edit to: Text = "", edit newest: Int = 8) 
   } else {
     <FirstSteps register={@register}/>
   }
+}
+
+// This is the width at which style.css puts the panel below the grid.
+fn reveal_explanation() {
+  if Window.matches_media("(width < 60rem)") { Window.scroll_to("move-panel") }
 }
 
 view FirstSteps(register: Register) {

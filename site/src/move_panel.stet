@@ -10,7 +10,7 @@ import ./verdicts { VerdictIcon }
 pub view MovePanel(register: Register, start: Release, destination: Release, on.choose: Move) {
   live move = Move { from: start.version, to: destination.version }
 
-  <aside class="card stack move-panel" aria-label="The chosen move">
+  <aside id="move-panel" class="card stack move-panel" aria-label="The chosen move">
     <div class="move-ends">
       <ReleaseSelect
         label="From"
