@@ -7,7 +7,7 @@ import ./declaration_form { DeclarationFields }
 import ./forms { FormButtons, FormDialog }
 
 pub view ProposalDialog(register: Register, release: Release, kind: Kind, on.close) {
-  var draft = Draft.of(release.declaration(kind))
+  var draft = Draft<Declaration>.blank().preset((edit new) => new.set(release.declaration(kind)))
 
   fn submit(first_id: Text, last_id: Text, declaration: Declaration, reason: Reason) {
     _ = await Server.corrections.propose(first_id, last_id, kind.id, declaration, reason)
