@@ -78,8 +78,11 @@ a.card:hover { border-color: var(--primary) }
 .attention { display: flex; flex-wrap: wrap; gap: .5rem 1rem }
 .attention > a { flex: 1 1 15rem; margin: 0; color: inherit }
 .corrected { color: var(--primary) }
+.flag { max-width: none }
 .frozen { display: block; margin-top: .3rem }
 .effects { max-height: 18rem }
+.effects td.wrap { min-width: 0 }
+.step p { margin: 0 }
 .form-dialog h3 { margin: 0; font-size: 1rem; outline: none }
 
 /* The grid. A verdict has an icon as well as a color, and a blank has stripes. */
@@ -88,7 +91,7 @@ a.card:hover { border-color: var(--primary) }
 @media (width < 60rem) { .moves { grid-template-columns: minmax(0, 1fr) } }
 
 .move-grid :is(th, td):not(:first-child) { padding: 2px; text-align: center }
-.move-grid th:not(:first-child) { color: var(--foreground); font-weight: 600 }
+.move-grid th:not(:first-child) { color: var(--foreground); font-weight: 600; vertical-align: baseline }
 .move-grid th:first-child { width: 6rem }
 .move-grid td { padding-block: 2px; border: 0 }
 .move-grid small { display: block; font-size: .72rem; font-weight: 400 }

@@ -174,7 +174,7 @@ test "a manager has to look again if another has accepted a rival correction" wi
     bos = propose(bo, "1.1", "Notes", "text", ["text", "markdown", "blocks"])
     (loaded, tab) = (accepting(manager, bos), open_release(manager, "1.1"))
     tab.click(in_row("bo proposed it.", "Review and accept"))
-    expect tab.is_visible("No way back would change")
+    expect tab.is_visible("It changes no release's way back")
 
     accept(max, anns)
     expect way_back_of(ann, "1.2") is none

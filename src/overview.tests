@@ -8,7 +8,10 @@ import ./formats
 import ./kinds
 import ./main { play }
 import ./people { invited }
-import ./sample { add_drafts, add_release, declare, open_release, release_of, shipped_up_to_2_0 }
+import ./sample {
+  accept, add_drafts, add_release, approve, declare, open_release, propose, release_of,
+  shipped_up_to_2_0, withdraw,
+}
 
 with scenarios
 
@@ -202,12 +205,20 @@ test "the longest names and versions make no screen wider than its window" with 
     add_release(manager, version)
     declare(manager, version, name, name, [copy name])
 
-    release = "/releases/{release_of(manager, version).id}"
+    shipped: Version = "2.2-wwwwwwwwwwwwwwwwwwwwwwwwww"
+    add_release(manager, shipped)
+    approve(manager, shipped)
+    accept(manager, propose(manager, "2.0 to {shipped}", name, name, []))
+    _ = propose(manager, "1.0 to {shipped}", name, name, [copy name])
+    withdraw(manager, shipped)
+
+    pages = [copy version, shipped].map(it => "/releases/{release_of(manager, it).id}")
     tab = manager.open_tab("/")
     var too_wide = List<Text>()
     for width in [390, 1280] {
       tab.resize(width, 800)
-      for address in ["/", "/releases", release, "/data", "/data/{kind_id}", "/history"] {
+      for address in pages
+          + ["/", "/releases", "/attention", "/data", "/data/{kind_id}", "/history"] {
         tab.visit(address)
         if tab.overflows_horizontally(css("html")) { too_wide.push("{tab.title()} at {width}") }
       }

@@ -238,7 +238,7 @@ test "a reason can't be blank, invisible or longer than an approval's note" with
   play(() => {
     tab = open_release(shipped_up_to_2_0(), "1.2")
     tab.click("Withdraw")
-    expect tab.is_visible("No way back would change")
+    expect tab.is_visible("It changes no release's way back")
     for reason in [Text("   "), "\u{a0}\u{200b}", "é".repeat(501)] {
       tab.type("Reason", reason)
       tab.click("Withdraw 1.2")

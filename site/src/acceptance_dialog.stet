@@ -62,9 +62,11 @@ view CoveredReleases(covered: List<CoveredRelease>) {
   live columns = [
     data_table.column("version", "Release", sortable: false, cell_class: "version"),
     data_table.column("writes", "Writes", has_data: false),
-    data_table.column("reads", "Reads", has_data: false),
+    data_table.column("reads", "Reads", cell_class: "wrap", has_data: false),
   ]
-  live table = data_table.table(@rows, row => row.version, @columns, is_paged: false)
+  live table = data_table.table(@rows, row => row.version, @columns, data_table.Query {
+    page_size: max(1, covered.size),
+  })
 
   <data_table.Table
     table={@table}

@@ -16,7 +16,7 @@ pub view DeclarationTable(register: Register, release: Release, may_edit: Bool) 
     data_table.column("name", "Data", sortable: false),
     data_table.column("writes", "Writes", has_data: false),
     data_table.column("reads", "Reads", cell_class: "wrap", has_data: false),
-    data_table.actions_column("Actions", width: 96),
+    data_table.actions_column("Actions", width: 120),
   ]
   live table = data_table.table(@rows, row => row.kind_id, @columns)
 
@@ -96,7 +96,7 @@ view CorrectButton(register: Register, release: Release, kind: Kind) {
   var is_proposing = false
 
   <button class="small" aria-label="Correct {kind.name}" on.click={@is_proposing = true}>
-    "Correct"
+    "Correct this"
   </button>
   if @is_proposing {
     <ProposalDialog

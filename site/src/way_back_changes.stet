@@ -19,14 +19,16 @@ pub view WayBackChanges(changes: List<WayBackChange>) {
   ]
 
   // The manager has to see them all, so none is on a later page.
-  live table = data_table.table(@rows, row => Text(row.version), @columns, is_paged: false)
+  live table = data_table.table(@rows, row => Text(row.version), @columns, data_table.Query {
+    page_size: max(1, changes.size),
+  })
 
   // The dialog starts here, since focusing a field would scroll past what they have to see.
   <h3 tabindex="-1" autofocus>
     if changes.is_empty() {
-      "No way back would change"
+      "It changes no release's way back"
     } else {
-      "{changes.size.with_noun("way back", "ways back")} would change"
+      "It changes the way back of {changes.size.with_noun("release", "releases")}"
     }
   </h3>
   if not changes.is_empty() {
