@@ -3,12 +3,15 @@ import calls { Edit, Seen }
 import sim { Sim }
 import tasks
 import server/scenarios { Reply, TestClient }
+import ../share/effects { AcceptanceEffects, WayBackChange, WithdrawalEffects }
 import ../share/register { Declaration, Kind, Name, Register, Release, Remark, Writes }
 import ../share/review { Review }
 import ../share/safety
 import ../share/versions { Version }
+import ./acceptances
 import ./account { signed_in }
 import ./approvals
+import ./corrections
 import ./declarations
 import ./formats
 import ./kinds
@@ -18,6 +21,7 @@ import ./people { invited }
 import ./releases
 import ./roles { Role }
 import ./sample { register_of }
+import ./withdrawals
 
 with scenarios
 
@@ -28,18 +32,35 @@ test "the server agrees with a plain version, even from screens that are behind"
   set_time_limit(5m)
   play(() => {
     team = one_in_each_role()
-    var current = first_releases(team), earlier = copy current
-    for _ in 0..40 {
-      screen = if Sim.below(3) == 0 { copy earlier } else { copy current }
-      step = any_step()
-      var plain = copy current.plain
-      is_accepted = plain.apply(step.role, step.action, screen.plain)
-      expect take_step(team, step, screen.register) == is_accepted
-      if is_accepted { earlier = current }
-      current = Screen { plain, register: register_of(team[0]) }
-      expect rows_of(current.register) == expected_rows(current.plain)
-    }
+    compare_steps(team, first_releases(team), _ => any_step())
   })
+}
+
+test "it also agrees once releases are being corrected and withdrawn" (_seed: sim.Seed) {
+  set_time_limit(5m)
+  play(() => {
+    team = one_in_each_role()
+    compare_steps(team, with_proposals(team), plain => if Sim.below(3) == 0 {
+      any_step()
+    } else {
+      any_later_step(plain)
+    })
+  })
+}
+
+fn compare_steps(team: [TestClient], first: Screen, next_step: fn(Model) -> Step) {
+  var current = copy first, earlier = copy first
+  for _ in 0..40 {
+    screen = if Sim.below(3) == 0 { copy earlier } else { copy current }
+    step = next_step(current.plain)
+    var plain = copy current.plain
+    is_accepted = plain.apply(step.role, step.action, screen.plain)
+    expect take_step(team, step, screen.register) == is_accepted
+    if is_accepted { earlier = current }
+    current = Screen { plain, register: register_of(team[0]) }
+    expect rows_of(current.register) == expected_rows(current.plain)
+    compare_proposals(current)
+  }
 }
 
 test "three changes at once end as they would have in some order" (_seed: sim.Seed) {
@@ -47,19 +68,32 @@ test "three changes at once end as they would have in some order" (_seed: sim.Se
   play(() => {
     team = one_in_each_role()
     screen = first_releases(team)
-    steps = [
+    race(team, screen, [
       Step { role: :deputy, action: :approve(:v2, false) },
       sim.one_of(rivals),
       sim.one_of(rivals),
-    ]
-    accepted =
-      simulate(only: [], () => tasks.map_index(3, i => take_step(team, steps[i], screen.register)))
-    register = register_of(team[0])
-    expect [[0, 1, 2], [0, 2, 1], [1, 0, 2], [1, 2, 0], [2, 0, 1], [2, 1, 0]].any(order => {
-      var plain = copy screen.plain
-      order.all(i => plain.apply(steps[i].role, steps[i].action, screen.plain) == accepted[i])
-        and rows_of(register) == expected_rows(plain)
-    })
+    ])
+  })
+}
+
+test "decisions that race with each other and with an approval end as in some order" (
+  _seed: sim.Seed,
+) {
+  set_time_limit(5m)
+  play(() => {
+    team = one_in_each_role()
+    race(team, with_proposals(team), List.filled_by(3, _ => sim.one_of(rival_decisions)))
+  })
+}
+
+fn race(team: [TestClient], screen: Screen, steps: [Step]) {
+  accepted =
+    simulate(only: [], () => tasks.map_index(3, i => take_step(team, steps[i], screen.register)))
+  register = register_of(team[0])
+  expect [[0, 1, 2], [0, 2, 1], [1, 0, 2], [1, 2, 0], [2, 0, 1], [2, 1, 0]].any(order => {
+    var plain = copy screen.plain
+    order.all(i => plain.apply(steps[i].role, steps[i].action, screen.plain) == accepted[i])
+      and rows_of(register) == expected_rows(plain)
   })
 }
 
@@ -80,16 +114,51 @@ const rivals = [
   Step { role: :manager, action: :approve(:v2, true) },
 ]
 
+const rival_decisions = [
+  Step { role: :deputy, action: :approve(:v2, false) },
+  Step { role: :manager, action: :approve(:v2, false) },
+  Step { role: :manager, action: :accept(0) },
+  Step { role: :manager, action: :accept(1) },
+  Step { role: :manager, action: :reject(0) },
+  Step { role: :developer, action: :take_back(0) },
+  Step { role: :developer, action: :propose(:v1_10, :v1_10, :notes, only_json) },
+  Step { role: :manager, action: :withdraw(:v1_10) },
+  Step { role: :manager, action: :withdraw(:v1_9) },
+]
+
+const only_json = Says { writes: :json, reads_json: true }
+
 // ## Steps
 
-fn any_step() -> Step {
-  (number, other, kind) = (sim.one_of(Number.all), sim.one_of(Number.all), sim.one_of(Data.all))
-  says = Says {
+fn any_says() -> Says {
+  Says {
     writes: sim.one_of(model.Written.all),
     reads_text: Sim.below(3) > 0,
     reads_json: Sim.below(2) > 0,
   }
+}
 
+// Most of these are about what's there and are by a manager, so that enough of them are accepted.
+fn any_later_step(plain: Model) -> Step {
+  (number, other) = (sim.one_of(plain.entries).number, sim.one_of(plain.entries).number)
+  kind = if Sim.below(4) == 0 { sim.one_of(Data.all) } else { sim.one_of(plain.kinds) }
+  position = plain.proposals.size - Sim.below(min(4, plain.proposals.size + 1))
+  action: Action = match Sim.below(16) {
+    0..=4 => :propose(number, other, kind, any_says())
+    5..=8 => :accept(position)
+    9 => :reject(position)
+    10 => :take_back(position)
+    11 | 12 => :withdraw(number)
+    13 | 14 => :reinstate(number)
+    else => :approve(number, true)
+  }
+
+  Step { role: if Sim.below(2) == 0 { :manager } else { sim.one_of(Role.all) }, action }
+}
+
+fn any_step() -> Step {
+  (number, other, kind) = (sim.one_of(Number.all), sim.one_of(Number.all), sim.one_of(Data.all))
+  says = any_says()
   action: Action = match Sim.below(20) {
     0 | 13 => :list(kind)
     1 => :add(number, none)
@@ -126,12 +195,27 @@ fn first_releases(team: [TestClient]) -> Screen {
     :add(:v2, :v1_9),
     :add(:v1_10, :v1_9),
   ] {
-    expect screen.plain.apply(:manager, action, copy screen.plain)
-    expect take_step(team, Step { role: :manager, action }, screen.register)
-    screen.register = register_of(team[0])
+    screen.advance(team, Step { role: :manager, action })
   }
 
   screen
+}
+
+// 1.10 is approved too, and two corrections of 1.9 are open. The first would take away its safety.
+fn with_proposals(team: [TestClient]) -> Screen {
+  var screen = first_releases(team)
+  screen.advance(team, Step { role: :manager, action: :approve(:v1_10, false) })
+  for says in [only_json, Says { writes: :text, reads_text: true, reads_json: true }] {
+    screen.advance(team, Step { role: :developer, action: :propose(:v1_9, :v1_9, :notes, says) })
+  }
+
+  screen
+}
+
+fn Screen.advance(edit self, team: [TestClient], step: Step) {
+  expect @plain.apply(step.role, step.action, copy @plain)
+  expect take_step(team, step, @register)
+  @register = register_of(team[0])
 }
 
 // Returns whether the server accepted it. A broken store rule is a 500, and not a refusal.
@@ -198,7 +282,46 @@ fn send(member: TestClient, action: Action, shown: Register) -> Reply {
         Server.approvals.approve(release.id, Seen.of(Review.of(shown, release)), note)
       )
     }
+    :propose(first, last, data, says) => member.post_call(
+      Server.corrections.propose(
+        release_in(shown, first).id,
+        release_in(shown, last).id,
+        kind_in(shown, data).id,
+        declaration_of(says),
+        "We tried it.",
+      )
+    )
+    :accept(position) => member.post_call(
+      Server.acceptances.accept(
+        correction_in(shown, position),
+        Seen.of(acceptance_effects(shown, position)),
+      )
+    )
+    :reject(position) =>
+      member.post_call(Server.corrections.reject(correction_in(shown, position), "No."))
+    :take_back(position) =>
+      member.post_call(Server.corrections.take_back(correction_in(shown, position)))
+    :withdraw(number) | :reinstate(number) => {
+      release = release_in(shown, number)
+      step: register.WithdrawalAction = if action is :withdraw(_) { :withdraw } else { :reinstate }
+      effects = WithdrawalEffects.foreseen(shown, release, step)
+      member.post_call(
+        Server.withdrawals.decide(release.id, step, Seen.of(effects), "We know more.")
+      )
+    }
   }
+}
+
+fn correction_in(shown: Register, position: Int) -> Text {
+  shown.corrections.get(position)?.id else "missing"
+}
+
+fn acceptance_effects(shown: Register, position: Int) -> AcceptanceEffects {
+  proposed = shown.corrections.get(position)
+    else return AcceptanceEffects { kind_name: "?", covered: [], changes: [] }
+  kind = shown.kinds.first_where(it => it.id == proposed.kind_id)
+    else Kind { id: "missing", name: "?" }
+  AcceptanceEffects.foreseen(shown, proposed, kind)
 }
 
 fn release_in(shown: Register, number: Number) -> Release {
@@ -240,6 +363,10 @@ data Row {
   way_back: Version?,
   is_approved: Bool,
   recorded_way_back: Version?,
+  frozen: List<Declaration>,
+  is_corrected: Bool,
+  is_withdrawn: Bool,
+  changes_if_turned: List<WayBackChange>,  // by its withdrawal or its reinstatement
 }
 
 fn rows_of(register: Register) -> List<Row> {
@@ -252,11 +379,19 @@ fn rows_of(register: Register) -> List<Row> {
     way_back: review.way_back(register, release),
     is_approved: release.is_approved(),
     recorded_way_back: release.approval?.way_back,
+    frozen: register.kinds.map(kind => register.frozen_declaration(release, kind)),
+    is_corrected: register.is_corrected(release),
+    is_withdrawn: register.is_withdrawn(release),
+    changes_if_turned: WithdrawalEffects.foreseen(
+      register,
+      release,
+      if register.is_withdrawn(release) { :reinstate } else { :withdraw },
+    ).changes,
   })
 }
 
 fn expected_rows(plain: Model) -> List<Row> {
-  entries = Number.all.reversed().filter_map(number => plain.entry(number))
+  entries = plain.newest_first()
   entries.map(entry => Row {
     version: version_of(entry.number),
     declarations: plain.kinds.map(kind => declaration_of(entry.about(kind))),
@@ -264,5 +399,31 @@ fn expected_rows(plain: Model) -> List<Row> {
     way_back: plain.way_back(entry).map(version_of),
     is_approved: entry.signed is not none,
     recorded_way_back: (entry.signed?.way_back).map(version_of),
+    frozen: plain.kinds.map(kind => declaration_of(entry.as_frozen(kind))),
+    is_corrected: not entry.really_says.is_empty(),
+    is_withdrawn: entry.is_withdrawn,
+    changes_if_turned: plain.withdrawal_effects(entry.number, not entry.is_withdrawn)
+      .map(change_of),
   })
+}
+
+fn change_of(change: model.Change) -> WayBackChange {
+  WayBackChange {
+    version: version_of(change.0),
+    was: change.1.map(version_of),
+    now: change.2.map(version_of),
+  }
+}
+
+// Compares each correction's outcome, and what a manager would be shown for each that's open.
+fn compare_proposals(screen: Screen) {
+  expect screen.register.corrections.map(it => it.status.in_words().replace(" ", "_"))
+    == screen.plain.proposals.map(it => Text(it.fate.name))
+  for position, proposal in screen.plain.proposals {
+    if proposal.fate is not :open { continue }
+    (changes, covered) = screen.plain.acceptance_effects(position)
+    shown = acceptance_effects(screen.register, position)
+    expect shown.changes == changes.map(change_of)
+    expect shown.covered.map(it => copy it.declaration) == covered.map(declaration_of)
+  }
 }

@@ -17,7 +17,17 @@ pub type Written = blank | nothing | text | json
 pub data Says { writes: Written, reads_text: Bool = false, reads_json: Bool = false }
 
 pub data Signed { way_back: Number? }
-pub data Entry { id: Int, number: Number, says: Map<Data, Says> = Map(), signed: Signed? = none }
+pub data Entry {
+  id: Int,
+  number: Number,
+  says: Map<Data, Says> = Map(),
+  signed: Signed? = none,
+  really_says: Map<Data, Says> = Map(),  // Each accepted correction overwrites the last.
+  is_withdrawn: Bool = false,
+}
+
+pub type Fate = open | accepted | rejected | taken_back
+pub data Proposal { author: Role, covered: List<Number>, kind: Data, says: Says, fate: Fate = :open }
 
 pub data Model {
   kinds: List<Data> = [],
@@ -26,6 +36,8 @@ pub data Model {
   entries: List<Entry> = [],
   changed_by_deputy: Set<Int> = Set(),
   next_id: Int = 0,
+  proposals: List<Proposal> = [],
+  decisions: Int = 0,
 }
 
 pub type Action =
@@ -36,12 +48,20 @@ pub type Action =
   | renumber(Number, to: Number)
   | delete(Number)
   | approve(Number, has_reason: Bool)
+  | propose(Number, last: Number, Data, Says)
+  | accept(position: Int)
+  | reject(position: Int)
+  | take_back(position: Int)
+  | withdraw(Number)
+  | reinstate(Number)
 
 pub fn Model.entry(self, number: Number) -> Entry? {
   @entries.first_where(it => it.number == number)
 }
 
-pub fn Entry.about(self, kind: Data) -> Says {
+pub fn Entry.about(self, kind: Data) -> Says { @really_says.get(kind) else @as_frozen(kind) }
+
+pub fn Entry.as_frozen(self, kind: Data) -> Says {
   is_too_old = kind is :sketches and not @number.keeps_sketches
   @says.get(kind) else Says { writes: if is_too_old { :nothing } else { :blank } }
 }
@@ -66,7 +86,7 @@ pub fn Model.way_back(self, start: Entry) -> Number? {
   for number in reverse Number.all[..Int(start.number)] {
     older = @entry(number) else continue
     if start.number.is_final and not number.is_final { continue }
-    if older.signed is not none and @verdict(start, older) == "safe" { return number }
+    if older.signed is not none and not older.is_withdrawn and @verdict(start, older) == "safe" { return number }
   }
 
   none
@@ -86,6 +106,7 @@ pub fn Model.apply(edit self, role: Role, action: Action, seen: Model) -> Bool {
     :remove(kind) => {
       if not seen.kinds.has(kind) or not @kinds.has(kind) or @permanent.has(kind) { return false }
       if @entries.any(it => it.says.has(kind)) { return false }
+      if @proposals.any(it => it.kind == kind and it.fate is :open | :accepted) { return false }
       if role is not :manager and @listed_by.get(kind) != role { return false }
       @kinds.retain(it => it != kind)
     }
@@ -95,6 +116,7 @@ pub fn Model.apply(edit self, role: Role, action: Action, seen: Model) -> Bool {
       if copy_of is some(original) {
         at = @position(original, seen) else return false
         added.says = @entries[at].says
+        for kind, says in @entries[at].really_says { added.says[kind] = says }
       }
 
       @entries.push(added)
@@ -122,7 +144,7 @@ pub fn Model.apply(edit self, role: Role, action: Action, seen: Model) -> Bool {
       way_back = @way_back(@entries[at])
       is_allowed = if way_back is none {
         role is :manager and has_reason
-      } else if @kinds != @permanent or @changed_by_deputy.has(shown.id) {
+      } else if @kinds != @permanent or @changed_by_deputy.has(shown.id) or @proposals.any(it => it.fate is :open and it.covered.any(covered => covered == way_back)) {
         role is :manager
       } else {
         role is :deputy | :manager
@@ -134,6 +156,39 @@ pub fn Model.apply(edit self, role: Role, action: Action, seen: Model) -> Bool {
 
       @entries[at].signed = Signed { way_back }
       @permanent = @kinds
+    }
+    :propose(first, last, kind, says) => {
+      for end in [first, last] {
+        at = @position(end, seen) else return false
+        if @entries[at].signed is none { return false }
+      }
+
+      if not seen.kinds.has(kind) or not @kinds.has(kind) { return false }
+      covered = @entries.filter(it => it.signed is not none and Int(first) <= Int(it.number) <= Int(last))
+      if not covered.any(it => it.about(kind) != says) { return false }
+      @proposals.push(Proposal { author: role, covered: covered.map(it => it.number), kind, says })
+    }
+    :accept(at) => {
+      if role is not :manager or not @is_open(at, seen) { return false }
+      if @acceptance_effects(at) != seen.acceptance_effects(at) { return false }
+      @accept(at)
+    }
+    :reject(at) => {
+      if role is not :manager or not @is_open(at, seen) { return false }
+      @proposals[at].fate = :rejected
+    }
+    :take_back(at) => {
+      if not @is_open(at, seen) or @proposals[at].author != role { return false }
+      @proposals[at].fate = :taken_back
+    }
+    :withdraw(number) | :reinstate(number) => {
+      at = @position(number, seen) else return false
+      is_withdrawal = action is :withdraw(_)
+      if role is not :manager or @entries[at].signed is none { return false }
+      if @entries[at].is_withdrawn == is_withdrawal or seen.entry(number)?.is_withdrawn == is_withdrawal { return false }
+      if @withdrawal_effects(number, is_withdrawal) != seen.withdrawal_effects(number, is_withdrawal) { return false }
+      @entries[at].is_withdrawn = is_withdrawal
+      @decisions += 1
     }
   }
 
@@ -156,11 +211,60 @@ fn Model.draft(self, number: Number, seen: Model) -> (Int, Entry)? {
   (at, try seen.entry(number))
 }
 
-fn Model.review(self, entry: Entry) -> (Number, List<(Data, Says)>, Number?, Int) {
+fn Model.review(self, entry: Entry) -> (Number, List<(Data, Says)>, Number?, Int, Int) {
   (
     entry.number,
     @kinds.map(kind => (kind, entry.about(kind))),
     @way_back(entry),
     @entries.count(it => it.signed is not none),
+    @decisions,
   )
 }
+
+// ## Decisions
+
+fn Model.is_open(self, position: Int, seen: Model) -> Bool {
+  position < seen.proposals.size and @proposals[position].fate is :open
+}
+
+fn Model.accept(edit self, position: Int) {
+  proposal = copy @proposals[position]
+  for edit entry in @entries {
+    if proposal.covered.has(entry.number) { entry.really_says[proposal.kind] = proposal.says }
+  }
+
+  @proposals[position].fate = :accepted
+  @decisions += 1
+}
+
+// A release, its old way back and its new one.
+pub type Change = (Number, Number?, Number?)
+
+pub fn Model.acceptance_effects(self, position: Int) -> (List<Change>, List<Says>) {
+  var after = copy self
+  after.accept(position)
+  proposal = @proposals[position]
+  covered = @newest_first().filter(it => proposal.covered.has(it.number))
+  (@changes(after), covered.map(it => it.about(proposal.kind)))
+}
+
+pub fn Model.withdrawal_effects(self, number: Number, is_withdrawal: Bool) -> List<Change> {
+  var after = copy self
+  for edit entry in after.entries {
+    if entry.number == number { entry.is_withdrawn = is_withdrawal }
+  }
+
+  @changes(after)
+}
+
+fn Model.changes(self, after: Model) -> List<Change> {
+  var found = List<Change>()
+  for entry in after.newest_first() {
+    was = @way_back(@entry(entry.number) else panic("a decision adds no release"))
+    if was != after.way_back(entry) { found.push((entry.number, was, after.way_back(entry))) }
+  }
+
+  found
+}
+
+pub fn Model.newest_first(self) -> List<Entry> { Number.all.reversed().filter_map(number => @entry(number)) }
