@@ -1,5 +1,5 @@
 #!/usr/bin/env python3
-"""Fills the built server with six years of weekly releases, kills it, and reads them back."""
+"""Fills the built server with six years of weekly releases, corrects them all, kills it, and reads them back."""
 import contextlib
 import http.cookiejar
 import json
@@ -10,6 +10,7 @@ import urllib.request
 import uuid
 
 KINDS, FORMATS, RELEASES = 15, 10, 300
+CORRECTED = {"writes": {"format": "v0"}, "reads": ["v0"]}
 URL = os.environ["URL"].rstrip("/")
 MANAGER = {"email": "manager@example.com", "password": uuid.uuid4().hex}
 browser = urllib.request.build_opener(urllib.request.HTTPCookieProcessor(http.cookiejar.CookieJar()))
@@ -80,12 +81,41 @@ def add_releases(kind_ids):
     return ways_back
 
 
+def timed(export, **arguments):
+    started = time.monotonic()
+    reply = call(export, **arguments)
+    print(f"{export} took {time.monotonic() - started:.2f} s")
+    return reply
+
+
+def correct_overlooked_kind(ways_back):
+    """The new kind takes away every way back, and one correction gives them all back."""
+    kind_id = add_kind(KINDS)
+    releases = call("overview/get")["register"]["releases"]
+    ends = {"first_id": releases[-1]["id"], "last_id": releases[0]["id"]}
+    correction_id = timed("corrections/propose", **ends, kind_id=kind_id, declaration=CORRECTED, reason="Overlooked.")
+
+    # The server refuses each decision unless it finds the same effects.
+    versions = [release["version"] for release in releases]
+    effects = {
+        "kind_name": f"Kind {KINDS}",
+        "covered": [{"version": version, "declaration": {"writes": "blank", "reads": []}} for version in versions],
+        "changes": [{"version": version, "now": now} for version, now in zip(versions, reversed(ways_back)) if now],
+    }
+    timed("acceptances/accept", id=correction_id, seen=effects)
+    effects = {"changes": [{"version": versions[0], "was": versions[1], "now": versions[2]}], "earlier_steps": 0}
+    timed("withdrawals/decide", id=releases[1]["id"], action="withdraw", seen=effects, reason="It crashes.")
+    return kind_id
+
+
 with running_server():
     call("account/sign_in", **MANAGER)
     expected = add_releases([add_kind(number) for number in range(KINDS)])
+    overlooked_id = correct_overlooked_kind(expected)
 
 with running_server():
-    started = time.monotonic()
-    releases = call("overview/get")["register"]["releases"]
-    print(f"read {len(releases)} releases in {time.monotonic() - started:.2f} s")
+    register = timed("overview/get")["register"]
+    releases = register["releases"]
+    assert all(release["declarations"][overlooked_id] == CORRECTED for release in releases)
+    assert len(register["frozen"]) == RELEASES and list(register["withdrawals"]) == [releases[1]["id"]]
     assert [release["approval"].get("way_back") for release in reversed(releases)] == expected
