@@ -60,22 +60,31 @@ pub fn Correction.already_closed(self) -> Text {
 }
 
 // Returns a saved release as it counts now.
-pub fn corrected(saved: Release, corrections: [Correction]) -> Release {
-  claim result == Release { ..saved, declarations: result.declarations }
-  claim if saved.approval is none { result == saved }
+pub fn corrected(take release: Release, corrections: [Correction]) -> Release {
+  claim result == Release { ..old release, declarations: result.declarations }
+  claim if (old release).approval is none { result == old release }
   claim every kind_id: Text {
-    is_what_counts(result.declarations.get(kind_id), saved, kind_id, corrections)
+    is_what_counts(result.declarations.get(kind_id), old release, kind_id, corrections)
   }
 
-  var release = copy saved, latest = Map<Text, Int>()
+  var latest = Map<Text, Int>()
   for correction in corrections {
-    number = correction.number_for(saved) else continue
+    number = correction.number_for(release) else continue
     if latest.get(correction.kind_id) is some(other) and other > number { continue }
     latest[correction.kind_id] = number
     release.declarations[correction.kind_id] = correction.declaration
   }
 
   release
+}
+
+// This moves each release, where `map` would copy it.
+pub fn all_corrected(take saved: List<Release>, corrections: [Correction]) -> List<Release> {
+  claim result == (old saved).map(release => corrected(release, corrections))
+
+  var counted = List<Release>()
+  for release in take saved { counted.push(corrected(release, corrections)) }
+  counted
 }
 
 // What `corrected` replaces in these saved releases.

@@ -36,9 +36,12 @@ pub fn ways_back(register: Register) -> List<Version?> {
     every i, release in register.releases { result[i] == way_back(register, release) }
   }
 
-  // Starting at the next older release saves comparing each version with all the newer ones.
   releases = register.releases
   List.filled_by(releases.size, i => {
+    // A kind that was overlooked leaves every release blank, and each search would run to the end.
+    if register.kinds.any(kind => releases[i].declaration(kind).writes is :blank) { return none }
+
+    // Starting at the next older release saves comparing each version with all the newer ones.
     releases[i + 1..].first_where(other => is_way_back(register, releases[i], other))?.version
   })
 }

@@ -17,6 +17,7 @@ pub type Written = blank | nothing | text | json
 pub data Says { writes: Written, reads_text: Bool = false, reads_json: Bool = false }
 
 pub data Signed { way_back: Number? }
+
 pub data Entry {
   id: Int,
   number: Number,
@@ -27,7 +28,14 @@ pub data Entry {
 }
 
 pub type Fate = open | accepted | rejected | taken_back
-pub data Proposal { author: Role, covered: List<Number>, kind: Data, says: Says, fate: Fate = :open }
+
+pub data Proposal {
+  author: Role,
+  covered: List<Number>,
+  kind: Data,
+  says: Says,
+  fate: Fate = :open,
+}
 
 pub data Model {
   kinds: List<Data> = [],
@@ -86,7 +94,9 @@ pub fn Model.way_back(self, start: Entry) -> Number? {
   for number in reverse Number.all[..Int(start.number)] {
     older = @entry(number) else continue
     if start.number.is_final and not number.is_final { continue }
-    if older.signed is not none and not older.is_withdrawn and @verdict(start, older) == "safe" { return number }
+    if older.signed is not none and not older.is_withdrawn and @verdict(start, older) == "safe" {
+      return number
+    }
   }
 
   none
@@ -144,7 +154,11 @@ pub fn Model.apply(edit self, role: Role, action: Action, seen: Model) -> Bool {
       way_back = @way_back(@entries[at])
       is_allowed = if way_back is none {
         role is :manager and has_reason
-      } else if @kinds != @permanent or @changed_by_deputy.has(shown.id) or @proposals.any(it => it.fate is :open and it.covered.any(covered => covered == way_back)) {
+      } else if @kinds != @permanent
+          or @changed_by_deputy.has(shown.id)
+          or @proposals.any(
+            it => it.fate is :open and it.covered.any(covered => covered == way_back)
+          ) {
         role is :manager
       } else {
         role is :deputy | :manager
@@ -164,7 +178,8 @@ pub fn Model.apply(edit self, role: Role, action: Action, seen: Model) -> Bool {
       }
 
       if not seen.kinds.has(kind) or not @kinds.has(kind) { return false }
-      covered = @entries.filter(it => it.signed is not none and Int(first) <= Int(it.number) <= Int(last))
+      covered =
+        @entries.filter(it => it.signed is not none and Int(first) <= Int(it.number) <= Int(last))
       if not covered.any(it => it.about(kind) != says) { return false }
       @proposals.push(Proposal { author: role, covered: covered.map(it => it.number), kind, says })
     }
@@ -185,8 +200,16 @@ pub fn Model.apply(edit self, role: Role, action: Action, seen: Model) -> Bool {
       at = @position(number, seen) else return false
       is_withdrawal = action is :withdraw(_)
       if role is not :manager or @entries[at].signed is none { return false }
-      if @entries[at].is_withdrawn == is_withdrawal or seen.entry(number)?.is_withdrawn == is_withdrawal { return false }
-      if @withdrawal_effects(number, is_withdrawal) != seen.withdrawal_effects(number, is_withdrawal) { return false }
+      if @entries[at].is_withdrawn == is_withdrawal
+          or seen.entry(number)?.is_withdrawn == is_withdrawal {
+        return false
+      }
+
+      if @withdrawal_effects(number, is_withdrawal)
+          != seen.withdrawal_effects(number, is_withdrawal) {
+        return false
+      }
+
       @entries[at].is_withdrawn = is_withdrawal
       @decisions += 1
     }
@@ -267,4 +290,6 @@ fn Model.changes(self, after: Model) -> List<Change> {
   found
 }
 
-pub fn Model.newest_first(self) -> List<Entry> { Number.all.reversed().filter_map(number => @entry(number)) }
+pub fn Model.newest_first(self) -> List<Entry> {
+  Number.all.reversed().filter_map(number => @entry(number))
+}

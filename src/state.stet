@@ -17,7 +17,8 @@ import ../share/register {
   WithdrawalStep, is_newest_first, newest_first,
 }
 import ../share/correction {
-  Acceptance, Correction, Rejection, approved_between, corrected, frozen_declarations,
+  Acceptance, Correction, Rejection, all_corrected, approved_between, corrected,
+  frozen_declarations,
 }
 import ../share/effects { AcceptanceEffects, WithdrawalEffects }
 import ../share/review { Review }
@@ -125,7 +126,7 @@ fn State.register(self) -> Register {
   Register {
     frozen: frozen_declarations(saved, corrections, kinds),
     kinds,
-    releases: newest_first(saved.map(release => corrected(release, corrections))),
+    releases: newest_first(all_corrected(saved, corrections)),
     corrections,
     withdrawals: @withdrawals.all().to_map(),
     decision_count: @decision_count,
