@@ -2,6 +2,7 @@
 // approvals froze.
 import json { Json }
 import ./register { Declaration, FrozenDeclarations, Kind, Name, Reason, Release, Signature }
+import ./safety
 import ./versions { Version }
 
 pub type Status = open | accepted(Acceptance) | rejected(Rejection) | taken_back(Signature)
@@ -61,14 +62,32 @@ pub fn Correction.already_closed(self) -> Text {
 
 // Returns a saved release as it counts now.
 pub fn corrected(take release: Release, corrections: [Correction]) -> Release {
-  claim result == Release { ..old release, declarations: result.declarations }
-  claim if (old release).approval is none { result == old release }
-  claim every kind_id: Text {
-    is_what_counts(result.declarations.get(kind_id), old release, kind_id, corrections)
-  }
+  claim is_as_corrected(result, old release, corrections)
+  claim if (old release).approval is none { identical(result, old release) }
 
   var latest = Map<Text, Int>()
-  for correction in corrections {
+  for done, correction in corrections {
+    invariant identical(release, Release { ..old release, declarations: release.declarations })
+    invariant if release.approval is none { identical(release, old release) }
+    invariant every kind_id: Text {
+      every other in corrections[..done] {
+        if corrects(other, old release, kind_id) {
+          latest.get(kind_id) is some(highest) and number_of(other) <= highest
+        }
+      }
+    }
+
+    invariant every kind_id: Text {
+      match latest.get(kind_id) {
+        none => release.declarations.get(kind_id) == (old release).declarations.get(kind_id)
+        some(highest) => any last in corrections[..done] {
+          corrects(last, old release, kind_id)
+            and number_of(last) == highest
+            and release.declarations.get(kind_id) == last.declaration
+        }
+      }
+    }
+
     number = correction.number_for(release) else continue
     if latest.get(correction.kind_id) is some(other) and other > number { continue }
     latest[correction.kind_id] = number
@@ -80,10 +99,17 @@ pub fn corrected(take release: Release, corrections: [Correction]) -> Release {
 
 // This moves each release, where `map` would copy it.
 pub fn all_corrected(take saved: List<Release>, corrections: [Correction]) -> List<Release> {
-  claim result == (old saved).map(release => corrected(release, corrections))
+  claim result.size == (old saved).size
+  claim every i, release in old saved { is_as_corrected(result[i], release, corrections) }
 
   var counted = List<Release>()
-  for release in take saved { counted.push(corrected(release, corrections)) }
+  for done, release in take saved {
+    invariant counted.size == done
+      and every i in 0..done { is_as_corrected(counted[i], (old saved)[i], corrections) }
+
+    counted.push(corrected(release, corrections))
+  }
+
   counted
 }
 
@@ -107,9 +133,16 @@ pub fn frozen_declarations(
   frozen
 }
 
+pub spec fn is_as_corrected(counted: Release, saved: Release, corrections: [Correction]) -> Bool {
+  identical(counted, Release { ..saved, declarations: counted.declarations })
+    and every kind_id: Text {
+      is_what_counts(counted.declarations.get(kind_id), saved, kind_id, corrections)
+    }
+}
+
 // Whether `said` is from the correction that was accepted last for this release and kind, or is
 // what was frozen because there's none.
-pub spec fn is_what_counts(
+spec fn is_what_counts(
   said: Declaration?,
   saved: Release,
   kind_id: Str,
@@ -122,6 +155,53 @@ pub spec fn is_what_counts(
   any last in corrections {
     corrects(last, saved, kind_id) and said == last.declaration and every other in corrections {
       if corrects(other, saved, kind_id) { number_of(other) <= number_of(last) }
+    }
+  }
+}
+
+// Whether no accepted correction says that `saved` can't read what `start` writes.
+pub spec fn is_known_to_open(
+  saved: Release,
+  start: Release,
+  kinds: [Kind],
+  corrections: [Correction],
+) -> Bool {
+  opaque
+
+  every kind in kinds {
+    if start.declaration(kind).writes is :format(written) {
+      is_known_to_read(saved, kind.id, written, corrections)
+    }
+  }
+}
+
+pub proof fn a_safe_move_is_known_to_open(
+  counted: Release,
+  saved: Release,
+  start: Release,
+  kinds: [Kind],
+  corrections: [Correction],
+) {
+  claim if is_as_corrected(counted, saved, corrections)
+      and safety.is_safe_move(kinds, start, counted) {
+    is_known_to_open(saved, start, kinds, corrections)
+  }
+}
+
+// Whether every accepted correction that denies it has been superseded by one that doesn't.
+spec fn is_known_to_read(
+  saved: Release,
+  kind_id: Str,
+  format: Name,
+  corrections: [Correction],
+) -> Bool {
+  every denial in corrections {
+    if corrects(denial, saved, kind_id) and not denial.declaration.reads.has(format) {
+      any later in corrections {
+        corrects(later, saved, kind_id)
+          and number_of(denial) <= number_of(later)
+          and later.declaration.reads.has(format)
+      }
     }
   }
 }

@@ -28,29 +28,33 @@ pub fn way_back_changes(before: Register, after: Register) -> List<WayBackChange
 }
 
 fn have_same_releases(before: Register, after: Register) -> Bool {
+  claim result
+    == (before.releases.size == after.releases.size
+      and every i, release in before.releases { after.releases[i].version == release.version })
+
   before.releases.map(it => copy it.version) == after.releases.map(it => copy it.version)
 }
 
 // Whether `shown` has every release whose way back differs, with the old and the new, and no other.
 pub spec fn are_all_changes(shown: [WayBackChange], before: Register, after: Register) -> Bool {
-  before.releases.size == after.releases.size
-    and (every i, release in before.releases {
-      after.releases[i].version == release.version
-        and (change_at(i, before, after).was == change_at(i, before, after).now
-          or shown.has(change_at(i, before, after)))
+  opaque
+
+  have_same_releases(before, after)
+    and (every i in 0..before.releases.size {
+      (any same: Version? {
+        review.is_way_back_at(same, i, before) and review.is_way_back_at(same, i, after)
+      }) or any change in shown { is_change_at(change, i, before, after) }
     })
     and every change in shown {
       change.was != change.now
-        and any i in 0..before.releases.size { change == change_at(i, before, after) }
+        and any i in 0..before.releases.size { is_change_at(change, i, before, after) }
     }
 }
 
-spec fn change_at(i: Int, before: Register, after: Register) -> WayBackChange {
-  WayBackChange {
-    version: before.releases[i].version,
-    was: review.way_back(before, before.releases[i]),
-    now: review.way_back(after, after.releases[i]),
-  }
+spec fn is_change_at(change: WayBackChange, i: Int, before: Register, after: Register) -> Bool {
+  before.releases.get(i)?.version == change.version
+    and review.is_way_back_at(change.was, i, before)
+    and review.is_way_back_at(change.now, i, after)
 }
 
 // `earlier_steps` counts the release's withdrawals and reinstatements, so that a decision that
@@ -109,6 +113,12 @@ pub fn AcceptanceEffects.between(
   proposed: Correction,
   kind: Kind,
 ) -> AcceptanceEffects {
+  claim if is_newest_first(before.releases) and is_newest_first(after.releases) {
+    are_all_changes(result.changes, before, after)
+  }
+
+  claim are_all_covered(result.covered, before, proposed, kind)
+
   AcceptanceEffects {
     kind_name: kind.name,
     covered: before.releases
@@ -118,5 +128,23 @@ pub fn AcceptanceEffects.between(
         declaration: release.declaration(kind),
       }),
     changes: way_back_changes(before, after),
+  }
+}
+
+// Whether `shown` has each release that the correction covers, with what it counts as saying.
+pub spec fn are_all_covered(
+  shown: [CoveredRelease],
+  register: Register,
+  proposed: Correction,
+  kind: Kind,
+) -> Bool {
+  opaque
+
+  every release in register.releases {
+    if release.approval is not none and proposed.release_ids.has(release.id) {
+      any it in shown {
+        it.version == release.version and it.declaration == release.declaration(kind)
+      }
+    }
   }
 }

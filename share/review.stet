@@ -29,21 +29,44 @@ pub fn way_back(register: Register, release: Release) -> Version? {
   register.releases.first_where(other => is_way_back(register, release, other))?.version
 }
 
-// Returns every release's way back, in the register's order.
+// Returns every release's way back, in the register's order. That's quicker than asking for each.
 pub fn ways_back(register: Register) -> List<Version?> {
   claim result.size == register.releases.size
   claim if is_newest_first(register.releases) {
-    every i, release in register.releases { result[i] == way_back(register, release) }
+    every i in 0..result.size { is_way_back_at(result[i], i, register) }
   }
 
-  releases = register.releases
-  List.filled_by(releases.size, i => {
-    // A kind that was overlooked leaves every release blank, and each search would run to the end.
-    if register.kinds.any(kind => releases[i].declaration(kind).writes is :blank) { return none }
+  List.filled_by(register.releases.size, i => way_back_at(register, i))
+}
 
-    // Starting at the next older release saves comparing each version with all the newer ones.
-    releases[i + 1..].first_where(other => is_way_back(register, releases[i], other))?.version
-  })
+fn way_back_at(register: Register, position: Int) -> Version? {
+  require 0 <= position < register.releases.size
+  claim if is_newest_first(register.releases) { is_way_back_at(result, position, register) }
+
+  // A kind that was overlooked leaves every release blank, and each search would run to the end.
+  release = register.releases[position]
+  if register.kinds.any(kind => release.declaration(kind).writes is :blank) { return none }
+
+  // Starting at the next older release saves comparing its version with all the newer ones.
+  for i in position + 1..register.releases.size {
+    invariant if is_newest_first(register.releases) {
+      every j in 0..i {
+        not can_roll_back(register.kinds, register.withdrawals, release, register.releases[j])
+      }
+    }
+
+    if is_way_back(register, release, register.releases[i]) { return register.releases[i].version }
+  }
+
+  none
+}
+
+// Whether `found` is the way back of the release at this position.
+pub spec fn is_way_back_at(found: Version?, position: Int, register: Register) -> Bool {
+  opaque
+
+  register.releases.get(position) is some(release)
+    and is_newest_way_back(found, release, register.kinds, register.releases, register.withdrawals)
 }
 
 // Whether the release was approved with a way back, and `way_back`, its present one, is none.

@@ -183,6 +183,12 @@ pub fn State.draft(self, _editor: Editor, id: Str) -> Release {
 
 // Returns the release as it counts now.
 pub fn State.release(self, _editor: Editor, id: Str) -> Release {
+  claim if succeeds and @names_only_listed_formats() {
+    every kind_id, declared in result.declarations {
+      @kinds.row(kind_id) is some(kind) and kind.lists_all_of(declared)
+    }
+  }
+
   corrected(@saved_release(id), @corrections.all().values())
 }
 

@@ -8,10 +8,12 @@ pub fn State.propose(
   edit tx: Tx,
   first: Release,
   last: Release,
-  kind: Kind,
+  kind_id: Str,
   declaration: Declaration,
   reason: Reason,
 ) -> Text {
+  claim if succeeds { @has_same_acceptances(old self) }
+
   for end in [first, last] {
     if not end.is_approved() {
       fail calls.invalid("{end.version} is still a draft, so edit it instead.")
@@ -22,6 +24,7 @@ pub fn State.propose(
     fail calls.invalid("{last.version} is older than {first.version}. Start with the older one.")
   }
 
+  kind = @kind(editor, kind_id)
   covered = approved_between(@register().releases, first.version, last.version)
   if covered.all(release => release.declaration(kind) == declaration) {
     fail calls.invalid("That's what already counts, so it would change nothing.")
@@ -33,7 +36,7 @@ pub fn State.propose(
     first: first.version,
     last: last.version,
     release_ids: Set.of(covered.map(release => copy release.id)),
-    kind_id: kind.id,
+    kind_id,
     kind_name: kind.name,
     declaration,
     reason,
@@ -46,6 +49,8 @@ pub fn State.propose(
 }
 
 pub fn State.reject(edit self, edit tx: Tx, id: Str, reason: Reason) {
+  claim if succeeds { @has_same_acceptances(old self) }
+
   if not permissions(tx.role).decide {
     fail calls.forbidden("Only a manager can reject a correction.")
   }
@@ -58,6 +63,8 @@ pub fn State.reject(edit self, edit tx: Tx, id: Str, reason: Reason) {
 }
 
 pub fn State.take_back(edit self, edit tx: Tx, id: Str) {
+  claim if succeeds { @has_same_acceptances(old self) }
+
   author = editor(tx)
   proposed = @open_correction(id)
   if proposed.signature.author_id != author.id {

@@ -16,8 +16,8 @@ export mutation propose(
 ) -> Text {
   editor = state.editor(tx)
   (first, last) = (db.release(editor, first_id), db.release(editor, last_id))
-  kind = db.kind(editor, kind_id)
-  db.propose(editor, edit tx, first, last, kind, declarations.checked(kind, declaration), reason)
+  listed = declarations.checked(db.kind(editor, kind_id), declaration)
+  db.propose(editor, edit tx, first, last, kind_id, listed, reason)
 }
 
 export mutation reject(edit db: State, edit tx: Tx, id: Text, reason: Reason) {

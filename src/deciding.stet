@@ -9,6 +9,8 @@ const effects_changed =
   "What this would do has changed since you saw it. Look again before you decide."
 
 pub fn State.accept(edit self, edit tx: Tx, id: Str, seen: Seen<AcceptanceEffects>) {
+  claim if succeeds { @has_accepted_as_seen(old self, id, seen.value) }
+
   if not permissions(tx.role).decide {
     fail calls.forbidden("Only a manager can accept a correction.")
   }
@@ -35,6 +37,10 @@ pub fn State.withdraw_or_reinstate(
   seen: Seen<WithdrawalEffects>,
   reason: Reason,
 ) {
+  claim if succeeds {
+    @has_withdrawn_as_seen(old self, release_id, action, seen.value)
+  }
+
   if not permissions(tx.role).decide {
     fail calls.forbidden("Only a manager can withdraw or reinstate a release.")
   }
@@ -45,16 +51,15 @@ pub fn State.withdraw_or_reinstate(
     fail calls.invalid("{release.version} is a draft, so it can't be withdrawn or reinstated.")
   }
 
-  before = @register()
+  var steps = @withdrawals.get(release_id) else []
+  is_withdrawn = steps.last()?.action == :withdraw
   match action {
-    :withdraw if before.is_withdrawn(release) =>
-      fail calls.invalid("{release.version} is already withdrawn.")
-    :reinstate if not before.is_withdrawn(release) =>
-      fail calls.invalid("{release.version} isn't withdrawn.")
+    :withdraw if is_withdrawn => fail calls.invalid("{release.version} is already withdrawn.")
+    :reinstate if not is_withdrawn => fail calls.invalid("{release.version} isn't withdrawn.")
     else => {}
   }
 
-  var steps = @withdrawals.get(release_id) else []
+  before = @register()
   steps.push(WithdrawalStep { action, reason, signature: @signature(tx) })
   @withdrawals.put(release_id, steps)
   @decision_count += 1
@@ -63,4 +68,54 @@ pub fn State.withdraw_or_reinstate(
     WithdrawalEffects.between(before, @register(), release_id),
     message: effects_changed,
   )
+}
+
+// ## What it means to decide on what one saw
+
+// Whether just that correction has been accepted, and `seen` has each way back that this changed
+// and what each covered release said before.
+pub spec fn State.has_accepted_as_seen(
+  self,
+  before: State,
+  id: Str,
+  seen: AcceptanceEffects,
+) -> Bool {
+  opaque
+
+  proposed = before.corrections.row(id) else return false
+  kind = before.kinds.row(proposed.kind_id) else return false
+  @has_accepted(id)
+    and @corrections.differs_only_at(before.corrections, id)
+    and identical(@withdrawals, before.withdrawals)
+    and effects.are_all_changes(seen.changes, before.register(), @register())
+    and effects.are_all_covered(seen.covered, before.register(), proposed, kind)
+}
+
+// Whether just that release has been withdrawn or reinstated, as asked, and `seen` has each way
+// back that this changed.
+pub spec fn State.has_withdrawn_as_seen(
+  self,
+  before: State,
+  id: Str,
+  action: WithdrawalAction,
+  seen: WithdrawalEffects,
+) -> Bool {
+  opaque
+
+  @withdrawals.row(id)?.last()?.action == action
+    and @withdrawals.differs_only_at(before.withdrawals, id)
+    and identical(@corrections, before.corrections)
+    and effects.are_all_changes(seen.changes, before.register(), @register())
+}
+
+pub spec fn State.has_same_acceptances(self, other: State) -> Bool {
+  every id: Text { @has_accepted(id) == other.has_accepted(id) }
+}
+
+spec fn State.has_accepted(self, id: Str) -> Bool {
+  @corrections.row(id) is some(found) and found.status is :accepted(_)
+}
+
+pub spec fn State.has_same_withdrawals(self, other: State) -> Bool {
+  every id: Text { @withdrawals.row(id) == other.withdrawals.row(id) }
 }

@@ -11,10 +11,12 @@ import server/config
 import server/earlier_pages
 import server/http
 import server/saved_state
+import ./acceptances
 import ./approvals
 import ./people
 import ./routes
 import ./state { database }
+import ./withdrawals
 
 // Nobody approves a release that has changed since they saw it. Every change to the store passes
 // through `rules`, so one that saves an approval has to be the work of `approvals.approve`, and the
@@ -27,6 +29,24 @@ claim before state.State.rules(was, now, _) {
 
 // That review is always the caller's, since nothing but its own route calls it.
 claim never uses approvals.approve except [routes.add_approval_route]
+
+// In the same way, a release is only corrected, withdrawn or reinstated on effects that the caller
+// saw.
+claim before state.State.rules(was, now, _) {
+  now.has_same_acceptances(was) or any acceptances.accept(id: id, seen: seen) returned _ {
+    now.has_accepted_as_seen(was, id, seen.value)
+  }
+}
+
+claim before state.State.rules(was, now, _) {
+  now.has_same_withdrawals(was)
+    or any withdrawals.decide(id: id, action: action, seen: seen) returned _ {
+      now.has_withdrawn_as_seen(was, id, action, seen.value)
+    }
+}
+
+claim never uses acceptances.accept except [routes.add_acceptance_route]
+claim never uses withdrawals.decide except [routes.add_withdrawal_route]
 
 fn main() {
   system.private_file_modes()  // so that this machine's other users can't read what it saves

@@ -26,7 +26,7 @@ pub fn config() -> http.Config {
 
 // A file's add_routes serves its queries and mutations.
 pub fn add(edit router: backend.Router) {
-  acceptances.add_routes(edit router)
+  add_acceptance_route(edit router)
   account.add_routes(edit router)
   add_approval_route(edit router)
   corrections.add_routes(edit router)
@@ -38,7 +38,7 @@ pub fn add(edit router: backend.Router) {
   people.add_routes(edit router)
   releases.add_routes(edit router)
   reset.add_routes(edit router)
-  withdrawals.add_routes(edit router)
+  add_withdrawal_route(edit router)
   backend.add_sign_out(edit router, database)
   router.background(() => account_mail.send_codes(database))
   router.background(() => account_mail.send_links(database))
@@ -49,6 +49,19 @@ fn add_approval_route(edit router: backend.Router) {
   claim http.Router.adds.calls.size <= 1
 
   approvals.add_routes(edit router)
+}
+
+// The same goes for a manager's decisions, and the effects that they saw.
+fn add_acceptance_route(edit router: backend.Router) {
+  claim http.Router.adds.calls.size <= 1
+
+  acceptances.add_routes(edit router)
+}
+
+fn add_withdrawal_route(edit router: backend.Router) {
+  claim http.Router.adds.calls.size <= 1
+
+  withdrawals.add_routes(edit router)
 }
 
 // Says who sent each request.

@@ -164,9 +164,6 @@ pub State is saved_state.Stored {
     // The guards in `invariants` check this too, which covers rows that another build saved.
     if not tx.skips_proof {
       proved require if before.names_only_listed_formats() { after.names_only_listed_formats() }
-      proved require if before.corrects_only_listed_formats() {
-        after.corrects_only_listed_formats()
-      }
     }
   }
 
@@ -270,7 +267,12 @@ fn State.lists(self, kind_id: Str, declared: Declaration) -> Bool {
   @kinds.get(kind_id) is some(kind) and kind.unlisted_format(declared) is none
 }
 
+// A copy takes its formats from corrections too, so neither half stays true by itself.
 spec fn State.names_only_listed_formats(self) -> Bool {
+  @declares_only_listed_formats() and @corrects_only_listed_formats()
+}
+
+spec fn State.declares_only_listed_formats(self) -> Bool {
   every id: Text {
     if @releases.row(id) is some(release) {
       every kind_id, declared in release.declarations {
@@ -293,9 +295,7 @@ spec fn State.corrects_only_listed_formats(self) -> Bool {
   }
 }
 
-pub proof fn new_state_names_only_listed_formats() {
-  claim State {}.names_only_listed_formats() and State {}.corrects_only_listed_formats()
-}
+pub proof fn new_state_names_only_listed_formats() { claim State {}.names_only_listed_formats() }
 
 // ## Approvals
 
@@ -335,11 +335,71 @@ fn is_true_record(approval: Approval, before: State, draft: Release, tx: Tx) -> 
     )
   }
 
+  // Nobody is sent back to a release that was pulled, or that's now known not to read their data.
+  claim if result and approval.way_back is some(version) {
+    before.is_sound_way_back(version, draft)
+  }
+
+  proof if approval.way_back is some(version) { way_back_is_sound(before, draft, version) }
   approval.approver_id == tx.user_id
     and approval.approver_name == before.name_of(tx.user_id)
     and approval.at == tx.now
     and approval.way_back == review.way_back(before.register(), draft)
     and approval.kind_ids == before.kinds.all().keys()
+}
+
+spec fn State.is_sound_way_back(self, version: Version, draft: Release) -> Bool {
+  any saved in @releases.all().values() {
+    saved.version == version
+      and @withdrawals.row(saved.id)?.last()?.action != :withdraw
+      and correction.is_known_to_open(
+        saved,
+        draft,
+        @kinds.all().values(),
+        @corrections.all().values(),
+      )
+  }
+}
+
+proof fn way_back_is_sound(db: State, draft: Release, version: Version) {
+  claim if review.is_newest_way_back(
+    version,
+    draft,
+    db.kinds.all().values(),
+    db.counted_releases(),
+    db.withdrawals.all().to_map(),
+  ) {
+    db.is_sound_way_back(version, draft)
+  } by {
+    spec (saved, counted) = (db.releases.all().values(), db.counted_releases())
+    prove every id: Text {
+      db.withdrawals.all().to_map().get(id) == db.withdrawals.row(id)
+    }
+
+    prove saved.size == counted.size
+    prove every i in 0..saved.size {
+      counted[i].version == saved[i].version and counted[i].id == saved[i].id
+    }
+
+    prove every i in 0..saved.size {
+      if safety.is_safe_move(db.kinds.all().values(), draft, counted[i]) {
+        correction.is_known_to_open(
+          saved[i],
+          draft,
+          db.kinds.all().values(),
+          db.corrections.all().values(),
+        )
+      }
+    } by {
+      correction.a_safe_move_is_known_to_open(
+        counted[i],
+        saved[i],
+        draft,
+        db.kinds.all().values(),
+        db.corrections.all().values(),
+      )
+    }
+  }
 }
 
 fn finals_go_back_to_finals(before: State, after: State) -> Bool {

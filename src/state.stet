@@ -22,6 +22,7 @@ import ../share/correction {
 }
 import ../share/effects { AcceptanceEffects, WithdrawalEffects }
 import ../share/review { Review }
+import ../share/safety
 import ../share/versions { Version }
 import ./names { check_is_distinct, look_alike }
 import ./roles { Role }
@@ -134,7 +135,7 @@ fn State.register(self) -> Register {
 }
 
 spec fn State.counted_releases(self) -> [Release] {
-  @releases.all().values().map(saved => corrected(saved, @corrections.all().values()))
+  all_corrected(@releases.all().values(), @corrections.all().values())
 }
 
 // Whether the register has all of the saved rows and no others, as they count now and in the right
@@ -143,7 +144,7 @@ pub spec fn State.is_shown_by(self, shown: Register) -> Bool {
   shown.kinds == @kinds.all().values()
     and is_permutation(shown.releases, @counted_releases())
     and is_newest_first(shown.releases)
-    and shown.corrections == @corrections.all().values()
-    and shown.withdrawals == @withdrawals.all().to_map()
+    and identical(shown.corrections, @corrections.all().values())
+    and identical(shown.withdrawals, @withdrawals.all().to_map())
     and shown.decision_count == @decision_count
 }

@@ -13,5 +13,7 @@ export mutation decide(
   seen: Seen<WithdrawalEffects>,
   reason: Reason,
 ) {
+  claim if succeeds { db.has_withdrawn_as_seen(old db, id, action, seen.value) }
+
   db.withdraw_or_reinstate(edit tx, id, action, seen, reason)
 }
