@@ -1,6 +1,6 @@
 # Can We Roll Back
 
-A register of storage formats, which tells a note-taking app's team which older releases could still open what a newer one wrote. Developers list the kinds of data that the app keeps, and record what each release writes and reads. A grid shows which moves between releases are safe, and which data the others would make unreadable. A release manager approves each release knowing whether it has a way back, and that freezes it. [NOTES.md](NOTES.md) has the roles and the rules.
+A register of storage formats, which tells a note-taking app's team which older releases could still open what a newer one wrote. Developers list the kinds of data that the app keeps, and record what each release writes and reads. A grid shows which moves between releases are safe, and which data the others would make unreadable. A release manager approves each release knowing whether it has a way back, and that freezes it. What's learned afterward sits beside what was frozen, as corrections and withdrawals. [NOTES.md](NOTES.md) has the roles and the rules.
 
 ## Starting it
 
@@ -9,13 +9,15 @@ A register of storage formats, which tells a note-taking app's team which older 
 
 Open http://127.0.0.1:8080 and sign in with those, which makes you the manager. Invite your team under People. With `SMTP=log`, each invitation's link is printed and not mailed. Then list your kinds of data under Data, and add releases.
 
+If an approved release turns out to write or read something else, press Correct this on its page. One correction can cover a range of releases, which is how to fill in a kind of data that was overlooked. It counts once a manager accepts it. A manager withdraws a release from its page too. The grid's page leads to open corrections, and to releases that have lost their way back.
+
 Number a hotfix 2.0.1, and not 2.0-hotfix1. Any suffix makes a prerelease, which is older than 2.0 and is never a final release's way back.
 
 People choose their own names. One that differs from a colleague's only by case, spacing or invisible characters is refused, but a near miss can pass, such as one with a letter from another alphabet. People shows managers whose each name is.
 
 To work on it, use `stet run --watch` and `stet test`, which need Node 22.15 or later. A few tests need Chromium too. A change has to pass `stet prove --thorough` and `stet test --thorough --scripts`.
 
-Start reading at share/safety.stet, which judges a move, and share/review.stet, which finds a way back. The server is in src/, where rules.stet has what every change must follow, and access.stet and approving.stet say who may do what. The page is in site/.
+Start reading at share/safety.stet, which judges a move, share/review.stet, which finds a way back, and share/correction.stet, which says what counts. The server is in src/, where rules.stet has what every change must follow, and access.stet, approving.stet, correcting.stet and deciding.stet say who may do what. The page is in site/.
 
 ## What's proved
 
@@ -26,31 +28,42 @@ These are proved of the code in share/, which the page and the server both use:
 - The kinds of data that are named as unreadable, or as blank, are exactly those that are, and an unsafe move always has one.
 - What a release hasn't declared is blank, unless its numbers are lower than those of the version that first keeps the kind. Only then does it count as writing nothing.
 - Versions go by the numbers in their text, with a missing one as 0. Then a prerelease is older than its release, and stages go alphabetically and then by number.
-- A release has a way back exactly when a move to some older, approved release is safe, and for a final release that has to be a final one too. It's the newest of those. That relies on the server's sending the whole register, newest first, which is proved too.
+- A release has a way back exactly when a move to some older, approved release that isn't withdrawn is safe, and for a final release that has to be a final one too. It's the newest of those. That relies on the server's sending the whole register, newest first, which is proved too.
+- What a release counts as saying about a kind comes from the correction that was accepted last for the two, or else is what was frozen. A correction that isn't accepted changes nothing, and none changes a draft. The register that the server sends and judges by has each release as it counts.
 
 These are proved of the call that approves a release. It's also proved that no other call or job saves an approval, and that this one is only given the review that its caller sent.
 
-- It's refused unless the review that's sent with it has the draft's present version and summary, every kind of data with its first version, what the draft now says about each, and its present way back.
-- It's accepted if the release is a draft, the review is up to date, some kind of data is listed, and the caller has the role and any reason that it takes. For a deputy, that's only if no kind is new and they haven't added or changed the draft. It records the way back that they saw and their note, and changes no other release.
+- It's refused unless the review that's sent with it has the draft's present version and summary, every kind of data with its first version, what the draft now says about each, its present way back, and the present count of acceptances, withdrawals and reinstatements. Each of those raises that count, and nothing lowers it.
+- It's accepted if the release is a draft, the review is up to date, some kind of data is listed, and the caller has the role and any reason that it takes. For a deputy, that's only if no kind is new, no open correction covers the way back, and they haven't added or changed the draft. It records the way back that they saw and their note, and changes no other release.
+
+These are proved of the calls that accept a correction, and that withdraw or reinstate a release. Again, no other call or job does those things, and each is only given the effects that its caller sent.
+
+- It's refused unless those effects have every release whose way back really changes, with the old and the new, and no other. For a correction, they also need what each covered release counted as saying.
+- It decides on just the correction or the release that was named.
 
 These are proved for every mutation, and none may skip its proof:
 
 - Only a manager can approve a release with no way back, and only with a reason. Approving any other takes a deputy or a manager.
 - Only a manager's approval makes a kind of data permanent.
+- Only a manager approves on a way back that an open correction covers.
+- No release is approved on a way back that's withdrawn, or that's unsafe by what counts then.
 - No deputy approves a release that their account added or changed, going by the history.
 - A final release is never approved on a way back to a prerelease.
 - A kind is removed only by a manager, or by the author of the first line in its history.
 - An approval records the account that gave it and its name at the time, when that was, and the newest way back among the releases that were saved then.
-- An approved release is never changed or deleted, and no edit to a kind of data changes what it says. Listing a new kind can still take away its way back. The kinds that were listed at its approval are never renamed or removed, and no kind's first version ever changes.
-- A kind or a release is saved under its own id, and that never changes.
-- A release only names formats that are listed, and those stay listed.
+- An approved release is never changed or deleted, and no edit to a kind of data changes what it says. A new kind, a correction or a withdrawal can still take away its way back. The kinds that were listed at its approval are never renamed or removed, and no kind's first version ever changes.
+- Only a manager accepts or rejects a correction, or withdraws or reinstates a release. Only its author takes a correction back. Each step records the account that took it, its name at the time, and when that was.
+- A correction starts open, covers only releases that were approved then, and is never erased, edited or reopened.
+- Only an approved release is withdrawn, and only a withdrawn one is reinstated. Neither step is ever erased or edited.
+- A kind, a release or a correction is saved under its own id, and that never changes.
+- A release, or a correction that's open or accepted, only names kinds and formats that are listed, and those stay listed.
 - A viewer changes nothing in the register, and only a manager can set someone else's name.
-- Every change to a kind or a release adds a line to the history under its author's name, and no line is ever edited or removed.
+- Every change to a kind, a release or a correction, and every withdrawal or reinstatement, adds a line to the history under its author's name, and no line is ever edited or removed.
 
 ### Where the proofs stop
 
-- They end at what a function returns. That the page draws those answers, and sends the review that it showed, is only tested.
-- They take the declarations, the list of kinds and each kind's first version as true. Any developer or deputy can write those. A deputy can approve a colleague's copy of a draft that they wrote, and two deputies can approve each other's drafts.
+- They end at what a function returns. That the page draws those answers, and sends the review or the effects that it showed, is only tested.
+- They take the declarations, the list of kinds and each kind's first version as true. Any developer or deputy can write those. A deputy can approve a colleague's copy of a draft that they wrote, and two deputies can approve each other's drafts. A manager can accept their own correction.
 - They take the caller's id and role from sign-in, and trust Stet's store and libraries. They say nothing about a call that panics or a disk that fails.
 - They cover this build's changes, and not rows that another build saved. Of these rules, a start checks only the ones on ids and on listed formats.
 
@@ -61,10 +74,13 @@ No version or kind is listed twice, nobody takes someone else's name, and a chan
 ## What's only tested
 
 - Which texts count as versions, and which versions or names count as already listed.
+- Which releases are in a correction's range, that a proposal which changes nothing is refused, and which reasons count as blank.
+- That the page foresees a decision's effects rightly, and that a decision on the right effects is accepted.
+- That a new copy starts from what counts, and what the page shows as frozen.
 - That a permitted change, other than an approval, is saved as it was asked for, and what the history says about any change, including that a kind's first line is its listing.
 - That an edit or the deletion of a draft, a kind or a format is refused from a screen that's out of date.
 - Signing in, that strangers and people who have been disabled see nothing, and that only managers see email addresses.
-- All that the page shows, including an approver's warnings, which buttons it offers, what it says when an approval closes an open form, and the present name of an author who has changed theirs.
+- All that the page shows, including an approver's warnings, which releases are marked or flagged, which buttons it offers, what it says when an approval closes an open form, and the present name of an author who has changed theirs.
 - What happens in races, lost replies, crashes and a register of 300 releases. A race is tried in a sample of its orders.
 
 src/agreement.tests also compares the server with a plain version of the rules, on generated steps by each role, from screens that are behind, and three at a time.
@@ -77,12 +93,15 @@ Every table, including the grid, is an extra/data_table. The dialogs, toasts, to
 
 - data_table's spreadsheet `grid`, since a move is chosen and never edited, copied or pasted.
 - combobox's `MultiSelect` for what a release reads. Checkboxes also show the formats that it *doesn't* read, which are what make a move unsafe.
+- data_table's `is_paged: false` for a decision's effects, since its columns were cut off on a phone. They're in one page that scrolls.
 - extra/sortable, since releases go in the order of their versions.
 - tabs, since an approver should see all of a release at once.
 
 ## Putting it online
 
 Stet's pages are experimental.
+
+A register that was saved before there were corrections and withdrawals opens as it is. Once it has one of those, a build from before them won't open it.
 
 For a hosting service, run `stet release --verify --target x86_64-linux-gnu` and then `stet deploy docker`, which adds a Dockerfile and out/backup. Ship everything in out/, and give it these settings. `stet doc DEPLOY BACKUPS` has the rest.
 - HOST=0.0.0.0 serves other machines, and PORT is 8080 by default. HOSTS lists the names that people call it by, separated by commas, such as notes.example.com or a router's nas.lan or nas.fritz.box. The server refuses any other, apart from an address or a local name such as localhost.

@@ -219,6 +219,8 @@ spec fn number_of(correction: Correction) -> Int {
 
 // The releases that a proposal from `first` to `last` would cover.
 pub fn approved_between(releases: [Release], first: Version, last: Version) -> List<Release> {
+  claim every release in result { release.approval is not none }
+
   releases.filter(release => {
     release.is_approved()
       and not versions.is_older(release.version, first)
