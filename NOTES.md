@@ -2,7 +2,10 @@
 
 ## Open questions about the spec
 
-None.
+- **Should a deputy be able to use a correction and approve in one press?** The ticket gives every
+  approver the boxes, but using a correction is an edit, and no deputy approves a release that they
+  changed. That rule is kept. A deputy who ticks a box is told why in place of the button, and nothing
+  is saved. They can approve without it, or use it on the page and have someone else approve.
 
 ## Rules that must always hold
 
@@ -32,7 +35,7 @@ None.
 - Only a manager's approval makes a kind of data permanent. A kind is **new** until a release is
   approved while it's listed, and while any is new, only a manager can approve.
 - No deputy approves a release that their account added or changed, even if the change was undone
-  or made in another role. A manager may.
+  or made in another role, or is a correction that they ticked as they approved. A manager may.
 - A final release is never approved on a way back to a prerelease.
 - An approval says truly who gave it, when, and what the newest way back was.
 - Nobody approves a release whose declarations or way back have changed since they saw it. No call
@@ -60,6 +63,13 @@ None.
 - Only an approved release is withdrawn, and only a withdrawn one is reinstated.
 - A proposal, a rejection, a withdrawal and a reinstatement each have a reason, which isn't blank and
   has up to 500 characters.
+
+### Drafts that are behind
+
+- A draft takes a correction only when someone asks, and only for the kinds that they chose.
+- What's saved is the declaration that they were shown, and it never overwrites a newer edit of that
+  kind.
+- Each is in the history as an edit to the draft, ahead of any approval.
 
 ### The register
 
@@ -121,6 +131,18 @@ None.
 - A decision is also refused if, since the manager saw it, the correction's kind has been renamed, or
   that same release has been withdrawn or reinstated. No other change stops it, if its effects are
   the same.
+- A draft is compared with the newest approved release that's older than it, even a withdrawn one or a
+  prerelease. It's **behind** on a kind if it says what that release once counted as saying, as frozen
+  or by a superseded correction, and no longer does. Blanks count, and open corrections don't.
+- A draft's page and its approval dialog warn of each kind that it's behind on, naming that release
+  and what it counts as saying now. That stops no approval.
+- Whoever may edit the draft can use the correction from its page. That's refused if the warning has
+  changed or gone since they saw it, so also if another correction now counts.
+- In the approval dialog, each such warning has a box, which is unticked whenever the dialog opens or
+  that warning changes. The dialog's way back, other warnings and need for a reason are those of the
+  draft with the ticked corrections. They're saved with the approval or not at all, and after a
+  refusal the page says that they weren't. Using one doesn't mark the release as corrected.
+- The dialog for accepting a correction labels what it would write and read as proposed.
 - A release is marked as corrected once an accepted correction covers it. A move's answer "rests on a
   correction" if what was frozen would give another finding for some kind of data.
 - A release that was approved with a way back and now has none is flagged, whatever the cause, and
