@@ -149,6 +149,8 @@ test "a manager sees the one way back that a correction takes away, and accepts 
     _ = propose(ann, "2.0", "Tags", "flat", ["flat"])
     tab = open_release(manager, "2.0")
     tab.click("Review and accept")
+    expect tab.texts(css("dialog .says"))
+      == ["Proposed writes flat Proposed reads flat Covers 1 release"]
     expect tab.texts(css(".changes tbody tr")) == ["2.1 Back to 2.0 No way back"]
     expect tab.texts(css(".covered tbody tr")) == ["2.0 flat flat nested"]
     tab.set_network(each(:ok, :lost_reply(1)))

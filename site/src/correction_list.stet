@@ -83,10 +83,15 @@ fn is_superseded(register: Register, accepted: Correction, release: Release) -> 
   )
 }
 
-pub view Proposal(proposed: Correction, names: Map<Text, Text>) {
+pub view Proposal(
+  proposed: Correction,
+  names: Map<Text, Text>,
+  writes_label: Str = "Writes",
+  reads_label: Str = "Reads",
+) {
   <dl class="says">
-    <div><dt>"Writes"</dt> " " <dd><WritesCell writes={proposed.declaration.writes}/></dd></div> " "
-    <div><dt>"Reads"</dt> " " <dd><ReadsCell declaration={proposed.declaration}/></dd></div> " "
+    <div><dt>{writes_label}</dt> " " <dd><WritesCell writes={proposed.declaration.writes}/></dd></div> " "
+    <div><dt>{reads_label}</dt> " " <dd><ReadsCell declaration={proposed.declaration}/></dd></div> " "
     <div>
       <dt>"Covers"</dt> " " <dd>{proposed.release_ids.size.with_noun("release", "releases")}</dd>
     </div>
