@@ -66,6 +66,7 @@ a.card:hover { border-color: var(--primary) }
 .cautions:not(:has(li)) { display: none }
 .cautions li { display: flex; gap: .5rem; margin: 0 }
 .cautions svg { flex: none; margin-top: .15em; color: var(--warning) }
+.lag p { margin: 0 }
 
 /* Corrections and withdrawals */
 .correction h3 { margin: 0; font-size: 1rem; overflow-wrap: anywhere }

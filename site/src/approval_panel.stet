@@ -3,6 +3,7 @@ import calls
 import icons { Icon }
 import locale
 import widgets/toasts
+import ../../share/behind { lags_of }
 import ../../share/register { Approval, Register, Release, Remark }
 import ../../share/review { Review }
 import ../../share/versions { Version }
@@ -143,6 +144,14 @@ view Standing(register: Register, release: Release, way_back: Version?) {
 
 view Cautions(register: Register, release: Release) {
   <ul class="cautions">
+    for kind_id, lag in lags_of(register, release) key kind_id {
+      <li class="lag">
+        <Icon name={icons.triangle_alert}/>
+        <p>
+          "It's behind on {lag.kind_name}: {lag.source} has been corrected to {lag.counts.in_words()}."
+        </p>
+      </li>
+    }
     for i, caution in cautions_for(register, release) key i {
       <li><Icon name={icons.triangle_alert}/>{caution}</li>
     }
@@ -167,8 +176,9 @@ view ApprovalDialog(
   on.approve: Remark,
   on.close,
 ) {
-  // New kinds can make the warnings long, and focusing the note would scroll past them.
-  live starts_at_top = not register.new_kinds().is_empty()
+  // New kinds and corrections can make the warnings long, and focusing the note would scroll past
+  // them.
+  live starts_at_top = not register.new_kinds().is_empty() or not lags_of(register, release).is_empty()
 
   fn submit(note: Remark) { await on.approve(note) }
 
