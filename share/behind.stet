@@ -39,3 +39,20 @@ fn has_counted(register: Register, release: Release, kind: Kind, said: Declarati
       it => it.kind_id == kind.id and it.number_for(release) is not none and it.declaration == said
     )
 }
+
+// Returns the draft with the chosen corrections. An approver's dialog shows this, and the server
+// saves it.
+pub fn caught_up(take draft: Release, kinds: [Kind], chosen: Lags) -> Release {
+  for kind in kinds {
+    lag = chosen.get(kind.id) else continue
+
+    // As with any edit, what silence would say gets no entry.
+    if lag.counts == draft.undeclared(kind) {
+      _ = draft.declarations.swap_remove(kind.id)
+    } else {
+      draft.declarations[kind.id] = lag.counts
+    }
+  }
+
+  draft
+}

@@ -66,6 +66,7 @@ a.card:hover { border-color: var(--primary) }
 .cautions:not(:has(li)) { display: none }
 .cautions li { display: flex; gap: .5rem; margin: 0 }
 .cautions svg { flex: none; margin-top: .15em; color: var(--warning) }
+.lag > div { display: flex; flex: 1; flex-wrap: wrap; align-items: baseline; gap: .35rem 1rem; min-width: 0 }
 .lag p { margin: 0 }
 
 /* Corrections and withdrawals */

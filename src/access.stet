@@ -211,6 +211,40 @@ pub fn State.save_draft(edit self, _editor: Editor, id: Str, take draft: Release
   @releases.put(id, draft)
 }
 
+// Returns the draft with the chosen corrections, for the caller to save, and records each as an
+// edit. `chosen` comes from the browser, so each has to be a warning that's still true.
+pub fn State.catch_up(
+  edit self,
+  editor: Editor,
+  edit tx: Tx,
+  register: Register,
+  id: Str,
+  chosen: Lags,
+) -> Release {
+  draft = @draft(editor, id)
+  current = lags_of(register, draft)
+  for kind_id, lag in chosen {
+    if current.get(kind_id) != lag {
+      fail calls.invalid(
+        "{lag.kind_name} has changed since you saw that warning. Look again before you use a correction."
+      ).with_code("changed_elsewhere")
+    }
+
+    @record(editor, edit tx, id, describe_edit(draft, lag.kind_name, lag.counts))
+  }
+
+  caught_up(draft, register.kinds, chosen)
+}
+
+pub fn describe_edit(draft: Release, kind_name: Str, declaration: Declaration) -> Text {
+  "set {kind_name} in {draft.version} to {declaration.in_words()}"
+}
+
+pub fn State.use_corrections(edit self, editor: Editor, edit tx: Tx, id: Str, chosen: Lags) {
+  draft = @catch_up(editor, edit tx, @register(), id, chosen)
+  @save_draft(editor, id, draft)
+}
+
 pub fn State.remove_draft(edit self, _editor: Editor, id: Str) { @releases.remove(id) }
 
 // A declaration stops its kind's removal, so one that says no more than silence is only in the way.

@@ -1,14 +1,17 @@
 // Drafts that are behind a correction: the warning, and using the correction.
+import calls { Seen }
 import test_tabs { css }
-import server/scenarios { TestClient }
-import ../share/behind { lags_of }
+import server/scenarios { TestClient, wait }
+import ../share/behind { Lag, lags_of }
+import ../share/register { Declaration }
 import ./account { joined }
 import ./corrections { list_attachments }
+import ./declarations
 import ./main { play }
 import ./people { invited }
 import ./sample {
   accept, add_copy, approve, declare, open_release, propose, register_of, shipped_up_to_2_0,
-  withdraw,
+  withdraw, using_correction, newest_lines, release_of, kind_of, way_back_of, approving,
 }
 
 with scenarios
@@ -29,6 +32,10 @@ fn with_hotfix_behind() -> (TestClient, TestClient) {
 fn all_behind(member: TestClient) -> List<Text> {
   shown = register_of(member)
   shown.releases.flat_map(it => lags_of(shown, it).map((_, lag) => "{it.version} {lag.kind_name}"))
+}
+
+fn says(member: TestClient, version: Str, kind: Str) -> Text {
+  release_of(member, version).declaration(kind_of(member, kind)).in_words()
 }
 
 fn warnings(member: TestClient, version: Str) -> List<Text> {
@@ -114,5 +121,143 @@ test "a draft isn't behind for saying what never counted for the release before 
     ann.send(Server.corrections.take_back(ids[1]))
     accept(manager, propose(ann, "1.2", "Tags", "nested", ["nested"]))
     expect all_behind(ann).is_empty()
+  })
+}
+
+// ## The button on a draft's page
+
+const use_tags = "Use the correction for Tags"
+
+test "a developer uses the correction, and a deputy then approves the draft" with test_tabs {
+  play(() => {
+    ((_, ann), (dee, _)) = (with_hotfix_behind(), invited("dee", :deputy))
+    tab = open_release(ann, "2.0.1")
+    expect tab.texts(css(".lag button")) == ["Use the correction"]
+    tab.set_network(each(:ok, :lost_reply(1)))
+    tab.click(use_tags)
+    wait(45s)
+    expect tab.count(css(".lag")) == 0 and not tab.screen().contains("changed since")
+    expect tab.texts(css(".declarations td"))[4..7] == ["Tags", "flat", "flat"]
+    expect tab.texts(css(".history p")) == [
+      "ann set Tags in 2.0.1 to write flat and read flat",
+      "ann added release 2.0.1, as a copy of 2.0",
+    ]
+
+    approve(dee, "2.0.1")
+    expect release_of(ann, "2.0.1").approval?.way_back == "2.0"
+    expect way_back_of(ann, "2.1") is none
+  })
+}
+
+test "a viewer can't use a correction, and a deputy who does can't approve that draft"
+    with test_tabs {
+  play(() => {
+    _ = with_hotfix_behind()
+    ((vi, _), (dee, _)) = (invited("vi", :viewer), invited("dee", :deputy))
+    expect not open_release(vi, "2.0.1").is_visible(use_tags)
+    expect vi.send(using_correction(vi, "2.0.1", "Tags")) fails e and e.kind is :forbidden
+
+    dee.send(using_correction(dee, "2.0.1", "Tags"))
+    expect dee.send(approving(dee, "2.0.1")) fails e
+      and e.message == "You added or changed 2.0.1, so someone else has to approve it."
+  })
+}
+
+test "a correction fills in a blank, in just the draft that it's used on" with test_tabs {
+  play(() => {
+    (manager, ann) = (shipped_up_to_2_0(), joined("ann"))
+    list_attachments(ann)
+    accept(manager, propose(ann, "1.0 to 2.0", "Attachments", "files", ["files"]))
+    tab = open_release(ann, "2.1")
+    tab.click("Use the correction for Attachments")
+    expect tab.is_visible("There's a way back, to 2.0")
+    expect says(ann, "3.0", "Attachments") == "write (blank) and read (blank)"
+    expect all_behind(ann) == ["3.0 Attachments"]
+  })
+}
+
+test "a correction to a blank leaves the draft silent on that kind" {
+  play(() => {
+    (manager, ann) = (shipped_up_to_2_0(), joined("ann"))
+    (id, kind_id) = (copy release_of(ann, "2.0").id, copy kind_of(ann, "Sketches").id)
+    accept(
+      manager,
+      ann.send(Server.corrections.propose(id, id, kind_id, Declaration {}, "Unsure.")),
+    )
+    ann.send(using_correction(ann, "2.1", "Sketches"))
+    expect not release_of(ann, "2.1").declarations.has(kind_id)
+    expect all_behind(ann) == ["3.0 Sketches"]
+  })
+}
+
+test "using a correction is refused if it would overwrite a newer edit of that kind"
+    with test_tabs {
+  play(() => {
+    ((_, ann), bo) = (with_hotfix_behind(), joined("bo"))
+    tab = open_release(ann, "2.0.1")
+    tab.set_network(:late_request(5s))
+    tab.click(use_tags)
+    declare(bo, "2.0.1", "Tags", "nested", ["flat", "nested"])
+    wait(30s)
+    expect tab.screen().contains("Tags has changed since you saw that warning.")
+    expect says(ann, "2.0.1", "Tags") == "write nested and read flat, nested"
+    expect all_behind(ann).is_empty() and newest_lines(ann)[0].starts_with("bo set Tags")
+  })
+}
+
+test "it's refused even if the newer edit is behind too, and an open page is stopped once"
+    with test_tabs {
+  play(() => {
+    ((manager, ann), bo) = (with_hotfix_behind(), joined("bo"))
+    accept(manager, propose(ann, "2.0", "Tags", "nested", ["nested"]))
+    (loaded, tab) = (using_correction(ann, "2.0.1", "Tags"), open_release(ann, "2.0.1"))
+    declare(bo, "2.0.1", "Tags", "flat", ["flat"])
+    expect ann.send(loaded) fails e and e.code == "changed_elsewhere"
+
+    wait(15s)
+    tab.click(use_tags)
+    expect says(ann, "2.0.1", "Tags") == "write flat and read flat"
+    tab.click(use_tags)
+    expect says(ann, "2.0.1", "Tags") == "write nested and read nested"
+  })
+}
+
+test "an edit of another kind doesn't stop it, and stays" {
+  play(() => {
+    ((_, ann), bo) = (with_hotfix_behind(), joined("bo"))
+    loaded = using_correction(ann, "2.0.1", "Tags")
+    declare(bo, "2.0.1", "Notes", "text", ["text"])
+    ann.send(loaded)
+    expect says(ann, "2.0.1", "Tags") == "write flat and read flat"
+    expect says(ann, "2.0.1", "Notes") == "write text and read text"
+  })
+}
+
+test "nothing is saved if another correction now counts, or the draft has been approved" {
+  play(() => {
+    (manager, ann) = with_hotfix_behind()
+    loaded = using_correction(ann, "2.0.1", "Tags")
+    if each(true, false) {
+      accept(manager, propose(ann, "2.0", "Tags", "nested", ["nested"]))
+    } else {
+      approve(manager, "2.0.1")
+    }
+
+    earlier = (register_of(ann), newest_lines(ann))
+    expect ann.send(loaded) fails e and e.kind is :invalid
+    expect (register_of(ann), newest_lines(ann)) == earlier
+  })
+}
+
+test "a caller can't make up a correction" {
+  play(() => {
+    (_, ann) = with_hotfix_behind()
+    (draft, tags) = (release_of(ann, "2.0.1"), kind_of(ann, "Tags"))
+    lag = lags_of(register_of(ann), draft)[tags.id]
+    forged = Lag { ..lag, counts: Declaration { writes: :nothing } }
+    (kind, seen) = each(("Tags", forged), ("Notes", lag))
+    expect ann.send(
+      Server.declarations.use_correction(draft.id, kind_of(ann, kind).id, Seen.of(seen))
+    ) fails e and e.code == "changed_elsewhere"
   })
 }

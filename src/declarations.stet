@@ -1,6 +1,7 @@
 // Recording what a draft writes and reads.
-import calls { Edit }
+import calls { Edit, Seen }
 import server/backend { Tx }
+import ../share/behind { Lag, Lags }
 import ../share/register { Declaration, Kind, Name }
 import ./state { State }
 
@@ -28,13 +29,21 @@ export mutation set(
   }
 
   db.save_draft(editor, release_id, draft)
-  db.record(
-    editor,
-    edit tx,
-    release_id,
-    "set {kind.name} in {draft.version} to {declaration.in_words()}",
-  )
+  db.record(editor, edit tx, release_id, state.describe_edit(draft, kind.name, declaration))
   declaration
+}
+
+// Saves what a warning showed, for a kind on which the draft is behind.
+export mutation use_correction(
+  edit db: State,
+  edit tx: Tx,
+  release_id: Text,
+  kind_id: Text,
+  seen: Seen<Lag>,
+) {
+  var chosen: Lags = Map()
+  chosen[kind_id] = seen.value
+  db.use_corrections(state.editor(tx), edit tx, release_id, chosen)
 }
 
 // Refuses a format that isn't listed, and gives each one that's read once, in the kind's order.

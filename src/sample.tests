@@ -10,6 +10,7 @@
 import calls { Edit, ExportCall, Seen }
 import test_tabs
 import server/scenarios { TestClient }
+import ../share/behind { lags_of }
 import ../share/effects { AcceptanceEffects, WayBackChange, WithdrawalEffects }
 import ../share/register {
   Declaration, Kind, Name, Reason, Register, Release, Remark, WithdrawalAction,
@@ -150,6 +151,12 @@ pub fn effects_of(member: TestClient, correction_id: Str) -> AcceptanceEffects {
   proposed = shown.corrections.first_where(it => it.id == correction_id) else panic("not proposed")
   kind = shown.kinds.first_where(it => it.id == proposed.kind_id) else panic("not listed")
   AcceptanceEffects.foreseen(shown, proposed, kind)
+}
+
+pub fn using_correction(member: TestClient, version: Str, kind: Str) -> ExportCall<()> {
+  (release, kind_id) = (release_of(member, version), copy kind_of(member, kind).id)
+  lag = lags_of(register_of(member), release).get(kind_id) else panic("it isn't behind")
+  Server.declarations.use_correction(release.id, kind_id, Seen.of(lag))
 }
 
 pub fn withdraw(manager: TestClient, version: Str) {

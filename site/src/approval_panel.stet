@@ -11,12 +11,14 @@ import ../../src/approvals
 import ../../src/overview { Overview }
 import ./cautions { cautions_for, passed_over, previous_approved }
 import ./forms { FormButtons, FormDialog, FormRefusal }
+import ./lag_warnings { LagWarning, UseButton }
 import ./lost_ways_back { cause_of_loss }
 import ./signatures { approver_of }
 import ./verdicts
 
 pub view ApprovalPanel(loaded: Overview, release: Release) {
   live register = loaded.register
+  live lags = lags_of(@register, release)
   live shown = Review.of(@register, release)
   live decision = calls.deciding_on(@shown)
   live refusals = refusals_for(loaded, release, @shown.way_back)
@@ -64,7 +66,15 @@ pub view ApprovalPanel(loaded: Overview, release: Release) {
     if release.approval is some(approval) {
       <ApprovalRecord approval={approval} approver={approver_of(approval, loaded.names)}/>
     } else {
-      <Cautions register={@register} release={release}/>
+      <Cautions register={@register} release={release}>
+        for kind_id, lag in @lags key kind_id {
+          <LagWarning lag={lag}>
+            if loaded.may.edit_register {
+              <UseButton release_id={release.id} kind_id={kind_id} lag={lag}/>
+            }
+          </LagWarning>
+        }
+      </Cautions>
     }
   </div>
   if @is_approving and not release.is_approved() {
@@ -142,16 +152,9 @@ view Standing(register: Register, release: Release, way_back: Version?) {
   </hgroup>
 }
 
-view Cautions(register: Register, release: Release) {
+view Cautions(register: Register, release: Release, children: view()) {
   <ul class="cautions">
-    for kind_id, lag in lags_of(register, release) key kind_id {
-      <li class="lag">
-        <Icon name={icons.triangle_alert}/>
-        <p>
-          "It's behind on {lag.kind_name}: {lag.source} has been corrected to {lag.counts.in_words()}."
-        </p>
-      </li>
-    }
+    children()
     for i, caution in cautions_for(register, release) key i {
       <li><Icon name={icons.triangle_alert}/>{caution}</li>
     }
@@ -194,7 +197,9 @@ view ApprovalDialog(
         "A device that runs {release.version} can't safely be rolled back."
       }
     </p>
-    <Cautions register={register} release={release}/>
+    <Cautions register={register} release={release}>
+      for kind_id, lag in lags_of(register, release) key kind_id { <LagWarning lag={lag}></LagWarning> }
+    </Cautions>
     <form on.submit={await submit(form)}>
       <label>
         if way_back is none { "Why should it ship anyway?" } else { "Note (optional)" }

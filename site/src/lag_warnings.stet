@@ -1,0 +1,29 @@
+// The warnings that a draft is behind a correction, each with its way to use that correction.
+import calls
+import icons { Icon }
+import ../../share/behind { Lag }
+import ../../src/declarations
+
+pub view LagWarning(lag: Lag, children: view()) {
+  <li class="lag">
+    <Icon name={icons.triangle_alert}/>
+    <div>
+      <p>
+        "It's behind on {lag.kind_name}: {lag.source} has been corrected to {lag.counts.in_words()}."
+      </p>
+      children()
+    </div>
+  </li>
+}
+
+pub view UseButton(release_id: Text, kind_id: Text, lag: Lag) {
+  live decision = calls.deciding_on(lag)
+
+  <button
+    class="small"
+    aria-label="Use the correction for {lag.kind_name}"
+    on.click={await Server.declarations.use_correction(release_id, kind_id, @decision.seen)}
+  >
+    "Use the correction"
+  </button>
+}
