@@ -2,27 +2,20 @@
 import ./register { Declaration, Kind, Name, Register, Release }
 import ./versions { Version }
 
-// A draft is behind on one kind of data. It `says` what the release `source` once counted as
+// A draft is behind on one kind of data. It `says` what the release `version` once counted as
 // saying, and `counts` is what that counts as saying now.
-pub data Lag { kind_name: Name, source: Version, says: Declaration, counts: Declaration }
-
-// By the kind's id.
-pub type Lags = Map<Text, Lag>
+pub data Lag { key kind_id: Text, kind_name: Name, version: Version, says: Declaration, counts: Declaration }
 
 // Each kind that the release is behind on, in the register's order. An approved one has none.
-pub fn lags_of(register: Register, draft: Release) -> Lags {
-  var found: Lags = Map()
-  if draft.is_approved() { return found }
+pub fn lags_of(register: Register, draft: Release) -> List<Lag> {
+  if draft.is_approved() { return [] }
 
-  source = compared_with(register, draft) else return found
-  for kind in register.kinds {
+  source = compared_with(register, draft) else return []
+  register.kinds.filter_map(kind => {
     (says, counts) = (draft.declaration(kind), source.declaration(kind))
-    if says != counts and has_counted(register, source, kind, says) {
-      found[kind.id] = Lag { kind_name: kind.name, source: source.version, says, counts }
-    }
-  }
-
-  found
+    if says == counts or not has_counted(register, source, kind, says) { return none }
+    Lag { kind_id: kind.id, kind_name: kind.name, version: source.version, says, counts }
+  })
 }
 
 // Unlike a way back, this may be withdrawn or a prerelease, since drafts are copied from those too.
@@ -42,9 +35,9 @@ fn has_counted(register: Register, release: Release, kind: Kind, said: Declarati
 
 // Returns the draft with the chosen corrections. An approver's dialog shows this, and the server
 // saves it.
-pub fn caught_up(take draft: Release, kinds: [Kind], chosen: Lags) -> Release {
+pub fn caught_up(take draft: Release, kinds: [Kind], chosen: [Lag]) -> Release {
   for kind in kinds {
-    lag = chosen.get(kind.id) else continue
+    lag = chosen.first_where(it => it.kind_id == kind.id) else continue
 
     // As with any edit, what silence would say gets no entry.
     if lag.counts == draft.undeclared(kind) {

@@ -219,18 +219,20 @@ pub fn State.catch_up(
   edit tx: Tx,
   register: Register,
   id: Str,
-  chosen: Lags,
+  chosen: [Lag],
 ) -> Release {
   draft = @draft(editor, id)
   current = lags_of(register, draft)
-  for kind_id, lag in chosen {
-    if current.get(kind_id) != lag {
-      fail calls.invalid(
-        "{lag.kind_name} has changed since you saw that warning. Look again before you use a correction."
-      ).with_code("changed_elsewhere")
-    }
+  if chosen.first_where(lag => not current.has(lag)) is some(stale) {
+    fail calls.invalid(
+      "{stale.kind_name} has changed since you saw that warning. Look again before you use a correction."
+    ).with_code("changed_elsewhere")
+  }
 
-    @record(editor, edit tx, id, describe_edit(draft, lag.kind_name, lag.counts))
+  for lag in current {
+    if chosen.has(lag) {
+      @record(editor, edit tx, id, describe_edit(draft, lag.kind_name, lag.counts))
+    }
   }
 
   caught_up(draft, register.kinds, chosen)
@@ -240,8 +242,8 @@ pub fn describe_edit(draft: Release, kind_name: Str, declaration: Declaration) -
   "set {kind_name} in {draft.version} to {declaration.in_words()}"
 }
 
-pub fn State.use_corrections(edit self, editor: Editor, edit tx: Tx, id: Str, chosen: Lags) {
-  draft = @catch_up(editor, edit tx, @register(), id, chosen)
+pub fn State.use_correction(edit self, editor: Editor, edit tx: Tx, id: Str, shown: Lag) {
+  draft = @catch_up(editor, edit tx, @register(), id, [copy shown])
   @save_draft(editor, id, draft)
 }
 

@@ -1,12 +1,22 @@
 // Approving a release, which freezes it.
 import calls { Seen }
 import server/backend { Tx }
+import ../share/behind { Lag }
 import ../share/register { Remark }
 import ../share/review { Review }
 import ./state { State }
 
-export mutation approve(edit db: State, edit tx: Tx, id: Text, seen: Seen<Review>, note: Remark) {
+// `seen` is of the draft as it would be with the `ticked` corrections. They're saved with the
+// approval, or not at all.
+export mutation approve(
+  edit db: State,
+  edit tx: Tx,
+  id: Text,
+  seen: Seen<Review>,
+  note: Remark,
+  ticked: List<Lag> = [],
+) {
   claim if succeeds { (old db).is_as_reviewed(id, seen.value) }
 
-  db.approve(edit tx, id, seen, note)
+  db.approve(edit tx, id, seen, note, ticked)
 }

@@ -2,7 +2,14 @@
 part of state
 
 // `seen` comes from the browser, so it's only compared. The saved rows decide the way back.
-pub fn State.approve(edit self, edit tx: Tx, id: Str, seen: Seen<Review>, note: Remark) {
+pub fn State.approve(
+  edit self,
+  edit tx: Tx,
+  id: Str,
+  seen: Seen<Review>,
+  note: Remark,
+  ticked: [Lag],
+) {
   // Nobody approves a release whose declarations or way back aren't the ones that they saw.
   claim if succeeds { (old self).is_as_reviewed(id, seen.value) }
 
@@ -30,8 +37,9 @@ pub fn State.approve(edit self, edit tx: Tx, id: Str, seen: Seen<Review>, note: 
   }
 
   approver = editor(tx)
-  draft = @draft(approver, id)
   register = @register()
+  is_own_work = @has_worked_on(tx.user_id, id) or not ticked.is_empty()
+  draft = @catch_up(approver, edit tx, register, id, ticked)
   current = Review.of(register, draft)
   seen.check_unchanged(
     current,
@@ -49,7 +57,7 @@ pub fn State.approve(edit self, edit tx: Tx, id: Str, seen: Seen<Review>, note: 
     fail calls.forbidden(review.way_back_in_doubt)
   }
 
-  if not approver.may.approve_own_work and @has_worked_on(tx.user_id, id) {
+  if not approver.may.approve_own_work and is_own_work {
     fail calls.forbidden(review.needs_someone_else(draft))
   }
 

@@ -1,17 +1,21 @@
 // Drafts that are behind a correction: the warning, and using the correction.
 import calls { Seen }
+import sim
+import tasks
 import test_tabs { css }
 import server/scenarios { TestClient, wait }
 import ../share/behind { Lag, lags_of }
 import ../share/register { Declaration }
+import ../share/review { Review }
 import ./account { joined }
+import ./approvals
 import ./corrections { list_attachments }
 import ./declarations
 import ./main { play }
 import ./people { invited }
 import ./sample {
   accept, add_copy, approve, declare, open_release, propose, register_of, shipped_up_to_2_0,
-  withdraw, using_correction, newest_lines, release_of, kind_of, way_back_of, approving,
+  withdraw, using_correction, newest_lines, release_of, kind_of, way_back_of, approving, declaring,
 }
 
 with scenarios
@@ -31,7 +35,7 @@ fn with_hotfix_behind() -> (TestClient, TestClient) {
 // Each release that's behind, and on what, as in "2.0.1 Tags".
 fn all_behind(member: TestClient) -> List<Text> {
   shown = register_of(member)
-  shown.releases.flat_map(it => lags_of(shown, it).map((_, lag) => "{it.version} {lag.kind_name}"))
+  shown.releases.flat_map(it => lags_of(shown, it).map(lag => "{it.version} {lag.kind_name}"))
 }
 
 fn says(member: TestClient, version: Str, kind: Str) -> Text {
@@ -252,12 +256,118 @@ test "nothing is saved if another correction now counts, or the draft has been a
 test "a caller can't make up a correction" {
   play(() => {
     (_, ann) = with_hotfix_behind()
-    (draft, tags) = (release_of(ann, "2.0.1"), kind_of(ann, "Tags"))
-    lag = lags_of(register_of(ann), draft)[tags.id]
-    forged = Lag { ..lag, counts: Declaration { writes: :nothing } }
-    (kind, seen) = each(("Tags", forged), ("Notes", lag))
-    expect ann.send(
-      Server.declarations.use_correction(draft.id, kind_of(ann, kind).id, Seen.of(seen))
+    draft = release_of(ann, "2.0.1")
+    lag = lags_of(register_of(ann), draft)[0]
+    forged = each(
+      Lag { ..lag, counts: Declaration { writes: :nothing } },
+      Lag { ..lag, kind_id: kind_of(ann, "Notes").id },
+    )
+    expect ann.send(Server.declarations.use_correction(draft.id, Seen.of(forged))) fails e
+      and e.code == "changed_elsewhere"
+  })
+}
+
+// ## Using corrections with an approval
+
+test "the ticked corrections are saved as edits, ahead of the approval" {
+  play(() => {
+    (manager, ann) = with_hotfix_behind()
+    accept(manager, propose(ann, "2.0", "Notes", "markdown", ["markdown"]))
+    manager.send(approving(manager, "2.0.1", ticked: ["Notes", "Tags"]))
+    expect newest_lines(ann)[..3] == [
+      "Release manager approved 2.0.1 with a way back to 2.0",
+      "Release manager set Tags in 2.0.1 to write flat and read flat",
+      "Release manager set Notes in 2.0.1 to write markdown and read markdown",
+    ]
+    expect says(ann, "2.0.1", "Tags") == "write flat and read flat"
+    expect says(ann, "2.0.1", "Notes") == "write markdown and read markdown"
+  })
+}
+
+test "if the approval is refused, no ticked correction is saved" {
+  play(() => {
+    (manager, ann) = with_hotfix_behind()
+    var (approver, loaded) = (copy manager, approving(manager, "2.0.1", ticked: ["Tags"]))
+    message: Text = match each(0..5) {
+      0 => {
+        approver = invited("dee", :deputy).0
+        "You added or changed 2.0.1, so someone else has to approve it."
+      }
+      1 => {
+        approver = ann
+        "Only a manager or a deputy can approve a release."
+      }
+      2 => {
+        declare(ann, "2.0.1", "Tags", "nested", ["flat", "nested"])
+        "Tags has changed since"
+      }
+      3 => {
+        declare(ann, "2.0.1", "Notes", "text", ["text"])
+        "The register has changed"
+      }
+      else => {
+        accept(manager, propose(ann, "2.0", "Tags", "nested", ["nested"]))
+        "Tags has changed since"
+      }
+    }
+
+    earlier = (register_of(ann), newest_lines(ann))
+    expect approver.send(loaded) fails e and e.message.starts_with(message)
+    expect (register_of(ann), newest_lines(ann)) == earlier
+  })
+}
+
+test "a review has to be of the draft with just the ticked corrections" {
+  play(() => {
+    (manager, ann) = with_hotfix_behind()
+    (shown, draft) = (register_of(ann), release_of(ann, "2.0.1"))
+    lags = lags_of(shown, draft)
+    (reviewed, ticked) =
+      each((copy draft, copy lags), (behind.caught_up(draft, shown.kinds, lags), List<Lag>()))
+    expect manager.send(
+      Server.approvals.approve(draft.id, Seen.of(Review.of(shown, reviewed)), "", ticked)
     ) fails e and e.code == "changed_elsewhere"
+  })
+}
+
+test "the correction and the approval are both saved or neither is, even if the server crashes" {
+  set_time_limit(5m)
+  play(() => {
+    (manager, ann) = with_hotfix_behind()
+    (same_call, approval) =
+      (manager.with_header("idempotency-key", "k1"), approving(manager, "2.0.1", ticked: ["Tags"]))
+    _ = simulate(() => same_call.post_call(approval))
+    expect release_of(ann, "2.0.1").is_approved()
+      == (says(ann, "2.0.1", "Tags") == "write flat and read flat")
+    same_call.send(approval)
+    expect newest_lines(ann).count(line => line.contains("set Tags in 2.0.1")) == 1
+  })
+}
+
+test "when an edit races with both ways of using the correction, just one of them is saved" (
+  _seed: sim.Seed,
+) {
+  set_time_limit(5m)
+  play(() => {
+    ((manager, ann), bo) = (with_hotfix_behind(), joined("bo"))
+    approval = approving(manager, "2.0.1", ticked: ["Tags"])
+    using = using_correction(ann, "2.0.1", "Tags")
+    change = declaring(bo, "2.0.1", "Tags", Declaration { writes: :nothing })
+    simulate(only: [], () => {
+      are_saved = tasks.map_index(3, i => match i {
+        0 => manager.post_call(approval).status() == 200
+        1 => ann.post_call(using).status() == 200
+        else => bo.post_call(change).status() == 200
+      })
+
+      expect are_saved.count(it => it) == 1
+      expect release_of(ann, "2.0.1").is_approved() == are_saved[0]
+      expect says(ann, "2.0.1", "Tags")
+        == (if are_saved[2] {
+          "write nothing and read nothing"
+        } else {
+          "write flat and read flat"
+        })
+    })
   })
 }

@@ -1,7 +1,7 @@
 // Recording what a draft writes and reads.
 import calls { Edit, Seen }
 import server/backend { Tx }
-import ../share/behind { Lag, Lags }
+import ../share/behind { Lag }
 import ../share/register { Declaration, Kind, Name }
 import ./state { State }
 
@@ -38,12 +38,9 @@ export mutation use_correction(
   edit db: State,
   edit tx: Tx,
   release_id: Text,
-  kind_id: Text,
   seen: Seen<Lag>,
 ) {
-  var chosen: Lags = Map()
-  chosen[kind_id] = seen.value
-  db.use_corrections(state.editor(tx), edit tx, release_id, chosen)
+  db.use_correction(state.editor(tx), edit tx, release_id, seen.value)
 }
 
 // Refuses a format that isn't listed, and gives each one that's read once, in the kind's order.

@@ -316,10 +316,24 @@ fn approvals_fit_rank(before: State, after: State, rank: Int) -> Bool {
 fn approvals_are_true(before: State, after: State, tx: Tx) -> Bool {
   after.releases.all_changes(before.releases, (_, old_release, new_release) => {
     approval = new_release?.approval else return true
-    draft = old_release else return false
-    new_release == Release { ..draft, approval }
+    (some(draft), some(approved)) = (old_release, new_release) else return false
+    frozen = Release { ..draft, declarations: approved.declarations }
+    approved == Release { ..frozen, approval }
+      and has_only_caught_up(before, draft, frozen)
       and after.decision_count == before.decision_count
-      and is_true_record(approval, before, draft, tx)
+      and is_true_record(approval, before, frozen, tx)
+  })
+}
+
+// An approval changes what a draft says only by corrections that it's behind on.
+fn has_only_caught_up(before: State, draft: Release, frozen: Release) -> Bool {
+  if frozen.declarations == draft.declarations { return true }
+
+  register = before.register()
+  lags = lags_of(register, draft)
+  register.kinds.all(kind => {
+    frozen.declarations.get(kind.id) == draft.declarations.get(kind.id)
+      or lags.any(lag => lag.kind_id == kind.id and lag.counts == frozen.declaration(kind))
   })
 }
 
@@ -436,10 +450,10 @@ fn trusts_no_doubted_way_back(before: State, after: State) -> Bool {
 }
 
 fn approves_no_own_work(before: State, after: State, user_id: Str) -> Bool {
-  after.releases.all_changes(
-    before.releases,
-    (id, _, now) => now?.approval is none or not before.has_worked_on(user_id, id),
-  )
+  after.releases.all_changes(before.releases, (id, was, now) => {
+    now?.approval is none
+      or (not before.has_worked_on(user_id, id) and now?.declarations == was?.declarations)
+  })
 }
 
 // ## Corrections and withdrawals

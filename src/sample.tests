@@ -10,7 +10,7 @@
 import calls { Edit, ExportCall, Seen }
 import test_tabs
 import server/scenarios { TestClient }
-import ../share/behind { lags_of }
+import ../share/behind { caught_up, lags_of }
 import ../share/effects { AcceptanceEffects, WayBackChange, WithdrawalEffects }
 import ../share/register {
   Declaration, Kind, Name, Reason, Register, Release, Remark, WithdrawalAction,
@@ -108,13 +108,17 @@ pub fn declaring(
 
 pub fn approve(approver: TestClient, version: Str) { approver.send(approving(approver, version)) }
 
+// `ticked` has the names of the kinds whose corrections are used.
 pub fn approving(
   member: TestClient,
   version: Str,
   note: Remark = "It's worth it.",
+  ticked: [Str] = [],
 ) -> ExportCall<()> {
-  release = release_of(member, version)
-  Server.approvals.approve(release.id, Seen.of(Review.of(register_of(member), release)), note)
+  (shown, release) = (register_of(member), release_of(member, version))
+  chosen = lags_of(shown, release).filter(lag => ticked.has(lag.kind_name))
+  reviewed = Review.of(shown, caught_up(release, shown.kinds, chosen))
+  Server.approvals.approve(release.id, Seen.of(reviewed), note, chosen)
 }
 
 // Returns the correction's id.
@@ -154,9 +158,9 @@ pub fn effects_of(member: TestClient, correction_id: Str) -> AcceptanceEffects {
 }
 
 pub fn using_correction(member: TestClient, version: Str, kind: Str) -> ExportCall<()> {
-  (release, kind_id) = (release_of(member, version), copy kind_of(member, kind).id)
-  lag = lags_of(register_of(member), release).get(kind_id) else panic("it isn't behind")
-  Server.declarations.use_correction(release.id, kind_id, Seen.of(lag))
+  release = release_of(member, version)
+  lag = lags_of(register_of(member), release).first_where(it => it.kind_name == kind) else panic("it isn't behind")
+  Server.declarations.use_correction(release.id, Seen.of(lag))
 }
 
 pub fn withdraw(manager: TestClient, version: Str) {

@@ -12,7 +12,7 @@ import server/backend { User }
 import server/members
 import server/saved_state { Tx }
 import server/store
-import ../share/behind { Lags, caught_up, lags_of }
+import ../share/behind { Lag, caught_up, lags_of }
 import ../share/register {
   Approval, Declaration, Kind, Reason, Register, Release, Remark, Signature, WithdrawalAction,
   WithdrawalStep, is_newest_first, newest_first,

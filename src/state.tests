@@ -443,3 +443,35 @@ test "the history is never rewritten" {
   expect broken_by(:manager, db => db.history.put(("notes", "first"), event_by("ann", "Ann")))
     == rule
 }
+
+// 1.0 has been corrected to use the second format, so 1.1 is behind.
+fn state_with_lag() -> State {
+  var sample = state_with(proposal())
+  force_status(edit sample, :accepted(Acceptance { number: 1, signature: by_ann_now }))
+  sample.decision_count = 1
+  sample
+}
+
+test "an approval may take a correction that the draft is behind on, and make no other edit" {
+  rule = "an approval is a true record of the draft"
+  var approved = Release { ..using("1.1", "v2"), approval: by_ann("1.0") }
+  expect broken_by(:manager, before: state_with_lag(), db => db.releases.put("1.1", approved))
+    is none
+
+  with_old_way_back = Release { ..approved, approval: by_ann(none) }
+  expect broken_by(
+    :manager,
+    before: state_with_lag(),
+    db => db.releases.put("1.1", with_old_way_back),
+  ) == rule
+
+  approved.declarations["notes"] = Declaration { writes: :format("v2"), reads: ["v1", "v2"] }
+  expect broken_by(:manager, before: state_with_lag(), db => db.releases.put("1.1", approved))
+    == rule
+}
+
+test "no deputy takes a correction as they approve" {
+  approved = Release { ..using("1.1", "v2"), approval: by_ann("1.0") }
+  expect broken_by(:deputy, before: state_with_lag(), db => db.releases.put("1.1", approved))
+    == "no deputy approves a release that they added or changed"
+}

@@ -67,10 +67,10 @@ pub view ApprovalPanel(loaded: Overview, release: Release) {
       <ApprovalRecord approval={approval} approver={approver_of(approval, loaded.names)}/>
     } else {
       <Cautions register={@register} release={release}>
-        for kind_id, lag in @lags key kind_id {
+        for lag in @lags {
           <LagWarning lag={lag}>
             if loaded.may.edit_register {
-              <UseButton release_id={release.id} kind_id={kind_id} lag={lag}/>
+              <UseButton release_id={release.id} lag={lag}/>
             }
           </LagWarning>
         }
@@ -198,7 +198,7 @@ view ApprovalDialog(
       }
     </p>
     <Cautions register={register} release={release}>
-      for kind_id, lag in lags_of(register, release) key kind_id { <LagWarning lag={lag}></LagWarning> }
+      for lag in lags_of(register, release) { <LagWarning lag={lag}></LagWarning> }
     </Cautions>
     <form on.submit={await submit(form)}>
       <label>

@@ -9,20 +9,20 @@ pub view LagWarning(lag: Lag, children: view()) {
     <Icon name={icons.triangle_alert}/>
     <div>
       <p>
-        "It's behind on {lag.kind_name}: {lag.source} has been corrected to {lag.counts.in_words()}."
+        "It's behind on {lag.kind_name}: {lag.version} has been corrected to {lag.counts.in_words()}."
       </p>
       children()
     </div>
   </li>
 }
 
-pub view UseButton(release_id: Text, kind_id: Text, lag: Lag) {
+pub view UseButton(release_id: Text, lag: Lag) {
   live decision = calls.deciding_on(lag)
 
   <button
     class="small"
     aria-label="Use the correction for {lag.kind_name}"
-    on.click={await Server.declarations.use_correction(release_id, kind_id, @decision.seen)}
+    on.click={await Server.declarations.use_correction(release_id, @decision.seen)}
   >
     "Use the correction"
   </button>
