@@ -138,10 +138,11 @@
   and what it counts as saying now. That stops no approval.
 - Whoever may edit the draft can use the correction from its page. That's refused if the warning has
   changed or gone since they saw it, so also if another correction now counts.
-- In the approval dialog, each such warning has a box, which is unticked whenever the dialog opens or
-  that warning changes. The dialog's way back, other warnings and need for a reason are those of the
-  draft with the ticked corrections. They're saved with the approval or not at all, and after a
-  refusal the page says that they weren't. Using one doesn't mark the release as corrected.
+- In the approval dialog, each such warning has a box, which is unticked whenever the dialog opens. A
+  tick only holds for the warning as it was shown. The dialog's way back, other warnings and need for
+  a reason are those of the draft with the ticked corrections. They're saved with the approval or not
+  at all, and after a refusal the page says that they weren't. If it's approved elsewhere first, the
+  page says whether it was frozen with them. Using one doesn't mark the release as corrected.
 - The dialog for accepting a correction labels what it would write and read as proposed.
 - A release is marked as corrected once an accepted correction covers it. A move's answer "rests on a
   correction" if what was frozen would give another finding for some kind of data.

@@ -2,8 +2,8 @@
 import calls { Seen }
 import sim
 import tasks
-import test_tabs { css }
-import server/scenarios { TestClient, wait }
+import test_tabs { BrowserTab, css }
+import server/scenarios { TestClient, becomes_true, wait }
 import ../share/behind { Lag, lags_of }
 import ../share/register { Declaration }
 import ../share/review { Review }
@@ -369,5 +369,194 @@ test "when an edit races with both ways of using the correction, just one of the
           "write flat and read flat"
         })
     })
+  })
+}
+
+// ## The boxes in the approval dialog
+
+const not_saved = "This didn't save the corrections that you ticked."
+
+fn open_dialog(member: TestClient, version: Str) -> BrowserTab {
+  tab = open_release(member, version)
+  tab.click("Review and approve")
+  tab
+}
+
+fn box(kind: Str) -> Text { css("dialog [aria-label='Use the correction for {kind}']") }
+
+test "a manager types a note, ticks one of two corrections, and approves with one press"
+    with test_tabs {
+  play(() => {
+    (manager, ann) = with_hotfix_behind()
+    accept(manager, propose(ann, "2.0", "Notes", "markdown", ["markdown"]))
+    expect all_behind(ann) == ["2.0.1 Notes", "2.0.1 Tags"]
+    tab = open_dialog(manager, "2.0.1")
+    expect tab.texts(css("dialog .lag label")) == ["Use the correction", "Use the correction"]
+    tab.type("Note (optional)", "It still opens old notes.")
+    tab.click(box("Tags"))
+    tab.set_network(each(:ok, :lost_reply(1)))
+    tab.click("Approve and freeze")
+    expect becomes_true(45s, () => tab.is_visible("2.0.1 is approved and frozen."))
+    expect not tab.screen().contains("n't save")
+
+    frozen = release_of(ann, "2.0.1")
+    expect frozen.approval?.note == "It still opens old notes."
+      and frozen.approval?.way_back == "2.0"
+    expect says(ann, "2.0.1", "Tags") == "write flat and read flat"
+    expect says(ann, "2.0.1", "Notes") == "write markdown and read text, markdown"
+    expect not register_of(ann).is_corrected(frozen)
+    expect tab.texts(css(".history p")) == [
+      "Release manager approved 2.0.1 with a way back to 2.0",
+      "Release manager set Tags in 2.0.1 to write flat and read flat",
+      "ann added release 2.0.1, as a copy of 2.0",
+    ]
+  })
+}
+
+test "leaving the dialog saves nothing, and the box starts unticked again" with test_tabs {
+  play(() => {
+    (manager, ann) = with_hotfix_behind()
+    earlier = (register_of(ann), newest_lines(ann))
+    tab = open_dialog(manager, "2.0.1")
+    tab.click(box("Tags"))
+    expect tab.is_checked(box("Tags"))
+    match each(0..3) {
+      0 => tab.click("Cancel")
+      1 => tab.press("escape")
+      else => tab.reload()
+    }
+
+    expect (register_of(ann), newest_lines(ann)) == earlier
+    tab.click("Review and approve")
+    expect not tab.is_checked(box("Tags"))
+    tab.click("Approve and freeze")
+    expect release_of(ann, "2.0.1").is_approved() and way_back_of(ann, "2.1") == "2.0.1"
+    expect says(ann, "2.0.1", "Tags") == "write flat and read flat, nested"
+  })
+}
+
+test "the dialog shows the way back and the warnings that a ticked correction would give"
+    with test_tabs {
+  play(() => {
+    (manager, ann) = (shipped_up_to_2_0(), joined("ann"))
+    list_attachments(ann)
+    accept(manager, propose(ann, "1.0 to 2.0", "Attachments", "files", ["files"]))
+    (tab, blank) = (open_dialog(manager, "2.1"), "Approval would freeze a blank for Attachments.")
+    expect tab.is_visible("A device that runs 2.1 can't safely be rolled back.")
+    expect tab.has_text(css("dialog"), blank)
+
+    tab.click(box("Attachments"))
+    expect tab.is_visible("Devices can be rolled back to 2.0.")
+    expect not tab.has_text(css("dialog"), blank)
+    expect tab.texts(css(".standing h2")) == ["There's no way back"]
+    tab.click("Approve and freeze")
+    expect tab.is_visible("Release manager approved it with a way back to 2.0.")
+  })
+}
+
+test "a correction that takes away the way back calls for a reason, and isn't saved without one"
+    with test_tabs {
+  play(() => {
+    (manager, ann) = with_hotfix_behind()
+    accept(manager, propose(ann, "2.0", "Tags", "nested", ["flat"]))
+    tab = open_dialog(manager, "2.0.1")
+    expect tab.is_visible("Devices can be rolled back to 2.0.")
+    tab.click(box("Tags"))
+    tab.click("Approve and freeze")
+    expect tab.is_visible("Say why it should ship with no way back. {not_saved}")
+    expect all_behind(ann) == ["2.0.1 Tags"]
+
+    tab.type("Why should it ship anyway?", "It's no worse than 2.0.")
+    tab.click("Approve and freeze")
+    expect tab.is_visible("Release manager approved it with no way back.")
+    expect says(ann, "2.0.1", "Tags") == "write nested and read flat"
+  })
+}
+
+test "a deputy who ticks a box is told why they can't approve, until they untick it"
+    with test_tabs {
+  play(() => {
+    ((_, ann), (dee, _)) = (with_hotfix_behind(), invited("dee", :deputy))
+    tab = open_dialog(dee, "2.0.1")
+    tab.click(box("Tags"))
+    expect tab.has_text(
+      css("dialog"),
+      "someone else would have to approve it. Nothing has been saved.",
+    )
+    expect tab.texts(css("dialog button")) == ["Close"]
+    tab.click(box("Tags"))
+    tab.click("Approve and freeze")
+    expect tab.is_visible("dee approved it with a way back to 2.0.")
+    expect says(ann, "2.0.1", "Tags") == "write flat and read flat, nested"
+  })
+}
+
+test "someone else's edit stops the press once, whenever it comes, and nothing is saved"
+    with test_tabs {
+  play(() => {
+    (manager, ann) = with_hotfix_behind()
+    (tab, timing) =
+      (open_dialog(manager, "2.0.1"), each("before the tick", "after it", "in flight"))
+    if timing != "before the tick" { tab.click(box("Tags")) }
+    if timing == "in flight" {
+      tab.set_network(:late_request(5s))
+      tab.click("Approve and freeze")
+    }
+
+    declare(ann, "2.0.1", "Settings", "json", ["json"])
+    wait(30s)
+    tab.set_network(:ok)
+    if timing == "before the tick" { tab.click(box("Tags")) }
+    if timing != "in flight" { tab.click("Approve and freeze") }
+    expect tab.has_text(css("dialog"), "changed since") and tab.has_text(css("dialog"), not_saved)
+    expect all_behind(ann) == ["2.0.1 Tags"]
+
+    tab.click("Approve and freeze")
+    expect release_of(ann, "2.0.1").is_approved()
+    expect says(ann, "2.0.1", "Tags") == "write flat and read flat"
+  })
+}
+
+test "a tick doesn't carry over to a newer correction" with test_tabs {
+  play(() => {
+    (manager, ann) = with_hotfix_behind()
+    tab = open_dialog(manager, "2.0.1")
+    tab.click(box("Tags"))
+    accept(manager, propose(ann, "2.0", "Tags", "nested", ["nested"]))
+    wait(15s)
+    expect not tab.is_checked(box("Tags"))
+    tab.click("Approve and freeze")
+    expect tab.has_text(css("dialog"), not_saved) and not release_of(ann, "2.0.1").is_approved()
+  })
+}
+
+test "if it's approved elsewhere first, the page says whether the ticked correction is in it"
+    with test_tabs {
+  play(() => {
+    (manager, _) = with_hotfix_behind()
+    tab = open_dialog(manager, "2.0.1")
+    tab.click(box("Tags"))
+    (is_other, is_ticked) = each((true, false), (true, true), (false, false))
+    first = if is_other { invited("max", :manager).0 } else { copy manager }
+    first.send(approving(first, "2.0.1", ticked: if is_ticked { ["Tags"] } else { [] }))
+    wait(15s)
+    expect tab.is_visible("Someone else approved 2.0.1 first, so your approval wasn't saved.")
+      == is_other
+    expect tab.is_visible("2.0.1 was approved, so your change to Tags wasn't saved.")
+      == not is_ticked
+    expect tab.is_visible("2.0.1 was approved. You had no unsaved change to Tags.") == is_ticked
+  })
+}
+
+test "if no reply comes, the page doesn't say that the correction wasn't saved" with test_tabs {
+  play(() => {
+    (manager, ann) = with_hotfix_behind()
+    tab = open_dialog(manager, "2.0.1")
+    tab.click(box("Tags"))
+    tab.set_network(:lost_reply(100))
+    tab.click("Approve and freeze")
+    wait(2m)
+    expect says(ann, "2.0.1", "Tags") == "write flat and read flat"
+    expect not tab.screen().contains("n't save")
   })
 }

@@ -3,56 +3,82 @@ import calls
 import icons { Icon }
 import locale
 import widgets/toasts
-import ../../share/behind { lags_of }
+import ../../share/behind { Lag, caught_up, lags_of }
 import ../../share/register { Approval, Register, Release, Remark }
 import ../../share/review { Review }
 import ../../share/versions { Version }
 import ../../src/approvals
 import ../../src/overview { Overview }
 import ./cautions { cautions_for, passed_over, previous_approved }
-import ./forms { FormButtons, FormDialog, FormRefusal }
-import ./lag_warnings { LagWarning, UseButton }
+import ./forms { FormButtons, FormDialog, FormRefusal, tell_of_approval }
+import ./lag_warnings { LagWarning, UseBox, UseButton }
 import ./lost_ways_back { cause_of_loss }
 import ./signatures { approver_of }
 import ./verdicts
 
 pub view ApprovalPanel(loaded: Overview, release: Release) {
-  live register = loaded.register
-  live lags = lags_of(@register, release)
-  live shown = Review.of(@register, release)
-  live decision = calls.deciding_on(@shown)
-  live refusals = refusals_for(loaded, release, @shown.way_back)
-
   var is_approving = false
+  var chosen: List<Lag> = []
+
+  live register = loaded.register
+  live way_back = review.way_back(@register, release)
+  live refusals = refusals_for(loaded, release, @way_back)
+  live lags = lags_of(@register, release)
+
+  // The approver reviews the draft as it would be frozen, which is with the ticked corrections.
+  live ticked = @lags.filter(lag => @chosen.has(lag))
+  live to_freeze = caught_up(release, @register.kinds, @ticked)
+  live shown = Review.of(@register, @to_freeze)
+  live decision = calls.deciding_on(@shown)
+
+  fn close() {
+    @is_approving = false
+    @chosen = []
+  }
 
   fn approve(note: Remark) {
-    await Server.approvals.approve(release.id, @decision.seen, note)
-    @is_approving = false
+    has_ticks = not @chosen.is_empty()
+    await Server.approvals.approve(release.id, @decision.seen, note, @ticked) catch e {
+      if not has_ticks or e.kind is :uncertain { fail e }
+      fail calls.CallError { ..e, message: "{e.message} This didn't save the corrections that you ticked." }
+    }
+
+    close()
     toasts.show("{release.version} is approved and frozen.", kind: :success)
   }
 
+  // The approver may have approved it in another tab too, without these corrections.
   task tell_of_other_approval {
     run while @is_approving
       and release.is_approved()
-      and not loaded.own.approved_ids.has(release.id)
+      and not (loaded.own.approved_ids.has(release.id) and left_out(@register, release, @chosen).is_empty())
     restart on release.id
 
-    toasts.show(
-      "Someone else approved {release.version} first, so your approval wasn't saved.",
-      kind: :warning,
-      duration: 0s,
-    )
-    @is_approving = false
+    if not loaded.own.approved_ids.has(release.id) {
+      toasts.show(
+        "Someone else approved {release.version} first, so your approval wasn't saved.",
+        kind: :warning,
+        duration: 0s,
+      )
+    }
+
+    missing = left_out(@register, release, @chosen)
+    if not @chosen.is_empty() {
+      subject = if missing.is_empty() { @chosen.map(lag => Text(lag.kind_name)) } else { copy missing }
+      tell_of_approval(release, subject.join(", "), missing.is_empty())
+    }
+
+    close()
   }
 
-  if review.has_lost_way_back(release, @shown.way_back) {
+  if review.has_lost_way_back(release, @way_back) {
     <p class="alert danger flag">
       "{release.version} has lost the way back that it was approved with. {cause_of_loss(@register, release)}"
     </p>
   }
-  <div class="card standing" class.one-way={@shown.way_back is none}>
+  <div class="card standing" class.one-way={@way_back is none}>
     <div class="standing-head">
-      <Standing register={@register} release={release} way_back={@shown.way_back}/>
+      <Standing register={@register} release={release} way_back={@way_back}/>
       if not release.is_approved() {
         if @refusals.is_empty() {
           <button class="primary" on.click={@is_approving = true}>"Review and approve"</button>
@@ -80,17 +106,26 @@ pub view ApprovalPanel(loaded: Overview, release: Release) {
   if @is_approving and not release.is_approved() {
     <ApprovalDialog
       register={@register}
-      release={release}
+      release={@to_freeze}
       way_back={@shown.way_back}
-      refusals={@refusals}
+      refusals={refusals_for(loaded, release, @shown.way_back, has_ticks: not @ticked.is_empty())}
+      lags={@lags}
+      chosen={edit @chosen}
       on.approve={await approve(value)}
-      on.close={@is_approving = false}
+      on.close={close()}
     />
   }
 }
 
+// The names of the kinds whose chosen corrections the release was frozen without.
+fn left_out(register: Register, release: Release, chosen: [Lag]) -> List<Text> {
+  chosen
+    .filter(lag => not register.kinds.any(kind => kind.id == lag.kind_id and register.frozen_declaration(release, kind) == lag.counts))
+    .map(lag => Text(lag.kind_name))
+}
+
 // Each reason why the server would refuse this person's approval.
-fn refusals_for(loaded: Overview, release: Release, way_back: Version?) -> List<Text> {
+fn refusals_for(loaded: Overview, release: Release, way_back: Version?, has_ticks: Bool = false) -> List<Text> {
   may = loaded.may
   var found = List<Text>()
   if way_back is none and not may.approve_with_no_way_back {
@@ -109,6 +144,10 @@ fn refusals_for(loaded: Overview, release: Release, way_back: Version?) -> List<
   is_own_work = loaded.own.draft_ids.has(release.id)
   if is_own_work and may.approve_with_way_back and not may.approve_own_work {
     found.push(review.needs_someone_else(release))
+  } else if has_ticks and not may.approve_own_work {
+    found.push(
+      "Using a correction changes {release.version}, so someone else would have to approve it. Nothing has been saved. Untick it to approve the draft as it is, or use it on the draft's page."
+    )
   }
 
   if found.is_empty() and not may.approve_with_way_back {
@@ -176,12 +215,14 @@ view ApprovalDialog(
   release: Release,
   way_back: Version?,
   refusals: List<Text>,
+  lags: List<Lag>,
+  edit chosen: List<Lag>,
   on.approve: Remark,
   on.close,
 ) {
   // New kinds and corrections can make the warnings long, and focusing the note would scroll past
   // them.
-  live starts_at_top = not register.new_kinds().is_empty() or not lags_of(register, release).is_empty()
+  live starts_at_top = not register.new_kinds().is_empty() or not lags.is_empty()
 
   fn submit(note: Remark) { await on.approve(note) }
 
@@ -197,15 +238,21 @@ view ApprovalDialog(
         "A device that runs {release.version} can't safely be rolled back."
       }
     </p>
-    <Cautions register={register} release={release}>
-      for lag in lags_of(register, release) { <LagWarning lag={lag}></LagWarning> }
-    </Cautions>
     <form on.submit={await submit(form)}>
+      // The boxes are in the form, so that they can't be changed while it's being sent.
+      <Cautions register={register} release={release}>
+        for lag in lags {
+          <LagWarning lag={lag}><UseBox lag={lag} chosen={edit @chosen}/></LagWarning>
+        }
+      </Cautions>
       <label>
         if way_back is none { "Why should it ship anyway?" } else { "Note (optional)" }
         <textarea name="note" autofocus={not @starts_at_top}></textarea>
       </label>
-      <p class="muted">"Approval freezes what it writes and reads, and can't be undone."</p>
+      <p class="muted">
+        "Approval freezes what it writes and reads, and can't be undone."
+        if not lags.is_empty() { " Ticked corrections are saved with it, or not at all." }
+      </p>
       if refusals.is_empty() {
         <FormButtons submit="Approve and freeze" on.close={on.close()}/>
       } else {

@@ -27,3 +27,20 @@ pub view UseButton(release_id: Text, lag: Lag) {
     "Use the correction"
   </button>
 }
+
+// A tick is for the warning as it was shown, so it goes if that changes.
+pub view UseBox(lag: Lag, edit chosen: List<Lag>) {
+  <label>
+    <input
+      type="checkbox"
+      aria-label="Use the correction for {lag.kind_name}"
+      data-never-store=""
+      checked={@chosen.has(lag)}
+      on.change={
+        @chosen.retain(it => it.kind_id != lag.kind_id)
+        if checked { @chosen.push(lag) }
+      }
+    />
+    "Use the correction"
+  </label>
+}
