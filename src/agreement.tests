@@ -3,6 +3,7 @@ import calls { Edit, Seen }
 import sim { Sim }
 import tasks
 import server/scenarios { Reply, TestClient }
+import ../share/behind { Lag, caught_up, lags_of }
 import ../share/effects { AcceptanceEffects, WayBackChange, WithdrawalEffects }
 import ../share/register { Declaration, Kind, Name, Register, Release, Remark, Writes }
 import ../share/review { Review }
@@ -44,6 +45,18 @@ test "it also agrees once releases are being corrected and withdrawn" (_seed: si
       any_step()
     } else {
       any_later_step(plain)
+    })
+  })
+}
+
+test "it also agrees when drafts are behind, and corrections are used" (_seed: sim.Seed) {
+  set_time_limit(5m)
+  play(() => {
+    team = one_in_each_role()
+    compare_steps(team, with_drafts_behind(team), plain => match Sim.below(4) {
+      0 => any_step()
+      1 => any_later_step(plain)
+      else => any_step_on_a_lag(plain)
     })
   })
 }
@@ -156,6 +169,22 @@ fn any_later_step(plain: Model) -> Step {
   Step { role: if Sim.below(2) == 0 { :manager } else { sim.one_of(Role.all) }, action }
 }
 
+// Most of these are about a draft that's behind, or else may put one behind.
+fn any_step_on_a_lag(plain: Model) -> Step {
+  lagging = plain.entries.filter(it => plain.kinds.any(kind => plain.warning(it, kind) is not none))
+  number = sim.one_of(if lagging.is_empty() { plain.entries } else { lagging }).number
+  kind = sim.one_of(plain.kinds)
+  action: Action = match Sim.below(8) {
+    0 | 1 => :use_correction(number, kind)
+    2 | 3 => :tick_and_approve(number, plain.kinds.filter(_ => Sim.below(3) > 0), Sim.below(3) > 0)
+    4 => :declare(number, kind, sim.one_of(plain.proposals).says)
+    5 => :add(sim.one_of(Number.all), number)
+    else => :accept(Sim.below(plain.proposals.size))
+  }
+
+  Step { role: if Sim.below(2) == 0 { :manager } else { sim.one_of(Role.all) }, action }
+}
+
 fn any_step() -> Step {
   (number, other, kind) = (sim.one_of(Number.all), sim.one_of(Number.all), sim.one_of(Data.all))
   says = any_says()
@@ -210,6 +239,30 @@ fn with_proposals(team: [TestClient]) -> Screen {
   }
 
   screen
+}
+
+// 2.0 is behind 1.10 on notes, and on tags, which were overlooked. Other corrections are open.
+fn with_drafts_behind(team: [TestClient]) -> Screen {
+  var screen = with_proposals(team)
+  for action in [
+    Action.list(:tags),
+    :propose(:v1_9, :v1_10, :tags, only_json),
+    :accept(2),
+    :propose(:v1_10, :v1_10, :notes, only_json),
+    :accept(3),
+    :add(:v2_beta, :v2),
+    :propose(:v1_10, :v1_10, :notes, any_says_but(only_json)),
+    :propose(:v1_10, :v1_10, :tags, any_says_but(only_json)),
+  ] {
+    screen.advance(team, Step { role: :manager, action })
+  }
+
+  screen
+}
+
+fn any_says_but(other: Says) -> Says {
+  says = any_says()
+  if says == other { Says { writes: :blank } } else { says }
 }
 
 fn Screen.advance(edit self, team: [TestClient], step: Step) {
@@ -281,6 +334,27 @@ fn send(member: TestClient, action: Action, shown: Register) -> Reply {
       member.post_call(
         Server.approvals.approve(release.id, Seen.of(Review.of(shown, release)), note)
       )
+    }
+    :use_correction(number, data) => {
+      (release, kind) = (release_in(shown, number), kind_in(shown, data))
+
+      // Where there's no warning, this makes one up.
+      lag = lags_of(shown, release).first_where(it => it.kind_id == kind.id) else Lag {
+        kind_id: kind.id,
+        kind_name: kind.name,
+        version: "1.9",
+        says: release.declaration(kind),
+        counts: release.declaration(kind),
+      }
+
+      member.post_call(Server.declarations.use_correction(release.id, Seen.of(lag)))
+    }
+    :tick_and_approve(number, data, has_reason) => {
+      release = release_in(shown, number)
+      ticked = lags_of(shown, release).filter(lag => data.any(it => it.name == lag.kind_name))
+      reviewed = Review.of(shown, caught_up(release, shown.kinds, ticked))
+      note: Remark = if has_reason { "It's worth it." } else { " " }
+      member.post_call(Server.approvals.approve(release.id, Seen.of(reviewed), note, ticked))
     }
     :propose(first, last, data, says) => member.post_call(
       Server.corrections.propose(
@@ -366,7 +440,8 @@ data Row {
   frozen: List<Declaration>,
   is_corrected: Bool,
   is_withdrawn: Bool,
-  changes_if_turned: List<WayBackChange>,  // by its withdrawal or its reinstatement
+  warnings: List<(Text, Version, Declaration)>,  // that it's behind on a kind
+  changes_if_turned: List<WayBackChange>,        // by its withdrawal or its reinstatement
 }
 
 fn rows_of(register: Register) -> List<Row> {
@@ -382,6 +457,8 @@ fn rows_of(register: Register) -> List<Row> {
     frozen: register.kinds.map(kind => register.frozen_declaration(release, kind)),
     is_corrected: register.is_corrected(release),
     is_withdrawn: register.is_withdrawn(release),
+    warnings: lags_of(register, release)
+      .map(lag => (Text(lag.kind_name), copy lag.version, copy lag.counts)),
     changes_if_turned: WithdrawalEffects.foreseen(
       register,
       release,
@@ -402,6 +479,10 @@ fn expected_rows(plain: Model) -> List<Row> {
     frozen: plain.kinds.map(kind => declaration_of(entry.as_frozen(kind))),
     is_corrected: not entry.really_says.is_empty(),
     is_withdrawn: entry.is_withdrawn,
+    warnings: plain.kinds.filter_map(kind => {
+      (number, says) = try plain.warning(entry, kind)
+      (Text(kind.name), version_of(number), declaration_of(says))
+    }),
     changes_if_turned: plain.withdrawal_effects(entry.number, not entry.is_withdrawn)
       .map(change_of),
   })

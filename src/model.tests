@@ -24,6 +24,7 @@ pub data Entry {
   says: Map<Data, Says> = Map(),
   signed: Signed? = none,
   really_says: Map<Data, Says> = Map(),  // Each accepted correction overwrites the last.
+  once_said: List<(Data, Says)> = [],  // what they overwrote
   is_withdrawn: Bool = false,
 }
 
@@ -56,6 +57,8 @@ pub type Action =
   | renumber(Number, to: Number)
   | delete(Number)
   | approve(Number, has_reason: Bool)
+  | use_correction(Number, Data)
+  | tick_and_approve(Number, List<Data>, has_reason: Bool)
   | propose(Number, last: Number, Data, Says)
   | accept(position: Int)
   | reject(position: Int)
@@ -97,6 +100,23 @@ pub fn Model.way_back(self, start: Entry) -> Number? {
     if older.signed is not none and not older.is_withdrawn and @verdict(start, older) == "safe" {
       return number
     }
+  }
+
+  none
+}
+
+// If the entry is behind on this kind, returns the release that it's compared with, and what that
+// says now.
+pub fn Model.warning(self, entry: Entry, kind: Data) -> (Number, Says)? {
+  if entry.signed is not none { return none }
+  for number in reverse Number.all[..Int(entry.number)] {
+    older = @entry(number) else continue
+    if older.signed is none { continue }
+    if older.about(kind) == entry.about(kind) or not older.once_said.has((kind, entry.about(kind))) {
+      return none
+    }
+
+    return (number, older.about(kind))
   }
 
   none
@@ -170,6 +190,25 @@ pub fn Model.apply(edit self, role: Role, action: Action, seen: Model) -> Bool {
 
       @entries[at].signed = Signed { way_back }
       @permanent = @kinds
+    }
+    :use_correction(number, kind) => {
+      (at, shown) = @draft(number, seen) else return false
+      (source, says) = seen.warning(shown, kind) else return false
+      if @warning(@entries[at], kind) != (source, says) { return false }
+      return @apply(role, :declare(number, kind, says), seen)
+    }
+    // It's those steps in turn, and all or none of them. A box is only there beside a warning.
+    :tick_and_approve(number, ticked, has_reason) => {
+      shown = seen.entry(number) else return false
+      var after = copy self, screen = copy seen
+      for kind in seen.kinds {
+        if not ticked.has(kind) or seen.warning(shown, kind) is none { continue }
+        if not after.apply(role, :use_correction(number, kind), screen) { return false }
+        _ = screen.apply(role, :use_correction(number, kind), copy screen)
+      }
+
+      if not after.apply(role, :approve(number, has_reason), screen) { return false }
+      self = after
     }
     :propose(first, last, kind, says) => {
       for end in [first, last] {
@@ -253,7 +292,9 @@ fn Model.is_open(self, position: Int, seen: Model) -> Bool {
 fn Model.accept(edit self, position: Int) {
   proposal = copy @proposals[position]
   for edit entry in @entries {
-    if proposal.covered.has(entry.number) { entry.really_says[proposal.kind] = proposal.says }
+    if not proposal.covered.has(entry.number) { continue }
+    entry.once_said.push((proposal.kind, entry.about(proposal.kind)))
+    entry.really_says[proposal.kind] = proposal.says
   }
 
   @proposals[position].fate = :accepted
