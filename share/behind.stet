@@ -1,25 +1,78 @@
 // Where a draft still says what the release before it has been corrected out of saying.
-import ./register { Declaration, Kind, Name, Register, Release }
+import ./register { Declaration, Kind, Name, Register, Release, is_newest_first }
 import ./versions { Version }
 
 // A draft is behind on one kind of data. It `says` what the release `version` once counted as
-// saying, and `counts` is what that counts as saying now.
-pub data Lag { key kind_id: Text, kind_name: Name, version: Version, says: Declaration, counts: Declaration }
+// saying, and `counts` is what that counts as saying now. `is_silence` is whether the draft would
+// say that by declaring nothing.
+pub data Lag {
+  key kind_id: Text,
+  kind_name: Name,
+  version: Version,
+  says: Declaration,
+  counts: Declaration,
+  is_silence: Bool,
+}
+
+// What using the correction saves. As with any edit, what silence would say gets no entry.
+pub fn Lag.entry(self) -> Declaration? {
+  if @is_silence { none } else { @counts }
+}
 
 // Each kind that the release is behind on, in the register's order. An approved one has none.
 pub fn lags_of(register: Register, draft: Release) -> List<Lag> {
+  claim if draft.approval is none and compared_with(register, draft) is some(older) {
+    (every kind in register.kinds {
+      if is_behind(register, draft, older, kind) {
+        any lag in result { lag.describes(draft, older, kind) }
+      }
+    })
+      and every lag in result {
+        any kind in register.kinds {
+          is_behind(register, draft, older, kind) and lag.describes(draft, older, kind)
+        }
+      }
+  } else {
+    result.is_empty()
+  }
+
   if draft.is_approved() { return [] }
 
   source = compared_with(register, draft) else return []
-  register.kinds.filter_map(kind => {
-    (says, counts) = (draft.declaration(kind), source.declaration(kind))
-    if says == counts or not has_counted(register, source, kind, says) { return none }
-    Lag { kind_id: kind.id, kind_name: kind.name, version: source.version, says, counts }
-  })
+  register.kinds
+    .filter(kind => {
+      said = draft.declaration(kind)
+      said != source.declaration(kind) and has_counted(register, source, kind, said)
+    })
+    .map(kind => Lag.between(draft, source, kind))
+}
+
+fn Lag.between(draft: Release, source: Release, kind: Kind) -> Lag {
+  claim result.describes(draft, source, kind)
+
+  counts = source.declaration(kind)
+  Lag {
+    kind_id: kind.id,
+    kind_name: kind.name,
+    version: source.version,
+    says: draft.declaration(kind),
+    counts,
+    is_silence: counts == draft.undeclared(kind),
+  }
 }
 
 // Unlike a way back, this may be withdrawn or a prerelease, since drafts are copied from those too.
 fn compared_with(register: Register, draft: Release) -> Release? {
+  claim if result is some(found) {
+    register.releases.has(found) and is_approved_before(found, draft)
+  }
+
+  claim every other in register.releases {
+    if is_approved_before(other, draft) and is_newest_first(register.releases) {
+      result is some(found) and not versions.is_older(found.version, other.version)
+    }
+  }
+
   register.releases.first_where(
     it => it.is_approved() and versions.is_older(it.version, draft.version)
   )
@@ -27,6 +80,10 @@ fn compared_with(register: Register, draft: Release) -> Release? {
 
 // Every correction counts from its acceptance until the next one's.
 fn has_counted(register: Register, release: Release, kind: Kind, said: Declaration) -> Bool {
+  claim if release.approval is not none and said != release.declaration(kind) {
+    result == once_said(register, release, kind, said)
+  }
+
   register.frozen_declaration(release, kind) == said
     or register.corrections.any(
       it => it.kind_id == kind.id and it.number_for(release) is not none and it.declaration == said
@@ -35,17 +92,66 @@ fn has_counted(register: Register, release: Release, kind: Kind, said: Declarati
 
 // Returns the draft with the chosen corrections. An approver's dialog shows this, and the server
 // saves it.
-pub fn caught_up(take draft: Release, kinds: [Kind], chosen: [Lag]) -> Release {
-  for kind in kinds {
-    lag = chosen.first_where(it => it.kind_id == kind.id) else continue
+pub fn caught_up(take draft: Release, chosen: [Lag]) -> Release {
+  claim identical(result, Release { ..old draft, declarations: result.declarations })
+  claim has_taken_just(result, old draft, chosen)
+  claim if chosen.is_empty() { identical(result, old draft) }
 
-    // As with any edit, what silence would say gets no entry.
-    if lag.counts == draft.undeclared(kind) {
-      _ = draft.declarations.swap_remove(kind.id)
-    } else {
-      draft.declarations[kind.id] = lag.counts
+  for done, lag in chosen {
+    invariant identical(draft, Release { ..old draft, declarations: draft.declarations })
+    invariant has_taken_just(draft, old draft, chosen[..done])
+    invariant if done == 0 { identical(draft, old draft) }
+
+    match lag.entry() {
+      some(declaration) => draft.declarations[lag.kind_id] = declaration
+      none => _ = draft.declarations.swap_remove(lag.kind_id)
     }
   }
 
   draft
+}
+
+// ## The ticket's rules
+
+// Whether each chosen kind has what its warning showed, and every other is as it was.
+pub spec fn has_taken_just(now: Release, was: Release, chosen: [Lag]) -> Bool {
+  every kind_id: Text {
+    if every lag in chosen { lag.kind_id != kind_id } {
+      now.declarations.get(kind_id) == was.declarations.get(kind_id)
+    } else {
+      any lag in chosen {
+        lag.kind_id == kind_id and now.declarations.get(kind_id) == lag.entry()
+      }
+    }
+  }
+}
+
+// Whether the draft still says what the warning was about, and would then say what it showed.
+pub spec fn Lag.fits(self, draft: Release, kind: Kind) -> Bool {
+  @kind_id == kind.id
+    and @kind_name == kind.name
+    and @says == draft.declaration(kind)
+    and @counts == (@entry() else draft.undeclared(kind))
+}
+
+spec fn Lag.describes(self, draft: Release, older: Release, kind: Kind) -> Bool {
+  @fits(draft, kind) and @version == older.version and @counts == older.declaration(kind)
+}
+
+spec fn is_approved_before(other: Release, draft: Release) -> Bool {
+  other.approval is not none and versions.is_older(other.version, draft.version)
+}
+
+spec fn is_behind(register: Register, draft: Release, older: Release, kind: Kind) -> Bool {
+  said = draft.declaration(kind)
+  said != older.declaration(kind) and once_said(register, older, kind, said)
+}
+
+spec fn once_said(register: Register, release: Release, kind: Kind, said: Declaration) -> Bool {
+  register.frozen.get(release.id)?.get(kind.id) == said or any it in register.corrections {
+    it.status is :accepted(_)
+      and it.kind_id == kind.id
+      and it.release_ids.has(release.id)
+      and it.declaration == said
+  }
 }

@@ -211,17 +211,35 @@ pub fn State.save_draft(edit self, _editor: Editor, id: Str, take draft: Release
   @releases.put(id, draft)
 }
 
-// Returns the draft with the chosen corrections, for the caller to save, and records each as an
-// edit. `chosen` comes from the browser, so each has to be a warning that's still true.
-pub fn State.catch_up(
-  edit self,
-  editor: Editor,
-  edit tx: Tx,
-  register: Register,
-  id: Str,
-  chosen: [Lag],
-) -> Release {
+pub fn State.use_correction(edit self, editor: Editor, edit tx: Tx, id: Str, shown: Lag) {
+  claim if succeeds {
+    @has_used_just(old self, id, [shown]) and @has_same_approvals(old self)
+  }
+
   draft = @draft(editor, id)
+  @save_draft(editor, id, @catch_up(@register(), draft, [copy shown]))
+  @record(editor, edit tx, id, describe_edit(draft, shown.kind_name, shown.counts))
+}
+
+// Returns the draft with the chosen corrections. They come from the browser, so each has to be a
+// warning that's still true.
+fn State.catch_up(self, register: Register, draft: Release, chosen: [Lag]) -> Release {
+  claim succeeds == (every lag in chosen { lags_of(register, draft).has(lag) })
+  claim if succeeds { identical(result, caught_up(draft, chosen)) }
+  claim if succeeds {
+    every lag in chosen {
+      any kind in register.kinds { lag.fits(draft, kind) }
+    }
+  }
+
+  claim if succeeds { has_only_caught_up(register, draft, result) }
+  claim if succeeds {
+    every kind_id, declared in result.declarations {
+      draft.declarations.get(kind_id) == declared
+        or (@kinds.row(kind_id) is some(kind) and kind.lists_all_of(declared))
+    }
+  }
+
   current = lags_of(register, draft)
   if chosen.first_where(lag => not current.has(lag)) is some(stale) {
     fail calls.invalid(
@@ -229,22 +247,44 @@ pub fn State.catch_up(
     ).with_code("changed_elsewhere")
   }
 
-  for lag in current {
-    if chosen.has(lag) {
-      @record(editor, edit tx, id, describe_edit(draft, lag.kind_name, lag.counts))
-    }
+  if not chosen.all(lag => @lists(lag.kind_id, lag.counts)) {
+    panic("what counts only names formats that are listed")
   }
 
-  caught_up(draft, register.kinds, chosen)
+  caught_up(draft, chosen)
 }
 
 pub fn describe_edit(draft: Release, kind_name: Str, declaration: Declaration) -> Text {
   "set {kind_name} in {draft.version} to {declaration.in_words()}"
 }
 
-pub fn State.use_correction(edit self, editor: Editor, edit tx: Tx, id: Str, shown: Lag) {
-  draft = @catch_up(editor, edit tx, @register(), id, [copy shown])
-  @save_draft(editor, id, draft)
+// Whether just that draft has changed, and it has taken just the chosen corrections, none of which
+// overwrote anything but what its warning was about.
+pub spec fn State.has_used_just(self, before: State, id: Str, chosen: [Lag]) -> Bool {
+  opaque
+
+  (some(was), some(now)) = (before.releases.row(id), @releases.row(id)) else return false
+  @releases.differs_only_at(before.releases, id)
+    and behind.has_taken_just(now, was, chosen)
+    and every lag in chosen {
+      any kind in before.kinds.all().values() { lag.fits(was, kind) }
+    }
+}
+
+// Whether no release that's in both says anything different.
+pub spec fn State.has_same_declarations(self, other: State) -> Bool {
+  every id: Text {
+    if @releases.row(id) is some(now) and other.releases.row(id) is some(was) {
+      now.declarations == was.declarations
+    }
+  }
+}
+
+pub spec fn State.differs_only_in_declaration(self, other: State, id: Str, kind_id: Str) -> Bool {
+  (some(was), some(now)) = (other.releases.row(id), @releases.row(id)) else return false
+  @releases.differs_only_at(other.releases, id) and every other_id: Text {
+    other_id == kind_id or now.declarations.get(other_id) == was.declarations.get(other_id)
+  }
 }
 
 pub fn State.remove_draft(edit self, _editor: Editor, id: Str) { @releases.remove(id) }

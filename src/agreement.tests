@@ -345,6 +345,7 @@ fn send(member: TestClient, action: Action, shown: Register) -> Reply {
         version: "1.9",
         says: release.declaration(kind),
         counts: release.declaration(kind),
+        is_silence: false,
       }
 
       member.post_call(Server.declarations.use_correction(release.id, Seen.of(lag)))
@@ -352,7 +353,7 @@ fn send(member: TestClient, action: Action, shown: Register) -> Reply {
     :tick_and_approve(number, data, has_reason) => {
       release = release_in(shown, number)
       ticked = lags_of(shown, release).filter(lag => data.any(it => it.name == lag.kind_name))
-      reviewed = Review.of(shown, caught_up(release, shown.kinds, ticked))
+      reviewed = Review.of(shown, caught_up(release, ticked))
       note: Remark = if has_reason { "It's worth it." } else { " " }
       member.post_call(Server.approvals.approve(release.id, Seen.of(reviewed), note, ticked))
     }

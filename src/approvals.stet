@@ -16,7 +16,8 @@ export mutation approve(
   note: Remark,
   ticked: List<Lag> = [],
 ) {
-  claim if succeeds { (old db).is_as_reviewed(id, seen.value) }
+  claim if succeeds { db.has_approved_as_seen(old db, id, seen.value, ticked) }
+  claim if succeeds { db.has_used_just(old db, id, ticked) }
 
   db.approve(edit tx, id, seen, note, ticked)
 }

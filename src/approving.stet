@@ -11,12 +11,15 @@ pub fn State.approve(
   ticked: [Lag],
 ) {
   // Nobody approves a release whose declarations or way back aren't the ones that they saw.
-  claim if succeeds { (old self).is_as_reviewed(id, seen.value) }
+  claim if succeeds { (old self).is_as_reviewed(id, seen.value, ticked) }
+  claim if succeeds { @has_used_just(old self, id, ticked) }
 
   // It freezes just the release that they reviewed, and records the way back that they saw.
   claim if succeeds {
     @releases.differs_only_at(old @releases, id)
-      and @releases.row(id)?.approval is some(given)
+      and @releases.row(id) is some(frozen)
+      and seen.value.describes(frozen, @kinds.all().values())
+      and frozen.approval is some(given)
       and given.way_back == seen.value.way_back
       and given.note == note
   }
@@ -25,11 +28,13 @@ pub fn State.approve(
   claim succeeds
     == (old @releases.row(id) is some(release)
       and release.approval is none
-      and seen.value == Review.of((old self).register(), release)
+      and (every lag in ticked { lags_of((old self).register(), release).has(lag) })
+      and seen.value == Review.of((old self).register(), caught_up(release, ticked))
       and may_approve(old tx.role, seen.value, note)
       and (old tx.role >= Role.manager.rank()
         or ((old self).register().new_kinds().is_empty()
           and review.doubts_about((old self).register(), seen.value.way_back).is_empty()
+          and ticked.is_empty()
           and not (old self).has_worked_on(old tx.user_id, id))))
 
   if not permissions(tx.role).approve_with_way_back {
@@ -37,9 +42,9 @@ pub fn State.approve(
   }
 
   approver = editor(tx)
+  saved = @draft(approver, id)
   register = @register()
-  is_own_work = @has_worked_on(tx.user_id, id) or not ticked.is_empty()
-  draft = @catch_up(approver, edit tx, register, id, ticked)
+  draft = @catch_up(register, saved, ticked)
   current = Review.of(register, draft)
   seen.check_unchanged(
     current,
@@ -57,7 +62,9 @@ pub fn State.approve(
     fail calls.forbidden(review.way_back_in_doubt)
   }
 
-  if not approver.may.approve_own_work and is_own_work {
+  // Using a correction is a change to the draft, like any other edit.
+  if not approver.may.approve_own_work
+      and (not ticked.is_empty() or @has_worked_on(tx.user_id, id)) {
     fail calls.forbidden(review.needs_someone_else(draft))
   }
 
@@ -70,12 +77,37 @@ pub fn State.approve(
     kind_ids: @kinds.all().keys(),
   }
 
+  @record_edits(approver, edit tx, id, draft, ticked)
   @releases.put(id, Release { ..draft, approval })
   @record(approver, edit tx, id, "approved {draft.version} with {approval.terms()}")
 }
 
-pub spec fn State.is_as_reviewed(self, id: Str, seen: Review) -> Bool {
-  draft = @releases.row(id) else return false
+fn State.record_edits(
+  edit self,
+  editor: Editor,
+  edit tx: Tx,
+  id: Text,
+  draft: Release,
+  used: [Lag],
+) {
+  for lag in used {
+    invariant identical(self, State { ..old self, history: @history })
+    invariant @history.count_in(:under(id)) >= (old self).history.count_in(:under(id))
+    invariant every key: (Text, Text) {
+      @history.row(key) == (old self).history.row(key)
+        or ((old self).history.row(key) is none
+          and @history.row(key) is some(event)
+          and event.author_id == editor.id
+          and event.author_name == (old self).name_of(editor.id))
+    }
+
+    @record(editor, edit tx, id, describe_edit(draft, lag.kind_name, lag.counts))
+  }
+}
+
+spec fn State.is_as_reviewed(self, id: Str, seen: Review, ticked: [Lag]) -> Bool {
+  saved = @releases.row(id) else return false
+  draft = caught_up(saved, ticked)
   kinds = @kinds.all().values()
   seen.describes(draft, kinds)
     and seen.decision_count == @decision_count
@@ -88,14 +120,23 @@ pub spec fn State.is_as_reviewed(self, id: Str, seen: Review) -> Bool {
     )
 }
 
+// Whether just that release has changed, and as it was reviewed.
+pub spec fn State.has_approved_as_seen(
+  self,
+  before: State,
+  id: Str,
+  seen: Review,
+  ticked: [Lag],
+) -> Bool {
+  opaque
+
+  before.is_as_reviewed(id, seen, ticked) and @releases.differs_only_at(before.releases, id)
+}
+
 pub spec fn State.has_same_approvals(self, other: State) -> Bool {
   every id: Text {
     @releases.row(id)?.approval == other.releases.row(id)?.approval
   }
-}
-
-pub spec fn State.differs_only_in_release(self, other: State, id: Str) -> Bool {
-  @releases.differs_only_at(other.releases, id)
 }
 
 spec fn may_approve(rank: Int, seen: Review, note: Str) -> Bool {

@@ -260,6 +260,7 @@ test "a caller can't make up a correction" {
     lag = lags_of(register_of(ann), draft)[0]
     forged = each(
       Lag { ..lag, counts: Declaration { writes: :nothing } },
+      Lag { ..lag, is_silence: true },
       Lag { ..lag, kind_id: kind_of(ann, "Notes").id },
     )
     expect ann.send(Server.declarations.use_correction(draft.id, Seen.of(forged))) fails e
@@ -322,8 +323,7 @@ test "a review has to be of the draft with just the ticked corrections" {
     (manager, ann) = with_hotfix_behind()
     (shown, draft) = (register_of(ann), release_of(ann, "2.0.1"))
     lags = lags_of(shown, draft)
-    (reviewed, ticked) =
-      each((copy draft, copy lags), (behind.caught_up(draft, shown.kinds, lags), List<Lag>()))
+    (reviewed, ticked) = each((copy draft, copy lags), (behind.caught_up(draft, lags), List<Lag>()))
     expect manager.send(
       Server.approvals.approve(draft.id, Seen.of(Review.of(shown, reviewed)), "", ticked)
     ) fails e and e.code == "changed_elsewhere"

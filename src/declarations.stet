@@ -14,6 +14,7 @@ export mutation set(
   change: Edit<Declaration>,
 ) -> Declaration {
   claim if succeeds { db.has_no_idle_declaration(release_id, kind_id) }
+  claim if succeeds { db.differs_only_in_declaration(old db, release_id, kind_id) }
 
   editor = state.editor(tx)
   var draft = db.draft(editor, release_id)
@@ -34,12 +35,9 @@ export mutation set(
 }
 
 // Saves what a warning showed, for a kind on which the draft is behind.
-export mutation use_correction(
-  edit db: State,
-  edit tx: Tx,
-  release_id: Text,
-  seen: Seen<Lag>,
-) {
+export mutation use_correction(edit db: State, edit tx: Tx, release_id: Text, seen: Seen<Lag>) {
+  claim if succeeds { db.has_used_just(old db, release_id, [seen.value]) }
+
   db.use_correction(state.editor(tx), edit tx, release_id, seen.value)
 }
 

@@ -13,6 +13,7 @@ import server/http
 import server/saved_state
 import ./acceptances
 import ./approvals
+import ./declarations
 import ./people
 import ./routes
 import ./state { database }
@@ -22,9 +23,10 @@ import ./withdrawals
 // through `rules`, so one that saves an approval has to be the work of `approvals.approve`, and the
 // review that it was given has to fit the draft.
 claim before state.State.rules(was, now, _) {
-  now.has_same_approvals(was) or any approvals.approve(id: id, seen: seen) returned _ {
-    was.is_as_reviewed(id, seen.value) and now.differs_only_in_release(was, id)
-  }
+  now.has_same_approvals(was)
+    or any approvals.approve(id: id, seen: seen, ticked: ticked) returned _ {
+      now.has_approved_as_seen(was, id, seen.value, ticked)
+    }
 }
 
 // That review is always the caller's, since nothing but its own route calls it.
@@ -47,6 +49,24 @@ claim before state.State.rules(was, now, _) {
 
 claim never uses acceptances.accept except [routes.add_acceptance_route]
 claim never uses withdrawals.decide except [routes.add_withdrawal_route]
+
+// A draft takes a correction only when someone asks, for just the kinds that they chose, and as
+// they were shown it. Only an edit of one kind changes what a saved release says in any other way.
+claim before state.State.rules(was, now, _) {
+  now.has_same_declarations(was)
+    or (any declarations.set(release_id: id, kind_id: kind_id) returned _ {
+      now.differs_only_in_declaration(was, id, kind_id)
+    })
+    or (any declarations.use_correction(release_id: id, seen: seen) returned _ {
+      now.has_used_just(was, id, [seen.value])
+    })
+    or any approvals.approve(id: id, ticked: ticked) returned _ {
+      now.has_used_just(was, id, ticked)
+    }
+}
+
+claim never uses declarations.set except [routes.add_declaration_routes]
+claim never uses declarations.use_correction except [routes.add_declaration_routes]
 
 fn main() {
   system.private_file_modes()  // so that this machine's other users can't read what it saves

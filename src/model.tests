@@ -24,7 +24,7 @@ pub data Entry {
   says: Map<Data, Says> = Map(),
   signed: Signed? = none,
   really_says: Map<Data, Says> = Map(),  // Each accepted correction overwrites the last.
-  once_said: List<(Data, Says)> = [],  // what they overwrote
+  once_said: List<(Data, Says)> = [],    // what they overwrote
   is_withdrawn: Bool = false,
 }
 
@@ -112,7 +112,8 @@ pub fn Model.warning(self, entry: Entry, kind: Data) -> (Number, Says)? {
   for number in reverse Number.all[..Int(entry.number)] {
     older = @entry(number) else continue
     if older.signed is none { continue }
-    if older.about(kind) == entry.about(kind) or not older.once_said.has((kind, entry.about(kind))) {
+    if older.about(kind) == entry.about(kind)
+        or not older.once_said.has((kind, entry.about(kind))) {
       return none
     }
 

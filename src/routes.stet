@@ -30,7 +30,7 @@ pub fn add(edit router: backend.Router) {
   account.add_routes(edit router)
   add_approval_route(edit router)
   corrections.add_routes(edit router)
-  declarations.add_routes(edit router)
+  add_declaration_routes(edit router)
   formats.add_routes(edit router)
   history.add_routes(edit router)
   kinds.add_routes(edit router)
@@ -62,6 +62,13 @@ fn add_withdrawal_route(edit router: backend.Router) {
   claim http.Router.adds.calls.size <= 1
 
   withdrawals.add_routes(edit router)
+}
+
+// A third export in that file could choose a correction for a draft by itself.
+fn add_declaration_routes(edit router: backend.Router) {
+  claim http.Router.adds.calls.size <= 2
+
+  declarations.add_routes(edit router)
 }
 
 // Says who sent each request.

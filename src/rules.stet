@@ -319,21 +319,20 @@ fn approvals_are_true(before: State, after: State, tx: Tx) -> Bool {
     (some(draft), some(approved)) = (old_release, new_release) else return false
     frozen = Release { ..draft, declarations: approved.declarations }
     approved == Release { ..frozen, approval }
-      and has_only_caught_up(before, draft, frozen)
+      and (frozen.declarations == draft.declarations
+        or has_only_caught_up(before.register(), draft, frozen))
       and after.decision_count == before.decision_count
       and is_true_record(approval, before, frozen, tx)
   })
 }
 
 // An approval changes what a draft says only by corrections that it's behind on.
-fn has_only_caught_up(before: State, draft: Release, frozen: Release) -> Bool {
-  if frozen.declarations == draft.declarations { return true }
-
-  register = before.register()
+fn has_only_caught_up(register: Register, draft: Release, frozen: Release) -> Bool {
   lags = lags_of(register, draft)
   register.kinds.all(kind => {
-    frozen.declarations.get(kind.id) == draft.declarations.get(kind.id)
-      or lags.any(lag => lag.kind_id == kind.id and lag.counts == frozen.declaration(kind))
+    entry = frozen.declarations.get(kind.id)
+    entry == draft.declarations.get(kind.id)
+      or lags.any(lag => lag.kind_id == kind.id and lag.entry() == entry)
   })
 }
 

@@ -117,7 +117,7 @@ pub fn approving(
 ) -> ExportCall<()> {
   (shown, release) = (register_of(member), release_of(member, version))
   chosen = lags_of(shown, release).filter(lag => ticked.has(lag.kind_name))
-  reviewed = Review.of(shown, caught_up(release, shown.kinds, chosen))
+  reviewed = Review.of(shown, caught_up(release, chosen))
   Server.approvals.approve(release.id, Seen.of(reviewed), note, chosen)
 }
 
@@ -159,7 +159,8 @@ pub fn effects_of(member: TestClient, correction_id: Str) -> AcceptanceEffects {
 
 pub fn using_correction(member: TestClient, version: Str, kind: Str) -> ExportCall<()> {
   release = release_of(member, version)
-  lag = lags_of(register_of(member), release).first_where(it => it.kind_name == kind) else panic("it isn't behind")
+  lag = lags_of(register_of(member), release).first_where(it => it.kind_name == kind)
+    else panic("it isn't behind")
   Server.declarations.use_correction(release.id, Seen.of(lag))
 }
 

@@ -17,7 +17,12 @@ pub view AcceptanceDialog(loaded: Overview, proposed: Correction, on.close) {
   live kinds = loaded.register.kinds
 
   <FormDialog title="Accept the correction of {proposed.subject(@kinds)}?" on.close={on.close()}>
-    <Proposal proposed={proposed} names={loaded.names} writes_label="Proposed writes" reads_label="Proposed reads"/>
+    <Proposal
+      proposed={proposed}
+      names={loaded.names}
+      writes_label="Proposed writes"
+      reads_label="Proposed reads"
+    />
     if proposed.status is :open
         and @kinds.first_where(it => it.id == proposed.kind_id) is some(kind) {
       <AcceptanceForm

@@ -27,7 +27,7 @@ pub view ApprovalPanel(loaded: Overview, release: Release) {
 
   // The approver reviews the draft as it would be frozen, which is with the ticked corrections.
   live ticked = @lags.filter(lag => @chosen.has(lag))
-  live to_freeze = caught_up(release, @register.kinds, @ticked)
+  live to_freeze = caught_up(release, @ticked)
   live shown = Review.of(@register, @to_freeze)
   live decision = calls.deciding_on(@shown)
 
@@ -40,7 +40,10 @@ pub view ApprovalPanel(loaded: Overview, release: Release) {
     has_ticks = not @chosen.is_empty()
     await Server.approvals.approve(release.id, @decision.seen, note, @ticked) catch e {
       if not has_ticks or e.kind is :uncertain { fail e }
-      fail calls.CallError { ..e, message: "{e.message} This didn't save the corrections that you ticked." }
+      fail calls.CallError {
+        ..e,
+        message: "{e.message} This didn't save the corrections that you ticked.",
+      }
     }
 
     close()
@@ -51,7 +54,8 @@ pub view ApprovalPanel(loaded: Overview, release: Release) {
   task tell_of_other_approval {
     run while @is_approving
       and release.is_approved()
-      and not (loaded.own.approved_ids.has(release.id) and left_out(@register, release, @chosen).is_empty())
+      and not (loaded.own.approved_ids.has(release.id)
+        and left_out(@register, release, @chosen).is_empty())
     restart on release.id
 
     if not loaded.own.approved_ids.has(release.id) {
@@ -64,7 +68,12 @@ pub view ApprovalPanel(loaded: Overview, release: Release) {
 
     missing = left_out(@register, release, @chosen)
     if not @chosen.is_empty() {
-      subject = if missing.is_empty() { @chosen.map(lag => Text(lag.kind_name)) } else { copy missing }
+      subject = if missing.is_empty() {
+        @chosen.map(lag => Text(lag.kind_name))
+      } else {
+        copy missing
+      }
+
       tell_of_approval(release, subject.join(", "), missing.is_empty())
     }
 
@@ -120,12 +129,21 @@ pub view ApprovalPanel(loaded: Overview, release: Release) {
 // The names of the kinds whose chosen corrections the release was frozen without.
 fn left_out(register: Register, release: Release, chosen: [Lag]) -> List<Text> {
   chosen
-    .filter(lag => not register.kinds.any(kind => kind.id == lag.kind_id and register.frozen_declaration(release, kind) == lag.counts))
+    .filter(
+      lag => not register.kinds.any(
+        kind => kind.id == lag.kind_id and register.frozen_declaration(release, kind) == lag.counts
+      )
+    )
     .map(lag => Text(lag.kind_name))
 }
 
 // Each reason why the server would refuse this person's approval.
-fn refusals_for(loaded: Overview, release: Release, way_back: Version?, has_ticks: Bool = false) -> List<Text> {
+fn refusals_for(
+  loaded: Overview,
+  release: Release,
+  way_back: Version?,
+  has_ticks: Bool = false,
+) -> List<Text> {
   may = loaded.may
   var found = List<Text>()
   if way_back is none and not may.approve_with_no_way_back {
@@ -238,6 +256,7 @@ view ApprovalDialog(
         "A device that runs {release.version} can't safely be rolled back."
       }
     </p>
+    // allow(unchecked-edit): The boxes start unticked, and the approval takes a Seen of what they do.
     <form on.submit={await submit(form)}>
       // The boxes are in the form, so that they can't be changed while it's being sent.
       <Cautions register={register} release={release}>

@@ -90,8 +90,12 @@ pub view Proposal(
   reads_label: Str = "Reads",
 ) {
   <dl class="says">
-    <div><dt>{writes_label}</dt> " " <dd><WritesCell writes={proposed.declaration.writes}/></dd></div> " "
-    <div><dt>{reads_label}</dt> " " <dd><ReadsCell declaration={proposed.declaration}/></dd></div> " "
+    <div>
+      <dt>{writes_label}</dt> " " <dd><WritesCell writes={proposed.declaration.writes}/></dd>
+    </div> " "
+    <div>
+      <dt>{reads_label}</dt> " " <dd><ReadsCell declaration={proposed.declaration}/></dd>
+    </div> " "
     <div>
       <dt>"Covers"</dt> " " <dd>{proposed.release_ids.size.with_noun("release", "releases")}</dd>
     </div>
