@@ -1,5 +1,8 @@
 #!/usr/bin/env python3
-"""Fills the built server with six years of weekly releases, corrects them all, kills it, and reads them back."""
+"""Fills the built server with six years of weekly releases, corrects them all, kills it, and reads them back.
+
+It then uses a correction of each kind of data in a draft.
+"""
 import contextlib
 import http.cookiejar
 import json
@@ -108,6 +111,44 @@ def correct_overlooked_kind(ways_back):
     return kind_id
 
 
+def catch_up_a_copy():
+    """A copy of the newest release falls behind on every kind, and is approved with the corrections."""
+    register = call("overview/get")["register"]
+    newest, version = register["releases"][0], "2.0"
+    draft_id = call("releases/add", version=version, summary="", copy_of=newest["id"])
+    lags = []
+    for kind in register["kinds"]:
+        says = newest["declarations"][kind["id"]]
+        counts = {"writes": says["writes"], "reads": [says["writes"]["format"]] if says != CORRECTED else ["v0", "v1"]}
+        ends = {"first_id": newest["id"], "last_id": newest["id"]}
+        correction_id = call("corrections/propose", **ends, kind_id=kind["id"], declaration=counts, reason="We tried it.")
+        covered = [{"version": newest["version"], "declaration": says}]
+        call("acceptances/accept", id=correction_id, seen={"kind_name": kind["name"], "covered": covered, "changes": []})
+        lags.append(
+            {
+                "kind_id": kind["id"],
+                "kind_name": kind["name"],
+                "version": newest["version"],
+                "says": says,
+                "counts": counts,
+                "is_silence": False,
+            }
+        )
+
+    timed("declarations/use_correction", release_id=draft_id, seen=lags[0])
+    review = {
+        "version": version,
+        "summary": "",
+        "declarations": [{"name": lag["kind_name"], "declaration": lag["counts"]} for lag in lags],
+        "approved_count": RELEASES,
+        "decision_count": register["decision_count"] + len(lags),
+        "way_back": newest["version"],
+    }
+    timed("approvals/approve", id=draft_id, seen=review, note="", ticked=lags[1:])
+    approved = call("overview/get")["register"]["releases"][0]
+    assert approved["approval"] and approved["declarations"] == {lag["kind_id"]: lag["counts"] for lag in lags}
+
+
 with running_server():
     call("account/sign_in", **MANAGER)
     expected = add_releases([add_kind(number) for number in range(KINDS)])
@@ -119,3 +160,4 @@ with running_server():
     assert all(release["declarations"][overlooked_id] == CORRECTED for release in releases)
     assert len(register["frozen"]) == RELEASES and list(register["withdrawals"]) == [releases[1]["id"]]
     assert [release["approval"].get("way_back") for release in reversed(releases)] == expected
+    catch_up_a_copy()
