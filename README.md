@@ -11,13 +11,15 @@ Open http://127.0.0.1:8080 and sign in with those, which makes you the manager. 
 
 If an approved release turns out to write or read something else, press Correct this on its page. One correction can cover a range of releases, which is how to fill in a kind of data that was overlooked. It counts once a manager accepts it. A manager withdraws a release from its page too. The grid's page leads to open corrections, and to releases that have lost their way back.
 
+A correction never changes a draft by itself. If a draft still says what the release before it used to, its page warns that it's behind, and Use the correction saves what counts now. A manager can also tick that in the approval dialog, and approve with the same press. It's an edit like any other, so a deputy who uses a correction needs someone else to approve that draft.
+
 Number a hotfix 2.0.1, and not 2.0-hotfix1. Any suffix makes a prerelease, which is older than 2.0 and is never a final release's way back.
 
 People choose their own names. One that differs from a colleague's only by case, spacing or invisible characters is refused, but a near miss can pass, such as one with a letter from another alphabet. People shows managers whose each name is.
 
 To work on it, use `stet run --watch` and `stet test`, which need Node 22.15 or later. A few tests need Chromium too. A change has to pass `stet prove --thorough` and `stet test --thorough --scripts`.
 
-Start reading at share/safety.stet, which judges a move, share/review.stet, which finds a way back, and share/correction.stet, which says what counts. The server is in src/, where rules.stet has what every change must follow, and access.stet, approving.stet, correcting.stet and deciding.stet say who may do what. The page is in site/.
+Start reading at share/safety.stet, which judges a move, share/review.stet, which finds a way back, share/correction.stet, which says what counts, and share/behind.stet, which finds the drafts that a correction has left behind. The server is in src/, where rules.stet has what every change must follow, and access.stet, approving.stet, correcting.stet and deciding.stet say who may do what. The page is in site/.
 
 ## What's proved
 
@@ -30,11 +32,17 @@ These are proved of the code in share/, which the page and the server both use:
 - Versions go by the numbers in their text, with a missing one as 0. Then a prerelease is older than its release, and stages go alphabetically and then by number.
 - A release has a way back exactly when a move to some older, approved release that isn't withdrawn is safe, and for a final release that has to be a final one too. It's the newest of those. That relies on the server's sending the whole register, newest first, which is proved too.
 - What a release counts as saying about a kind comes from the correction that was accepted last for the two, or else is what was frozen. A correction that isn't accepted changes nothing, and none changes a draft. The register that the server sends and judges by has each release as it counts.
+- A draft is called behind on a kind exactly when the newest approved release that's older no longer says what the draft does, and did as frozen or by an accepted correction. The warning has that release and what it says now. That the register's list of what was frozen is right is only tested.
 
 These are proved of the call that approves a release. It's also proved that no other call or job saves an approval, and that this one is only given the review that its caller sent.
 
-- It's refused unless the review that's sent with it has the draft's present version and summary, every kind of data with its first version, what the draft now says about each, its present way back, and the present count of acceptances, withdrawals and reinstatements. Each of those raises that count, and nothing lowers it.
-- It's accepted if the release is a draft, the review is up to date, some kind of data is listed, and the caller has the role and any reason that it takes. For a deputy, that's only if no kind is new, no open correction covers the way back, and they haven't added or changed the draft. It records the way back that they saw and their note, and changes no other release.
+- It's refused unless the review that's sent with it has the draft's present version and summary, every kind of data with its first version, what the draft says about each once any ticked corrections are used, the way back that it then has, and the present count of acceptances, withdrawals and reinstatements. Each of those raises that count, and nothing lowers it.
+- It's accepted if the release is a draft, the review and any ticked warnings are up to date, some kind of data is listed, and the caller has the role and any reason that it takes. For a deputy, that's only if no kind is new, no open correction covers the way back, they've ticked nothing, and they haven't added or changed the draft. It freezes the declarations that they saw, records the way back that they saw and their note, and changes no other release.
+
+These are proved of the two calls that use corrections, from a draft's page and with an approval. It's also proved that no other call or job changes what a saved release declares, apart from the edit of one kind, and that each is only given what its caller sent.
+
+- Each chosen kind is saved as the warning that was sent says, and no other kind or release changes.
+- It's refused unless the draft still says, of each chosen kind, what that warning was about.
 
 These are proved of the calls that accept a correction, and that withdraw or reinstate a release. Again, no other call or job does those things, and each is only given the effects that its caller sent.
 
@@ -47,10 +55,11 @@ These are proved for every mutation, and none may skip its proof:
 - Only a manager's approval makes a kind of data permanent.
 - Only a manager approves on a way back that an open correction covers.
 - No release is approved on a way back that's withdrawn, or that's unsafe by what counts then.
-- No deputy approves a release that their account added or changed, going by the history.
+- No deputy approves a release that their account added or changed, going by the history, or changes it as they approve.
 - A final release is never approved on a way back to a prerelease.
 - A kind is removed only by a manager, or by the author of the first line in its history.
 - An approval records the account that gave it and its name at the time, when that was, and the newest way back among the releases that were saved then.
+- An approval changes what a draft says only by corrections that it's behind on.
 - An approved release is never changed or deleted, and no edit to a kind of data changes what it says. A new kind, a correction or a withdrawal can still take away its way back. The kinds that were listed at its approval are never renamed or removed, and no kind's first version ever changes.
 - Only a manager accepts or rejects a correction, or withdraws or reinstates a release. Only its author takes a correction back. Each step records the account that took it, its name at the time, and when that was.
 - A correction starts open, covers only releases that were approved then, and is never erased, edited or reopened.
@@ -62,7 +71,7 @@ These are proved for every mutation, and none may skip its proof:
 
 ### Where the proofs stop
 
-- They end at what a function returns. That the page draws those answers, and sends the review or the effects that it showed, is only tested.
+- They end at what a function returns. That the page draws those answers, and sends the review, the warnings or the effects that it showed and that were chosen, is only tested.
 - They take the declarations, the list of kinds and each kind's first version as true. Any developer or deputy can write those. A deputy can approve a colleague's copy of a draft that they wrote, and two deputies can approve each other's drafts. A manager can accept their own correction.
 - They take the caller's id and role from sign-in, and trust Stet's store and libraries. They say nothing about a call that panics or a disk that fails.
 - They cover this build's changes, and not rows that another build saved. Of these rules, a start checks only the ones on ids and on listed formats.
@@ -77,10 +86,11 @@ No version or kind is listed twice, nobody takes someone else's name, and a chan
 - Which releases are in a correction's range, that a proposal which changes nothing is refused, and which reasons count as blank.
 - That the page foresees a decision's effects rightly, and that a decision on the right effects is accepted.
 - That a new copy starts from what counts, and what the page shows as frozen.
-- That a permitted change, other than an approval, is saved as it was asked for, and what the history says about any change, including that a kind's first line is its listing.
+- That the button on a draft's page works when its warning is up to date, and that a refused approval saves none of its ticked corrections.
+- That a permitted change, other than an approval or the use of a correction, is saved as it was asked for, and what the history says about any change, including that a kind's first line is its listing, and that each ticked correction has a line ahead of the approval's.
 - That an edit or the deletion of a draft, a kind or a format is refused from a screen that's out of date.
 - Signing in, that strangers and people who have been disabled see nothing, and that only managers see email addresses.
-- All that the page shows, including an approver's warnings, which releases are marked or flagged, which buttons it offers, what it says when an approval closes an open form, and the present name of an author who has changed theirs.
+- All that the page shows, including an approver's other warnings, which boxes are ticked, which releases are marked or flagged, which buttons it offers, what it says when an approval closes an open form, and the present name of an author who has changed theirs.
 - What happens in races, lost replies, crashes and a register of 300 releases. A race is tried in a sample of its orders.
 
 src/agreement.tests also compares the server with a plain version of the rules, on generated steps by each role, from screens that are behind, and three at a time.
