@@ -23,7 +23,7 @@ Start reading at share/safety.stet, which judges a move, share/review.stet, whic
 
 ## What's proved
 
-These are proved of the code in share/, which the page and the server both use:
+The page and the server work out their answers with the same code, in share/. These are proved of it:
 
 - A move is called safe exactly when, for every kind of data, the destination reads what the start writes, and neither of those is blank.
 - It's called unreadable exactly when the destination says what it reads of some kind, and that leaves out what the start writes. Any other unsafe move is called blank.
@@ -32,24 +32,28 @@ These are proved of the code in share/, which the page and the server both use:
 - Versions go by the numbers in their text, with a missing one as 0. Then a prerelease is older than its release, and stages go alphabetically and then by number.
 - A release has a way back exactly when a move to some older, approved release that isn't withdrawn is safe, and for a final release that has to be a final one too. It's the newest of those. That relies on the server's sending the whole register, newest first, which is proved too.
 - What a release counts as saying about a kind comes from the correction that was accepted last for the two, or else is what was frozen. A correction that isn't accepted changes nothing, and none changes a draft. The register that the server sends and judges by has each release as it counts.
-- A draft is called behind on a kind exactly when the newest approved release that's older no longer says what the draft does, and did as frozen or by an accepted correction. The warning has that release and what it says now. That the register's list of what was frozen is right is only tested.
+- A draft is compared with the newest approved release that's older than it, and no other. It's called behind on a kind exactly when it says what that release used to count as saying, and no longer does. The warning has that release and what it says now.
 
-These are proved of the call that approves a release. It's also proved that no other call or job saves an approval, and that this one is only given the review that its caller sent.
+An approval comes with a *review*, which is what the approver was shown. These are proved of approving, and so is that nothing else saves an approval or makes up a review:
 
-- It's refused unless the review that's sent with it has the draft's present version and summary, every kind of data with its first version, what the draft says about each once any ticked corrections are used, the way back that it then has, and the present count of acceptances, withdrawals and reinstatements. Each of those raises that count, and nothing lowers it.
-- It's accepted if the release is a draft, the review and any ticked warnings are up to date, some kind of data is listed, and the caller has the role and any reason that it takes. For a deputy, that's only if no kind is new, no open correction covers the way back, they've ticked nothing, and they haven't added or changed the draft. It freezes the declarations that they saw, records the way back that they saw and their note, and changes no other release.
+- It's refused unless the review matches the draft, as that would be with any ticked corrections. That covers its version, its summary, its way back, every kind of data with its first version, and what it says about each.
+- It's refused if a correction has been accepted, or a release withdrawn or reinstated, since the review.
+- A manager can approve any draft if their review and ticks are up to date and some kind of data is listed. With no way back, they also need a reason.
+- So can a deputy, if the draft has a way back that no open correction covers, no kind is new, they've ticked nothing, and they haven't added or changed the draft.
+- It freezes the declarations that they saw, records the way back that they saw and their note, and changes no other release.
 
-These are proved of the two calls that use corrections, from a draft's page and with an approval. It's also proved that no other call or job changes what a saved release declares, apart from the edit of one kind, and that each is only given what its caller sent.
+These are proved of using a correction in a draft, whether from its page or with an approval:
 
-- Each chosen kind is saved as the warning that was sent says, and no other kind or release changes.
-- It's refused unless the draft still says, of each chosen kind, what that warning was about.
+- Each chosen kind is saved as its warning showed, and no other kind or release changes.
+- It's refused unless the draft still says what that warning was about.
+- Nothing else changes a draft's saved declarations, apart from someone's edit of one kind. But renumbering a draft across a kind's first version can still turn a blank into writing nothing, or the reverse, and so change its way back.
 
-These are proved of the calls that accept a correction, and that withdraw or reinstate a release. Again, no other call or job does those things, and each is only given the effects that its caller sent.
+A manager is shown the *effects* before they accept a correction, or withdraw or reinstate a release. These are proved of those decisions, and so is that nothing else makes one or makes up its effects:
 
-- It's refused unless those effects have every release whose way back really changes, with the old and the new, and no other. For a correction, they also need what each covered release counted as saying.
-- It decides on just the correction or the release that was named.
+- A decision is refused unless they were shown exactly the releases whose way back it changes, each with the old and the new. For a correction, they also have to be shown what each release that it covers counted as saying.
+- It applies to just the correction or the release that they chose.
 
-These are proved for every mutation, and none may skip its proof:
+These are proved of every change that the server can save:
 
 - Only a manager can approve a release with no way back, and only with a reason. Approving any other takes a deputy or a manager.
 - Only a manager's approval makes a kind of data permanent.
@@ -73,20 +77,24 @@ These are proved for every mutation, and none may skip its proof:
 
 - They end at what a function returns. That the page draws those answers, and sends the review, the warnings or the effects that it showed and that were chosen, is only tested.
 - They take the declarations, the list of kinds and each kind's first version as true. Any developer or deputy can write those. A deputy can approve a colleague's copy of a draft that they wrote, and two deputies can approve each other's drafts. A manager can accept their own correction.
-- They take the caller's id and role from sign-in, and trust Stet's store and libraries. They say nothing about a call that panics or a disk that fails.
+- They take the caller's id and role from sign-in. That only a manager can invite people or give out roles is only tested.
+- They trust Stet's store and libraries. They say nothing about a call that panics or a disk that fails.
 - They cover this build's changes, and not rows that another build saved. Of these rules, a start checks only the ones on ids and on listed formats.
+- Looking up what a corrected release was frozen with is only tested. The page shows that, and every rule about being behind relies on it.
+- A reason for approving with no way back only has to be more than spaces, so one invisible mark can pass.
 
 ## What's checked on every change
 
-No version or kind is listed twice, nobody takes someone else's name, and a change that broke one of those wouldn't be saved. The rules for every mutation are checked on each change too, as well as being proved.
+No version or kind is listed twice, nobody takes someone else's name, and a change that broke one of those wouldn't be saved. The rules that are proved of every change are also checked as each is saved.
 
 ## What's only tested
 
 - Which texts count as versions, and which versions or names count as already listed.
 - Which releases are in a correction's range, that a proposal which changes nothing is refused, and which reasons count as blank.
 - That the page foresees a decision's effects rightly, and that a decision on the right effects is accepted.
-- That a new copy starts from what counts, and what the page shows as frozen.
-- That the button on a draft's page works when its warning is up to date, and that a refused approval saves none of its ticked corrections.
+- That a new copy starts from what counts.
+- That Use the correction on a draft's page works when its warning is up to date, and is refused once another correction counts.
+- That a refused approval saves none of its ticked corrections.
 - That a permitted change, other than an approval or the use of a correction, is saved as it was asked for, and what the history says about any change, including that a kind's first line is its listing, and that each ticked correction has a line ahead of the approval's.
 - That an edit or the deletion of a draft, a kind or a format is refused from a screen that's out of date.
 - Signing in, that strangers and people who have been disabled see nothing, and that only managers see email addresses.
