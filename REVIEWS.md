@@ -77,3 +77,75 @@ Each of these follows the ticket, NOTES.md or README.md. I saw each happen, and 
 8. **A deputy can take a name that reads as the manager's.** "Release manager" is accepted with a
    Cyrillic е, with a blank Braille cell (U+2800) for its space, or spelled backward after U+202E. Their
    approvals are recorded under that name, and only managers can look up whose it is.
+
+## 2027-01-08, a second look, at 5eb20e1
+
+I looked where the review above didn't. There are two more bugs, both in the page, and six more gaps.
+I found no unsafe move that's called safe, no lost data and no panic. The examples start from the same
+register, and Bo is another developer.
+
+### What I tried
+
+- **Open dialogs, in Chromium:** a button that goes and comes back, a hidden tab, 16 ways for two edits
+  of one declaration to meet, a format or a draft removed under a form, a late Delete or Take back, and
+  being demoted or disabled.
+- **Accounts and mail:** an invitation from mail to sign-in, odd addresses, a disabled person's reset
+  link, ADMIN_EMAIL set to a member's address, and a relay that's down until a restart or refuses one
+  address.
+- **Saved data:** registers from the builds at 2c82689 and b41a968, going back to those builds, eight
+  kills under four writers, two servers on one folder, and a journal cut short. That's refused after a
+  clean stop. After a kill, the store starts with what's left and logs it.
+- **Size and odd text:** 300 releases with 220 corrections that each cover them all, where every screen
+  that I timed takes under a second. Also the second page of kinds, versions with 17 digits in the
+  browser, and names with newlines, emoji or only digits.
+- **Not tried:** `stet deploy docker`, out/backup and the last step of `stet release --verify`, whose
+  tools weren't installed.
+
+### Bugs, worst first
+
+1. **A deputy's approval isn't refused for a change that arrives as their button comes back.**
+   - Input A: Dee opens Review and approve for 2.1. The manager proposes that 2.0 writes Notes as text
+     and reads text and markdown, which takes away her button. The manager accepts it, and the button
+     returns. She presses Approve and freeze once. This also happens in a scene, with a wait after each
+     step.
+   - Input B: Dee opens that dialog, and Ann proposes the Tags correction, which takes away her button.
+     Dee minimizes the window. Bo sets 2.1 to write Tags as flat, and the manager rejects the
+     correction. Dee comes back to a dialog that reads exactly as it first did, and presses once.
+   - Right answer: a refusal that tells her to look again. NOTES.md says that an approval is refused if
+     a correction has been accepted since the approver saw the draft, and that nobody approves
+     declarations that have changed since they saw them. She is refused in A if the correction is of
+     1.2, and in B if there's no correction or her window stays in view.
+   - What it did: 2.1 is approved and frozen on that press. In A the dialog had at least gained
+     "Upgrading from 2.0 is unsafe". In B it gave no sign, and she froze Bo's edit, though the draft
+     that she reviewed wrote Tags as nested.
+2. **Someone who changed nothing is told that their change wasn't saved.**
+   - Input: Ann adds 2.0.1 as a copy of 2.0, and the Tags correction is accepted. Ann presses Edit for
+     Tags in 2.0.1, and touches nothing. The manager ticks Use the correction and approves.
+   - Right answer: "2.0.1 was approved. You had no unsaved change to Tags.", as NOTES.md promises. She
+     gets that if Bo makes the same edit a moment before the approval.
+   - What it did: a lasting warning says "2.0.1 was approved, so your change to Tags wasn't saved." She
+     also gets that if Bo's edit and the approval both come while her window is minimized.
+
+### For the owner to decide
+
+I saw each of these happen. None breaks a rule as it's written, and each could hurt someone.
+
+1. **A final release gets no warning that its own beta's devices can't upgrade.** With 2.1 approved,
+   the manager approves a 2.2-beta that writes Sketches as strokes. Ann copies 2.1 as 2.2, which can't
+   read those. Dee approves it from a dialog with no warning. It shows only in the grid and under Older
+   releases.
+2. **Nothing points to an upgrade that a correction shows to be unsafe.** With 2.1 approved, the manager
+   accepts that 2.0 writes Notes as text, which 2.1 can't read. The dialog says "It changes no
+   release's way back", nothing is flagged, and Needs attention is empty. The grid does show it.
+3. **A second press approves an edit that the dialog never shows.** Bo changes what 2.1 writes while
+   Dee's dialog is open. Her first press is refused with "Please check it and try again", but the dialog
+   has no declarations, and doesn't say what changed. Her next press freezes his edit.
+4. **A disabled manager's invitations still work.** A manager invites their own second address as a
+   manager named "Build bot", and is then disabled. The link still makes them a manager. People lists
+   the invitation but not who sent it, and the history has no invitations or changes of role.
+5. **A developer can change what an accepted correction is about.** The manager accepts that 1.0 to 2.0
+   write and read Attachments as files. That kind is still new, so Bo renames it Reminders. The page of
+   2.0 now says that the manager accepted "Reminders in 1.0 to 2.0". Only the history has the old name.
+6. **A name can imitate "(now …)", with no odd letters.** The first manager renames herself Maria, so
+   her approvals read "Release manager (now Maria)". Dee takes exactly that as her name and approves
+   2.1. The list of releases then shows the same approver for all five.
