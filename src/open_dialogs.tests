@@ -1,11 +1,15 @@
 // A press in a dialog is refused once for whatever has changed since that was opened.
+import sim { Sim }
 import test_tabs { BrowserTab, css }
 import server/scenarios { TestClient, wait }
 import ./account { joined }
 import ./corrections
 import ./main { play }
 import ./people { invited }
-import ./sample { accept, declare, open_release, propose, release_of, shipped_up_to_2_0 }
+import ./sample {
+  accept, add_copy, declare, open_release, propose, register_of, reinstate, release_of,
+  shipped_up_to_2_0, withdraw,
+}
 
 with scenarios, test_tabs
 
@@ -56,4 +60,148 @@ test "a deputy is told of an acceptance that brought their button back" {
     tab.click("Approve and freeze")
     expect release_of(manager, "2.1").approval?.way_back == "2.0"
   })
+}
+
+// ## Whatever the dialog offers in between
+
+// The ways in which a deputy's button can go and come back, or else stay.
+type Gap = no_gap | open_correction | ticked_box | demotion | lost_way_back
+
+// What happens to the draft meanwhile.
+type Change = no_change | edit_undone | edited | accepted | withdrawn_and_reinstated
+
+// The draft is 2.0.1, which is behind on Notes, so that its dialog has a box.
+fn with_hotfix() -> (TestClient, TestClient) {
+  (manager, bo) = (shipped_up_to_2_0(), joined("bo"))
+  add_copy(bo, "2.0.1", of: "2.0")
+  accept(manager, propose(bo, "2.0", "Notes", "markdown", ["markdown"]))
+  (manager, bo)
+}
+
+const notes_box = "dialog [type=checkbox]"
+
+fn make(change: Change, manager: TestClient, bo: TestClient) {
+  match change {
+    :no_change => {}
+    :edited | :edit_undone => {
+      declare(bo, "2.0.1", "Settings", "json", ["json"])
+      wait(15s)
+      if change is :edit_undone { declare(bo, "2.0.1", "Settings", "json", ["ini", "json"]) }
+    }
+    :accepted => accept(manager, propose(bo, "1.0", "Tags", "flat", ["flat", "nested"]))
+    :withdrawn_and_reinstated => {
+      withdraw(manager, "1.0")
+      reinstate(manager, "1.0")
+    }
+  }
+}
+
+test "the first press approves just if nothing has changed, and the second always does" (
+  _seed: sim.Seed,
+) {
+  set_time_limit(5m)
+  play(() => {
+    ((manager, bo), (dee, dee_id)) = (with_hotfix(), invited("dee", :deputy))
+    (tab, gap, change) = (open_dialog(dee, "2.0.1"), sim.one_of(Gap.all), sim.one_of(Change.all))
+    var doubt = ""
+    match gap {
+      :no_gap => {}
+      :open_correction => doubt = propose(bo, "2.0", "Tags", "flat", ["flat"])
+      :ticked_box => tab.click(css(notes_box))
+      :demotion => manager.send(Server.people.set_role(dee_id, :developer))
+      :lost_way_back => declare(bo, "2.0.1", "Sketches", "strokes", ["svg"])
+    }
+
+    wait(15s)
+    expect tab.is_visible("Approve and freeze") == (gap is :no_gap)
+    is_hidden = Sim.below(2) == 0
+    if is_hidden { tab.hide() }
+    make(change, manager, bo)
+    match gap {
+      :no_gap | :ticked_box => {}
+      :open_correction => manager.send(Server.corrections.reject(doubt, "No."))
+      :demotion => manager.send(Server.people.set_role(dee_id, :deputy))
+      :lost_way_back => declare(bo, "2.0.1", "Sketches", "svg", ["svg"])
+    }
+
+    if is_hidden { tab.show() }
+    wait(15s)
+    if gap is :ticked_box { tab.click(css(notes_box)) }
+    if Sim.below(3) == 0 { reopen(tab) }
+    tab.click("Approve and freeze")
+    if change is not :no_change | :edit_undone {
+      expect not release_of(bo, "2.0.1").is_approved() and says_to_look_again(tab)
+      if Sim.below(3) == 0 { reopen(tab) }
+      tab.click("Approve and freeze")
+    }
+
+    expect release_of(bo, "2.0.1").approval?.way_back == "2.0"
+  })
+}
+
+fn reopen(tab: BrowserTab) {
+  tab.click("Cancel")
+  tab.click("Review and approve")
+}
+
+test "an edit that comes with the answer to the approver's own save isn't taken for theirs" {
+  play(() => {
+    (manager, bo) = with_hotfix()
+    tab = open_release(manager, "2.0.1")
+    tab.set_network(:late_request(5s), only: "use_correction")
+    tab.click("Use the correction for Notes")
+    tab.click("Review and approve")
+    make(:edited, manager, bo)
+    tab.click("Approve and freeze")
+    expect not release_of(bo, "2.0.1").is_approved() and says_to_look_again(tab)
+  })
+}
+
+test "an edit from before the dialog opened stops a press too, unless it's the approver's own" {
+  play(() => {
+    (manager, bo) = with_hotfix()
+    (tab, is_own) = (open_dialog(manager, "2.0.1"), each(true, false))
+    tab.click("Cancel")
+    if is_own {
+      for step in ["Edit Settings", "Reads ini", "Save"] { tab.click(step) }
+    } else {
+      make(:edited, manager, bo)
+    }
+
+    tab.click("Review and approve")
+    if each(true, false) { tab.click(css(notes_box)) }
+    tab.click("Approve and freeze")
+    if not is_own {
+      expect not release_of(bo, "2.0.1").is_approved()
+      expect tab.has_text(css("dialog"), "changed since")
+      tab.click("Approve and freeze")
+    }
+
+    expect release_of(bo, "2.0.1").is_approved()
+  })
+}
+
+test "a manager is told if the same step was taken and undone while their dialog was open" {
+  play(() => {
+    (manager, (eve, _)) = (shipped_up_to_2_0(), invited("eve", :manager))
+    was_withdrawn = each(false, true)
+    if was_withdrawn { withdraw(eve, "2.0") }
+    (tab, verb) =
+      (open_release(manager, "2.0"), if was_withdrawn { "Reinstate" } else { "Withdraw" })
+    tab.click(verb)
+    tab.type("Reason", "We know more.")
+    for _ in 0..2 {
+      if is_withdrawn(eve) { reinstate(eve, "2.0") } else { withdraw(eve, "2.0") }
+      wait(15s)
+    }
+
+    tab.click("{verb} 2.0")
+    expect is_withdrawn(eve) == was_withdrawn and tab.has_text(css("dialog"), "changed since")
+    tab.click("{verb} 2.0")
+    expect is_withdrawn(eve) != was_withdrawn
+  })
+}
+
+fn is_withdrawn(member: TestClient) -> Bool {
+  register_of(member).is_withdrawn(release_of(member, "2.0"))
 }
