@@ -40,6 +40,8 @@
 - An approval says truly who gave it, when, and what the newest way back was.
 - Nobody approves a release whose declarations or way back have changed since they saw it. No call
   saves an approval without its caller's own review.
+- Nobody's press approves a draft that has changed since they saw it, before they've been told so.
+  That holds whatever their dialog offered in between, and even if they close it and open it again.
 - An approval is refused if a correction has been accepted, or a release withdrawn or reinstated,
   since the approver saw the draft, even if that was undone.
 - An approved release is never changed or deleted, and no edit to a kind changes what it says.

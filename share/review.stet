@@ -184,6 +184,9 @@ pub data Review {
   way_back: Version?,
 }
 
+pub const out_of_date =
+  "The register has changed since you reviewed this release. Look again before you approve it."
+
 // A kind of data as the approval would freeze it, and what the release says about it.
 pub data ReviewedKind { name: Name, since: Version?, declaration: Declaration }
 

@@ -46,10 +46,7 @@ pub fn State.approve(
   register = @register()
   draft = @catch_up(register, saved, ticked)
   current = Review.of(register, draft)
-  seen.check_unchanged(
-    current,
-    message: "The register has changed since you reviewed this release. Look again before you approve it.",
-  )
+  seen.check_unchanged(current, message: review.out_of_date)
   check_approval(tx.role, current, note)
 
   new_kinds = register.new_kinds()

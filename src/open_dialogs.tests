@@ -157,6 +157,28 @@ test "an edit that comes with the answer to the approver's own save isn't taken 
   })
 }
 
+test "an edit that comes after they've been told of another stops them again" {
+  play(() => {
+    (manager, bo) = with_hotfix()
+    (tab, is_in_flight) = (open_dialog(manager, "2.0.1"), each(true, false))
+    if is_in_flight {
+      tab.set_network(:late_request(5s), only: "approve")
+      tab.click("Approve and freeze")
+    }
+
+    make(:edited, manager, bo)
+    if not is_in_flight { tab.click("Approve and freeze") }
+    expect says_to_look_again(tab)
+    tab.set_network(:ok)
+    make(:accepted, manager, bo)
+    wait(15s)
+    tab.click("Approve and freeze")
+    expect not release_of(bo, "2.0.1").is_approved()
+    tab.click("Approve and freeze")
+    expect release_of(bo, "2.0.1").is_approved()
+  })
+}
+
 test "an edit from before the dialog opened stops a press too, unless it's the approver's own" {
   play(() => {
     (manager, bo) = with_hotfix()

@@ -29,16 +29,46 @@ pub view ApprovalPanel(loaded: Overview, release: Release) {
   live ticked = @lags.filter(lag => @chosen.has(lag))
   live to_freeze = caught_up(release, @ticked)
   live shown = Review.of(@register, @to_freeze)
-  live decision = calls.deciding_on(@shown)
+
+  // The register as it was when they opened the dialog, or were last told to look again.
+  // `deciding_on` misses a change that comes with a button, or with the answer to a save. So it's
+  // only left the changes from before that, and this is what finds the later ones.
+  var reviewed: Register? = none
+  live has_changed = @reviewed is some(earlier)
+    and review_in(earlier, release, []) != Review.of(@register, release)
+  live decision = calls.deciding_on(review_in(@reviewed else @register, release, @chosen))
+
+  fn open() {
+    @is_approving = true
+    if @reviewed is none { @reviewed = @register }
+  }
 
   fn close() {
     @is_approving = false
     @chosen = []
+    if not @has_changed { @reviewed = none }
+  }
+
+  fn send(note: Remark) {
+    if @has_changed {
+      @reviewed = @register
+      fail calls.invalid(review.out_of_date)
+    }
+
+    await Server.approvals.approve(release.id, @decision.seen, note, @ticked) catch e {
+      // This tells them of a change that the page may not have yet, which mustn't stop them again.
+      if e.code == "changed_elsewhere" {
+        latest = await Server.overview.get() catch _ { fail e }
+        if @is_approving { @reviewed = latest.register }
+      }
+
+      fail e
+    }
   }
 
   fn approve(note: Remark) {
     has_ticks = not @chosen.is_empty()
-    await Server.approvals.approve(release.id, @decision.seen, note, @ticked) catch e {
+    await send(note) catch e {
       if not has_ticks or e.kind is :uncertain { fail e }
       fail calls.CallError {
         ..e,
@@ -90,7 +120,7 @@ pub view ApprovalPanel(loaded: Overview, release: Release) {
       <Standing register={@register} release={release} way_back={@way_back}/>
       if not release.is_approved() {
         if @refusals.is_empty() {
-          <button class="primary" on.click={@is_approving = true}>"Review and approve"</button>
+          <button class="primary" on.click={open()}>"Review and approve"</button>
         } else {
           <div class="refusals">
             for refusal in @refusals { <small>{refusal}</small> }
@@ -124,6 +154,13 @@ pub view ApprovalPanel(loaded: Overview, release: Release) {
       on.close={close()}
     />
   }
+}
+
+// The draft's review in that register, with those of the chosen corrections that it's behind on. If
+// it has been deleted there, its page is about to go.
+fn review_in(register: Register, shown: Release, chosen: [Lag]) -> Review {
+  draft = register.releases.first_where(it => it.id == shown.id) else copy shown
+  Review.of(register, caught_up(draft, lags_of(register, draft).filter(lag => chosen.has(lag))))
 }
 
 // The names of the kinds whose chosen corrections the release was frozen without.
