@@ -2,10 +2,7 @@
 
 ## Open questions about the spec
 
-- **Should a deputy be able to use a correction and approve in one press?** The ticket gives every
-  approver the boxes, but using a correction is an edit, and no deputy approves a release that they
-  changed. That rule is kept. A deputy who ticks a box is told why in place of the button, and nothing
-  is saved. They can approve without it, or use it on the page and have someone else approve.
+None.
 
 ## Rules that must always hold
 
@@ -145,6 +142,8 @@
   a reason are those of the draft with the ticked corrections. They're saved with the approval or not
   at all, and after a refusal the page says that they weren't. If it's approved elsewhere first, the
   page says whether it was frozen with them. Using one doesn't mark the release as corrected.
+- A deputy who ticks a box is told why they can't approve, in place of the button, and nothing is
+  saved. They can approve without it, or use it on the page and have someone else approve.
 - The dialog for accepting a correction labels what it would write and read as proposed.
 - A release is marked as corrected once an accepted correction covers it. A move's answer "rests on a
   correction" if what was frozen would give another finding for some kind of data.
