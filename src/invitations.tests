@@ -1,4 +1,6 @@
 // An invitation ends when the manager who sent it is disabled or demoted.
+import sim { Sim }
+import tasks
 import test_tabs { css }
 import server/scenarios { TestClient, anonymous, checkpoint, kill, start }
 import ./account { mailed_code, signed_in }
@@ -67,5 +69,94 @@ test "demoting a manager withdraws the invitations that they were the last to se
     expect tab.screen()
         .contains("eve is no longer a manager, so the invitation to Cy was withdrawn.")
       == (role == "Deputy")
+  })
+}
+
+// A link that was mailed, and whether it should still let its guest in.
+data Link { guest: UserName, sender: Text, code: Text, works: Bool = true }
+
+const guests: List<UserName> = ["ann", "bo", "cy"]
+
+test "a link works just if it's the newest, and its sender has been a manager ever since" (
+  _seed: sim.Seed,
+) {
+  set_time_limit(5m)
+  play(() => {
+    manager = signed_in("manager")
+    others = [("eve", invited("eve", :manager).1), ("max", invited("max", :manager).1)]
+    var links = List<Link>(), accepted = List<UserName>()
+    for _ in 0..10 {
+      (name, id) = sim.one_of(others)
+      match Sim.below(8) {
+        0..=3 => {
+          (guest, sender) = (sim.one_of(guests), if Sim.below(4) == 0 { "manager" } else { name })
+          if accepted.has(guest) { continue }
+          code = invite(signed_in(sender), guest, guest, role: sim.one_of(Role.all))
+          for edit link in links { link.works = link.works and link.guest != guest }
+          links.push(Link { guest, sender, code })
+        }
+        4 | 5 => {
+          role = sim.one_of(Role.all)
+          is_disabling = Sim.below(2) == 0
+          if is_disabling {
+            _ = manager.send(Server.people.set_disabled(id, true))
+          } else {
+            _ = manager.send(Server.people.set_role(id, role))
+          }
+
+          for edit link in links {
+            if link.sender == name and (is_disabling or role is not :manager) { link.works = false }
+          }
+
+          _ = manager.send(Server.people.set_disabled(id, false))
+          _ = manager.send(Server.people.set_role(id, :manager))
+        }
+        6 if not links.is_empty() => {
+          edit link = links[Sim.below(links.size)]
+          expect lets_in(link.code) == link.works
+          if link.works { accepted.push(link.guest) }
+          link.works = false
+        }
+        else => {
+          kill()
+          start([])
+        }
+      }
+
+      expected = guests.filter(it => accepted.has(it) or links.any(l => l.guest == it and l.works))
+      expect listed(manager)[3..].sorted() == expected.map(it => Text(it))
+    }
+
+    for link in links { expect lets_in(link.code) == link.works }
+  })
+}
+
+test "an invitation that races with its sender's removal is either accepted first or withdrawn" (
+  _seed: sim.Seed,
+) {
+  set_time_limit(5m)
+  play(() => {
+    (manager, (eve, eve_id)) = (signed_in("manager"), invited("eve", :manager))
+    (code, is_disabling) = (invite(eve, "Cy", "cy"), Sim.below(2) == 0)
+    are_saved = simulate(only: [], () => tasks.map_index(3, i => match i {
+      0 => lets_in(code)
+      1 => eve.post_call(Server.people.invite("Bot", "bot@example.com", :manager)).status() == 200
+      _ if is_disabling =>
+        manager.post_call(Server.people.set_disabled(eve_id, true)).status() == 200
+      else => manager.post_call(Server.people.set_role(eve_id, :deputy)).status() == 200
+    }))
+
+    expect are_saved[2] and manager.send(Server.people.list()).all(it => not it.is_invited)
+    expect listed(manager).has("Cy") == are_saved[0]
+  })
+}
+
+test "a manager and their invitations go in one step, even if the server crashes" {
+  set_time_limit(5m)
+  play(() => {
+    (manager, (eve, eve_id)) = (signed_in("manager"), invited("eve", :manager))
+    code = invite(eve, "Build bot", "bot", role: :manager)
+    _ = simulate(() => manager.post_call(Server.people.set_disabled(eve_id, true)))
+    expect lets_in(code) == manager.send(Server.people.list()).all(it => not it.is_disabled)
   })
 }
