@@ -2,7 +2,9 @@
 
 ## Open questions about the spec
 
-None.
+- **Should old invitations go if a manager was disabled or demoted before senders were recorded?** The
+  ticket withdraws them when that happens, so an upgrade by itself withdraws none. One that such a
+  manager sent works until its week is up, it's withdrawn, or another manager is disabled or demoted.
 
 ## Rules that must always hold
 
@@ -16,6 +18,9 @@ None.
 - A **manager** also approves releases with no way back, accepts and rejects corrections, withdraws
   and reinstates releases, invites people, and gives out roles. Only managers see email addresses.
 - Nobody takes a name that someone else has.
+- An invitation lets nobody in once its sender has been disabled or demoted. It's withdrawn in that
+  same step, for good. It belongs to whoever sent it last, and one whose sender was never recorded is
+  withdrawn when any manager is disabled or demoted.
 
 ### Moves
 
@@ -158,4 +163,7 @@ None.
   and show the present one beside it if that's different.
 - People's names have to differ as those of kinds do. Someone who is disabled or only invited still
   holds theirs. A manager whom the settings add is "Release manager", with a number if that's taken.
-- A manager can demote or disable anyone else, including another manager.
+- A manager can demote or disable anyone else, including another manager. If that withdraws any
+  invitations, a message names them, and stays until it's dismissed.
+- Someone who has only been invited as a manager isn't one yet, so changing their role withdraws
+  nothing. Changing an invitation's role, or asking for a lost link, doesn't change whose it is.

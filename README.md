@@ -15,6 +15,8 @@ A correction never changes a draft by itself. If a draft still says what the rel
 
 Number a hotfix 2.0.1, and not 2.0-hotfix1. Any suffix makes a prerelease, which is older than 2.0 and is never a final release's way back.
 
+Disabling or demoting a manager withdraws the invitations that they sent and nobody has accepted, and the page says which. People who have accepted stay, so look through People for anyone who should go too.
+
 People choose their own names. One that differs from a colleague's only by case, spacing or invisible characters is refused, but a near miss can pass, such as one with a letter from another alphabet. People shows managers whose each name is.
 
 To work on it, use `stet run --watch` and `stet test`, which need Node 22.15 or later. A few tests need Chromium too. A change has to pass `stet prove --thorough` and `stet test --thorough --scripts`.
@@ -85,7 +87,7 @@ These are proved of every change that the server can save:
 
 ## What's checked on every change
 
-No version or kind is listed twice, nobody takes someone else's name, and a change that broke one of those wouldn't be saved. The rules that are proved of every change are also checked as each is saved.
+No version or kind is listed twice, nobody takes someone else's name, no invitation outlasts its recorded sender's time as a manager, and a change that broke one of those wouldn't be saved. The rules that are proved of every change are also checked as each is saved.
 
 ## What's only tested
 
@@ -97,6 +99,7 @@ No version or kind is listed twice, nobody takes someone else's name, and a chan
 - That a refused approval saves none of its ticked corrections.
 - That a permitted change, other than an approval or the use of a correction, is saved as it was asked for, and what the history says about any change, including that a kind's first line is its listing, and that each ticked correction has a line ahead of the approval's.
 - That an edit or the deletion of a draft, a kind or a format is refused from a screen that's out of date.
+- That an invitation's sender is recorded, that one with none is withdrawn with any manager, and that a withdrawn link lets nobody in.
 - Signing in, that strangers and people who have been disabled see nothing, and that only managers see email addresses.
 - All that the page shows, including an approver's other warnings, which boxes are ticked, which releases are marked or flagged, which buttons it offers, what it says when an approval closes an open form, and the present name of an author who has changed theirs.
 - What happens in races, lost replies, crashes and a register of 300 releases. A race is tried in a sample of its orders.
@@ -119,7 +122,7 @@ Every table, including the grid, is an extra/data_table. The dialogs, toasts, to
 
 Stet's pages are experimental.
 
-A register that was saved before there were corrections and withdrawals opens as it is. Once it has one of those, a build from before them won't open it.
+A register that was saved before there were corrections and withdrawals opens as it is. Once it has one of those, a build from before them won't open it. The same goes for the senders of invitations, which earlier builds didn't record. Disabling or demoting any manager withdraws every invitation that has none. If a manager left shortly before the upgrade, withdraw theirs under People yourself.
 
 For a hosting service, run `stet release --verify --target x86_64-linux-gnu` and then `stet deploy docker`, which adds a Dockerfile and out/backup. Ship everything in out/, and give it these settings. `stet doc DEPLOY BACKUPS` has the rest.
 - HOST=0.0.0.0 serves other machines, and PORT is 8080 by default. HOSTS lists the names that people call it by, separated by commas, such as notes.example.com or a router's nas.lan or nas.fritz.box. The server refuses any other, apart from an address or a local name such as localhost.

@@ -35,7 +35,7 @@ test "someone who is disabled loses their ids, their open page and their passwor
     reading = Server.history.latest(sample.release_of(dee, "2.1").id)
     expect dee.send(reading).size > 0 and becomes_true(15s, () => tab.is_visible("Reminders"))
 
-    manager.send(Server.people.set_disabled(dee_id, true))
+    _ = manager.send(Server.people.set_disabled(dee_id, true))
     expect dee.send(reading) fails e and e.kind is :signed_out
     expect dee.send(approval) fails e and e.kind is :signed_out
     expect anonymous().send(Server.account.sign_in("dee@example.com", "a-password")) fails e
@@ -109,7 +109,7 @@ fn set_up_users(name: Str) -> Customer {
   expect signed_out.post("/_calls/sign_out", "").status() == 204
   (viewer, _) = invited("viewer-{name}", :viewer)
   (disabled, disabled_id) = invited("left-{name}", :deputy)
-  manager.send(Server.people.set_disabled(disabled_id, true))
+  _ = manager.send(Server.people.set_disabled(disabled_id, true))
   _ = edit_register(developer, name)
   Customer {
     people: [developer],

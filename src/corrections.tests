@@ -256,7 +256,7 @@ test "nobody is offered a button for a correction that they can't use" with test
     expect offered_to(ann) == ["Correct Tags", "Take back"]
     expect offered_to(invited("dee", :deputy).0) == ["Correct Tags"]
     expect not open_release(manager, "2.1").is_visible("Correct Tags")
-    manager.send(Server.people.set_role(ann_id, :viewer))
+    _ = manager.send(Server.people.set_role(ann_id, :viewer))
     expect offered_to(ann) == []
   })
 }

@@ -2,9 +2,9 @@
 import sim { Sim }
 import tasks
 import test_tabs { css }
-import server/scenarios { TestClient, anonymous, checkpoint, kill, start }
+import server/scenarios { TestClient, anonymous, checkpoint, kill, start, wait }
 import ./account { mailed_code, signed_in }
-import ./main { play }
+import ./main { play, play_with_upgrades }
 import ./people { invited }
 import ./reset
 import ./roles { Role }
@@ -69,6 +69,50 @@ test "demoting a manager withdraws the invitations that they were the last to se
     expect tab.screen()
         .contains("eve is no longer a manager, so the invitation to Cy was withdrawn.")
       == (role == "Deputy")
+  })
+}
+
+test "an invitation with no recorded sender goes with any manager, and with nobody else"
+    with test_tabs {
+  play_with_upgrades(() => {
+    (manager, (_, eve_id), (_, dee_id)) =
+      (signed_in("manager"), invited("eve", :manager), invited("dee", :deputy))
+    (bos, cys) = (invite(manager, "Bo", "bo", role: :manager), invite(manager, "Cy", "cy"))
+    _ = invite(manager, "Vi", "vi")
+    start([])
+    vis = invite(manager, "Vi", "vi")
+
+    bo_id = manager.send(Server.people.list()).first_where(it => it.name == "Bo")?.id else ""
+    for id in [dee_id, bo_id] {
+      expect manager.send(Server.people.set_role(id, :viewer)).is_empty()
+      expect manager.send(Server.people.set_disabled(id, true)).is_empty()
+    }
+
+    expect manager.send(Server.people.set_role(eve_id, :manager)).is_empty()
+    tab = manager.open_tab("/people")
+    if each(true, false) {
+      tab.click("Disable eve@example.com")
+    } else {
+      tab.click("Role of eve@example.com")
+      tab.click(css("[role=option]", text: "Viewer"))
+    }
+
+    expect tab.screen().contains("so the invitations to Bo, Cy were withdrawn.")
+    expect not lets_in(bos) and not lets_in(cys) and lets_in(vis)
+    expect listed(manager) == ["Release manager", "eve", "dee", "Vi"]
+  })
+}
+
+test "asking for a lost link doesn't free an invitation from its sender" {
+  play(() => {
+    (manager, (eve, eve_id)) = (signed_in("manager"), invited("eve", :manager))
+    _ = invite(eve, "Build bot", "bot", role: :manager)
+    wait(1h)
+    since = checkpoint()
+    anonymous().send(Server.reset.send_link("bot@example.com"))
+    code = mailed_code("bot", since)
+    expect manager.send(Server.people.set_disabled(eve_id, true)) == ["Build bot"]
+    expect not lets_in(code)
   })
 }
 

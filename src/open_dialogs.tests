@@ -108,7 +108,7 @@ test "the first press approves just if nothing has changed, and the second alway
       :no_gap => {}
       :open_correction => doubt = propose(bo, "2.0", "Tags", "flat", ["flat"])
       :ticked_box => tab.click(css(notes_box))
-      :demotion => manager.send(Server.people.set_role(dee_id, :developer))
+      :demotion => _ = manager.send(Server.people.set_role(dee_id, :developer))
       :lost_way_back => declare(bo, "2.0.1", "Sketches", "strokes", ["svg"])
     }
 
@@ -120,7 +120,7 @@ test "the first press approves just if nothing has changed, and the second alway
     match gap {
       :no_gap | :ticked_box => {}
       :open_correction => manager.send(Server.corrections.reject(doubt, "No."))
-      :demotion => manager.send(Server.people.set_role(dee_id, :deputy))
+      :demotion => _ = manager.send(Server.people.set_role(dee_id, :deputy))
       :lost_way_back => declare(bo, "2.0.1", "Sketches", "svg", ["svg"])
     }
 

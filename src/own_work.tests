@@ -63,7 +63,7 @@ test "a change counts even if it was undone, or made under another name or role"
     approve(eve, "2.1")
 
     _ = bo.send(Server.releases.add("2.2", "", release_of(bo, "2.1").id))
-    manager.send(Server.people.set_role(bo_id, :deputy))
+    _ = manager.send(Server.people.set_role(bo_id, :deputy))
     expect is_refused_own_draft(bo, "2.2")
     approve(dee, "2.2")
   })
@@ -98,7 +98,7 @@ test "each way of changing a draft counts, in any role, however long ago" {
       summarize(manager, "2.2", if i % 2 == 0 { "Even" } else { "Odd" })
     }
 
-    manager.send(Server.people.set_role(dee_id, :deputy))
+    _ = manager.send(Server.people.set_role(dee_id, :deputy))
     kill()
     start([])
     if work is :save_unchanged | :change_the_original {

@@ -75,30 +75,68 @@ Invitation is backend.Change {
     member = password_reset.invite(edit tx, @email, members.as_staff(staff), database)
     members.set_role(edit tx, member.id, @role.rank(), members.as_staff(staff), database)
     db.set_name(member.id, @name)
+    db.inviters.put(member.id, tx.user_id)
   }
 }
 
-// Removes someone who hasn't accepted, which ends their link and frees their address.
 export mutation withdraw(staff: Staff, edit db: State, edit tx: Tx, id: Text) {
+  withdraw_invitation(staff, edit db, edit tx, id)
+}
+
+// Removes someone who hasn't accepted, which ends their link and frees their name and address.
+fn withdraw_invitation(staff: Staff, edit db: State, edit tx: Tx, id: Str) {
   members.withdraw_invitation(edit tx, id, members.as_staff(staff), database)
   db.names.remove(id)
+  db.inviters.remove(id)
 }
 
-export mutation set_role(staff: Staff, edit _db: State, edit tx: Tx, id: Text, role: Role) {
+// Returns the names of those whose invitations this withdrew.
+export mutation set_role(
+  staff: Staff,
+  edit db: State,
+  edit tx: Tx,
+  id: Text,
+  role: Role,
+) -> List<Text> {
+  is_demotion = is_manager(tx, id) and role is not :manager
   members.set_role(edit tx, id, role.rank(), members.as_staff(staff), database)
+  if is_demotion { withdraw_sent_by(staff, edit db, edit tx, id) } else { [] }
 }
 
-// For someone who has left. They're signed out and can't sign in, and their rows stay.
+// For someone who has left. They're signed out and can't sign in, and their rows stay. Returns the
+// names of those whose invitations this withdrew.
 export mutation set_disabled(
   staff: Staff,
-  edit _db: State,
+  edit db: State,
   edit tx: Tx,
   id: Text,
   is_disabled: Bool,
-) {
-  if is_disabled {
-    members.disable(edit tx, id, members.as_staff(staff), database)
-  } else {
+) -> List<Text> {
+  if not is_disabled {
     members.enable(edit tx, id, members.as_staff(staff), database)
+    return []
   }
+
+  members.disable(edit tx, id, members.as_staff(staff), database)
+  if is_manager(tx, id) { withdraw_sent_by(staff, edit db, edit tx, id) } else { [] }
+}
+
+// Someone who has only been invited as a manager isn't one yet, and can't have sent anything.
+fn is_manager(tx: Tx, id: Str) -> Bool {
+  tx.members.get(id) is some(member)
+    and roles.with_rank(member.role) is :manager
+    and not member.invited
+}
+
+// An invitation whose sender wasn't recorded may be this manager's, so it goes too.
+fn withdraw_sent_by(staff: Staff, edit db: State, edit tx: Tx, manager_id: Str) -> List<Text> {
+  guests = tx.members.list().items.filter(member => {
+    inviter_id = db.inviters.get(member.id)
+    member.invited and (inviter_id is none or inviter_id == manager_id)
+  })
+
+  guest_names = guests.map(guest => db.name_of(guest.id))
+  for guest in guests { withdraw_invitation(staff, edit db, edit tx, guest.id) }
+
+  guest_names
 }

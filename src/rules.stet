@@ -11,6 +11,7 @@ pub State is saved_state.Stored {
     // A new table won't compile until it's listed here, so that it isn't left without a rule.
     State {
       names,
+      inviters,
       kinds: _,
       releases: _,
       corrections: _,
@@ -33,6 +34,17 @@ pub State is saved_state.Stored {
       name => names.all().values().count(other => look_alike(name, other)) == 1,
     )
     tx.guard_rule("nobody takes a name that looks like someone else's", are_distinct)
+
+    is_own = inviters.all_new_values(before.inviters, id => id, id => id == tx.user_id)
+    tx.guard_rule("an invitation belongs to whoever sent it", is_own)
+
+    // Roles aren't in a table of ours, so any change may be the one that takes a manager's away.
+    are_vouched_for = inviters.all().keys().all(id => {
+      tx.members.get(id)?.invited != true
+        or (inviters.get(id) is some(inviter_id) and is_active_manager(tx.members.get(inviter_id)))
+    })
+
+    tx.guard_rule("no invitation outlasts its sender's time as a manager", are_vouched_for)
 
     kept_read_only = tx.keeps_rule(
       "a viewer changes nothing",
@@ -203,6 +215,10 @@ pub State is saved_state.Stored {
       )
     checks.guard_rule("what an open or accepted correction names is listed", corrects_listed)
   }
+}
+
+fn is_active_manager(account: members.Member?) -> Bool {
+  account is some(member) and member.role >= Role.manager.rank() and not member.disabled
 }
 
 fn is_register_unchanged(before: State, after: State) -> Bool {

@@ -38,6 +38,8 @@ pub data Event { author_id: Text, author_name: Text, at: Moment, text: Text }
 pub type State {
   // By user id. Show these to others, and not email addresses.
   pub names: store.Table<Text, UserName> = store.Table(),
+  // By user id, the id of whoever last sent their invitation. Earlier builds didn't record that.
+  pub inviters: store.Table<Text, Text> = store.Table(),
   kinds: store.Table<Text, Kind, store.InMemory, KindIndexes> = store.Table(),
   releases: store.Table<Text, Release, store.InMemory, ReleaseIndexes> = store.Table(),
   corrections: store.Table<Text, Correction> = store.Table(),

@@ -1,5 +1,6 @@
 // These tests break each rule in rules.stet on purpose. The mutations never do, so nothing else
 // would notice if a rule were weakened or removed.
+import server/password_reset
 import ../share/register { Format, Name }
 
 // Notes have two formats. Releases 1.0 and 1.1 write and read the first, and 2.0 the second. Only
@@ -79,6 +80,30 @@ test "nobody takes a name that looks like someone else's" {
   expect broken_by(:viewer, db => db.names.put("ann", "ANN")) is none
   expect broken_by(:manager, db => db.names.put("bo", "ANN "))
     == "nobody takes a name that looks like someone else's"
+}
+
+test "an invitation belongs to whoever sent it" {
+  expect broken_by(:manager, db => db.inviters.put("cy", "ann")) is none
+  expect broken_by(:manager, db => db.inviters.put("cy", "bo"))
+    == "an invitation belongs to whoever sent it"
+}
+
+test "no invitation outlasts its sender's time as a manager" {
+  var tx = saved_state.fake_tx("ann", Moment.epoch(), Role.manager.rank()), saved = sample_state()
+  (role, is_disabled) = each((Role.manager, false), (Role.manager, true), (Role.deputy, false))
+  anyone = members.allowed_by_app()
+  eve = password_reset.invite(edit tx, "eve@example.com", anyone, database)
+  saved.inviters.put(password_reset.invite(edit tx, "cy@example.com", anyone, database).id, eve.id)
+  members.set_role(edit tx, eve.id, role.rank(), anyone, database)
+  if is_disabled { members.disable(edit tx, eve.id, anyone, database) }
+
+  saved_state.run_rules(saved, saved, edit tx)
+  expect tx.broken_rule.map(rule => "{rule.text()}")
+    == (if role is :manager and not is_disabled {
+      none
+    } else {
+      "no invitation outlasts its sender's time as a manager"
+    })
 }
 
 test "a viewer changes nothing" {

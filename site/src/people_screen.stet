@@ -82,13 +82,33 @@ view PersonName(person: Person) {
   </span>
 }
 
+// This stays until it's dismissed, since some of them may have to be invited again.
+fn tell_of_withdrawals(cause: Str, guest_names: [Text]) {
+  if guest_names.is_empty() { return }
+
+  outcome = if guest_names is [name] {
+    "the invitation to {name} was withdrawn"
+  } else {
+    "the invitations to {guest_names.join(", ")} were withdrawn"
+  }
+
+  toasts.show("{cause}, so {outcome}.", duration: 0s)
+}
+
 view RoleMenu(person: Person) {
+  action give(role: Role) {
+    queue if running
+
+    withdrawn = await Server.people.set_role(person.id, role)
+    tell_of_withdrawals("{person.name} is no longer a manager", withdrawn)
+  }
+
   <menus.Select class="role-menu" aria-label="Role of {person.email}">
     view label() { "{title(person.role)}" }
     for role in Role.all key role {
       <menus.Option
         selected={role == person.role}
-        on.click={Server.people.set_role(person.id, role)}
+        on.click={give(role)}
       >
         {title(role)}
       </menus.Option>
@@ -111,7 +131,10 @@ view AccessButton(person: Person) {
     <button
       class="small"
       aria-label="{@verb} {person.email}"
-      on.click={await Server.people.set_disabled(person.id, not person.is_disabled)}
+      on.click={
+        withdrawn = await Server.people.set_disabled(person.id, not person.is_disabled)
+        tell_of_withdrawals("{person.name} is disabled", withdrawn)
+      }
     >
       {@verb}
     </button>
