@@ -16,6 +16,7 @@ import ./people { invited }
 import ./sample {
   accept, add_copy, approve, declare, open_release, propose, register_of, shipped_up_to_2_0,
   withdraw, using_correction, newest_lines, release_of, kind_of, way_back_of, approving, declaring,
+  reinstate,
 }
 
 with scenarios
@@ -91,7 +92,8 @@ test "a draft is behind on a correction that's superseded, even if its release i
   })
 }
 
-test "a draft is compared only with the newest older release, even a prerelease" with test_tabs {
+test "a draft that says what the newest older release does isn't behind, even if that's a prerelease"
+    with test_tabs {
   play(() => {
     (manager, ann) = (shipped_up_to_2_0(), joined("ann"))
     add_copy(ann, "2.1-beta.1", of: "2.1")
@@ -104,6 +106,57 @@ test "a draft is compared only with the newest older release, even a prerelease"
 
     accept(manager, propose(ann, "2.0", "Settings", "json", ["json"]))
     expect all_behind(ann) == ["2.1 Notes"]
+  })
+}
+
+// Ann has copied 2.0 as both 2.0.1 and 2.0.2, which are behind on Tags.
+fn with_two_hotfixes_behind() -> (TestClient, TestClient) {
+  (manager, ann) = (shipped_up_to_2_0(), joined("ann"))
+  add_copy(ann, "2.0.1", of: "2.0")
+  add_copy(ann, "2.0.2", of: "2.0")
+  accept(manager, propose_tags(ann))
+  (manager, ann)
+}
+
+test "a draft stays behind when a release that took the correction is approved in between"
+    with test_tabs {
+  play(() => {
+    ((manager, ann), (dee, _)) = (with_two_hotfixes_behind(), invited("dee", :deputy))
+    ann.send(using_correction(ann, "2.0.1", "Tags"))
+    approve(dee, "2.0.1")
+    expect warnings(ann, "2.0.2") == [tags_warning]
+    withdraw(manager, "2.0.1")
+    expect warnings(ann, "2.0.2") == [tags_warning]
+    reinstate(manager, "2.0.1")
+
+    tab = open_dialog(manager, "2.0.2")
+    expect tab.texts(css("dialog .lag p")) == [tags_warning]
+    tab.click(box("Tags"))
+    tab.click("Approve and freeze")
+    expect release_of(ann, "2.0.2").approval?.way_back == "2.0.1"
+    expect way_back_of(ann, "2.1") is none and all_behind(ann).is_empty()
+  })
+}
+
+test "the search ends at a release that says something different, or the same as the draft" {
+  play(() => {
+    (manager, ann) = with_two_hotfixes_behind()
+    if each(false, true) { declare(ann, "2.0.1", "Tags", "nested", ["flat", "nested"]) }
+    approve(manager, "2.0.1")
+    expect all_behind(ann).is_empty()
+  })
+}
+
+test "the warning names the newest release that once said what the draft does" with test_tabs {
+  play(() => {
+    (manager, ann) = with_two_hotfixes_behind()
+    approve(manager, "2.0.1")
+    add_copy(ann, "2.0.2-beta", of: "2.0")
+    approve(manager, "2.0.2-beta")
+    expect all_behind(ann).is_empty()
+
+    accept(manager, propose(ann, "2.0.1", "Tags", "flat", ["flat"]))
+    expect warnings(ann, "2.0.2") == [tags_warning.replace("2.0", "2.0.1")]
   })
 }
 
