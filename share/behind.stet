@@ -36,6 +36,17 @@ pub fn lags_of(register: Register, draft: Release) -> List<Lag> {
     result.is_empty()
   }
 
+  // A mistake stays in view however many releases have been approved with its correction since.
+  claim every kind in register.kinds {
+    every older in register.releases {
+      if draft.approval is none
+          and is_newest_first(register.releases)
+          and has_kept_mistake(register, draft, older, kind) {
+        any lag in result { lag.kind_id == kind.id and lag.counts == older.declaration(kind) }
+      }
+    }
+  }
+
   if draft.is_approved() { return [] }
 
   source = compared_with(register, draft) else return []
@@ -145,6 +156,18 @@ spec fn is_approved_before(other: Release, draft: Release) -> Bool {
 spec fn is_behind(register: Register, draft: Release, older: Release, kind: Kind) -> Bool {
   said = draft.declaration(kind)
   said != older.declaration(kind) and once_said(register, older, kind, said)
+}
+
+// Whether the draft says what `older` has been corrected out of saying, and every approved release
+// between them agrees with the correction.
+spec fn has_kept_mistake(register: Register, draft: Release, older: Release, kind: Kind) -> Bool {
+  is_approved_before(older, draft)
+    and is_behind(register, draft, older, kind)
+    and every other in register.releases {
+      if is_approved_before(other, draft) and not versions.is_older(other.version, older.version) {
+        other.declaration(kind) == older.declaration(kind)
+      }
+    }
 }
 
 spec fn once_said(register: Register, release: Release, kind: Kind, said: Declaration) -> Bool {

@@ -61,6 +61,20 @@ test "it also agrees when drafts are behind, and corrections are used" (_seed: s
   })
 }
 
+test "it also agrees when releases are approved between a draft and a correction" (
+  _seed: sim.Seed,
+) {
+  set_time_limit(5m)
+  play(() => {
+    team = one_in_each_role()
+    compare_steps(team, with_releases_between(team), plain => if Sim.below(3) == 0 {
+      any_later_step(plain)
+    } else {
+      any_step_on_a_lag(plain)
+    })
+  })
+}
+
 fn compare_steps(team: [TestClient], first: Screen, next_step: fn(Model) -> Step) {
   var current = copy first, earlier = copy first
   for _ in 0..40 {
@@ -256,6 +270,26 @@ fn with_drafts_behind(team: [TestClient]) -> Screen {
   ] {
     screen.advance(team, Step { role: :manager, action })
   }
+
+  screen
+}
+
+// 2.0 says what 1.9 has been corrected out of saying. Each release between them was copied before
+// or after that correction, or says something else.
+fn with_releases_between(team: [TestClient]) -> Screen {
+  var screen = with_proposals(team)
+  var actions: List<Action> = [:accept(0)]
+  if Sim.below(4) > 0 {
+    actions += [:propose(:v1_10, :v1_10, :notes, only_json), :accept(2)]
+  }
+
+  for number in [Number.v1_10_1, :v2_beta] {
+    actions.push(:add(number, if Sim.below(4) == 0 { :v2 } else { :v1_9 }))
+    if Sim.below(4) == 0 { actions.push(:declare(number, :notes, any_says())) }
+    actions.push(:approve(number, true))
+  }
+
+  for action in actions { screen.advance(team, Step { role: :manager, action }) }
 
   screen
 }

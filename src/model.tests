@@ -105,19 +105,17 @@ pub fn Model.way_back(self, start: Entry) -> Number? {
   none
 }
 
-// If the entry is behind on this kind, returns the release that it's compared with, and what that
+// If the entry is behind on this kind, returns the release that its warning names, and what that
 // says now.
 pub fn Model.warning(self, entry: Entry, kind: Data) -> (Number, Says)? {
   if entry.signed is not none { return none }
-  for number in reverse Number.all[..Int(entry.number)] {
-    older = @entry(number) else continue
-    if older.signed is none { continue }
-    if older.about(kind) == entry.about(kind)
-        or not older.once_said.has((kind, entry.about(kind))) {
-      return none
-    }
-
-    return (number, older.about(kind))
+  earlier =
+    @newest_first().filter(it => it.signed is not none and Int(it.number) < Int(entry.number))
+  counts = (try earlier.first()).about(kind)
+  if counts == entry.about(kind) { return none }
+  for older in earlier {
+    if older.about(kind) != counts { break }
+    if older.once_said.has((kind, entry.about(kind))) { return (older.number, counts) }
   }
 
   none
