@@ -135,11 +135,12 @@
 - A decision is also refused if, since the manager saw it, the correction's kind has been renamed, or
   that same release has been withdrawn or reinstated. No other change stops it, if its effects are
   the same.
-- A draft is compared with the newest approved release that's older than it, even a withdrawn one or a
-  prerelease. It's **behind** on a kind if it says what that release once counted as saying, as frozen
-  or by a superseded correction, and no longer does. Blanks count, and open corrections don't.
-- A draft's page and its approval dialog warn of each kind that it's behind on, naming that release
-  and what it counts as saying now. That stops no approval.
+- For each kind, a draft is compared with the newest approved release that's older than it, and with
+  the approved ones before that for as long as they count as saying the same. Withdrawn releases and
+  prereleases count. It's **behind** if it says something else, which any of those once counted as
+  saying, as frozen or by a superseded correction. Blanks count, and open corrections don't.
+- A draft's page and its approval dialog warn of each kind that it's behind on, naming the newest
+  release that once said that, and what it counts as saying now. That stops no approval.
 - Whoever may edit the draft can use the correction from its page. That's refused if the warning has
   changed or gone since they saw it, so also if another correction now counts.
 - In the approval dialog, each such warning has a box, which is unticked whenever the dialog opens. A

@@ -11,7 +11,9 @@ Open http://127.0.0.1:8080 and sign in with those, which makes you the manager. 
 
 If an approved release turns out to write or read something else, press Correct this on its page. One correction can cover a range of releases, which is how to fill in a kind of data that was overlooked. It counts once a manager accepts it. A manager withdraws a release from its page too. The grid's page leads to open corrections, and to releases that have lost their way back.
 
-A correction never changes a draft by itself. If a draft still says what the release before it used to, its page warns that it's behind, and Use the correction saves what counts now. A manager can also tick that in the approval dialog, and approve with the same press. It's an edit like any other, so a deputy who uses a correction needs someone else to approve that draft.
+A correction never changes a draft by itself. If a draft still says what an earlier release used to, its page warns that it's behind, and Use the correction saves what counts now. A manager can also tick that in the approval dialog, and approve with the same press. It's an edit like any other, so a deputy who uses a correction needs someone else to approve that draft.
+
+That warning has two limits. The search goes back from the newest approved release before the draft, and a release that says something different ends it. And a copy that was approved with the mistake needs a correction of its own. Until it has one, nothing warns of it, or of a draft that says the same.
 
 Number a hotfix 2.0.1, and not 2.0-hotfix1. Any suffix makes a prerelease, which is older than 2.0 and is never a final release's way back.
 
@@ -34,7 +36,7 @@ The page and the server work out their answers with the same code, in share/. Th
 - Versions go by the numbers in their text, with a missing one as 0. Then a prerelease is older than its release, and stages go alphabetically and then by number.
 - A release has a way back exactly when a move to some older, approved release that isn't withdrawn is safe, and for a final release that has to be a final one too. It's the newest of those. That relies on the server's sending the whole register, newest first, which is proved too.
 - What a release counts as saying about a kind comes from the correction that was accepted last for the two, or else is what was frozen. A correction that isn't accepted changes nothing, and none changes a draft. The register that the server sends and judges by has each release as it counts.
-- A draft is compared with the newest approved release that's older than it, and no other. It's called behind on a kind exactly when it says what that release used to count as saying, and no longer does. The warning has that release and what it says now.
+- A draft is called behind on a kind exactly when it says what an older, approved release used to count as saying and no longer does, and every approved release between them says what that one does now. The warning has the newest such release, and what it says now. That relies on no version's being listed twice.
 
 An approval comes with a *review*, which is what the approver was shown. These are proved of approving, and so is that nothing else saves an approval or makes up a review:
 

@@ -1,4 +1,4 @@
-// Where a draft still says what the release before it has been corrected out of saying.
+// Where a draft still says what an earlier release has been corrected out of saying.
 import ./register { Declaration, Kind, Name, Register, Release, is_newest_first }
 import ./versions { Version }
 
@@ -21,20 +21,7 @@ pub fn Lag.entry(self) -> Declaration? {
 
 // Each kind that the release is behind on, in the register's order. An approved one has none.
 pub fn lags_of(register: Register, draft: Release) -> List<Lag> {
-  claim if draft.approval is none and compared_with(register, draft) is some(older) {
-    (every kind in register.kinds {
-      if is_behind(register, draft, older, kind) {
-        any lag in result { lag.describes(draft, older, kind) }
-      }
-    })
-      and every lag in result {
-        any kind in register.kinds {
-          is_behind(register, draft, older, kind) and lag.describes(draft, older, kind)
-        }
-      }
-  } else {
-    result.is_empty()
-  }
+  claim if draft.approval is not none { result.is_empty() }
 
   // A mistake stays in view however many releases have been approved with its correction since.
   claim every kind in register.kinds {
@@ -42,20 +29,56 @@ pub fn lags_of(register: Register, draft: Release) -> List<Lag> {
       if draft.approval is none
           and is_newest_first(register.releases)
           and has_kept_mistake(register, draft, older, kind) {
-        any lag in result { lag.kind_id == kind.id and lag.counts == older.declaration(kind) }
+        any lag in result { lag.fits(draft, kind) and lag.counts == older.declaration(kind) }
+      }
+    }
+  }
+
+  // There's no other warning, and each names the newest release that made the mistake.
+  claim every lag in result {
+    any kind in register.kinds {
+      any older in register.releases {
+        lag.describes(draft, older, kind) and is_last_to_have_said(register, draft, older, kind)
       }
     }
   }
 
   if draft.is_approved() { return [] }
 
-  source = compared_with(register, draft) else return []
-  register.kinds
-    .filter(kind => {
-      said = draft.declaration(kind)
-      said != source.declaration(kind) and has_counted(register, source, kind, said)
-    })
-    .map(kind => Lag.between(draft, source, kind))
+  newest = newest_before(register, draft) else return []
+  register.kinds.filter_map(kind => {
+    source = try source_of_lag(register, draft, kind, newest.declaration(kind))
+    Lag.between(draft, source, kind)
+  })
+}
+
+// Goes back through the approved releases for as long as they say `counts`, and returns the first
+// that once said what the draft does.
+fn source_of_lag(register: Register, draft: Release, kind: Kind, counts: Declaration) -> Release? {
+  claim if result is some(found) {
+    register.releases.has(found) and is_last_to_have_said(register, draft, found, kind)
+      and found.declaration(kind) == counts
+  }
+
+  claim every older in register.releases {
+    if is_newest_first(register.releases)
+        and has_kept_mistake(register, draft, older, kind)
+        and older.declaration(kind) == counts {
+      result is not none
+    }
+  }
+
+  said = draft.declaration(kind)
+  if said == counts { return none }
+
+  // Comparing versions is the slow part, so it comes last.
+  last = try register.releases.first_where(it => {
+    it.is_approved()
+      and (it.declaration(kind) != counts or has_counted(register, it, kind, said))
+      and versions.is_older(it.version, draft.version)
+  })
+
+  if last.declaration(kind) == counts { last } else { none }
 }
 
 fn Lag.between(draft: Release, source: Release, kind: Kind) -> Lag {
@@ -73,7 +96,7 @@ fn Lag.between(draft: Release, source: Release, kind: Kind) -> Lag {
 }
 
 // Unlike a way back, this may be withdrawn or a prerelease, since drafts are copied from those too.
-fn compared_with(register: Register, draft: Release) -> Release? {
+fn newest_before(register: Register, draft: Release) -> Release? {
   claim if result is some(found) {
     register.releases.has(found) and is_approved_before(found, draft)
   }
@@ -166,6 +189,21 @@ spec fn has_kept_mistake(register: Register, draft: Release, older: Release, kin
     and every other in register.releases {
       if is_approved_before(other, draft) and not versions.is_older(other.version, older.version) {
         other.declaration(kind) == older.declaration(kind)
+      }
+    }
+}
+
+// Whether the draft is behind `older`, and each approved release between them says what `older`
+// does now and has never said what the draft does.
+spec fn is_last_to_have_said(register: Register, draft: Release, older: Release, kind: Kind) -> Bool {
+  is_approved_before(older, draft)
+    and is_behind(register, draft, older, kind)
+    and every other in register.releases {
+      if is_newest_first(register.releases)
+          and is_approved_before(other, draft)
+          and versions.is_older(older.version, other.version) {
+        other.declaration(kind) == older.declaration(kind)
+          and not once_said(register, other, kind, draft.declaration(kind))
       }
     }
 }
