@@ -66,6 +66,17 @@ test "a developer lists a new feature's data, corrects it, and removes it" with 
   })
 }
 
+const leave_it_empty = "Leave this empty if approved releases already keep the data"
+const filled_in_later = "They start with a blank, and a correction fills them in"
+
+test "the form says to give data that was overlooked no first version" with test_tabs {
+  play(() => {
+    tab = joined("ann").open_tab("/data")
+    tab.click("Add a kind of data")
+    expect tab.has_text(css("dialog"), "{leave_it_empty}. {filled_in_later}.")
+  })
+}
+
 test "a page that's behind can't overwrite or remove a kind that someone else has changed" {
   play(() => {
     (ann, bo) = (joined("ann"), joined("bo"))
