@@ -1,8 +1,11 @@
 import test_tabs { css }
-import server/scenarios
+import server/scenarios { TestClient }
+import ../share/register { Writes }
 import ./account { joined }
+import ./formats
 import ./main { play }
 import ./people { invited }
+import ./sample { accept, kind_of, propose, release_of, shipped_up_to_2_0, way_back_of }
 
 with scenarios
 
@@ -75,6 +78,45 @@ test "the form says to give data that was overlooked no first version" with test
     tab.click("Add a kind of data")
     expect tab.has_text(css("dialog"), "{leave_it_empty}. {filled_in_later}.")
   })
+}
+
+// The choice is permanent, so a sentence that's added to the hint has to be tried here too.
+test "each thing that the hint says about a first version is what happens" with test_tabs {
+  play(() => {
+    (manager, since) = (shipped_up_to_2_0(), each("", "2.1"))
+    tab = manager.open_tab("/data")
+    tab.click("Add a kind of data")
+    hint = copy tab.texts(css("dialog .field small"))[0]
+    tab.type("Name", "Attachments")
+    tab.type("First kept by version", since)
+    tab.click("Add")
+    manager.send(Server.formats.add(kind_of(manager, "Attachments").id, "files", ""))
+
+    for sentence in hint.split('.') {
+      match sentence.trim() {
+        "For a new feature's data" => {}
+        "Older releases count as not keeping it" =>
+          expect (attachments_in(manager, "2.0") is :nothing) == (since == "2.1")
+        // With a first version, their moves would pass as safe with no check of this data.
+        said if said == leave_it_empty =>
+          expect (way_back_of(manager, "1.2") is none) == (since == "")
+        said if said == filled_in_later => if since == "" {
+          expect attachments_in(manager, "2.0") is :blank
+          accept(manager, propose(manager, "1.0 to 2.0", "Attachments", "files", ["files"]))
+          expect attachments_in(manager, "2.0") == :format("files")
+        }
+        "It can't be changed later" => {
+          tab.click("Edit details")
+          expect tab.texts(css("dialog label")) == ["Name", "Description"]
+        }
+        untried => expect untried == ""
+      }
+    }
+  })
+}
+
+fn attachments_in(member: TestClient, version: Str) -> Writes {
+  release_of(member, version).declaration(kind_of(member, "Attachments")).writes
 }
 
 test "a page that's behind can't overwrite or remove a kind that someone else has changed" {
