@@ -20,7 +20,7 @@ pub view NewKindDialog(on.close) {
       </label>
       <Field
         label="First kept by version"
-        hint="For a new feature's data. Older releases count as not keeping it. Leave this empty and every release starts with a blank, which approved ones can never fill in. It can't be changed later."
+        hint="For a new feature's data. Older releases count as not keeping it. It can't be changed later. Leave this empty if approved releases already keep the data. They start with a blank, and a correction fills them in."
         name="since"
         placeholder="Optional, such as 3.0"
         autocomplete="off"
