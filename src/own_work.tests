@@ -1,9 +1,10 @@
 // A deputy can't make their own way back, by changing a draft or by removing a kind of data.
 import calls { Edit, ExportCall, Seen }
-import test_tabs
+import test_tabs { BrowserTab, css }
 import server/scenarios { TestClient, kill, start }
-import ../share/register { Remark }
+import ../share/register { Declaration, Remark }
 import ./account { joined }
+import ./corrections
 import ./formats
 import ./kinds
 import ./main { play }
@@ -11,7 +12,8 @@ import ./people { invited }
 import ./releases
 import ./roles { Role }
 import ./sample {
-  approve, approving, declare, kind_of, open_release, register_of, release_of, shipped_up_to_2_0,
+  accept, add_copy, newest_lines, approve, approving, declare, kind_of, open_release, register_of,
+  release_of, shipped_up_to_2_0,
 }
 
 with scenarios
@@ -106,6 +108,39 @@ test "each way of changing a draft counts, in any role, however long ago" {
     } else {
       expect is_refused_own_draft(dee, release_of(dee, "2.2").version)
     }
+  })
+}
+
+// Has a release count as saying this, by a correction.
+fn correct(manager: TestClient, version: Str, kind: Str, declaration: Declaration) {
+  (id, kind_id) = (copy release_of(manager, version).id, copy kind_of(manager, kind).id)
+  accept(manager, manager.send(Server.corrections.propose(id, id, kind_id, declaration, "Tried.")))
+}
+
+fn save_untouched(member: TestClient, version: Str, kind: Str) -> BrowserTab {
+  tab = open_release(member, version)
+  for step in ["Edit {kind}", "Save"] { tab.click(step) }
+  expect tab.count(css("dialog")) == 0
+  tab
+}
+
+test "an untouched save isn't work, in a copy of a release that was corrected to nothing or a blank"
+    with test_tabs {
+  play(() => {
+    (manager, ann, (dee, _)) = (shipped_up_to_2_0(), joined("ann"), invited("dee", :deputy))
+    correct(manager, "1.2", "Sketches", Declaration { writes: :format("svg"), reads: ["svg"] })
+    correct(manager, "1.2", "Sketches", Declaration { writes: :nothing })
+    add_copy(ann, "1.2.1", of: "1.2")
+    _ = save_untouched(dee, "1.2.1", "Sketches")
+    expect newest_lines(ann)[0] == "ann added release 1.2.1, as a copy of 1.2"
+    approve(dee, "1.2.1")
+    expect release_of(ann, "1.2.1").approval?.way_back == "1.2"
+
+    correct(manager, "2.0", "Notes", Declaration {})
+    add_copy(ann, "2.0.1", of: "2.0")
+    tab = save_untouched(dee, "2.0.1", "Notes")
+    expect newest_lines(ann)[0] == "ann added release 2.0.1, as a copy of 2.0"
+    expect not tab.screen().contains("You added or changed")
   })
 }
 
