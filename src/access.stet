@@ -289,6 +289,12 @@ pub spec fn State.differs_only_in_declaration(self, other: State, id: Str, kind_
 
 pub fn State.remove_draft(edit self, _editor: Editor, id: Str) { @releases.remove(id) }
 
+pub spec fn State.says(self, release_id: Str, kind_id: Str, declaration: Declaration) -> Bool {
+  @releases.row(release_id) is some(release)
+    and @kinds.row(kind_id) is some(kind)
+    and release.declaration(kind) == declaration
+}
+
 // A declaration stops its kind's removal, so one that says no more than silence is only in the way.
 pub spec fn State.has_no_idle_declaration(self, release_id: Str, kind_id: Str) -> Bool {
   @releases.row(release_id) is some(release)

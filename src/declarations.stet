@@ -14,6 +14,7 @@ export mutation set(
   change: Edit<Declaration>,
 ) -> Declaration {
   claim if succeeds { db.has_no_idle_declaration(release_id, kind_id) }
+  claim if succeeds and (old db).says(release_id, kind_id, result) { identical(db, old db) }
   claim if succeeds { db.differs_only_in_declaration(old db, release_id, kind_id) }
 
   editor = state.editor(tx)

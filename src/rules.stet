@@ -167,6 +167,12 @@ pub State is saved_state.Stored {
     )
     proved require kept_recorded
 
+    // A line makes the draft its author's work, which bars a deputy from approving it.
+    tx.guard_rule(
+      "a save that leaves a draft saying the same isn't in the history",
+      only_changes_are_recorded(before, after),
+    )
+
     kept_history = tx.keeps_rule(
       "the history is never rewritten",
       after.history.all_old_rows(before.history, _ => false),
@@ -547,6 +553,15 @@ fn changes_are_recorded(before: State, after: State) -> Bool {
       before.withdrawals,
       (id, _, _) => has_new_event(before, after, id),
     )
+}
+
+fn only_changes_are_recorded(before: State, after: State) -> Bool {
+  after.history.all_changes(before.history, ((id, _), _, _) => {
+    (some(was), some(now)) = (before.releases.get(id), after.releases.get(id)) else return true
+    was.is_approved()
+      or now != Release { ..was, declarations: now.declarations }
+      or after.kinds.all().values().any(kind => now.declaration(kind) != was.declaration(kind))
+  })
 }
 
 fn has_new_event(before: State, after: State, subject_id: Text) -> Bool {

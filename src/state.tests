@@ -1,7 +1,7 @@
 // These tests break each rule in rules.stet on purpose. The mutations never do, so nothing else
 // would notice if a rule were weakened or removed.
 import server/password_reset
-import ../share/register { Format, Name }
+import ../share/register { Format, Name, Writes }
 
 // Notes have two formats. Releases 1.0 and 1.1 write and read the first, and 2.0 the second. Only
 // 1.0 has been approved.
@@ -460,6 +460,19 @@ test "every change is in the history, under its author's name" {
     == rule
   forged = each(event_by("bo", "Ann"), event_by("ann", "Bo"))
   expect broken_by(:manager, db => db.history.put(("notes", "new"), forged)) == rule
+}
+
+test "a save that leaves a draft saying the same isn't in the history" {
+  rule = "a save that leaves a draft saying the same isn't in the history"
+  expect broken_by(:deputy, db => db.history.put(("1.1", "a"), event_by("ann", "Ann"))) == rule
+
+  var silent = sample_state()
+  _ = silent.releases.update("1.1", release => { release.declarations = Map() })
+  for writes in [Writes.blank, :nothing] {
+    expect broken_by(:deputy, before: silent, db => {
+      _ = db.releases.update("1.1", it => { it.declarations["notes"] = Declaration { writes } })
+    }) == (if writes is :blank { rule } else { none })
+  }
 }
 
 test "the history is never rewritten" {
