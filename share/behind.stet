@@ -29,7 +29,9 @@ pub fn lags_of(register: Register, draft: Release) -> List<Lag> {
       if draft.approval is none
           and is_newest_first(register.releases)
           and has_kept_mistake(register, draft, older, kind) {
-        any lag in result { lag.fits(draft, kind) and lag.counts == older.declaration(kind) }
+        any lag in result {
+          lag.fits(draft, kind) and lag.counts == older.declaration(kind)
+        }
       }
     }
   }
@@ -56,7 +58,8 @@ pub fn lags_of(register: Register, draft: Release) -> List<Lag> {
 // that once said what the draft does.
 fn source_of_lag(register: Register, draft: Release, kind: Kind, counts: Declaration) -> Release? {
   claim if result is some(found) {
-    register.releases.has(found) and is_last_to_have_said(register, draft, found, kind)
+    register.releases.has(found)
+      and is_last_to_have_said(register, draft, found, kind)
       and found.declaration(kind) == counts
   }
 
@@ -195,7 +198,12 @@ spec fn has_kept_mistake(register: Register, draft: Release, older: Release, kin
 
 // Whether the draft is behind `older`, and each approved release between them says what `older`
 // does now and has never said what the draft does.
-spec fn is_last_to_have_said(register: Register, draft: Release, older: Release, kind: Kind) -> Bool {
+spec fn is_last_to_have_said(
+  register: Register,
+  draft: Release,
+  older: Release,
+  kind: Kind,
+) -> Bool {
   is_approved_before(older, draft)
     and is_behind(register, draft, older, kind)
     and every other in register.releases {

@@ -22,6 +22,7 @@ fn forget_inviters() {
     database.change(rules.no_caller(), (db, _) => {
       for id in db.inviters.all().keys() { db.inviters.remove(id) }
     })
+
     database.close()
   }
 }

@@ -34,8 +34,8 @@ pub view ApprovalPanel(loaded: Overview, release: Release) {
   // `deciding_on` misses a change that comes with a button, or with the answer to a save. So it's
   // only left the changes from before that, and this is what finds the later ones.
   var reviewed: Register? = none
-  live has_changed = @reviewed is some(earlier)
-    and review_in(earlier, release, []) != Review.of(@register, release)
+  live has_changed =
+    @reviewed is some(earlier) and review_in(earlier, release, []) != Review.of(@register, release)
   live decision = calls.deciding_on(review_in(@reviewed else @register, release, @chosen))
 
   fn open() {

@@ -106,10 +106,7 @@ view RoleMenu(person: Person) {
   <menus.Select class="role-menu" aria-label="Role of {person.email}">
     view label() { "{title(person.role)}" }
     for role in Role.all key role {
-      <menus.Option
-        selected={role == person.role}
-        on.click={give(role)}
-      >
+      <menus.Option selected={role == person.role} on.click={give(role)}>
         {title(role)}
       </menus.Option>
     }
