@@ -82,6 +82,7 @@
 - No two releases have the same version, and no two kinds of data have the same name.
 - Every change to the register is in the history, under the name of whoever made it. The history is
   never rewritten.
+- A save that leaves a draft saying the same changes nothing, in the history or in who may approve it.
 
 ## Other rules that a user would notice
 
@@ -101,8 +102,8 @@
 - The way back that's shown is the newest one as things stand today. An approval keeps its own,
   even one to a prerelease that wouldn't count today.
 - Releases can be approved in any order, but not until a kind of data is listed.
-- A save that changes nothing isn't a change to a draft. Nor is an edit to a kind or a format, or to
-  the release that the draft was copied from.
+- An edit to a kind or a format isn't a change to a draft. Nor is a kind's removal, or an edit to the
+  release that the draft was copied from.
 - If someone can't approve a draft for want of a manager or of a second person, or a developer can't
   remove a kind, the page says why in place of the button.
 - An approval is also refused if, since the approver saw the release, its version or summary has
@@ -156,8 +157,8 @@
 - A release that was approved with a way back and now has none is flagged, whatever the cause, and
   even if it's withdrawn. The grid's page leads to all of those, and to all open corrections.
 - Where the panel is below the grid, as on a phone, choosing a move scrolls to its explanation.
-- A kind can't be removed while any release has a declaration for it. To clear a draft's, save it as
-  blank, or as writing nothing if the draft is older than the kind.
+- A kind can't be removed while any release has a declaration for it. A draft has none if it's blank,
+  or writes and reads nothing if it's older than the kind, however it came to say that.
 - A format can't be renamed. Names of kinds, and of one kind's formats, have to differ by more than
   their case, the width of their spaces, or invisible characters.
 - People can change their own names. Approvals and the history keep the name that was used then,

@@ -50,7 +50,7 @@ These are proved of using a correction in a draft, whether from its page or with
 
 - Each chosen kind is saved as its warning showed, and no other kind or release changes.
 - It's refused unless the draft still says what that warning was about.
-- Nothing else changes a draft's saved declarations, apart from someone's edit of one kind. But renumbering a draft across a kind's first version can still turn a blank into writing nothing, or the reverse, and so change its way back.
+- Nothing else changes what a draft has saved about a listed kind, apart from someone's edit of one kind. A save of what it already says about that kind changes nothing at all. But renumbering a draft across a kind's first version can still turn a blank into writing nothing, or the reverse, and so change its way back.
 
 A manager is shown the *effects* before they accept a correction, or withdraw or reinstate a release. These are proved of those decisions, and so is that nothing else makes one or makes up its effects:
 
@@ -75,11 +75,11 @@ These are proved of every change that the server can save:
 - A kind, a release or a correction is saved under its own id, and that never changes.
 - A release, or a correction that's open or accepted, only names kinds and formats that are listed, and those stay listed.
 - A viewer changes nothing in the register, and only a manager can set someone else's name.
-- Every change to a kind, a release or a correction, and every withdrawal or reinstatement, adds a line to the history under its author's name, and no line is ever edited or removed.
+- Every change to a kind, a release or a correction, and every withdrawal or reinstatement, adds a line to the history under its author's name, and no line is ever edited or removed. A kind's removal has just its own line, though it also clears a draft's entry that said no more than silence.
 
 ### Where the proofs stop
 
-- They end at what a function returns. That the page draws those answers, and sends the review, the warnings or the effects that it showed and that were chosen, is only tested.
+- They end at what a function returns. That the page draws those answers, and sends the review, the warnings or the effects that it showed and that were chosen, is only tested. So is that it refuses a press once, and says why, if the draft has changed under an open dialog.
 - They take the declarations, the list of kinds and each kind's first version as true. Any developer or deputy can write those. A deputy can approve a colleague's copy of a draft that they wrote, and two deputies can approve each other's drafts. A manager can accept their own correction.
 - They take the caller's id and role from sign-in. That only a manager can invite people or give out roles is only tested.
 - They trust Stet's store and libraries. They say nothing about a call that panics or a disk that fails.
@@ -89,7 +89,7 @@ These are proved of every change that the server can save:
 
 ## What's checked on every change
 
-No version or kind is listed twice, nobody takes someone else's name, no invitation outlasts its recorded sender's time as a manager, and a change that broke one of those wouldn't be saved. The rules that are proved of every change are also checked as each is saved.
+No version or kind is listed twice, nobody takes someone else's name, no invitation outlasts its recorded sender's time as a manager, and a draft that still says the same gains no line in the history. A change that broke one of those wouldn't be saved. The rules that are proved of every change are also checked as each is saved.
 
 ## What's only tested
 

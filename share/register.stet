@@ -135,6 +135,9 @@ pub fn Release.declaration(self, kind: Kind) -> Declaration {
   @declarations.get(kind.id) else @undeclared(kind)
 }
 
+// Whether it says more than silence would. A copy or a renumbering can leave an entry that doesn't.
+pub fn Release.declares(self, kind: Kind) -> Bool { @declaration(kind) != @undeclared(kind) }
+
 // What the release counts as saying about a kind that it doesn't mention.
 pub fn Release.undeclared(self, kind: Kind) -> Declaration {
   Declaration { writes: if @predates(kind) { :nothing } else { :blank } }

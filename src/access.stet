@@ -139,22 +139,71 @@ pub fn State.save_kind(edit self, _editor: Editor, id: Str, take kind: Kind) {
 }
 
 pub fn State.remove_kind(edit self, editor: Editor, id: Str) {
+  claim if succeeds {
+    @has_same_approvals(old self) and @has_same_declarations(old self)
+  }
+
+  claim if succeeds and (old self).names_only_listed_formats() { @names_only_listed_formats() }
+
   @check_kind_is_not_frozen(id)
   if @corrections.all().values().any(it => it.kind_id == id and it.is_standing()) {
     fail calls.invalid("A correction names this data, so it has to stay listed.")
   }
 
-  if @releases.all().values().first_where(it => it.declarations.has(id)) is some(release) {
+  kind = @kind(editor, id)
+  saved = @releases.all().values()
+  if saved.first_where(
+    it => it.declarations.get(id) is some(entry) and not is_idle(entry, it, kind)
+  ) is some(release) {
     fail calls.invalid(
       "Release {release.version} has a declaration for this data, so it has to stay listed."
     )
   }
 
   if not editor.may.remove_any_kind and not @has_listed(editor.id, id) {
-    fail calls.forbidden("Only a manager or whoever listed {@kind(editor, id).name} can remove it.")
+    fail calls.forbidden("Only a manager or whoever listed {kind.name} can remove it.")
   }
 
+  @forget_kind_in_drafts(id)
   @kinds.remove(id)
+}
+
+// Whether a draft's entry says no more than silence would.
+fn is_idle(entry: Declaration, release: Release, kind: Kind) -> Bool {
+  not release.is_approved() and entry == release.undeclared(kind)
+}
+
+// Only idle entries are left by now, so this isn't an edit to those drafts.
+fn State.forget_kind_in_drafts(edit self, kind_id: Str) {
+  claim identical(self, State { ..old self, releases: @releases })
+  claim every key: Text {
+    has_at_most_lost(@releases.row(key), (old self).releases.row(key), kind_id)
+      and @releases.row(key)?.declarations.get(kind_id) is none
+  }
+
+  ids = @releases.all().keys()
+  for done, id in ids {
+    invariant identical(self, State { ..old self, releases: @releases })
+    invariant every key: Text {
+      has_at_most_lost(@releases.row(key), (old self).releases.row(key), kind_id)
+    }
+
+    invariant every key in ids[..done] { @releases.row(key)?.declarations.get(kind_id) is none }
+
+    var draft = @releases.get(id) else continue
+    if draft.declarations.swap_remove(kind_id) is not none { @releases.put(id, draft) }
+  }
+}
+
+spec fn has_at_most_lost(now_row: Release?, old_row: Release?, kind_id: Str) -> Bool {
+  (some(now), some(was)) = (now_row, old_row) else return now_row is none and old_row is none
+  identical(now, was)
+    or (was.declarations.has(kind_id)
+      and not now.declarations.has(kind_id)
+      and identical(now, Release { ..was, declarations: now.declarations })
+      and every other: Text {
+        other == kind_id or now.declarations.get(other) == was.declarations.get(other)
+      })
 }
 
 fn State.check_kind_is_not_frozen(self, id: Str) {
@@ -271,11 +320,14 @@ pub spec fn State.has_used_just(self, before: State, id: Str, chosen: [Lag]) -> 
     }
 }
 
-// Whether no release that's in both says anything different.
+// Whether no release that's in both says anything different about a kind that's still listed.
 pub spec fn State.has_same_declarations(self, other: State) -> Bool {
   every id: Text {
     if @releases.row(id) is some(now) and other.releases.row(id) is some(was) {
-      now.declarations == was.declarations
+      every kind_id: Text {
+        now.declarations.get(kind_id) == was.declarations.get(kind_id)
+          or (@kinds.row(kind_id) is none and not now.declarations.has(kind_id))
+      }
     }
   }
 }
@@ -295,7 +347,7 @@ pub spec fn State.says(self, release_id: Str, kind_id: Str, declaration: Declara
     and release.declaration(kind) == declaration
 }
 
-// A declaration stops its kind's removal, so one that says no more than silence is only in the way.
+// Whether the release has no entry for the kind that says just what silence would.
 pub spec fn State.has_no_idle_declaration(self, release_id: Str, kind_id: Str) -> Bool {
   @releases.row(release_id) is some(release)
     and @kinds.row(kind_id) is some(kind)

@@ -188,10 +188,11 @@ fn any_step_on_a_lag(plain: Model) -> Step {
   lagging = plain.entries.filter(it => plain.kinds.any(kind => plain.warning(it, kind) is not none))
   number = sim.one_of(if lagging.is_empty() { plain.entries } else { lagging }).number
   kind = sim.one_of(plain.kinds)
-  action: Action = match Sim.below(8) {
+  action: Action = match Sim.below(9) {
     0 | 1 => :use_correction(number, kind)
     2 | 3 => :tick_and_approve(number, plain.kinds.filter(_ => Sim.below(3) > 0), Sim.below(3) > 0)
     4 => :declare(number, kind, sim.one_of(plain.proposals).says)
+    8 => :declare(number, kind, (plain.entry(number) else panic("it's listed")).about(kind))
     5 => :add(sim.one_of(Number.all), number)
     else => :accept(Sim.below(plain.proposals.size))
   }

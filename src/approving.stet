@@ -13,6 +13,9 @@ pub fn State.approve(
   // Nobody approves a release whose declarations or way back aren't the ones that they saw.
   claim if succeeds { (old self).is_as_reviewed(id, seen.value, ticked) }
   claim if succeeds { @has_used_just(old self, id, ticked) }
+  claim if succeeds {
+    @history.count_in(:under(id)) > (old self).history.count_in(:under(id))
+  }
 
   // It freezes just the release that they reviewed, and records the way back that they saw.
   claim if succeeds {

@@ -13,20 +13,26 @@ export mutation set(
   kind_id: Text,
   change: Edit<Declaration>,
 ) -> Declaration {
-  claim if succeeds { db.has_no_idle_declaration(release_id, kind_id) }
-  claim if succeeds and (old db).says(release_id, kind_id, result) { identical(db, old db) }
+  claim if succeeds {
+    if (old db).says(release_id, kind_id, result) {
+      identical(db, old db)
+    } else {
+      db.has_no_idle_declaration(release_id, kind_id)
+    }
+  }
+
   claim if succeeds { db.differs_only_in_declaration(old db, release_id, kind_id) }
 
   editor = state.editor(tx)
   var draft = db.draft(editor, release_id)
   kind = db.kind(editor, kind_id)
   declaration = checked(kind, change.over(draft.declaration(kind)))
+  if declaration == draft.declaration(kind) { return declaration }
 
-  // A draft that says nothing about a kind has no entry for it, and doesn't stop its removal.
+  // What silence would say gets no entry.
   if declaration == draft.undeclared(kind) {
-    if draft.declarations.swap_remove(kind_id) is none { return declaration }
+    _ = draft.declarations.swap_remove(kind_id)
   } else {
-    if draft.declarations.get(kind_id) == declaration { return declaration }
     draft.declarations[kind_id] = declaration
   }
 

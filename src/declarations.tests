@@ -1,11 +1,15 @@
 import test_tabs { BrowserTab, css }
-import server/scenarios { wait }
+import server/scenarios { TestClient, wait }
 import ../share/register { Format }
-import ./account { joined }
+import ./account { joined, signed_in }
 import ./formats
 import ./main { play }
 import ./people { invited }
-import ./sample { add_drafts, declare, declaring, kind_of, open_release }
+import ./sample {
+  add_drafts, declare, declaring, kind_of, newest_lines, open_release, register_of, release_of,
+}
+import ./overview
+import ../share/versions { Version }
 import ./releases
 import ./kinds
 
@@ -180,6 +184,47 @@ test "saving a copied declaration as what silence would say frees its kind" with
     tab.click("Remove this kind")
     tab.click("Remove")
     expect tab.is_visible("No kinds of data yet")
+  })
+}
+
+// Returns the id of Trash, which is first kept by 3.0. The draft 2.9 has an entry that says that it
+// writes none, which was made while it was numbered 3.0.
+fn with_idle_entry(ann: TestClient) -> Text {
+  kind_id = ann.send(Server.kinds.add("Trash", "", "3.0"))
+  _ = ann.send(Server.releases.add("3.0", "", none))
+  _ = ann.send(declaring(ann, "3.0", "Trash", Declaration { writes: :nothing }))
+  renumber(ann, "3.0", to: "2.9")
+  kind_id
+}
+
+fn renumber(member: TestClient, version: Version, to: Version) {
+  seen = releases.Details { version, summary: "" }
+  change = calls.Edit.of(seen, releases.Details { ..seen, version: to })
+  _ = member.send(Server.releases.update(release_of(member, version).id, change))
+}
+
+test "an untouched save doesn't change what a draft says once it's renumbered" {
+  play(() => {
+    (ann, bo) = (joined("ann"), joined("bo"))
+    kind_id = with_idle_entry(ann)
+    earlier = (register_of(ann), newest_lines(ann))
+    _ = bo.send(declaring(bo, "2.9", "Trash", Declaration { writes: :nothing }))
+    expect (register_of(ann), newest_lines(ann)) == earlier
+    renumber(ann, "2.9", to: "3.0")
+    expect release_of(ann, "3.0").declarations.get(kind_id)?.writes == :nothing
+  })
+}
+
+test "an entry that says no more than silence goes with its kind, and that's nobody's work"
+    with test_tabs {
+  play(() => {
+    (ann, manager) = (joined("ann"), signed_in("manager"))
+    tab = manager.open_tab("/data/{with_idle_entry(ann)}")
+    for step in ["Remove this kind", "Remove"] { tab.click(step) }
+    expect release_of(ann, "2.9").declarations.is_empty()
+    expect newest_lines(ann)[..2]
+      == ["Release manager removed Trash from the kinds of data", "ann renumbered 3.0 as 2.9"]
+    expect manager.send(Server.overview.get()).own.draft_ids.is_empty()
   })
 }
 

@@ -72,9 +72,11 @@ pub fn Model.entry(self, number: Number) -> Entry? {
 
 pub fn Entry.about(self, kind: Data) -> Says { @really_says.get(kind) else @as_frozen(kind) }
 
-pub fn Entry.as_frozen(self, kind: Data) -> Says {
+pub fn Entry.as_frozen(self, kind: Data) -> Says { @says.get(kind) else @unsaid(kind) }
+
+fn Entry.unsaid(self, kind: Data) -> Says {
   is_too_old = kind is :sketches and not @number.keeps_sketches
-  @says.get(kind) else Says { writes: if is_too_old { :nothing } else { :blank } }
+  Says { writes: if is_too_old { :nothing } else { :blank } }
 }
 
 pub fn Model.verdict(self, start: Entry, destination: Entry) -> Text {
@@ -134,10 +136,12 @@ pub fn Model.apply(edit self, role: Role, action: Action, seen: Model) -> Bool {
     }
     :remove(kind) => {
       if not seen.kinds.has(kind) or not @kinds.has(kind) or @permanent.has(kind) { return false }
-      if @entries.any(it => it.says.has(kind)) { return false }
+      if @entries.any(it => it.about(kind) != it.unsaid(kind)) { return false }
       if @proposals.any(it => it.kind == kind and it.fate is :open | :accepted) { return false }
       if role is not :manager and @listed_by.get(kind) != role { return false }
       @kinds.retain(it => it != kind)
+      for edit entry in @entries { _ = entry.says.swap_remove(kind) }
+      return true  // That's no change to a draft.
     }
     :add(number, copy_of) => {
       if @entry(number) is not none { return false }
@@ -155,6 +159,7 @@ pub fn Model.apply(edit self, role: Role, action: Action, seen: Model) -> Bool {
       (at, shown) = @draft(number, seen) else return false
       if not seen.kinds.has(kind) or not @kinds.has(kind) { return false }
       if @entries[at].about(kind) != shown.about(kind) { return false }
+      if says == @entries[at].about(kind) { return true }
       _ = @entries[at].says.swap_remove(kind)
       if says != @entries[at].about(kind) { @entries[at].says[kind] = says }
     }

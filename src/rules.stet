@@ -544,7 +544,11 @@ fn withdrawal_steps_are_true(before: State, after: State, tx: Tx) -> Bool {
 
 fn changes_are_recorded(before: State, after: State) -> Bool {
   after.kinds.all_changes(before.kinds, (id, _, _) => has_new_event(before, after, id))
-    and after.releases.all_changes(before.releases, (id, _, _) => has_new_event(before, after, id))
+    and after.releases.all_changes(
+      before.releases,
+      (id, was, now) => has_new_event(before, after, id)
+        or only_follows_removal(before, after, was, now),
+    )
     and after.corrections.all_changes(
       before.corrections,
       (id, _, _) => has_new_event(before, after, id),
@@ -553,6 +557,20 @@ fn changes_are_recorded(before: State, after: State) -> Bool {
       before.withdrawals,
       (id, _, _) => has_new_event(before, after, id),
     )
+}
+
+// Whether a release has only lost entries that said no more than silence, about kinds that this
+// change removes. Each of those has a line of its own.
+fn only_follows_removal(before: State, after: State, old_row: Release?, new_row: Release?) -> Bool {
+  (some(was), some(now)) = (old_row, new_row) else return false
+  now == Release { ..was, declarations: now.declarations }
+    and now.declarations.all((kind_id, declared) => was.declarations.get(kind_id) == declared)
+    and was.declarations.all((kind_id, declared) => {
+      now.declarations.has(kind_id)
+        or (not after.kinds.has(kind_id)
+          and before.kinds.get(kind_id) is some(kind)
+          and declared == was.undeclared(kind))
+    })
 }
 
 fn only_changes_are_recorded(before: State, after: State) -> Bool {

@@ -462,6 +462,23 @@ test "every change is in the history, under its author's name" {
   expect broken_by(:manager, db => db.history.put(("notes", "new"), forged)) == rule
 }
 
+test "a draft loses an entry with no line of its own only if that's idle, and its kind goes too" {
+  (writes, is_removed) = each((Writes.blank, true), (Writes.blank, false), (Writes.nothing, true))
+  var listed = sample_state()
+  listed.kinds.insert("settings", Kind { id: "settings", name: "Settings" })
+  _ = listed.releases.update("1.1", it => { it.declarations["settings"] = Declaration { writes } })
+  expect broken_by(:manager, before: listed, is_recorded: false, db => {
+    db.releases.put("1.1", using("1.1", "v1"))
+    if is_removed { db.kinds.remove("settings") }
+    db.history.put(("settings", "new"), event_by("ann", "Ann"))
+  })
+    == (if writes is :blank and is_removed {
+      none
+    } else {
+      "every change is in the history, under its author's name"
+    })
+}
+
 test "a save that leaves a draft saying the same isn't in the history" {
   rule = "a save that leaves a draft saying the same isn't in the history"
   expect broken_by(:deputy, db => db.history.put(("1.1", "a"), event_by("ann", "Ann"))) == rule
