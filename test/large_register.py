@@ -1,7 +1,7 @@
 #!/usr/bin/env python3
 """Fills the built server with six years of weekly releases, corrects them all, kills it, and reads them back.
 
-It then uses a correction of each kind of data in a draft.
+It then uses a correction of each kind of data in a draft, and one of the oldest release in another.
 """
 import contextlib
 import http.cookiejar
@@ -149,6 +149,31 @@ def catch_up_a_copy():
     assert approved["approval"] and approved["declarations"] == {lag["kind_id"]: lag["counts"] for lag in lags}
 
 
+def catch_up_with_the_oldest():
+    """Only the oldest release once said what the draft does, so the search goes back through them all."""
+    kind_id, version = add_kind(KINDS + 1), "3.0"
+    releases = call("overview/get")["register"]["releases"]
+    blank, mistake = {"writes": "blank", "reads": []}, {"writes": {"format": "v1"}, "reads": ["v1"]}
+    oldest = releases[-1]
+
+    def correct(last, declaration, covered):
+        ends = {"first_id": oldest["id"], "last_id": last["id"]}
+        correction_id = call("corrections/propose", **ends, kind_id=kind_id, declaration=declaration, reason="We tried it.")
+        call("acceptances/accept", id=correction_id, seen={"kind_name": f"Kind {KINDS + 1}", "covered": covered, "changes": []})
+
+    # What they write stays blank, so that no way back changes.
+    counts = {"writes": "blank", "reads": ["v0"]}
+    correct(oldest, mistake, [{"version": oldest["version"], "declaration": blank}])
+    covered = [{"version": it["version"], "declaration": mistake if it is oldest else blank} for it in releases]
+    correct(releases[0], counts, covered)
+
+    draft_id = call("releases/add", version=version, summary="", copy_of=releases[0]["id"])
+    call("declarations/set", release_id=draft_id, kind_id=kind_id, change={"was": counts, "now": mistake})
+    lag = {"kind_id": kind_id, "kind_name": f"Kind {KINDS + 1}", "version": oldest["version"], "is_silence": False}
+    timed("declarations/use_correction", release_id=draft_id, seen=lag | {"says": mistake, "counts": counts})
+    assert call("overview/get")["register"]["releases"][0]["declarations"][kind_id] == counts
+
+
 with running_server():
     call("account/sign_in", **MANAGER)
     expected = add_releases([add_kind(number) for number in range(KINDS)])
@@ -161,3 +186,4 @@ with running_server():
     assert len(register["frozen"]) == RELEASES and list(register["withdrawals"]) == [releases[1]["id"]]
     assert [release["approval"].get("way_back") for release in reversed(releases)] == expected
     catch_up_a_copy()
+    catch_up_with_the_oldest()
