@@ -36,7 +36,7 @@ The page and the server work out their answers with the same code, in share/. Th
 - Versions go by the numbers in their text, with a missing one as 0. Then a prerelease is older than its release, and stages go alphabetically and then by number.
 - A release has a way back exactly when a move to some older, approved release that isn't withdrawn is safe, and for a final release that has to be a final one too. It's the newest of those. That relies on the server's sending the whole register, newest first, which is proved too.
 - What a release counts as saying about a kind comes from the correction that was accepted last for the two, or else is what was frozen. A correction that isn't accepted changes nothing, and none changes a draft. The register that the server sends and judges by has each release as it counts.
-- A draft is called behind on a kind exactly when it says what an older, approved release used to count as saying and no longer does, and every approved release between them says what that one does now. The warning has the newest such release, and what it says now. That relies on no version's being listed twice.
+- A draft is called behind on a kind exactly when it says what an older, approved release used to count as saying and no longer does, and every approved release between them says what that one does now. The warning has the newest such release, and what it says now. That relies on the check that no version is listed twice.
 
 An approval comes with a *review*, which is what the approver was shown. These are proved of approving, and so is that nothing else saves an approval or makes up a review:
 
