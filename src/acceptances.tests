@@ -3,15 +3,14 @@ import test_tabs { css, in_row }
 import server/scenarios { TestClient, kill, start, wait }
 import ../share/effects { WayBackChange }
 import ../share/register { Declaration, Name }
-import ./account { joined }
 import ./corrections { list_attachments, remove_attachments, remove_files }
 import ./kinds
 import ./main { play }
-import ./people { invited }
 import ./sample {
   accept, accepting, add_copy, approve, approving, declare, effects_of, kind_of, newest_lines,
   open_release, propose, proposing, register_of, release_of, shipped_up_to_2_0, way_back_of,
 }
+import ./team { invited }
 
 with scenarios
 
@@ -21,7 +20,7 @@ fn reads(member: TestClient, version: Str, kind: Str) -> List<Name> {
 
 test "an accepted correction counts in ways back and new copies, and changes no draft or approval" {
   play(() => {
-    (manager, ann, (dee, _)) = (shipped_up_to_2_0(), joined("ann"), invited("dee", :deputy))
+    (manager, ann, dee) = (shipped_up_to_2_0(), invited("ann"), invited("dee", :deputy))
     add_copy(ann, "1.9", of: "2.0")
     (draft, approval) = (release_of(ann, "1.9"), release_of(ann, "2.0").approval)
     id = propose(ann, "1.2 to 2.0", "Tags", "flat", ["flat"])
@@ -46,7 +45,7 @@ test "an accepted correction counts in ways back and new copies, and changes no 
 
 test "the correction that was accepted last counts, whichever was proposed first" {
   play(() => {
-    (manager, ann) = (shipped_up_to_2_0(), joined("ann"))
+    (manager, ann) = (shipped_up_to_2_0(), invited("ann"))
     said: List<List<Name>> = [["text"], ["text", "markdown", "blocks"]]
     ids = said.map(formats => propose(ann, "1.1", "Notes", "text", formats))
     (first, last) = each((0, 1), (1, 0))
@@ -64,7 +63,7 @@ test "the correction that was accepted last counts, whichever was proposed first
 
 test "an acceptance is refused if a way back or what a covered release says has changed since" {
   play(() => {
-    (manager, ann) = (shipped_up_to_2_0(), joined("ann"))
+    (manager, ann) = (shipped_up_to_2_0(), invited("ann"))
     id = propose(ann, "1.0 to 2.0", "Tags", "flat", ["flat"])
     behind = accepting(manager, id)
     match each(0..3) {
@@ -83,7 +82,7 @@ test "an acceptance is refused if a way back or what a covered release says has 
 
 test "a correction that's closed can't be accepted, and an accepted one can't be closed again" {
   play(() => {
-    (manager, ann) = (shipped_up_to_2_0(), joined("ann"))
+    (manager, ann) = (shipped_up_to_2_0(), invited("ann"))
     ids = ["1.0", "1.1", "1.2"].map(version => propose(ann, version, "Tags", "flat", [
       "flat", "nested",
     ]))
@@ -101,7 +100,7 @@ test "a correction that's closed can't be accepted, and an accepted one can't be
 
 test "an approval is refused after any acceptance, even one that was undone" {
   play(() => {
-    (manager, (dee, _)) = (shipped_up_to_2_0(), invited("dee", :deputy))
+    (manager, dee) = (shipped_up_to_2_0(), invited("dee", :deputy))
     loaded = approving(dee, "2.1")
     accept(manager, propose(manager, "1.0", "Tags", "flat", ["flat", "nested"]))
     expect dee.send(loaded) fails e and e.code == "changed_elsewhere"
@@ -113,7 +112,7 @@ test "an approval is refused after any acceptance, even one that was undone" {
 
 test "an accepted correction keeps a new kind listed, and leaves it new" {
   play(() => {
-    (manager, ann, (dee, _)) = (shipped_up_to_2_0(), joined("ann"), invited("dee", :deputy))
+    (manager, ann, dee) = (shipped_up_to_2_0(), invited("ann"), invited("dee", :deputy))
     list_attachments(ann)
     accept(manager, propose(ann, "1.0 to 2.0", "Attachments", "files", ["files"]))
     expect remove_files(manager) fails e and e.message.starts_with("A correction names files")
@@ -128,7 +127,7 @@ test "an accepted correction keeps a new kind listed, and leaves it new" {
 
 test "a correction isn't accepted under a name that the manager didn't see" {
   play(() => {
-    (manager, ann) = (shipped_up_to_2_0(), joined("ann"))
+    (manager, ann) = (shipped_up_to_2_0(), invited("ann"))
     list_attachments(ann)
     behind = accepting(manager, propose(ann, "2.0", "Attachments", "files", ["files"]))
     renaming = Edit.of(
@@ -145,7 +144,7 @@ test "a correction isn't accepted under a name that the manager didn't see" {
 test "a manager sees the one way back that a correction takes away, and accepts it" with test_tabs {
   set_time_limit(2m)
   play(() => {
-    (manager, ann) = (shipped_up_to_2_0(), joined("ann"))
+    (manager, ann) = (shipped_up_to_2_0(), invited("ann"))
     _ = propose(ann, "2.0", "Tags", "flat", ["flat"])
     tab = open_release(manager, "2.0")
     tab.click("Review and accept")
@@ -170,8 +169,8 @@ test "a manager sees the one way back that a correction takes away, and accepts 
 test "a manager has to look again if another has accepted a rival correction" with test_tabs {
   set_time_limit(2m)
   play(() => {
-    (manager, ann, bo, (max, _)) =
-      (shipped_up_to_2_0(), joined("ann"), joined("bo"), invited("max", :manager))
+    (manager, ann, bo, max) =
+      (shipped_up_to_2_0(), invited("ann"), invited("bo"), invited("max", :manager))
     anns = propose(ann, "1.1", "Notes", "text", ["text"])
     bos = propose(bo, "1.1", "Notes", "text", ["text", "markdown", "blocks"])
     (loaded, tab) = (accepting(manager, bos), open_release(manager, "1.1"))
@@ -204,7 +203,7 @@ test "a manager has to look again if another has accepted a rival correction" wi
 test "an open dialog says so if its correction is taken back" with test_tabs {
   set_time_limit(2m)
   play(() => {
-    (manager, ann) = (shipped_up_to_2_0(), joined("ann"))
+    (manager, ann) = (shipped_up_to_2_0(), invited("ann"))
     id = propose(ann, "2.0", "Tags", "flat", ["flat"])
     tab = open_release(manager, "2.0")
     tab.click(each("Review and accept", "Reject"))
@@ -217,7 +216,7 @@ test "an open dialog says so if its correction is taken back" with test_tabs {
 
 test "a deputy has to look again after a correction that leaves the way back alone" with test_tabs {
   play(() => {
-    (manager, (dee, _)) = (shipped_up_to_2_0(), invited("dee", :deputy))
+    (manager, dee) = (shipped_up_to_2_0(), invited("dee", :deputy))
     (loaded, tab) = (approving(dee, "2.1"), open_release(dee, "2.1"))
     accept(manager, propose(manager, "2.0", "Notes", "text", ["text", "markdown"]))
     expect dee.send(loaded) fails e and e.code == "changed_elsewhere"
@@ -234,7 +233,7 @@ test "a deputy has to look again after a correction that leaves the way back alo
 
 test "a corrected release is marked, and shows what was frozen where that differs" with test_tabs {
   play(() => {
-    (manager, ann) = (shipped_up_to_2_0(), joined("ann"))
+    (manager, ann) = (shipped_up_to_2_0(), invited("ann"))
     accept(manager, propose(ann, "2.0", "Tags", "flat", ["flat"]))
     accept(manager, propose(ann, "2.0", "Notes", "text", ["text", "markdown"]))
     _ = propose(ann, "1.2", "Tags", "nested", ["nested"])

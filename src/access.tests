@@ -5,16 +5,17 @@ import server/scenarios { TestClient, anonymous, becomes_true, checkpoint, wait 
 import server/two_worlds
 import ../share/register { Declaration, Name, Writes }
 import ../share/versions { Version }
-import ./account { joined, mailed_code, signed_in }
+import ./account
 import ./corrections
 import ./main { play }
-import ./people { invited }
+import ./people
 import ./releases
 import ./reset
 import ./sample
 import ./kinds
 import ./formats
 import ./history
+import ./team { id_of, invited, mailed_code, signed_in }
 
 // This finds each export by itself. The team shares one register, so what it checks is that each
 // role is refused what isn't theirs, and that those who have left or signed out get nothing.
@@ -28,14 +29,14 @@ test "someone who is disabled loses their ids, their open page and their passwor
     with scenarios, test_tabs {
   play(() => {
     manager = sample.shipped_up_to_2_0()
-    (dee, dee_id) = invited("dee", :deputy)
+    dee = invited("dee", :deputy)
     tab = dee.open_tab("/data")
     _ = manager.send(Server.kinds.add("Reminders", "", "4.0"))
     approval = sample.approving(dee, "2.1")
     reading = Server.history.latest(sample.release_of(dee, "2.1").id)
     expect dee.send(reading).size > 0 and becomes_true(15s, () => tab.is_visible("Reminders"))
 
-    _ = manager.send(Server.people.set_disabled(dee_id, true))
+    _ = manager.send(Server.people.set_disabled(id_of(manager, "dee"), true))
     expect dee.send(reading) fails e and e.kind is :signed_out
     expect dee.send(approval) fails e and e.kind is :signed_out
     expect anonymous().send(Server.account.sign_in("dee@example.com", "a-password")) fails e
@@ -56,7 +57,7 @@ test "someone who is disabled loses their ids, their open page and their passwor
 test "only a manager can tell what someone's email address is" with scenarios {
   set_time_limit(5m)
   two_worlds.run(play, worlds => {
-    (manager, (bo, _)) = (signed_in("manager"), invited("bo", :deputy))
+    (manager, bo) = (signed_in("manager"), invited("bo", :deputy))
     _ = worlds.secretly_either(
       owner: manager,
       outsiders: [bo, anonymous()],
@@ -105,11 +106,11 @@ const not_for_strangers = """
 
 // This is called for each of two developers, on one server.
 fn set_up_users(name: Str) -> Customer {
-  (developer, signed_out, manager) = (joined(name), joined("old-{name}"), signed_in("manager"))
+  (developer, signed_out, manager) = (invited(name), invited("old-{name}"), signed_in("manager"))
   expect signed_out.post("/_calls/sign_out", "").status() == 204
-  (viewer, _) = invited("viewer-{name}", :viewer)
-  (disabled, disabled_id) = invited("left-{name}", :deputy)
-  _ = manager.send(Server.people.set_disabled(disabled_id, true))
+  viewer = invited("viewer-{name}", :viewer)
+  disabled = invited("left-{name}", :deputy)
+  _ = manager.send(Server.people.set_disabled(id_of(manager, "left-{name}"), true))
   _ = edit_register(developer, name)
   Customer {
     people: [developer],

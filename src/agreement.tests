@@ -10,7 +10,6 @@ import ../share/review { Review }
 import ../share/safety
 import ../share/versions { Version }
 import ./acceptances
-import ./account { signed_in }
 import ./approvals
 import ./corrections
 import ./declarations
@@ -18,10 +17,10 @@ import ./formats
 import ./kinds
 import ./main { play }
 import ./model { Action, Data, Model, Number, Says }
-import ./people { invited }
 import ./releases
 import ./roles { Role }
 import ./sample { register_of }
+import ./team { invited, signed_in }
 import ./withdrawals
 
 with scenarios
@@ -224,7 +223,7 @@ fn one_in_each_role() -> List<TestClient> {
   Role.all.map(role => if role is :manager {
     signed_in("manager")
   } else {
-    invited(role.name, role).0
+    invited(role.name, role)
   })
 }
 

@@ -5,15 +5,14 @@ import test_tabs { css }
 import server/scenarios { TestClient, becomes_true, wait }
 import ../share/register { Declaration }
 import ../share/review
-import ./account { joined, signed_in }
 import ./kinds
 import ./main { play }
-import ./people { invited }
 import ./releases
 import ./sample {
   add_drafts, add_release, approve, approving, declare, declaring, kind_of, open_release,
   register_of, release_of, shipped_up_to_2_0,
 }
+import ./team { id_of, invited, signed_in }
 
 with scenarios
 
@@ -39,21 +38,20 @@ test "the way back is the newest approved older release that's safe" {
 
 test "a deputy can approve a release only if it has a way back" {
   play(() => {
-    _ = shipped_up_to_2_0()
-    (dee, dee_id) = invited("dee", :deputy)
+    (manager, dee) = (shipped_up_to_2_0(), invited("dee", :deputy))
     expect dee.send(approving(dee, "3.0")) fails e
       and e.message == "3.0 has no way back, so only a manager can approve it."
 
     dee.send(approving(dee, "2.1", note: ""))
     approval = release_of(dee, "2.1").approval else panic("it was approved")
-    expect approval.approver_id == dee_id and approval.way_back == "2.0"
+    expect approval.approver_id == id_of(manager, "dee") and approval.way_back == "2.0"
   })
 }
 
 test "a deputy can't make up a way back" {
   play(() => {
     _ = shipped_up_to_2_0()
-    (dee, _) = invited("dee", :deputy)
+    dee = invited("dee", :deputy)
     release = release_of(dee, "3.0")
     forged = Review { ..Review.of(register_of(dee), release), way_back: "2.0" }
     expect dee.send(Server.approvals.approve(release.id, Seen.of(forged), "")) fails e
@@ -64,7 +62,7 @@ test "a deputy can't make up a way back" {
 test "a developer or a viewer can't approve anything" {
   play(() => {
     _ = shipped_up_to_2_0()
-    (ann, _) = invited("ann", each(:developer, :viewer))
+    ann = invited("ann", each(:developer, :viewer))
     expect ann.send(approving(ann, "2.1")) fails e
       and e.message == "Only a manager or a deputy can approve a release."
   })
@@ -125,7 +123,7 @@ test "an approval is refused if anything that it depends on has changed since it
 
 test "a manager can't approve from what they loaded once the draft reads more" {
   play(() => {
-    (manager, ann) = (shipped_up_to_2_0(), joined("ann"))
+    (manager, ann) = (shipped_up_to_2_0(), invited("ann"))
     loaded = approving(manager, "2.1")
     declare(ann, "2.1", "Notes", "markdown", ["text", "markdown", "blocks"])
     expect manager.send(loaded) fails e and e.code == "changed_elsewhere"
@@ -159,7 +157,7 @@ const trash = kinds.Contents {
 test "an approval is refused if a kind has been listed again with another first version"
     with test_tabs {
   play(() => {
-    (manager, ann) = (shipped_up_to_2_0(), joined("ann"))
+    (manager, ann) = (shipped_up_to_2_0(), invited("ann"))
     id = ann.send(Server.kinds.add("Trash", "", "3.0"))
     (behind, tab) = (approving(manager, "2.1"), open_release(manager, "2.1"))
     tab.click("Review and approve")
@@ -194,7 +192,7 @@ test "when an approval races with an edit that removes the way back, just one of
 ) {
   set_time_limit(5m)
   play(() => {
-    (_, (dee, _), ann) = (shipped_up_to_2_0(), invited("dee", :deputy), joined("ann"))
+    (_, dee, ann) = (shipped_up_to_2_0(), invited("dee", :deputy), invited("ann"))
     approval = approving(dee, "2.1")
     change = declaring(ann, "2.1", "Notes", Declaration { writes: :format("blocks") })
     simulate(only: [], () => {
@@ -227,8 +225,7 @@ test "an approval is saved once, even if the server crashes or its disk fails" {
 test "a deputy approves a release with a way back, and a developer's page freezes" with test_tabs {
   play(() => {
     _ = shipped_up_to_2_0()
-    (dee, ann) =
-      (open_release(invited("dee", :deputy).0, "2.1"), open_release(joined("ann"), "2.1"))
+    (dee, ann) = (open_release(invited("dee", :deputy), "2.1"), open_release(invited("ann"), "2.1"))
     expect ann.is_visible("A manager or a deputy can approve it.")
       and not ann.is_visible("Review and approve")
     expect dee.is_visible("There's a way back, to 2.0") and dee.count(css(".cautions li")) == 0
@@ -244,7 +241,7 @@ test "a deputy approves a release with a way back, and a developer's page freeze
 test "only a manager is offered a release with no way back, and is asked why" with test_tabs {
   play(() => {
     manager = open_release(shipped_up_to_2_0(), "3.0")
-    dee = open_release(invited("dee", :deputy).0, "3.0")
+    dee = open_release(invited("dee", :deputy), "3.0")
     expect dee.is_visible("Only a manager can approve it.")
       and not dee.is_visible("Review and approve")
     expect manager.is_visible("Going back to 2.0: Can't read Notes. Blank for Settings.")
@@ -265,7 +262,7 @@ test "only a manager is offered a release with no way back, and is asked why" wi
 
 test "a manager is stopped once if the way back goes while their dialog is open" with test_tabs {
   play(() => {
-    (tab, ann) = (open_release(shipped_up_to_2_0(), "2.1"), joined("ann"))
+    (tab, ann) = (open_release(shipped_up_to_2_0(), "2.1"), invited("ann"))
     tab.click("Review and approve")
     tab.type("Note (optional)", "Looks fine.")
     declare(ann, "2.1", "Notes", "blocks", ["markdown", "blocks"])
@@ -320,7 +317,7 @@ test "an approver is warned of a blank in what a release reads, even if it has a
 test "an approver is warned that a late hotfix can't upgrade, and can still approve it"
     with test_tabs {
   play(() => {
-    (manager, ann, (dee, _)) = (shipped_up_to_2_0(), joined("ann"), invited("dee", :deputy))
+    (manager, ann, dee) = (shipped_up_to_2_0(), invited("ann"), invited("dee", :deputy))
     approve(manager, "2.1")
     _ = ann.send(Server.releases.add("2.0.1", "", release_of(ann, "2.0").id))
     declare(ann, "2.0.1", "Notes", "text", ["text", "markdown"])

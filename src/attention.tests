@@ -2,15 +2,14 @@
 // corrections.
 import test_tabs { css }
 import server/scenarios { TestClient, becomes_true, wait }
-import ./account { joined, signed_in }
 import ./corrections { list_attachments }
 import ./main { play }
-import ./people { invited }
 import ./releases
 import ./sample {
   add_drafts, approve, kind_of, open_release, propose, reinstate, release_of, shipped_up_to_2_0,
   withdraw,
 }
+import ./team { invited, signed_in }
 
 with scenarios
 
@@ -21,7 +20,7 @@ fn flagged(member: TestClient) -> List<Text> {
 
 test "a release is flagged for as long as the way back that it had is withdrawn" with test_tabs {
   play(() => {
-    (manager, (dee, _)) = (shipped_up_to_2_0(), invited("dee", :deputy))
+    (manager, dee) = (shipped_up_to_2_0(), invited("dee", :deputy))
     approve(dee, "2.1")
     withdraw(manager, "2.0")
     tab = dee.open_tab("/")
@@ -62,7 +61,7 @@ test "one correction mends what an overlooked kind took away, and leaves drafts 
     with test_tabs {
   set_time_limit(2m)
   play(() => {
-    (manager, ann) = (shipped_up_to_2_0(), joined("ann"))
+    (manager, ann) = (shipped_up_to_2_0(), invited("ann"))
     list_attachments(ann)
     expect flagged(ann) == ["1.1", "1.2"]
     _ = ann.send(Server.releases.add("1.1.1", "", none))

@@ -7,17 +7,16 @@ import server/scenarios { TestClient, becomes_true, wait }
 import ../share/behind { Lag, lags_of }
 import ../share/register { Declaration }
 import ../share/review { Review }
-import ./account { joined }
 import ./approvals
 import ./corrections { list_attachments }
 import ./declarations
 import ./main { play }
-import ./people { invited }
 import ./sample {
   accept, add_copy, approve, declare, open_release, propose, register_of, shipped_up_to_2_0,
   withdraw, using_correction, newest_lines, release_of, kind_of, way_back_of, approving, declaring,
   reinstate,
 }
+import ./team { invited }
 
 with scenarios
 
@@ -27,7 +26,7 @@ fn propose_tags(member: TestClient) -> Text { propose(member, "2.0", "Tags", "fl
 
 // Returns the manager and Ann. She copied 2.0 as 2.0.1, which is now behind on Tags.
 fn with_hotfix_behind() -> (TestClient, TestClient) {
-  (manager, ann) = (shipped_up_to_2_0(), joined("ann"))
+  (manager, ann) = (shipped_up_to_2_0(), invited("ann"))
   add_copy(ann, "2.0.1", of: "2.0")
   accept(manager, propose_tags(ann))
   (manager, ann)
@@ -52,7 +51,7 @@ fn warnings(member: TestClient, version: Str) -> List<Text> {
 test "a copy is behind once its original's correction is accepted, and everyone is warned"
     with test_tabs {
   play(() => {
-    (manager, ann, (vi, _)) = (shipped_up_to_2_0(), joined("ann"), invited("vi", :viewer))
+    (manager, ann, vi) = (shipped_up_to_2_0(), invited("ann"), invited("vi", :viewer))
     add_copy(ann, "2.0.1", of: "2.0")
     id = propose_tags(ann)
     expect all_behind(ann).is_empty()
@@ -66,7 +65,7 @@ test "a copy is behind once its original's correction is accepted, and everyone 
 test "the warning is in the approval dialog too, and stops no approval" with test_tabs {
   play(() => {
     _ = with_hotfix_behind()
-    (dee, _) = invited("dee", :deputy)
+    dee = invited("dee", :deputy)
     tab = open_release(dee, "2.0.1")
     tab.click("Review and approve")
     expect tab.texts(css("dialog .lag p")) == [tags_warning]
@@ -79,7 +78,7 @@ test "the warning is in the approval dialog too, and stops no approval" with tes
 test "a draft is behind on a correction that's superseded, even if its release is withdrawn"
     with test_tabs {
   play(() => {
-    (manager, ann) = (shipped_up_to_2_0(), joined("ann"))
+    (manager, ann) = (shipped_up_to_2_0(), invited("ann"))
     accept(manager, propose_tags(ann))
     add_copy(ann, "2.0.1", of: "2.0")
     expect all_behind(ann).is_empty()
@@ -95,7 +94,7 @@ test "a draft is behind on a correction that's superseded, even if its release i
 test "a draft that says what the newest older release does isn't behind, even if that's a prerelease"
     with test_tabs {
   play(() => {
-    (manager, ann) = (shipped_up_to_2_0(), joined("ann"))
+    (manager, ann) = (shipped_up_to_2_0(), invited("ann"))
     add_copy(ann, "2.1-beta.1", of: "2.1")
     approve(manager, "2.1-beta.1")
     accept(manager, propose(ann, "2.1-beta.1", "Notes", "markdown", ["markdown"]))
@@ -111,7 +110,7 @@ test "a draft that says what the newest older release does isn't behind, even if
 
 // Ann has copied 2.0 as both 2.0.1 and 2.0.2, which are behind on Tags.
 fn with_two_hotfixes_behind() -> (TestClient, TestClient) {
-  (manager, ann) = (shipped_up_to_2_0(), joined("ann"))
+  (manager, ann) = (shipped_up_to_2_0(), invited("ann"))
   add_copy(ann, "2.0.1", of: "2.0")
   add_copy(ann, "2.0.2", of: "2.0")
   accept(manager, propose_tags(ann))
@@ -121,7 +120,7 @@ fn with_two_hotfixes_behind() -> (TestClient, TestClient) {
 test "a draft stays behind when a release that took the correction is approved in between"
     with test_tabs {
   play(() => {
-    ((manager, ann), (dee, _)) = (with_two_hotfixes_behind(), invited("dee", :deputy))
+    ((manager, ann), dee) = (with_two_hotfixes_behind(), invited("dee", :deputy))
     ann.send(using_correction(ann, "2.0.1", "Tags"))
     approve(dee, "2.0.1")
     expect warnings(ann, "2.0.2") == [tags_warning]
@@ -162,7 +161,7 @@ test "the warning names the newest release that once said what the draft does" w
 
 test "a blank is behind if the release before it was blank too" {
   play(() => {
-    (manager, ann) = (shipped_up_to_2_0(), joined("ann"))
+    (manager, ann) = (shipped_up_to_2_0(), invited("ann"))
     list_attachments(ann)
     accept(manager, propose(ann, "1.0 to 2.0", "Attachments", "files", ["files"]))
     expect all_behind(ann) == ["3.0 Attachments", "2.1 Attachments"]
@@ -187,7 +186,7 @@ const use_tags = "Use the correction for Tags"
 
 test "a developer uses the correction, and a deputy then approves the draft" with test_tabs {
   play(() => {
-    ((_, ann), (dee, _)) = (with_hotfix_behind(), invited("dee", :deputy))
+    ((_, ann), dee) = (with_hotfix_behind(), invited("dee", :deputy))
     tab = open_release(ann, "2.0.1")
     expect tab.texts(css(".lag button")) == ["Use the correction"]
     tab.set_network(each(:ok, :lost_reply(1)))
@@ -210,7 +209,7 @@ test "a viewer can't use a correction, and a deputy who does can't approve that 
     with test_tabs {
   play(() => {
     _ = with_hotfix_behind()
-    ((vi, _), (dee, _)) = (invited("vi", :viewer), invited("dee", :deputy))
+    (vi, dee) = (invited("vi", :viewer), invited("dee", :deputy))
     expect not open_release(vi, "2.0.1").is_visible(use_tags)
     expect vi.send(using_correction(vi, "2.0.1", "Tags")) fails e and e.kind is :forbidden
 
@@ -222,7 +221,7 @@ test "a viewer can't use a correction, and a deputy who does can't approve that 
 
 test "a correction fills in a blank, in just the draft that it's used on" with test_tabs {
   play(() => {
-    (manager, ann) = (shipped_up_to_2_0(), joined("ann"))
+    (manager, ann) = (shipped_up_to_2_0(), invited("ann"))
     list_attachments(ann)
     accept(manager, propose(ann, "1.0 to 2.0", "Attachments", "files", ["files"]))
     tab = open_release(ann, "2.1")
@@ -235,7 +234,7 @@ test "a correction fills in a blank, in just the draft that it's used on" with t
 
 test "a correction to a blank leaves the draft silent on that kind" {
   play(() => {
-    (manager, ann) = (shipped_up_to_2_0(), joined("ann"))
+    (manager, ann) = (shipped_up_to_2_0(), invited("ann"))
     (id, kind_id) = (copy release_of(ann, "2.0").id, copy kind_of(ann, "Sketches").id)
     accept(
       manager,
@@ -250,7 +249,7 @@ test "a correction to a blank leaves the draft silent on that kind" {
 test "using a correction is refused if it would overwrite a newer edit of that kind"
     with test_tabs {
   play(() => {
-    ((_, ann), bo) = (with_hotfix_behind(), joined("bo"))
+    ((_, ann), bo) = (with_hotfix_behind(), invited("bo"))
     tab = open_release(ann, "2.0.1")
     tab.set_network(:late_request(5s))
     tab.click(use_tags)
@@ -265,7 +264,7 @@ test "using a correction is refused if it would overwrite a newer edit of that k
 test "it's refused even if the newer edit is behind too, and an open page is stopped once"
     with test_tabs {
   play(() => {
-    ((manager, ann), bo) = (with_hotfix_behind(), joined("bo"))
+    ((manager, ann), bo) = (with_hotfix_behind(), invited("bo"))
     accept(manager, propose(ann, "2.0", "Tags", "nested", ["nested"]))
     (loaded, tab) = (using_correction(ann, "2.0.1", "Tags"), open_release(ann, "2.0.1"))
     declare(bo, "2.0.1", "Tags", "flat", ["flat"])
@@ -281,7 +280,7 @@ test "it's refused even if the newer edit is behind too, and an open page is sto
 
 test "an edit of another kind doesn't stop it, and stays" {
   play(() => {
-    ((_, ann), bo) = (with_hotfix_behind(), joined("bo"))
+    ((_, ann), bo) = (with_hotfix_behind(), invited("bo"))
     loaded = using_correction(ann, "2.0.1", "Tags")
     declare(bo, "2.0.1", "Notes", "text", ["text"])
     ann.send(loaded)
@@ -344,7 +343,7 @@ test "if the approval is refused, no ticked correction is saved" {
     var (approver, loaded) = (copy manager, approving(manager, "2.0.1", ticked: ["Tags"]))
     message: Text = match each(0..5) {
       0 => {
-        approver = invited("dee", :deputy).0
+        approver = invited("dee", :deputy)
         "You added or changed 2.0.1, so someone else has to approve it."
       }
       1 => {
@@ -402,7 +401,7 @@ test "when an edit races with both ways of using the correction, just one of the
 ) {
   set_time_limit(5m)
   play(() => {
-    ((manager, ann), bo) = (with_hotfix_behind(), joined("bo"))
+    ((manager, ann), bo) = (with_hotfix_behind(), invited("bo"))
     approval = approving(manager, "2.0.1", ticked: ["Tags"])
     using = using_correction(ann, "2.0.1", "Tags")
     change = declaring(bo, "2.0.1", "Tags", Declaration { writes: :nothing })
@@ -491,7 +490,7 @@ test "leaving the dialog saves nothing, and the box starts unticked again" with 
 test "the dialog shows the way back and the warnings that a ticked correction would give"
     with test_tabs {
   play(() => {
-    (manager, ann) = (shipped_up_to_2_0(), joined("ann"))
+    (manager, ann) = (shipped_up_to_2_0(), invited("ann"))
     list_attachments(ann)
     accept(manager, propose(ann, "1.0 to 2.0", "Attachments", "files", ["files"]))
     (tab, blank) = (open_dialog(manager, "2.1"), "Approval would freeze a blank for Attachments.")
@@ -529,7 +528,7 @@ test "a correction that takes away the way back calls for a reason, and isn't sa
 test "a deputy who ticks a box is told why they can't approve, until they untick it"
     with test_tabs {
   play(() => {
-    ((_, ann), (dee, _)) = (with_hotfix_behind(), invited("dee", :deputy))
+    ((_, ann), dee) = (with_hotfix_behind(), invited("dee", :deputy))
     tab = open_dialog(dee, "2.0.1")
     tab.click(box("Tags"))
     expect tab.has_text(
@@ -590,7 +589,7 @@ test "if it's approved elsewhere first, the page says whether the ticked correct
     tab = open_dialog(manager, "2.0.1")
     tab.click(box("Tags"))
     (is_other, is_ticked) = each((true, false), (true, true), (false, false))
-    first = if is_other { invited("max", :manager).0 } else { copy manager }
+    first = if is_other { invited("max", :manager) } else { copy manager }
     first.send(approving(first, "2.0.1", ticked: if is_ticked { ["Tags"] } else { [] }))
     wait(15s)
     expect tab.is_visible("Someone else approved 2.0.1 first, so your approval wasn't saved.")

@@ -2,21 +2,21 @@ import calls { Seen }
 import test_tabs { css }
 import server/scenarios { TestClient, wait }
 import ../share/register { Format, Name }
-import ./account { joined }
 import ./formats
 import ./kinds
 import ./main { play }
-import ./people { invited }
+import ./people
 import ./sample {
   add_copy, approve, kind_of, approving, newest_lines, open_release, propose, proposing,
   register_of, release_of, shipped_up_to_2_0, withdraw,
 }
+import ./team { id_of, invited }
 
 with scenarios
 
 test "a refused proposal adds nothing to the history" {
   play(() => {
-    (_, ann, (vic, _)) = (shipped_up_to_2_0(), joined("ann"), invited("vic", :viewer))
+    (_, ann, vic) = (shipped_up_to_2_0(), invited("ann"), invited("vic", :viewer))
     earlier = (register_of(ann), newest_lines(ann))
     expect vic.send(proposing(vic, "2.0", "Tags", "flat", ["flat"])) fails e
       and e.kind is :forbidden
@@ -54,7 +54,7 @@ fn proposal_status(member: TestClient, reason: Str) -> Int {
 
 test "a correction covers the approved releases in its range, withdrawn or not, and no later one" {
   play(() => {
-    (manager, ann) = (shipped_up_to_2_0(), joined("ann"))
+    (manager, ann) = (shipped_up_to_2_0(), invited("ann"))
     add_copy(ann, "1.1.1", of: "1.1")
     add_copy(ann, "2.0-beta", of: "2.0")
     approve(manager, "2.0-beta")
@@ -72,12 +72,12 @@ test "a correction covers the approved releases in its range, withdrawn or not, 
 
 test "only a manager rejects a correction, only its author takes it back, and either is final" {
   play(() => {
-    (manager, ann, (dee, _)) = (shipped_up_to_2_0(), joined("ann"), invited("dee", :deputy))
+    (manager, ann, dee) = (shipped_up_to_2_0(), invited("ann"), invited("dee", :deputy))
     (first, second) = (
       propose(ann, "2.0", "Tags", "flat", ["flat"]),
       propose(ann, "1.0 to 2.0", "Tags", "flat", ["flat"]),
     )
-    for other in [joined("bo"), copy manager] {
+    for other in [invited("bo"), copy manager] {
       expect other.send(Server.corrections.take_back(first)) fails e
         and e.message == "Only whoever proposed a correction can take it back."
     }
@@ -121,7 +121,7 @@ pub fn remove_attachments(member: TestClient) {
 
 test "an open correction keeps its kind and formats listed, until it comes to nothing" {
   play(() => {
-    (manager, ann) = (shipped_up_to_2_0(), joined("ann"))
+    (manager, ann) = (shipped_up_to_2_0(), invited("ann"))
     list_attachments(ann)
     id = propose(ann, "2.0", "Attachments", "files", [])
     expect remove_files(manager) fails e
@@ -143,7 +143,7 @@ test "an open correction keeps its kind and formats listed, until it comes to no
 
 test "only a manager can approve while an open correction covers the way back" with test_tabs {
   play(() => {
-    (manager, ann, (dee, _)) = (shipped_up_to_2_0(), joined("ann"), invited("dee", :deputy))
+    (manager, ann, dee) = (shipped_up_to_2_0(), invited("ann"), invited("dee", :deputy))
     (loaded, tab) = (approving(dee, "2.1"), open_release(dee, "2.1"))
     tab.click("Review and approve")
     _ = propose(ann, "2.0", "Tags", "flat", ["flat"])
@@ -170,7 +170,7 @@ test "only a manager can approve while an open correction covers the way back" w
 
 test "a deputy isn't held up by a correction that's closed, or that covers other releases" {
   play(() => {
-    (manager, ann, (dee, _)) = (shipped_up_to_2_0(), joined("ann"), invited("dee", :deputy))
+    (manager, ann, dee) = (shipped_up_to_2_0(), invited("ann"), invited("dee", :deputy))
     loaded = approving(dee, "2.1")
     _ = propose(ann, "1.0 to 1.2", "Tags", "flat", ["flat", "nested"])
     manager.send(Server.corrections.reject(propose(ann, "2.0", "Tags", "flat", ["flat"]), "No."))
@@ -185,7 +185,7 @@ test "a deputy isn't held up by a correction that's closed, or that covers other
 test "a developer proposes a correction, which shows on each release that it covers"
     with test_tabs {
   play(() => {
-    (_, ann) = (shipped_up_to_2_0(), joined("ann"))
+    (_, ann) = (shipped_up_to_2_0(), invited("ann"))
     tab = open_release(ann, "2.0")
     tab.click("Correct Tags")
     expect tab.texts(css("[name=first_id] option")) == ["2.0", "1.2", "1.1", "1.0"]
@@ -218,7 +218,7 @@ test "a developer proposes a correction, which shows on each release that it cov
 
 test "a rejected correction stays on the page, and so does one that was taken back" with test_tabs {
   play(() => {
-    (manager, ann, (dee, _)) = (shipped_up_to_2_0(), joined("ann"), invited("dee", :deputy))
+    (manager, ann, dee) = (shipped_up_to_2_0(), invited("ann"), invited("dee", :deputy))
     _ = propose(ann, "2.0", "Tags", "flat", ["flat"])
     office = open_release(manager, "2.0")
     office.click("Reject")
@@ -250,13 +250,13 @@ test "a rejected correction stays on the page, and so does one that was taken ba
 
 test "nobody is offered a button for a correction that they can't use" with test_tabs {
   play(() => {
-    (manager, (ann, ann_id)) = (shipped_up_to_2_0(), invited("ann"))
+    (manager, ann) = (shipped_up_to_2_0(), invited("ann"))
     _ = propose(ann, "2.0", "Tags", "flat", ["flat"])
     expect offered_to(manager) == ["Correct Tags", "Review and accept", "Reject"]
     expect offered_to(ann) == ["Correct Tags", "Take back"]
-    expect offered_to(invited("dee", :deputy).0) == ["Correct Tags"]
+    expect offered_to(invited("dee", :deputy)) == ["Correct Tags"]
     expect not open_release(manager, "2.1").is_visible("Correct Tags")
-    _ = manager.send(Server.people.set_role(ann_id, :viewer))
+    _ = manager.send(Server.people.set_role(id_of(manager, "ann"), :viewer))
     expect offered_to(ann) == []
   })
 }

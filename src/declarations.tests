@@ -1,10 +1,8 @@
 import test_tabs { BrowserTab, css }
 import server/scenarios { TestClient, wait }
 import ../share/register { Format }
-import ./account { joined, signed_in }
 import ./formats
 import ./main { play }
-import ./people { invited }
 import ./sample {
   add_drafts, declare, declaring, kind_of, newest_lines, open_release, register_of, release_of,
 }
@@ -12,6 +10,7 @@ import ./overview
 import ../share/versions { Version }
 import ./releases
 import ./kinds
+import ./team { invited, signed_in }
 
 with scenarios
 
@@ -31,7 +30,7 @@ fn fill_in(tab: BrowserTab, kind: Str, writes: Str, toggled: [Str]) {
 
 test "a new release is blank until a developer fills it in" with test_tabs {
   play(() => {
-    ann = joined("ann")
+    ann = invited("ann")
     add_drafts(ann)
     tab = ann.open_tab("/releases/{ann.send(Server.releases.add("1.3", "", none))}")
     expect shown(tab, "Notes") == "Blank: Blank" and shown(tab, "Sketches") == "Nothing: Nothing"
@@ -55,7 +54,7 @@ test "a new release is blank until a developer fills it in" with test_tabs {
 
 test "a release can start as a copy of another, and then goes its own way" with test_tabs {
   play(() => {
-    ann = joined("ann")
+    ann = invited("ann")
     add_drafts(ann)
     tab = ann.open_tab("/releases")
     tab.click("Add a release")
@@ -71,7 +70,7 @@ test "a release can start as a copy of another, and then goes its own way" with 
 test "two developers can edit different kinds at once, but not overwrite the same one"
     with test_tabs {
   play(() => {
-    (ann, bo) = (joined("ann"), joined("bo"))
+    (ann, bo) = (invited("ann"), invited("bo"))
     add_drafts(ann)
     behind = declaring(bo, "3.0", "Settings", Declaration { writes: :nothing })
     tab = open_release(ann, "3.0")
@@ -85,7 +84,7 @@ test "two developers can edit different kinds at once, but not overwrite the sam
 
 test "a form can still be saved if a format that's ticked in it is removed" with test_tabs {
   play(() => {
-    (ann, bo) = (joined("ann"), joined("bo"))
+    (ann, bo) = (invited("ann"), invited("bo"))
     add_drafts(ann)
     tab = open_release(ann, "3.0")
     fill_in(tab, "Sketches", "(Nothing)", ["strokes"])
@@ -102,7 +101,7 @@ test "a form can still be saved if a format that's ticked in it is removed" with
 test "going to add a missing format keeps what has been chosen so far" with test_tabs {
   set_time_limit(2m)
   play(() => {
-    ann = joined("ann")
+    ann = invited("ann")
     add_drafts(ann)
     tab = open_release(ann, "3.0")
     fill_in(tab, "Settings", "json", ["ini", "json"])
@@ -142,7 +141,7 @@ test "no link in a dialog's form takes the tab away from it" with test_tabs {
 
 test "a release can't name another kind's format" {
   play(() => {
-    ann = joined("ann")
+    ann = invited("ann")
     add_drafts(ann)
     wrong = each(Declaration { writes: :format("ini") }, Declaration { reads: ["text", "ini"] })
     expect ann.send(declaring(ann, "3.0", "Notes", wrong)) fails e
@@ -152,7 +151,7 @@ test "a release can't name another kind's format" {
 
 test "a format or a kind that a release names can't be removed" {
   play(() => {
-    ann = joined("ann")
+    ann = invited("ann")
     add_drafts(ann)
     tags = kind_of(ann, "Tags")
     expect ann.send(Server.formats.remove(tags.id, calls.Seen.of(Format {
@@ -171,7 +170,7 @@ test "a format or a kind that a release names can't be removed" {
 
 test "saving a copied declaration as what silence would say frees its kind" with test_tabs {
   play(() => {
-    ann = joined("ann")
+    ann = invited("ann")
     kind_id = ann.send(Server.kinds.add("Trash", "", "3.0"))
     original = ann.send(Server.releases.add("3.0", "", none))
     _ = ann.send(declaring(ann, "3.0", "Trash", Declaration { writes: :nothing }))
@@ -205,7 +204,7 @@ fn renumber(member: TestClient, version: Version, to: Version) {
 
 test "an untouched save doesn't change what a draft says once it's renumbered" {
   play(() => {
-    (ann, bo) = (joined("ann"), joined("bo"))
+    (ann, bo) = (invited("ann"), invited("bo"))
     kind_id = with_idle_entry(ann)
     earlier = (register_of(ann), newest_lines(ann))
     _ = bo.send(declaring(bo, "2.9", "Trash", Declaration { writes: :nothing }))
@@ -218,7 +217,7 @@ test "an untouched save doesn't change what a draft says once it's renumbered" {
 test "an entry that says no more than silence goes with its kind, and that's nobody's work"
     with test_tabs {
   play(() => {
-    (ann, manager) = (joined("ann"), signed_in("manager"))
+    (ann, manager) = (invited("ann"), signed_in("manager"))
     tab = manager.open_tab("/data/{with_idle_entry(ann)}")
     for step in ["Remove this kind", "Remove"] { tab.click(step) }
     expect release_of(ann, "2.9").declarations.is_empty()
@@ -230,8 +229,8 @@ test "an entry that says no more than silence goes with its kind, and that's nob
 
 test "a viewer sees a release, but isn't offered a way to change it" with test_tabs {
   play(() => {
-    add_drafts(joined("ann"))
-    (vic, _) = invited("vic", :viewer)
+    add_drafts(invited("ann"))
+    vic = invited("vic", :viewer)
     tab = open_release(vic, "2.1")
     expect shown(tab, "Tags") == "nested: flat nested"
     expect not ["Edit Tags", "Edit details", "Delete draft"].any(button => tab.is_visible(button))

@@ -3,12 +3,12 @@ import calls { Edit }
 import test_tabs
 import server/scenarios { TestClient, wait }
 import ../share/register { Declaration }
-import ./account { joined }
 import ./formats
 import ./kinds
 import ./main { play }
 import ./releases
 import ./sample { declaring, kind_of, register_of, release_of }
+import ./team { invited }
 
 with scenarios
 
@@ -54,7 +54,7 @@ fn save(member: TestClient, work: Work) {
 test "no deletion takes work that was saved after its button was pressed" with test_tabs {
   set_time_limit(5m)
   play(() => {
-    (ann, bo, (deletion, work)) = (joined("ann"), joined("bo"), losses[each(0..losses.size)])
+    (ann, bo, (deletion, work)) = (invited("ann"), invited("bo"), losses[each(0..losses.size)])
     kind_id = ann.send(Server.kinds.add("Ink", "", none))
     ann.send(Server.formats.add(kind_id, "svg", ""))
     release_id = ann.send(Server.releases.add("1.0", "", none))

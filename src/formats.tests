@@ -1,16 +1,15 @@
 import test_tabs { css }
 import server/scenarios { wait }
-import ./account { joined }
 import ./kinds
 import ./main { play }
-import ./people { invited }
 import ./sample { kind_of, shipped_up_to_2_0 }
+import ./team { invited }
 
 with scenarios
 
 test "a developer lists, describes and removes formats, but can't list one twice" with test_tabs {
   play(() => {
-    ann = joined("ann")
+    ann = invited("ann")
     tab = ann.open_tab("/data/{ann.send(Server.kinds.add("Notes", "", none))}")
     expect tab.is_visible("No formats yet.")
     for name in ["text", "markdown ", "blocks", "Markdown"] {
@@ -33,7 +32,7 @@ test "a developer lists, describes and removes formats, but can't list one twice
 
 test "removing a format is stopped once if someone has just described it" with test_tabs {
   play(() => {
-    (manager, ann) = (shipped_up_to_2_0(), joined("ann"))
+    (manager, ann) = (shipped_up_to_2_0(), invited("ann"))
     id = kind_of(ann, "Sketches").id
     tab = manager.open_tab("/data/{id}")
     tab.click("Remove strokes")
@@ -62,7 +61,7 @@ test "each format shows which releases write and read it, and then can't be remo
 test "a viewer isn't offered a way to change formats, and is refused if they try" with test_tabs {
   play(() => {
     id = kind_of(shipped_up_to_2_0(), "Sketches").id
-    (vic, _) = invited("vic", :viewer)
+    vic = invited("vic", :viewer)
     expect vic.open_tab("/data/{id}").count(css("main button")) == 0
     expect vic.send(Server.formats.add(id, "png", "")) fails e and e.kind is :forbidden
     expect vic.send(Server.formats.remove(id, Seen.of(Format { name: "strokes" }))) fails e

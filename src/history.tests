@@ -4,19 +4,19 @@ import test_tabs { css }
 import server/scenarios { TestClient }
 import ../share/register { Remark }
 import ../share/versions { Version }
-import ./account { UserName, joined }
+import ./account { UserName }
 import ./kinds
 import ./main { play }
-import ./people { invited }
 import ./releases
 import ./sample { add_release, approve, declare, open_release, shipped_up_to_2_0 }
+import ./team { invited }
 
 with scenarios
 
 test "a release's page says who changed it, and leaves out a save that changed nothing"
     with test_tabs {
   play(() => {
-    (_, ann) = (shipped_up_to_2_0(), joined("ann"))
+    (_, ann) = (shipped_up_to_2_0(), invited("ann"))
     declare(ann, "3.0", "Settings", "json", ["json", "ini", "json"])
     declare(ann, "3.0", "Settings", "json", ["ini", "json"])
     tab = open_release(ann, "3.0")
@@ -47,7 +47,7 @@ test "a summary that's changed along with the version is in the history" with te
 
 test "the history tells of just the parts that an edit changed, in any combination" {
   play(() => {
-    (ann, is_renamed, is_described) = (joined("ann"), each(false, true), each(false, true))
+    (ann, is_renamed, is_described) = (invited("ann"), each(false, true), each(false, true))
     remark: Remark = if is_described { "New words" } else { "" }
 
     release_id = ann.send(Server.releases.add("1.0", "", none))
@@ -117,7 +117,7 @@ test "a new name is used from then on, and doesn't rewrite what came before" wit
 
 test "a deputy can't pass off an approval as the manager's" with test_tabs {
   play(() => {
-    (manager, (dee, _)) = (shipped_up_to_2_0(), invited("dee", :deputy))
+    (manager, dee) = (shipped_up_to_2_0(), invited("dee", :deputy))
     expect dee.send(Server.account.rename(Edit.of("dee", "Release manager"))) fails e
       and e.message == "Release manager is already listed."
 
@@ -141,7 +141,7 @@ test "however names are passed around, each line leads to the one person who mad
 ) with test_tabs {
   set_time_limit(5m)
   play(() => {
-    team = ["ann", "bo", "cy"].map(name => joined(name))
+    team = ["ann", "bo", "cy"].map(name => invited(name))
     var called: List<UserName> = ["ann", "bo", "cy"], authors = List<(Int, UserName)>()
     for step in 0..12 {
       (who, wanted) = (Sim.below(team.size), sim.one_of(passed_around))

@@ -3,21 +3,15 @@ import sim { Sim }
 import tasks
 import test_tabs { css }
 import server/scenarios { TestClient, anonymous, checkpoint, kill, start, wait }
-import ./account { mailed_code, signed_in }
+import ./account
 import ./main { play, play_with_upgrades }
-import ./people { invited }
+import ./people
 import ./reset
 import ./roles { Role }
 import ./state { UserName }
+import ./team { id_of, invite, invited, mailed_code, signed_in }
 
 with scenarios
-
-// Returns the code in the link that's mailed to `mailbox`.
-fn invite(sender: TestClient, name: UserName, mailbox: Str, role: Role = :developer) -> Text {
-  since = checkpoint()
-  sender.send(Server.people.invite(name, "{mailbox}@example.com", role))
-  mailed_code(mailbox, since)
-}
 
 // Follows a link, and returns whether that let them in.
 fn lets_in(code: Str) -> Bool {
@@ -32,7 +26,7 @@ fn listed(manager: TestClient) -> List<Text> {
 
 test "disabling a manager withdraws their invitations for good, and no others" with test_tabs {
   play(() => {
-    (manager, (eve, _)) = (signed_in("manager"), invited("eve", :manager))
+    (manager, eve) = (signed_in("manager"), invited("eve", :manager))
     bots = invite(eve, "Build bot", "bot", role: :manager)
     expect lets_in(invite(eve, "Cy", "cy"))
     vis = invite(manager, "Vi", "vi", role: :viewer)
@@ -57,7 +51,7 @@ test "disabling a manager withdraws their invitations for good, and no others" w
 
 test "demoting a manager withdraws the invitations that they were the last to send" with test_tabs {
   play(() => {
-    (manager, (eve, _)) = (signed_in("manager"), invited("eve", :manager))
+    (manager, eve) = (signed_in("manager"), invited("eve", :manager))
     cys = invite(eve, "Cy", "cy")
     _ = invite(eve, "Vi", "vi")
     vis = invite(manager, "Vi", "vi")
@@ -75,20 +69,18 @@ test "demoting a manager withdraws the invitations that they were the last to se
 test "an invitation with no recorded sender goes with any manager, and with nobody else"
     with test_tabs {
   play_with_upgrades(() => {
-    (manager, (_, eve_id), (_, dee_id)) =
-      (signed_in("manager"), invited("eve", :manager), invited("dee", :deputy))
+    (manager, _, _) = (signed_in("manager"), invited("eve", :manager), invited("dee", :deputy))
     (bos, cys) = (invite(manager, "Bo", "bo", role: :manager), invite(manager, "Cy", "cy"))
     _ = invite(manager, "Vi", "vi")
     start([])
     vis = invite(manager, "Vi", "vi")
 
-    bo_id = manager.send(Server.people.list()).first_where(it => it.name == "Bo")?.id else ""
-    for id in [dee_id, bo_id] {
+    for id in [id_of(manager, "dee"), id_of(manager, "bo")] {
       expect manager.send(Server.people.set_role(id, :viewer)).is_empty()
       expect manager.send(Server.people.set_disabled(id, true)).is_empty()
     }
 
-    expect manager.send(Server.people.set_role(eve_id, :manager)).is_empty()
+    expect manager.send(Server.people.set_role(id_of(manager, "eve"), :manager)).is_empty()
     tab = manager.open_tab("/people")
     if each(true, false) {
       tab.click("Disable eve@example.com")
@@ -105,7 +97,8 @@ test "an invitation with no recorded sender goes with any manager, and with nobo
 
 test "asking for a lost link doesn't free an invitation from its sender" {
   play(() => {
-    (manager, (eve, eve_id)) = (signed_in("manager"), invited("eve", :manager))
+    (manager, eve) = (signed_in("manager"), invited("eve", :manager))
+    eve_id = id_of(manager, "eve")
     _ = invite(eve, "Build bot", "bot", role: :manager)
     wait(1h)
     since = checkpoint()
@@ -126,8 +119,8 @@ test "a link works just if it's the newest, and its sender has been a manager ev
 ) {
   set_time_limit(5m)
   play(() => {
-    manager = signed_in("manager")
-    others = [("eve", invited("eve", :manager).1), ("max", invited("max", :manager).1)]
+    (manager, _, _) = (signed_in("manager"), invited("eve", :manager), invited("max", :manager))
+    others = [("eve", id_of(manager, "eve")), ("max", id_of(manager, "max"))]
     var links = List<Link>(), accepted = List<UserName>()
     for _ in 0..10 {
       (name, id) = sim.one_of(others)
@@ -180,7 +173,8 @@ test "an invitation that races with its sender's removal is either accepted firs
 ) {
   set_time_limit(5m)
   play(() => {
-    (manager, (eve, eve_id)) = (signed_in("manager"), invited("eve", :manager))
+    (manager, eve) = (signed_in("manager"), invited("eve", :manager))
+    eve_id = id_of(manager, "eve")
     (code, is_disabling) = (invite(eve, "Cy", "cy"), Sim.below(2) == 0)
     are_saved = simulate(only: [], () => tasks.map_index(3, i => match i {
       0 => lets_in(code)
@@ -198,7 +192,8 @@ test "an invitation that races with its sender's removal is either accepted firs
 test "a manager and their invitations go in one step, even if the server crashes" {
   set_time_limit(5m)
   play(() => {
-    (manager, (eve, eve_id)) = (signed_in("manager"), invited("eve", :manager))
+    (manager, eve) = (signed_in("manager"), invited("eve", :manager))
+    eve_id = id_of(manager, "eve")
     code = invite(eve, "Build bot", "bot", role: :manager)
     _ = simulate(() => manager.post_call(Server.people.set_disabled(eve_id, true)))
     expect lets_in(code) == manager.send(Server.people.list()).all(it => not it.is_disabled)

@@ -1,17 +1,16 @@
 import test_tabs { css }
 import server/scenarios { TestClient }
 import ../share/register { Writes }
-import ./account { joined }
 import ./formats
 import ./main { play }
-import ./people { invited }
 import ./sample { accept, kind_of, propose, release_of, shipped_up_to_2_0, way_back_of }
+import ./team { invited }
 
 with scenarios
 
 test "a developer lists kinds of data, but not the same one twice" with test_tabs {
   play(() => {
-    tab = joined("ann").open_tab("/data")
+    tab = invited("ann").open_tab("/data")
     expect tab.is_visible("No kinds of data yet")
     for name in ["Tags", " Notes ", "NOTES"] {
       tab.click("Data")
@@ -28,7 +27,7 @@ test "a developer lists kinds of data, but not the same one twice" with test_tab
 
 test "a kind can't be renamed to another's name, but can change its own name's case" {
   play(() => {
-    ann = joined("ann")
+    ann = invited("ann")
     _ = ann.send(Server.kinds.add("Études", "", none))
     id = ann.send(Server.kinds.add("Tags", "", none))
     seen = Details { name: "Tags", description: "" }
@@ -44,7 +43,7 @@ test "a kind can't be renamed to another's name, but can change its own name's c
 
 test "a viewer isn't offered a way to list a kind, and is refused if they try" with test_tabs {
   play(() => {
-    (vic, _) = invited("vic", :viewer)
+    vic = invited("vic", :viewer)
     expect not vic.open_tab("/data").is_visible("Add a kind of data")
     expect vic.send(Server.kinds.add("Notes", "", none)) fails e
       and e.message.starts_with("Viewers can't")
@@ -53,7 +52,7 @@ test "a viewer isn't offered a way to list a kind, and is refused if they try" w
 
 test "a developer lists a new feature's data, corrects it, and removes it" with test_tabs {
   play(() => {
-    tab = joined("ann").open_tab("/data")
+    tab = invited("ann").open_tab("/data")
     tab.click("Add a kind of data")
     tab.type("Name", "Skteches")
     tab.type("First kept by version", "3.0")
@@ -74,7 +73,7 @@ const filled_in_later = "They start with a blank, and a correction fills them in
 
 test "the form says to give data that was overlooked no first version" with test_tabs {
   play(() => {
-    tab = joined("ann").open_tab("/data")
+    tab = invited("ann").open_tab("/data")
     tab.click("Add a kind of data")
     expect tab.has_text(css("dialog"), "{leave_it_empty}. {filled_in_later}.")
   })
@@ -121,7 +120,7 @@ fn attachments_in(member: TestClient, version: Str) -> Writes {
 
 test "a page that's behind can't overwrite or remove a kind that someone else has changed" {
   play(() => {
-    (ann, bo) = (joined("ann"), joined("bo"))
+    (ann, bo) = (invited("ann"), invited("bo"))
     id = ann.send(Server.kinds.add("Notes", "", none))
     seen = Details { name: "Notes", description: "" }
     _ = ann.send(Server.kinds.update(id, Edit.of(seen, Details { ..seen, description: "Files" })))

@@ -4,16 +4,17 @@ import sim { Sim }
 import tasks
 import server/scenarios
 import ../share/register { Name }
-import ./account { UserName, joined }
+import ./account { UserName }
 import ./formats
 import ./kinds
 import ./main { play }
+import ./team { invited }
 
 with scenarios
 
 test "an extra space doesn't make a second kind or format, and a name can't be invisible" {
   play(() => {
-    ann = joined("ann")
+    ann = invited("ann")
     id = ann.send(Server.kinds.add("Sync log", "", none))
     expect ann.send(Server.kinds.add("Sync  log", "", none)) fails e
       and e.message == "Sync log is already listed."
@@ -50,7 +51,7 @@ fn disguised(name: Str) -> Name {
 test "no way of listing or renaming takes a name that looks like another" (_seed: sim.Seed) {
   set_time_limit(5m)
   play(() => {
-    ann = joined("ann")
+    ann = invited("ann")
     log = ann.send(Server.kinds.add(disguised("Sync log"), "", none))
     ann.send(Server.formats.add(log, disguised("plain text"), ""))
 
@@ -84,7 +85,7 @@ test "of three people who take the same name at once, one gets it" (_seed: sim.S
   set_time_limit(5m)
   play(() => {
     names: List<UserName> = ["ann", "bo", "cy"]
-    team = names.map(name => joined(name))
+    team = names.map(name => invited(name))
     simulate(only: [], () => {
       replies = tasks.map_index(
         team.size,

@@ -2,19 +2,18 @@
 import test_tabs { css }
 import server/scenarios { wait }
 import ../share/versions { Version }
-import ./account { joined }
 import ./formats
 import ./kinds
 import ./main { play }
-import ./people { invited }
 import ./releases
 import ./sample { approving, declare, open_release, release_of, shipped_up_to_2_0 }
+import ./team { invited }
 
 with scenarios
 
 test "a new kind needs a manager, who is shown its first version" with test_tabs {
   play(() => {
-    (manager, ann, (dee, _)) = (shipped_up_to_2_0(), joined("ann"), invited("dee", :deputy))
+    (manager, ann, dee) = (shipped_up_to_2_0(), invited("ann"), invited("dee", :deputy))
     _ = ann.send(Server.kinds.add("Reminders", "", "30"))
     expect dee.send(approving(dee, "2.1")) fails e
       and e.message == "Reminders is new, so it needs a manager."
@@ -49,7 +48,7 @@ test "a new kind needs a manager, who is shown its first version" with test_tabs
 test "a manager is warned that approved releases would stay blank for a new kind" with test_tabs {
   play(() => {
     tab = open_release(shipped_up_to_2_0(), "2.1")
-    _ = joined("ann").send(Server.kinds.add("Test", "", none))
+    _ = invited("ann").send(Server.kinds.add("Test", "", none))
     tab.reload()
     tab.click("Review and approve")
     expect tab.texts(css("dialog .cautions li")) == [
@@ -63,7 +62,7 @@ test "a manager is warned that approved releases would stay blank for a new kind
 
 test "a deputy's open dialog offers no approval while kinds are new" with test_tabs {
   play(() => {
-    (manager, (dee, _)) = (shipped_up_to_2_0(), invited("dee", :deputy))
+    (manager, dee) = (shipped_up_to_2_0(), invited("dee", :deputy))
     tab = open_release(dee, "2.1")
     tab.click("Review and approve")
     _ = manager.send(Server.kinds.add("Alarms", "", "4.0"))

@@ -2,14 +2,14 @@
 import sim { Sim }
 import test_tabs { BrowserTab, css }
 import server/scenarios { TestClient, wait }
-import ./account { joined }
 import ./corrections
 import ./main { play }
-import ./people { invited }
+import ./people
 import ./sample {
   accept, add_copy, declare, open_release, propose, register_of, reinstate, release_of,
   shipped_up_to_2_0, withdraw,
 }
+import ./team { id_of, invited }
 
 with scenarios, test_tabs
 
@@ -23,8 +23,8 @@ fn says_to_look_again(tab: BrowserTab) -> Bool { tab.has_text(css("dialog"), "Lo
 
 test "a deputy is told of an edit that came with their button, while their window was hidden" {
   play(() => {
-    (manager, ann, bo) = (shipped_up_to_2_0(), joined("ann"), joined("bo"))
-    (tab, is_edited) = (open_dialog(invited("dee", :deputy).0, "2.1"), each(true, false))
+    (manager, ann, bo) = (shipped_up_to_2_0(), invited("ann"), invited("bo"))
+    (tab, is_edited) = (open_dialog(invited("dee", :deputy), "2.1"), each(true, false))
     id = propose(ann, "2.0", "Tags", "flat", ["flat"])
     wait(15s)
     expect tab.texts(css("dialog button")) == ["Close"]
@@ -46,7 +46,7 @@ test "a deputy is told of an edit that came with their button, while their windo
 test "a deputy is told of an acceptance that brought their button back" {
   play(() => {
     manager = shipped_up_to_2_0()
-    tab = open_dialog(invited("dee", :deputy).0, "2.1")
+    tab = open_dialog(invited("dee", :deputy), "2.1")
     id = propose(manager, "2.0", "Notes", "text", ["text", "markdown"])
     wait(15s)
     expect tab.texts(css("dialog button")) == ["Close"]
@@ -72,7 +72,7 @@ type Change = no_change | edit_undone | edited | accepted | withdrawn_and_reinst
 
 // The draft is 2.0.1, which is behind on Notes, so that its dialog has a box.
 fn with_hotfix() -> (TestClient, TestClient) {
-  (manager, bo) = (shipped_up_to_2_0(), joined("bo"))
+  (manager, bo) = (shipped_up_to_2_0(), invited("bo"))
   add_copy(bo, "2.0.1", of: "2.0")
   accept(manager, propose(bo, "2.0", "Notes", "markdown", ["markdown"]))
   (manager, bo)
@@ -101,7 +101,8 @@ test "the first press approves just if nothing has changed, and the second alway
 ) {
   set_time_limit(5m)
   play(() => {
-    ((manager, bo), (dee, dee_id)) = (with_hotfix(), invited("dee", :deputy))
+    ((manager, bo), dee) = (with_hotfix(), invited("dee", :deputy))
+    dee_id = id_of(manager, "dee")
     (tab, gap, change) = (open_dialog(dee, "2.0.1"), sim.one_of(Gap.all), sim.one_of(Change.all))
     var doubt = ""
     match gap {
@@ -205,7 +206,7 @@ test "an edit from before the dialog opened stops a press too, unless it's the a
 
 test "a manager is told if the same step was taken and undone while their dialog was open" {
   play(() => {
-    (manager, (eve, _)) = (shipped_up_to_2_0(), invited("eve", :manager))
+    (manager, eve) = (shipped_up_to_2_0(), invited("eve", :manager))
     was_withdrawn = each(false, true)
     if was_withdrawn { withdraw(eve, "2.0") }
     (tab, verb) =

@@ -2,17 +2,16 @@
 import test_tabs { BrowserTab, css }
 import server/scenarios { wait }
 import ../share/register { Release }
-import ./account { joined }
 import ./main { play }
-import ./people { invited }
 import ./sample { approve, kind_of, open_release, release_of, shipped_up_to_2_0 }
+import ./team { invited }
 
 with scenarios
 
 test "a developer is told that their correction wasn't saved, until they dismiss that"
     with test_tabs {
   play(() => {
-    (manager, ann) = (shipped_up_to_2_0(), joined("ann"))
+    (manager, ann) = (shipped_up_to_2_0(), invited("ann"))
     tab = open_release(ann, "2.1")
     tab.click("Edit Notes")
     tab.click("Reads text")
@@ -58,7 +57,7 @@ test "whenever an approval comes, each form says that it wasn't saved just if it
     with test_tabs {
   set_time_limit(5m)
   play(() => {
-    (manager, (dee, _)) = (shipped_up_to_2_0(), invited("dee", :deputy))
+    (manager, dee) = (shipped_up_to_2_0(), invited("dee", :deputy))
     (form, timing) = (Form.all[each(0..Form.all.size)], Timing.all[each(0..Timing.all.size)])
     tab = open_release(dee, "2.1")
     tab.click(form.button)
@@ -87,7 +86,7 @@ test "whenever an approval comes, each form says that it wasn't saved just if it
 
 test "a form that holds just what was approved doesn't say that anything was lost" with test_tabs {
   play(() => {
-    (manager, ann) = (shipped_up_to_2_0(), joined("ann"))
+    (manager, ann) = (shipped_up_to_2_0(), invited("ann"))
     (notes, details) = (open_release(ann, "2.1"), open_release(ann, "2.1"))
     notes.click("Edit Notes")
     for _ in 0..2 { notes.click("Reads markdown") }

@@ -3,22 +3,21 @@ import test_tabs { css }
 import server/scenarios { anonymous, becomes_true }
 import ../share/register { Name }
 import ../share/versions { Version }
-import ./account { joined }
 import ./formats
 import ./kinds
 import ./main { play }
-import ./people { invited }
 import ./sample {
   accept, add_drafts, add_release, approve, declare, open_release, propose, release_of,
   shipped_up_to_2_0, withdraw,
 }
+import ./team { invited }
 
 with scenarios
 
 test "the grid says which moves are safe, and which data the others would lose" with test_tabs {
   play(() => {
     _ = shipped_up_to_2_0()
-    tab = invited("vic", :viewer).0.open_tab("/")
+    tab = invited("vic", :viewer).open_tab("/")
     expect tab.texts(css("th")) == ["From ↓ To →", "3.0", "2.1", "2.0", "1.2", "1.1", "1.0"]
     expect tab.texts(css("td")).chunks(7).map(row => row.join("|").replace("Same release", "="))
       == [
@@ -36,7 +35,7 @@ test "the grid says which moves are safe, and which data the others would lose" 
 
 test "choosing a move explains it, and puts it in the address" with test_tabs {
   play(() => {
-    ann = joined("ann")
+    ann = invited("ann")
     add_drafts(ann)
     tab = ann.open_tab("/")
     tab.click("3.0 to 2.0: Can't read Notes. Blank for Settings")
@@ -64,7 +63,7 @@ test "choosing a move explains it, and puts it in the address" with test_tabs {
 
 test "an address can spell a version in another way" with test_tabs {
   play(() => {
-    ann = joined("ann")
+    ann = invited("ann")
     add_drafts(ann)
     tab = ann.open_tab("/?from=2.0.0&to=1.2")
     expect tab.value("From") == "2.0" and tab.count(css(".alert.warning")) == 0
@@ -73,7 +72,7 @@ test "an address can spell a version in another way" with test_tabs {
 
 test "an open grid follows what a developer declares" with test_tabs {
   play(() => {
-    (ann, tab) = (joined("ann"), joined("bo").open_tab("/"))
+    (ann, tab) = (invited("ann"), invited("bo").open_tab("/"))
     expect tab.is_visible("There's no grid to draw yet")
     add_drafts(ann)
     expect becomes_true(15s, () => tab.is_visible("A blank makes this rollback unsafe."))
@@ -86,7 +85,7 @@ test "an open grid follows what a developer declares" with test_tabs {
 test "a long register's grid has the newest releases, and can be widened" with test_tabs {
   set_time_limit(2m)
   play(() => {
-    ann = joined("ann")
+    ann = invited("ann")
     add_drafts(ann)
     for minor in 1..=21 {
       add_release(ann, Version.of("3.{minor}") else panic("it's a version"))
@@ -102,7 +101,7 @@ test "a long register's grid has the newest releases, and can be widened" with t
 
 test "a visitor is only offered a sign-in" with test_tabs {
   play(() => {
-    add_drafts(joined("ann"))
+    add_drafts(invited("ann"))
     expect anonymous().send(Server.overview.get()) fails e and e.kind is :signed_out
     tab = anonymous().open_tab("/")
     expect tab.is_visible("Sign in") and not tab.is_visible("Create an account")
@@ -183,7 +182,7 @@ test "on a wide screen, choosing a move leaves the page where it is" with test_t
 test "a long name or version stays inside the move's panel and its card" with test_tabs {
   set_time_limit(2m)
   play(() => {
-    ann = joined("ann")
+    ann = invited("ann")
     add_drafts(ann)
     add_release(ann, "0.9-nightly.202701081152179999")
     _ = ann.send(Server.kinds.add("AttachmentThumbnailCacheManifestDatabase", "", none))

@@ -3,18 +3,19 @@ import calls { Edit, ExportCall, Seen }
 import test_tabs { BrowserTab, css }
 import server/scenarios { TestClient, kill, start }
 import ../share/register { Declaration, Remark }
-import ./account { joined }
+import ./account
 import ./corrections
 import ./formats
 import ./kinds
 import ./main { play }
-import ./people { invited }
+import ./people
 import ./releases
 import ./roles { Role }
 import ./sample {
   accept, add_copy, newest_lines, approve, approving, declare, kind_of, open_release, register_of,
   release_of, shipped_up_to_2_0,
 }
+import ./team { id_of, invited }
 
 with scenarios
 
@@ -41,7 +42,7 @@ fn removing(member: TestClient, name: Str) -> ExportCall<()> {
 
 test "a deputy can't give a draft a way back and then approve it, though a manager can" {
   play(() => {
-    (manager, (dee, _)) = (shipped_up_to_2_0(), invited("dee", :deputy))
+    (manager, dee) = (shipped_up_to_2_0(), invited("dee", :deputy))
     declare(manager, "3.0", "Settings", "json", ["json"])
     declare(dee, "3.0", "Notes", "markdown", ["markdown", "blocks"])
     expect is_refused_own_draft(dee, "3.0")
@@ -52,8 +53,7 @@ test "a deputy can't give a draft a way back and then approve it, though a manag
 test "a change counts even if it was undone, or made under another name or role" with test_tabs {
   play(() => {
     manager = shipped_up_to_2_0()
-    ((dee, _), (eve, _), (bo, bo_id)) =
-      (invited("dee", :deputy), invited("eve", :deputy), invited("bo"))
+    (dee, eve, bo) = (invited("dee", :deputy), invited("eve", :deputy), invited("bo"))
     summary = release_of(dee, "2.1").summary
     summarize(dee, "2.1", "Something else")
     summarize(dee, "2.1", summary)
@@ -65,7 +65,7 @@ test "a change counts even if it was undone, or made under another name or role"
     approve(eve, "2.1")
 
     _ = bo.send(Server.releases.add("2.2", "", release_of(bo, "2.1").id))
-    _ = manager.send(Server.people.set_role(bo_id, :deputy))
+    _ = manager.send(Server.people.set_role(id_of(manager, "bo"), :deputy))
     expect is_refused_own_draft(bo, "2.2")
     approve(dee, "2.2")
   })
@@ -77,7 +77,7 @@ test "each way of changing a draft counts, in any role, however long ago" {
   set_time_limit(5m)
   play(() => {
     (manager, work) = (shipped_up_to_2_0(), Work.all[each(0..Work.all.size)])
-    (dee, dee_id) = invited("dee", each(Role.developer, :deputy, :manager))
+    dee = invited("dee", each(Role.developer, :deputy, :manager))
     if work is :change_the_original { summarize(dee, "2.1", "Copied later") }
     adder = if work is :add { copy dee } else { copy manager }
     id = adder.send(Server.releases.add("2.2", "", release_of(adder, "2.1").id))
@@ -100,7 +100,7 @@ test "each way of changing a draft counts, in any role, however long ago" {
       summarize(manager, "2.2", if i % 2 == 0 { "Even" } else { "Odd" })
     }
 
-    _ = manager.send(Server.people.set_role(dee_id, :deputy))
+    _ = manager.send(Server.people.set_role(id_of(manager, "dee"), :deputy))
     kill()
     start([])
     if work is :save_unchanged | :change_the_original {
@@ -127,7 +127,7 @@ fn save_untouched(member: TestClient, version: Str, kind: Str) -> BrowserTab {
 test "an untouched save isn't work, in a copy of a release that was corrected to nothing or a blank"
     with test_tabs {
   play(() => {
-    (manager, ann, (dee, _)) = (shipped_up_to_2_0(), joined("ann"), invited("dee", :deputy))
+    (manager, ann, dee) = (shipped_up_to_2_0(), invited("ann"), invited("dee", :deputy))
     correct(manager, "1.2", "Sketches", Declaration { writes: :format("svg"), reads: ["svg"] })
     correct(manager, "1.2", "Sketches", Declaration { writes: :nothing })
     add_copy(ann, "1.2.1", of: "1.2")
@@ -146,9 +146,9 @@ test "an untouched save isn't work, in a copy of a release that was corrected to
 
 test "only a manager or whoever listed a kind can remove it" with test_tabs {
   play(() => {
-    (manager, ann, (dee, _)) = (shipped_up_to_2_0(), joined("ann"), invited("dee", :deputy))
+    (manager, ann, dee) = (shipped_up_to_2_0(), invited("ann"), invited("dee", :deputy))
     id = ann.send(Server.kinds.add("Test", "", none))
-    for other in [joined("bo"), copy dee] {
+    for other in [invited("bo"), copy dee] {
       refusal = "Only a manager or whoever listed Test can remove it."
       expect other.send(removing(other, "Test")) fails e and e.message == refusal
       tab = other.open_tab("/data/{id}")

@@ -1,23 +1,10 @@
 import test_tabs { css }
 import server/scenarios { TestClient, anonymous, checkpoint, kill, start }
-import ./account { mailed_code, signed_in }
+import ./account
 import ./main { play }
 import ./people
 import ./reset
-import ./roles { Role }
-
-// Returns someone whom the manager has invited, and their account's id.
-pub fn invited(name: Str, role: Role = :developer) -> (TestClient, Text) {
-  (manager, since) = (signed_in("manager"), checkpoint())
-  manager.send(Server.people.invite(name, "{name}@example.com", role))
-  anonymous().send(Server.reset.set_password(mailed_code(name, since), "a-password"))
-  (signed_in(name), id_of(manager, name))
-}
-
-fn id_of(manager: TestClient, name: Str) -> Text {
-  everyone = manager.send(Server.people.list())
-  copy (everyone.first_where(it => it.email == "{name}@example.com") else panic("not listed")).id
-}
+import ./team { id_of, invited, mailed_code, signed_in }
 
 test "a manager invites another, demotes them, and disables them" with scenarios, test_tabs {
   play(() => {
@@ -42,8 +29,8 @@ test "a manager invites another, demotes them, and disables them" with scenarios
 
 test "a deputy can't invite anyone, promote themselves or disable the manager" with scenarios {
   play(() => {
-    (ann, ann_id) = invited("ann", :deputy)
-    manager_id = id_of(signed_in("manager"), "manager")
+    (ann, manager) = (invited("ann", :deputy), signed_in("manager"))
+    (ann_id, manager_id) = (id_of(manager, "ann"), id_of(manager, "manager"))
     inviting = Server.people.invite("cy", "cy@example.com", :viewer)
     expect ann.send(inviting) fails e and e.kind is :forbidden
     expect ann.send(Server.people.set_role(ann_id, :manager)) fails e and e.kind is :forbidden
@@ -53,10 +40,11 @@ test "a deputy can't invite anyone, promote themselves or disable the manager" w
 
 test "a manager can disable another, even the first, but not themselves" with scenarios {
   play(() => {
-    ((ann, ann_id), first) = (invited("ann", :manager), signed_in("manager"))
+    (ann, first) = (invited("ann", :manager), signed_in("manager"))
     _ = ann.send(Server.people.set_disabled(id_of(ann, "manager"), true))
     expect first.send(Server.people.list()) fails e and e.kind is :signed_out
-    expect ann.send(Server.people.set_disabled(ann_id, true)) fails e and e.kind is :forbidden
+    expect ann.send(Server.people.set_disabled(id_of(ann, "ann"), true)) fails e
+      and e.kind is :forbidden
   })
 }
 
@@ -87,7 +75,7 @@ test "a manager whom the settings add later gets a name of their own" with scena
 test "a name that's taken is explained, to a manager who invites and to someone who renames"
     with scenarios, test_tabs {
   play(() => {
-    tab = invited("ann", :manager).0.open_tab("/people")
+    tab = invited("ann", :manager).open_tab("/people")
     tab.type("Their name", "release  Manager")
     tab.type("Their email", "bo@example.com")
     tab.click("Invite")

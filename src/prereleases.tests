@@ -1,18 +1,17 @@
 // A final release's way back is always a final release.
 import test_tabs { css }
 import server/scenarios { TestClient }
-import ./account { joined }
 import ./main { play }
-import ./people { invited }
 import ./sample {
   add_copy, approve, approving, declare, open_release, release_of, shipped_up_to_2_0,
 }
+import ./team { invited }
 
 with scenarios
 
 test "a beta is a way back from the next beta, but not from its release" with test_tabs {
   play(() => {
-    (manager, ann, (dee, _)) = (shipped_up_to_2_0(), joined("ann"), invited("dee", :deputy))
+    (manager, ann, dee) = (shipped_up_to_2_0(), invited("ann"), invited("dee", :deputy))
     approve(manager, "2.1")
     add_copy(ann, "4.0-beta", of: "2.1")
     declare(ann, "4.0-beta", "Sketches", "strokes", ["svg", "strokes"])
@@ -36,7 +35,7 @@ test "a beta is a way back from the next beta, but not from its release" with te
 
 test "a way back that passes over a beta skips nothing" with test_tabs {
   play(() => {
-    (manager, ann, (dee, _)) = (shipped_up_to_2_0(), joined("ann"), invited("dee", :deputy))
+    (manager, ann, dee) = (shipped_up_to_2_0(), invited("ann"), invited("dee", :deputy))
     approve(manager, "2.1")
     add_copy(ann, "2.2-beta", of: "2.1")
     add_copy(ann, "2.2", of: "2.1")

@@ -2,15 +2,15 @@ import sim
 import tasks
 import test_tabs { css }
 import server/scenarios { kill, start, wait }
-import ./account { joined }
 import ./main { play }
 import ./overview
+import ./team { invited }
 
 with scenarios
 
 test "releases are listed by version, whichever was added first" with test_tabs {
   play(() => {
-    tab = joined("ann").open_tab("/releases")
+    tab = invited("ann").open_tab("/releases")
     expect tab.is_visible("No releases yet.")
     for version in ["1.9", "1.10", "1.9.1"] {
       tab.click("Add a release")
@@ -26,7 +26,7 @@ test "releases are listed by version, whichever was added first" with test_tabs 
 
 test "a version that's malformed or taken is explained" with test_tabs {
   play(() => {
-    ann = joined("ann")
+    ann = invited("ann")
     _ = ann.send(Server.releases.add("2.0", "", none))
     tab = ann.open_tab("/releases")
     tab.click("Add a release")
@@ -41,7 +41,7 @@ test "a version that's malformed or taken is explained" with test_tabs {
 
 test "a developer renumbers a draft, and then deletes it" with test_tabs {
   play(() => {
-    ann = joined("ann")
+    ann = invited("ann")
     address = "/releases/{ann.send(Server.releases.add("2.0", "", none))}"
     tab = ann.open_tab(address)
     tab.click("Edit details")
@@ -60,7 +60,7 @@ test "a developer renumbers a draft, and then deletes it" with test_tabs {
 
 test "a page that's behind can't overwrite or delete someone else's work" {
   play(() => {
-    (ann, bo) = (joined("ann"), joined("bo"))
+    (ann, bo) = (invited("ann"), invited("bo"))
     id = ann.send(Server.releases.add("2.0", "", none))
     seen = Details { version: "2.0", summary: "" }
     _ = ann.send(Server.releases.update(id, Edit.of(seen, Details { ..seen, summary: "Sync" })))
@@ -76,7 +76,7 @@ test "a page that's behind can't overwrite or delete someone else's work" {
 test "of three people who add the same version at once, one succeeds" (_seed: sim.Seed) {
   set_time_limit(5m)
   play(() => {
-    team = ["ann", "bo", "cy"].map(name => joined(name))
+    team = ["ann", "bo", "cy"].map(name => invited(name))
     simulate(only: [], () => {
       replies =
         tasks.map_index(team.size, i => team[i].post_call(Server.releases.add("2.0", "", none)))
@@ -89,7 +89,7 @@ test "of three people who add the same version at once, one succeeds" (_seed: si
 
 test "a release is added once whatever the network does, and outlasts a crash" with test_tabs {
   play(() => {
-    ann = joined("ann")
+    ann = invited("ann")
     tab = ann.open_tab("/releases")
     tab.click("Add a release")
     tab.type("Version", "2.0")

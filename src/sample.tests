@@ -18,7 +18,6 @@ import ../share/register {
 import ../share/review { Review }
 import ../share/versions { Version }
 import ./acceptances
-import ./account { signed_in }
 import ./approvals
 import ./corrections
 import ./declarations
@@ -27,6 +26,7 @@ import ./history
 import ./kinds
 import ./overview
 import ./releases
+import ./team { signed_in }
 import ./withdrawals
 
 // Returns the manager, who has added the sample and approved all but 2.1 and 3.0.

@@ -1,21 +1,20 @@
 import test_tabs { css }
 import server/scenarios { TestClient, kill, start, wait }
 import ../share/effects { WayBackChange }
-import ./account { joined }
 import ./kinds
 import ./main { play }
-import ./people { invited }
 import ./releases
 import ./sample {
   add_copy, approve, approving, declare, deciding, newest_lines, open_release, register_of,
   reinstate, release_of, shipped_up_to_2_0, way_back_of, withdraw,
 }
+import ./team { invited }
 
 with scenarios
 
 test "a withdrawn release is no way back until it's reinstated, and keeps its version" {
   play(() => {
-    (manager, (dee, _)) = (shipped_up_to_2_0(), invited("dee", :deputy))
+    (manager, dee) = (shipped_up_to_2_0(), invited("dee", :deputy))
     frozen = release_of(dee, "2.0")
     expect WithdrawalEffects.foreseen(register_of(manager), frozen, :withdraw).changes
       == [WayBackChange { version: "2.1", was: "2.0", now: none }]
@@ -39,7 +38,7 @@ test "a withdrawn release is no way back until it's reinstated, and keeps its ve
 
 test "a refused withdrawal or reinstatement adds nothing to the history" {
   play(() => {
-    (manager, (dee, _)) = (shipped_up_to_2_0(), invited("dee", :deputy))
+    (manager, dee) = (shipped_up_to_2_0(), invited("dee", :deputy))
     withdraw(manager, "1.0")
     earlier = (register_of(dee), newest_lines(dee))
     only_managers = "Only a manager can withdraw or reinstate a release."
@@ -89,7 +88,7 @@ test "a change that leaves a withdrawal's effects alone doesn't stop it" {
 
 test "an approval is refused after any withdrawal, even one that was undone" {
   play(() => {
-    (manager, (dee, _)) = (shipped_up_to_2_0(), invited("dee", :deputy))
+    (manager, dee) = (shipped_up_to_2_0(), invited("dee", :deputy))
     (loaded, version) = (approving(dee, "2.1"), each("1.0", "2.0"))
     withdraw(manager, version)
     expect dee.send(loaded) fails e and e.code == "changed_elsewhere"
@@ -137,7 +136,7 @@ test "a withdrawn release is marked, and keeps its verdicts and its own way back
 test "a draft's way back passes over a withdrawn release, and doesn't call it unsafe"
     with test_tabs {
   play(() => {
-    (manager, ann, (dee, _)) = (shipped_up_to_2_0(), joined("ann"), invited("dee", :deputy))
+    (manager, ann, dee) = (shipped_up_to_2_0(), invited("ann"), invited("dee", :deputy))
     approve(manager, "2.1")
     add_copy(ann, "2.2", of: "2.1")
     (loaded, tab) = (approving(dee, "2.2"), open_release(dee, "2.2"))
@@ -160,7 +159,7 @@ test "a draft's way back passes over a withdrawn release, and doesn't call it un
 test "an approver is warned of an upgrade from a withdrawn release, but not of one to it"
     with test_tabs {
   play(() => {
-    (manager, ann) = (shipped_up_to_2_0(), joined("ann"))
+    (manager, ann) = (shipped_up_to_2_0(), invited("ann"))
     approve(manager, "2.1")
     withdraw(manager, "2.1")
     add_copy(ann, "2.2", of: "2.0")
@@ -207,7 +206,7 @@ test "each release that's passed over is named and warned of, even if none is le
 test "a manager sees what a withdrawal changes, and both reasons outlast a restart" with test_tabs {
   set_time_limit(2m)
   play(() => {
-    (manager, (dee, _)) = (shipped_up_to_2_0(), invited("dee", :deputy))
+    (manager, dee) = (shipped_up_to_2_0(), invited("dee", :deputy))
     approve(dee, "2.1")
     tab = open_release(manager, "2.0")
     tab.click("Withdraw")
@@ -255,7 +254,7 @@ test "only a manager is offered a withdrawal, and only of an approved release" w
   play(() => {
     manager = shipped_up_to_2_0()
     withdraw(manager, "1.0")
-    (other, _) = invited("ann", each(:viewer, :developer, :deputy))
+    other = invited("ann", each(:viewer, :developer, :deputy))
     expect not open_release(manager, "2.1").is_visible("Withdraw")
     expect not open_release(other, "2.0").is_visible("Withdraw")
     expect not open_release(other, "1.0").is_visible("Reinstate")
@@ -266,7 +265,7 @@ test "a manager is stopped once if a withdrawal's effects change while their dia
     with test_tabs {
   set_time_limit(2m)
   play(() => {
-    (tab, ann) = (open_release(shipped_up_to_2_0(), "2.0"), joined("ann"))
+    (tab, ann) = (open_release(shipped_up_to_2_0(), "2.0"), invited("ann"))
     tab.click("Withdraw")
     tab.type("Reason", "It crashes.")
     add_copy(ann, "2.0.1", of: "2.0")
@@ -283,7 +282,7 @@ test "another manager's withdrawal doesn't turn an open dialog into a reinstatem
     with test_tabs {
   set_time_limit(2m)
   play(() => {
-    (tab, (max, _)) = (open_release(shipped_up_to_2_0(), "2.0"), invited("max", :manager))
+    (tab, max) = (open_release(shipped_up_to_2_0(), "2.0"), invited("max", :manager))
     tab.click("Withdraw")
     withdraw(max, "2.0")
     wait(15s)
