@@ -14,7 +14,6 @@ small { color: var(--muted-foreground) }
 .sign-in-again > .row { order: -1 }
 .sign-in-again > .sign-in { margin-top: 0 }
 .sign-in-again::backdrop { background: var(--background) }
-fieldset[name=code] { display: contents }
 
 /* The frame and forms */
 .account-link { display: flex; align-items: center; gap: .5rem; color: inherit; line-height: 1.2; text-decoration: none }
