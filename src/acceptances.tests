@@ -3,12 +3,13 @@ import test_tabs { css, in_row }
 import server/scenarios { TestClient, kill, start, wait }
 import ../share/effects { WayBackChange }
 import ../share/register { Declaration, Name }
-import ./corrections { list_attachments, remove_attachments, remove_files }
+import ./corrections
 import ./kinds
 import ./main { play }
 import ./sample {
-  accept, accepting, add_copy, approve, approving, declare, effects_of, kind_of, newest_lines,
-  open_release, propose, proposing, register_of, release_of, shipped_up_to_2_0, way_back_of,
+  accept, accepting, add_copy, approve, approving, declare, effects_of, kind_of, list_attachments,
+  newest_lines, open_approval_dialog, open_release, propose, propose_tags, proposing, register_of,
+  release_of, removing_format, removing_kind, shipped_up_to_2_0, way_back_of, writing,
 }
 import ./team { invited }
 
@@ -38,7 +39,7 @@ test "an accepted correction counts in ways back and new copies, and changes no 
       and e.message.starts_with("Say why")
     add_copy(ann, "2.0.1", of: "2.0")
     expect reads(ann, "2.0.1", "Tags") == ["flat"]
-    expect ann.send(proposing(ann, "2.0", "Tags", "flat", ["flat"])) fails e
+    expect ann.send(proposing(ann, "2.0", "Tags", writing("flat", ["flat"]))) fails e
       and e.message.ends_with("change nothing.")
   })
 }
@@ -115,8 +116,10 @@ test "an accepted correction keeps a new kind listed, and leaves it new" {
     (manager, ann, dee) = (shipped_up_to_2_0(), invited("ann"), invited("dee", :deputy))
     list_attachments(ann)
     accept(manager, propose(ann, "1.0 to 2.0", "Attachments", "files", ["files"]))
-    expect remove_files(manager) fails e and e.message.starts_with("A correction names files")
-    expect remove_attachments(manager) fails e and e.message.starts_with("A correction names this")
+    expect manager.send(removing_format(manager, "Attachments", "files")) fails e
+      and e.message.starts_with("A correction names files")
+    expect manager.send(removing_kind(manager, "Attachments")) fails e
+      and e.message.starts_with("A correction names this")
 
     declare(ann, "2.1", "Attachments", "files", ["files"])
     expect way_back_of(ann, "2.1") == "2.0"
@@ -145,7 +148,7 @@ test "a manager sees the one way back that a correction takes away, and accepts 
   set_time_limit(2m)
   play(() => {
     (manager, ann) = (shipped_up_to_2_0(), invited("ann"))
-    _ = propose(ann, "2.0", "Tags", "flat", ["flat"])
+    _ = propose_tags(ann)
     tab = open_release(manager, "2.0")
     tab.click("Review and accept")
     expect tab.texts(css("dialog .says"))
@@ -159,8 +162,7 @@ test "a manager sees the one way back that a correction takes away, and accepts 
 
     tab.click("Grid")
     expect tab.is_visible("2.1 to 2.0: Can't read Tags")
-    draft = open_release(manager, "2.1")
-    draft.click("Review and approve")
+    draft = open_approval_dialog(manager, "2.1")
     draft.click("Approve and freeze")
     expect draft.is_visible("Say why it should ship with no way back.")
   })
@@ -204,7 +206,7 @@ test "an open dialog says so if its correction is taken back" with test_tabs {
   set_time_limit(2m)
   play(() => {
     (manager, ann) = (shipped_up_to_2_0(), invited("ann"))
-    id = propose(ann, "2.0", "Tags", "flat", ["flat"])
+    id = propose_tags(ann)
     tab = open_release(manager, "2.0")
     tab.click(each("Review and accept", "Reject"))
     ann.send(Server.corrections.take_back(id))
@@ -234,7 +236,7 @@ test "a deputy has to look again after a correction that leaves the way back alo
 test "a corrected release is marked, and shows what was frozen where that differs" with test_tabs {
   play(() => {
     (manager, ann) = (shipped_up_to_2_0(), invited("ann"))
-    accept(manager, propose(ann, "2.0", "Tags", "flat", ["flat"]))
+    accept(manager, propose_tags(ann))
     accept(manager, propose(ann, "2.0", "Notes", "text", ["text", "markdown"]))
     _ = propose(ann, "1.2", "Tags", "nested", ["nested"])
     tab = open_release(ann, "2.0")
@@ -264,7 +266,7 @@ test "a corrected release is marked, and shows what was frozen where that differ
 test "the panel says when a move's answer rests on a correction" with test_tabs {
   play(() => {
     manager = shipped_up_to_2_0()
-    id = propose(manager, "2.0", "Tags", "flat", ["flat"])
+    id = propose_tags(manager)
     (tab, note) = (manager.open_tab("/?from=2.1&to=2.0"), "This answer rests on a correction.")
     expect tab.is_visible("This rollback is safe.") and not tab.is_visible(note)
 

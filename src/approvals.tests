@@ -9,8 +9,8 @@ import ./kinds
 import ./main { play }
 import ./releases
 import ./sample {
-  add_drafts, add_release, approve, approving, declare, declaring, kind_of, open_release,
-  register_of, release_of, shipped_up_to_2_0,
+  add_drafts, add_release, approve, approving, declare, declaring, edit_details, kind_of,
+  open_release, register_of, release_of, removing_kind, shipped_up_to_2_0,
 }
 import ./team { id_of, invited, signed_in }
 
@@ -108,11 +108,8 @@ test "an approval is refused if anything that it depends on has changed since it
       0 => declare(manager, "3.0", "Tags", "flat", ["flat"])
       1 => _ = manager.send(Server.kinds.add("Trash", "", none))
       2 => declare(manager, "3.0", "Tags", "nested", ["nested"])  // It only reads less.
-      3 => edit_details(manager, "3.0", releases.Details { version: "3.0", summary: "Blocks" })
-      4 => edit_details(manager, "3.0", releases.Details {
-        version: "3.1",
-        summary: "The block editor",
-      })
+      3 => edit_details(manager, "3.0", summary: "Blocks")
+      4 => edit_details(manager, "3.0", version: "3.1")
       else => approve(manager, "2.1")
     }
 
@@ -131,37 +128,26 @@ test "a manager can't approve from what they loaded once the draft reads more" {
   })
 }
 
-fn edit_details(developer: TestClient, version: Str, details: releases.Details) {
-  release = release_of(developer, version)
-  seen = releases.Details { version: release.version, summary: release.summary }
-  _ = developer.send(Server.releases.update(release.id, Edit.of(seen, details)))
-}
-
 test "an overlooked kind takes away every way back, until it's removed" {
   play(() => {
     manager = shipped_up_to_2_0()
     before = ways_back(manager)
-    id = manager.send(Server.kinds.add("Trash", "", none))
+    _ = manager.send(Server.kinds.add("Trash", "", none))
     expect ways_back(manager).all(line => line.ends_with("none"))
-    manager.send(Server.kinds.remove(id, Seen.of(trash)))
+    manager.send(removing_kind(manager, "Trash"))
     _ = manager.send(Server.kinds.add("Trash", "", "3.0"))
     expect ways_back(manager) == before
   })
-}
-
-const trash = kinds.Contents {
-  details: kinds.Details { name: "Trash", description: "" },
-  formats: [],
 }
 
 test "an approval is refused if a kind has been listed again with another first version"
     with test_tabs {
   play(() => {
     (manager, ann) = (shipped_up_to_2_0(), invited("ann"))
-    id = ann.send(Server.kinds.add("Trash", "", "3.0"))
+    _ = ann.send(Server.kinds.add("Trash", "", "3.0"))
     (behind, tab) = (approving(manager, "2.1"), open_release(manager, "2.1"))
     tab.click("Review and approve")
-    ann.send(Server.kinds.remove(id, Seen.of(trash)))
+    ann.send(removing_kind(ann, "Trash"))
     _ = ann.send(Server.kinds.add("Trash", "", "30"))
 
     expect manager.send(behind) fails e and e.message.starts_with("The register has changed")
@@ -177,11 +163,12 @@ test "a blank that was approved can't be hidden by removing or renaming its kind
     id = manager.send(Server.kinds.add("Trash", "", none))
     approve(manager, "2.1")
     fixed = "Trash is part of an approved release, so it can't be renamed or removed."
-    renaming = Edit.of(trash.details, kinds.Details { name: "Bin", description: "" })
-    expect manager.send(Server.kinds.remove(id, Seen.of(trash))) fails e and e.message == fixed
+    trash = kinds.Details { name: "Trash", description: "" }
+    renaming = Edit.of(trash, kinds.Details { name: "Bin", description: "" })
+    expect manager.send(removing_kind(manager, "Trash")) fails e and e.message == fixed
     expect manager.send(Server.kinds.update(id, renaming)) fails e and e.message == fixed
 
-    describing = Edit.of(trash.details, kinds.Details { name: "Trash", description: "Old notes" })
+    describing = Edit.of(trash, kinds.Details { name: "Trash", description: "Old notes" })
     _ = manager.send(Server.kinds.update(id, describing))
     expect kind_of(manager, "Trash").description == "Old notes"
   })

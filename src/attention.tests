@@ -2,11 +2,10 @@
 // corrections.
 import test_tabs { css }
 import server/scenarios { TestClient, becomes_true, wait }
-import ./corrections { list_attachments }
 import ./main { play }
 import ./releases
 import ./sample {
-  add_drafts, approve, kind_of, open_release, propose, reinstate, release_of, shipped_up_to_2_0,
+  approve, list_attachments, open_release, propose, reinstate, release_of, shipped_up_to_2_0,
   withdraw,
 }
 import ./team { invited, signed_in }

@@ -8,29 +8,19 @@ import ../share/behind { Lag, lags_of }
 import ../share/register { Declaration }
 import ../share/review { Review }
 import ./approvals
-import ./corrections { list_attachments }
+import ./corrections
 import ./declarations
 import ./main { play }
 import ./sample {
-  accept, add_copy, approve, declare, open_release, propose, register_of, shipped_up_to_2_0,
-  withdraw, using_correction, newest_lines, release_of, kind_of, way_back_of, approving, declaring,
-  reinstate,
+  accept, add_copy, approve, approving, declare, declaring, kind_of, list_attachments, newest_lines,
+  open_approval_dialog, open_release, propose, propose_tags, proposing, register_of, reinstate,
+  release_of, shipped_up_to_2_0, using_correction, way_back_of, with_hotfixes_behind, withdraw,
 }
 import ./team { invited }
 
 with scenarios
 
 const tags_warning = "It's behind on Tags: 2.0 has been corrected to write flat and read flat."
-
-fn propose_tags(member: TestClient) -> Text { propose(member, "2.0", "Tags", "flat", ["flat"]) }
-
-// Returns the manager and Ann. She copied 2.0 as 2.0.1, which is now behind on Tags.
-fn with_hotfix_behind() -> (TestClient, TestClient) {
-  (manager, ann) = (shipped_up_to_2_0(), invited("ann"))
-  add_copy(ann, "2.0.1", of: "2.0")
-  accept(manager, propose_tags(ann))
-  (manager, ann)
-}
 
 // Each release that's behind, and on what, as in "2.0.1 Tags".
 fn all_behind(member: TestClient) -> List<Text> {
@@ -64,10 +54,9 @@ test "a copy is behind once its original's correction is accepted, and everyone 
 
 test "the warning is in the approval dialog too, and stops no approval" with test_tabs {
   play(() => {
-    _ = with_hotfix_behind()
+    _ = with_hotfixes_behind()
     dee = invited("dee", :deputy)
-    tab = open_release(dee, "2.0.1")
-    tab.click("Review and approve")
+    tab = open_approval_dialog(dee, "2.0.1")
     expect tab.texts(css("dialog .lag p")) == [tags_warning]
     tab.click("Approve and freeze")
     expect tab.is_visible("dee approved it with a way back to 2.0.")
@@ -108,19 +97,11 @@ test "a draft that says what the newest older release does isn't behind, even if
   })
 }
 
-// Ann has copied 2.0 as both 2.0.1 and 2.0.2, which are behind on Tags.
-fn with_two_hotfixes_behind() -> (TestClient, TestClient) {
-  (manager, ann) = (shipped_up_to_2_0(), invited("ann"))
-  add_copy(ann, "2.0.1", of: "2.0")
-  add_copy(ann, "2.0.2", of: "2.0")
-  accept(manager, propose_tags(ann))
-  (manager, ann)
-}
-
 test "a draft stays behind when a release that took the correction is approved in between"
     with test_tabs {
   play(() => {
-    ((manager, ann), dee) = (with_two_hotfixes_behind(), invited("dee", :deputy))
+    ((manager, ann), dee) =
+      (with_hotfixes_behind(versions: ["2.0.1", "2.0.2"]), invited("dee", :deputy))
     ann.send(using_correction(ann, "2.0.1", "Tags"))
     approve(dee, "2.0.1")
     expect warnings(ann, "2.0.2") == [tags_warning]
@@ -128,7 +109,7 @@ test "a draft stays behind when a release that took the correction is approved i
     expect warnings(ann, "2.0.2") == [tags_warning]
     reinstate(manager, "2.0.1")
 
-    tab = open_dialog(manager, "2.0.2")
+    tab = open_approval_dialog(manager, "2.0.2")
     expect tab.texts(css("dialog .lag p")) == [tags_warning]
     tab.click(box("Tags"))
     tab.click("Approve and freeze")
@@ -139,7 +120,7 @@ test "a draft stays behind when a release that took the correction is approved i
 
 test "the search ends at a release that says something different, or the same as the draft" {
   play(() => {
-    (manager, ann) = with_two_hotfixes_behind()
+    (manager, ann) = with_hotfixes_behind(versions: ["2.0.1", "2.0.2"])
     if each(false, true) { declare(ann, "2.0.1", "Tags", "nested", ["flat", "nested"]) }
     approve(manager, "2.0.1")
     expect all_behind(ann).is_empty()
@@ -148,7 +129,7 @@ test "the search ends at a release that says something different, or the same as
 
 test "the warning names the newest release that once said what the draft does" with test_tabs {
   play(() => {
-    (manager, ann) = with_two_hotfixes_behind()
+    (manager, ann) = with_hotfixes_behind(versions: ["2.0.1", "2.0.2"])
     approve(manager, "2.0.1")
     add_copy(ann, "2.0.2-beta", of: "2.0")
     approve(manager, "2.0.2-beta")
@@ -170,7 +151,7 @@ test "a blank is behind if the release before it was blank too" {
 
 test "a draft isn't behind for saying what never counted for the release before it" {
   play(() => {
-    (manager, ann) = with_hotfix_behind()
+    (manager, ann) = with_hotfixes_behind()
     declare(ann, "2.0.1", "Tags", "nested", ["nested"])
     ids = List.filled_by(3, _ => propose(ann, "2.0", "Tags", "nested", ["nested"]))
     manager.send(Server.corrections.reject(ids[0], "No."))
@@ -186,7 +167,7 @@ const use_tags = "Use the correction for Tags"
 
 test "a developer uses the correction, and a deputy then approves the draft" with test_tabs {
   play(() => {
-    ((_, ann), dee) = (with_hotfix_behind(), invited("dee", :deputy))
+    ((_, ann), dee) = (with_hotfixes_behind(), invited("dee", :deputy))
     tab = open_release(ann, "2.0.1")
     expect tab.texts(css(".lag button")) == ["Use the correction"]
     tab.set_network(each(:ok, :lost_reply(1)))
@@ -208,7 +189,7 @@ test "a developer uses the correction, and a deputy then approves the draft" wit
 test "a viewer can't use a correction, and a deputy who does can't approve that draft"
     with test_tabs {
   play(() => {
-    _ = with_hotfix_behind()
+    _ = with_hotfixes_behind()
     (vi, dee) = (invited("vi", :viewer), invited("dee", :deputy))
     expect not open_release(vi, "2.0.1").is_visible(use_tags)
     expect vi.send(using_correction(vi, "2.0.1", "Tags")) fails e and e.kind is :forbidden
@@ -235,13 +216,9 @@ test "a correction fills in a blank, in just the draft that it's used on" with t
 test "a correction to a blank leaves the draft silent on that kind" {
   play(() => {
     (manager, ann) = (shipped_up_to_2_0(), invited("ann"))
-    (id, kind_id) = (copy release_of(ann, "2.0").id, copy kind_of(ann, "Sketches").id)
-    accept(
-      manager,
-      ann.send(Server.corrections.propose(id, id, kind_id, Declaration {}, "Unsure.")),
-    )
+    accept(manager, ann.send(proposing(ann, "2.0", "Sketches", Declaration {})))
     ann.send(using_correction(ann, "2.1", "Sketches"))
-    expect not release_of(ann, "2.1").declarations.has(kind_id)
+    expect not release_of(ann, "2.1").declarations.has(kind_of(ann, "Sketches").id)
     expect all_behind(ann) == ["3.0 Sketches"]
   })
 }
@@ -249,7 +226,7 @@ test "a correction to a blank leaves the draft silent on that kind" {
 test "using a correction is refused if it would overwrite a newer edit of that kind"
     with test_tabs {
   play(() => {
-    ((_, ann), bo) = (with_hotfix_behind(), invited("bo"))
+    ((_, ann), bo) = (with_hotfixes_behind(), invited("bo"))
     tab = open_release(ann, "2.0.1")
     tab.set_network(:late_request(5s))
     tab.click(use_tags)
@@ -264,7 +241,7 @@ test "using a correction is refused if it would overwrite a newer edit of that k
 test "it's refused even if the newer edit is behind too, and an open page is stopped once"
     with test_tabs {
   play(() => {
-    ((manager, ann), bo) = (with_hotfix_behind(), invited("bo"))
+    ((manager, ann), bo) = (with_hotfixes_behind(), invited("bo"))
     accept(manager, propose(ann, "2.0", "Tags", "nested", ["nested"]))
     (loaded, tab) = (using_correction(ann, "2.0.1", "Tags"), open_release(ann, "2.0.1"))
     declare(bo, "2.0.1", "Tags", "flat", ["flat"])
@@ -280,7 +257,7 @@ test "it's refused even if the newer edit is behind too, and an open page is sto
 
 test "an edit of another kind doesn't stop it, and stays" {
   play(() => {
-    ((_, ann), bo) = (with_hotfix_behind(), invited("bo"))
+    ((_, ann), bo) = (with_hotfixes_behind(), invited("bo"))
     loaded = using_correction(ann, "2.0.1", "Tags")
     declare(bo, "2.0.1", "Notes", "text", ["text"])
     ann.send(loaded)
@@ -291,7 +268,7 @@ test "an edit of another kind doesn't stop it, and stays" {
 
 test "nothing is saved if another correction now counts, or the draft has been approved" {
   play(() => {
-    (manager, ann) = with_hotfix_behind()
+    (manager, ann) = with_hotfixes_behind()
     loaded = using_correction(ann, "2.0.1", "Tags")
     if each(true, false) {
       accept(manager, propose(ann, "2.0", "Tags", "nested", ["nested"]))
@@ -307,7 +284,7 @@ test "nothing is saved if another correction now counts, or the draft has been a
 
 test "a caller can't make up a correction" {
   play(() => {
-    (_, ann) = with_hotfix_behind()
+    (_, ann) = with_hotfixes_behind()
     draft = release_of(ann, "2.0.1")
     lag = lags_of(register_of(ann), draft)[0]
     forged = each(
@@ -324,7 +301,7 @@ test "a caller can't make up a correction" {
 
 test "the ticked corrections are saved as edits, ahead of the approval" {
   play(() => {
-    (manager, ann) = with_hotfix_behind()
+    (manager, ann) = with_hotfixes_behind()
     accept(manager, propose(ann, "2.0", "Notes", "markdown", ["markdown"]))
     manager.send(approving(manager, "2.0.1", ticked: ["Notes", "Tags"]))
     expect newest_lines(ann)[..3] == [
@@ -339,7 +316,7 @@ test "the ticked corrections are saved as edits, ahead of the approval" {
 
 test "if the approval is refused, no ticked correction is saved" {
   play(() => {
-    (manager, ann) = with_hotfix_behind()
+    (manager, ann) = with_hotfixes_behind()
     var (approver, loaded) = (copy manager, approving(manager, "2.0.1", ticked: ["Tags"]))
     message: Text = match each(0..5) {
       0 => {
@@ -372,7 +349,7 @@ test "if the approval is refused, no ticked correction is saved" {
 
 test "a review has to be of the draft with just the ticked corrections" {
   play(() => {
-    (manager, ann) = with_hotfix_behind()
+    (manager, ann) = with_hotfixes_behind()
     (shown, draft) = (register_of(ann), release_of(ann, "2.0.1"))
     lags = lags_of(shown, draft)
     (reviewed, ticked) = each((copy draft, copy lags), (behind.caught_up(draft, lags), List<Lag>()))
@@ -385,7 +362,7 @@ test "a review has to be of the draft with just the ticked corrections" {
 test "the correction and the approval are both saved or neither is, even if the server crashes" {
   set_time_limit(5m)
   play(() => {
-    (manager, ann) = with_hotfix_behind()
+    (manager, ann) = with_hotfixes_behind()
     (same_call, approval) =
       (manager.with_header("idempotency-key", "k1"), approving(manager, "2.0.1", ticked: ["Tags"]))
     _ = simulate(() => same_call.post_call(approval))
@@ -401,7 +378,7 @@ test "when an edit races with both ways of using the correction, just one of the
 ) {
   set_time_limit(5m)
   play(() => {
-    ((manager, ann), bo) = (with_hotfix_behind(), invited("bo"))
+    ((manager, ann), bo) = (with_hotfixes_behind(), invited("bo"))
     approval = approving(manager, "2.0.1", ticked: ["Tags"])
     using = using_correction(ann, "2.0.1", "Tags")
     change = declaring(bo, "2.0.1", "Tags", Declaration { writes: :nothing })
@@ -428,21 +405,15 @@ test "when an edit races with both ways of using the correction, just one of the
 
 const not_saved = "This didn't save the corrections that you ticked."
 
-fn open_dialog(member: TestClient, version: Str) -> BrowserTab {
-  tab = open_release(member, version)
-  tab.click("Review and approve")
-  tab
-}
-
 fn box(kind: Str) -> Text { css("dialog [aria-label='Use the correction for {kind}']") }
 
 test "a manager types a note, ticks one of two corrections, and approves with one press"
     with test_tabs {
   play(() => {
-    (manager, ann) = with_hotfix_behind()
+    (manager, ann) = with_hotfixes_behind()
     accept(manager, propose(ann, "2.0", "Notes", "markdown", ["markdown"]))
     expect all_behind(ann) == ["2.0.1 Notes", "2.0.1 Tags"]
-    tab = open_dialog(manager, "2.0.1")
+    tab = open_approval_dialog(manager, "2.0.1")
     expect tab.texts(css("dialog .lag label")) == ["Use the correction", "Use the correction"]
     tab.type("Note (optional)", "It still opens old notes.")
     tab.click(box("Tags"))
@@ -467,9 +438,9 @@ test "a manager types a note, ticks one of two corrections, and approves with on
 
 test "leaving the dialog saves nothing, and the box starts unticked again" with test_tabs {
   play(() => {
-    (manager, ann) = with_hotfix_behind()
+    (manager, ann) = with_hotfixes_behind()
     earlier = (register_of(ann), newest_lines(ann))
-    tab = open_dialog(manager, "2.0.1")
+    tab = open_approval_dialog(manager, "2.0.1")
     tab.click(box("Tags"))
     expect tab.is_checked(box("Tags"))
     match each(0..3) {
@@ -493,7 +464,8 @@ test "the dialog shows the way back and the warnings that a ticked correction wo
     (manager, ann) = (shipped_up_to_2_0(), invited("ann"))
     list_attachments(ann)
     accept(manager, propose(ann, "1.0 to 2.0", "Attachments", "files", ["files"]))
-    (tab, blank) = (open_dialog(manager, "2.1"), "Approval would freeze a blank for Attachments.")
+    (tab, blank) =
+      (open_approval_dialog(manager, "2.1"), "Approval would freeze a blank for Attachments.")
     expect tab.is_visible("A device that runs 2.1 can't safely be rolled back.")
     expect tab.has_text(css("dialog"), blank)
 
@@ -509,9 +481,9 @@ test "the dialog shows the way back and the warnings that a ticked correction wo
 test "a correction that takes away the way back calls for a reason, and isn't saved without one"
     with test_tabs {
   play(() => {
-    (manager, ann) = with_hotfix_behind()
+    (manager, ann) = with_hotfixes_behind()
     accept(manager, propose(ann, "2.0", "Tags", "nested", ["flat"]))
-    tab = open_dialog(manager, "2.0.1")
+    tab = open_approval_dialog(manager, "2.0.1")
     expect tab.is_visible("Devices can be rolled back to 2.0.")
     tab.click(box("Tags"))
     tab.click("Approve and freeze")
@@ -528,8 +500,8 @@ test "a correction that takes away the way back calls for a reason, and isn't sa
 test "a deputy who ticks a box is told why they can't approve, until they untick it"
     with test_tabs {
   play(() => {
-    ((_, ann), dee) = (with_hotfix_behind(), invited("dee", :deputy))
-    tab = open_dialog(dee, "2.0.1")
+    ((_, ann), dee) = (with_hotfixes_behind(), invited("dee", :deputy))
+    tab = open_approval_dialog(dee, "2.0.1")
     tab.click(box("Tags"))
     expect tab.has_text(
       css("dialog"),
@@ -546,9 +518,9 @@ test "a deputy who ticks a box is told why they can't approve, until they untick
 test "someone else's edit stops the press once, whenever it comes, and nothing is saved"
     with test_tabs {
   play(() => {
-    (manager, ann) = with_hotfix_behind()
+    (manager, ann) = with_hotfixes_behind()
     (tab, timing) =
-      (open_dialog(manager, "2.0.1"), each("before the tick", "after it", "in flight"))
+      (open_approval_dialog(manager, "2.0.1"), each("before the tick", "after it", "in flight"))
     if timing != "before the tick" { tab.click(box("Tags")) }
     if timing == "in flight" {
       tab.set_network(:late_request(5s))
@@ -571,8 +543,8 @@ test "someone else's edit stops the press once, whenever it comes, and nothing i
 
 test "a tick doesn't carry over to a newer correction" with test_tabs {
   play(() => {
-    (manager, ann) = with_hotfix_behind()
-    tab = open_dialog(manager, "2.0.1")
+    (manager, ann) = with_hotfixes_behind()
+    tab = open_approval_dialog(manager, "2.0.1")
     tab.click(box("Tags"))
     accept(manager, propose(ann, "2.0", "Tags", "nested", ["nested"]))
     wait(15s)
@@ -585,8 +557,8 @@ test "a tick doesn't carry over to a newer correction" with test_tabs {
 test "if it's approved elsewhere first, the page says whether the ticked correction is in it"
     with test_tabs {
   play(() => {
-    (manager, _) = with_hotfix_behind()
-    tab = open_dialog(manager, "2.0.1")
+    (manager, _) = with_hotfixes_behind()
+    tab = open_approval_dialog(manager, "2.0.1")
     tab.click(box("Tags"))
     (is_other, is_ticked) = each((true, false), (true, true), (false, false))
     first = if is_other { invited("max", :manager) } else { copy manager }
@@ -602,8 +574,8 @@ test "if it's approved elsewhere first, the page says whether the ticked correct
 
 test "if no reply comes, the page doesn't say that the correction wasn't saved" with test_tabs {
   play(() => {
-    (manager, ann) = with_hotfix_behind()
-    tab = open_dialog(manager, "2.0.1")
+    (manager, ann) = with_hotfixes_behind()
+    tab = open_approval_dialog(manager, "2.0.1")
     tab.click(box("Tags"))
     tab.set_network(:lost_reply(100))
     tab.click("Approve and freeze")

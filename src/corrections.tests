@@ -1,14 +1,12 @@
 import calls { Seen }
 import test_tabs { css }
 import server/scenarios { TestClient, wait }
-import ../share/register { Format, Name }
-import ./formats
-import ./kinds
 import ./main { play }
 import ./people
 import ./sample {
-  add_copy, approve, kind_of, approving, newest_lines, open_release, propose, proposing,
-  register_of, release_of, shipped_up_to_2_0, withdraw,
+  add_copy, approve, approving, kind_of, list_attachments, newest_lines, open_approval_dialog,
+  open_release, propose, propose_tags, proposing, register_of, release_of, removing_format,
+  removing_kind, shipped_up_to_2_0, withdraw, writing,
 }
 import ./team { id_of, invited }
 
@@ -18,22 +16,23 @@ test "a refused proposal adds nothing to the history" {
   play(() => {
     (_, ann, vic) = (shipped_up_to_2_0(), invited("ann"), invited("vic", :viewer))
     earlier = (register_of(ann), newest_lines(ann))
-    expect vic.send(proposing(vic, "2.0", "Tags", "flat", ["flat"])) fails e
+    expect vic.send(proposing(vic, "2.0", "Tags", writing("flat", ["flat"]))) fails e
       and e.kind is :forbidden
     for range in ["2.1", "1.0 to 2.1"] {
-      expect ann.send(proposing(ann, range, "Tags", "flat", ["flat"])) fails e
+      expect ann.send(proposing(ann, range, "Tags", writing("flat", ["flat"]))) fails e
         and e.message == "2.1 is still a draft, so edit it instead."
     }
 
-    expect ann.send(proposing(ann, "2.0 to 1.0", "Tags", "flat", ["flat"])) fails e
+    expect ann.send(proposing(ann, "2.0 to 1.0", "Tags", writing("flat", ["flat"]))) fails e
       and e.message == "1.0 is older than 2.0. Start with the older one."
-    expect ann.send(proposing(ann, "2.0", "Tags", "flat", ["tree"])) fails e
+    expect ann.send(proposing(ann, "2.0", "Tags", writing("flat", ["tree"]))) fails e
       and e.message.starts_with("tree isn't a format of Tags.")
     unchanged = "That's what already counts, so it would change nothing."
-    expect ann.send(proposing(ann, "1.0", "Tags", "flat", ["flat"])) fails e
+    expect ann.send(proposing(ann, "1.0", "Tags", writing("flat", ["flat"]))) fails e
       and e.message == unchanged
-    expect ann.send(proposing(ann, "2.0", "Tags", "flat", ["nested", "flat", "flat"])) fails e
-      and e.message == unchanged
+    expect ann.send(proposing(ann, "2.0", "Tags", writing("flat", [
+      "nested", "flat", "flat",
+    ]))) fails e and e.message == unchanged
     expect proposal_status(ann, reason: "   ") == 400
     expect (register_of(ann), newest_lines(ann)) == earlier
     expect proposal_status(ann, reason: "Why not.") == 200
@@ -73,10 +72,7 @@ test "a correction covers the approved releases in its range, withdrawn or not, 
 test "only a manager rejects a correction, only its author takes it back, and either is final" {
   play(() => {
     (manager, ann, dee) = (shipped_up_to_2_0(), invited("ann"), invited("dee", :deputy))
-    (first, second) = (
-      propose(ann, "2.0", "Tags", "flat", ["flat"]),
-      propose(ann, "1.0 to 2.0", "Tags", "flat", ["flat"]),
-    )
+    (first, second) = (propose_tags(ann), propose(ann, "1.0 to 2.0", "Tags", "flat", ["flat"]))
     for other in [invited("bo"), copy manager] {
       expect other.send(Server.corrections.take_back(first)) fails e
         and e.message == "Only whoever proposed a correction can take it back."
@@ -99,34 +95,14 @@ test "only a manager rejects a correction, only its author takes it back, and ei
   })
 }
 
-pub fn list_attachments(developer: TestClient) {
-  id = developer.send(Server.kinds.add("Attachments", "", none))
-  developer.send(Server.formats.add(id, "files", ""))
-}
-
-pub fn remove_files(member: TestClient) {
-  member.send(Server.formats.remove(kind_of(member, "Attachments").id, Seen.of(Format {
-    name: "files",
-  })))
-}
-
-pub fn remove_attachments(member: TestClient) {
-  kind = kind_of(member, "Attachments")
-  details = kinds.Details { name: kind.name, description: "" }
-  member.send(Server.kinds.remove(kind.id, Seen.of(kinds.Contents {
-    details,
-    formats: kind.formats,
-  })))
-}
-
 test "an open correction keeps its kind and formats listed, until it comes to nothing" {
   play(() => {
     (manager, ann) = (shipped_up_to_2_0(), invited("ann"))
     list_attachments(ann)
     id = propose(ann, "2.0", "Attachments", "files", [])
-    expect remove_files(manager) fails e
+    expect manager.send(removing_format(manager, "Attachments", "files")) fails e
       and e.message == "A correction names files, so it has to stay listed."
-    expect remove_attachments(manager) fails e
+    expect manager.send(removing_kind(manager, "Attachments")) fails e
       and e.message == "A correction names this data, so it has to stay listed."
 
     if each(true, false) {
@@ -135,8 +111,8 @@ test "an open correction keeps its kind and formats listed, until it comes to no
       manager.send(Server.corrections.reject(id, "No."))
     }
 
-    remove_files(ann)
-    remove_attachments(ann)
+    ann.send(removing_format(ann, "Attachments", "files"))
+    ann.send(removing_kind(ann, "Attachments"))
     expect register_of(ann).corrections[0].subject(register_of(ann).kinds) == "Attachments in 2.0"
   })
 }
@@ -146,7 +122,7 @@ test "only a manager can approve while an open correction covers the way back" w
     (manager, ann, dee) = (shipped_up_to_2_0(), invited("ann"), invited("dee", :deputy))
     (loaded, tab) = (approving(dee, "2.1"), open_release(dee, "2.1"))
     tab.click("Review and approve")
-    _ = propose(ann, "2.0", "Tags", "flat", ["flat"])
+    _ = propose_tags(ann)
 
     refusal = "An open correction covers the way back, so only a manager can approve it."
     expect dee.send(loaded) fails e and e.message == refusal
@@ -158,8 +134,7 @@ test "only a manager can approve while an open correction covers the way back" w
     tab.click("Grid")
     expect tab.is_visible("2.1 to 2.0: Safe")
 
-    office = open_release(manager, "2.1")
-    office.click("Review and approve")
+    office = open_approval_dialog(manager, "2.1")
     expect office.texts(css("dialog .cautions li")) == [
       "The way back to 2.0 is in doubt, so approval takes a manager. An open correction would set Tags in 2.0 to write flat and read flat.",
     ]
@@ -173,8 +148,8 @@ test "a deputy isn't held up by a correction that's closed, or that covers other
     (manager, ann, dee) = (shipped_up_to_2_0(), invited("ann"), invited("dee", :deputy))
     loaded = approving(dee, "2.1")
     _ = propose(ann, "1.0 to 1.2", "Tags", "flat", ["flat", "nested"])
-    manager.send(Server.corrections.reject(propose(ann, "2.0", "Tags", "flat", ["flat"]), "No."))
-    ann.send(Server.corrections.take_back(propose(ann, "2.0", "Tags", "flat", ["flat"])))
+    manager.send(Server.corrections.reject(propose_tags(ann), "No."))
+    ann.send(Server.corrections.take_back(propose_tags(ann)))
     dee.send(loaded)
     expect release_of(dee, "2.1").approval?.way_back == "2.0"
   })
@@ -219,7 +194,7 @@ test "a developer proposes a correction, which shows on each release that it cov
 test "a rejected correction stays on the page, and so does one that was taken back" with test_tabs {
   play(() => {
     (manager, ann, dee) = (shipped_up_to_2_0(), invited("ann"), invited("dee", :deputy))
-    _ = propose(ann, "2.0", "Tags", "flat", ["flat"])
+    _ = propose_tags(ann)
     office = open_release(manager, "2.0")
     office.click("Reject")
     office.type("Reason", "It does read them.")
@@ -251,7 +226,7 @@ test "a rejected correction stays on the page, and so does one that was taken ba
 test "nobody is offered a button for a correction that they can't use" with test_tabs {
   play(() => {
     (manager, ann) = (shipped_up_to_2_0(), invited("ann"))
-    _ = propose(ann, "2.0", "Tags", "flat", ["flat"])
+    _ = propose_tags(ann)
     expect offered_to(manager) == ["Correct Tags", "Review and accept", "Reject"]
     expect offered_to(ann) == ["Correct Tags", "Take back"]
     expect offered_to(invited("dee", :deputy)) == ["Correct Tags"]

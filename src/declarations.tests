@@ -4,10 +4,10 @@ import ../share/register { Format }
 import ./formats
 import ./main { play }
 import ./sample {
-  add_drafts, declare, declaring, kind_of, newest_lines, open_release, register_of, release_of,
+  add_drafts, declare, declaring, edit_details, kind_of, newest_lines, open_release, register_of,
+  release_of, removing_format, removing_kind,
 }
 import ./overview
-import ../share/versions { Version }
 import ./releases
 import ./kinds
 import ./team { invited, signed_in }
@@ -88,10 +88,7 @@ test "a form can still be saved if a format that's ticked in it is removed" with
     add_drafts(ann)
     tab = open_release(ann, "3.0")
     fill_in(tab, "Sketches", "(Nothing)", ["strokes"])
-    bo.send(Server.formats.remove(kind_of(bo, "Sketches").id, calls.Seen.of(Format {
-      name: "strokes",
-    })))
-
+    bo.send(removing_format(bo, "Sketches", "strokes"))
     wait(15s)
     tab.click("Save")
     expect shown(tab, "Sketches") == "Nothing: svg"
@@ -153,17 +150,9 @@ test "a format or a kind that a release names can't be removed" {
   play(() => {
     ann = invited("ann")
     add_drafts(ann)
-    tags = kind_of(ann, "Tags")
-    expect ann.send(Server.formats.remove(tags.id, calls.Seen.of(Format {
-      name: "nested",
-    }))) fails e and e.message == "Release 2.0 names nested, so it has to stay listed."
-
-    contents = kinds.Contents {
-      details: kinds.Details { name: tags.name, description: tags.description },
-      formats: tags.formats,
-    }
-
-    expect ann.send(Server.kinds.remove(tags.id, calls.Seen.of(contents))) fails e
+    expect ann.send(removing_format(ann, "Tags", "nested")) fails e
+      and e.message == "Release 2.0 names nested, so it has to stay listed."
+    expect ann.send(removing_kind(ann, "Tags")) fails e
       and e.message == "Release 1.0 has a declaration for this data, so it has to stay listed."
   })
 }
@@ -192,14 +181,8 @@ fn with_idle_entry(ann: TestClient) -> Text {
   kind_id = ann.send(Server.kinds.add("Trash", "", "3.0"))
   _ = ann.send(Server.releases.add("3.0", "", none))
   _ = ann.send(declaring(ann, "3.0", "Trash", Declaration { writes: :nothing }))
-  renumber(ann, "3.0", to: "2.9")
+  edit_details(ann, "3.0", version: "2.9")
   kind_id
-}
-
-fn renumber(member: TestClient, version: Version, to: Version) {
-  seen = releases.Details { version, summary: "" }
-  change = calls.Edit.of(seen, releases.Details { ..seen, version: to })
-  _ = member.send(Server.releases.update(release_of(member, version).id, change))
 }
 
 test "an untouched save doesn't change what a draft says once it's renumbered" {
@@ -209,7 +192,7 @@ test "an untouched save doesn't change what a draft says once it's renumbered" {
     earlier = (register_of(ann), newest_lines(ann))
     _ = bo.send(declaring(bo, "2.9", "Trash", Declaration { writes: :nothing }))
     expect (register_of(ann), newest_lines(ann)) == earlier
-    renumber(ann, "2.9", to: "3.0")
+    edit_details(ann, "2.9", version: "3.0")
     expect release_of(ann, "3.0").declarations.get(kind_id)?.writes == :nothing
   })
 }

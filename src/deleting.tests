@@ -7,7 +7,7 @@ import ./formats
 import ./kinds
 import ./main { play }
 import ./releases
-import ./sample { declaring, kind_of, register_of, release_of }
+import ./sample { declaring, edit_details, kind_of, register_of }
 import ./team { invited }
 
 with scenarios
@@ -33,11 +33,7 @@ const losses: List<(Deletion, Work)> = [
 fn save(member: TestClient, work: Work) {
   kind_id = kind_of(member, "Ink").id
   match work {
-    :summary => {
-      was = releases.Details { version: "1.0", summary: "" }
-      change = Edit.of(was, releases.Details { ..was, summary: "New" })
-      _ = member.send(Server.releases.update(release_of(member, "1.0").id, change))
-    }
+    :summary => edit_details(member, "1.0", summary: "New")
     :declaration =>
       _ = member.send(declaring(member, "1.0", "Ink", Declaration { writes: :nothing }))
     :kind_description => {

@@ -8,7 +8,7 @@ import ./account { UserName }
 import ./kinds
 import ./main { play }
 import ./releases
-import ./sample { add_release, approve, declare, open_release, shipped_up_to_2_0 }
+import ./sample { add_release, approve, declare, edit_details, open_release, shipped_up_to_2_0 }
 import ./team { invited }
 
 with scenarios
@@ -51,15 +51,7 @@ test "the history tells of just the parts that an edit changed, in any combinati
     remark: Remark = if is_described { "New words" } else { "" }
 
     release_id = ann.send(Server.releases.add("1.0", "", none))
-    _ = ann.send(
-      Server.releases.update(
-        release_id,
-        Edit.of(
-          releases.Details { version: "1.0", summary: "" },
-          releases.Details { version: if is_renamed { "7.7" } else { "1.0" }, summary: remark },
-        ),
-      )
-    )
+    edit_details(ann, "1.0", version: if is_renamed { "7.7" } else { "1.0" }, summary: remark)
     of_release = whole_story(ann, release_id)
     expect (of_release.contains("7.7"), of_release.contains("summary"))
       == (is_renamed, is_described)

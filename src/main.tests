@@ -2,8 +2,6 @@
 import server/rules
 import server/scenarios
 
-// These are here for `stet eval`.
-
 // Starts the server and runs a scene.
 pub fn play(scene: fn()) { scenarios.run(main, settings: scene_settings(), scene) }
 

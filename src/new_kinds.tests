@@ -6,7 +6,9 @@ import ./formats
 import ./kinds
 import ./main { play }
 import ./releases
-import ./sample { approving, declare, open_release, release_of, shipped_up_to_2_0 }
+import ./sample {
+  approving, declare, open_approval_dialog, open_release, release_of, shipped_up_to_2_0,
+}
 import ./team { invited }
 
 with scenarios
@@ -63,8 +65,7 @@ test "a manager is warned that approved releases would stay blank for a new kind
 test "a deputy's open dialog offers no approval while kinds are new" with test_tabs {
   play(() => {
     (manager, dee) = (shipped_up_to_2_0(), invited("dee", :deputy))
-    tab = open_release(dee, "2.1")
-    tab.click("Review and approve")
+    tab = open_approval_dialog(dee, "2.1")
     _ = manager.send(Server.kinds.add("Alarms", "", "4.0"))
     _ = manager.send(Server.kinds.add("Trash", "", "4.0"))
     wait(15s)

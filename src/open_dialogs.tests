@@ -6,26 +6,20 @@ import ./corrections
 import ./main { play }
 import ./people
 import ./sample {
-  accept, add_copy, declare, open_release, propose, register_of, reinstate, release_of,
-  shipped_up_to_2_0, withdraw,
+  accept, declare, open_approval_dialog, open_release, propose, propose_tags, register_of,
+  reinstate, release_of, shipped_up_to_2_0, with_hotfixes_behind, withdraw,
 }
 import ./team { id_of, invited }
 
 with scenarios, test_tabs
-
-fn open_dialog(member: TestClient, version: Str) -> BrowserTab {
-  tab = open_release(member, version)
-  tab.click("Review and approve")
-  tab
-}
 
 fn says_to_look_again(tab: BrowserTab) -> Bool { tab.has_text(css("dialog"), "Look again") }
 
 test "a deputy is told of an edit that came with their button, while their window was hidden" {
   play(() => {
     (manager, ann, bo) = (shipped_up_to_2_0(), invited("ann"), invited("bo"))
-    (tab, is_edited) = (open_dialog(invited("dee", :deputy), "2.1"), each(true, false))
-    id = propose(ann, "2.0", "Tags", "flat", ["flat"])
+    (tab, is_edited) = (open_approval_dialog(invited("dee", :deputy), "2.1"), each(true, false))
+    id = propose_tags(ann)
     wait(15s)
     expect tab.texts(css("dialog button")) == ["Close"]
 
@@ -46,7 +40,7 @@ test "a deputy is told of an edit that came with their button, while their windo
 test "a deputy is told of an acceptance that brought their button back" {
   play(() => {
     manager = shipped_up_to_2_0()
-    tab = open_dialog(invited("dee", :deputy), "2.1")
+    tab = open_approval_dialog(invited("dee", :deputy), "2.1")
     id = propose(manager, "2.0", "Notes", "text", ["text", "markdown"])
     wait(15s)
     expect tab.texts(css("dialog button")) == ["Close"]
@@ -70,25 +64,18 @@ type Gap = no_gap | open_correction | ticked_box | demotion | lost_way_back
 // What happens to the draft meanwhile.
 type Change = no_change | edit_undone | edited | accepted | withdrawn_and_reinstated
 
-// The draft is 2.0.1, which is behind on Notes, so that its dialog has a box.
-fn with_hotfix() -> (TestClient, TestClient) {
-  (manager, bo) = (shipped_up_to_2_0(), invited("bo"))
-  add_copy(bo, "2.0.1", of: "2.0")
-  accept(manager, propose(bo, "2.0", "Notes", "markdown", ["markdown"]))
-  (manager, bo)
-}
-
+// In these scenes the draft is 2.0.1, which is behind on Notes, so that its dialog has a box.
 const notes_box = "dialog [type=checkbox]"
 
-fn make(change: Change, manager: TestClient, bo: TestClient) {
+fn make(change: Change, manager: TestClient, ann: TestClient) {
   match change {
     :no_change => {}
     :edited | :edit_undone => {
-      declare(bo, "2.0.1", "Settings", "json", ["json"])
+      declare(ann, "2.0.1", "Settings", "json", ["json"])
       wait(15s)
-      if change is :edit_undone { declare(bo, "2.0.1", "Settings", "json", ["ini", "json"]) }
+      if change is :edit_undone { declare(ann, "2.0.1", "Settings", "json", ["ini", "json"]) }
     }
-    :accepted => accept(manager, propose(bo, "1.0", "Tags", "flat", ["flat", "nested"]))
+    :accepted => accept(manager, propose(ann, "1.0", "Tags", "flat", ["flat", "nested"]))
     :withdrawn_and_reinstated => {
       withdraw(manager, "1.0")
       reinstate(manager, "1.0")
@@ -101,28 +88,30 @@ test "the first press approves just if nothing has changed, and the second alway
 ) {
   set_time_limit(5m)
   play(() => {
-    ((manager, bo), dee) = (with_hotfix(), invited("dee", :deputy))
+    ((manager, ann), dee) =
+      (with_hotfixes_behind(kind: "Notes", format: "markdown"), invited("dee", :deputy))
     dee_id = id_of(manager, "dee")
-    (tab, gap, change) = (open_dialog(dee, "2.0.1"), sim.one_of(Gap.all), sim.one_of(Change.all))
+    (tab, gap, change) =
+      (open_approval_dialog(dee, "2.0.1"), sim.one_of(Gap.all), sim.one_of(Change.all))
     var doubt = ""
     match gap {
       :no_gap => {}
-      :open_correction => doubt = propose(bo, "2.0", "Tags", "flat", ["flat"])
+      :open_correction => doubt = propose_tags(ann)
       :ticked_box => tab.click(css(notes_box))
       :demotion => _ = manager.send(Server.people.set_role(dee_id, :developer))
-      :lost_way_back => declare(bo, "2.0.1", "Sketches", "strokes", ["svg"])
+      :lost_way_back => declare(ann, "2.0.1", "Sketches", "strokes", ["svg"])
     }
 
     wait(15s)
     expect tab.is_visible("Approve and freeze") == (gap is :no_gap)
     is_hidden = Sim.below(2) == 0
     if is_hidden { tab.hide() }
-    make(change, manager, bo)
+    make(change, manager, ann)
     match gap {
       :no_gap | :ticked_box => {}
       :open_correction => manager.send(Server.corrections.reject(doubt, "No."))
       :demotion => _ = manager.send(Server.people.set_role(dee_id, :deputy))
-      :lost_way_back => declare(bo, "2.0.1", "Sketches", "svg", ["svg"])
+      :lost_way_back => declare(ann, "2.0.1", "Sketches", "svg", ["svg"])
     }
 
     if is_hidden { tab.show() }
@@ -131,12 +120,12 @@ test "the first press approves just if nothing has changed, and the second alway
     if Sim.below(3) == 0 { reopen(tab) }
     tab.click("Approve and freeze")
     if change is not :no_change | :edit_undone {
-      expect not release_of(bo, "2.0.1").is_approved() and says_to_look_again(tab)
+      expect not release_of(ann, "2.0.1").is_approved() and says_to_look_again(tab)
       if Sim.below(3) == 0 { reopen(tab) }
       tab.click("Approve and freeze")
     }
 
-    expect release_of(bo, "2.0.1").approval?.way_back == "2.0"
+    expect release_of(ann, "2.0.1").approval?.way_back == "2.0"
   })
 }
 
@@ -147,60 +136,60 @@ fn reopen(tab: BrowserTab) {
 
 test "an edit that comes with the answer to the approver's own save isn't taken for theirs" {
   play(() => {
-    (manager, bo) = with_hotfix()
+    (manager, ann) = with_hotfixes_behind(kind: "Notes", format: "markdown")
     tab = open_release(manager, "2.0.1")
     tab.set_network(:late_request(5s), only: "use_correction")
     tab.click("Use the correction for Notes")
     tab.click("Review and approve")
-    make(:edited, manager, bo)
+    make(:edited, manager, ann)
     tab.click("Approve and freeze")
-    expect not release_of(bo, "2.0.1").is_approved() and says_to_look_again(tab)
+    expect not release_of(ann, "2.0.1").is_approved() and says_to_look_again(tab)
   })
 }
 
 test "an edit that comes after they've been told of another stops them again" {
   play(() => {
-    (manager, bo) = with_hotfix()
-    (tab, is_in_flight) = (open_dialog(manager, "2.0.1"), each(true, false))
+    (manager, ann) = with_hotfixes_behind(kind: "Notes", format: "markdown")
+    (tab, is_in_flight) = (open_approval_dialog(manager, "2.0.1"), each(true, false))
     if is_in_flight {
       tab.set_network(:late_request(5s), only: "approve")
       tab.click("Approve and freeze")
     }
 
-    make(:edited, manager, bo)
+    make(:edited, manager, ann)
     if not is_in_flight { tab.click("Approve and freeze") }
     expect says_to_look_again(tab)
     tab.set_network(:ok)
-    make(:accepted, manager, bo)
+    make(:accepted, manager, ann)
     wait(15s)
     tab.click("Approve and freeze")
-    expect not release_of(bo, "2.0.1").is_approved()
+    expect not release_of(ann, "2.0.1").is_approved()
     tab.click("Approve and freeze")
-    expect release_of(bo, "2.0.1").is_approved()
+    expect release_of(ann, "2.0.1").is_approved()
   })
 }
 
 test "an edit from before the dialog opened stops a press too, unless it's the approver's own" {
   play(() => {
-    (manager, bo) = with_hotfix()
-    (tab, is_own) = (open_dialog(manager, "2.0.1"), each(true, false))
+    (manager, ann) = with_hotfixes_behind(kind: "Notes", format: "markdown")
+    (tab, is_own) = (open_approval_dialog(manager, "2.0.1"), each(true, false))
     tab.click("Cancel")
     if is_own {
       for step in ["Edit Settings", "Reads ini", "Save"] { tab.click(step) }
     } else {
-      make(:edited, manager, bo)
+      make(:edited, manager, ann)
     }
 
     tab.click("Review and approve")
     if each(true, false) { tab.click(css(notes_box)) }
     tab.click("Approve and freeze")
     if not is_own {
-      expect not release_of(bo, "2.0.1").is_approved()
+      expect not release_of(ann, "2.0.1").is_approved()
       expect tab.has_text(css("dialog"), "changed since")
       tab.click("Approve and freeze")
     }
 
-    expect release_of(bo, "2.0.1").is_approved()
+    expect release_of(ann, "2.0.1").is_approved()
   })
 }
 

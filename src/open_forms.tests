@@ -8,8 +8,7 @@ import ./team { invited }
 
 with scenarios
 
-test "a developer is told that their correction wasn't saved, until they dismiss that"
-    with test_tabs {
+test "a developer is told that their edit wasn't saved, until they dismiss that" with test_tabs {
   play(() => {
     (manager, ann) = (shipped_up_to_2_0(), invited("ann"))
     tab = open_release(ann, "2.1")
@@ -37,16 +36,16 @@ table Form    | button: Str          | submit: Str {
 fn Form.fill_in(self, tab: BrowserTab) {
   match self {
     :declaration => tab.click("Reads text")
-    :details => tab.type("Summary", "Corrected")
-    :approval => tab.type("Note (optional)", "Corrected")
+    :details => tab.type("Summary", "Edited")
+    :approval => tab.type("Note (optional)", "Edited")
   }
 }
 
 fn Form.got_into(self, release: Release) -> Bool {
   match self {
     :declaration => release.declarations.any((_, declared) => declared.reads.has("text"))
-    :details => release.summary == "Corrected"
-    :approval => release.approval?.note == "Corrected"
+    :details => release.summary == "Edited"
+    :approval => release.approval?.note == "Edited"
   }
 }
 

@@ -4,7 +4,6 @@ import test_tabs { BrowserTab, css }
 import server/scenarios { TestClient, kill, start }
 import ../share/register { Declaration, Remark }
 import ./account
-import ./corrections
 import ./formats
 import ./kinds
 import ./main { play }
@@ -12,8 +11,8 @@ import ./people
 import ./releases
 import ./roles { Role }
 import ./sample {
-  accept, add_copy, newest_lines, approve, approving, declare, kind_of, open_release, register_of,
-  release_of, shipped_up_to_2_0,
+  accept, add_copy, approve, approving, declare, edit_details, kind_of, newest_lines, open_release,
+  propose, proposing, register_of, release_of, removing_kind, shipped_up_to_2_0,
 }
 import ./team { id_of, invited }
 
@@ -23,21 +22,6 @@ fn is_refused_own_draft(deputy: TestClient, version: Str) -> Bool {
   reply = deputy.post_call(approving(deputy, version))
   reply.status() == 403
     and reply.contains("You added or changed {version}, so someone else has to approve it.")
-}
-
-fn summarize(member: TestClient, version: Str, summary: Remark) {
-  release = release_of(member, version)
-  seen = releases.Details { version: release.version, summary: release.summary }
-  _ = member.send(Server.releases.update(release.id, Edit.of(seen, releases.Details {
-    ..seen,
-    summary,
-  })))
-}
-
-fn removing(member: TestClient, name: Str) -> ExportCall<()> {
-  kind = kind_of(member, name)
-  details = kinds.Details { name: kind.name, description: kind.description }
-  Server.kinds.remove(kind.id, Seen.of(kinds.Contents { details, formats: kind.formats }))
 }
 
 test "a deputy can't give a draft a way back and then approve it, though a manager can" {
@@ -55,8 +39,8 @@ test "a change counts even if it was undone, or made under another name or role"
     manager = shipped_up_to_2_0()
     (dee, eve, bo) = (invited("dee", :deputy), invited("eve", :deputy), invited("bo"))
     summary = release_of(dee, "2.1").summary
-    summarize(dee, "2.1", "Something else")
-    summarize(dee, "2.1", summary)
+    edit_details(dee, "2.1", summary: "Something else")
+    edit_details(dee, "2.1", summary: summary)
     _ = dee.send(Server.account.rename(Edit.of("dee", "Deirdre")))
     expect is_refused_own_draft(dee, "2.1")
     tab = open_release(dee, "2.1")
@@ -78,18 +62,12 @@ test "each way of changing a draft counts, in any role, however long ago" {
   play(() => {
     (manager, work) = (shipped_up_to_2_0(), Work.all[each(0..Work.all.size)])
     dee = invited("dee", each(Role.developer, :deputy, :manager))
-    if work is :change_the_original { summarize(dee, "2.1", "Copied later") }
+    if work is :change_the_original { edit_details(dee, "2.1", summary: "Copied later") }
     adder = if work is :add { copy dee } else { copy manager }
-    id = adder.send(Server.releases.add("2.2", "", release_of(adder, "2.1").id))
+    add_copy(adder, "2.2", of: "2.1")
     match work {
-      :renumber => {
-        seen = releases.Details { version: "2.2", summary: "" }
-        _ = dee.send(Server.releases.update(id, Edit.of(seen, releases.Details {
-          ..seen,
-          version: "2.2.0",
-        })))
-      }
-      :summarize => summarize(dee, "2.2", "Mine")
+      :renumber => edit_details(dee, "2.2", version: "2.2.0")
+      :summarize => edit_details(dee, "2.2", summary: "Mine")
       :declare => declare(dee, "2.2", "Tags", "flat", ["flat", "nested"])
       :save_unchanged => declare(dee, "2.2", "Tags", "nested", ["nested", "flat"])
       :add | :change_the_original => {}
@@ -97,7 +75,7 @@ test "each way of changing a draft counts, in any role, however long ago" {
 
     // That's more than the release's page shows of its history.
     for i in 0..12 {
-      summarize(manager, "2.2", if i % 2 == 0 { "Even" } else { "Odd" })
+      edit_details(manager, "2.2", summary: if i % 2 == 0 { "Even" } else { "Odd" })
     }
 
     _ = manager.send(Server.people.set_role(id_of(manager, "dee"), :deputy))
@@ -111,12 +89,6 @@ test "each way of changing a draft counts, in any role, however long ago" {
   })
 }
 
-// Has a release count as saying this, by a correction.
-fn correct(manager: TestClient, version: Str, kind: Str, declaration: Declaration) {
-  (id, kind_id) = (copy release_of(manager, version).id, copy kind_of(manager, kind).id)
-  accept(manager, manager.send(Server.corrections.propose(id, id, kind_id, declaration, "Tried.")))
-}
-
 fn save_untouched(member: TestClient, version: Str, kind: Str) -> BrowserTab {
   tab = open_release(member, version)
   for step in ["Edit {kind}", "Save"] { tab.click(step) }
@@ -128,15 +100,18 @@ test "an untouched save isn't work, in a copy of a release that was corrected to
     with test_tabs {
   play(() => {
     (manager, ann, dee) = (shipped_up_to_2_0(), invited("ann"), invited("dee", :deputy))
-    correct(manager, "1.2", "Sketches", Declaration { writes: :format("svg"), reads: ["svg"] })
-    correct(manager, "1.2", "Sketches", Declaration { writes: :nothing })
+    accept(manager, propose(manager, "1.2", "Sketches", "svg", ["svg"]))
+    accept(manager, manager.send(proposing(manager, "1.2", "Sketches", Declaration {
+      writes: :nothing,
+    })))
+
     add_copy(ann, "1.2.1", of: "1.2")
     _ = save_untouched(dee, "1.2.1", "Sketches")
     expect newest_lines(ann)[0] == "ann added release 1.2.1, as a copy of 1.2"
     approve(dee, "1.2.1")
     expect release_of(ann, "1.2.1").approval?.way_back == "1.2"
 
-    correct(manager, "2.0", "Notes", Declaration {})
+    accept(manager, manager.send(proposing(manager, "2.0", "Notes", Declaration {})))
     add_copy(ann, "2.0.1", of: "2.0")
     tab = save_untouched(dee, "2.0.1", "Notes")
     expect newest_lines(ann)[0] == "ann added release 2.0.1, as a copy of 2.0"
@@ -150,7 +125,7 @@ test "only a manager or whoever listed a kind can remove it" with test_tabs {
     id = ann.send(Server.kinds.add("Test", "", none))
     for other in [invited("bo"), copy dee] {
       refusal = "Only a manager or whoever listed Test can remove it."
-      expect other.send(removing(other, "Test")) fails e and e.message == refusal
+      expect other.send(removing_kind(other, "Test")) fails e and e.message == refusal
       tab = other.open_tab("/data/{id}")
       expect tab.is_visible(refusal) and not tab.is_visible("Remove this kind")
     }
@@ -174,7 +149,7 @@ test "a kind that has to stay listed has no button to remove it, and says why" w
       ("Trash", "Release 3.0 has a declaration for this data, so it has to stay listed."),
       ("Notes", "Notes is part of an approved release, so it can't be renamed or removed."),
     )
-    expect manager.send(removing(manager, name)) fails e and e.message == refusal
+    expect manager.send(removing_kind(manager, name)) fails e and e.message == refusal
     tab = manager.open_tab("/data/{kind_of(manager, name).id}")
     expect tab.is_visible(refusal) and not tab.is_visible("Remove this kind")
   })

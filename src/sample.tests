@@ -1,4 +1,8 @@
-// A register for the scenes to share. Each cell has what's written, and then what's read.
+// A register for the scenes to share, and the steps that they take in it. A helper such as
+// `approve` takes its step, and one such as `approving` only returns the call, as a page would make
+// it now.
+//
+// Each cell has what's written, and then what's read.
 //
 //          Notes                      Tags                  Settings          Sketches, since 2.0
 //     1.0  text: text                 flat: flat            ini: ini
@@ -8,12 +12,12 @@
 //     2.1  markdown: markdown blocks  nested: flat nested   json: ini json    svg: svg
 //     3.0  blocks: markdown blocks    nested: flat nested   (blank)           svg: svg
 import calls { Edit, ExportCall, Seen }
-import test_tabs
+import test_tabs { BrowserTab }
 import server/scenarios { TestClient }
 import ../share/behind { caught_up, lags_of }
 import ../share/effects { AcceptanceEffects, WayBackChange, WithdrawalEffects }
 import ../share/register {
-  Declaration, Kind, Name, Reason, Register, Release, Remark, WithdrawalAction,
+  Declaration, Format, Kind, Name, Reason, Register, Release, Remark, WithdrawalAction,
 }
 import ../share/review { Review }
 import ../share/versions { Version }
@@ -26,8 +30,10 @@ import ./history
 import ./kinds
 import ./overview
 import ./releases
-import ./team { signed_in }
+import ./team { invited, signed_in }
 import ./withdrawals
+
+// ## Scenes to start from
 
 // Returns the manager, who has added the sample and approved all but 2.1 and 3.0.
 pub fn shipped_up_to_2_0() -> TestClient {
@@ -37,6 +43,19 @@ pub fn shipped_up_to_2_0() -> TestClient {
   for version in ["1.1", "1.2"] { manager.send(approving(manager, version, note: "")) }
   manager.send(approving(manager, "2.0", note: "Sketches are new, and are backed up as pictures."))
   manager
+}
+
+// Returns the manager and Ann. She copied 2.0 as each of `versions`, and 2.0 was then corrected to
+// write and read just `format` of `kind`, so they're all behind on that.
+pub fn with_hotfixes_behind(
+  versions: [Version] = ["2.0.1"],
+  kind: Str = "Tags",
+  format: Name = "flat",
+) -> (TestClient, TestClient) {
+  (manager, ann) = (shipped_up_to_2_0(), invited("ann"))
+  for version in versions { add_copy(ann, version, of: "2.0") }
+  accept(manager, propose(ann, "2.0", kind, format, [format]))
+  (manager, ann)
 }
 
 pub fn add_drafts(developer: TestClient) {
@@ -74,10 +93,29 @@ fn list_kinds(developer: TestClient) {
   add_kind(developer, "Sketches", "Drawings in notes", "2.0", ["svg", "strokes"])
 }
 
-fn add_kind(developer: TestClient, name: Name, about: Remark, since: Version?, names: [Name]) {
+// ## Kinds of data
+
+pub fn add_kind(developer: TestClient, name: Name, about: Remark, since: Version?, names: [Name]) {
   id = developer.send(Server.kinds.add(name, about, since))
   for format in names { developer.send(Server.formats.add(id, format, "")) }
 }
+
+// This is a kind that was overlooked, so every release starts with a blank for it.
+pub fn list_attachments(developer: TestClient) {
+  add_kind(developer, "Attachments", "", none, ["files"])
+}
+
+pub fn removing_kind(member: TestClient, name: Str) -> ExportCall<()> {
+  kind = kind_of(member, name)
+  details = kinds.Details { name: kind.name, description: kind.description }
+  Server.kinds.remove(kind.id, Seen.of(kinds.Contents { details, formats: kind.formats }))
+}
+
+pub fn removing_format(member: TestClient, kind: Str, name: Name) -> ExportCall<()> {
+  Server.formats.remove(kind_of(member, kind).id, Seen.of(Format { name }))
+}
+
+// ## Drafts
 
 // The new release starts as a copy of the newest one.
 pub fn add_release(developer: TestClient, version: Version, summary: Remark = "") {
@@ -89,11 +127,29 @@ pub fn add_copy(developer: TestClient, version: Version, of: Str) {
   _ = developer.send(Server.releases.add(version, "", release_of(developer, of).id))
 }
 
+// Gives a draft another version, another summary, or both.
+pub fn edit_details(
+  developer: TestClient,
+  draft: Str,
+  version: Version? = none,
+  summary: Remark? = none,
+) {
+  release = release_of(developer, draft)
+  seen = releases.Details { version: release.version, summary: release.summary }
+  edited = releases.Details {
+    version: version else seen.version,
+    summary: summary else seen.summary,
+  }
+
+  _ = developer.send(Server.releases.update(release.id, Edit.of(seen, edited)))
+}
+
+pub fn writing(format: Name, reads: List<Name>) -> Declaration {
+  Declaration { writes: :format(format), reads }
+}
+
 pub fn declare(developer: TestClient, version: Str, kind: Str, writes: Name, reads: List<Name>) {
-  _ = developer.send(declaring(developer, version, kind, Declaration {
-    writes: :format(writes),
-    reads,
-  }))
+  _ = developer.send(declaring(developer, version, kind, writing(writes, reads)))
 }
 
 pub fn declaring(
@@ -105,6 +161,15 @@ pub fn declaring(
   (release, kind) = (release_of(member, version), kind_of(member, name))
   Server.declarations.set(release.id, kind.id, Edit.of(release.declaration(kind), declaration))
 }
+
+pub fn using_correction(member: TestClient, version: Str, kind: Str) -> ExportCall<()> {
+  release = release_of(member, version)
+  lag = lags_of(register_of(member), release).first_where(it => it.kind_name == kind)
+    else panic("it isn't behind")
+  Server.declarations.use_correction(release.id, Seen.of(lag))
+}
+
+// ## Approvals
 
 pub fn approve(approver: TestClient, version: Str) { approver.send(approving(approver, version)) }
 
@@ -121,25 +186,30 @@ pub fn approving(
   Server.approvals.approve(release.id, Seen.of(reviewed), note, chosen)
 }
 
+// ## Corrections and withdrawals
+
 // Returns the correction's id.
 pub fn propose(member: TestClient, range: Str, kind: Str, writes: Name, reads: List<Name>) -> Text {
-  member.send(proposing(member, range, kind, writes, reads))
+  member.send(proposing(member, range, kind, writing(writes, reads)))
 }
 
-// `range` is one version, or two as in "1.0 to 2.0".
+// This is the correction that takes away the way back of 2.1.
+pub fn propose_tags(member: TestClient) -> Text { propose(member, "2.0", "Tags", "flat", ["flat"]) }
+
+// `range` is one version, or two as in "1.0 to 2.0". Unlike `propose`, this can say a blank or
+// nothing.
 pub fn proposing(
   member: TestClient,
   range: Str,
   kind: Str,
-  writes: Name,
-  reads: List<Name>,
+  declaration: Declaration,
 ) -> ExportCall<Text> {
   (first, last) = range.cut_text(" to ")
   Server.corrections.propose(
     release_of(member, first).id,
     release_of(member, last else first).id,
     kind_of(member, kind).id,
-    Declaration { writes: :format(writes), reads },
+    declaration,
     "We tried it.",
   )
 }
@@ -155,13 +225,6 @@ pub fn effects_of(member: TestClient, correction_id: Str) -> AcceptanceEffects {
   proposed = shown.corrections.first_where(it => it.id == correction_id) else panic("not proposed")
   kind = shown.kinds.first_where(it => it.id == proposed.kind_id) else panic("not listed")
   AcceptanceEffects.foreseen(shown, proposed, kind)
-}
-
-pub fn using_correction(member: TestClient, version: Str, kind: Str) -> ExportCall<()> {
-  release = release_of(member, version)
-  lag = lags_of(register_of(member), release).first_where(it => it.kind_name == kind)
-    else panic("it isn't behind")
-  Server.declarations.use_correction(release.id, Seen.of(lag))
 }
 
 pub fn withdraw(manager: TestClient, version: Str) {
@@ -183,6 +246,8 @@ pub fn deciding(
   Server.withdrawals.decide(release.id, action, Seen.of(effects), reason)
 }
 
+// ## Looking
+
 pub fn way_back_of(member: TestClient, version: Str) -> Version? {
   review.way_back(register_of(member), release_of(member, version))
 }
@@ -201,6 +266,12 @@ pub fn kind_of(member: TestClient, name: Str) -> Kind {
   register_of(member).kinds.first_where(it => it.name == name) else panic("not listed")
 }
 
-pub fn open_release(member: TestClient, version: Str) -> test_tabs.BrowserTab {
+pub fn open_release(member: TestClient, version: Str) -> BrowserTab {
   member.open_tab("/releases/{release_of(member, version).id}")
+}
+
+pub fn open_approval_dialog(member: TestClient, version: Str) -> BrowserTab {
+  tab = open_release(member, version)
+  tab.click("Review and approve")
+  tab
 }
