@@ -9,8 +9,8 @@ import ./kinds
 import ./main { play }
 import ./releases
 import ./sample {
-  add_drafts, add_release, approve, approving, declare, declaring, edit_details, kind_of,
-  open_release, register_of, release_of, removing_kind, shipped_up_to_2_0,
+  add_drafts, add_kind, add_release, approve, approving, declare, declaring, edit_details, kind_of,
+  open_release, propose_tags, register_of, release_of, removing_kind, shipped_up_to_2_0,
 }
 import ./team { id_of, invited, signed_in }
 
@@ -244,6 +244,25 @@ test "only a manager is offered a release with no way back, and is asked why" wi
     manager.click("Approve and freeze")
     expect manager.is_visible("Release manager approved it with no way back.")
     expect manager.texts(css("blockquote")) == ["Notes are backed up first."]
+  })
+}
+
+test "a deputy's page gives every reason why they can't approve, and the server the first"
+    with test_tabs {
+  play(() => {
+    (_, ann, dee) = (shipped_up_to_2_0(), invited("ann"), invited("dee", :deputy))
+    declare(dee, "2.1", "Settings", "json", ["json"])
+    add_kind(ann, "Reminders", "", "4.0", [])
+    _ = propose_tags(ann)
+
+    reasons: List<Text> = [
+      "Reminders is new, so it needs a manager.",
+      "An open correction covers the way back, so only a manager can approve it.",
+      "You added or changed 2.1, so someone else has to approve it.",
+    ]
+    tab = open_release(dee, "2.1")
+    expect tab.texts(css(".refusals small")) == reasons and not tab.is_visible("Review and approve")
+    expect dee.send(approving(dee, "2.1")) fails e and e.message == reasons[0]
   })
 }
 

@@ -14,7 +14,8 @@ import ./main { play }
 import ./sample {
   accept, add_copy, approve, approving, declare, declaring, kind_of, list_attachments, newest_lines,
   open_approval_dialog, open_release, propose, propose_tags, proposing, register_of, reinstate,
-  release_of, shipped_up_to_2_0, using_correction, way_back_of, with_hotfixes_behind, withdraw,
+  release_of, says, shipped_up_to_2_0, using_correction, way_back_of, with_hotfixes_behind,
+  withdraw,
 }
 import ./team { invited }
 
@@ -26,10 +27,6 @@ const tags_warning = "It's behind on Tags: 2.0 has been corrected to write flat 
 fn all_behind(member: TestClient) -> List<Text> {
   shown = register_of(member)
   shown.releases.flat_map(it => lags_of(shown, it).map(lag => "{it.version} {lag.kind_name}"))
-}
-
-fn says(member: TestClient, version: Str, kind: Str) -> Text {
-  release_of(member, version).declaration(kind_of(member, kind)).in_words()
 }
 
 fn warnings(member: TestClient, version: Str) -> List<Text> {
@@ -494,6 +491,22 @@ test "a correction that takes away the way back calls for a reason, and isn't sa
     tab.click("Approve and freeze")
     expect tab.is_visible("Release manager approved it with no way back.")
     expect says(ann, "2.0.1", "Tags") == "write nested and read flat"
+  })
+}
+
+test "a ticked correction to a blank is warned of, and frozen with a reason" with test_tabs {
+  play(() => {
+    manager = shipped_up_to_2_0()
+    accept(manager, manager.send(proposing(manager, "2.0", "Sketches", Declaration {})))
+    tab = open_approval_dialog(manager, "2.1")
+    tab.click(box("Sketches"))
+    expect tab.has_text(css("dialog"), "Approval would freeze a blank for Sketches.")
+    tab.type("Why should it ship anyway?", "Nobody knows yet.")
+    tab.click("Approve and freeze")
+    expect newest_lines(manager)[..2] == [
+      "Release manager approved 2.1 with no way back",
+      "Release manager set Sketches in 2.1 to write (blank) and read (blank)",
+    ]
   })
 }
 

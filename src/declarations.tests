@@ -4,8 +4,9 @@ import ../share/register { Format }
 import ./formats
 import ./main { play }
 import ./sample {
-  add_drafts, declare, declaring, edit_details, kind_of, newest_lines, open_release, register_of,
-  release_of, removing_format, removing_kind,
+  accept, add_copy, add_drafts, add_kind, declare, declaring, edit_details, kind_of, newest_lines,
+  open_release, proposing, register_of, release_of, removing_format, removing_kind, says,
+  way_back_of, writing,
 }
 import ./overview
 import ./releases
@@ -207,6 +208,40 @@ test "an entry that says no more than silence goes with its kind, and that's nob
     expect newest_lines(ann)[..2]
       == ["Release manager removed Trash from the kinds of data", "ann renumbered 3.0 as 2.9"]
     expect manager.send(Server.overview.get()).own.draft_ids.is_empty()
+  })
+}
+
+test "a copy keeps an entry that says nothing, where a copy of silence becomes a blank" {
+  play(() => {
+    (manager, ann) = (sample.shipped_up_to_2_0(), invited("ann"))
+    for declaration in [writing("svg", ["svg"]), Declaration { writes: :nothing }] {
+      accept(manager, manager.send(proposing(manager, "1.2", "Sketches", declaration)))
+    }
+
+    add_copy(ann, "2.0.1", of: "1.2")
+    add_copy(ann, "2.0.2", of: "1.1")
+    expect says(ann, "2.0.1", "Sketches") == "write nothing and read nothing"
+    expect says(ann, "2.0.2", "Sketches") == "write (blank) and read (blank)"
+    expect way_back_of(ann, "2.0.1") == "2.0" and way_back_of(ann, "2.0.2") is none
+  })
+}
+
+test "a copied entry that silence would say ends the warning of silence, but stops no removal"
+    with test_tabs {
+  play(() => {
+    (_, ann) = (sample.shipped_up_to_2_0(), invited("ann"))
+    add_kind(ann, "Trash", "", "3.0", [])
+    _ = ann.send(declaring(ann, "3.0", "Trash", Declaration { writes: :nothing }))
+    add_copy(ann, "2.9", of: "3.0")
+    expect open_release(ann, "2.1").has_text(css(".cautions"), "2.1 is silent on Trash")
+    expect not open_release(ann, "2.9").has_text(css(".cautions"), "is silent on Trash")
+    expect ann.send(removing_kind(ann, "Trash")) fails e
+      and e.message == "Release 3.0 has a declaration for this data, so it has to stay listed."
+
+    _ = ann.send(declaring(ann, "3.0", "Trash", Declaration {}))
+    last_line = copy newest_lines(ann)[0]
+    ann.send(removing_kind(ann, "Trash"))
+    expect newest_lines(ann)[..2] == ["ann removed Trash from the kinds of data", last_line]
   })
 }
 

@@ -66,6 +66,18 @@ test "demoting a manager withdraws the invitations that they were the last to se
   })
 }
 
+test "a demoted manager's link stays dead when the same guest is invited again" {
+  play(() => {
+    (manager, eve) = (signed_in("manager"), invited("eve", :manager))
+    eves = invite(eve, "Build bot", "bot", role: :manager)
+    _ = manager.send(Server.people.set_role(id_of(manager, "eve"), :deputy))
+    managers = invite(manager, "Build bot", "bot", role: :viewer)
+    expect not lets_in(eves) and lets_in(managers)
+    me = signed_in("bot").send(Server.account.me())
+    expect me.name == "Build bot" and me.role is :viewer
+  })
+}
+
 test "an invitation with no recorded sender goes with any manager, and with nobody else"
     with test_tabs {
   play_with_upgrades(() => {

@@ -6,12 +6,15 @@ import ./corrections
 import ./main { play }
 import ./people
 import ./sample {
-  accept, declare, open_approval_dialog, open_release, propose, propose_tags, register_of,
+  accept, add_copy, declare, open_approval_dialog, open_release, propose, propose_tags, register_of,
   reinstate, release_of, shipped_up_to_2_0, with_hotfixes_behind, withdraw,
 }
 import ./team { id_of, invited }
 
 with scenarios, test_tabs
+
+const changed_before_opening =
+  "That wasn't saved, because this has changed since you opened it. Please check it and try again."
 
 fn says_to_look_again(tab: BrowserTab) -> Bool { tab.has_text(css("dialog"), "Look again") }
 
@@ -53,6 +56,58 @@ test "a deputy is told of an acceptance that brought their button back" {
       == ["Upgrading from 2.0 is unsafe: Can't read Notes."]
     tab.click("Approve and freeze")
     expect release_of(manager, "2.1").approval?.way_back == "2.0"
+  })
+}
+
+test "a deputy is told of an edit that came with their button, while their dialog was closed" {
+  play(() => {
+    (manager, ann, bo) = (shipped_up_to_2_0(), invited("ann"), invited("bo"))
+    tab = open_approval_dialog(invited("dee", :deputy), "2.1")
+    id = propose_tags(ann)
+    wait(15s)
+    tab.click("Close")
+
+    tab.hide()
+    declare(bo, "2.1", "Tags", "flat", ["flat", "nested"])
+    manager.send(Server.corrections.reject(id, "No."))
+    tab.show()
+    wait(15s)
+    for step in ["Review and approve", "Approve and freeze"] { tab.click(step) }
+    expect tab.is_visible(changed_before_opening) and not release_of(ann, "2.1").is_approved()
+    tab.click("Approve and freeze")
+    expect release_of(ann, "2.1").approval?.way_back == "2.0"
+  })
+}
+
+test "changes from before the dialog opened and from after it each stop a press" {
+  play(() => {
+    (tab, bo) = (open_release(shipped_up_to_2_0(), "2.1"), invited("bo"))
+    declare(bo, "2.1", "Settings", "json", ["json"])
+    wait(15s)
+    tab.click("Review and approve")
+    declare(bo, "2.1", "Tags", "flat", ["flat", "nested"])
+    wait(15s)
+
+    tab.click("Approve and freeze")
+    expect says_to_look_again(tab)
+    tab.click("Approve and freeze")
+    expect tab.is_visible(changed_before_opening) and not release_of(bo, "2.1").is_approved()
+    tab.click("Approve and freeze")
+    expect release_of(bo, "2.1").is_approved()
+  })
+}
+
+test "a change to one draft doesn't stop a press for another" {
+  play(() => {
+    (_, ann, bo) = (shipped_up_to_2_0(), invited("ann"), invited("bo"))
+    add_copy(ann, "2.0.1", of: "2.0")
+    tab = open_approval_dialog(invited("dee", :deputy), "2.1")
+    declare(bo, "2.1", "Settings", "json", ["json"])
+    wait(15s)
+    tab.click("Cancel")
+    tab.click(css(".older a.version", text: "2.0.1"))
+    for step in ["Review and approve", "Approve and freeze"] { tab.click(step) }
+    expect release_of(ann, "2.0.1").approval?.way_back == "2.0"
   })
 }
 

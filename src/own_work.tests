@@ -11,10 +11,12 @@ import ./people
 import ./releases
 import ./roles { Role }
 import ./sample {
-  accept, add_copy, approve, approving, declare, edit_details, kind_of, newest_lines, open_release,
-  propose, proposing, register_of, release_of, removing_kind, shipped_up_to_2_0,
+  accept, add_copy, add_kind, approve, approving, declare, declaring, edit_details, kind_of,
+  newest_lines, open_release, propose, proposing, register_of, release_of, removing_kind,
+  shipped_up_to_2_0,
 }
 import ./team { id_of, invited }
+import ./corrections
 
 with scenarios
 
@@ -119,15 +121,18 @@ test "an untouched save isn't work, in a copy of a release that was corrected to
   })
 }
 
+fn expect_removal_refused(member: TestClient, name: Str, refusal: Str) {
+  expect member.send(removing_kind(member, name)) fails e and e.message == refusal
+  tab = member.open_tab("/data/{kind_of(member, name).id}")
+  expect tab.is_visible(refusal) and not tab.is_visible("Remove this kind")
+}
+
 test "only a manager or whoever listed a kind can remove it" with test_tabs {
   play(() => {
     (manager, ann, dee) = (shipped_up_to_2_0(), invited("ann"), invited("dee", :deputy))
     id = ann.send(Server.kinds.add("Test", "", none))
     for other in [invited("bo"), copy dee] {
-      refusal = "Only a manager or whoever listed Test can remove it."
-      expect other.send(removing_kind(other, "Test")) fails e and e.message == refusal
-      tab = other.open_tab("/data/{id}")
-      expect tab.is_visible(refusal) and not tab.is_visible("Remove this kind")
+      expect_removal_refused(other, "Test", "Only a manager or whoever listed Test can remove it.")
     }
 
     tab = (if each(true, false) { ann } else { manager }).open_tab("/data/{id}")
@@ -149,8 +154,41 @@ test "a kind that has to stay listed has no button to remove it, and says why" w
       ("Trash", "Release 3.0 has a declaration for this data, so it has to stay listed."),
       ("Notes", "Notes is part of an approved release, so it can't be renamed or removed."),
     )
-    expect manager.send(removing_kind(manager, name)) fails e and e.message == refusal
-    tab = manager.open_tab("/data/{kind_of(manager, name).id}")
-    expect tab.is_visible(refusal) and not tab.is_visible("Remove this kind")
+    expect_removal_refused(manager, name, refusal)
+  })
+}
+
+test "the page and the server give the reasons for keeping a kind in the same order"
+    with test_tabs {
+  play(() => {
+    (_, ann, bo) = (shipped_up_to_2_0(), invited("ann"), invited("bo"))
+    add_kind(bo, "Trash", "", none, ["bin"])
+    declare(bo, "3.0", "Trash", "bin", ["bin"])
+    id = propose(bo, "2.0", "Trash", "bin", ["bin"])
+    expect_removal_refused(ann, "Trash", "A correction names this data, so it has to stay listed.")
+
+    bo.send(Server.corrections.take_back(id))
+    expect_removal_refused(
+      ann,
+      "Trash",
+      "Release 3.0 has a declaration for this data, so it has to stay listed.",
+    )
+
+    _ = bo.send(declaring(bo, "3.0", "Trash", Declaration {}))
+    expect_removal_refused(ann, "Trash", "Only a manager or whoever listed Trash can remove it.")
+  })
+}
+
+test "of the drafts that keep a kind, the page names the lowest and the server the first added"
+    with test_tabs {
+  play(() => {
+    manager = shipped_up_to_2_0()
+    add_kind(manager, "Trash", "", none, ["bin"])
+    declare(manager, "3.0", "Trash", "bin", ["bin"])
+    add_copy(manager, "2.9", of: "3.0")
+    tab = manager.open_tab("/data/{kind_of(manager, "Trash").id}")
+    expect tab.has_text(css(".refusals"), "Release 2.9 has a declaration")
+    expect manager.send(removing_kind(manager, "Trash")) fails e
+      and e.message.starts_with("Release 3.0 has a declaration")
   })
 }

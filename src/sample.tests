@@ -252,6 +252,10 @@ pub fn way_back_of(member: TestClient, version: Str) -> Version? {
   review.way_back(register_of(member), release_of(member, version))
 }
 
+pub fn says(member: TestClient, version: Str, kind: Str) -> Text {
+  release_of(member, version).declaration(kind_of(member, kind)).in_words()
+}
+
 pub fn newest_lines(member: TestClient) -> List<Text> {
   member.send(Server.history.list(none)).entries.map(entry => "{entry.author} {entry.text}")
 }
