@@ -1,10 +1,20 @@
 // What an approver should know about a draft, besides whether it has a way back. None of it stops
 // an approval.
+import icons { Icon }
 import ../../share/register { Register, Release }
 import ../../share/review
 import ../../share/safety
 import ../../share/versions
 import ./verdicts
+
+pub view Cautions(register: Register, release: Release, children: view()) {
+  <ul class="cautions">
+    children()
+    for i, caution in cautions_for(register, release) key i {
+      <li><Icon name={icons.triangle_alert}/>{caution}</li>
+    }
+  </ul>
+}
 
 // The release that most devices will have been running before this one.
 pub fn previous_approved(register: Register, release: Release) -> Release? {
