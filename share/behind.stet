@@ -3,8 +3,8 @@ import ./register { Declaration, Kind, Name, Register, Release, is_newest_first 
 import ./versions { Version }
 
 // A draft is behind on one kind of data. It `says` what the release `version` once counted as
-// saying, and `counts` is what that counts as saying now. `is_silence` is whether the draft would
-// say that by declaring nothing.
+// saying, and `counts` is what that counts as saying now. `is_silence` is the draft's
+// `Release.is_silence` for that.
 pub data Lag {
   key kind_id: Text,
   kind_name: Name,
@@ -12,11 +12,6 @@ pub data Lag {
   says: Declaration,
   counts: Declaration,
   is_silence: Bool,
-}
-
-// What using the correction saves. As with any edit, what silence would say gets no entry.
-pub fn Lag.entry(self) -> Declaration? {
-  if @is_silence { none } else { @counts }
 }
 
 // Each kind that the release is behind on, in the register's order. An approved one has none.
@@ -94,7 +89,7 @@ fn Lag.between(draft: Release, source: Release, kind: Kind) -> Lag {
     version: source.version,
     says: draft.declaration(kind),
     counts,
-    is_silence: counts == draft.undeclared(kind),
+    is_silence: draft.is_silence(kind, counts),
   }
 }
 
@@ -139,16 +134,19 @@ pub fn caught_up(take draft: Release, chosen: [Lag]) -> Release {
     invariant has_taken_just(draft, old draft, chosen[..done])
     invariant if done == 0 { identical(draft, old draft) }
 
-    match lag.entry() {
-      some(declaration) => draft.declarations[lag.kind_id] = declaration
-      none => _ = draft.declarations.swap_remove(lag.kind_id)
-    }
+    draft.declare(lag.kind_id, lag.counts, lag.is_silence)
   }
 
   draft
 }
 
-// ## The ticket's rules
+// ## What the claims and the store's rules go by
+
+// The entry that using the correction has to leave. This checks `Release.declare`, so it mustn't
+// call that.
+pub fn Lag.entry(self) -> Declaration? {
+  if @is_silence { none } else { @counts }
+}
 
 // Whether each chosen kind has what its warning showed, and every other is as it was.
 pub spec fn has_taken_just(now: Release, was: Release, chosen: [Lag]) -> Bool {

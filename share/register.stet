@@ -135,12 +135,26 @@ pub fn Release.declaration(self, kind: Kind) -> Declaration {
   @declarations.get(kind.id) else @undeclared(kind)
 }
 
-// Whether it says more than silence would. A copy or a renumbering can leave an entry that doesn't.
-pub fn Release.declares(self, kind: Kind) -> Bool { @declaration(kind) != @undeclared(kind) }
-
 // What the release counts as saying about a kind that it doesn't mention.
 pub fn Release.undeclared(self, kind: Kind) -> Declaration {
   Declaration { writes: if @predates(kind) { :nothing } else { :blank } }
+}
+
+// Whether saying this is no more than silence: the release would count as saying it with no entry.
+// An edit stores no such entry, but a copy or a renumbering can leave one. That one doesn't keep
+// its kind listed. It's still an entry, so it stays as it is if the release is copied or
+// renumbered.
+pub fn Release.is_silence(self, kind: Kind, declaration: Declaration) -> Bool {
+  declaration == @undeclared(kind)
+}
+
+// Every edit of what a draft says about one kind comes through here.
+pub fn Release.declare(edit self, kind_id: Str, declaration: Declaration, is_silence: Bool) {
+  if is_silence {
+    _ = @declarations.swap_remove(kind_id)
+  } else {
+    @declarations[kind_id] = declaration
+  }
 }
 
 // A beta of 3.0 probably has 3.0's new data already, so only the numbers are compared.

@@ -152,9 +152,9 @@ pub fn State.remove_kind(edit self, editor: Editor, id: Str) {
 
   kind = @kind(editor, id)
   saved = @releases.all().values()
-  if saved.first_where(
-    it => it.declarations.get(id) is some(entry) and not is_idle(entry, it, kind)
-  ) is some(release) {
+  if saved.first_where(it => {
+    it.declarations.get(id) is some(entry) and (it.is_approved() or not it.is_silence(kind, entry))
+  }) is some(release) {
     fail calls.invalid(
       "Release {release.version} has a declaration for this data, so it has to stay listed."
     )
@@ -168,12 +168,7 @@ pub fn State.remove_kind(edit self, editor: Editor, id: Str) {
   @kinds.remove(id)
 }
 
-// Whether a draft's entry says no more than silence would.
-fn is_idle(entry: Declaration, release: Release, kind: Kind) -> Bool {
-  not release.is_approved() and entry == release.undeclared(kind)
-}
-
-// Only idle entries are left by now, so this isn't an edit to those drafts.
+// Any entry that's left by now is only silence, so this isn't an edit to those drafts.
 fn State.forget_kind_in_drafts(edit self, kind_id: Str) {
   claim identical(self, State { ..old self, releases: @releases })
   claim every key: Text {
@@ -320,13 +315,17 @@ pub spec fn State.has_used_just(self, before: State, id: Str, chosen: [Lag]) -> 
     }
 }
 
-// Whether no release that's in both says anything different about a kind that's still listed.
-pub spec fn State.has_same_declarations(self, other: State) -> Bool {
+// Whether each release that's in both has the same entries, apart from any that said no more than
+// silence and has gone with its kind.
+pub spec fn State.has_same_declarations(self, before: State) -> Bool {
   every id: Text {
-    if @releases.row(id) is some(now) and other.releases.row(id) is some(was) {
+    if @releases.row(id) is some(now) and before.releases.row(id) is some(was) {
       every kind_id: Text {
         now.declarations.get(kind_id) == was.declarations.get(kind_id)
-          or (@kinds.row(kind_id) is none and not now.declarations.has(kind_id))
+          or (@kinds.row(kind_id) is none
+            and not now.declarations.has(kind_id)
+            and before.kinds.row(kind_id) is some(kind)
+            and was.declarations.get(kind_id) == was.undeclared(kind))
       }
     }
   }
@@ -348,7 +347,7 @@ pub spec fn State.says(self, release_id: Str, kind_id: Str, declaration: Declara
 }
 
 // Whether the release has no entry for the kind that says just what silence would.
-pub spec fn State.has_no_idle_declaration(self, release_id: Str, kind_id: Str) -> Bool {
+pub spec fn State.stores_no_silence(self, release_id: Str, kind_id: Str) -> Bool {
   @releases.row(release_id) is some(release)
     and @kinds.row(kind_id) is some(kind)
     and release.declarations.get(kind_id) != release.undeclared(kind)

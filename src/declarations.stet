@@ -17,7 +17,7 @@ export mutation set(
     if (old db).says(release_id, kind_id, result) {
       identical(db, old db)
     } else {
-      db.has_no_idle_declaration(release_id, kind_id)
+      db.stores_no_silence(release_id, kind_id)
     }
   }
 
@@ -29,13 +29,7 @@ export mutation set(
   declaration = checked(kind, change.over(draft.declaration(kind)))
   if declaration == draft.declaration(kind) { return declaration }
 
-  // What silence would say gets no entry.
-  if declaration == draft.undeclared(kind) {
-    _ = draft.declarations.swap_remove(kind_id)
-  } else {
-    draft.declarations[kind_id] = declaration
-  }
-
+  draft.declare(kind_id, declaration, draft.is_silence(kind, declaration))
   db.save_draft(editor, release_id, draft)
   db.record(editor, edit tx, release_id, state.describe_edit(draft, kind.name, declaration))
   declaration

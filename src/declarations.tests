@@ -158,7 +158,8 @@ test "a format or a kind that a release names can't be removed" {
   })
 }
 
-test "saving a copied declaration as what silence would say frees its kind" with test_tabs {
+test "a kind can be removed after an untouched save of a copied entry that's only silence"
+    with test_tabs {
   play(() => {
     ann = invited("ann")
     kind_id = ann.send(Server.kinds.add("Trash", "", "3.0"))
@@ -178,7 +179,7 @@ test "saving a copied declaration as what silence would say frees its kind" with
 
 // Returns the id of Trash, which is first kept by 3.0. The draft 2.9 has an entry that says that it
 // writes none, which was made while it was numbered 3.0.
-fn with_idle_entry(ann: TestClient) -> Text {
+fn with_stored_silence(ann: TestClient) -> Text {
   kind_id = ann.send(Server.kinds.add("Trash", "", "3.0"))
   _ = ann.send(Server.releases.add("3.0", "", none))
   _ = ann.send(declaring(ann, "3.0", "Trash", Declaration { writes: :nothing }))
@@ -189,7 +190,7 @@ fn with_idle_entry(ann: TestClient) -> Text {
 test "an untouched save doesn't change what a draft says once it's renumbered" {
   play(() => {
     (ann, bo) = (invited("ann"), invited("bo"))
-    kind_id = with_idle_entry(ann)
+    kind_id = with_stored_silence(ann)
     earlier = (register_of(ann), newest_lines(ann))
     _ = bo.send(declaring(bo, "2.9", "Trash", Declaration { writes: :nothing }))
     expect (register_of(ann), newest_lines(ann)) == earlier
@@ -202,7 +203,7 @@ test "an entry that says no more than silence goes with its kind, and that's nob
     with test_tabs {
   play(() => {
     (ann, manager) = (invited("ann"), signed_in("manager"))
-    tab = manager.open_tab("/data/{with_idle_entry(ann)}")
+    tab = manager.open_tab("/data/{with_stored_silence(ann)}")
     for step in ["Remove this kind", "Remove"] { tab.click(step) }
     expect release_of(ann, "2.9").declarations.is_empty()
     expect newest_lines(ann)[..2]

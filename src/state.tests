@@ -462,7 +462,7 @@ test "every change is in the history, under its author's name" {
   expect broken_by(:manager, db => db.history.put(("notes", "new"), forged)) == rule
 }
 
-test "a draft loses an entry with no line of its own only if that's idle, and its kind goes too" {
+test "a draft loses an entry with no line of its own only if that's silence, and its kind goes too" {
   (writes, is_removed) = each((Writes.blank, true), (Writes.blank, false), (Writes.nothing, true))
   var listed = sample_state()
   listed.kinds.insert("settings", Kind { id: "settings", name: "Settings" })

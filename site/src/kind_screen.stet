@@ -54,7 +54,8 @@ fn removal_refusal(loaded: Overview, kind: Kind) -> Text? {
     return "A correction names this data, so it has to stay listed."
   }
 
-  if loaded.register.releases.last_where(it => it.declares(kind)) is some(release) {
+  if loaded.register.releases.last_where(it => not it.is_silence(kind, it.declaration(kind)))
+      is some(release) {
     return "Release {release.version} has a declaration for this data, so it has to stay listed."
   }
 
