@@ -153,25 +153,6 @@ pub fn doubts_about(register: Register, way_back: Version?) -> List<Correction> 
   })
 }
 
-// Why a deputy can't approve a draft while there are such doubts.
-pub const way_back_in_doubt =
-  "An open correction covers the way back, so only a manager can approve it."
-
-// Why a deputy can't approve anything while these kinds are new.
-pub fn needs_a_manager(new_kinds: [Kind]) -> Text {
-  names = new_kinds.map(kind => Text(kind.name)).join(", ")
-  if new_kinds.size == 1 {
-    "{names} is new, so it needs a manager."
-  } else {
-    "{names} are new, so they need a manager."
-  }
-}
-
-// Why a deputy can't approve a draft that they've worked on.
-pub fn needs_someone_else(draft: Release) -> Text {
-  "You added or changed {draft.version}, so someone else has to approve it."
-}
-
 // What an approver was shown. The approval is refused if any of it has changed since. Approved
 // releases only change by a manager's decision, and neither count ever falls, so the two are enough
 // to tell whether they're the same.
@@ -183,9 +164,6 @@ pub data Review {
   decision_count: Int,
   way_back: Version?,
 }
-
-pub const out_of_date =
-  "The register has changed since you reviewed this release. Look again before you approve it."
 
 // A kind of data as the approval would freeze it, and what the release says about it.
 pub data ReviewedKind { name: Name, since: Version?, declaration: Declaration }

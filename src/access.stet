@@ -147,7 +147,7 @@ pub fn State.remove_kind(edit self, editor: Editor, id: Str) {
 
   @check_kind_is_not_frozen(id)
   if @corrections.all().values().any(it => it.kind_id == id and it.is_standing()) {
-    fail calls.invalid("A correction names this data, so it has to stay listed.")
+    fail calls.invalid(refusals.kind_is_corrected)
   }
 
   kind = @kind(editor, id)
@@ -155,13 +155,11 @@ pub fn State.remove_kind(edit self, editor: Editor, id: Str) {
   if saved.first_where(it => {
     it.declarations.get(id) is some(entry) and (it.is_approved() or not it.is_silence(kind, entry))
   }) is some(release) {
-    fail calls.invalid(
-      "Release {release.version} has a declaration for this data, so it has to stay listed."
-    )
+    fail calls.invalid(refusals.kind_is_declared(release))
   }
 
   if not editor.may.remove_any_kind and not @has_listed(editor.id, id) {
-    fail calls.forbidden("Only a manager or whoever listed {kind.name} can remove it.")
+    fail calls.forbidden(refusals.kind_is_someone_elses(kind))
   }
 
   @forget_kind_in_drafts(id)
@@ -203,9 +201,7 @@ spec fn has_at_most_lost(now_row: Release?, old_row: Release?, kind_id: Str) -> 
 
 fn State.check_kind_is_not_frozen(self, id: Str) {
   if @kinds.get(id) is some(kind) and @register().is_kind_frozen(id) {
-    fail calls.invalid(
-      "{kind.name} is part of an approved release, so it can't be renamed or removed."
-    )
+    fail calls.invalid(refusals.kind_is_frozen(kind))
   }
 }
 

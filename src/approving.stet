@@ -49,23 +49,23 @@ pub fn State.approve(
   register = @register()
   draft = @catch_up(register, saved, ticked)
   current = Review.of(register, draft)
-  seen.check_unchanged(current, message: review.out_of_date)
+  seen.check_unchanged(current, message: refusals.out_of_date)
   check_approval(tx.role, current, note)
 
   new_kinds = register.new_kinds()
   if not new_kinds.is_empty() and not approver.may.approve_with_new_kinds {
-    fail calls.forbidden(review.needs_a_manager(new_kinds))
+    fail calls.forbidden(refusals.needs_a_manager(new_kinds))
   }
 
   if not approver.may.approve_with_doubts
       and not review.doubts_about(register, current.way_back).is_empty() {
-    fail calls.forbidden(review.way_back_in_doubt)
+    fail calls.forbidden(refusals.way_back_in_doubt)
   }
 
   // Using a correction is a change to the draft, like any other edit.
   if not approver.may.approve_own_work
       and (not ticked.is_empty() or @has_worked_on(tx.user_id, id)) {
-    fail calls.forbidden(review.needs_someone_else(draft))
+    fail calls.forbidden(refusals.needs_someone_else(draft))
   }
 
   approval = Approval {

@@ -22,6 +22,7 @@ import ../share/correction {
   frozen_declarations,
 }
 import ../share/effects { AcceptanceEffects, WithdrawalEffects }
+import ../share/refusals
 import ../share/review { Review }
 import ../share/safety
 import ../share/versions { Version }

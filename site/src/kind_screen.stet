@@ -2,6 +2,7 @@
 import calls
 import router
 import widgets/dialog
+import ../../share/refusals
 import ../../share/register { Kind }
 import ../../src/kinds { Contents }
 import ../../src/overview { Overview }
@@ -44,23 +45,22 @@ pub view SinceBadge(kind: Kind) {
   if kind.since is some(since) { <span class="badge">"Since {since}"</span> }
 }
 
-// Why the server wouldn't let this person remove the kind.
+// Why the server wouldn't let this person remove the kind. If several drafts declare it, this names
+// the lowest version, and the server names the one that was added first.
 fn removal_refusal(loaded: Overview, kind: Kind) -> Text? {
-  if loaded.register.is_kind_frozen(kind.id) {
-    return "{kind.name} is part of an approved release, so it can't be renamed or removed."
-  }
+  if loaded.register.is_kind_frozen(kind.id) { return refusals.kind_is_frozen(kind) }
 
   if loaded.register.corrections.any(it => it.kind_id == kind.id and it.is_standing()) {
-    return "A correction names this data, so it has to stay listed."
+    return refusals.kind_is_corrected
   }
 
   if loaded.register.releases.last_where(it => not it.is_silence(kind, it.declaration(kind)))
       is some(release) {
-    return "Release {release.version} has a declaration for this data, so it has to stay listed."
+    return refusals.kind_is_declared(release)
   }
 
   if loaded.may.remove_any_kind or loaded.own.kind_ids.has(kind.id) { return none }
-  "Only a manager or whoever listed {kind.name} can remove it."
+  refusals.kind_is_someone_elses(kind)
 }
 
 view KindButtons(kind: Kind, is_frozen: Bool, refusal: Text?) {

@@ -13,6 +13,7 @@
 // there were changes both before and after the dialog opened, that takes two presses.
 import calls
 import ../../share/behind { Lag, caught_up, lags_of }
+import ../../share/refusals
 import ../../share/register { Register, Release, Remark }
 import ../../share/review { Review }
 import ../../src/approvals
@@ -44,7 +45,7 @@ pub helper review_session(register: Register, release: Release, chosen: List<Lag
   pub fn send(note: Remark, ticked: List<Lag>) {
     if @has_changed_since_opening {
       @snapshot = register
-      fail calls.invalid(review.out_of_date)
+      fail calls.invalid(refusals.out_of_date)
     }
 
     await Server.approvals.approve(release.id, @before_opening.seen, note, ticked) catch e {
