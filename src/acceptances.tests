@@ -1,6 +1,7 @@
 import calls { Edit }
 import test_tabs { css, in_row }
 import server/scenarios { TestClient, kill, start, wait }
+import ../share/details { KindDetails }
 import ../share/effects { WayBackChange }
 import ../share/register { Declaration, Name }
 import ./corrections
@@ -134,8 +135,8 @@ test "a correction isn't accepted under a name that the manager didn't see" {
     list_attachments(ann)
     behind = accepting(manager, propose(ann, "2.0", "Attachments", "files", ["files"]))
     renaming = Edit.of(
-      kinds.Details { name: "Attachments", description: "" },
-      kinds.Details { name: "Backups", description: "" },
+      KindDetails { name: "Attachments", description: "" },
+      KindDetails { name: "Backups", description: "" },
     )
     _ = ann.send(Server.kinds.update(kind_of(ann, "Attachments").id, renaming))
     expect manager.send(behind) fails e and e.code == "changed_elsewhere"

@@ -3,6 +3,7 @@ import test_tabs
 import server/access_test { Customer }
 import server/scenarios { TestClient, anonymous, becomes_true, checkpoint, wait }
 import server/two_worlds
+import ../share/details { ReleaseDetails }
 import ../share/register { Declaration, Name, Writes }
 import ../share/versions { Version }
 import ./account
@@ -131,7 +132,7 @@ fn set_up_users(name: Str) -> Customer {
 // of the draft that it adds.
 fn edit_register(developer: TestClient, name: Str) -> Version {
   version = Version.of("{name.size}.0") else panic("it's a version")
-  details = releases.Details { version, summary: "" }
+  details = ReleaseDetails { version, summary: "" }
   release_id = developer.send(Server.releases.add(version, "", none))
   _ = developer.send(Server.releases.update(release_id, Edit.of(details, details)))
   kind = Name.of(name) else panic("it's short enough")

@@ -4,6 +4,7 @@ import sim { Sim }
 import tasks
 import server/scenarios { Reply, TestClient }
 import ../share/behind { Lag, caught_up, lags_of }
+import ../share/details { KindContents, KindDetails, ReleaseContents, ReleaseDetails }
 import ../share/effects { AcceptanceEffects, WayBackChange, WithdrawalEffects }
 import ../share/register { Declaration, Kind, Name, Register, Release, Remark, Writes }
 import ../share/review { Review }
@@ -327,8 +328,8 @@ fn send(member: TestClient, action: Action, shown: Register) -> Reply {
     }
     :remove(data) => {
       kind = kind_in(shown, data)
-      details = kinds.Details { name: kind.name, description: "" }
-      member.post_call(Server.kinds.remove(kind.id, Seen.of(kinds.Contents {
+      details = KindDetails { name: kind.name, description: "" }
+      member.post_call(Server.kinds.remove(kind.id, Seen.of(KindContents {
         details,
         formats: kind.formats,
       })))
@@ -355,10 +356,7 @@ fn send(member: TestClient, action: Action, shown: Register) -> Reply {
     )
     :delete(number) => {
       release = release_in(shown, number)
-      contents = releases.Contents {
-        details: details_of(number),
-        declarations: release.declarations,
-      }
+      contents = ReleaseContents { details: details_of(number), declarations: release.declarations }
 
       member.post_call(Server.releases.delete(release.id, Seen.of(contents)))
     }
@@ -445,8 +443,8 @@ fn version_of(number: Number) -> Version { Version.of(number.text) else panic("i
 
 fn name_of(text: Str) -> Name { Name.of(text) else panic("it's short enough") }
 
-fn details_of(number: Number) -> releases.Details {
-  releases.Details { version: version_of(number), summary: "" }
+fn details_of(number: Number) -> ReleaseDetails {
+  ReleaseDetails { version: version_of(number), summary: "" }
 }
 
 fn declaration_of(says: Says) -> Declaration {

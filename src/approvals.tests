@@ -3,6 +3,7 @@ import sim
 import tasks
 import test_tabs { css }
 import server/scenarios { TestClient, becomes_true, wait }
+import ../share/details { KindDetails, ReleaseContents, ReleaseDetails }
 import ../share/register { Declaration }
 import ../share/review
 import ./kinds
@@ -85,9 +86,8 @@ test "not even a manager can change, delete or reapprove an approved release" {
   play(() => {
     manager = shipped_up_to_2_0()
     release = release_of(manager, "2.0")
-    details = releases.Details { version: "2.0", summary: release.summary }
-    contents = releases.Contents { details, declarations: release.declarations }
-    renumbering = Edit.of(details, releases.Details { ..details, version: "2.5" })
+    (details, contents) = (ReleaseDetails.of(release), ReleaseContents.of(release))
+    renumbering = Edit.of(details, ReleaseDetails { ..details, version: "2.5" })
     frozen = "Release 2.0 has been approved, so it's frozen."
 
     expect manager.send(declaring(manager, "2.0", "Notes", Declaration {})) fails e
@@ -163,12 +163,12 @@ test "a blank that was approved can't be hidden by removing or renaming its kind
     id = manager.send(Server.kinds.add("Trash", "", none))
     approve(manager, "2.1")
     fixed = "Trash is part of an approved release, so it can't be renamed or removed."
-    trash = kinds.Details { name: "Trash", description: "" }
-    renaming = Edit.of(trash, kinds.Details { name: "Bin", description: "" })
+    trash = KindDetails { name: "Trash", description: "" }
+    renaming = Edit.of(trash, KindDetails { name: "Bin", description: "" })
     expect manager.send(removing_kind(manager, "Trash")) fails e and e.message == fixed
     expect manager.send(Server.kinds.update(id, renaming)) fails e and e.message == fixed
 
-    describing = Edit.of(trash, kinds.Details { name: "Trash", description: "Old notes" })
+    describing = Edit.of(trash, KindDetails { name: "Trash", description: "Old notes" })
     _ = manager.send(Server.kinds.update(id, describing))
     expect kind_of(manager, "Trash").description == "Old notes"
   })

@@ -2,6 +2,7 @@
 import calls { Edit }
 import test_tabs
 import server/scenarios { TestClient, wait }
+import ../share/details { KindDetails }
 import ../share/register { Declaration }
 import ./formats
 import ./kinds
@@ -37,8 +38,8 @@ fn save(member: TestClient, work: Work) {
     :declaration =>
       _ = member.send(declaring(member, "1.0", "Ink", Declaration { writes: :nothing }))
     :kind_description => {
-      was = kinds.Details { name: "Ink", description: "" }
-      change = Edit.of(was, kinds.Details { ..was, description: "New" })
+      was = KindDetails { name: "Ink", description: "" }
+      change = Edit.of(was, KindDetails { ..was, description: "New" })
       _ = member.send(Server.kinds.update(kind_id, change))
     }
     :new_format => member.send(Server.formats.add(kind_id, "png", ""))

@@ -2,6 +2,7 @@ import calls { Edit }
 import sim { Sim }
 import test_tabs { css }
 import server/scenarios { TestClient }
+import ../share/details { KindDetails }
 import ../share/register { Remark }
 import ../share/versions { Version }
 import ./account { UserName }
@@ -61,8 +62,8 @@ test "the history tells of just the parts that an edit changed, in any combinati
       Server.kinds.update(
         kind_id,
         Edit.of(
-          kinds.Details { name: "Notes", description: "" },
-          kinds.Details { name: if is_renamed { "Pages" } else { "Notes" }, description: remark },
+          KindDetails { name: "Notes", description: "" },
+          KindDetails { name: if is_renamed { "Pages" } else { "Notes" }, description: remark },
         ),
       )
     )

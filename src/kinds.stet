@@ -1,16 +1,10 @@
 // Listing the kinds of data that the app keeps.
 import calls { Edit, Seen }
 import server/backend { Tx }
+import ../share/details { KindContents, KindDetails }
 import ../share/register { Format, Kind, Name, Remark, trimmed }
 import ../share/versions { Version }
 import ./state { State }
-
-pub data Details { name: Name, description: Remark }
-
-// All that would be lost if a kind were removed.
-pub data Contents { details: Details, formats: List<Format> }
-
-fn details_of(kind: Kind) -> Details { Details { name: kind.name, description: kind.description } }
 
 export mutation add(
   edit db: State,
@@ -27,12 +21,17 @@ export mutation add(
   id
 }
 
-export mutation update(edit db: State, edit tx: Tx, id: Text, change: Edit<Details>) -> Details {
+export mutation update(
+  edit db: State,
+  edit tx: Tx,
+  id: Text,
+  change: Edit<KindDetails>,
+) -> KindDetails {
   editor = state.editor(tx)
   kind = db.kind(editor, id)
-  details = change.over(details_of(kind))
+  details = change.over(KindDetails.of(kind))
   edited = Kind { ..kind, name: trimmed(details.name), description: details.description }
-  if edited == kind { return details_of(kind) }
+  if edited == kind { return KindDetails.of(kind) }
 
   db.save_kind(editor, id, edited)
   text = if edited.name == kind.name {
@@ -44,13 +43,13 @@ export mutation update(edit db: State, edit tx: Tx, id: Text, change: Edit<Detai
   }
 
   db.record(editor, edit tx, id, text)
-  details_of(edited)
+  KindDetails.of(edited)
 }
 
-export mutation remove(edit db: State, edit tx: Tx, id: Text, seen: Seen<Contents>) {
+export mutation remove(edit db: State, edit tx: Tx, id: Text, seen: Seen<KindContents>) {
   editor = state.editor(tx)
   kind = db.kind(editor, id)
-  seen.check_unchanged(Contents { details: details_of(kind), formats: kind.formats })
+  seen.check_unchanged(KindContents.of(kind))
   db.remove_kind(editor, id)
   db.record(editor, edit tx, id, "removed {kind.name} from the kinds of data")
 }

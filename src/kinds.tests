@@ -30,14 +30,16 @@ test "a kind can't be renamed to another's name, but can change its own name's c
     ann = invited("ann")
     _ = ann.send(Server.kinds.add("Études", "", none))
     id = ann.send(Server.kinds.add("Tags", "", none))
-    seen = Details { name: "Tags", description: "" }
-    expect ann.send(Server.kinds.update(id, Edit.of(seen, Details {
+    seen = KindDetails { name: "Tags", description: "" }
+    expect ann.send(Server.kinds.update(id, Edit.of(seen, KindDetails {
       ..seen,
       name: " études",
     }))) fails e and e.message == "Études is already listed."
 
-    expect ann.send(Server.kinds.update(id, Edit.of(seen, Details { ..seen, name: "TAGS" }))).name
-      == "TAGS"
+    expect ann.send(Server.kinds.update(id, Edit.of(seen, KindDetails {
+      ..seen,
+      name: "TAGS",
+    }))).name == "TAGS"
   })
 }
 
@@ -122,11 +124,14 @@ test "a page that's behind can't overwrite or remove a kind that someone else ha
   play(() => {
     (ann, bo) = (invited("ann"), invited("bo"))
     id = ann.send(Server.kinds.add("Notes", "", none))
-    seen = Details { name: "Notes", description: "" }
-    _ = ann.send(Server.kinds.update(id, Edit.of(seen, Details { ..seen, description: "Files" })))
+    seen = KindDetails { name: "Notes", description: "" }
+    _ = ann.send(Server.kinds.update(id, Edit.of(seen, KindDetails {
+      ..seen,
+      description: "Files",
+    })))
 
-    renaming = Server.kinds.update(id, Edit.of(seen, Details { ..seen, name: "Pages" }))
-    removing = Server.kinds.remove(id, Seen.of(Contents { details: seen, formats: [] }))
+    renaming = Server.kinds.update(id, Edit.of(seen, KindDetails { ..seen, name: "Pages" }))
+    removing = Server.kinds.remove(id, Seen.of(KindContents { details: seen, formats: [] }))
     expect bo.send(renaming) fails e and e.code == "changed_elsewhere"
     expect bo.send(removing) fails e and e.code == "changed_elsewhere"
   })

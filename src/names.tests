@@ -3,6 +3,7 @@ import calls { Edit }
 import sim { Sim }
 import tasks
 import server/scenarios
+import ../share/details { KindDetails }
 import ../share/register { Name }
 import ./account { UserName }
 import ./formats
@@ -57,8 +58,8 @@ test "no way of listing or renaming takes a name that looks like another" (_seed
 
     // A space that's there in one name and not in the other can be seen.
     other = ann.send(Server.kinds.add("Synclog", "", none))
-    seen = kinds.Details { name: "Synclog", description: "" }
-    renaming = Edit.of(seen, kinds.Details { ..seen, name: disguised("Sync log") })
+    seen = KindDetails { name: "Synclog", description: "" }
+    renaming = Edit.of(seen, KindDetails { ..seen, name: disguised("Sync log") })
     for reply in [
       ann.post_call(Server.kinds.add(disguised("Sync log"), "", none)),
       ann.post_call(Server.kinds.update(other, renaming)),
@@ -70,7 +71,7 @@ test "no way of listing or renaming takes a name that looks like another" (_seed
     unseen = Name.of("\u{200b}{sim.one_of(invisibles)}") else panic("it isn't all spaces")
     for reply in [
       ann.post_call(Server.kinds.add(unseen, "", none)),
-      ann.post_call(Server.kinds.update(other, Edit.of(seen, kinds.Details {
+      ann.post_call(Server.kinds.update(other, Edit.of(seen, KindDetails {
         ..seen,
         name: unseen,
       }))),

@@ -1,18 +1,10 @@
 // Adding, editing and deleting drafts.
 import calls { Edit, Seen }
 import server/backend { Tx }
+import ../share/details { ReleaseContents, ReleaseDetails }
 import ../share/register { Declaration, Release, Remark }
 import ../share/versions { Version }
 import ./state { State }
-
-pub data Details { version: Version, summary: Remark }
-
-// All that would be lost if a draft were deleted.
-pub data Contents { details: Details, declarations: Map<Text, Declaration> }
-
-fn details_of(release: Release) -> Details {
-  Details { version: release.version, summary: release.summary }
-}
 
 // The draft starts with what the release whose id is `copy_of` counts as saying, or else blank.
 export mutation add(
@@ -36,11 +28,16 @@ export mutation add(
   id
 }
 
-export mutation update(edit db: State, edit tx: Tx, id: Text, change: Edit<Details>) -> Details {
+export mutation update(
+  edit db: State,
+  edit tx: Tx,
+  id: Text,
+  change: Edit<ReleaseDetails>,
+) -> ReleaseDetails {
   editor = state.editor(tx)
   draft = db.draft(editor, id)
-  details = change.over(details_of(draft))
-  if details == details_of(draft) { return details }
+  details = change.over(ReleaseDetails.of(draft))
+  if details == ReleaseDetails.of(draft) { return details }
 
   db.save_draft(editor, id, Release { ..draft, version: details.version, summary: details.summary })
   text = if details.version == draft.version {
@@ -55,10 +52,10 @@ export mutation update(edit db: State, edit tx: Tx, id: Text, change: Edit<Detai
   details
 }
 
-export mutation delete(edit db: State, edit tx: Tx, id: Text, seen: Seen<Contents>) {
+export mutation delete(edit db: State, edit tx: Tx, id: Text, seen: Seen<ReleaseContents>) {
   editor = state.editor(tx)
   draft = db.draft(editor, id)
-  seen.check_unchanged(Contents { details: details_of(draft), declarations: draft.declarations })
+  seen.check_unchanged(ReleaseContents.of(draft))
   db.remove_draft(editor, id)
   db.record(editor, edit tx, id, "deleted the draft {draft.version}")
 }

@@ -62,11 +62,16 @@ test "a page that's behind can't overwrite or delete someone else's work" {
   play(() => {
     (ann, bo) = (invited("ann"), invited("bo"))
     id = ann.send(Server.releases.add("2.0", "", none))
-    seen = Details { version: "2.0", summary: "" }
-    _ = ann.send(Server.releases.update(id, Edit.of(seen, Details { ..seen, summary: "Sync" })))
+    seen = ReleaseDetails { version: "2.0", summary: "" }
+    _ = ann.send(Server.releases.update(id, Edit.of(seen, ReleaseDetails {
+      ..seen,
+      summary: "Sync",
+    })))
 
-    renumbering = Server.releases.update(id, Edit.of(seen, Details { ..seen, version: "3.0" }))
-    deleting = Server.releases.delete(id, Seen.of(Contents { details: seen, declarations: Map() }))
+    renumbering =
+      Server.releases.update(id, Edit.of(seen, ReleaseDetails { ..seen, version: "3.0" }))
+    deleting =
+      Server.releases.delete(id, Seen.of(ReleaseContents { details: seen, declarations: Map() }))
     expect bo.send(renumbering) fails e and e.code == "changed_elsewhere"
     expect bo.send(deleting) fails e and e.code == "changed_elsewhere"
   })

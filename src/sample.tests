@@ -15,6 +15,7 @@ import calls { Edit, ExportCall, Seen }
 import test_tabs { BrowserTab }
 import server/scenarios { TestClient }
 import ../share/behind { caught_up, lags_of }
+import ../share/details { KindContents, ReleaseDetails }
 import ../share/effects { AcceptanceEffects, WayBackChange, WithdrawalEffects }
 import ../share/register {
   Declaration, Format, Kind, Name, Reason, Register, Release, Remark, WithdrawalAction,
@@ -107,8 +108,7 @@ pub fn list_attachments(developer: TestClient) {
 
 pub fn removing_kind(member: TestClient, name: Str) -> ExportCall<()> {
   kind = kind_of(member, name)
-  details = kinds.Details { name: kind.name, description: kind.description }
-  Server.kinds.remove(kind.id, Seen.of(kinds.Contents { details, formats: kind.formats }))
+  Server.kinds.remove(kind.id, Seen.of(KindContents.of(kind)))
 }
 
 pub fn removing_format(member: TestClient, kind: Str, name: Name) -> ExportCall<()> {
@@ -135,11 +135,8 @@ pub fn edit_details(
   summary: Remark? = none,
 ) {
   release = release_of(developer, draft)
-  seen = releases.Details { version: release.version, summary: release.summary }
-  edited = releases.Details {
-    version: version else seen.version,
-    summary: summary else seen.summary,
-  }
+  seen = ReleaseDetails.of(release)
+  edited = ReleaseDetails { version: version else seen.version, summary: summary else seen.summary }
 
   _ = developer.send(Server.releases.update(release.id, Edit.of(seen, edited)))
 }

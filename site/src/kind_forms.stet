@@ -1,8 +1,9 @@
 // The forms for kinds of data.
 import editing { Draft }
 import router
+import ../../share/details { KindDetails }
 import ../../share/register { Kind }
-import ../../src/kinds { Details }
+import ../../src/kinds
 import ./forms { Field, FormButtons, FormDialog }
 
 pub view NewKindDialog(on.close) {
@@ -31,7 +32,7 @@ pub view NewKindDialog(on.close) {
 }
 
 pub view KindDialog(kind: Kind, is_frozen: Bool, on.close) {
-  var draft = Draft.of(details_of(kind))
+  var draft = Draft.of(KindDetails.of(kind))
 
   <FormDialog title="Details of {kind.name}" on.close={on.close()}>
     <form
@@ -55,8 +56,4 @@ pub view KindDialog(kind: Kind, is_frozen: Bool, on.close) {
       <FormButtons submit="Save" on.close={on.close()}/>
     </form>
   </FormDialog>
-}
-
-pub fn details_of(kind: Kind) -> Details {
-  Details { name: kind.name, description: kind.description }
 }

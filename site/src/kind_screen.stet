@@ -2,13 +2,14 @@
 import calls
 import router
 import widgets/dialog
+import ../../share/details { KindContents }
 import ../../share/refusals
 import ../../share/register { Kind }
-import ../../src/kinds { Contents }
+import ../../src/kinds
 import ../../src/overview { Overview }
 import ./format_table { FormatTable, NewFormatForm }
 import ./history_screen { LatestChanges }
-import ./kind_forms { KindDialog, details_of }
+import ./kind_forms { KindDialog }
 import ./layout { Shell }
 
 view KindScreen(id: Text) at "/data/{id}" in Shell {
@@ -64,7 +65,7 @@ fn removal_refusal(loaded: Overview, kind: Kind) -> Text? {
 }
 
 view KindButtons(kind: Kind, is_frozen: Bool, refusal: Text?) {
-  live decision = calls.deciding_on(Contents { details: details_of(kind), formats: kind.formats })
+  live decision = calls.deciding_on(KindContents.of(kind))
   var is_editing = false
 
   action remove() {

@@ -1,8 +1,9 @@
 // The forms that add a release, and change its version and summary.
 import editing { Draft }
 import router
+import ../../share/details { ReleaseDetails }
 import ../../share/register { Release }
-import ../../src/releases { Details }
+import ../../src/releases
 import ./forms { Field, FormButtons, FormDialog, tell_of_approval }
 
 const version_hint = "Releases are put in order by this, so a late hotfix lands in the right place."
@@ -40,13 +41,13 @@ pub view NewReleaseDialog(others: List<Release>, on.close) {
 }
 
 pub view ReleaseDialog(release: Release, on.close) {
-  var draft = Draft.of(details_of(release))
+  var draft = Draft.of(ReleaseDetails.of(release))
 
   task close_if_approved {
     run while release.is_approved()
     restart on release.id
 
-    tell_of_approval(release, "its details", @draft.value() == details_of(release))
+    tell_of_approval(release, "its details", @draft.value() == ReleaseDetails.of(release))
     on.close()
   }
 
@@ -64,8 +65,4 @@ pub view ReleaseDialog(release: Release, on.close) {
       <FormButtons submit="Save" on.close={on.close()}/>
     </form>
   </FormDialog>
-}
-
-pub fn details_of(release: Release) -> Details {
-  Details { version: release.version, summary: release.summary }
 }

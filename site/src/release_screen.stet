@@ -2,9 +2,10 @@
 import calls
 import router
 import widgets/dialog
+import ../../share/details { ReleaseContents }
 import ../../share/register { Release }
 import ../../src/overview
-import ../../src/releases { Contents }
+import ../../src/releases
 import ./approval_panel { ApprovalPanel }
 import ./badges { StatusBadge }
 import ./correction_list { CorrectionList }
@@ -12,7 +13,7 @@ import ./declaration_table { DeclarationTable }
 import ./history_screen { LatestChanges }
 import ./layout { Shell }
 import ./older_releases { OlderReleases }
-import ./release_forms { ReleaseDialog, details_of }
+import ./release_forms { ReleaseDialog }
 import ./withdrawing { WithdrawalButton, WithdrawalRecord }
 
 view ReleaseScreen(id: Text) at "/releases/{id}" in Shell {
@@ -79,8 +80,7 @@ view DraftButtons(release: Release) {
 }
 
 view DeleteButton(release: Release) {
-  live decision =
-    calls.deciding_on(Contents { details: details_of(release), declarations: release.declarations })
+  live decision = calls.deciding_on(ReleaseContents.of(release))
 
   action delete() {
     skip if running
