@@ -81,7 +81,3 @@ fn State.open_correction(self, id: Str) -> Correction {
 
   found
 }
-
-fn State.describe(self, proposed: Correction) -> Text {
-  "correction of {proposed.subject(@kinds.all().values())}, to {proposed.declaration.in_words()}"
-}

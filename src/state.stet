@@ -1,10 +1,14 @@
-// What the server saves. rules.stet has the rules that every change has to follow, and access.stet
-// says who may see and do what.
+// What the server saves. access.stet says what each role may see and do, and rules.stet has what
+// every change must follow. Each other part makes one sort of change, and ends with its specs.
 part access
 part approving
 part correcting
 part deciding
+part drafting
+part listing
+part recording
 part rules
+part using_corrections
 
 import calls { Seen }
 import unicode
@@ -35,7 +39,7 @@ pub type UserName = Text
 // One change to the register. `text` follows the author's name, as in "deleted the draft 3.0".
 pub data Event { author_id: Text, author_name: Text, at: Moment, text: Text }
 
-// The register's tables are private to this module, so other code has to go through access.stet.
+// The register's tables are private to this module, so other code has to go through its parts.
 pub type State {
   // By user id. Show these to others, and not email addresses.
   pub names: store.Table<Text, UserName> = store.Table(),
@@ -98,28 +102,6 @@ pub fn State.set_name(edit self, user_id: Str, name: UserName) {
 
 fn State.signature(self, tx: Tx) -> Signature {
   Signature { author_id: tx.user_id, author_name: @name_of(tx.user_id), at: tx.now }
-}
-
-// Whether this account has ever added or changed the release. Each change is in the history, which
-// is never rewritten, so this also knows of one that was undone or made in another role.
-fn State.has_worked_on(self, user_id: Str, release_id: Text) -> Bool {
-  claim result == (any key: (Text, Text) {
-    key.0 == release_id and @history.row(key)?.author_id == user_id
-  })
-
-  @history.all().under(release_id).keys().any(key => @history.get(key)?.author_id == user_id)
-}
-
-// A kind's history begins with its listing.
-fn State.has_listed(self, user_id: Str, kind_id: Text) -> Bool {
-  claim result == (any key: (Text, Text) {
-    key.0 == kind_id and @history.row(key)?.author_id == user_id and every other: (Text, Text) {
-      if other.0 == kind_id and other < key { @history.row(other) is none }
-    }
-  })
-
-  first = @history.all().under(kind_id).keys().first() else return false
-  @history.get(first)?.author_id == user_id
 }
 
 fn State.register(self) -> Register {
