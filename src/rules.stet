@@ -1,5 +1,7 @@
 // The rules that every change has to follow, whichever mutation makes it. If one is broken, nothing
 // is saved. Each `proved require` has `stet prove` show that no mutation can break that rule.
+//
+// `rules` lists them under headings, and the functions that test them follow under the same ones.
 part of state
 
 pub State is saved_state.Stored {
@@ -10,8 +12,8 @@ pub State is saved_state.Stored {
   fn rules(before: State, after: State, edit tx: Tx) {
     // A new table won't compile until it's listed here, so that it isn't left without a rule.
     State {
-      names,
-      inviters,
+      names: _,
+      inviters: _,
       kinds: _,
       releases: _,
       corrections: _,
@@ -20,31 +22,28 @@ pub State is saved_state.Stored {
       history: _,
     } = after
 
-    only_own_name = names.all_changes(before.names, (member_id, _, _) => member_id == tx.user_id)
+    // ### People
+
     kept_names = tx.keeps_rule(
       "only a manager can set someone else's name",
-      only_own_name or tx.role >= Role.manager.rank(),
+      sets_only_own_name(before, after, tx.user_id) or tx.role >= Role.manager.rank(),
     )
     proved require kept_names
 
-    // A name is all that the page shows of who made a change.
-    are_distinct = names.all_new_values(
-      before.names,
-      name => name,
-      name => names.all().values().count(other => look_alike(name, other)) == 1,
+    tx.guard_rule(
+      "nobody takes a name that looks like someone else's",
+      new_names_are_distinct(before, after),
     )
-    tx.guard_rule("nobody takes a name that looks like someone else's", are_distinct)
 
-    is_own = inviters.all_new_values(before.inviters, id => id, id => id == tx.user_id)
-    tx.guard_rule("an invitation belongs to whoever sent it", is_own)
+    tx.guard_rule(
+      "an invitation belongs to whoever sent it",
+      sends_only_own_invitations(before, after, tx.user_id),
+    )
 
-    // Roles aren't in a table of ours, so any change may be the one that takes a manager's away.
-    are_vouched_for = inviters.all().keys().all(id => {
-      tx.members.get(id)?.invited != true
-        or (inviters.get(id) is some(inviter_id) and is_active_manager(tx.members.get(inviter_id)))
-    })
-
-    tx.guard_rule("no invitation outlasts its sender's time as a manager", are_vouched_for)
+    tx.guard_rule(
+      "no invitation outlasts its sender's time as a manager",
+      invitations_are_vouched_for(after, tx),
+    )
 
     kept_read_only = tx.keeps_rule(
       "a viewer changes nothing",
@@ -52,17 +51,13 @@ pub State is saved_state.Stored {
     )
     proved require kept_read_only
 
+    // ### Kinds of data
+
     kept_since = tx.keeps_rule(
       "the version that first keeps a kind never changes",
       first_versions_stay(before, after),
     )
     proved require kept_since
-
-    kept_frozen = tx.keeps_rule(
-      "an approved release is never changed or deleted",
-      after.releases.all_old_rows(before.releases, release => release.approval is none),
-    )
-    proved require kept_frozen
 
     kept_kinds = tx.keeps_rule(
       "an approved release's kinds are never renamed or removed",
@@ -81,6 +76,14 @@ pub State is saved_state.Stored {
       frozen_declarations_stay(before, after),
     )
     proved require kept_meaning
+
+    // ### Approvals
+
+    kept_frozen = tx.keeps_rule(
+      "an approved release is never changed or deleted",
+      after.releases.all_old_rows(before.releases, release => release.approval is none),
+    )
+    proved require kept_frozen
 
     kept_roles = tx.keeps_rule(
       "approving takes a deputy, or with no way back a manager and a reason",
@@ -117,6 +120,8 @@ pub State is saved_state.Stored {
       tx.role >= Role.manager.rank() or approves_no_own_work(before, after, tx.user_id),
     )
     proved require kept_apart
+
+    // ### Corrections and withdrawals
 
     kept_decisions = tx.keeps_rule(
       "only a manager corrects, withdraws or reinstates a release",
@@ -161,16 +166,17 @@ pub State is saved_state.Stored {
     )
     proved require kept_true_steps
 
+    // ### The history
+
     kept_recorded = tx.keeps_rule(
       "every change is in the history, under its author's name",
-      changes_are_recorded(before, after) and events_are_signed(before, after, tx),
+      each_change_adds_a_line(before, after) and events_are_signed(before, after, tx),
     )
     proved require kept_recorded
 
-    // A line makes the draft its author's work, which bars a deputy from approving it.
     tx.guard_rule(
       "a save that leaves a draft saying the same isn't in the history",
-      only_changes_are_recorded(before, after),
+      unchanged_drafts_gain_no_line(before, after),
     )
 
     kept_history = tx.keeps_rule(
@@ -178,6 +184,8 @@ pub State is saved_state.Stored {
       after.history.all_old_rows(before.history, _ => false),
     )
     proved require kept_history
+
+    // ### Listed formats
 
     // The guards in `invariants` check this too, which covers rows that another build saved.
     if not tx.skips_proof {
@@ -223,18 +231,6 @@ pub State is saved_state.Stored {
   }
 }
 
-fn is_active_manager(account: members.Member?) -> Bool {
-  account is some(member) and member.role >= Role.manager.rank() and not member.disabled
-}
-
-fn is_register_unchanged(before: State, after: State) -> Bool {
-  after.kinds.all_changes(before.kinds, (_, _, _) => false)
-    and after.releases.all_changes(before.releases, (_, _, _) => false)
-    and after.corrections.all_changes(before.corrections, (_, _, _) => false)
-    and after.withdrawals.all_changes(before.withdrawals, (_, _, _) => false)
-    and after.history.all_changes(before.history, (_, _, _) => false)
-}
-
 // A new row's id is its key, and an edit leaves that alone. This matters because a declaration is
 // saved under its kind's key, but is looked up by the id in that kind's row.
 fn ids_follow_keys(before: State, after: State) -> Bool {
@@ -250,6 +246,46 @@ fn ids_follow_keys(before: State, after: State) -> Bool {
       before.corrections,
       (key, was, now) => now is none or now?.id == (was?.id else key),
     )
+}
+
+// ## People
+
+fn sets_only_own_name(before: State, after: State, user_id: Str) -> Bool {
+  after.names.all_changes(before.names, (member_id, _, _) => member_id == user_id)
+}
+
+// A name is all that the page shows of who made a change.
+fn new_names_are_distinct(before: State, after: State) -> Bool {
+  after.names.all_new_values(
+    before.names,
+    name => name,
+    name => after.names.all().values().count(other => look_alike(name, other)) == 1,
+  )
+}
+
+fn sends_only_own_invitations(before: State, after: State, user_id: Str) -> Bool {
+  after.inviters.all_new_values(before.inviters, id => id, id => id == user_id)
+}
+
+// Roles aren't in a table of ours, so any change may be the one that takes a manager's away.
+fn invitations_are_vouched_for(after: State, tx: Tx) -> Bool {
+  after.inviters.all().keys().all(id => {
+    tx.members.get(id)?.invited != true
+      or (after.inviters.get(id) is some(inviter_id)
+        and is_active_manager(tx.members.get(inviter_id)))
+  })
+}
+
+fn is_active_manager(account: members.Member?) -> Bool {
+  account is some(member) and member.role >= Role.manager.rank() and not member.disabled
+}
+
+fn is_register_unchanged(before: State, after: State) -> Bool {
+  after.kinds.all_changes(before.kinds, (_, _, _) => false)
+    and after.releases.all_changes(before.releases, (_, _, _) => false)
+    and after.corrections.all_changes(before.corrections, (_, _, _) => false)
+    and after.withdrawals.all_changes(before.withdrawals, (_, _, _) => false)
+    and after.history.all_changes(before.history, (_, _, _) => false)
 }
 
 // ## Kinds of data
@@ -284,40 +320,6 @@ fn frozen_declarations_stay(before: State, after: State) -> Bool {
     })
   })
 }
-
-fn State.lists(self, kind_id: Str, declared: Declaration) -> Bool {
-  @kinds.get(kind_id) is some(kind) and kind.unlisted_format(declared) is none
-}
-
-// A copy takes its formats from corrections too, so neither half stays true by itself.
-spec fn State.names_only_listed_formats(self) -> Bool {
-  @declares_only_listed_formats() and @corrects_only_listed_formats()
-}
-
-spec fn State.declares_only_listed_formats(self) -> Bool {
-  every id: Text {
-    if @releases.row(id) is some(release) {
-      every kind_id, declared in release.declarations {
-        @kinds.row(kind_id) is some(kind) and kind.lists_all_of(declared)
-      }
-    }
-  }
-}
-
-fn State.lists_for(self, proposed: Correction) -> Bool {
-  not proposed.is_standing() or @lists(proposed.kind_id, proposed.declaration)
-}
-
-spec fn State.corrects_only_listed_formats(self) -> Bool {
-  every id: Text {
-    if @corrections.row(id) is some(proposed)
-        and proposed.status is not :rejected(_) | :taken_back(_) {
-      @kinds.row(proposed.kind_id) is some(kind) and kind.lists_all_of(proposed.declaration)
-    }
-  }
-}
-
-pub proof fn new_state_names_only_listed_formats() { claim State {}.names_only_listed_formats() }
 
 // ## Approvals
 
@@ -542,7 +544,7 @@ fn withdrawal_steps_are_true(before: State, after: State, tx: Tx) -> Bool {
 
 // ## The history
 
-fn changes_are_recorded(before: State, after: State) -> Bool {
+fn each_change_adds_a_line(before: State, after: State) -> Bool {
   after.kinds.all_changes(before.kinds, (id, _, _) => has_new_event(before, after, id))
     and after.releases.all_changes(
       before.releases,
@@ -573,7 +575,8 @@ fn only_follows_removal(before: State, after: State, old_row: Release?, new_row:
     })
 }
 
-fn only_changes_are_recorded(before: State, after: State) -> Bool {
+// A line makes the draft its author's work, which bars a deputy from approving it.
+fn unchanged_drafts_gain_no_line(before: State, after: State) -> Bool {
   after.history.all_changes(before.history, ((id, _), _, _) => {
     (some(was), some(now)) = (before.releases.get(id), after.releases.get(id)) else return true
     was.is_approved()
@@ -593,3 +596,39 @@ fn events_are_signed(before: State, after: State, tx: Tx) -> Bool {
     author => author == (tx.user_id, before.name_of(tx.user_id)),
   )
 }
+
+// ## Listed formats
+
+fn State.lists(self, kind_id: Str, declared: Declaration) -> Bool {
+  @kinds.get(kind_id) is some(kind) and kind.unlisted_format(declared) is none
+}
+
+// A copy takes its formats from corrections too, so neither half stays true by itself.
+spec fn State.names_only_listed_formats(self) -> Bool {
+  @declares_only_listed_formats() and @corrects_only_listed_formats()
+}
+
+spec fn State.declares_only_listed_formats(self) -> Bool {
+  every id: Text {
+    if @releases.row(id) is some(release) {
+      every kind_id, declared in release.declarations {
+        @kinds.row(kind_id) is some(kind) and kind.lists_all_of(declared)
+      }
+    }
+  }
+}
+
+fn State.lists_for(self, proposed: Correction) -> Bool {
+  not proposed.is_standing() or @lists(proposed.kind_id, proposed.declaration)
+}
+
+spec fn State.corrects_only_listed_formats(self) -> Bool {
+  every id: Text {
+    if @corrections.row(id) is some(proposed)
+        and proposed.status is not :rejected(_) | :taken_back(_) {
+      @kinds.row(proposed.kind_id) is some(kind) and kind.lists_all_of(proposed.declaration)
+    }
+  }
+}
+
+pub proof fn new_state_names_only_listed_formats() { claim State {}.names_only_listed_formats() }
