@@ -1,29 +1,37 @@
 # Can We Roll Back
 
-A register of storage formats, which tells a note-taking app's team which older releases could still open what a newer one wrote. Developers list the kinds of data that the app keeps, and record what each release writes and reads. A grid shows which moves between releases are safe, and which data the others would make unreadable. A release manager approves each release knowing whether it has a way back, and that freezes it. What's learned afterward sits beside what was frozen, as corrections and withdrawals. [NOTES.md](NOTES.md) has the roles and the rules.
+This web app tells a note-taking app's team which older releases could still open what a newer one wrote. Developers list the kinds of data that their app keeps, and record the formats that each release writes and reads. A grid shows which moves between releases are safe, and which data the others would make unreadable.
+
+A release is a *draft* until it's approved, which freezes it. Its approver is told whether it has a *way back*, which is an older, approved release that devices can safely be rolled back to. [NOTES.md](NOTES.md) has the roles and the rules.
 
 ## Starting it
 
+Run these from the project's folder. The server saves in data/, and Ctrl-C stops it.
+
     stet build
-    SMTP=log ADMIN_EMAIL=you@example.com ADMIN_PASSWORD=… tmp/main
+    SMTP=log ADMIN_EMAIL=you@example.com ADMIN_PASSWORD=only-for-trying-it tmp/main
 
-Open http://127.0.0.1:8080 and sign in with those, which makes you the manager. Invite your team under People. With `SMTP=log`, each invitation's link is printed and not mailed. Then list your kinds of data under Data, and add releases.
+1. Open http://127.0.0.1:8080, and sign in as `you@example.com` with the password `only-for-trying-it`. You're the manager.
+2. Under **Data**, press **Add a kind of data**, and add `Notes`. On its page, add the formats `text` and `markdown`.
+3. Under **Releases**, press **Add a release**, and add version `1.0`. Press **Edit** beside Notes, have it write `text`, tick `text` as read, and save.
+4. Press **Review and approve**. A first release has no way back, so give a reason, and press **Approve and freeze**.
+5. Add `1.1` in the same way. Have it write `markdown`, and read both formats.
+6. Open **Grid**, where each row is the release that a device starts on, and each column is the one that it moves to. The rollback from 1.1 to 1.0 is red, and the panel says "1.1 writes markdown, which 1.0 can't read."
+7. Open 1.1 under **Releases**, and edit Notes to write `text`. Its page now says "There's a way back, to 1.0", and you can approve it with no reason.
 
-If an approved release turns out to write or read something else, press Correct this on its page. One correction can cover a range of releases, which is how to fill in a kind of data that was overlooked. It counts once a manager accepts it. A manager withdraws a release from its page too. The grid's page leads to open corrections, and to releases that have lost their way back.
+## Other jobs
 
-A correction never changes a draft by itself. If a draft still says what an earlier release used to, its page warns that it's behind, and Use the correction saves what counts now. A manager can also tick that in the approval dialog, and approve with the same press. It's an edit like any other, so a deputy who uses a correction needs someone else to approve that draft.
+- **Invite your team** under People. With `SMTP=log`, the server prints each invitation's link and doesn't mail it.
+- **Correct an approved release** from its page, if it turns out to write or read something else. One correction can cover a range of releases, which fills in a kind of data that was overlooked. It counts once a manager accepts it.
+- **Update a draft that's behind** a correction by pressing Use the correction on its page. A manager can also tick that as they approve it.
+- **Withdraw a release** from its page, so that it's nobody's way back. The grid's page leads to releases that have lost theirs, and to open corrections.
+- **Number a hotfix** 2.0.1, and not 2.0-hotfix1. Any suffix makes a prerelease, which is older than 2.0.
 
-That warning has two limits. The search goes back from the newest approved release before the draft, and a release that says something different ends it. And a copy that was approved with the mistake needs a correction of its own. Until it has one, nothing warns of it, or of a draft that says the same.
+## Known limits
 
-Number a hotfix 2.0.1, and not 2.0-hotfix1. Any suffix makes a prerelease, which is older than 2.0 and is never a final release's way back.
-
-Disabling or demoting a manager withdraws the invitations that they sent and nobody has accepted, and the page says which. People who have accepted stay, so look through People for anyone who should go too.
-
-People choose their own names. One that differs from a colleague's only by case, spacing or invisible characters is refused, but a near miss can pass, such as one with a letter from another alphabet. People shows managers whose each name is.
-
-To work on it, use `stet run --watch` and `stet test`, which need Node 22.15 or later. A few tests need Chromium too. A change has to pass `stet prove --thorough` and `stet test --thorough --scripts`.
-
-Start reading at share/safety.stet, which judges a move, share/review.stet, which finds a way back, share/correction.stet, which says what counts, and share/behind.stet, which finds the drafts that a correction has left behind. The server is in src/, where rules.stet has what every change must follow, and access.stet, approving.stet, correcting.stet and deciding.stet say who may do what. The page is in site/.
+- The search for a draft that's behind ends at an approved release that says something different. A copy that was approved with the mistake needs a correction of its own, and until then nothing warns of it, or of a draft that says the same.
+- People who accepted a manager's invitations stay when that manager is removed, so look through People.
+- A name can pass for a colleague's by using letters from another alphabet. People shows managers whose each name is.
 
 ## What's proved
 
@@ -110,7 +118,11 @@ src/agreement.tests also compares the server with a plain version of the rules, 
 
 Nothing here can tell whether a release really writes and reads what its developers declared.
 
-## Stet's parts
+## Working on it
+
+Use `stet run --watch` and `stet test`, which need Node 22.15 or later. A few tests need Chromium too. A change has to pass `stet prove --thorough` and `stet test --thorough --scripts`. [AGENTS.md](AGENTS.md) says where to start reading, and what a change has to keep to.
+
+### Stet's parts
 
 Every table, including the grid, is an extra/data_table. The dialogs, toasts, tooltips and menus are Stet's widgets. These might have fitted, and were left out:
 
