@@ -35,88 +35,68 @@ Run these from the project's folder. The server saves in data/, and Ctrl-C stops
 
 ## What's proved
 
-The page and the server work out their answers with the same code, in share/. These are proved of it:
+These hold for every input. The page and the server work out their answers with the same code, in share/, and what's said of saving covers every change that the server can make.
 
-- A move is called safe exactly when, for every kind of data, the destination reads what the start writes, and neither of those is blank.
-- It's called unreadable exactly when the destination says what it reads of some kind, and that leaves out what the start writes. Any other unsafe move is called blank.
-- The kinds of data that are named as unreadable, or as blank, are exactly those that are, and an unsafe move always has one.
-- What a release hasn't declared is blank, unless its numbers are lower than those of the version that first keeps the kind. Only then does it count as writing nothing.
-- Versions go by the numbers in their text, with a missing one as 0. Then a prerelease is older than its release, and stages go alphabetically and then by number.
-- A release has a way back exactly when a move to some older, approved release that isn't withdrawn is safe, and for a final release that has to be a final one too. It's the newest of those. That relies on the server's sending the whole register, newest first, which is proved too.
-- What a release counts as saying about a kind comes from the correction that was accepted last for the two, or else is what was frozen. A correction that isn't accepted changes nothing, and none changes a draft. The register that the server sends and judges by has each release as it counts.
-- A draft is called behind on a kind exactly when it says what an older, approved release used to count as saying and no longer does, and every approved release between them says what that one does now. The warning has the newest such release, and what it says now. That relies on the check that no version is listed twice.
+### Moves and ways back
 
-An approval comes with a *review*, which is what the approver was shown. These are proved of approving, and so is that nothing else saves an approval or makes up a review:
+- A move is called safe exactly when, for every kind of data, the destination reads what the start writes, and neither is blank. It's called unreadable if the destination's stated formats leave one out, and otherwise blank. Exactly the kinds at fault are named.
+- What a release hasn't declared is blank, unless its numbers are lower than the kind's first version. It then counts as writing nothing.
+- Versions go by their numbers, so 1.10 is newer than 1.9, and 2.0 is 2.0.0. A prerelease is older than its release, and stages go alphabetically and then by number.
+- A release's way back is the newest older, approved release that isn't withdrawn and is safe to move to, whenever there is one. A final release's is always final.
 
-- It's refused unless the review matches the draft, as that would be with any ticked corrections. That covers its version, its summary, its way back, every kind of data with its first version, and what it says about each.
-- It's refused if a correction has been accepted, or a release withdrawn or reinstated, since the review.
-- A manager can approve any draft if their review and ticks are up to date and some kind of data is listed. With no way back, they also need a reason.
-- So can a deputy, if the draft has a way back that no open correction covers, no kind is new, they've ticked nothing, and they haven't added or changed the draft.
-- It freezes the declarations that they saw, records the way back that they saw and their note, and changes no other release.
+### Approvals
 
-These are proved of using a correction in a draft, whether from its page or with an approval:
+- An approval is refused unless what the approver was shown still matches the draft, the kinds of data and the way back, and no correction has been accepted or release withdrawn or reinstated since. Nothing else saves an approval.
+- With that up to date, and some kind of data listed, a manager can approve any draft. With no way back, they have to give a reason.
+- A deputy can too, but exactly when the draft has a way back that no open correction covers, no kind is new, they've ticked no correction, and the history doesn't show that they added or changed it. Nobody else can approve.
+- An approval freezes what they saw, and changes no other release. It records who gave it, when, their note, and the way back at that time.
+- An approved release is never changed or deleted, and no edit to a kind changes what it says. A new kind, a correction or a withdrawal can still take away its way back.
 
-- Each chosen kind is saved as its warning showed, and no other kind or release changes.
-- It's refused unless the draft still says what that warning was about.
-- Nothing else changes what a draft has saved about a listed kind, apart from someone's edit of one kind. A save of what it already says about that kind changes nothing at all. But renumbering a draft across a kind's first version can still turn a blank into writing nothing, or the reverse, and so change its way back.
+### Corrections and withdrawals
 
-A manager is shown the *effects* before they accept a correction, or withdraw or reinstate a release. These are proved of those decisions, and so is that nothing else makes one or makes up its effects:
+- A release counts as saying what the last correction that was accepted for that kind says, or else what was frozen.
+- Only a manager accepts or rejects a correction, or withdraws or reinstates a release, and only its author takes a correction back. Each step records who and when, and is never erased or edited.
+- An acceptance, a withdrawal or a reinstatement applies to just what was chosen. It's refused unless the manager was shown exactly the ways back that it changes, and what each release that a correction covers counted as saying.
+- A correction starts open, covers only releases that were approved then, and is never reopened. Only an approved release is withdrawn, and only a withdrawn one is reinstated.
 
-- A decision is refused unless they were shown exactly the releases whose way back it changes, each with the old and the new. For a correction, they also have to be shown what each release that it covers counted as saying.
-- It applies to just the correction or the release that they chose.
+### Drafts
 
-These are proved of every change that the server can save:
+- A draft is called *behind* on a kind exactly when it says what an older, approved release no longer counts as saying but once did, and every approved release between them says what that one does now. The warning has the newest such release, and what it says now.
+- Using a correction saves just the chosen kinds, as their warnings showed them, and is refused unless the draft still says what those were about.
+- Nothing else changes what a draft has saved about a kind, apart from someone's edit of that kind. A removed kind takes an entry with it only if that said no more than silence.
+- A save of what a draft already says about a kind changes nothing.
 
-- Only a manager can approve a release with no way back, and only with a reason. Approving any other takes a deputy or a manager.
-- Only a manager's approval makes a kind of data permanent.
-- Only a manager approves on a way back that an open correction covers.
-- No release is approved on a way back that's withdrawn, or that's unsafe by what counts then.
-- No deputy approves a release that their account added or changed, going by the history, or changes it as they approve.
-- A final release is never approved on a way back to a prerelease.
-- A kind is removed only by a manager, or by the author of the first line in its history.
-- An approval records the account that gave it and its name at the time, when that was, and the newest way back among the releases that were saved then.
-- An approval changes what a draft says only by corrections that it's behind on.
-- An approved release is never changed or deleted, and no edit to a kind of data changes what it says. A new kind, a correction or a withdrawal can still take away its way back. The kinds that were listed at its approval are never renamed or removed, and no kind's first version ever changes.
-- Only a manager accepts or rejects a correction, or withdraws or reinstates a release. Only its author takes a correction back. Each step records the account that took it, its name at the time, and when that was.
-- A correction starts open, covers only releases that were approved then, and is never erased, edited or reopened.
-- Only an approved release is withdrawn, and only a withdrawn one is reinstated. Neither step is ever erased or edited.
-- A kind, a release or a correction is saved under its own id, and that never changes.
-- A release, or a correction that's open or accepted, only names kinds and formats that are listed, and those stay listed.
-- A viewer changes nothing in the register, and only a manager can set someone else's name.
-- Every change to a kind, a release or a correction, and every withdrawal or reinstatement, adds a line to the history under its author's name, and no line is ever edited or removed. A kind's removal has just its own line, though it also clears a draft's entry that said no more than silence.
+### Kinds, roles and the history
+
+- A kind's first version never changes. A kind that was listed at an approval is never renamed or removed, and any other is removed only by a manager or the author of its first line in the history.
+- A release, or a correction that's open or accepted, only names kinds and formats that are listed. No kind, release or correction changes its id.
+- A viewer changes nothing in the register, and only a manager sets someone else's name.
+- Every change to the register adds a line to the history under its author's name, and no line is ever edited or removed.
 
 ### Where the proofs stop
 
-- They end at what a function returns. That the page draws those answers, and sends the review, the warnings or the effects that it showed and that were chosen, is only tested. So is that it refuses a press once, and says why, if the draft has changed under an open dialog.
-- They take the declarations, the list of kinds and each kind's first version as true. Any developer or deputy can write those. A deputy can approve a colleague's copy of a draft that they wrote, and two deputies can approve each other's drafts. A manager can accept their own correction.
-- They take the caller's id and role from sign-in. That only a manager can invite people or give out roles is only tested.
-- They trust Stet's store and libraries. They say nothing about a call that panics or a disk that fails.
-- They cover this build's changes, and not rows that another build saved. Of these rules, a start checks only the ones on ids and on listed formats.
-- Looking up what a corrected release was frozen with is only tested. The page shows that, and every rule about being behind relies on it.
-- A reason for approving with no way back only has to be more than spaces, so one invisible mark can pass.
+- They end at what a function returns, so they don't cover what the page draws or sends.
+- They take the declarations, the kinds and their first versions as true, and the caller's id and role from sign-in.
+- They trust Stet's store and libraries, and say nothing about a call that panics or a disk that fails.
+- They cover this build's changes. Of rows that another build saved, a start checks only the ids and the listed formats.
+- What's said of drafts that are behind relies on the check that no version is listed twice, and on looking up what a release was frozen with, which is only tested.
 
 ## What's checked on every change
 
-No version or kind is listed twice, nobody takes someone else's name, no invitation outlasts its recorded sender's time as a manager, and a draft that still says the same gains no line in the history. A change that broke one of those wouldn't be saved. The rules that are proved of every change are also checked as each is saved.
+No version or kind is listed twice, nobody takes someone else's name, no invitation outlasts its recorded sender's time as a manager, and a draft that still says the same gains no line in the history. These aren't proved, but a change that broke one wouldn't be saved.
 
 ## What's only tested
 
-- Which texts count as versions, and which versions or names count as already listed.
-- Which releases are in a correction's range, that a proposal which changes nothing is refused, and which reasons count as blank.
-- That the page foresees a decision's effects rightly, and that a decision on the right effects is accepted.
-- That a new copy starts from what counts.
-- That Use the correction on a draft's page works when its warning is up to date, and is refused once another correction counts.
-- That a refused approval saves none of its ticked corrections.
-- That a permitted change, other than an approval or the use of a correction, is saved as it was asked for, and what the history says about any change, including that a kind's first line is its listing, and that each ticked correction has a line ahead of the approval's.
-- That an edit or the deletion of a draft, a kind or a format is refused from a screen that's out of date.
-- That an invitation's sender is recorded, that one with none is withdrawn with any manager, and that a withdrawn link lets nobody in.
-- Signing in, that strangers and people who have been disabled see nothing, and that only managers see email addresses.
-- All that the page shows, including an approver's other warnings, which boxes are ticked, which releases are marked or flagged, which buttons it offers, what it says when an approval closes an open form, and the present name of an author who has changed theirs.
-- What happens in races, lost replies, crashes and a register of 300 releases. A race is tried in a sample of its orders.
+- **The page** is only tested. That includes all that it shows and offers, that it sends what it showed and what was chosen, and that it refuses a press if the draft has changed.
+- **Accounts** are only tested. That includes signing in, that strangers and disabled people see nothing, that only managers invite people, give out roles or see addresses, and that a removed manager's links let nobody in.
+- **Text** is only tested for what counts as a version, as a name or version that's already listed, and as a blank reason.
+- **Corrections** are only tested for which releases are in a range, that a proposal which changes nothing is refused, that a decision on the right effects goes through, and that a new copy starts from what counts.
+- **Using a correction** is only tested to work from a draft's page, to be refused once another correction counts, and to save nothing if its approval is refused.
+- **Other edits** are only tested to be saved as they were asked for, and to be refused from a screen that's out of date.
+- **The history** is only tested for what each line says and their order, including that a kind's first line is its listing.
+- **Faults and size** are tested with lost replies, crashes, a sample of each race's orders, and a register of 300 releases.
 
 src/agreement.tests also compares the server with a plain version of the rules, on generated steps by each role, from screens that are behind, and three at a time.
-
-Nothing here can tell whether a release really writes and reads what its developers declared.
 
 ## Working on it
 
