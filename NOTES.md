@@ -103,8 +103,8 @@
   place of the button. That includes a deputy who has ticked a correction, until they untick it.
 - "The approved release before" another passes over withdrawn releases, and the page says so. For a
   final release, it passes over prereleases too.
-- A draft's page and its approval dialog warn of these. No warning stops a manager or calls for a
-  reason.
+- A draft's page and its approval dialog warn of these. No warning by itself stops an approval or
+  calls for a reason.
   - Blanks, and a format that it writes and can't read.
   - An unsafe upgrade from the approved release before it, or from a withdrawn one that was passed
     over, and a way back that skips the release before it.

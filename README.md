@@ -29,9 +29,22 @@ Run these from the project's folder. The server saves in data/, and Ctrl-C stops
 
 ## Known limits
 
-- The search for a draft that's behind ends at an approved release that says something different. A copy that was approved with the mistake needs a correction of its own, and until then nothing warns of it, or of a draft that says the same.
-- People who accepted a manager's invitations stay when that manager is removed, so look through People.
-- A name can pass for a colleague's by using letters from another alphabet. People shows managers whose each name is.
+- **Declarations are taken on trust.** Nothing here can tell whether a release really writes and reads what its developers said.
+- **A move ignores what earlier releases left on a device,** and is judged only by what its start writes.
+- **Renumbering a draft** across a kind's first version can turn a blank into writing nothing, or the reverse, and so change its way back with no warning.
+- **Some unsafe upgrades get no warning,** though the grid shows them: one from a final release's own beta, and one that a correction reveals between approved releases.
+- **A draft can keep a corrected mistake with no warning** if any part of that declaration is edited, or if an approved release in between says something different. A copy that was approved with the mistake needs its own correction, and until then nothing warns of it, or of a draft that says the same.
+- **The warning that approved releases would stay blank** for a new kind is missing if only what they read is blank.
+- **An approval can be refused twice,** if changes came both before and after its dialog opened. The dialog doesn't say what changed, so close it and read the draft before you press again.
+- **A reason for approving with no way back** can be a single invisible mark.
+- **"Your change wasn't saved" can be false,** if someone else's edit arrives with the approval that closes an untouched form.
+- **A second person isn't always needed.** A deputy can approve a colleague's copy of their own draft, two deputies can approve each other's, and a manager can accept their own correction.
+- **A deputy is offered a box to use a correction,** but can't approve with it ticked.
+- **A new kind can be renamed** after a correction of it is accepted, and that correction then shows the new name.
+- **A name can imitate a colleague's,** with another alphabet, blank or reversing marks, or the words "(now …)". Only managers can see whose each name is, under People.
+- **Removing a manager leaves the people who accepted their invitations,** so look through People. Neither that page nor the history says who invited anyone, or who changed a role.
+- **An upgrade by itself withdraws no invitation.** Earlier builds didn't record senders, so a link from a manager who was removed before the upgrade can work for up to a week. Withdraw it under People.
+- **A very large register is slow.** With 300 releases, a screen or a decision takes about a second or less. With 1,000, the grid takes 3 to 4 seconds, and a decision 5 to 8.
 
 ## What's proved
 
@@ -116,7 +129,7 @@ Every table, including the grid, is an extra/data_table. The dialogs, toasts, to
 
 Stet's pages are experimental.
 
-A register that was saved before there were corrections and withdrawals opens as it is. Once it has one of those, a build from before them won't open it. The same goes for the senders of invitations, which earlier builds didn't record. Disabling or demoting any manager withdraws every invitation that has none. If a manager left shortly before the upgrade, withdraw theirs under People yourself.
+A register that was saved before there were corrections and withdrawals opens as it is. Once it has one of those, a build from before them won't open it. The same goes for the senders of invitations, which earlier builds didn't record. Read about those under Known limits before you upgrade.
 
 For a hosting service, run `stet release --verify --target x86_64-linux-gnu` and then `stet deploy docker`, which adds a Dockerfile and out/backup. Ship everything in out/, and give it these settings. `stet doc DEPLOY BACKUPS` has the rest.
 - HOST=0.0.0.0 serves other machines, and PORT is 8080 by default. HOSTS lists the names that people call it by, separated by commas, such as notes.example.com or a router's nas.lan or nas.fritz.box. The server refuses any other, apart from an address or a local name such as localhost.
